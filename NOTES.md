@@ -1,0 +1,13 @@
+# Notes
+
+## Open questions
+- **Which NaNs have to come back bit for bit?** Stet's F64 has only one NaN: `F64.from_bits` and `bits()` both drop a NaN's sign and payload. We take the spec to mean all of them, so beside `pack` and `unpack`, which take F64s, there are `pack_bits` and `unpack_bits`, which take doubles as 64-bit patterns and keep every one. Both pairs use the same format.
+- **Is a flipped bit "malformed input"?** We take it to be, since a wrong dimension is worse than an error. So packed data ends with a checksum.
+
+## Rules that must always hold
+1. Every value that I pack comes back bit for bit and in order, including negative zero, infinities and NaNs.
+2. A block that won't compress grows by no more than a small header.
+3. Data that's cut short or malformed is refused with an error, and never gives me wrong dimensions.
+4. No input crashes my drawing program.
+5. Dimensions that were typed by hand shrink to a fraction of their size, even with a few awkward values among them.
+6. Twenty million dimensions pack and unpack in seconds, and unpacking is the quicker.
