@@ -1,0 +1,128 @@
+// Bit-packs integers as offsets from a base, all at one width.
+//
+// The offsets are dealt in turn to four lanes, so offset i goes to lane i % 4. Each lane packs its
+// own offsets into little-endian 64-bit words, lowest bit first, and is padded with zeros to as
+// many whole words as the first lane has. A stripe is one word from each lane, and the stripes are
+// stored in order. So the four offsets in a row are always at the same bit of their words, and one
+// vector shift moves them all.
+
+// An offset has to fit in a double's fraction, which is how the decoder converts it.
+pub const max_width = 52
+
+const lanes = 4
+const stripe_size = 8 * lanes
+
+pub type Width = Int where 0 <= it <= max_width
+
+type Row = [u64; lanes]
+
+pub fn packed_size(count: Size, width: Width) -> Int {
+  (count.ceil_div(lanes) * width).ceil_div(64) * stripe_size
+}
+
+// Appends each integer's offset from base, which has to fit the width. An integer below the base
+// is a placeholder, and gets the offset 0.
+pub simd fn pack(integers: [Int], base: Int, width: Width, edit output: List<u8>) {
+  start = output.size
+  output.grow_by(packed_size(integers.size, width), 0)
+  edit packed = output[start..]
+
+  var writer = Writer {}, at: Size = 0
+  while at + lanes <= integers.size {
+    writer.add(offsets_from(base, integers[at..at + lanes]), width, edit packed)
+    at += lanes
+  }
+
+  if at < integers.size {
+    var last = [base; lanes]
+    last[..integers.size - at].copy_from(integers[at..])
+    writer.add(offsets_from(base, last), width, edit packed)
+  }
+
+  if writer.pending_bits > 0 { writer.store(edit packed) }
+}
+
+// Sets each of the values to what convert makes of its offset. Call it from a `simd fn`.
+pub inline fn unpack<T: Plain>(
+  packed: [u8],
+  width: Width,
+  edit values: [T],
+  convert: fn(u64) -> T,
+) {
+  require packed.size == packed_size(values.size, width)
+
+  if packed.is_empty() {
+    values.fill(convert(0))
+    return
+  }
+
+  full_rows = values.size / lanes
+  for index in 0..full_rows {
+    row = read_row(packed, index, width)
+    for lane in 0..lanes { values[index * lanes + lane] = convert(row[lane]) }
+  }
+
+  for lane in 0..values.size % lanes {
+    values[full_rows * lanes + lane] = convert(read_row(packed, full_rows, width)[lane])
+  }
+}
+
+inline fn offsets_from(base: Int, integers: [Int]) -> Row {
+  require integers.size == lanes
+
+  // The distance between any two Ints fits a u64, so the wrapped difference is the true one.
+  var row = [u64(0); lanes]
+  for lane in 0..lanes { row[lane] = u64.wrap(max(integers[lane], base) -% base) }
+  row
+}
+
+// Holds the stripe that's being filled, and the byte at which it will be stored.
+type Writer {
+  pending: Row = [0; lanes],
+  pending_bits: Int where 0 <= it < 64 = 0,
+  position: Size = 0,
+}
+
+inline fn Writer.add(edit self, row: Row, width: Width, edit packed: [u8]) {
+  for lane in 0..lanes { @pending[lane] |= row[lane] <<% @pending_bits }
+  room = 64 - @pending_bits
+  if width < room {
+    @pending_bits += width
+  } else {
+    @store(edit packed)
+
+    // The bits that didn't fit begin the next stripe.
+    for lane in 0..lanes { @pending[lane] = row[lane] >> room }
+    @pending_bits = width - room
+  }
+}
+
+inline fn Writer.store(edit self, edit packed: [u8]) {
+  edit stripe = packed[@position..@position + stripe_size]
+  for lane in 0..lanes { stripe.store_le64(8 * lane, @pending[lane]) }
+  @position += stripe_size
+}
+
+inline fn read_row(packed: [u8], index: Size, width: Width) -> Row {
+  first_bit = index * width
+  shift = first_bit % 64
+  mask = (u64(1) << width) - 1
+
+  // These are the stripes that have the row's first and last bits. If they're the same one, the
+  // mask drops all that comes from the second, so no branch is needed.
+  first = stripe_at(packed, first_bit / 64)
+  second = stripe_at(packed, (first_bit + width - 1) / 64)
+
+  var row = [u64(0); lanes]
+  for lane in 0..lanes {
+    low = first.load_le64(8 * lane) >> shift
+    high = (second.load_le64(8 * lane) <<% 1) <<% (63 - shift)
+    row[lane] = (low | high) & mask
+  }
+
+  row
+}
+
+inline fn stripe_at(packed: [u8], index: Int) -> [u8] {
+  packed[index * stripe_size..(index + 1) * stripe_size]
+}

@@ -1,0 +1,40 @@
+import random
+
+// Follows the layout one bit at a time. A round trip alone would miss a mistake that pack and
+// unpack shared.
+fn plain_pack(offsets: [Int], width: Int) -> List<u8> {
+  var bytes = List<u8>()
+  for i, offset in offsets {
+    for bit in 0..width {
+      place = i / 4 * width + bit
+      bytes.grow_to((place / 64 + 1) * 32, 0)
+      bytes[place / 64 * 32 + i % 4 * 8 + place % 64 / 8] |= u8((offset >> bit) & 1) << (place % 8)
+    }
+  }
+
+  bytes
+}
+
+test "every width matches the plain layout, and is read back" {
+  var rng = random.new(1)
+  for width in 0..=max_width {
+    for count in [0, 1, 2, 3, 4, 5, 63, 255, 256, 257, 1024] {
+      largest = (1 << width) - 1
+      offsets = List.filled_by(count, i => if i % 7 == 0 { largest } else { rng.below(1 << width) })
+      var packed = List<u8>()
+      pack(offsets.map(offset => offset - 500), -500, width, edit packed)
+      expect packed == plain_pack(offsets, width)
+
+      var unpacked = List.filled(count, -1)
+      unpack(packed, width, edit unpacked, offset => Int(offset))
+      expect unpacked == offsets
+    }
+  }
+}
+
+test "a placeholder gets the offset 0, and earlier output is kept" {
+  var packed: List<u8> = [99]
+  pack([12, Int.min_value(), 17, 10, Int.min_value()], 10, 3, edit packed)
+  expect packed[0] == 99
+  expect packed[1..] == plain_pack([2, 0, 7, 0, 0], 3)
+}
