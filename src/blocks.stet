@@ -1,0 +1,140 @@
+// Packs and unpacks one block of values. A block doesn't store how many it has, and its numbers are
+// little-endian. A scaled block is:
+//
+//   1 byte    the decimal places, from 0 to 22
+//   1 byte    the width of each offset in bits, from 0 to 52
+//   2 bytes   the number of patches
+//   8 bytes   the base, which is signed and less than 2^51 in size
+//   …         an offset for each value (offsets.stet), which means (base + offset) / 10^places
+//   …         the patches, by rising position: 2 bytes of position and 8 of the double that goes there
+//
+// If that wouldn't be smaller, the block is raw: the byte 255, and then 8 bytes for each double.
+
+import ./decimals { Integer, Places, Restorer }
+import ./offsets { Width }
+import ./sampling
+
+pub const capacity = 1024
+
+const raw_tag = 255
+const scaled_header_size = 12
+const patch_size = 10
+
+// The search for awkward values tests this many at once.
+const search_group = 32
+
+pub type Count = Int where 1 <= it <= capacity
+pub type Flaw = truncated | malformed
+
+// Holds the working space for one block, so that it isn't cleared for each.
+pub type Packer { integers: [Int; capacity] }
+
+pub fn Packer.new() -> Packer { Packer { integers: [0; capacity] } }
+
+pub fn Packer.pack(edit self, values: [F64], edit output: List<u8>) {
+  require 1 <= values.size <= capacity
+
+  // A block never grows by more than one byte.
+  tested claim output.size <= old output.size + 8 * values.size + 1
+
+  places = sampling.choose_places(values, 8 * patch_size)
+  summary = decimals.scale(values, places, edit @integers[..values.size])
+  width = summary.width()
+  if scaled_size(values.size, width, summary.awkward_count) >= raw_size(values.size) {
+    output.push(raw_tag)
+    output.put_le64s(values, value => value.bits())
+    return
+  }
+
+  output.extend([u8(places), u8(width)])
+  output.put_le16(u16(summary.awkward_count))
+  output.put_le_i64(summary.smallest)
+  offsets.pack(@integers[..values.size], summary.smallest, width, edit output)
+  if summary.awkward_count > 0 { @put_patches(values, edit output) }
+}
+
+simd fn Packer.put_patches(self, values: [F64], edit output: List<u8>) {
+  require values.size <= capacity
+
+  for group in 0..values.size.ceil_div(search_group) {
+    start = group * search_group
+    var found = u32(0)
+    for i in 0..search_group {
+      found |= if @integers[start + i] == decimals.awkward { u32(1) << i } else { 0 }
+    }
+
+    while found != 0 {
+      position = start + found.trailing_zeros()
+      if position >= values.size { return }  // The rest are left over from an earlier block.
+      output.put_le16(u16(position))
+      output.put_le64(values[position].bits())
+      found &= found - 1
+    }
+  }
+}
+
+// A block that `parse` has checked, so unpacking it can't fail.
+pub type Block { pub readonly count: Count, pub readonly byte_size: Size, contents: Contents }
+
+type Contents = raw([u8]) | scaled(Scaled)
+type Scaled { places: Places, width: Width, base: Integer, packed: [u8], patches: [u8] }
+
+// Checks the block of `count` values that the input starts with.
+pub fn parse(input: [u8], count: Count) -> Block fails Flaw {
+  if input.first() == raw_tag {
+    raw = input.slice(1, raw_size(count)) else fail :truncated
+    return Block { count, byte_size: raw_size(count), contents: :raw(raw) }
+  }
+
+  if input.size < scaled_header_size { fail :truncated }
+  places = Places.of(input[0]) else fail :malformed
+  width = Width.of(input[1]) else fail :malformed
+  patch_count = input.load_le16(2)
+  base = Integer.of(Int.wrap(input.load_le64(4))) else fail :malformed
+  if patch_count > count { fail :malformed }
+
+  byte_size = scaled_size(count, width, patch_count)
+  if byte_size > input.size { fail :truncated }
+  patches_start = scaled_header_size + offsets.packed_size(count, width)
+  packed = input[scaled_header_size..patches_start]
+  patches = input[patches_start..byte_size]
+  if not are_in_order(patches, count) { fail :malformed }
+
+  Block { count, byte_size, contents: :scaled(Scaled { places, width, base, packed, patches }) }
+}
+
+// Whether the positions rise, and are all inside the block. Two patches for one position would
+// leave its value in doubt.
+fn are_in_order(patches: [u8], count: Count) -> Bool {
+  var previous = -1
+  for i in 0..patches.size / patch_size {
+    position = Int(patches.load_le16(i * patch_size))
+    if position <= previous or position >= count { return false }
+    previous = position
+  }
+
+  true
+}
+
+pub simd fn Block.unpack(self, edit values: [F64]) {
+  require values.size == @count
+
+  match @contents {
+    :raw(bytes) => {
+      for i in 0..values.size { values[i] = F64.from_bits(bytes.load_le64(8 * i)) }
+    }
+    :scaled(Scaled { places, width, base, packed, patches }) => {
+      restorer = Restorer(base, places)
+      offsets.unpack(packed, width, edit values, offset => restorer.value(offset))
+      for at in 0..patches.size by patch_size {
+        values[patches.load_le16(at)] = F64.from_bits(patches.load_le64(at + 2))
+      }
+    }
+  }
+}
+
+fn raw_size(count: Count) -> Int { 1 + 8 * count }
+
+fn scaled_size(count: Count, width: Width, patch_count: Size) -> Int {
+  scaled_header_size + offsets.packed_size(count, width) + patch_count * patch_size
+}
