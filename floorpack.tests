@@ -1,0 +1,82 @@
+import random
+
+fn bits_of(values: [F64]) -> List<u64> { values.map(value => value.bits()) }
+
+// Returns a scaled block with two patches, and then a short raw one.
+fn packed_sample() -> List<u8> {
+  var values = List.filled_by(1024, i => if i % 3 == 0 { 2.4 } else { 2.5 })
+  (values[7], values[1023]) = (-0.0, F64.nan())
+  pack(values + [1.0 / 3.0, F64.infinity()])
+}
+
+// Corrects the checksum, as someone who forged the data would.
+fn reseal(edit bytes: [u8]) {
+  end = bytes.size - 4
+  bytes.store_le32(end, crc.crc32c(0, bytes[..end]))
+}
+
+test "any values come back" (values: List<F64>) {
+  expect bits_of(unpack(pack(values))) == bits_of(values)
+}
+
+test "dimensions and special values come back, at the edges of rows and blocks" {
+  count = each(0, 1, 2, 3, 4, 5, 31, 33, 1023, 1024, 1025, 2048, 2051)
+  specials = [-0.0, F64.nan(), F64.infinity(), -F64.infinity(), F64.max_value(), F64.from_bits(1)]
+  var rng = random.new(count)
+  values = List.filled_by(count, i => {
+    if i % 31 == 0 { specials[i % specials.size] } else { F64(rng.between(-900, 900)) / 100.0 }
+  })
+
+  expect bits_of(unpack(pack(values))) == bits_of(values)
+}
+
+test "a block of dimensions under 50 m shrinks to less than a quarter" (seed: u32) {
+  var rng = random.new(seed)
+  var values = List.filled_by(1024, _ => F64.from_decimal(rng.below(5000), -2))
+  for _ in 0..20 { values[rng.below(1024)] = 50.0 * rng.float() }
+  expect pack(values).size < 8 * 1024 / 4
+}
+
+test "noise grows by one byte for each block" {
+  var rng = random.new(5)
+  noise = List.filled_by(2500, _ => F64.from_bits(rng.next()))
+  expect pack(noise).size == 8 * 2500 + 3 + 16
+  expect bits_of(unpack(pack(noise))) == bits_of(noise)
+}
+
+test "data that's cut short anywhere is refused" {
+  bytes = packed_sample()
+  for size in 0..bytes.size { expect unpack(bytes[..size]) fails :truncated }
+}
+
+test "data with any one bit flipped is refused" {
+  var bytes = packed_sample()
+  for bit in 0..8 * bytes.size {
+    bytes[bit / 8] ^= u8(1) << (bit % 8)
+    expect unpack(bytes) fails _
+    bytes[bit / 8] ^= u8(1) << (bit % 8)
+  }
+}
+
+test "a refusal says what's wrong" {
+  bytes = packed_sample()
+  expect unpack("a floor plan") fails :not_packed_data
+  expect unpack(concat([bytes[..3], [2], bytes[4..]])) fails :unknown_version(2)
+  expect unpack(concat([bytes[..12], [23], bytes[13..]])) fails :malformed_block(12)
+  expect unpack(concat([bytes[..12], [2], bytes[13..]])) fails :wrong_checksum
+  expect unpack(pack([]) + [0]) fails :trailing_bytes(16)
+  expect "{Refusal.malformed_block(12)}" == "the block at byte 12 is malformed"
+}
+
+test "a forged count is refused before memory is set aside for it" {
+  var bytes = pack([2.4; 1024])
+  bytes.store_le64(4, each(u64(1025), 1 << 40, 1 << 56, 1 << 63, u64.max_value()))
+  reseal(edit bytes)
+  expect unpack(bytes) fails :truncated
+}
+
+test "a caller can limit the number of values" {
+  bytes = packed_sample()
+  expect unpack(bytes, max_values: 1026).size == 1026
+  expect unpack(bytes, max_values: 1025) fails :too_many_values(1026)
+}
