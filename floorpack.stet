@@ -16,6 +16,7 @@ pub module
 import crc
 import system
 import ./src/blocks { Block }
+import ./src/doubles { Double }
 
 const signature = "FPK"
 const version = 1
@@ -46,7 +47,27 @@ Refusal is Shown {
   }
 }
 
-pub fn pack(values: [F64]) -> List<u8> {
+// Returns bytes from which `unpack` restores exactly these values.
+pub fn pack(values: [F64]) -> List<u8> { pack_doubles(values) }
+
+// Returns the values that were packed. Runs of equal values can take nearly 700 times as much
+// memory as their input, so pass `max_values` for input that you don't trust.
+pub fn unpack(input: [u8], max_values: Size = system.default_decode_limit) -> List<F64>
+    fails Refusal {
+  unpack_doubles<F64>(input, max_values)
+}
+
+// Like `pack`, for doubles that are given as their IEEE 754 bit patterns. Use it for those from a
+// file or another language if their NaNs have signs or payloads, which an F64 doesn't keep.
+pub fn pack_bits(patterns: [u64]) -> List<u8> { pack_doubles(patterns) }
+
+// Like `unpack`, but returns bit patterns, so every NaN is just as `pack_bits` was given it.
+pub fn unpack_bits(input: [u8], max_values: Size = system.default_decode_limit) -> List<u64>
+    fails Refusal {
+  unpack_doubles<u64>(input, max_values)
+}
+
+fn pack_doubles<T: Double>(values: [T]) -> List<u8> {
   // At worst it adds one byte for each block, and 16 for the whole.
   tested claim result.size <= 8 * values.size + values.size.ceil_div(1024) + 16
 
@@ -61,15 +82,12 @@ pub fn pack(values: [F64]) -> List<u8> {
   output
 }
 
-// Returns the values that were packed. Runs of equal values can take nearly 700 times as much
-// memory as their input, so pass `max_values` for input that you don't trust.
-pub fn unpack(input: [u8], max_values: Size = system.default_decode_limit) -> List<F64>
-    fails Refusal {
+fn unpack_doubles<T: Double>(input: [u8], max_values: Size) -> List<T> fails Refusal {
   // Everything is checked first, so that a damaged count can't set the size of the result.
   Parsed { count, blocks: parsed } = parse(input)
   if count > max_values { fail :too_many_values(count) }
 
-  var values = List.filled(count, 0.0)
+  var values = List.filled(count, T.from_pattern(0))
   for index, block in parsed {
     start = index * blocks.capacity
     block.unpack(edit values[start..start + block.count])

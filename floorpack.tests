@@ -19,6 +19,29 @@ test "any values come back" (values: List<F64>) {
   expect bits_of(unpack(pack(values))) == bits_of(values)
 }
 
+test "any bit patterns come back" (patterns: List<u64>) {
+  expect unpack_bits(pack_bits(patterns)) == patterns
+}
+
+test "a NaN keeps its sign and payload, in a patch and in a raw block" {
+  nans: List<u64> = [
+    0x7ff0_0000_0000_0001, 0x7ff8_0000_0000_0000, 0xfff8_0000_0000_0000, 0xffff_ffff_ffff_ffff,
+  ]
+  among_dimensions = nans + bits_of([2.4; 100])
+  expect pack_bits(nans).size == 16 + 1 + 4 * 8
+  expect pack_bits(among_dimensions).size == 16 + 12 + 4 * 10
+
+  patterns = each(nans, among_dimensions)
+  expect unpack_bits(pack_bits(patterns)) == patterns
+  expect unpack(pack_bits(patterns))[..4].all(value => value.is_nan())
+}
+
+test "values and their bit patterns pack alike" {
+  bytes = packed_sample()
+  expect unpack_bits(bytes) == bits_of(unpack(bytes))
+  expect pack_bits(unpack_bits(bytes)) == bytes
+}
+
 test "dimensions and special values come back, at the edges of rows and blocks" {
   count = each(0, 1, 2, 3, 4, 5, 31, 33, 1023, 1024, 1025, 2048, 2051)
   specials = [-0.0, F64.nan(), F64.infinity(), -F64.infinity(), F64.max_value(), F64.from_bits(1)]

@@ -11,6 +11,7 @@
 // If that wouldn't be smaller, the block is raw: the byte 255, and then 8 bytes for each double.
 
 import ./decimals { Integer, Places, Restorer }
+import ./doubles { Double }
 import ./offsets { Width }
 import ./sampling
 
@@ -31,7 +32,7 @@ pub type Packer { integers: [Int; capacity] }
 
 pub fn Packer.new() -> Packer { Packer { integers: [0; capacity] } }
 
-pub fn Packer.pack(edit self, values: [F64], edit output: List<u8>) {
+pub fn Packer.pack<T: Double>(edit self, values: [T], edit output: List<u8>) {
   require 1 <= values.size <= capacity
 
   // A block never grows by more than one byte.
@@ -42,7 +43,7 @@ pub fn Packer.pack(edit self, values: [F64], edit output: List<u8>) {
   width = summary.width()
   if scaled_size(values.size, width, summary.awkward_count) >= raw_size(values.size) {
     output.push(raw_tag)
-    output.put_le64s(values, value => value.bits())
+    output.put_le64s(values, value => value.pattern())
     return
   }
 
@@ -53,7 +54,7 @@ pub fn Packer.pack(edit self, values: [F64], edit output: List<u8>) {
   if summary.awkward_count > 0 { @put_patches(values, edit output) }
 }
 
-simd fn Packer.put_patches(self, values: [F64], edit output: List<u8>) {
+simd fn Packer.put_patches<T: Double>(self, values: [T], edit output: List<u8>) {
   require values.size <= capacity
 
   for group in 0..values.size.ceil_div(search_group) {
@@ -67,7 +68,7 @@ simd fn Packer.put_patches(self, values: [F64], edit output: List<u8>) {
       position = start + found.trailing_zeros()
       if position >= values.size { return }  // The rest are left over from an earlier block.
       output.put_le16(u16(position))
-      output.put_le64(values[position].bits())
+      output.put_le64(values[position].pattern())
       found &= found - 1
     }
   }
@@ -116,18 +117,18 @@ fn are_in_order(patches: [u8], count: Count) -> Bool {
   true
 }
 
-pub simd fn Block.unpack(self, edit values: [F64]) {
+pub simd fn Block.unpack<T: Double>(self, edit values: [T]) {
   require values.size == @count
 
   match @contents {
     :raw(bytes) => {
-      for i in 0..values.size { values[i] = F64.from_bits(bytes.load_le64(8 * i)) }
+      for i in 0..values.size { values[i] = T.from_pattern(bytes.load_le64(8 * i)) }
     }
     :scaled(Scaled { places, width, base, packed, patches }) => {
       restorer = Restorer(base, places)
-      offsets.unpack(packed, width, edit values, offset => restorer.value(offset))
+      offsets.unpack(packed, width, edit values, offset => T.from_number(restorer.value(offset)))
       for at in 0..patches.size by patch_size {
-        values[patches.load_le16(at)] = F64.from_bits(patches.load_le64(at + 2))
+        values[patches.load_le16(at)] = T.from_pattern(patches.load_le64(at + 2))
       }
     }
   }

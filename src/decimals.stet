@@ -1,5 +1,7 @@
 // Turns doubles into integers by a power of ten, and back: at two places, 3.25 is 325.
 
+import ./doubles { Double }
+
 // 10^22 is the largest power of ten that a double holds exactly.
 pub const max_places = 22
 
@@ -25,19 +27,19 @@ const whole_numbers_middle = F64(3 << 51)
 
 // Sets each integer to its value times 10^places, rounded, or to `awkward` if the decoder wouldn't
 // get the value's exact bits back from that.
-pub simd fn scale(values: [F64], places: Places, edit integers: [Int]) -> Summary {
+pub simd fn scale<T: Double>(values: [T], places: Places, edit integers: [Int]) -> Summary {
   require integers.size == values.size
 
   power = powers_of_ten[places]
   var smallest = Int.max_value(), largest = awkward, awkward_count = 0
   for i, value in values {
-    shifted = value * power + whole_numbers_middle
+    shifted = value.number() * power + whole_numbers_middle
     rounded = shifted - whole_numbers_middle
     integer = Int.wrap(shifted.bits() -% whole_numbers_middle.bits())
 
     // Comparing bits tells the two zeros apart. NaNs and infinities are out of range.
     is_in_range = rounded.abs() <= F64(max_integer)
-    is_restored = is_in_range & (unscale(rounded, power).bits() == value.bits())
+    is_restored = is_in_range & (unscale(rounded, power).bits() == value.pattern())
 
     integers[i] = if is_restored { integer } else { awkward }
     smallest = min(smallest, if is_restored { integer } else { Int.max_value() })

@@ -2,12 +2,13 @@
 // every value is checked afterward.
 
 import ./decimals { Places }
+import ./doubles { Double }
 
 const sample_size = 32
 
 // Returns the places at which the sample packs smallest, if each awkward value takes `patch_bits`
 // more than the others. Of two that tie, it returns the fewer.
-pub fn choose_places(values: [F64], patch_bits: u8) -> Places {
+pub fn choose_places<T: Double>(values: [T], patch_bits: u8) -> Places {
   require not values.is_empty()
 
   // This takes every 31st of 1,024 values. Every 32nd would see only one field of records such as

@@ -1,0 +1,24 @@
+// The two ways that a caller can hold a double. An F64 has only one NaN, so a NaN's sign and
+// payload survive only in a u64. Values that are kept whole must therefore go by their patterns,
+// and never through `number`.
+
+pub trait Double: Plain {
+  pattern(self) -> u64 uses nothing
+  number(self) -> F64 uses nothing
+  from_pattern(pattern: u64) -> Self uses nothing
+  from_number(number: F64) -> Self uses nothing
+}
+
+pub F64 is Double {
+  fn pattern(self) -> u64 { @bits() }
+  fn number(self) -> F64 { self }
+  fn from_pattern(pattern: u64) -> F64 { F64.from_bits(pattern) }
+  fn from_number(number: F64) -> F64 { number }
+}
+
+pub u64 is Double {
+  fn pattern(self) -> u64 { self }
+  fn number(self) -> F64 { F64.from_bits(self) }
+  fn from_pattern(pattern: u64) -> u64 { pattern }
+  fn from_number(number: F64) -> u64 { number.bits() }
+}
