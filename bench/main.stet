@@ -1,0 +1,70 @@
+// Times the package on twenty million values of several kinds, and exits with 1 unless each kind
+// comes back bit for bit, within its size and in seconds.
+
+import floorpack
+import random
+
+const value_count = 20_000_000
+const rounds = 5
+const time_limit = 5s
+
+table Kind      | title: Str          | max_bytes: Int {
+  typed         | "typed, under 50 m" | 34_000_000
+  typical       | "1% computed"       | 36_000_000
+  half_computed | "50% computed"      | 140_000_000
+  noise         | "random bits"       | 160_019_548
+}
+
+fn make_up(kind: Kind, edit rng: random.Rng) -> F64 {
+  match kind {
+    :typed => dimension(edit rng, computed_share: 0.0)
+    :typical => dimension(edit rng, computed_share: 0.01)
+    :half_computed => dimension(edit rng, computed_share: 0.5)
+    :noise => F64.from_bits(rng.next())
+  }
+}
+
+fn dimension(edit rng: random.Rng, computed_share: F64) -> F64 {
+  if rng.chance(computed_share) {
+    50.0 * rng.float()
+  } else {
+    F64.from_decimal(rng.below(5000), -2)
+  }
+}
+
+// Prints the best times for one kind, and returns whether it met its limits.
+fn measure(kind: Kind) -> Bool {
+  var rng = random.new(1)
+  values = List.filled_by(value_count, _ => make_up(kind, edit rng))
+
+  var pack_time = 1h, unpack_time = 1h, size = 0, is_exact = true
+  for _ in 0..rounds {
+    started = Clock.monotonic()
+    bytes = floorpack.pack(values)
+    packed = Clock.monotonic()
+    restored = floorpack.unpack(bytes)
+    unpack_time = min(unpack_time, Clock.monotonic() - packed)
+    pack_time = min(pack_time, packed - started)
+    size = bytes.size
+    is_exact = is_exact and have_same_bits(values, restored)
+  }
+
+  percent = (100.0 * F64(size) / F64(8 * value_count)).to_fixed(1)
+  times = "pack {pack_time.ms()} ms, unpack {unpack_time.ms()} ms"
+  verdict = if is_exact { "exact" } else { "NOT EXACT" }
+  Console.print("{kind.title}: {size.with_commas()} bytes ({percent}%), {times}, {verdict}")
+  is_exact and size <= kind.max_bytes and pack_time + unpack_time <= time_limit
+}
+
+fn have_same_bits(a: [F64], b: [F64]) -> Bool {
+  if a.size != b.size { return false }
+  for i, value in a {
+    if value.bits() != b[i].bits() { return false }
+  }
+
+  true
+}
+
+fn main() -> u8 {
+  if Kind.all.all(kind => measure(kind)) { 0 } else { 1 }
+}
