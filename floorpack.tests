@@ -53,6 +53,12 @@ test "dimensions and special values come back, at the edges of rows and blocks" 
   expect bits_of(unpack(pack(values))) == bits_of(values)
 }
 
+test "a short last block is patched at its own positions only" {
+  var values = [2.4; 1030]
+  (values[10], values[1026]) = (-0.0, -0.0)
+  expect bits_of(unpack(pack(values))) == bits_of(values)
+}
+
 test "a block of dimensions under 50 m shrinks to less than a quarter" (seed: u32) {
   var rng = random.new(seed)
   var values = List.filled_by(1024, _ => F64.from_decimal(rng.below(5000), -2))

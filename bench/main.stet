@@ -8,20 +8,35 @@ const value_count = 20_000_000
 const rounds = 5
 const time_limit = 5s
 
-table Kind      | title: Str          | max_bytes: Int {
-  typed         | "typed, under 50 m" | 34_000_000
-  typical       | "1% computed"       | 36_000_000
-  half_computed | "50% computed"      | 140_000_000
-  noise         | "random bits"       | 160_019_548
+table Kind      | title: Str                | max_bytes: Int {
+  typed         | "typed, under 50 m"       | 34_000_000
+  typical       | "1% computed"             | 36_000_000
+  half_computed | "50% computed"            | 140_000_000
+  noise         | "random bits"             | 160_019_548
+  every_width   | "every width, 1% special" | 72_000_000
 }
 
-fn make_up(kind: Kind, edit rng: random.Rng) -> F64 {
+// Returns the bit pattern of the value at this index.
+fn make_up(kind: Kind, index: Size, edit rng: random.Rng) -> u64 {
   match kind {
-    :typed => dimension(edit rng, computed_share: 0.0)
-    :typical => dimension(edit rng, computed_share: 0.01)
-    :half_computed => dimension(edit rng, computed_share: 0.5)
-    :noise => F64.from_bits(rng.next())
+    :typed => dimension(edit rng, computed_share: 0.0).bits()
+    :typical => dimension(edit rng, computed_share: 0.01).bits()
+    :half_computed => dimension(edit rng, computed_share: 0.5).bits()
+    :noise => rng.next()
+    :every_width if rng.chance(0.01) => special(edit rng)
+    :every_width => {
+      block = index / 1024
+      spread = 1 << (block % 53)
+      F64.from_decimal(rng.below(spread) - spread / 2, -(block % 23)).bits()
+    }
   }
+}
+
+// Returns negative zero, an infinity, or a NaN with a random sign and payload.
+fn special(edit rng: random.Rng) -> u64 {
+  sign = u64(1 << 63)
+  infinity = F64.infinity().bits()
+  [sign, infinity, sign | infinity, rng.next() | infinity][rng.below(4)]
 }
 
 fn dimension(edit rng: random.Rng, computed_share: F64) -> F64 {
@@ -35,9 +50,11 @@ fn dimension(edit rng: random.Rng, computed_share: F64) -> F64 {
 // Prints the best times for one kind, and returns whether it met its limits.
 fn measure(kind: Kind) -> Bool {
   var rng = random.new(1)
-  values = List.filled_by(value_count, _ => make_up(kind, edit rng))
+  patterns = List.filled_by(value_count, index => make_up(kind, index, edit rng))
+  values = patterns.map(pattern => F64.from_bits(pattern))
+  var is_exact = floorpack.unpack_bits(floorpack.pack_bits(patterns)) == patterns
 
-  var pack_time = 1h, unpack_time = 1h, size = 0, is_exact = true
+  var pack_time = 1h, unpack_time = 1h, size = 0
   for _ in 0..rounds {
     started = Clock.monotonic()
     bytes = floorpack.pack(values)
