@@ -99,6 +99,13 @@ fn unpack_doubles<T: Double>(input: [u8], max_values: Size) -> List<T> fails Ref
 type Parsed { count: Size, blocks: List<Block> }
 
 fn parse(input: [u8]) -> Parsed fails Refusal {
+  claim never panics
+
+  // Nothing is accepted unless its last four bytes are the checksum of all the rest.
+  claim if succeeds {
+    input.size >= 16 and input.le32(input.size - 4) == crc.crc32c(0, input[..input.size - 4])
+  }
+
   count = read_header(input)
   var parsed = List<Block>(), at: Size = header_size
   for start in 0..count by blocks.capacity {

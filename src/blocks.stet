@@ -82,6 +82,8 @@ type Scaled { places: Places, width: Width, base: Integer, packed: [u8], patches
 
 // Checks the block of `count` values that the input starts with.
 pub fn parse(input: [u8], count: Count) -> Block fails Flaw {
+  claim if succeeds { result.byte_size <= input.size }
+
   if input.first() == raw_tag {
     raw = input.slice(1, raw_size(count)) else fail :truncated
     return Block { count, byte_size: raw_size(count), contents: :raw(raw) }
