@@ -11,3 +11,10 @@
 4. No input crashes my drawing program.
 5. Dimensions that were typed by hand shrink to a fraction of their size, even with a few awkward values among them.
 6. Twenty million dimensions pack and unpack in seconds, and unpacking is the quicker.
+
+## Other rules
+- Bytes after the end of the packed data are refused, and so is any version of the format but 1.
+- Unpacking is all or nothing: one damaged block means that no values are returned.
+- Data that has only one meaning is accepted even if `pack` wouldn't have written it, such as a block that's wider than it needs to be, or whose padding isn't zero.
+- Only a value that fails the check is kept whole. One that passes but lies far from the others, such as a map coordinate among wall lengths, widens every offset in its block.
+- No values at all pack to 16 bytes.
