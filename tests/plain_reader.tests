@@ -40,6 +40,8 @@ fn read_block(bytes: [u8], edit at: Int, count: Int) -> List<u64>? {
   }
 
   at += 32 * stripes
+  if at > bytes.size { return none }
+
   var previous = -1
   for _ in 0..patch_count {
     position = Int(try read_number(bytes, edit at, 2))
@@ -94,7 +96,7 @@ test "both readers restore what was packed" (seed: u32) {
 }
 
 // The checksum stops almost all random damage, so this corrects it to reach the code behind it.
-test "both readers accept the same forged data, and read it alike" (seed: u32) {
+fn compare_on_forged_data(seed: u32) {
   var rng = random.new(seed)
   original = floorpack.pack_bits(any_run(edit rng, 20 + seed % 30))
   end = original.size - 4
@@ -108,4 +110,12 @@ test "both readers accept the same forged data, and read it alike" (seed: u32) {
       expect floorpack.unpack_bits(bytes) fails _
     }
   }
+}
+
+test "both readers accept the same forged data, and read it alike" (seed: u32) {
+  compare_on_forged_data(seed)
+}
+
+test "both readers refuse a block whose padding runs past the end" {
+  compare_on_forged_data(4274124664)
 }
