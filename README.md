@@ -10,7 +10,7 @@ Add it to your program with `stet add DIR plans/floorpack`, where DIR is this fo
 import plans/floorpack
 
 fn main() -> u8 {
-  bytes = floorpack.pack([4.25, 3.6, 0.9, 2.1, 5.75, 3.05, 1.2, -0.0])
+  bytes = floorpack.pack([4.25, 3.6, 0.9, 2.1, 5.75, 3.05, 1.2, 0.12])
   dimensions = floorpack.unpack(bytes, max_values: 1_000_000) catch refusal {
     Log.line("can't open the plan: {refusal}")
     return 1
