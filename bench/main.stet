@@ -1,5 +1,5 @@
 // Times the package on twenty million values of several kinds, and exits with 1 unless each kind
-// comes back bit for bit, within its size and in seconds.
+// packs to the expected bytes and comes back bit for bit, within its size and in seconds.
 
 import floorpack
 import random
@@ -8,12 +8,13 @@ const value_count = 20_000_000
 const rounds = 5
 const time_limit = 5s
 
-table Kind      | title: Str                | max_bytes: Int {
-  typed         | "typed, under 50 m"       | 34_000_000
-  typical       | "1% computed"             | 36_000_000
-  half_computed | "50% computed"            | 140_000_000
-  noise         | "random bits"             | 160_019_548
-  every_width   | "every width, 1% special" | 72_000_000
+// The checksums are of what the first version of the package wrote.
+table Kind      | title: Str                | max_bytes: Int | checksum: u32 {
+  typed         | "typed, under 50 m"       | 34_000_000     | 0x88b2_8b10
+  typical       | "1% computed"             | 36_000_000     | 0x71d3_9013
+  half_computed | "50% computed"            | 140_000_000    | 0x71d0_e314
+  noise         | "random bits"             | 160_019_548    | 0x9061_4d11
+  every_width   | "every width, 1% special" | 72_000_000     | 0x673f_0c61
 }
 
 // Returns the bit pattern of the value at this index.
@@ -52,7 +53,7 @@ fn measure(kind: Kind) -> Bool {
   var rng = random.new(1)
   patterns = List.filled_by(value_count, index => make_up(kind, index, edit rng))
   values = patterns.map(pattern => F64.from_bits(pattern))
-  var is_exact = floorpack.unpack_bits(floorpack.pack_bits(patterns)) == patterns
+  var is_exact = patterns_come_back(patterns, kind.checksum)
 
   var pack_time = 1h, unpack_time = 1h, size = 0
   for _ in 0..rounds {
@@ -71,6 +72,11 @@ fn measure(kind: Kind) -> Bool {
   verdict = if is_exact { "exact" } else { "NOT EXACT" }
   Console.print("{kind.title}: {size.with_commas()} bytes ({percent}%), {times}, {verdict}")
   is_exact and size <= kind.max_bytes and pack_time + unpack_time <= time_limit
+}
+
+fn patterns_come_back(patterns: [u64], checksum: u32) -> Bool {
+  bytes = floorpack.pack_bits(patterns)
+  bytes.ends_with(checksum.le_bytes()) and floorpack.unpack_bits(bytes) == patterns
 }
 
 fn have_same_bits(a: [F64], b: [F64]) -> Bool {

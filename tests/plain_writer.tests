@@ -1,0 +1,108 @@
+// Compares the package with a slow writer that takes one value at a time, and shares none of its
+// code. The two have to write the same bytes, which are those that the package has always written.
+
+import crc
+import floorpack
+import random
+import ./samples { any_run }
+
+// An integer is none if its value is awkward.
+type Scaled { integers: List<Int?>, base: Int, width: Int, awkward_count: Int }
+
+fn integer_of(pattern: u64, places: Int) -> Int? {
+  power = F64.from_decimal(1, places)
+  limit = (1 << 51) - 1
+  integer = try (F64.from_bits(pattern) * power).round_half_even().to_int(-limit, limit)
+  if (F64(integer) / power).bits() == pattern { integer } else { none }
+}
+
+fn scale(patterns: [u64], places: Int) -> Scaled {
+  integers = patterns.map(pattern => integer_of(pattern, places))
+  found = integers.filter_map(integer => integer)
+  base = found.min() else 0
+  width = u64((found.max() else 0) - base).bit_width()
+  Scaled { integers, base, width, awkward_count: patterns.size - found.size }
+}
+
+fn choose_places(patterns: [u64]) -> Int {
+  sample = List.filled_by(32, i => patterns[(i + 1) * patterns.size / 33])
+  var best = 0, best_bits = Int.max_value()
+  for places in 0..=22 {
+    scaled = scale(sample, places)
+    bits = 32 * scaled.width + 80 * scaled.awkward_count
+    if bits < best_bits { (best, best_bits) = (places, bits) }
+    if 32 * scaled.width >= best_bits { break }
+  }
+
+  best
+}
+
+fn scaled_block(patterns: [u64]) -> List<u8> {
+  places = choose_places(patterns)
+  Scaled { integers, base, width, awkward_count } = scale(patterns, places)
+  var bytes: List<u8> = [u8(places), u8(width)]
+  bytes.put_le16(u16(awkward_count))
+  bytes.put_le_i64(base)
+
+  var words = List.filled((patterns.size.ceil_div(4) * width).ceil_div(64) * 4, u64(0))
+  for i, integer in integers {
+    offset = u64((integer else base) - base)
+    for bit in 0..width {
+      place = i / 4 * width + bit
+      words[place / 64 * 4 + i % 4] |= ((offset >> bit) & 1) << (place % 64)
+    }
+  }
+
+  for word in words { bytes.put_le64(word) }
+  for position, integer in integers {
+    if integer is none {
+      bytes.put_le16(u16(position))
+      bytes.put_le64(patterns[position])
+    }
+  }
+
+  bytes
+}
+
+fn plain_pack(patterns: [u64]) -> List<u8> {
+  var bytes: List<u8> = ['F', 'P', 'K', 1]
+  bytes.put_le64(u64(patterns.size))
+  for block in patterns.chunks(1024) {
+    var raw: List<u8> = [255]
+    for pattern in block { raw.put_le64(pattern) }
+    scaled = scaled_block(block)
+    bytes.extend(if scaled.size < raw.size { scaled } else { raw })
+  }
+
+  bytes.put_le32(crc.crc32c(0, bytes))
+  bytes
+}
+
+fn compare_writers(patterns: [u64]) {
+  expect floorpack.pack_bits(patterns) == plain_pack(patterns)
+
+  values = patterns.map(pattern => F64.from_bits(pattern))
+  expect floorpack.pack(values) == plain_pack(values.map(value => value.bits()))
+}
+
+test "both writers agree on any bit patterns" (patterns: List<u64>) { compare_writers(patterns) }
+
+test "both writers agree on any values" (values: List<F64>) {
+  compare_writers(values.map(value => value.bits()))
+}
+
+test "both writers agree on a short run of decimals" (seed: u32) {
+  var rng = random.new(seed)
+  compare_writers(any_run(edit rng, seed % 200))
+}
+
+test "both writers agree on a full block, and one after it" (seed: u32) {
+  var rng = random.new(seed)
+  compare_writers(any_run(edit rng, 1024) + any_run(edit rng, seed % 1025))
+}
+
+test "both writers agree on the walls of a flat" {
+  walls = [4.25, 3.6, 0.9, 2.1, 5.75, 3.05, 1.2, 0.12, 2.85, 6.4, 0.762, 1.65].repeat(100)
+  others = [F64(4.25).hypot(3.6), 0.1 + 0.2, -0.0, F64.nan()]
+  compare_writers((others + walls + others).map(value => value.bits()))
+}
