@@ -44,3 +44,35 @@ test "restoring matches a plain conversion" (a: Integer, b: Integer, places: Pla
   restored = Restorer(min(a, b), places).value(u64((a - b).abs()))
   expect restored.bits() == F64.from_decimal(max(a, b), -places).bits()
 }
+
+test "each reciprocal is too close to round a quotient the wrong way" {
+  places = each(0..=max_places)
+  power = powers_of_ten[places]
+
+  // These are shares of the quotient: what `high + low` is off by, and the rounding of
+  // `whole * low`. A fused multiply-add gives the exact remainder of a division.
+  remainder = power.low.mul_add(-power.value, power.high.mul_add(-power.value, 1.0))
+  error = remainder.abs() + (power.low * power.value).abs() / F64(1 << 53)
+  expect error * F64(5.pow(places)) * F64(1 << 54) < 0.5
+}
+
+test "unscaling matches a division, where the quotient is nearest to halfway" {
+  places = each(1..=max_places)
+  power = powers_of_ten[places]
+  modulus = i128(5.pow(places))
+
+  // If whole * 2^shift is next to a multiple of 5^places, the quotient has a long run of equal bits
+  // after its first `shift` places.
+  var inverse = i128(1)
+  for _shift in 0..110 {
+    for nearest in [inverse, modulus - inverse] {
+      for size in 0..=52 {
+        whole = F64(Int(nearest + i128(1 << size) / modulus * modulus))
+        expect power.unscale(whole) == whole / power.value
+        expect power.unscale(-whole) == -whole / power.value
+      }
+    }
+
+    inverse = if inverse % 2 == 0 { inverse / 2 } else { (inverse + modulus) / 2 }
+  }
+}
