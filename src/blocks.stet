@@ -10,67 +10,88 @@
 //
 // If that wouldn't be smaller, the block is raw: the byte 255, and then 8 bytes for each double.
 
-import ./decimals { Integer, Places, Restorer }
+import ./decimals { Integer, Places, Restorer, Wholes }
 import ./doubles { Double }
 import ./offsets { Width }
 import ./sampling
 
-pub const capacity = 1024
+pub const capacity = decimals.capacity
 
 const raw_tag = 255
 const scaled_header_size = 12
 const patch_size = 10
 
-// The search for awkward values tests this many at once.
-const search_group = 32
+// The search for awkward values writes this many positions for each 64 values, whether or not it
+// finds them, since a loop that stopped at the last one would be mispredicted.
+const usual_finds = 6
 
 pub type Count = Int where 1 <= it <= capacity
 pub type Flaw = truncated | malformed
 
 // Holds the working space for one block, so that it isn't cleared for each.
-pub type Packer { integers: [Int; capacity] }
+pub type Packer { wholes: Wholes, positions: [u16; capacity + usual_finds] }
 
-pub fn Packer.new() -> Packer { Packer { integers: [0; capacity] } }
+pub fn Packer.new() -> Packer {
+  Packer { wholes: Wholes(), positions: [0; capacity + usual_finds] }
+}
 
-pub fn Packer.pack<T: Double>(edit self, values: [T], edit output: List<u8>) {
+pub simd fn Packer.pack<T: Double>(edit self, values: [T], edit output: List<u8>) {
   require 1 <= values.size <= capacity
 
   // A block never grows by more than one byte.
   tested claim output.size <= old output.size + 8 * values.size + 1
 
   places = sampling.choose_places(values, 8 * patch_size)
-  summary = decimals.scale(values, places, edit @integers[..values.size])
+  summary = @wholes.scale(values, places)
   width = summary.width()
-  if scaled_size(values.size, width, summary.awkward_count) >= raw_size(values.size) {
+  size = scaled_size(values.size, width, summary.awkward_count)
+  if size >= raw_size(values.size) {
     output.push(raw_tag)
     output.put_le64s(values, value => value.pattern())
     return
   }
 
-  output.extend([u8(places), u8(width)])
-  output.put_le16(u16(summary.awkward_count))
-  output.put_le_i64(summary.smallest)
-  offsets.pack(@integers[..values.size], summary.smallest, width, edit output)
-  if summary.awkward_count > 0 { @put_patches(values, edit output) }
+  start = output.size
+  output.grow_by(size, 0)
+  edit block = output[start..]
+  (block[0], block[1]) = (u8(places), u8(width))
+  block.store_le16(2, u16(summary.awkward_count))
+  block.store_le64(4, u64.wrap(summary.smallest))
+
+  patches_start = scaled_header_size + offsets.packed_size(values.size, width)
+  @put_offsets(values.size, summary.smallest, width, edit block[scaled_header_size..patches_start])
+  if summary.awkward_count > 0 { @put_patches(values, edit block[patches_start..]) }
 }
 
-simd fn Packer.put_patches<T: Double>(self, values: [T], edit output: List<u8>) {
+simd fn Packer.put_offsets(self, count: Count, base: Integer, width: Width, edit packed: [u8]) {
+  offsets.pack(@wholes.numbers, count, width, edit packed, whole => decimals.offset_of(whole, base))
+}
+
+simd fn Packer.put_patches<T: Double>(edit self, values: [T], edit patches: [u8]) {
   require values.size <= capacity
 
-  for group in 0..values.size.ceil_div(search_group) {
-    start = group * search_group
-    var found = u32(0)
-    for i in 0..search_group {
-      found |= if @integers[start + i] == decimals.awkward { u32(1) << i } else { 0 }
+  var found: Size = 0
+  for word in 0..values.size.ceil_div(64) {
+    var marks = @wholes.marks_in(word)
+    count = marks.count_ones()
+    edit usual = @positions[found..found + usual_finds]
+    for i in 0..usual_finds {
+      usual[i] = u16(64 * word + marks.trailing_zeros())
+      marks &= marks -% 1
     }
 
-    while found != 0 {
-      position = start + found.trailing_zeros()
-      if position >= values.size { return }  // The rest are left over from an earlier block.
-      output.put_le16(u16(position))
-      output.put_le64(values[position].pattern())
-      found &= found - 1
+    for i in usual_finds..count {
+      @positions[found + i] = u16(64 * word + marks.trailing_zeros())
+      marks &= marks -% 1
     }
+
+    found += count
+  }
+
+  for i, position in @positions[..found] {
+    edit patch = patches.chunk(i, patch_size)
+    patch.store_le16(0, position)
+    patch.store_le64(2, values[position].pattern())
   }
 }
 

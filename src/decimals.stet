@@ -1,5 +1,6 @@
 // Turns doubles into integers by a power of ten, and back: at two places, 3.25 is 325.
 
+import cpu/simd512
 import ./doubles { Double }
 
 // 10^22 is the largest power of ten that a double holds exactly.
@@ -9,8 +10,11 @@ pub const max_places = 22
 // in a double's fraction.
 pub const max_integer = (1 << 51) - 1
 
-// Stands in for a value that no integer would restore. It's below every real integer.
-pub const awkward = Int.min_value()
+// The most values that are scaled by one power of ten.
+pub const capacity = 1024
+
+// `scale` works on this many values at once.
+const row_size = 8
 
 pub type Places = Int where 0 <= it <= max_places
 pub type Integer = Int where -max_integer <= it <= max_integer
@@ -34,30 +38,137 @@ const powers_of_ten = List.filled_by(max_places + 1, places => Power(places))
 const whole_numbers_start = F64(1 << 52)
 const whole_numbers_middle = F64(3 << 51)
 
-// Sets each integer to its value times 10^places, rounded, or to `awkward` if the decoder wouldn't
-// get the value's exact bits back from that.
-pub simd fn scale<T: Double>(values: [T], places: Places, edit integers: [Int]) -> Summary {
-  require integers.size == values.size
+const negative_zero = u64(1 << 63)
 
+// A block's values as whole numbers. An awkward value's whole is NaN, and its bit in `marks` is
+// set.
+pub type Wholes { pub readonly numbers: [F64; capacity], marks: [u8; capacity / 8] }
+
+pub fn Wholes.new() -> Wholes {
+  Wholes { numbers: [0.0; capacity], marks: [0; capacity / 8] }
+}
+
+// Returns a bit for each awkward value among the 64 that start at 64 * word.
+pub inline fn Wholes.marks_in(self, word: Int) -> u64 {
+  require 0 <= word < capacity / 64
+
+  @marks.load_le64(8 * word)
+}
+
+// Sets each whole to its value times 10^places, rounded, or marks it as awkward if the decoder
+// wouldn't get the value's exact bits back from that. Up to the next multiple of 64, the wholes
+// after the last are NaN and aren't marked.
+pub simd fn Wholes.scale<T: Double>(edit self, values: [T], places: Places) -> Summary {
+  require values.size <= capacity
+
+  simd512.enable()
   power = powers_of_ten[places]
-  var smallest = Int.max_value(), largest = awkward, awkward_count = 0
-  for i, value in values {
-    shifted = value.number().mul_add(power.value, whole_numbers_middle)
-    rounded = shifted - whole_numbers_middle
-    integer = Int.wrap(shifted.bits() -% whole_numbers_middle.bits())
-
-    // Comparing bits tells the two zeros apart. NaNs and infinities are out of range.
-    is_in_range = rounded.abs() <= F64(max_integer)
-    is_restored = is_in_range & (power.unscale(rounded).bits() == value.pattern())
-
-    integers[i] = if is_restored { integer } else { awkward }
-    smallest = min(smallest, if is_restored { integer } else { Int.max_value() })
-    largest = max(largest, integers[i])
-    awkward_count += Int(not is_restored)
+  var bounds = Bounds {}
+  full_rows = values.size / row_size
+  for row in 0..full_rows {
+    @marks[row] =
+      bounds.scale_row(values.chunk(row, row_size), power, edit @numbers.chunk(row, row_size))
   }
 
-  if awkward_count == values.size { return Summary { smallest: 0, largest: 0, awkward_count } }
-  Summary { smallest, largest, awkward_count }
+  if values.size % 64 != 0 {
+    for row in full_rows..values.size.round_up(64) / row_size {
+      @numbers.chunk(row, row_size).fill(F64.nan())
+      @marks[row] = 0
+    }
+
+    rest = values[full_rows * row_size..]
+    var last = [T.from_number(F64.nan()); row_size]
+    for i in 0..row_size {
+      if i < rest.size { last[i] = rest[i] }
+    }
+
+    marks = bounds.scale_row(last, power, edit @numbers.chunk(full_rows, row_size))
+    @marks[full_rows] = marks & ((u8(1) << rest.size) - 1)
+  }
+
+  var awkward_count = 0
+  for word in 0..values.size.ceil_div(64) { awkward_count += @marks_in(word).count_ones() }
+
+  bounds.summary(awkward_count, values.size)
+}
+
+// Returns what `scale` would for a sample, which is some whole rows. Call it from a `simd fn`.
+pub inline fn summarize<T: Double, n>(sample: [T; n], places: Places) -> Summary {
+  require n % row_size == 0
+
+  simd512.enable()
+  power = powers_of_ten[places]
+  var bounds = Bounds {}, wholes = [0.0; row_size], awkward_count = 0
+  for row in 0..n / row_size {
+    awkward_count += bounds.scale_row(sample.chunk(row, row_size), power, edit wholes).count_ones()
+  }
+
+  bounds.summary(awkward_count, n)
+}
+
+// The smallest and largest wholes so far, in each lane.
+type Bounds {
+  smallest: [F64; row_size] = [F64.infinity(); row_size],
+  largest: [F64; row_size] = [-F64.infinity(); row_size],
+}
+
+// Returns a bit for each awkward value.
+inline fn Bounds.scale_row<T: Double>(edit self, row: [T], power: Power, edit wholes: [F64]) -> u8 {
+  require row.size == row_size, wholes.size == row_size
+
+  var marks = u8(0)
+  for lane in 0..row_size {
+    value = row[lane].number()
+
+    // The nearest integer in range is the only one that could restore the value. Finding it this
+    // way also gets rid of NaN, which would make `bits` slower.
+    scaled = greater(lesser(value * power.value, F64(max_integer)), F64(-max_integer))
+    rounded = (scaled + whole_numbers_middle) - whole_numbers_middle
+    is_restored = (power.unscale(rounded) == value) & (scaled.bits() != negative_zero)
+
+    whole = if is_restored { rounded } else { F64.nan() }
+    wholes[lane] = whole
+    @smallest[lane] = lesser(whole, @smallest[lane])
+    @largest[lane] = greater(whole, @largest[lane])
+    marks |= if is_restored { 0 } else { u8(1) << lane }
+  }
+
+  marks
+}
+
+inline fn Bounds.summary(self, awkward_count: Size, count: Size) -> Summary {
+  if awkward_count == count { return Summary { smallest: 0, largest: 0, awkward_count } }
+
+  Summary {
+    smallest: to_integer(fold_row(@smallest, (a, b) => lesser(a, b))),
+    largest: to_integer(fold_row(@largest, (a, b) => greater(a, b))),
+    awkward_count,
+  }
+}
+
+inline fn fold_row(row: [F64; row_size], join: fn(F64, F64) -> F64) -> F64 {
+  var half = [0.0; 4]
+  for i in 0..4 { half[i] = join(row[i], row[i + 4]) }
+  join(join(half[0], half[2]), join(half[1], half[3]))
+}
+
+inline fn to_integer(whole: F64) -> Integer {
+  whole.to_int(-max_integer, max_integer) else panic("every whole is in range")
+}
+
+// Each of these is one instruction, and returns b if a is NaN.
+inline fn lesser(a: F64, b: F64) -> F64 {
+  if a < b { a } else { b }
+}
+
+inline fn greater(a: F64, b: F64) -> F64 {
+  if a > b { a } else { b }
+}
+
+// Returns a whole's offset from a base that's no larger, or 0 for NaN.
+pub inline fn offset_of(whole: F64, base: Integer) -> u64 {
+  shifted = greater(whole + (whole_numbers_start - F64(base)), whole_numbers_start)
+  shifted.bits() ^ whole_numbers_start.bits()
 }
 
 // Returns the fewest bits that hold each integer's offset from the smallest.

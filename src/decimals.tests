@@ -1,32 +1,44 @@
 import random
 
-fn integer_of(value: F64, places: Places) -> Int {
-  var integers = [0]
-  _ = scale([value], places, edit integers)
-  integers[0]
+// Returns the integer for each value, or none if it's awkward.
+fn scale(values: [F64], places: Places) -> (List<Int?>, Summary) {
+  var wholes = Wholes()
+  summary = wholes.scale(values, places)
+  for i in 0..values.size.round_up(64) {
+    is_marked = (wholes.marks_in(i / 64) >> (i % 64)) & 1 == 1
+    expect wholes.numbers[i].is_nan() == (is_marked or i >= values.size)
+    expect i < values.size or not is_marked
+  }
+
+  (wholes.numbers[..values.size].map(whole => whole.to_int()), summary)
 }
 
+fn integer_of(value: F64, places: Places) -> Int? { scale([value], places).0[0] }
+
 test "dimensions become integers, and the summary leaves out the awkward ones" {
-  var integers = [0; 5]
-  summary = scale([3.25, -0.07, 1000.005, 0.0, 4.35], 2, edit integers)
-  expect integers == [325, -7, awkward, 0, 435]
+  (integers, summary) = scale([3.25, -0.07, 1000.005, 0.0, 4.35], 2)
+  expect integers == [325, -7, none, 0, 435]
   expect summary == Summary { smallest: -7, largest: 435, awkward_count: 1 }
   expect summary.width() == 9
 }
 
 test "special values are awkward at every power of ten" {
   values = [-0.0, F64.nan(), F64.infinity(), -F64.infinity(), F64.max_value(), F64.from_bits(1)]
-  var integers = [0; 6]
-  summary = scale(values, each(0..=max_places), edit integers)
+  (integers, summary) = scale(values, each(0..=max_places))
   expect summary == Summary { smallest: 0, largest: 0, awkward_count: 6 }
-  expect integers == [awkward; 6]
+  expect integers.all(integer => integer is none)
+}
+
+test "an awkward value gets the offset 0" {
+  expect [12.0, F64.nan(), 17.0, 10.0].map(whole => offset_of(whole, 10)) == [2, 0, 7, 0]
+  expect offset_of(F64(max_integer), -max_integer) == u64(2 * max_integer)
 }
 
 test "the ends of the integers' range" {
   for sign in [1, -1] {
     expect integer_of(F64(sign * max_integer), 0) == sign * max_integer
-    expect integer_of(F64(sign * (max_integer + 1)), 0) == awkward
-    expect integer_of(F64(sign) * (F64(max_integer) + 0.25), 0) == awkward
+    expect integer_of(F64(sign * (max_integer + 1)), 0) is none
+    expect integer_of(F64(sign) * (F64(max_integer) + 0.25), 0) is none
   }
 }
 

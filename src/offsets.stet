@@ -20,26 +20,51 @@ pub fn packed_size(count: Size, width: Width) -> Int {
   (count.ceil_div(lanes) * width).ceil_div(64) * stripe_size
 }
 
-// Appends each integer's offset from base, which has to fit the width. An integer below the base
-// is a placeholder, and gets the offset 0.
-pub simd fn pack(integers: [Int], base: Int, width: Width, edit output: List<u8>) {
-  start = output.size
-  output.grow_by(packed_size(integers.size, width), 0)
-  edit packed = output[start..]
+// Fills `packed` with what `offset_of` makes of the first `count` items, which has to fit the
+// width. Up to the next multiple of 16, there have to be more items, whose offsets are 0. Call it
+// from a `simd fn`.
+pub inline fn pack<T: Plain>(
+  items: [T],
+  count: Size,
+  width: Width,
+  edit packed: [u8],
+  offset_of: fn(T) -> u64,
+) {
+  require count.round_up(16) <= items.size, packed.size == packed_size(count, width)
 
-  var writer = Writer {}, at: Size = 0
-  while at + lanes <= integers.size {
-    writer.add(offsets_from(base, integers[at..at + lanes]), width, edit packed)
-    at += lanes
+  if width <= 16 {
+    pack_groups<4, T>(items, count, width, edit packed, offset_of)
+  } else if width <= 32 {
+    pack_groups<2, T>(items, count, width, edit packed, offset_of)
+  } else {
+    pack_groups<1, T>(items, count, width, edit packed, offset_of)
+  }
+}
+
+// Joins each `rows` rows into a single wider one, so that there are fewer to place in the stripes.
+inline fn pack_groups<rows, T: Plain>(
+  items: [T],
+  count: Size,
+  width: Width,
+  edit packed: [u8],
+  offset_of: fn(T) -> u64,
+) {
+  require rows * width <= 64
+
+  var writer = Writer {}
+  for index in 0..count.ceil_div(rows * lanes) {
+    group = items.chunk(index, rows * lanes)
+    var joined = [u64(0); lanes]
+    for row in 0..rows {
+      for lane in 0..lanes {
+        joined[lane] |= offset_of(group[row * lanes + lane]) <<% (row * width)
+      }
+    }
+
+    writer.add(joined, rows * width, edit packed)
   }
 
-  if at < integers.size {
-    var last = [base; lanes]
-    last[..integers.size - at].copy_from(integers[at..])
-    writer.add(offsets_from(base, last), width, edit packed)
-  }
-
-  if writer.pending_bits > 0 { writer.store(edit packed) }
+  if writer.position < packed.size { writer.store(edit packed) }
 }
 
 // Sets each of the values to what convert makes of its offset. Call it from a `simd fn`.
@@ -67,15 +92,6 @@ pub inline fn unpack<T: Plain>(
   }
 }
 
-inline fn offsets_from(base: Int, integers: [Int]) -> Row {
-  require integers.size == lanes
-
-  // The distance between any two Ints fits a u64, so the wrapped difference is the true one.
-  var row = [u64(0); lanes]
-  for lane in 0..lanes { row[lane] = u64.wrap(max(integers[lane], base) -% base) }
-  row
-}
-
 // Holds the stripe that's being filled, and the byte at which it will be stored.
 type Writer {
   pending: Row = [0; lanes],
@@ -83,7 +99,9 @@ type Writer {
   position: Size = 0,
 }
 
-inline fn Writer.add(edit self, row: Row, width: Width, edit packed: [u8]) {
+inline fn Writer.add(edit self, row: Row, width: Int, edit packed: [u8]) {
+  require 0 <= width <= 64
+
   for lane in 0..lanes { @pending[lane] |= row[lane] <<% @pending_bits }
   room = 64 - @pending_bits
   if width < room {
@@ -92,7 +110,7 @@ inline fn Writer.add(edit self, row: Row, width: Width, edit packed: [u8]) {
     @store(edit packed)
 
     // The bits that didn't fit begin the next stripe.
-    for lane in 0..lanes { @pending[lane] = row[lane] >> room }
+    for lane in 0..lanes { @pending[lane] = (row[lane] >> 1) >> (room - 1) }
     @pending_bits = width - room
   }
 }

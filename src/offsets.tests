@@ -21,8 +21,8 @@ test "every width matches the plain layout, and is read back" {
     for count in [0, 1, 2, 3, 4, 5, 63, 255, 256, 257, 1024] {
       largest = (1 << width) - 1
       offsets = List.filled_by(count, i => if i % 7 == 0 { largest } else { rng.below(1 << width) })
-      var packed = List<u8>()
-      pack(offsets.map(offset => offset - 500), -500, width, edit packed)
+      var packed = List.filled(packed_size(count, width), u8(99))
+      pack(offsets + [0; 15], count, width, edit packed, offset => u64(offset))
       expect packed == plain_pack(offsets, width)
 
       var unpacked = List.filled(count, -1)
@@ -30,11 +30,4 @@ test "every width matches the plain layout, and is read back" {
       expect unpacked == offsets
     }
   }
-}
-
-test "a placeholder gets the offset 0, and earlier output is kept" {
-  var packed: List<u8> = [99]
-  pack([12, Int.min_value(), 17, 10, Int.min_value()], 10, 3, edit packed)
-  expect packed[0] == 99
-  expect packed[1..] == plain_pack([2, 0, 7, 0, 0], 3)
 }
