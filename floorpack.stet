@@ -75,7 +75,8 @@ fn pack_doubles<T: Double>(values: [T]) -> List<u8> {
   output.push(version)
   output.put_le64(u64(values.size))
   for start in 0..values.size by blocks.capacity {
-    packer.pack(values[start..min(start + blocks.capacity, values.size)], edit output)
+    end = min(start + blocks.capacity, values.size)
+    packer.pack(values[start..end], values[end..], edit output)
   }
 
   output.put_le32(crc.crc32c(0, output))

@@ -35,14 +35,15 @@ pub fn Packer.new() -> Packer {
   Packer { wholes: Wholes(), positions: [0; capacity + usual_finds] }
 }
 
-pub simd fn Packer.pack<T: Double>(edit self, values: [T], edit output: List<u8>) {
+// Appends a block of the values. `upcoming` is what will be packed next, and is only a hint.
+pub simd fn Packer.pack<T: Double>(edit self, values: [T], upcoming: [T], edit output: List<u8>) {
   require 1 <= values.size <= capacity
 
   // A block never grows by more than one byte.
   tested claim output.size <= old output.size + 8 * values.size + 1
 
   places = sampling.choose_places(values, 8 * patch_size)
-  summary = @wholes.scale(values, places)
+  summary = @wholes.scale(values, places, upcoming)
   width = summary.width()
   size = scaled_size(values.size, width, summary.awkward_count)
   if size >= raw_size(values.size) {

@@ -57,8 +57,13 @@ pub inline fn Wholes.marks_in(self, word: Int) -> u64 {
 
 // Sets each whole to its value times 10^places, rounded, or marks it as awkward if the decoder
 // wouldn't get the value's exact bits back from that. Up to the next multiple of 64, the wholes
-// after the last are NaN and aren't marked.
-pub simd fn Wholes.scale<T: Double>(edit self, values: [T], places: Places) -> Summary {
+// after the last are NaN and aren't marked. Meanwhile it loads the upcoming values into the cache.
+pub simd fn Wholes.scale<T: Double>(
+  edit self,
+  values: [T],
+  places: Places,
+  upcoming: [T],
+) -> Summary {
   require values.size <= capacity
 
   simd512.enable()
@@ -66,6 +71,7 @@ pub simd fn Wholes.scale<T: Double>(edit self, values: [T], places: Places) -> S
   var bounds = Bounds {}
   full_rows = values.size / row_size
   for row in 0..full_rows {
+    upcoming.prefetch(row * row_size)
     @marks[row] =
       bounds.scale_row(values.chunk(row, row_size), power, edit @numbers.chunk(row, row_size))
   }

@@ -3,7 +3,7 @@ import random
 // Returns the integer for each value, or none if it's awkward.
 fn scale(values: [F64], places: Places) -> (List<Int?>, Summary) {
   var wholes = Wholes()
-  summary = wholes.scale(values, places)
+  summary = wholes.scale(values, places, upcoming: [])
   for i in 0..values.size.round_up(64) {
     is_marked = (wholes.marks_in(i / 64) >> (i % 64)) & 1 == 1
     expect wholes.numbers[i].is_nan() == (is_marked or i >= values.size)
