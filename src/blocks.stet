@@ -10,6 +10,7 @@
 //
 // If that wouldn't be smaller, the block is raw: the byte 255, and then 8 bytes for each double.
 
+import cpu/simd512
 import ./decimals { Integer, Places, Restorer, Wholes }
 import ./doubles { Double }
 import ./offsets { Width }
@@ -144,6 +145,7 @@ fn are_in_order(patches: [u8], count: Count) -> Bool {
 pub simd fn Block.unpack<T: Double>(self, edit values: [T]) {
   require values.size == @count
 
+  simd512.enable()
   match @contents {
     :raw(bytes) => {
       for i in 0..values.size { values[i] = T.from_pattern(bytes.load_le64(8 * i)) }
@@ -151,8 +153,9 @@ pub simd fn Block.unpack<T: Double>(self, edit values: [T]) {
     :scaled(Scaled { places, width, base, packed, patches }) => {
       restorer = Restorer(base, places)
       offsets.unpack(packed, width, edit values, offset => T.from_number(restorer.value(offset)))
-      for at in 0..patches.size by patch_size {
-        values[patches.load_le16(at)] = T.from_pattern(patches.load_le64(at + 2))
+      for i in 0..patches.size / patch_size {
+        patch = patches.chunk(i, patch_size)
+        values[patch.load_le16(0)] = T.from_pattern(patch.load_le64(2))
       }
     }
   }

@@ -11,6 +11,7 @@ pub const max_width = 52
 
 const lanes = 4
 const stripe_size = 8 * lanes
+const batch_size = 4 * lanes
 
 pub type Width = Int where 0 <= it <= max_width
 
@@ -81,14 +82,43 @@ pub inline fn unpack<T: Plain>(
     return
   }
 
-  full_rows = values.size / lanes
-  for index in 0..full_rows {
-    row = read_row(packed, index, width)
-    for lane in 0..lanes { values[index * lanes + lane] = convert(row[lane]) }
+  if width <= 16 {
+    unpack_batches<4, T>(packed, width, edit values, convert)
+  } else if width <= 32 {
+    unpack_batches<2, T>(packed, width, edit values, convert)
+  } else {
+    unpack_batches<1, T>(packed, width, edit values, convert)
   }
 
-  for lane in 0..values.size % lanes {
-    values[full_rows * lanes + lane] = convert(read_row(packed, full_rows, width)[lane])
+  mask = (u64(1) << width) - 1
+  for index in values.size / batch_size * batch_size / lanes..values.size.ceil_div(lanes) {
+    row = read_row(packed, index, width)
+    edit rest = values.chunk_up_to(index, lanes)
+    for lane in 0..rest.size { rest[lane] = convert(row[lane] & mask) }
+  }
+}
+
+// Does all of the whole batches. It reads each `rows` rows as a single wider one, and splits that.
+inline fn unpack_batches<rows, T: Plain>(
+  packed: [u8],
+  width: Width,
+  edit values: [T],
+  convert: fn(u64) -> T,
+) {
+  require 1 <= rows * width <= 64
+
+  mask = (u64(1) << width) - 1
+  for index in 0..values.size / batch_size {
+    var joined = [u64(0); batch_size]
+    for group in 0..4 / rows {
+      row = read_row(packed, index * (4 / rows) + group, rows * width)
+      for i in 0..rows * lanes { joined[group * rows * lanes + i] = row[i % lanes] }
+    }
+
+    edit batch = values.chunk(index, batch_size)
+    for i in 0..batch_size {
+      batch[i] = convert((joined[i] >> (i / lanes % rows * width)) & mask)
+    }
   }
 }
 
@@ -121,21 +151,24 @@ inline fn Writer.store(edit self, edit packed: [u8]) {
   @position += stripe_size
 }
 
-inline fn read_row(packed: [u8], index: Size, width: Width) -> Row {
-  first_bit = index * width
-  shift = first_bit % 64
-  mask = (u64(1) << width) - 1
+// The bits above the width are left for the caller to drop.
+inline fn read_row(packed: [u8], index: Size, width: Int) -> Row {
+  require 1 <= width <= 64
 
-  // These are the stripes that have the row's first and last bits. If they're the same one, the
-  // mask drops all that comes from the second, so no branch is needed.
-  first = stripe_at(packed, first_bit / 64)
-  second = stripe_at(packed, (first_bit + width - 1) / 64)
+  // Dividing by 64 would take four instructions, to allow for a negative number.
+  first_bit = index * width
+  shift = first_bit & 63
+
+  // These are the stripes that have the row's first and last bits. If they're the same one, all
+  // that comes from the second is above the width, so no branch is needed.
+  first = stripe_at(packed, first_bit >> 6)
+  second = stripe_at(packed, (first_bit + width - 1) >> 6)
 
   var row = [u64(0); lanes]
   for lane in 0..lanes {
     low = first.load_le64(8 * lane) >> shift
     high = (second.load_le64(8 * lane) <<% 1) <<% (63 - shift)
-    row[lane] = (low | high) & mask
+    row[lane] = low | high
   }
 
   row
