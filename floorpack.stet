@@ -16,12 +16,13 @@ pub module
 import crc
 import system
 import ./src/blocks { Block }
+import ./src/checksums
 import ./src/doubles { Double }
+import ./src/pieces
 
 const signature = "FPK"
 const version = 1
 const header_size = 12
-const checksum_size = 4
 
 // Why some bytes weren't unpacked.
 pub type Refusal =
@@ -71,16 +72,11 @@ fn pack_doubles<T: Double>(values: [T]) -> List<u8> {
   // At worst it adds one byte for each block, and 16 for the whole.
   tested claim result.size <= 8 * values.size + values.size.ceil_div(1024) + 16
 
-  var output = copy signature.bytes, packer = blocks.Packer()
-  output.push(version)
-  output.put_le64(u64(values.size))
-  for start in 0..values.size by blocks.capacity {
-    end = min(start + blocks.capacity, values.size)
-    packer.pack(values[start..end], values[end..], edit output)
-  }
-
-  output.put_le32(crc.crc32c(0, output))
-  output
+  var header = [u8(0); header_size]
+  header[..3].copy_from(signature)
+  header[3] = version
+  header.store_le64(4, u64(values.size))
+  pieces.pack(header, values)
 }
 
 fn unpack_doubles<T: Double>(input: [u8], max_values: Size) -> List<T> fails Refusal {
@@ -122,7 +118,7 @@ fn parse(input: [u8]) -> Parsed fails Refusal {
   }
 
   checksum = input.le32(at) else fail :truncated
-  if input.size > at + checksum_size { fail :trailing_bytes(at + checksum_size) }
+  if input.size > at + checksums.size { fail :trailing_bytes(at + checksums.size) }
   if checksum != crc.crc32c(0, input[..at]) { fail :wrong_checksum }
   Parsed { count, blocks: parsed }
 }

@@ -1,0 +1,23 @@
+import random
+
+// Returns blocks that pack to very different sizes: typed, all equal, and noise.
+fn mixed_blocks(count: Size) -> List<u64> {
+  var rng = random.new(count)
+  List.filled_by(count, i => {
+    match i / blocks.capacity % 3 {
+      0 => F64.from_decimal(rng.below(5000), if rng.chance(0.03) { -3 } else { -2 }).bits()
+      1 => F64(2.4).bits()
+      else => rng.next()
+    }
+  })
+}
+
+test "however a list is divided, its bytes are the same" {
+  values =
+    each(mixed_blocks(1), mixed_blocks(4096), mixed_blocks(11_000), List.filled(5000, u64(0)))
+  expected = pack("head", values, Sizes { single_core: 100 })
+  for wave in [1, 2, 5, 100] {
+    expect pack("head", values, Sizes { single_core: 0, max_piece: 1, wave }) == expected
+    expect pack("head", values, Sizes { single_core: 0, max_piece: 3, wave }) == expected
+  }
+}
