@@ -24,6 +24,10 @@ const signature = "FPK"
 const version = 1
 const header_size = 12
 
+// Data that claims more values than this for each byte is checked before any memory is set aside,
+// so a damaged count can't ask for much more memory than the input has.
+const max_unchecked_density = 2
+
 // Why some bytes weren't unpacked.
 pub type Refusal =
   | not_packed_data
@@ -80,31 +84,48 @@ fn pack_doubles<T: Double>(values: [T]) -> List<u8> {
 }
 
 fn unpack_doubles<T: Double>(input: [u8], max_values: Size) -> List<T> fails Refusal {
-  // Everything is checked first, so that a damaged count can't set the size of the result.
-  Parsed { count, blocks: parsed } = parse(input)
-  if count > max_values { fail :too_many_values(count) }
-
-  var values = List.filled(count, T.from_pattern(0))
-  for index, block in parsed {
-    start = index * blocks.capacity
-    block.unpack(edit values[start..start + block.count])
+  count = read_header(input)
+  if count > max_values or count > max_unchecked_density * input.size {
+    check(input)
+    if count > max_values { fail :too_many_values(count) }
   }
 
+  unpack_in_order<T>(input, count)
+}
+
+// Checks each block as it's unpacked, so that it's only loaded once.
+fn unpack_in_order<T: Double>(input: [u8], count: Size) -> List<T> fails Refusal {
+  claim if succeeds { has_right_checksum(input) }
+
+  var values = List<T>()
+  for line in 1..32 { input.prefetch(64 * line) }  // After this, each block loads the next.
+  values.reserve_exact(count)
+  end = read_blocks(input, header_size, count, (_, block) => block.append_to(edit values))
+  if read_checksum(input, end) != crc.crc32c(0, input[..end]) { fail :wrong_checksum }
   values
 }
 
-type Parsed { count: Size, blocks: List<Block> }
+// Whether the last four bytes are the checksum of all the rest.
+spec fn has_right_checksum(input: [u8]) -> Bool {
+  input.size >= 16 and input.le32(input.size - 4) == crc.crc32c(0, input[..input.size - 4])
+}
 
-fn parse(input: [u8]) -> Parsed fails Refusal {
+// Fails with the first thing that's wrong with the input, without unpacking it.
+fn check(input: [u8]) fails Refusal {
   claim never panics
+  claim if succeeds { has_right_checksum(input) }
 
-  // Nothing is accepted unless its last four bytes are the checksum of all the rest.
-  claim if succeeds {
-    input.size >= 16 and input.le32(input.size - 4) == crc.crc32c(0, input[..input.size - 4])
-  }
+  end = read_blocks(input, header_size, read_header(input), (_, _) => {})
+  if read_checksum(input, end) != crc.crc32c(0, input[..end]) { fail :wrong_checksum }
+}
 
-  count = read_header(input)
-  var parsed = List<Block>(), at: Size = header_size
+// Checks the blocks of `count` values that begin at the byte `from`, and passes each to `visit`
+// with the number of values before it. Returns the byte after the last.
+inline fn read_blocks(input: [u8], from: Size, count: Size, visit: fn(Size, Block)) -> Size
+    fails Refusal {
+  require from <= input.size
+
+  var at = from
   for start in 0..count by blocks.capacity {
     block = blocks.parse(input[at..], min(count - start, blocks.capacity)) catch flaw {
       match flaw {
@@ -113,18 +134,28 @@ fn parse(input: [u8]) -> Parsed fails Refusal {
       }
     }
 
+    visit(start, block)
     at += block.byte_size
-    parsed.push(block)
+  }
+
+  at
+}
+
+// Returns the checksum that follows the last block, and has to end the data.
+fn read_checksum(input: [u8], at: Size) -> u32 fails Refusal {
+  claim if succeeds {
+    at + checksums.size == input.size and input.le32(at) == result
   }
 
   checksum = input.le32(at) else fail :truncated
   if input.size > at + checksums.size { fail :trailing_bytes(at + checksums.size) }
-  if checksum != crc.crc32c(0, input[..at]) { fail :wrong_checksum }
-  Parsed { count, blocks: parsed }
+  checksum
 }
 
 // Returns the number of values that the header promises.
 fn read_header(input: [u8]) -> Size fails Refusal {
+  claim if succeeds { input.size >= header_size }
+
   if not signature.bytes.starts_with(input.first_items(signature.size)) { fail :not_packed_data }
   if input.size < header_size { fail :truncated }
   if input[3] != version { fail :unknown_version(input[3]) }

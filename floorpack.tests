@@ -1,4 +1,5 @@
 import random
+import sim
 
 fn bits_of(values: [F64]) -> List<u64> { values.map(value => value.bits()) }
 
@@ -102,6 +103,21 @@ test "a forged count is refused before memory is set aside for it" {
   bytes.store_le64(4, each(u64(1025), 1 << 40, 1 << 56, 1 << 63, u64.max_value()))
   reseal(edit bytes)
   expect unpack(bytes) fails :truncated
+}
+
+test "damaged data can't ask for more than sixteen times its size in memory" {
+  var bytes = pack([2.4].repeat(10_000))
+  bytes.store_le64(4, u64(each(2 * bytes.size, 2 * bytes.size + 1, 10_001, 1 << 40)))
+  expect unpack(bytes) fails _
+  expect sim.bytes_allocated(() => {
+    _ = unpack(bytes) catch _ {}
+  }) <= 16 * bytes.size
+}
+
+test "damage is reported before a count that's over the limit" {
+  var bytes = packed_sample()
+  bytes[30] ^= 1
+  expect unpack(bytes, max_values: 5) fails :wrong_checksum
 }
 
 test "a caller can limit the number of values" {

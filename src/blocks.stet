@@ -134,7 +134,7 @@ pub fn parse(input: [u8], count: Count) -> Block fails Flaw {
 fn are_in_order(patches: [u8], count: Count) -> Bool {
   var previous = -1
   for i in 0..patches.size / patch_size {
-    position = Int(patches.load_le16(i * patch_size))
+    position = Int(patches.chunk(i, patch_size).load_le16(0))
     if position <= previous or position >= count { return false }
     previous = position
   }
@@ -145,19 +145,43 @@ fn are_in_order(patches: [u8], count: Count) -> Bool {
 pub simd fn Block.unpack<T: Double>(self, edit values: [T]) {
   require values.size == @count
 
+  @restore<T>((start, batch) => values[start..start + batch.size].copy_from(batch))
+  @patch(edit values)
+}
+
+// Like `unpack`, but the list doesn't have to be filled with zeros first.
+pub simd fn Block.append_to<T: Double>(self, edit values: List<T>) {
+  start = values.size
+  @restore<T>((_, batch) => values.extend(batch))
+  @patch(edit values[start..])
+}
+
+inline fn Block.restore<T: Double>(self, put: fn(Size, [T])) {
   simd512.enable()
   match @contents {
     :raw(bytes) => {
-      for i in 0..values.size { values[i] = T.from_pattern(bytes.load_le64(8 * i)) }
-    }
-    :scaled(Scaled { places, width, base, packed, patches }) => {
-      restorer = Restorer(base, places)
-      offsets.unpack(packed, width, edit values, offset => T.from_number(restorer.value(offset)))
-      for i in 0..patches.size / patch_size {
-        patch = patches.chunk(i, patch_size)
-        values[patch.load_le16(0)] = T.from_pattern(patch.load_le64(2))
+      for index in 0..@count / 8 {
+        bytes.prefetch(64 * index + 4096)
+        row = bytes.chunk(index, 64)
+        var values = [T.from_pattern(0); 8]
+        for i in 0..8 { values[i] = T.from_pattern(row.load_le64(8 * i)) }
+        put(8 * index, values)
       }
+
+      for i in @count / 8 * 8..@count { put(i, [T.from_pattern(bytes.load_le64(8 * i))]) }
     }
+    :scaled(Scaled { places, width, base, packed, .. }) => {
+      restorer = Restorer(base, places)
+      offsets.unpack(packed, @count, width, offset => T.from_number(restorer.value(offset)), put)
+    }
+  }
+}
+
+inline fn Block.patch<T: Double>(self, edit values: [T]) {
+  :scaled(Scaled { patches, .. }) = @contents else return
+  for i in 0..patches.size / patch_size {
+    patch = patches.chunk(i, patch_size)
+    values[patch.load_le16(0)] = T.from_pattern(patch.load_le64(2))
   }
 }
 

@@ -10,7 +10,14 @@ fn comes_back(bytes: [u8], values: [F64]) -> Bool {
   block = parse(bytes, values.size)
   var unpacked = List.filled(values.size, 77.0)
   block.unpack(edit unpacked)
-  block.byte_size == bytes.size and unpacked.map(x => x.bits()) == values.map(x => x.bits())
+  var appended: List<u64> = [77]
+  block.append_to(edit appended)
+
+  patterns = values.map(x => x.bits())
+  block.byte_size == bytes.size
+    and unpacked.map(x => x.bits()) == patterns
+    and appended[0] == 77
+    and appended[1..] == patterns
 }
 
 // Returns a scaled block with no offsets, whose patches all hold zero.

@@ -68,57 +68,63 @@ inline fn pack_groups<rows, T: Plain>(
   if writer.position < packed.size { writer.store(edit packed) }
 }
 
-// Sets each of the values to what convert makes of its offset. Call it from a `simd fn`.
+// Passes what `convert` makes of the offsets to `put`, in order and a few at a time, along with
+// the position of the first. Call it from a `simd fn`.
 pub inline fn unpack<T: Plain>(
   packed: [u8],
+  count: Size,
   width: Width,
-  edit values: [T],
   convert: fn(u64) -> T,
+  put: fn(Size, [T]),
 ) {
-  require packed.size == packed_size(values.size, width)
+  require packed.size == packed_size(count, width)
 
-  if packed.is_empty() {
-    values.fill(convert(0))
-    return
-  }
-
-  if width <= 16 {
-    unpack_batches<4, T>(packed, width, edit values, convert)
+  if width == 0 {
+    same = [convert(0); batch_size]
+    for index in 0..count / batch_size { put(index * batch_size, same) }
+  } else if width <= 16 {
+    unpack_batches<4, T>(packed, count, width, convert, put)
   } else if width <= 32 {
-    unpack_batches<2, T>(packed, width, edit values, convert)
+    unpack_batches<2, T>(packed, count, width, convert, put)
   } else {
-    unpack_batches<1, T>(packed, width, edit values, convert)
+    unpack_batches<1, T>(packed, count, width, convert, put)
   }
 
   mask = (u64(1) << width) - 1
-  for index in values.size / batch_size * batch_size / lanes..values.size.ceil_div(lanes) {
-    row = read_row(packed, index, width)
-    edit rest = values.chunk_up_to(index, lanes)
-    for lane in 0..rest.size { rest[lane] = convert(row[lane] & mask) }
+  for index in count / batch_size * batch_size / lanes..count.ceil_div(lanes) {
+    row = if width == 0 { [u64(0); lanes] } else { read_row(packed, index, width) }
+    var values = [convert(0); lanes]
+    for lane in 0..lanes { values[lane] = convert(row[lane] & mask) }
+    start = index * lanes
+    if start + lanes <= count { put(start, values) } else { put(start, values[..count - start]) }
   }
 }
 
 // Does all of the whole batches. It reads each `rows` rows as a single wider one, and splits that.
 inline fn unpack_batches<rows, T: Plain>(
   packed: [u8],
+  count: Size,
   width: Width,
-  edit values: [T],
   convert: fn(u64) -> T,
+  put: fn(Size, [T]),
 ) {
   require 1 <= rows * width <= 64
 
   mask = (u64(1) << width) - 1
-  for index in 0..values.size / batch_size {
+  for index in 0..count / batch_size {
+    packed.prefetch(packed.size + 64 * index)  // What follows will be read next.
     var joined = [u64(0); batch_size]
     for group in 0..4 / rows {
       row = read_row(packed, index * (4 / rows) + group, rows * width)
       for i in 0..rows * lanes { joined[group * rows * lanes + i] = row[i % lanes] }
     }
 
-    edit batch = values.chunk(index, batch_size)
+    var batch = [convert(0); batch_size]
     for i in 0..batch_size {
       batch[i] = convert((joined[i] >> (i / lanes % rows * width)) & mask)
     }
+
+    put(index * batch_size, batch)
   }
 }
 

@@ -18,15 +18,25 @@ fn plain_pack(offsets: [Int], width: Int) -> List<u8> {
 test "every width matches the plain layout, and is read back" {
   var rng = random.new(1)
   for width in 0..=max_width {
-    for count in [0, 1, 2, 3, 4, 5, 63, 255, 256, 257, 1024] {
+    for count in [0, 1, 2, 3, 4, 5, 16, 17, 63, 255, 256, 257, 1024] {
       largest = (1 << width) - 1
       offsets = List.filled_by(count, i => if i % 7 == 0 { largest } else { rng.below(1 << width) })
       var packed = List.filled(packed_size(count, width), u8(99))
       pack(offsets + [0; 15], count, width, edit packed, offset => u64(offset))
       expect packed == plain_pack(offsets, width)
 
-      var unpacked = List.filled(count, -1)
-      unpack(packed, width, edit unpacked, offset => Int(offset))
+      var unpacked = List<Int>()
+      unpack(
+        packed,
+        count,
+        width,
+        offset => Int(offset),
+        (start, batch) => {
+          expect start == unpacked.size
+          unpacked.extend(batch)
+        },
+      )
+
       expect unpacked == offsets
     }
   }
