@@ -14,6 +14,7 @@
 pub module
 
 import crc
+import parallel
 import system
 import ./src/blocks { Block }
 import ./src/checksums
@@ -27,6 +28,13 @@ const header_size = 12
 // Data that claims more values than this for each byte is checked before any memory is set aside,
 // so a damaged count can't ask for much more memory than the input has.
 const max_unchecked_density = 2
+
+// Up to this many values, clearing the result so that cores can share it costs more than they save.
+const single_core_count = 1 << 18
+
+// Pieces of 4 MB seldom share a huge page, which each core that touched it would clear.
+const max_piece_blocks = 512
+const min_piece_count = 4
 
 // Why some bytes weren't unpacked.
 pub type Refusal =
@@ -90,7 +98,10 @@ fn unpack_doubles<T: Double>(input: [u8], max_values: Size) -> List<T> fails Ref
     if count > max_values { fail :too_many_values(count) }
   }
 
-  unpack_in_order<T>(input, count)
+  if count <= single_core_count { return unpack_in_order<T>(input, count) }
+
+  block_count = count.ceil_div(blocks.capacity)
+  unpack_in_pieces<T>(input, count, min(block_count.ceil_div(min_piece_count), max_piece_blocks))
 }
 
 // Checks each block as it's unpacked, so that it's only loaded once.
@@ -103,6 +114,56 @@ fn unpack_in_order<T: Double>(input: [u8], count: Size) -> List<T> fails Refusal
   end = read_blocks(input, header_size, count, (_, block) => block.append_to(edit values))
   if read_checksum(input, end) != crc.crc32c(0, input[..end]) { fail :wrong_checksum }
   values
+}
+
+// Does the same on several cores. If several pieces are malformed, the loop fails with the first.
+fn unpack_in_pieces<T: Double>(input: [u8], count: Size, piece_blocks: Size) -> List<T>
+    fails Refusal {
+  require piece_blocks > 0
+
+  tested claim if succeeds { has_right_checksum(input) }
+
+  starts = find_pieces(input, count, piece_blocks) else {
+    check(input)
+    panic("blocks that don't fill the data are refused")
+  }
+
+  end = input.size - checksums.size
+  var values = List.filled(count, T.from_pattern(0)), shares = List.filled(starts.size, u32(0))
+  parallel.each_index(starts.size, index => {
+    edit piece = values.chunk_up_to(index, piece_blocks * blocks.capacity)
+    var at = starts[index], checksum = u32(0)
+    _ = read_blocks(input, starts[index], piece.size, (start, block) => {
+      block.unpack(edit piece[start..start + block.count])
+      checksum = crc.crc32c(checksum, input[at..at + block.byte_size])
+      at += block.byte_size
+    })
+
+    shares[index] = checksums.share(checksum, size_after: end - at)
+  })
+
+  var checksum = checksums.share(crc.crc32c(0, input[..header_size]), size_after: end - header_size)
+  for share in shares { checksum ^= share }
+  if read_checksum(input, end) != checksum { fail :wrong_checksum }
+  values
+}
+
+// Returns the byte at which each piece starts, or none unless the blocks' sizes lead exactly to the
+// checksum. Only one core can do this, so it reads nothing but the blocks' headers.
+fn find_pieces(input: [u8], count: Size, piece_blocks: Size) -> List<Size>? {
+  require piece_blocks > 0
+
+  var starts = List<Size>(), at: Size = header_size
+  for piece_start in 0..count by piece_blocks * blocks.capacity {
+    starts.push(at)
+    piece_end = min(piece_start + piece_blocks * blocks.capacity, count)
+    for start in piece_start..piece_end by blocks.capacity {
+      rest = try input.slice(at, input.size)
+      at += try blocks.stated_size(rest, min(count - start, blocks.capacity))
+    }
+  }
+
+  if at + checksums.size == input.size { starts } else { none }
 }
 
 // Whether the last four bytes are the checksum of all the rest.

@@ -125,3 +125,60 @@ test "a caller can limit the number of values" {
   expect unpack(bytes, max_values: 1026).size == 1026
   expect unpack(bytes, max_values: 1025) fails :too_many_values(1026)
 }
+
+// Returns the values, or why there are none. With no `piece_blocks`, they're unpacked in order.
+fn outcome(bytes: [u8], piece_blocks: Size?) -> (List<u64>, Refusal?) {
+  values = {
+    count = read_header(bytes)
+    if piece_blocks is some(size) {
+      unpack_in_pieces<u64>(bytes, count, size)
+    } else {
+      unpack_in_order<u64>(bytes, count)
+    }
+  } catch refusal {
+    return ([], refusal)
+  }
+
+  (values, none)
+}
+
+// Returns four scaled blocks with patches, and then a short raw one.
+fn five_blocks() -> List<u64> {
+  typed = List.filled_by(4096, i => if i % 500 == 0 { -0.0 } else { F64(i % 3 + i / 1024) / 10.0 })
+  bits_of(typed) + [1, 0xffff_ffff_ffff_ffff]
+}
+
+test "values come back in pieces of any size" {
+  patterns = five_blocks()[..each(0, 1, 1024, 2048, 4098)]
+  expect outcome(pack_bits(patterns), each(1, 2, 3, 5, 9)) == (copy patterns, none)
+}
+
+test "damaged data gets the same answer in pieces as in order" (seed: u32) {
+  var rng = random.new(seed), bytes = pack_bits(five_blocks())
+
+  // Most damage to the offsets only changes the checksum, so aim at the headers and patches.
+  starts = find_pieces(bytes, 4098, 1) else panic("it was just packed")
+  for _ in 0..rng.between(1, 3) {
+    bytes[starts[rng.between(1, 4)] + rng.between(-30, 11)] ^= u8(1) << rng.below(8)
+  }
+
+  match rng.below(4) {
+    0 => reseal(edit bytes)
+    1 => bytes.truncate(rng.below(bytes.size))
+    2 => bytes.push(0)
+    else => {}
+  }
+
+  expect outcome(bytes, rng.between(1, 3)) == outcome(bytes, none)
+}
+
+test "each piece's checksum counts, and the first malformed block is the one reported" {
+  var bytes = pack_bits(five_blocks())
+  starts = find_pieces(bytes, 4098, 1) else panic("it was just packed")
+  bytes[starts[each(0..5)] + 13] ^= 1
+  expect outcome(bytes, 1).1 == :wrong_checksum
+
+  (bytes[starts[1]], bytes[starts[3]]) = (23, 23)
+  expect outcome(bytes, 1).1 == :malformed_block(starts[1])
+  expect outcome(bytes[..bytes.size - 1], 1).1 == :malformed_block(starts[1])
+}

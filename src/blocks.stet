@@ -129,6 +129,14 @@ pub fn parse(input: [u8], count: Count) -> Block fails Flaw {
   Block { count, byte_size, contents: :scaled(Scaled { places, width, base, packed, patches }) }
 }
 
+// Returns the size that the header of a block of `count` values gives, or none if there's no
+// header. It checks nothing else, so the block still has to be parsed.
+pub fn stated_size(input: [u8], count: Count) -> Size? {
+  if input.first() == raw_tag { return raw_size(count) }
+  patch_count = try input.le16(2)
+  scaled_size(count, try Width.of(input[1]), patch_count)
+}
+
 // Whether the positions rise, and are all inside the block. Two patches for one position would
 // leave its value in doubt.
 fn are_in_order(patches: [u8], count: Count) -> Bool {
