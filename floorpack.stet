@@ -119,7 +119,7 @@ fn unpack_in_order<T: Double>(input: [u8], count: Size) -> List<T> fails Refusal
 // Does the same on several cores. If several pieces are malformed, the loop fails with the first.
 fn unpack_in_pieces<T: Double>(input: [u8], count: Size, piece_blocks: Size) -> List<T>
     fails Refusal {
-  require piece_blocks > 0
+  require 0 < piece_blocks <= max_piece_blocks
 
   tested claim if succeeds { has_right_checksum(input) }
 
@@ -151,7 +151,9 @@ fn unpack_in_pieces<T: Double>(input: [u8], count: Size, piece_blocks: Size) -> 
 // Returns the byte at which each piece starts, or none unless the blocks' sizes lead exactly to the
 // checksum. Only one core can do this, so it reads nothing but the blocks' headers.
 fn find_pieces(input: [u8], count: Size, piece_blocks: Size) -> List<Size>? {
-  require piece_blocks > 0
+  require 0 < piece_blocks <= max_piece_blocks
+
+  claim never panics
 
   var starts = List<Size>(), at: Size = header_size
   for piece_start in 0..count by piece_blocks * blocks.capacity {
@@ -215,6 +217,7 @@ fn read_checksum(input: [u8], at: Size) -> u32 fails Refusal {
 
 // Returns the number of values that the header promises.
 fn read_header(input: [u8]) -> Size fails Refusal {
+  claim never panics
   claim if succeeds { input.size >= header_size }
 
   if not signature.bytes.starts_with(input.first_items(signature.size)) { fail :not_packed_data }

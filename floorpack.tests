@@ -153,6 +153,14 @@ test "values come back in pieces of any size" {
   expect outcome(pack_bits(patterns), each(1, 2, 3, 5, 9)) == (copy patterns, none)
 }
 
+test "every width, and noise, comes back in pieces" {
+  var rng = random.new(2)
+  width = each(0..=52)
+  typed = bits_of(List.filled_by(1024 + 23, _ => F64(rng.below(1 << width))))
+  patterns = List.filled_by(1024, _ => rng.next()) + typed
+  expect outcome(pack_bits(patterns), 2) == (copy patterns, none)
+}
+
 test "damaged data gets the same answer in pieces as in order" (seed: u32) {
   var rng = random.new(seed), bytes = pack_bits(five_blocks())
 

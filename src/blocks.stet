@@ -41,7 +41,7 @@ pub simd fn Packer.pack<T: Double>(edit self, values: [T], upcoming: [T], edit o
   require 1 <= values.size <= capacity
 
   // A block never grows by more than one byte.
-  tested claim output.size <= old output.size + 8 * values.size + 1
+  claim output.size <= old output.size + 8 * values.size + 1
 
   places = sampling.choose_places(values, 8 * patch_size)
   summary = @wholes.scale(values, places, upcoming)
@@ -105,6 +105,7 @@ type Scaled { places: Places, width: Width, base: Integer, packed: [u8], patches
 
 // Checks the block of `count` values that the input starts with.
 pub fn parse(input: [u8], count: Count) -> Block fails Flaw {
+  claim never panics
   claim if succeeds { result.byte_size <= input.size }
 
   if input.first() == raw_tag {
@@ -164,12 +165,13 @@ pub simd fn Block.append_to<T: Double>(self, edit values: List<T>) {
   @patch(edit values[start..])
 }
 
+// Passes the values to `put` as `offsets.unpack` does. Those that have patches aren't right yet.
 inline fn Block.restore<T: Double>(self, put: fn(Size, [T])) {
   simd512.enable()
   match @contents {
     :raw(bytes) => {
       for index in 0..@count / 8 {
-        bytes.prefetch(64 * index + 4096)
+        bytes.prefetch(64 * index + 4096)  // The processor doesn't look past the end of a page.
         row = bytes.chunk(index, 64)
         var values = [T.from_pattern(0); 8]
         for i in 0..8 { values[i] = T.from_pattern(row.load_le64(8 * i)) }
