@@ -15,6 +15,7 @@
 ## Other rules
 - Bytes after the end of the packed data are refused, and so is any version of the format but 1.
 - Unpacking is all or nothing: one damaged block means that no values are returned.
+- Damaged data may be partly unpacked before it's refused, but not into more than sixteen times its own size, or more than `max_values` values.
 - Data that has only one meaning is accepted even if `pack` wouldn't have written it, such as a block that's wider than it needs to be, or whose padding isn't zero.
 - Only a value that fails the check is kept whole. One that passes but lies far from the others, such as a map coordinate among wall lengths, widens every offset in its block.
 - No values at all pack to 16 bytes.
