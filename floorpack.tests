@@ -118,12 +118,26 @@ test "damage is reported before a count that's over the limit" {
   var bytes = packed_sample()
   bytes[30] ^= 1
   expect unpack(bytes, max_values: 5) fails :wrong_checksum
+  expect unpack_bits(bytes, max_values: 5) fails :wrong_checksum
 }
 
 test "a caller can limit the number of values" {
   bytes = packed_sample()
   expect unpack(bytes, max_values: 1026).size == 1026
-  expect unpack(bytes, max_values: 1025) fails :too_many_values(1026)
+  expect unpack_bits(bytes, max_values: 1026).size == 1026
+
+  max_values = each(0, 1025)
+  expect unpack(bytes, max_values) fails :too_many_values(1026)
+  expect unpack_bits(bytes, max_values) fails :too_many_values(1026)
+  expect unpack(pack([]), max_values).is_empty() and unpack_bits(pack([]), max_values).is_empty()
+}
+
+test "data that's over the limit is refused before memory is set aside for it" {
+  bytes = pack([2.4].repeat(10_000))
+  expect sim.bytes_allocated(() => {
+    expect unpack(bytes, max_values: 9999) fails :too_many_values(10_000)
+    expect unpack_bits(bytes, max_values: 9999) fails :too_many_values(10_000)
+  }) < 1000
 }
 
 // Returns the values, or why there are none. With no `piece_blocks`, they're unpacked in order.
