@@ -161,7 +161,12 @@ fn find_pieces(input: [u8], count: Size, piece_blocks: Size) -> List<Size>? {
     piece_end = min(piece_start + piece_blocks * blocks.capacity, count)
     for start in piece_start..piece_end by blocks.capacity {
       rest = try input.slice(at, input.size)
-      at += try blocks.stated_size(rest, min(count - start, blocks.capacity))
+      size = try blocks.stated_size(rest, min(count - start, blocks.capacity))
+
+      // Each header would miss the cache. Neighboring blocks are about the same size, so this loads
+      // the lines around where the fourth after this one probably starts.
+      for line in 0..6 { rest.prefetch(4 * size - 160 + 64 * line) }
+      at += size
     }
   }
 

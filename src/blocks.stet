@@ -154,7 +154,13 @@ fn are_in_order(patches: [u8], count: Count) -> Bool {
 pub simd fn Block.unpack<T: Double>(self, edit values: [T]) {
   require values.size == @count
 
-  @restore<T>((start, batch) => values[start..start + batch.size].copy_from(batch))
+  @restore<T>((start, batch) => {
+    // A long list's new pages have left this core's cache by the time that they're written.
+    values.prefetch(start + 256)
+    values.prefetch(start + 264)
+    values[start..start + batch.size].copy_from(batch)
+  })
+
   @patch(edit values)
 }
 
