@@ -1,0 +1,80 @@
+// Why checksums can be multiplied and joined.
+
+part of checksums
+
+// The product of b and the terms of a that are below x^count.
+spec fn partial_product(a: u32, b: u32, count: Int) -> u32 {
+  require count <= 32
+  decreases count
+
+  if count <= 0 { return 0 }
+  has_term = (a >> (32 - count)) & 1 == 1
+  partial_product(a, b, count - 1) ^ if has_term { times_x_to(b, count - 1) } else { 0 }
+}
+
+proof fn multiplying_shifts(a: u32, power: Int) {
+  require power >= 0
+
+  claim partial_product(a, times_x_to(one, power), 32) == times_x_to(a, power)
+
+  one_changes_nothing(a, 32)
+  shifts_commute(a, power, 32)
+}
+
+proof fn one_changes_nothing(a: u32, count: Int) {
+  require 0 <= count <= 32
+  decreases count
+
+  claim partial_product(a, one, count) == u32.wrap((u64(a) >> (32 - count)) << (32 - count))
+  claim count == 32 or times_x_to(one, count) == one >> count
+
+  if count > 0 { one_changes_nothing(a, count - 1) }
+}
+
+proof fn shifts_commute(a: u32, power: Int, count: Int) {
+  require power >= 0, 0 <= count <= 32
+  decreases count
+
+  claim partial_product(a, times_x_to(one, power), count)
+    == times_x_to(partial_product(a, one, count), power)
+
+  crc.shift_bits_zero(polynomial, power)
+  if count > 0 {
+    shifts_commute(a, power, count - 1)
+    crc.shift_bits_add(one, polynomial, power, count - 1)
+    crc.shift_bits_add(one, polynomial, count - 1, power)
+    crc.shift_bits_xor(
+      partial_product(a, one, count - 1),
+      times_x_to(one, count - 1),
+      polynomial,
+      power,
+    )
+  }
+}
+
+// A difference between two registers is multiplied by x for each bit that both are given.
+proof fn difference_shifts(a: u32, b: u32, bytes: [u8], count: Int) {
+  require 0 <= count <= bytes.size
+  decreases count
+
+  claim Crc.register_after(a ^ b, polynomial, bytes, count)
+    == times_x_to(a, 8 * count) ^ Crc.register_after(b, polynomial, bytes, count)
+
+  if count > 0 {
+    difference_shifts(a, b, bytes, count - 1)
+    spec shifted = times_x_to(a, 8 * (count - 1))
+    spec register = Crc.register_after(b, polynomial, bytes, count - 1)
+    prove (shifted ^ register) ^ u32(bytes[count - 1])
+      == shifted ^ (register ^ u32(bytes[count - 1]))
+    crc.shift_bits_xor(shifted, register ^ u32(bytes[count - 1]), polynomial, 8)
+    crc.shift_bits_add(a, polynomial, 8 * (count - 1), 8)
+  }
+}
+
+proof fn checksums_join(first: [u8], second: [u8]) {
+  claim crc.crc32c_of(0, first + second) == share_of(first, second.size) ^ crc.crc32c_of(0, second)
+
+  checksum_continues(first, second)
+  prove ~crc.crc32c_of(0, first) == crc.crc32c_of(0, first) ^ ~u32(0)
+  difference_shifts(crc.crc32c_of(0, first), ~u32(0), second, second.size)
+}
