@@ -1,5 +1,7 @@
 // Turns doubles into integers by a power of ten, and back: at two places, 3.25 is 325.
 
+part proofs/decimals
+
 import cpu/simd512
 import ./doubles { Double }
 
@@ -21,9 +23,12 @@ pub type Integer = Int where -max_integer <= it <= max_integer
 
 // The smallest and largest of the integers are both 0 if every value was awkward.
 pub data Summary { smallest: Integer, largest: Integer, awkward_count: Size }
+  where smallest <= largest
 
 // A power of ten, and its reciprocal to twice a double's precision, which is `high + low`.
+// Unscaling zero by it has to give positive zero.
 type Power { value: F64, high: F64, low: F64 }
+  where 1.0 <= value <= 1e22 and F64(0).mul_add(high, 0.0 * low).bits() == 0
 
 fn Power.new(places: Places) -> Power {
   value = F64.from_decimal(1, places)
@@ -40,6 +45,35 @@ const whole_numbers_middle = F64(3 << 51)
 
 const negative_zero = u64(1 << 63)
 
+// What the decoder makes of an integer. That it's the double nearest to integer / 10^places is only
+// tested, and no value needs it to be in order to come back.
+pub spec fn decimal(integer: Int, places: Places) -> F64 {
+  opaque
+
+  require -(1 << 53) <= integer <= 1 << 53
+
+  powers_of_ten[places].unscale(F64(integer))
+}
+
+pub spec fn integer_in(whole: F64) -> Int { whole.to_int() else 0 }
+
+pub spec fn is_whole(number: F64) -> Bool {
+  opaque
+
+  claim if result {
+    -max_integer <= integer_in(number) <= max_integer and not number.is_nan()
+  }
+
+  -max_integer <= integer_in(number) <= max_integer and identical(number, F64(integer_in(number)))
+}
+
+// Whether a value is awkward, or else the decoder makes exactly its bits of its whole.
+pub spec fn stands_for(whole: F64, pattern: u64, places: Places) -> Bool {
+  opaque
+
+  whole.is_nan() or is_whole(whole) and decimal(integer_in(whole), places).bits() == pattern
+}
+
 // A block's values as whole numbers. An awkward value's whole is NaN, and its bit in `marks` is
 // set.
 pub type Wholes { pub readonly numbers: [F64; capacity], marks: [u8; capacity / 8] }
@@ -55,6 +89,39 @@ pub inline fn Wholes.marks_in(self, word: Int) -> u64 {
   @marks.load_le64(8 * word)
 }
 
+pub spec fn Wholes.is_marked(self, i: Int) -> Bool {
+  require 0 <= i < capacity
+
+  has_bit(@marks[i / 8], i % 8)
+}
+
+// The number of marks in the first `words` words.
+pub spec fn Wholes.mark_count(self, words: Int) -> Int {
+  require 0 <= words <= capacity / 64
+  decreases words
+
+  claim 0 <= result <= 64 * words
+
+  if words == 0 { 0 } else { @mark_count(words - 1) + @marks_in(words - 1).count_ones() }
+}
+
+// Whether just the NaNs among the first `count` wholes are marked, and the padding is NaN.
+pub spec fn Wholes.has_marks_for(self, count: Int) -> Bool {
+  require 0 <= count <= capacity
+
+  every i in 0..count.round_up(64) {
+    if i < count {
+      @is_marked(i) == @numbers[i].is_nan()
+    } else {
+      @numbers[i].is_nan() and not @is_marked(i)
+    }
+  }
+}
+
+pub spec fn Summary.covers(self, whole: F64) -> Bool {
+  whole.is_nan() or @smallest <= integer_in(whole) <= @largest
+}
+
 // Sets each whole to its value times 10^places, rounded, or marks it as awkward if the decoder
 // wouldn't get the value's exact bits back from that. Up to the next multiple of 64, the wholes
 // after the last are NaN and aren't marked. Meanwhile it loads the upcoming values into the cache.
@@ -66,18 +133,38 @@ pub simd fn Wholes.scale<T: Double>(
 ) -> Summary {
   require values.size <= capacity
 
+  // Every value is either marked, or restored bit for bit from a whole that the summary covers.
+  claim every i in 0..values.size { stands_for(@numbers[i], values[i].pattern(), places) }
+  claim every i in 0..values.size { result.covers(@numbers[i]) }
+  claim @has_marks_for(values.size)
+  claim result.awkward_count == @mark_count(values.size.ceil_div(64))
+
   simd512.enable()
   power = powers_of_ten[places]
   var bounds = Bounds {}
   full_rows = values.size / row_size
   for row in 0..full_rows {
+    invariant bounds.is_valid()
+    invariant every i in 0..row * row_size {
+      is_restored_by(power, @numbers[i], values[i].pattern())
+    }
+
+    invariant every i in 0..row * row_size { bounds.covers(@numbers[i], i % row_size) }
+    invariant every i in 0..row * row_size { @is_marked(i) == @numbers[i].is_nan() }
+
     upcoming.prefetch(row * row_size)
     @marks[row] =
       bounds.scale_row(values.chunk(row, row_size), power, edit @numbers.chunk(row, row_size))
   }
 
   if values.size % 64 != 0 {
-    for row in full_rows..values.size.round_up(64) / row_size {
+    spec full = self
+    for row in full_rows..values.size.ceil_div(64) * (64 / row_size) {
+      invariant every i in 0..full_rows * row_size { identical(@numbers[i], full.numbers[i]) }
+      invariant every i in 0..full_rows { @marks[i] == full.marks[i] }
+      invariant every i in full_rows * row_size..row * row_size { @numbers[i].is_nan() }
+      invariant every i in full_rows..row { @marks[i] == 0 }
+
       @numbers.chunk(row, row_size).fill(F64.nan())
       @marks[row] = 0
     }
@@ -85,17 +172,34 @@ pub simd fn Wholes.scale<T: Double>(
     rest = values[full_rows * row_size..]
     var last = [T.from_number(F64.nan()); row_size]
     for i in 0..row_size {
+      invariant every k in 0..row_size {
+        identical(last[k], if k < i and k < rest.size { rest[k] } else { T.from_number(F64.nan()) })
+      }
+
       if i < rest.size { last[i] = rest[i] }
     }
 
     marks = bounds.scale_row(last, power, edit @numbers.chunk(full_rows, row_size))
     @marks[full_rows] = marks & ((u8(1) << rest.size) - 1)
+    prove every k in 0..row_size {
+      has_bit(@marks[full_rows], k) == (k < rest.size and has_bit(marks, k))
+    }
+  }
+
+  prove every i in 0..values.size { is_restored_by(power, @numbers[i], values[i].pattern()) }
+  prove every i in 0..values.size { bounds.covers(@numbers[i], i % row_size) }
+  prove every i in 0..values.size { stands_for(@numbers[i], values[i].pattern(), places) } by {
+    restoring_is_decoding(@numbers[i], values[i].pattern(), places)
   }
 
   var awkward_count = 0
-  for word in 0..values.size.ceil_div(64) { awkward_count += @marks_in(word).count_ones() }
+  for word in 0..values.size.ceil_div(64) {
+    invariant awkward_count == @mark_count(word)
 
-  bounds.summary(awkward_count, values.size)
+    awkward_count += @marks_in(word).count_ones()
+  }
+
+  bounds.summary(awkward_count)
 }
 
 // Returns what `scale` would for a sample, which is some whole rows. Call it from a `simd fn`.
@@ -106,10 +210,12 @@ pub inline fn summarize<T: Double, n>(sample: [T; n], places: Places) -> Summary
   power = powers_of_ten[places]
   var bounds = Bounds {}, wholes = [0.0; row_size], awkward_count = 0
   for row in 0..n / row_size {
+    invariant bounds.is_valid()
+
     awkward_count += bounds.scale_row(sample.chunk(row, row_size), power, edit wholes).count_ones()
   }
 
-  bounds.summary(awkward_count, n)
+  bounds.summary(awkward_count)
 }
 
 // The smallest and largest wholes so far, in each lane.
@@ -121,18 +227,39 @@ type Bounds {
 // Returns a bit for each awkward value.
 inline fn Bounds.scale_row<T: Double>(edit self, row: [T], power: Power, edit wholes: [F64]) -> u8 {
   require row.size == row_size, wholes.size == row_size
+  proved require @is_valid()
+
+  claim every lane in 0..row_size { is_restored_by(power, wholes[lane], row[lane].pattern()) }
+  claim every lane in 0..row_size { has_bit(result, lane) == wholes[lane].is_nan() }
+  claim @is_valid()
+  claim every lane in 0..row_size { @covers(wholes[lane], lane) }
+  claim every lane in 0..row_size {
+    @smallest[lane] <= old @smallest[lane] and @largest[lane] >= old @largest[lane]
+  }
+
+  prove every k in 0..row_size { @smallest[k] <= @smallest[k] and @largest[k] <= @largest[k] } by {
+    bounds_are_numbers(@smallest[k], @largest[k])
+  }
 
   var marks = u8(0)
   for lane in 0..row_size {
-    value = row[lane].number()
+    invariant every k in 0..lane { is_restored_by(power, wholes[k], row[k].pattern()) }
+    invariant every k in 0..row_size { has_bit(marks, k) == (k < lane and wholes[k].is_nan()) }
+    invariant @is_valid()
+    invariant every k in 0..lane { @covers(wholes[k], k) }
+    invariant every k in 0..row_size {
+      @smallest[k] <= old @smallest[k] and @largest[k] >= old @largest[k]
+    }
 
-    // The nearest integer in range is the only one that could restore the value. Finding it this
-    // way also gets rid of NaN, which would make `bits` slower.
-    scaled = greater(lesser(value * power.value, F64(max_integer)), F64(-max_integer))
-    rounded = (scaled + whole_numbers_middle) - whole_numbers_middle
-    is_restored = (power.unscale(rounded) == value) & (scaled.bits() != negative_zero)
-
+    (rounded, is_restored) = scale_value(row[lane].number(), power)
     whole = if is_restored { rounded } else { F64.nan() }
+    prove is_restored_by(power, whole, row[lane].pattern()) by {
+      unfold is_restored_by(power, whole, row[lane].pattern())
+    }
+
+    prove whole.is_nan() == not is_restored
+    proof bounds_widen(whole, @smallest[lane], @largest[lane])
+    proof marking(marks, lane, is_restored)
     wholes[lane] = whole
     @smallest[lane] = lesser(whole, @smallest[lane])
     @largest[lane] = greater(whole, @largest[lane])
@@ -142,14 +269,41 @@ inline fn Bounds.scale_row<T: Double>(edit self, row: [T], power: Power, edit wh
   marks
 }
 
-inline fn Bounds.summary(self, awkward_count: Size, count: Size) -> Summary {
-  if awkward_count == count { return Summary { smallest: 0, largest: 0, awkward_count } }
-
-  Summary {
-    smallest: to_integer(fold_row(@smallest, (a, b) => lesser(a, b))),
-    largest: to_integer(fold_row(@largest, (a, b) => greater(a, b))),
-    awkward_count,
+// Returns the nearest whole, and whether the decoder would restore the value's exact bits from it.
+inline fn scale_value(value: F64, power: Power) -> (F64, Bool) {
+  claim is_whole(result.0) and F64(-max_integer) <= result.0 <= F64(max_integer)
+  claim if result.1 {
+    identical(power.unscale(result.0), value) and not value.is_nan()
   }
+
+  // The nearest integer in range is the only one that could restore the value. Finding it this way
+  // also gets rid of NaN, which would make `bits` slower.
+  scaled = greater(lesser(value * power.value, F64(max_integer)), F64(-max_integer))
+  rounded = (scaled + whole_numbers_middle) - whole_numbers_middle
+  is_restored = (power.unscale(rounded) == value) & (scaled.bits() != negative_zero)
+
+  proof rounding_gives_a_whole(scaled)
+  proof if is_restored { equal_means_same_bits(value, rounded, scaled, power) }
+  (rounded, is_restored)
+}
+
+inline fn Bounds.summary(self, awkward_count: Size) -> Summary {
+  proved require @is_valid()
+
+  claim result.awkward_count == awkward_count
+  claim every lane in 0..row_size {
+    every whole: F64 {
+      if @covers(whole, lane) { result.covers(whole) }
+    }
+  }
+
+  smallest = fold_row(@smallest, (a, b) => lesser(a, b))
+  largest = fold_row(@largest, (a, b) => greater(a, b))
+  prove every lane in 0..row_size { smallest <= @smallest[lane] and @largest[lane] <= largest }
+  if smallest > largest { return Summary { smallest: 0, largest: 0, awkward_count } }
+
+  prove F64(-max_integer) <= smallest <= largest <= F64(max_integer)
+  Summary { smallest: to_integer(smallest), largest: to_integer(largest), awkward_count }
 }
 
 inline fn fold_row(row: [F64; row_size], join: fn(F64, F64) -> F64) -> F64 {
@@ -159,7 +313,11 @@ inline fn fold_row(row: [F64; row_size], join: fn(F64, F64) -> F64) -> F64 {
 }
 
 inline fn to_integer(whole: F64) -> Integer {
-  whole.to_int(-max_integer, max_integer) else panic("every whole is in range")
+  proved require F64(-max_integer) <= whole <= F64(max_integer)
+
+  claim result == integer_in(whole)
+
+  whole.to_int(-max_integer, max_integer) else never
 }
 
 // Each of these is one instruction, and returns b if a is NaN.
@@ -173,23 +331,63 @@ inline fn greater(a: F64, b: F64) -> F64 {
 
 // Returns a whole's offset from a base that's no larger, or 0 for NaN.
 pub inline fn offset_of(whole: F64, base: Integer) -> u64 {
+  claim if whole.is_nan() { result == 0 }
+  claim if is_whole(whole) and base <= integer_in(whole) { result == integer_in(whole) - base }
+
   shifted = greater(whole + (whole_numbers_start - F64(base)), whole_numbers_start)
+  proof if is_whole(whole) and base <= integer_in(whole) {
+    bias_is_exact(base)
+    adding_the_bias_is_exact(integer_in(whole), (1 << 52) - base)
+    prove identical(whole, F64(integer_in(whole)))
+    prove F64(integer_in(whole) + ((1 << 52) - base)) >= whole_numbers_start
+    prove identical(shifted, F64(integer_in(whole) + ((1 << 52) - base)))
+    bits_count_up(integer_in(whole) - base)
+  }
+
   shifted.bits() ^ whole_numbers_start.bits()
 }
 
 // Returns the fewest bits that hold each integer's offset from the smallest.
-pub fn Summary.width(self) -> Int { u64(@largest - @smallest).bit_width() }
+pub fn Summary.width(self) -> Int {
+  claim 0 <= result <= 52 and @largest - @smallest < 1 << result
+
+  u64(@largest - @smallest).bit_width()
+}
 
 // Turns offsets from one base back into values.
-pub type Restorer { bias: F64, power: Power }
+pub type Restorer {
+  bias: F64,
+  power: Power,
+  pub readonly base: ProofOnly<Integer>,
+  pub readonly places: ProofOnly<Places>,
+}
+  claim identical(@bias, F64((1 << 52) - @base)) and identical(@power, powers_of_ten[@places])
 
 pub fn Restorer.new(base: Integer, places: Places) -> Restorer {
-  Restorer { bias: whole_numbers_start - F64(base), power: powers_of_ten[places] }
+  claim result.base == base and result.places == places
+
+  proof bias_is_exact(base)
+  Restorer {
+    bias: whole_numbers_start - F64(base),
+    power: powers_of_ten[places],
+    base: proof_only(base),
+    places: proof_only(places),
+  }
 }
 
 // Returns (base + offset) / 10^places, for an offset of up to 52 bits.
 pub inline fn Restorer.value(self, offset: u64) -> F64 {
-  @power.unscale(F64.from_bits(whole_numbers_start.bits() | offset) - @bias)
+  claim if offset < 1 << 52 { identical(result, decimal(@base + offset, @places)) }
+
+  shifted = F64.from_bits(whole_numbers_start.bits() | offset)
+  proof if offset < 1 << 52 {
+    bits_count_up(Int(offset))
+    prove whole_numbers_start.bits() | offset == start_bits + offset
+    prove identical(shifted, F64((1 << 52) + Int(offset)))
+    subtraction_is_exact((1 << 52) + Int(offset), (1 << 52) - @base)
+  }
+
+  @power.unscale(shifted - @bias)
 }
 
 // This is the decoder's arithmetic, which `scale` checks each value against. For a whole number

@@ -4,9 +4,13 @@
 
 pub trait Double: Plain {
   pattern(self) -> u64 uses nothing
+
   number(self) -> F64 uses nothing
+    claim identical(result, F64.from_bits(@pattern()))
+
   from_pattern(pattern: u64) -> Self uses nothing
   from_number(number: F64) -> Self uses nothing
+    claim identical(result, Self.from_pattern(number.bits())) and result.pattern() == number.bits()
 }
 
 pub F64 is Double {

@@ -1,0 +1,183 @@
+// Why the additions that round and convert whole numbers are exact.
+
+part of decimals
+
+const start_bits = u64(0x4330_0000_0000_0000)
+
+// The prover knows that bit patterns rise with the numbers. From 2^52 to 2^53 there are as many of
+// one as of the other, so counting up from one end and down from the other pins each.
+proof fn bits_count_up(offset: Int) {
+  require 0 <= offset <= 1 << 52
+
+  claim F64((1 << 52) + offset).bits() == start_bits + offset
+
+  bits_are_at_least(offset)
+  bits_are_at_most(offset)
+}
+
+proof fn bits_are_at_least(offset: Int) {
+  require 0 <= offset <= 1 << 52
+  decreases offset
+
+  claim F64((1 << 52) + offset).bits() >= start_bits + offset
+
+  if offset > 0 {
+    bits_are_at_least(offset - 1)
+    bits_rise((1 << 52) + offset - 1, (1 << 52) + offset)
+  }
+}
+
+proof fn bits_are_at_most(offset: Int) {
+  require 0 <= offset <= 1 << 52
+  decreases (1 << 52) - offset
+
+  claim F64((1 << 52) + offset).bits() <= start_bits + offset
+
+  if offset < 1 << 52 {
+    bits_are_at_most(offset + 1)
+    bits_rise((1 << 52) + offset, (1 << 52) + offset + 1)
+  }
+}
+
+proof fn bits_rise(a: Int, b: Int) {
+  require 0 < a < b <= 1 << 53
+
+  claim F64(a).bits() < F64(b).bits()
+
+  prove 0.0 < F64(a) < F64(b)
+}
+
+// Every double from 2^52 to 2^53 is the whole number that its bits count to.
+proof fn large_doubles_are_whole(number: F64) {
+  require whole_numbers_start <= number < 2.0 * whole_numbers_start
+
+  claim start_bits <= number.bits() < start_bits + (1 << 52)
+  claim identical(number, F64((1 << 52) + (number.bits() - start_bits)))
+
+  prove start_bits <= number.bits() < start_bits + (1 << 52)
+
+  bits_count_up(number.bits() - start_bits)
+}
+
+proof fn subtraction_is_exact(a: Int, b: Int) {
+  require 0 < a < 1 << 53, 0 < b < 1 << 53
+
+  claim identical(F64(a) - F64(b), F64(a - b))
+
+  prove F64(a) - F64(b) == F64(a - b)
+}
+
+proof fn bias_is_exact(base: Integer) {
+  claim identical(whole_numbers_start - F64(base), F64((1 << 52) - base))
+
+  prove whole_numbers_start - F64(base) == F64((1 << 52) - base)
+}
+
+proof fn adding_the_bias_is_exact(integer: Integer, bias: Int) {
+  require 1 << 51 < bias < 3 << 51
+
+  claim identical(F64(integer) + F64(bias), F64(integer + bias))
+
+  prove F64(integer) + F64(bias) == F64(integer + bias)
+}
+
+proof fn rounding_gives_a_whole(scaled: F64) {
+  require F64(-max_integer) <= scaled <= F64(max_integer)
+
+  spec rounded = (scaled + whole_numbers_middle) - whole_numbers_middle
+  claim is_whole(rounded) and F64(-max_integer) <= rounded <= F64(max_integer)
+
+  spec shifted = scaled + whole_numbers_middle
+  prove F64((3 << 51) - max_integer) <= shifted <= F64((3 << 51) + max_integer)
+  large_doubles_are_whole(shifted)
+  spec sum = (1 << 52) + (shifted.bits() - start_bits)
+  subtraction_is_exact(sum, 3 << 51)
+  prove F64(sum - (3 << 51)).to_int() == sum - (3 << 51)
+}
+
+// `==` takes the two zeros to be equal, and no other two doubles. Positive zero comes back as
+// itself, so only negative zero needs a test of its own.
+proof fn equal_means_same_bits(value: F64, rounded: F64, scaled: F64, power: Power) {
+  require identical(
+    scaled,
+    greater(lesser(value * power.value, F64(max_integer)), F64(-max_integer)),
+  )
+  require identical(rounded, (scaled + whole_numbers_middle) - whole_numbers_middle)
+  require power.unscale(rounded) == value, scaled.bits() != negative_zero
+
+  claim identical(power.unscale(rounded), value)
+
+  if identical(value, -0.0) {
+    prove identical(value * power.value, -0.0)
+    prove identical(scaled, -0.0)
+  } else if value == 0.0 {
+    prove identical(value * power.value, 0.0)
+    prove identical(scaled, 0.0)
+    prove identical(rounded, 0.0)
+  }
+}
+
+// Like `stands_for`, with the power of ten in hand.
+spec fn is_restored_by(power: Power, whole: F64, pattern: u64) -> Bool {
+  opaque
+
+  whole.is_nan()
+    or is_whole(whole)
+      and not F64.from_bits(pattern).is_nan()
+      and power.unscale(whole).bits() == pattern
+}
+
+proof fn restoring_is_decoding(whole: F64, pattern: u64, places: Places) {
+  require is_restored_by(powers_of_ten[places], whole, pattern)
+
+  claim stands_for(whole, pattern, places)
+
+  unfold is_restored_by(powers_of_ten[places], whole, pattern)
+  unfold stands_for(whole, pattern, places)
+}
+
+// A lane has either seen no wholes, or has bounds that are in range.
+spec fn are_bounds(smallest: F64, largest: F64) -> Bool {
+  opaque
+
+  smallest == F64.infinity() and largest == -F64.infinity()
+    or F64(-max_integer) <= smallest <= largest <= F64(max_integer)
+}
+
+spec fn is_between(whole: F64, smallest: F64, largest: F64) -> Bool {
+  whole.is_nan() or smallest <= whole <= largest
+}
+
+spec fn Bounds.is_valid(self) -> Bool {
+  every lane in 0..row_size { are_bounds(@smallest[lane], @largest[lane]) }
+}
+
+spec fn Bounds.covers(self, whole: F64, lane: Int) -> Bool {
+  require 0 <= lane < row_size
+
+  is_between(whole, @smallest[lane], @largest[lane])
+}
+
+proof fn bounds_widen(whole: F64, smallest: F64, largest: F64) {
+  require are_bounds(smallest, largest)
+  require whole.is_nan() or F64(-max_integer) <= whole <= F64(max_integer)
+
+  spec (low, high) = (lesser(whole, smallest), greater(whole, largest))
+  claim are_bounds(low, high) and is_between(whole, low, high)
+  claim low <= smallest and largest <= high
+}
+
+proof fn bounds_are_numbers(smallest: F64, largest: F64) {
+  require are_bounds(smallest, largest)
+
+  claim smallest <= smallest and largest <= largest
+}
+
+proof fn marking(marks: u8, lane: Int, is_restored: Bool) {
+  require 0 <= lane < row_size
+
+  claim every k in 0..row_size {
+    has_bit(marks | if is_restored { 0 } else { u8(1) << lane }, k)
+      == (has_bit(marks, k) or k == lane and not is_restored)
+  }
+}
