@@ -6,6 +6,8 @@
 // stored in order. So the four offsets in a row are always at the same bit of their words, and one
 // vector shift moves them all.
 
+part proofs/offsets
+
 // An offset has to fit in a double's fraction, which is how the decoder converts it.
 pub const max_width = 52
 
@@ -16,6 +18,33 @@ const batch_size = 4 * lanes
 pub type Width = Int where 0 <= it <= max_width
 
 type Row = [u64; lanes]
+
+// The layout, a bit at a time. Both directions are proved against it.
+pub spec fn offset_at(packed: [u8], width: Width, i: Int) -> u64 {
+  opaque
+
+  number_at(packed, i % lanes, i / lanes * width, width)
+}
+
+spec fn number_at(packed: [u8], lane: Int, place: Int, width: Int) -> u64 {
+  opaque
+
+  require width < 64
+  decreases width
+
+  if width <= 0 { return 0 }
+  top = if bit_at(packed, lane, place + width - 1) { u64(1) <<% (width - 1) } else { 0 }
+  number_at(packed, lane, place, width - 1) | top
+}
+
+spec fn bit_at(packed: [u8], lane: Int, place: Int) -> Bool {
+  has_bit(word_at(packed, lane, place / 64), place % 64)
+}
+
+spec fn word_at(packed: [u8], lane: Int, stripe: Int) -> u64 {
+  at = stripe * stripe_size + 8 * lane
+  if 0 <= at <= packed.size - 8 { packed[at..at + 8].load_le64(0) } else { 0 }
+}
 
 pub fn packed_size(count: Size, width: Width) -> Int {
   (count.ceil_div(lanes) * width).ceil_div(64) * stripe_size
@@ -90,17 +119,16 @@ pub inline fn unpack<T: Plain>(
     unpack_batches<1, T>(packed, count, width, convert, put)
   }
 
-  mask = (u64(1) << width) - 1
   for index in count / batch_size * batch_size / lanes..count.ceil_div(lanes) {
-    row = if width == 0 { [u64(0); lanes] } else { read_row(packed, index, width) }
+    offsets = read_offsets(packed, count, index, width)
     var values = [convert(0); lanes]
-    for lane in 0..lanes { values[lane] = convert(row[lane] & mask) }
+    for lane in 0..lanes { values[lane] = convert(offsets[lane]) }
     start = index * lanes
     if start + lanes <= count { put(start, values) } else { put(start, values[..count - start]) }
   }
 }
 
-// Does all of the whole batches. It reads each `rows` rows as a single wider one, and splits that.
+// Does all of the whole batches.
 inline fn unpack_batches<rows, T: Plain>(
   packed: [u8],
   count: Size,
@@ -110,22 +138,97 @@ inline fn unpack_batches<rows, T: Plain>(
 ) {
   require 1 <= rows * width <= 64
 
-  mask = (u64(1) << width) - 1
   for index in 0..count / batch_size {
     packed.prefetch(packed.size + 64 * index)  // What follows will be read next.
-    var joined = [u64(0); batch_size]
-    for group in 0..4 / rows {
-      row = read_row(packed, index * (4 / rows) + group, rows * width)
-      for i in 0..rows * lanes { joined[group * rows * lanes + i] = row[i % lanes] }
-    }
-
+    offsets = read_batch<rows>(packed, count, index, width)
     var batch = [convert(0); batch_size]
-    for i in 0..batch_size {
-      batch[i] = convert((joined[i] >> (i / lanes % rows * width)) & mask)
-    }
-
+    for i in 0..batch_size { batch[i] = convert(offsets[i]) }
     put(index * batch_size, batch)
   }
+}
+
+// Reads each `rows` rows as a single wider one, and splits that.
+inline fn read_batch<rows>(
+  packed: [u8],
+  count: Size,
+  index: Size,
+  width: Width,
+) -> [u64; batch_size] {
+  proved require rows is 1 | 2 | 4, 1 <= rows * width <= 64
+  proved require index < count / batch_size, packed.size == packed_size(count, width)
+
+  claim never panics
+  claim every i in 0..batch_size {
+    result[i] == offset_at(packed, width, index * batch_size + i)
+  }
+
+  spec group_size = rows * lanes
+  var joined = [u64(0); batch_size]
+  for group in 0..4 / rows {
+    invariant every i in 0..group * group_size {
+      has_bits(
+        joined[i],
+        packed,
+        i % lanes,
+        (index * (4 / rows) + i / group_size) * (rows * width),
+        rows * width,
+      )
+    }
+
+    prove (index * (4 / rows) + group + 1) * (rows * width) <= count.ceil_div(lanes) * width
+    row = read_row(packed, index * (4 / rows) + group, rows * width)
+    for i in 0..rows * lanes { joined[group * rows * lanes + i] = row[i % lanes] }
+  }
+
+  mask = (u64(1) << width) - 1
+  var offsets = [u64(0); batch_size]
+  for i in 0..batch_size {
+    invariant every k in 0..i {
+      offsets[k] == offset_at(packed, width, index * batch_size + k)
+    }
+
+    proof field_is_offset(
+      joined[i],
+      packed,
+      width,
+      rows,
+      index * (4 / rows) + i / group_size,
+      i % group_size,
+    )
+    offsets[i] = (joined[i] >> (i / lanes % rows * width)) & mask
+  }
+
+  offsets
+}
+
+// Reads one row.
+inline fn read_offsets(packed: [u8], count: Size, index: Size, width: Width) -> Row {
+  proved require index < count.ceil_div(lanes), packed.size == packed_size(count, width)
+
+  claim never panics
+  claim every lane in 0..lanes {
+    result[lane] == offset_at(packed, width, index * lanes + lane)
+  }
+
+  if width == 0 {
+    prove every lane in 0..lanes { offset_at(packed, width, index * lanes + lane) == 0 } by {
+      offsets_fit(packed, width, index * lanes + lane)
+    }
+
+    return [0; lanes]
+  }
+
+  prove (index + 1) * width <= count.ceil_div(lanes) * width
+  row = read_row(packed, index, width)
+  var offsets = [u64(0); lanes]
+  for lane in 0..lanes {
+    invariant every k in 0..lane { offsets[k] == offset_at(packed, width, index * lanes + k) }
+
+    proof field_is_offset(row[lane], packed, width, 1, index, lane)
+    offsets[lane] = row[lane] & ((u64(1) << width) - 1)
+  }
+
+  offsets
 }
 
 // Holds the stripe that's being filled, and the byte at which it will be stored.
@@ -160,6 +263,10 @@ inline fn Writer.store(edit self, edit packed: [u8]) {
 // The bits above the width are left for the caller to drop.
 inline fn read_row(packed: [u8], index: Size, width: Int) -> Row {
   require 1 <= width <= 64
+  proved require (index + 1) * width <= packed.size / stripe_size * 64
+
+  claim never panics
+  claim every lane in 0..lanes { has_bits(result[lane], packed, lane, index * width, width) }
 
   // Dividing by 64 would take four instructions, to allow for a negative number.
   first_bit = index * width
@@ -172,6 +279,11 @@ inline fn read_row(packed: [u8], index: Size, width: Int) -> Row {
 
   var row = [u64(0); lanes]
   for lane in 0..lanes {
+    invariant every k in 0..lane { has_bits(row[k], packed, k, first_bit, width) }
+
+    prove first.load_le64(8 * lane) == word_at(packed, lane, first_bit / 64)
+    prove second.load_le64(8 * lane) == word_at(packed, lane, (first_bit + width - 1) / 64)
+    proof joined_words_have_bits(packed, lane, first_bit, width)
     low = first.load_le64(8 * lane) >> shift
     high = (second.load_le64(8 * lane) <<% 1) <<% (63 - shift)
     row[lane] = low | high
