@@ -10,9 +10,11 @@
 //
 // If that wouldn't be smaller, the block is raw: the byte 255, and then 8 bytes for each double.
 
+part format/blocks, proofs/blocks
+
 import cpu/simd512
 import ./decimals { Integer, Places, Restorer, Wholes }
-import ./doubles { Double }
+import ./doubles { Double, are_made_from }
 import ./offsets { Width }
 import ./sampling
 
@@ -98,7 +100,28 @@ simd fn Packer.put_patches<T: Double>(edit self, values: [T], edit patches: [u8]
 }
 
 // A block that `parse` has checked, so unpacking it can't fail.
-pub type Block { pub readonly count: Count, pub readonly byte_size: Size, contents: Contents }
+pub type Block {
+  pub readonly count: Count,
+  pub readonly byte_size: Size,
+  pub readonly patterns: ProofOnly<List<u64>>,
+  contents: Contents,
+}
+  claim match @contents {
+    :raw(bytes) => bytes.size == 8 * @count
+    :scaled(Scaled { width, packed, patches, .. }) => {
+      packed.size == offsets.packed_size(@count, width) and are_patches(patches, @count)
+    }
+  }
+
+  claim @patterns.size == @count
+  claim every i in 0..@count {
+    @patterns[i] == patched(
+      @contents.unpatched(i),
+      i,
+      @contents.patches(),
+      @contents.patches().size / patch_size,
+    )
+  }
 
 type Contents = raw([u8]) | scaled(Scaled)
 type Scaled { places: Places, width: Width, base: Integer, packed: [u8], patches: [u8] }
@@ -106,11 +129,27 @@ type Scaled { places: Places, width: Width, base: Integer, packed: [u8], patches
 // Checks the block of `count` values that the input starts with.
 pub fn parse(input: [u8], count: Count) -> Block fails Flaw {
   claim never panics
-  claim if succeeds { result.byte_size <= input.size }
+  claim succeeds == starts_with_block(input, count)
+  claim if succeeds {
+    result.count == count
+      and result.byte_size == size_of(input, count)
+      and result.patterns == patterns_of(input[..result.byte_size], count)
+  }
 
+  spec bytes = input[..min(size_of(input, count), input.size)]
+  proof unfold is_block(bytes, count)
+  proof unfold size_of(input, count)
+  proof unfold size_of(bytes, count)
+  spec patterns = patterns_of(bytes, count)
   if input.first() == raw_tag {
     raw = input.slice(1, raw_size(count)) else fail :truncated
-    return Block { count, byte_size: raw_size(count), contents: :raw(raw) }
+    prove raw == bytes[1..]
+    return Block {
+      count,
+      byte_size: raw_size(count),
+      patterns: proof_only(patterns),
+      contents: :raw(raw),
+    }
   }
 
   if input.size < scaled_header_size { fail :truncated }
@@ -125,14 +164,21 @@ pub fn parse(input: [u8], count: Count) -> Block fails Flaw {
   patches_start = scaled_header_size + offsets.packed_size(count, width)
   packed = input[scaled_header_size..patches_start]
   patches = input[patches_start..byte_size]
+  prove packed == bytes[scaled_header_size..patches_start] and patches == bytes[patches_start..]
+  prove u64_at(bytes, 4) == input.load_le64(4) and u16_at(bytes, 2) == patch_count
   if not are_in_order(patches, count) { fail :malformed }
 
-  Block { count, byte_size, contents: :scaled(Scaled { places, width, base, packed, patches }) }
+  contents = Contents.scaled(Scaled { places, width, base, packed, patches })
+  Block { count, byte_size, patterns: proof_only(patterns), contents }
 }
 
 // Returns the size that the header of a block of `count` values gives, or none if there's no
 // header. It checks nothing else, so the block still has to be parsed.
 pub fn stated_size(input: [u8], count: Count) -> Size? {
+  claim never panics
+  claim if starts_with_block(input, count) { result == size_of(input, count) }
+  claim if result is some(size) { size <= 1 << 20 }
+
   if input.first() == raw_tag { return raw_size(count) }
   patch_count = try input.le16(2)
   scaled_size(count, try Width.of(input[1]), patch_count)
@@ -141,8 +187,14 @@ pub fn stated_size(input: [u8], count: Count) -> Size? {
 // Whether the positions rise, and are all inside the block. Two patches for one position would
 // leave its value in doubt.
 fn are_in_order(patches: [u8], count: Count) -> Bool {
+  claim result == are_patches(patches, count)
+
   var previous = -1
   for i in 0..patches.size / patch_size {
+    invariant previous == if i == 0 { -1 } else { position_of(patches, i - 1) }
+    invariant every k in 0..i { is_in_place(patches, k, count) }
+
+    prove patches.chunk(i, patch_size).load_le16(0) == position_of(patches, i)
     position = Int(patches.chunk(i, patch_size).load_le16(0))
     if position <= previous or position >= count { return false }
     previous = position
@@ -154,7 +206,17 @@ fn are_in_order(patches: [u8], count: Count) -> Bool {
 pub simd fn Block.unpack<T: Double>(self, edit values: [T]) {
   require values.size == @count
 
+  claim never panics
+  claim are_made_from(values, @patterns)
+
   @restore<T>((start, batch) => {
+    invariant every i in 0..start { identical(values[i], T.from_pattern(@contents.unpatched(i))) }
+
+    prove start + batch.size <= @count
+    prove every i in 0..batch.size {
+      identical(batch[i], T.from_pattern(@contents.unpatched(start + i)))
+    }
+
     // A long list's new pages have left this core's cache by the time that they're written.
     values.prefetch(start + 256)
     values.prefetch(start + 264)
@@ -166,25 +228,38 @@ pub simd fn Block.unpack<T: Double>(self, edit values: [T]) {
 
 // Like `unpack`, but the list doesn't have to be filled with zeros first.
 pub simd fn Block.append_to<T: Double>(self, edit values: List<T>) {
-  start = values.size
-  @restore<T>((_, batch) => values.extend(batch))
-  @patch(edit values[start..])
+  claim never panics
+  claim values.size == old values.size + @count and identical(values[..old values.size], old values)
+  claim are_made_from(values[old values.size..], @patterns)
+
+  first = values.size
+  @restore<T>((start, batch) => {
+    invariant values.size == first + start and identical(values[..first], old values)
+    invariant every i in 0..start {
+      identical(values[first + i], T.from_pattern(@contents.unpatched(i)))
+    }
+
+    prove every i in 0..batch.size {
+      identical(batch[i], T.from_pattern(@contents.unpatched(start + i)))
+    }
+
+    values.extend(batch)
+  })
+
+  @patch(edit values[first..])
 }
 
 // Passes the values to `put` as `offsets.unpack` does. Those that have patches aren't right yet.
-inline fn Block.restore<T: Double>(self, put: fn(Size, [T])) {
+inline fn Block.restore<T: Double>(self, put: fn(Int, [T])) {
   simd512.enable()
   match @contents {
     :raw(bytes) => {
       for index in 0..@count / 8 {
         bytes.prefetch(64 * index + 4096)  // The processor doesn't look past the end of a page.
-        row = bytes.chunk(index, 64)
-        var values = [T.from_pattern(0); 8]
-        for i in 0..8 { values[i] = T.from_pattern(row.load_le64(8 * i)) }
-        put(8 * index, values)
+        put(8 * index, read_raw<T, 8>(bytes, 8 * index))
       }
 
-      for i in @count / 8 * 8..@count { put(i, [T.from_pattern(bytes.load_le64(8 * i))]) }
+      for i in @count / 8 * 8..@count { put(i, read_raw<T, 1>(bytes, i)) }
     }
     :scaled(Scaled { places, width, base, packed, .. }) => {
       restorer = Restorer(base, places)
@@ -193,10 +268,47 @@ inline fn Block.restore<T: Double>(self, put: fn(Size, [T])) {
   }
 }
 
+inline fn read_raw<T: Double, n>(bytes: [u8], start: Size) -> [T; n] {
+  proved require 8 * (start + n) <= bytes.size
+
+  claim never panics
+  claim every i in 0..n {
+    identical(result[i], T.from_pattern(u64_at(bytes, 8 * (start + i))))
+  }
+
+  row = bytes[8 * start..8 * (start + n)]
+  var values = [T.from_pattern(0); n]
+  for i in 0..n {
+    invariant every k in 0..i {
+      identical(values[k], T.from_pattern(u64_at(bytes, 8 * (start + k))))
+    }
+
+    prove row.load_le64(8 * i) == u64_at(bytes, 8 * (start + i))
+    values[i] = T.from_pattern(row.load_le64(8 * i))
+  }
+
+  values
+}
+
 inline fn Block.patch<T: Double>(self, edit values: [T]) {
+  proved require values.size == @count
+  proved require every i in 0..@count {
+    identical(values[i], T.from_pattern(@contents.unpatched(i)))
+  }
+
+  claim never panics
+  claim are_made_from(values, @patterns)
+
   :scaled(Scaled { patches, .. }) = @contents else return
   for i in 0..patches.size / patch_size {
+    invariant every k in 0..@count {
+      identical(values[k], T.from_pattern(patched(@contents.unpatched(k), k, patches, i)))
+    }
+
     patch = patches.chunk(i, patch_size)
+    prove is_in_place(patches, i, @count)
+    prove patch.load_le16(0) == position_of(patches, i)
+      and patch.load_le64(2) == pattern_in(patches, i)
     values[patch.load_le16(0)] = T.from_pattern(patch.load_le64(2))
   }
 }

@@ -26,3 +26,9 @@ pub u64 is Double {
   fn from_pattern(pattern: u64) -> u64 { pattern }
   fn from_number(number: F64) -> u64 { number.bits() }
 }
+
+// Whether each value is the one that its pattern makes.
+pub spec fn are_made_from<T: Double>(values: [T], patterns: [u64]) -> Bool {
+  values.size == patterns.size
+    and every i in 0..values.size { identical(values[i], T.from_pattern(patterns[i])) }
+}

@@ -23,6 +23,10 @@ type Row = [u64; lanes]
 pub spec fn offset_at(packed: [u8], width: Width, i: Int) -> u64 {
   opaque
 
+  claim result < 1 << width and result < 1 << max_width by {
+    numbers_fit(packed, i % lanes, i / lanes * width, width)
+  }
+
   number_at(packed, i % lanes, i / lanes * width, width)
 }
 
@@ -104,7 +108,7 @@ pub inline fn unpack<T: Plain>(
   count: Size,
   width: Width,
   convert: fn(u64) -> T,
-  put: fn(Size, [T]),
+  put: fn(Int, [T]),
 ) {
   require packed.size == packed_size(count, width)
 
@@ -120,9 +124,7 @@ pub inline fn unpack<T: Plain>(
   }
 
   for index in count / batch_size * batch_size / lanes..count.ceil_div(lanes) {
-    offsets = read_offsets(packed, count, index, width)
-    var values = [convert(0); lanes]
-    for lane in 0..lanes { values[lane] = convert(offsets[lane]) }
+    values = convert_each(read_offsets(packed, count, index, width), convert)
     start = index * lanes
     if start + lanes <= count { put(start, values) } else { put(start, values[..count - start]) }
   }
@@ -134,17 +136,22 @@ inline fn unpack_batches<rows, T: Plain>(
   count: Size,
   width: Width,
   convert: fn(u64) -> T,
-  put: fn(Size, [T]),
+  put: fn(Int, [T]),
 ) {
   require 1 <= rows * width <= 64
 
   for index in 0..count / batch_size {
     packed.prefetch(packed.size + 64 * index)  // What follows will be read next.
-    offsets = read_batch<rows>(packed, count, index, width)
-    var batch = [convert(0); batch_size]
-    for i in 0..batch_size { batch[i] = convert(offsets[i]) }
-    put(index * batch_size, batch)
+    put(index * batch_size, convert_each(read_batch<rows>(packed, count, index, width), convert))
   }
+}
+
+inline fn convert_each<T: Plain, n>(offsets: [u64; n], convert: fn(u64) -> T) -> [T; n] {
+  claim every i in 0..n { identical(result[i], convert(offsets[i])) }
+
+  var values = [convert(0); n]
+  for i in 0..n { values[i] = convert(offsets[i]) }
+  values
 }
 
 // Reads each `rows` rows as a single wider one, and splits that.
@@ -210,13 +217,7 @@ inline fn read_offsets(packed: [u8], count: Size, index: Size, width: Width) -> 
     result[lane] == offset_at(packed, width, index * lanes + lane)
   }
 
-  if width == 0 {
-    prove every lane in 0..lanes { offset_at(packed, width, index * lanes + lane) == 0 } by {
-      offsets_fit(packed, width, index * lanes + lane)
-    }
-
-    return [0; lanes]
-  }
+  if width == 0 { return [0; lanes] }
 
   prove (index + 1) * width <= count.ceil_div(lanes) * width
   row = read_row(packed, index, width)

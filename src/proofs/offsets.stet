@@ -115,12 +115,11 @@ proof fn field_is_offset(word: u64, packed: [u8], width: Width, rows: Int, group
   same_bits_are_equal(field(word, from, width), number_at(packed, i % lanes, place, width))
 }
 
-proof fn offsets_fit(packed: [u8], width: Width, i: Int) {
-  claim offset_at(packed, width, i) < 1 << width
+proof fn numbers_fit(packed: [u8], lane: Int, place: Int, width: Width) {
+  claim number_at(packed, lane, place, width) < 1 << width
 
-  spec offset = offset_at(packed, width, i)
-  unfold offset_at(packed, width, i)
-  number_has_bits(packed, i % lanes, i / lanes * width, width)
-  field_has_bits(offset, 0, width)
-  same_bits_are_equal(offset, field(offset, 0, width))
+  spec number = number_at(packed, lane, place, width)
+  number_has_bits(packed, lane, place, width)
+  field_has_bits(number, 0, width)
+  same_bits_are_equal(number, field(number, 0, width))
 }
