@@ -68,6 +68,16 @@ pub simd fn Packer.pack<T: Double>(edit self, values: [T], upcoming: [T], edit o
 }
 
 simd fn Packer.put_offsets(self, count: Count, base: Integer, width: Width, edit packed: [u8]) {
+  proved require packed.size == offsets.packed_size(count, width)
+  proved require every i in 0..count.round_up(16) {
+    decimals.offset_of(@wholes.numbers[i], base) < 1 << width
+  }
+
+  claim never panics
+  claim every i in 0..count {
+    offsets.offset_at(packed, width, i) == decimals.offset_of(@wholes.numbers[i], base)
+  }
+
   offsets.pack(@wholes.numbers, count, width, edit packed, whole => decimals.offset_of(whole, base))
 }
 

@@ -6,7 +6,7 @@
 // stored in order. So the four offsets in a row are always at the same bit of their words, and one
 // vector shift moves them all.
 
-part proofs/offsets
+part proofs/offsets, proofs/writing_offsets
 
 // An offset has to fit in a double's fraction, which is how the decoder converts it.
 pub const max_width = 52
@@ -65,6 +65,10 @@ pub inline fn pack<T: Plain>(
   offset_of: fn(T) -> u64,
 ) {
   require count.round_up(16) <= items.size, packed.size == packed_size(count, width)
+  proved require every i in 0..count.round_up(16) { offset_of(items[i]) < 1 << width }
+
+  claim never panics
+  claim every i in 0..count { offset_at(packed, width, i) == offset_of(items[i]) }
 
   if width <= 16 {
     pack_groups<4, T>(items, count, width, edit packed, offset_of)
@@ -83,22 +87,119 @@ inline fn pack_groups<rows, T: Plain>(
   edit packed: [u8],
   offset_of: fn(T) -> u64,
 ) {
-  require rows * width <= 64
+  proved require rows is 1 | 2 | 4, rows * width <= 64
+  proved require count.round_up(16) <= items.size, packed.size == packed_size(count, width)
+  proved require every i in 0..count.round_up(16) { offset_of(items[i]) < 1 << width }
 
+  claim never panics
+  claim every i in 0..count { offset_at(packed, width, i) == offset_of(items[i]) }
+
+  spec group_size = rows * lanes
   var writer = Writer {}
+  proof zero_has_no_bits()
   for index in 0..count.ceil_div(rows * lanes) {
-    group = items.chunk(index, rows * lanes)
-    var joined = [u64(0); lanes]
-    for row in 0..rows {
-      for lane in 0..lanes {
-        joined[lane] |= offset_of(group[row * lanes + lane]) <<% (row * width)
-      }
+    invariant writer.is_valid() and writer.bit_count() == index * (rows * width)
+    invariant every i in 0..index * group_size {
+      writer.has_offset(packed, width, i, offset_of(items[i]))
     }
 
+    group = items.chunk(index, rows * lanes)
+    prove every i in 0..group_size { identical(group[i], items[index * group_size + i]) }
+    joined = join_rows<rows, T>(group, width, offset_of)
+
+    spec (before, packed_before) = (writer, packed)
+    prove index * rows * width <= count.ceil_div(lanes) * width
+    prove width == 0 or index * rows * width < count.ceil_div(lanes) * width
     writer.add(joined, rows * width, edit packed)
+    prove every i in 0..index * group_size {
+      writer.has_offset(packed, width, i, offset_of(items[i]))
+    } by {
+      offset_stays(
+        before,
+        packed_before,
+        writer,
+        packed,
+        width,
+        index * rows,
+        i,
+        offset_of(items[i]),
+      )
+    }
+
+    prove every i in index * group_size..(index + 1) * group_size {
+      writer.has_offset(packed, width, i, offset_of(items[i]))
+    } by {
+      field_becomes_offset(
+        writer,
+        packed,
+        joined[i % lanes],
+        width,
+        rows,
+        index * rows,
+        i,
+        offset_of(items[i]),
+      )
+    }
   }
 
+  spec (before, packed_before) = (writer, packed)
+  prove count.ceil_div(lanes) * width <= count.ceil_div(group_size) * rows * width
   if writer.position < packed.size { writer.store(edit packed) }
+  prove every i in 0..count { offset_at(packed, width, i) == offset_of(items[i]) } by {
+    stored_offset_is_read(before, packed_before, packed, width, count, i, offset_of(items[i]))
+  }
+}
+
+inline fn join_rows<rows, T: Plain>(group: [T], width: Width, offset_of: fn(T) -> u64) -> Row {
+  proved require rows is 1 | 2 | 4, rows * width <= 64, group.size == rows * lanes
+  proved require every i in 0..rows * lanes { offset_of(group[i]) < 1 << width }
+
+  claim never panics
+  claim every lane in 0..lanes { fits(result[lane], rows * width) }
+  claim every i in 0..rows * lanes {
+    has_field(result[i % lanes], i / lanes * width, width, offset_of(group[i]))
+  }
+
+  var joined = [u64(0); lanes]
+  proof zero_has_no_bits()
+  for row in 0..rows {
+    invariant every k in 0..lanes { fits(joined[k], row * width) }
+    invariant every i in 0..row * lanes {
+      has_field(joined[i % lanes], i / lanes * width, width, offset_of(group[i]))
+    }
+
+    spec before = joined
+    for lane in 0..lanes {
+      joined[lane] |= offset_of(group[row * lanes + lane]) <<% (row * width)
+    }
+
+    prove every k in 0..lanes {
+      joined[k] == before[k] | (offset_of(group[row * lanes + k]) <<% (row * width))
+    }
+
+    prove every k in 0..lanes {
+      fits(joined[k], (row + 1) * width)
+        and has_field(joined[k], row * width, width, offset_of(group[row * lanes + k]))
+    } by {
+      field_is_added(before[k], row * width, width, offset_of(group[row * lanes + k]))
+    }
+
+    prove every i in 0..row * lanes {
+      has_field(joined[i % lanes], i / lanes * width, width, offset_of(group[i]))
+    } by {
+      prove i / lanes * width + width <= row * width
+      field_stays(
+        before[i % lanes],
+        i / lanes * width,
+        width,
+        offset_of(group[i]),
+        offset_of(group[row * lanes + i % lanes]),
+        row * width,
+      )
+    }
+  }
+
+  joined
 }
 
 // Passes what `convert` makes of the offsets to `put`, in order and a few at a time, along with
@@ -241,6 +342,13 @@ type Writer {
 
 inline fn Writer.add(edit self, row: Row, width: Int, edit packed: [u8]) {
   require 0 <= width <= 64
+  proved require @is_valid(), (@bit_count() + width) / 64 * stripe_size <= packed.size
+  proved require every lane in 0..lanes { fits(row[lane], width) }
+
+  claim never panics
+  claim @is_valid() and @bit_count() == (old self).bit_count() + width
+  claim @continues(packed, old self, old packed)
+  claim every lane in 0..lanes { @ends_with(packed, lane, row[lane], width) }
 
   for lane in 0..lanes { @pending[lane] |= row[lane] <<% @pending_bits }
   room = 64 - @pending_bits
@@ -253,9 +361,26 @@ inline fn Writer.add(edit self, row: Row, width: Int, edit packed: [u8]) {
     for lane in 0..lanes { @pending[lane] = (row[lane] >> 1) >> (room - 1) }
     @pending_bits = width - room
   }
+
+  prove every lane in 0..lanes {
+    fits(@pending[lane], @pending_bits)
+      and @continues_lane(packed, old self, old packed, lane)
+      and @ends_with(packed, lane, row[lane], width)
+  } by {
+    word_is_added(old self, old packed, self, packed, lane, row[lane], width)
+  }
 }
 
 inline fn Writer.store(edit self, edit packed: [u8]) {
+  proved require @position % stripe_size == 0, @position + stripe_size <= packed.size
+
+  claim never panics
+  claim self == Writer { ..old self, position: old @position + stripe_size }
+  claim packed[..old @position] == (old packed)[..old @position]
+  claim every lane in 0..lanes {
+    word_at(packed, lane, old @position / stripe_size) == @pending[lane]
+  }
+
   edit stripe = packed[@position..@position + stripe_size]
   for lane in 0..lanes { stripe.store_le64(8 * lane, @pending[lane]) }
   @position += stripe_size
