@@ -10,11 +10,11 @@
 //
 // If that wouldn't be smaller, the block is raw: the byte 255, and then 8 bytes for each double.
 
-part format/blocks, proofs/blocks
+part format/blocks, proofs/blocks, proofs/patches
 
 import cpu/simd512
 import ./decimals { Integer, Places, Restorer, Wholes }
-import ./doubles { Double, are_made_from }
+import ./doubles { Double, are_made_from, patterns_in }
 import ./offsets { Width }
 import ./sampling
 
@@ -83,30 +83,74 @@ simd fn Packer.put_offsets(self, count: Count, base: Integer, width: Width, edit
 
 simd fn Packer.put_patches<T: Double>(edit self, values: [T], edit patches: [u8]) {
   require values.size <= capacity
+  proved require @wholes.has_marks_for(values.size)
+  proved require patches.size == patch_size * @wholes.mark_count(values.size.ceil_div(64))
+
+  claim never panics
+  claim has_patches_for(patches, old @wholes, patterns_in(values))
 
   var found: Size = 0
   for word in 0..values.size.ceil_div(64) {
-    var marks = @wholes.marks_in(word)
-    count = marks.count_ones()
-    edit usual = @positions[found..found + usual_finds]
-    for i in 0..usual_finds {
-      usual[i] = u16(64 * word + marks.trailing_zeros())
-      marks &= marks -% 1
-    }
+    invariant found == @wholes.mark_count(word)
+    invariant lists_marks(@positions[..found], @wholes, 64 * word)
 
-    for i in usual_finds..count {
-      @positions[found + i] = u16(64 * word + marks.trailing_zeros())
-      marks &= marks -% 1
-    }
-
+    spec before = @positions[..found]
+    count = find_marks(@wholes.marks_in(word), 64 * word, edit @positions[found..])
+    prove @positions[..found + count] == before + @positions[found..][..count]
+    proof lists_join(before, @positions[found..][..count], @wholes, word)
     found += count
   }
 
+  spec positions = @positions[..found]
+  proof unfold lists_marks(positions, @wholes, 64 * values.size.ceil_div(64))
+  prove every k in 0..found { positions[k] < values.size }
   for i, position in @positions[..found] {
+    invariant every k in 0..i {
+      position_of(patches, k) == positions[k]
+        and pattern_in(patches, k) == values[positions[k]].pattern()
+    }
+
+    spec before = patches
     edit patch = patches.chunk(i, patch_size)
     patch.store_le16(0, position)
     patch.store_le64(2, values[position].pattern())
+    proof earlier_patches_stay(before, patches, i)
+    prove position_of(patches, i) == position
+    prove pattern_in(patches, i) == values[position].pattern()
   }
+
+  proof listed_marks_are_patched(patches, positions, @wholes, patterns_in(values))
+}
+
+// Writes the positions of a word's marks, where its lowest bit is at `first`, and returns how many
+// there are.
+inline fn find_marks(word: u64, first: Int, edit positions: [u16]) -> Int {
+  proved require 0 <= first < capacity, positions.size >= max(word.count_ones(), usual_finds)
+
+  claim never panics
+  claim result == word.count_ones()
+  claim every k in 0..result { positions[k] == first + nth_mark(word, k) }
+
+  var marks = word
+  count = marks.count_ones()
+  edit usual = positions[..usual_finds]
+  for i in 0..usual_finds {
+    invariant marks == without_lowest(word, i)
+    invariant every k in 0..i { usual[k] == first + nth_mark(word, k) }
+
+    usual[i] = u16(first + marks.trailing_zeros())
+    marks &= marks -% 1
+  }
+
+  for i in usual_finds..count {
+    invariant marks == without_lowest(word, i)
+    invariant every k in 0..i { positions[k] == first + nth_mark(word, k) }
+
+    positions[i] = u16(first + marks.trailing_zeros())
+    marks &= marks -% 1
+  }
+
+  count
 }
 
 // A block that `parse` has checked, so unpacking it can't fail.

@@ -86,6 +86,11 @@ pub fn Wholes.new() -> Wholes {
 pub inline fn Wholes.marks_in(self, word: Int) -> u64 {
   require 0 <= word < capacity / 64
 
+  claim every bit in 0..64 { has_bit(result, bit) == @is_marked(64 * word + bit) } by {
+    loaded_word_has_bytes(@marks, 8 * word)
+    bit_is_in_byte(result, bit)
+  }
+
   @marks.load_le64(8 * word)
 }
 
@@ -109,7 +114,7 @@ pub spec fn Wholes.mark_count(self, words: Int) -> Int {
 pub spec fn Wholes.has_marks_for(self, count: Int) -> Bool {
   require 0 <= count <= capacity
 
-  every i in 0..count.round_up(64) {
+  every i in 0..count.ceil_div(64) * 64 {
     if i < count {
       @is_marked(i) == @numbers[i].is_nan()
     } else {

@@ -4,12 +4,21 @@
 
 pub trait Double: Plain {
   pattern(self) -> u64 uses nothing
+    claim never panics
+    claim terminates
 
   number(self) -> F64 uses nothing
+    claim never panics
+    claim terminates
     claim identical(result, F64.from_bits(@pattern()))
 
   from_pattern(pattern: u64) -> Self uses nothing
+    claim never panics
+    claim terminates
+
   from_number(number: F64) -> Self uses nothing
+    claim never panics
+    claim terminates
     claim identical(result, Self.from_pattern(number.bits())) and result.pattern() == number.bits()
 }
 
@@ -31,4 +40,13 @@ pub u64 is Double {
 pub spec fn are_made_from<T: Double>(values: [T], patterns: [u64]) -> Bool {
   values.size == patterns.size
     and every i in 0..values.size { identical(values[i], T.from_pattern(patterns[i])) }
+}
+
+pub spec fn patterns_in<T: Double>(values: [T]) -> [u64] {
+  opaque
+
+  claim result.size == values.size
+  claim every i in 0..values.size { result[i] == values[i].pattern() }
+
+  values.map(value => value.pattern())
 }

@@ -181,3 +181,9 @@ proof fn marking(marks: u8, lane: Int, is_restored: Bool) {
       == (has_bit(marks, k) or k == lane and not is_restored)
   }
 }
+
+proof fn bit_is_in_byte(word: u64, bit: Int) {
+  require 0 <= bit < 64
+
+  claim has_bit(word, bit) == has_bit(byte_of(word, bit / 8), bit % 8) by bits
+}

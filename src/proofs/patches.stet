@@ -1,0 +1,137 @@
+// Why every marked value gets a patch, in order.
+
+part of blocks
+
+// Whether the patches are in order, hold the right patterns, and leave out no marked value.
+spec fn has_patches_for(patches: [u8], wholes: Wholes, patterns: [u64]) -> Bool {
+  opaque
+
+  patterns.size <= capacity
+    and are_patches(patches, patterns.size)
+    and (every k in 0..patches.size / patch_size {
+      patterns.get(position_of(patches, k)) == pattern_in(patches, k)
+    })
+    and every i in 0..patterns.size {
+      if wholes.is_marked(i) {
+        any k in 0..patches.size / patch_size { position_of(patches, k) == i }
+      }
+    }
+}
+
+// Whether these are just the marked positions below `end`, in order.
+spec fn lists_marks(positions: [u16], wholes: Wholes, end: Int) -> Bool {
+  opaque
+
+  end <= capacity
+    and (every k in 0..positions.size { positions[k] < end and wholes.is_marked(positions[k]) })
+    and (every k in 1..positions.size { positions[k - 1] < positions[k] })
+    and every i in 0..end {
+      if wholes.is_marked(i) {
+        any k in 0..positions.size { positions[k] == i }
+      }
+    }
+}
+
+spec fn without_lowest(word: u64, count: Int) -> u64 {
+  decreases count
+
+  if count <= 0 { return word }
+  rest = without_lowest(word, count - 1)
+  rest & (rest -% 1)
+}
+
+spec fn nth_mark(word: u64, n: Int) -> Int { without_lowest(word, n).trailing_zeros() }
+
+proof fn lowest_mark_goes(word: u64) {
+  require word != 0
+
+  spec rest = word & (word -% 1)
+  claim word.trailing_zeros() < rest.trailing_zeros()
+    and has_bit(word, word.trailing_zeros()) by bits
+  claim rest.count_ones() == word.count_ones() - 1
+  claim every bit in 0..64 {
+    has_bit(rest, bit) == (has_bit(word, bit) and bit != word.trailing_zeros())
+  } by bits
+}
+
+proof fn marks_are_taken_in_turn(word: u64, count: Int) {
+  require 0 <= count <= word.count_ones()
+  decreases count
+
+  spec rest = without_lowest(word, count)
+  claim rest.count_ones() == word.count_ones() - count
+  claim every k in 0..count {
+    has_bit(word, nth_mark(word, k)) and nth_mark(word, k) < nth_mark(word, k + 1)
+  }
+
+  claim every bit in 0..64 {
+    if has_bit(rest, bit) { has_bit(word, bit) }
+  }
+
+  claim every bit in 0..64 {
+    if has_bit(word, bit) {
+      has_bit(rest, bit) or any k in 0..count { nth_mark(word, k) == bit }
+    }
+  }
+
+  if count > 0 {
+    marks_are_taken_in_turn(word, count - 1)
+    lowest_mark_goes(without_lowest(word, count - 1))
+  }
+}
+
+proof fn lists_join(before: [u16], added: [u16], wholes: Wholes, word: Int) {
+  require 0 <= word < capacity / 64, lists_marks(before, wholes, 64 * word)
+  require added.size == wholes.marks_in(word).count_ones()
+  require every k in 0..added.size { added[k] == 64 * word + nth_mark(wholes.marks_in(word), k) }
+
+  claim lists_marks(before + added, wholes, 64 * (word + 1))
+
+  spec (marks, all) = (wholes.marks_in(word), before + added)
+  marks_are_taken_in_turn(marks, added.size)
+  zero_has_no_bits()
+  prove without_lowest(marks, added.size) == 0
+  unfold lists_marks(before, wholes, 64 * word)
+  prove every k in 0..before.size { all[k] == before[k] }
+  prove every k in 0..added.size { all[before.size + k] == 64 * word + nth_mark(marks, k) }
+  prove every k in 0..all.size { all[k] < 64 * (word + 1) and wholes.is_marked(all[k]) }
+  prove every k in 1..all.size { all[k - 1] < all[k] }
+  prove every i in 0..64 * (word + 1) {
+    if wholes.is_marked(i) {
+      any k in 0..all.size { all[k] == i }
+    }
+  } by {
+    prove i < 64 * word or has_bit(marks, i - 64 * word) == wholes.is_marked(i)
+  }
+}
+
+proof fn earlier_patches_stay(before: [u8], after: [u8], count: Int) {
+  require 0 <= patch_size * count <= before.size == after.size
+  require after[..patch_size * count] == before[..patch_size * count]
+
+  claim every k in 0..count {
+    position_of(after, k) == position_of(before, k)
+      and pattern_in(after, k) == pattern_in(before, k)
+  } by {
+    prove after[10 * k..10 * k + 2] == before[10 * k..10 * k + 2]
+    prove after[10 * k + 2..10 * k + 10] == before[10 * k + 2..10 * k + 10]
+  }
+}
+
+proof fn listed_marks_are_patched(
+  patches: [u8],
+  positions: [u16],
+  wholes: Wholes,
+  patterns: [u64],
+) {
+  require lists_marks(positions, wholes, 64 * patterns.size.ceil_div(64)),
+    patches.size == patch_size * positions.size
+  require every k in 0..positions.size {
+    position_of(patches, k) == positions[k] and patterns.get(positions[k]) == pattern_in(patches, k)
+  }
+
+  claim has_patches_for(patches, wholes, patterns)
+
+  unfold lists_marks(positions, wholes, 64 * patterns.size.ceil_div(64))
+  prove are_patches(patches, patterns.size)
+}
