@@ -13,7 +13,7 @@
 part format/blocks, proofs/blocks, proofs/patches
 
 import cpu/simd512
-import ./decimals { Integer, Places, Restorer, Wholes }
+import ./decimals { Integer, Places, Restorer, Summary, Wholes }
 import ./doubles { Double, are_made_from, patterns_in }
 import ./offsets { Width }
 import ./sampling
@@ -42,29 +42,61 @@ pub fn Packer.new() -> Packer {
 pub simd fn Packer.pack<T: Double>(edit self, values: [T], upcoming: [T], edit output: List<u8>) {
   require 1 <= values.size <= capacity
 
+  claim never panics
+
   // A block never grows by more than one byte.
-  claim output.size <= old output.size + 8 * values.size + 1
+  claim old output.size < output.size <= old output.size + 8 * values.size + 1
+  claim output[..old output.size] == old output
+  claim is_block_of(output[old output.size..], patterns_in(values))
 
   places = sampling.choose_places(values, 8 * patch_size)
   summary = @wholes.scale(values, places, upcoming)
-  width = summary.width()
-  size = scaled_size(values.size, width, summary.awkward_count)
+  size = scaled_size(values.size, summary.width(), summary.awkward_count)
+  start = output.size
   if size >= raw_size(values.size) {
     output.push(raw_tag)
     output.put_le64s(values, value => value.pattern())
+    prove output[start..][1..] == output[start + 1..]
+    proof raw_block_is_read(output[start..], patterns_in(values))
     return
   }
 
-  start = output.size
   output.grow_by(size, 0)
-  edit block = output[start..]
+  @put_scaled(values, places, summary, edit output[start..])
+}
+
+inline fn Packer.put_scaled<T: Double>(
+  edit self,
+  values: [T],
+  places: Places,
+  summary: Summary,
+  edit block: [u8],
+) {
+  proved require 1 <= values.size <= capacity
+  proved require describes(@wholes, summary, places, patterns_in(values))
+  proved require block.size == scaled_size(values.size, summary.width(), summary.awkward_count)
+
+  claim never panics
+  claim is_block_of(block, patterns_in(values))
+
+  width = summary.width()
   (block[0], block[1]) = (u8(places), u8(width))
   block.store_le16(2, u16(summary.awkward_count))
   block.store_le64(4, u64.wrap(summary.smallest))
+  spec header = block[..scaled_header_size]
+  prove has_header(header, places, width, summary)
 
   patches_start = scaled_header_size + offsets.packed_size(values.size, width)
+  proof offsets_fit(@wholes, summary, places, patterns_in(values))
   @put_offsets(values.size, summary.smallest, width, edit block[scaled_header_size..patches_start])
+  spec (wholes, packed) = (@wholes, block[scaled_header_size..patches_start])
   if summary.awkward_count > 0 { @put_patches(values, edit block[patches_start..]) }
+  proof if summary.awkward_count == 0 {
+    no_marks_need_no_patches(block[patches_start..], wholes, patterns_in(values))
+  }
+
+  prove block[..scaled_header_size] == header and block[scaled_header_size..patches_start] == packed
+  proof scaled_block_is_read(block, wholes, summary, places, patterns_in(values))
 }
 
 simd fn Packer.put_offsets(self, count: Count, base: Integer, width: Width, edit packed: [u8]) {

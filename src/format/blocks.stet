@@ -6,6 +6,12 @@ pub spec fn starts_with_block(input: [u8], count: Count) -> Bool {
   size_of(input, count) <= input.size and is_block(input[..size_of(input, count)], count)
 }
 
+pub spec fn is_block_of(bytes: [u8], patterns: [u64]) -> Bool {
+  1 <= patterns.size <= capacity
+    and is_block(bytes, patterns.size)
+    and patterns_of(bytes, patterns.size) == patterns
+}
+
 // The size that's given by the header that the input starts with.
 pub spec fn size_of(input: [u8], count: Count) -> Int {
   opaque

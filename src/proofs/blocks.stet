@@ -16,3 +16,83 @@ spec fn Contents.unpatched(self, i: Int) -> u64 {
 spec fn Contents.patches(self) -> [u8] {
   if self is :scaled(scaled) { scaled.patches } else { [] }
 }
+
+// What `Wholes.scale` leaves, for these patterns.
+spec fn describes(wholes: Wholes, summary: Summary, places: Places, patterns: [u64]) -> Bool {
+  patterns.size <= capacity
+    and wholes.has_marks_for(patterns.size)
+    and summary.awkward_count == wholes.mark_count(patterns.size.ceil_div(64))
+    and every i in 0..patterns.size {
+      decimals.stands_for(wholes.numbers[i], patterns[i], places)
+        and summary.covers(wholes.numbers[i])
+    }
+}
+
+spec fn has_header(bytes: [u8], places: Places, width: Width, summary: Summary) -> Bool {
+  u8_at(bytes, 0) == places
+    and u8_at(bytes, 1) == width
+    and u16_at(bytes, 2) == summary.awkward_count
+    and Int.wrap(u64_at(bytes, 4)) == summary.smallest
+}
+
+proof fn offsets_fit(wholes: Wholes, summary: Summary, places: Places, patterns: [u64]) {
+  require describes(wholes, summary, places, patterns)
+
+  claim every i in 0..patterns.size.round_up(16) {
+    decimals.offset_of(wholes.numbers[i], summary.smallest) < 1 << summary.width()
+  } by {
+    if i < patterns.size {
+      unfold decimals.stands_for(wholes.numbers[i], patterns[i], places)
+    }
+  }
+}
+
+proof fn raw_block_is_read(bytes: [u8], patterns: [u64]) {
+  require 1 <= patterns.size <= capacity, bytes.size == 1 + 8 * patterns.size, bytes[0] == raw_tag
+  require every i in 0..patterns.size { has_le64(bytes[1..], 8 * i, patterns[i]) }
+
+  claim is_block_of(bytes, patterns)
+
+  unfold size_of(bytes, patterns.size)
+  prove is_block(bytes, patterns.size)
+  prove every i in 0..patterns.size { u64_at(bytes[1..], 8 * i) == patterns[i] }
+}
+
+proof fn scaled_block_is_read(
+  bytes: [u8],
+  wholes: Wholes,
+  summary: Summary,
+  places: Places,
+  patterns: [u64],
+) {
+  require patterns.size >= 1, describes(wholes, summary, places, patterns)
+
+  spec (count, width) = (patterns.size, summary.width())
+
+  require bytes.size == scaled_size(count, width, summary.awkward_count)
+
+  spec patches_start = scaled_header_size + offsets.packed_size(count, width)
+  spec (packed, patches) = (bytes[scaled_header_size..patches_start], bytes[patches_start..])
+
+  require has_header(bytes[..scaled_header_size], places, width, summary)
+  require every i in 0..count {
+    offsets.offset_at(packed, width, i) == decimals.offset_of(wholes.numbers[i], summary.smallest)
+  }
+
+  require has_patches_for(patches, wholes, patterns)
+
+  claim is_block_of(bytes, patterns)
+
+  prove has_header(bytes, places, width, summary)
+  prove patches_at(bytes, count) == patches_start
+  unfold size_of(bytes, count)
+  unfold has_patches_for(patches, wholes, patterns)
+  positions_rise(patches, count, summary.awkward_count)
+  prove is_block(bytes, count)
+  prove every i in 0..count { pattern_at(bytes, count, i) == patterns[i] } by {
+    spec scaled = scaled_pattern(places, width, summary.smallest, packed, i)
+    unfold decimals.stands_for(wholes.numbers[i], patterns[i], places)
+    prove wholes.is_marked(i) or scaled == patterns[i]
+    patching_restores(scaled, i, patches, summary.awkward_count, patterns)
+  }
+}

@@ -135,3 +135,58 @@ proof fn listed_marks_are_patched(
   unfold lists_marks(positions, wholes, 64 * patterns.size.ceil_div(64))
   prove are_patches(patches, patterns.size)
 }
+
+proof fn no_marks_need_no_patches(patches: [u8], wholes: Wholes, patterns: [u64]) {
+  require patches.size == 0,
+    patterns.size <= capacity,
+    wholes.mark_count(patterns.size.ceil_div(64)) == 0
+
+  claim has_patches_for(patches, wholes, patterns)
+
+  nothing_is_marked(wholes, patterns.size.ceil_div(64))
+}
+
+proof fn nothing_is_marked(wholes: Wholes, words: Int) {
+  require 0 <= words <= capacity / 64, wholes.mark_count(words) == 0
+  decreases words
+
+  claim every i in 0..64 * words { not wholes.is_marked(i) }
+
+  if words > 0 {
+    nothing_is_marked(wholes, words - 1)
+    zero_has_no_bits()
+    prove wholes.marks_in(words - 1) == 0
+    prove every i in 64 * (words - 1)..64 * words {
+      wholes.is_marked(i) == has_bit(wholes.marks_in(words - 1), i % 64)
+    }
+  }
+}
+
+// So a block has no more patches than values.
+proof fn positions_rise(patches: [u8], count: Count, applied: Int) {
+  require are_patches(patches, count), 0 <= applied <= patches.size / patch_size
+  decreases applied
+
+  claim applied == 0 or applied - 1 <= position_of(patches, applied - 1) < count
+
+  if applied > 0 {
+    positions_rise(patches, count, applied - 1)
+    prove is_in_place(patches, applied - 1, count)
+  }
+}
+
+proof fn patching_restores(unpatched: u64, i: Int, patches: [u8], applied: Int, patterns: [u64]) {
+  require 0 <= i < patterns.size
+  require every k in 0..applied {
+    patterns.get(position_of(patches, k)) == pattern_in(patches, k)
+  }
+
+  require unpatched == patterns[i] or any k in 0..applied { position_of(patches, k) == i }
+  decreases applied
+
+  claim patched(unpatched, i, patches, applied) == patterns[i]
+
+  if applied > 0 and position_of(patches, applied - 1) != i {
+    patching_restores(unpatched, i, patches, applied - 1, patterns)
+  }
+}
