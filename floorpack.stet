@@ -18,8 +18,9 @@ import parallel
 import system
 import ./src/blocks { Block }
 import ./src/checksums
-import ./src/doubles { Double }
+import ./src/doubles { Double, are_made_from }
 import ./src/pieces
+import ./src/runs
 
 const signature = "FPK"
 const version = 1
@@ -58,6 +59,30 @@ Refusal is Shown {
       :too_many_values(count) => "the data has {count} values, which is more than max_values"
     }
   }
+}
+
+// The bit patterns of the values in some packed data, or none if it isn't valid. This is the
+// format, as the claims below use it.
+pub spec fn contents_of(input: [u8]) -> [u64]? {
+  opaque
+
+  if not has_header(input) or not has_right_checksum(input) { return none }
+  run = try runs.read(input[12..], count_in(input))
+  if input.size == 12 + run.size + 4 { run.patterns } else { none }
+}
+
+spec fn has_header(input: [u8]) -> Bool {
+  input.size >= 12 and input[..3] == "FPK" and input[3] == 1 and count_in(input) <= 1 << 56
+}
+
+spec fn count_in(input: [u8]) -> u64 {
+  if input.size >= 12 { input[4..12].load_le64(0) } else { 0 }
+}
+
+// Whether the last four bytes are the checksum of all the rest.
+pub spec fn has_right_checksum(input: [u8]) -> Bool {
+  input.size >= 16
+    and input[input.size - 4..].load_le32(0) == crc.crc32c_of(0, input[..input.size - 4])
 }
 
 // Returns bytes from which `unpack` restores exactly these values.
@@ -106,13 +131,27 @@ fn unpack_doubles<T: Double>(input: [u8], max_values: Size) -> List<T> fails Ref
 
 // Checks each block as it's unpacked, so that it's only loaded once.
 fn unpack_in_order<T: Double>(input: [u8], count: Size) -> List<T> fails Refusal {
-  claim if succeeds { has_right_checksum(input) }
+  proved require has_header(input), count == count_in(input)
+
+  claim never panics
+  claim succeeds == (contents_of(input) is not none)
+  claim if succeeds {
+    contents_of(input) is some(patterns) and are_made_from(result, patterns)
+  }
 
   var values = List<T>()
   for line in 1..32 { input.prefetch(64 * line) }  // After this, each block loads the next.
   values.reserve_exact(count)
-  end = read_blocks(input, header_size, count, (_, block) => block.append_to(edit values))
-  if read_checksum(input, end) != crc.crc32c(0, input[..end]) { fail :wrong_checksum }
+  proof unfold contents_of(input)
+  var reader = Reader(input, header_size, count)
+  while reader.done < count {
+    invariant reader.reads(input, header_size, count) and are_made_from(values, reader.patterns())
+    decreases count - reader.done
+
+    reader.next_block().append_to(edit values)
+  }
+
+  if read_checksum(input, reader.at) != crc.crc32c(0, input[..reader.at]) { fail :wrong_checksum }
   values
 }
 
@@ -132,14 +171,15 @@ fn unpack_in_pieces<T: Double>(input: [u8], count: Size, piece_blocks: Size) -> 
   var values = List.filled(count, T.from_pattern(0)), shares = List.filled(starts.size, u32(0))
   parallel.each_index(starts.size, index => {
     edit piece = values.chunk_up_to(index, piece_blocks * blocks.capacity)
-    var at = starts[index], checksum = u32(0)
-    _ = read_blocks(input, starts[index], piece.size, (start, block) => {
-      block.unpack(edit piece[start..start + block.count])
-      checksum = crc.crc32c(checksum, input[at..at + block.byte_size])
-      at += block.byte_size
-    })
+    var reader = Reader(input, starts[index], piece.size), checksum = u32(0)
+    while reader.done < piece.size {
+      (at, start) = (reader.at, reader.done)
+      block = reader.next_block()
+      block.unpack(edit piece[start..reader.done])
+      checksum = crc.crc32c(checksum, input[at..reader.at])
+    }
 
-    shares[index] = checksums.share(checksum, size_after: end - at)
+    shares[index] = checksums.share(checksum, size_after: end - reader.at)
   })
 
   var checksum = checksums.share(crc.crc32c(0, input[..header_size]), size_after: end - header_size)
@@ -173,47 +213,86 @@ fn find_pieces(input: [u8], count: Size, piece_blocks: Size) -> List<Size>? {
   if at + checksums.size == input.size { starts } else { none }
 }
 
-// Whether the last four bytes are the checksum of all the rest.
-spec fn has_right_checksum(input: [u8]) -> Bool {
-  input.size >= 16 and input.le32(input.size - 4) == crc.crc32c(0, input[..input.size - 4])
-}
-
 // Fails with the first thing that's wrong with the input, without unpacking it.
 fn check(input: [u8]) fails Refusal {
   claim never panics
-  claim if succeeds { has_right_checksum(input) }
+  claim succeeds == (contents_of(input) is not none)
 
-  end = read_blocks(input, header_size, read_header(input), (_, _) => {})
-  if read_checksum(input, end) != crc.crc32c(0, input[..end]) { fail :wrong_checksum }
-}
+  proof unfold contents_of(input)
+  count = read_header(input)
+  var reader = Reader(input, header_size, count)
+  while reader.done < count {
+    invariant reader.reads(input, header_size, count)
+    decreases count - reader.done
 
-// Checks the blocks of `count` values that begin at the byte `from`, and passes each to `visit`
-// with the number of values before it. Returns the byte after the last.
-inline fn read_blocks(input: [u8], from: Size, count: Size, visit: fn(Size, Block)) -> Size
-    fails Refusal {
-  require from <= input.size
-
-  var at = from
-  for start in 0..count by blocks.capacity {
-    block = blocks.parse(input[at..], min(count - start, blocks.capacity)) catch flaw {
-      match flaw {
-        :truncated => fail :truncated
-        :malformed => fail :malformed_block(at)
-      }
-    }
-
-    visit(start, block)
-    at += block.byte_size
+    _ = reader.next_block()
   }
 
-  at
+  if read_checksum(input, reader.at) != crc.crc32c(0, input[..reader.at]) { fail :wrong_checksum }
+}
+
+// Checks the blocks of `count` values that begin at the byte `from`, one at a time. `done` values
+// have been read so far, and the next block is at the byte `at`.
+type Reader { input: [u8], from: Size, count: Size, at: Size, done: Size }
+
+inline fn Reader.new(input: [u8], from: Size, count: Size) -> Reader {
+  proved require from <= input.size
+
+  claim result.reads(input, from, count) and result.done == 0 and result.at == from
+  claim result.patterns() == []
+
+  proof unfold runs.read(input[from..], 0)
+  Reader { input, from, count, at: from, done: 0 }
+}
+
+inline fn Reader.next_block(edit self) -> Block fails Refusal {
+  proved require @reads(@input, @from, @count), @done < @count
+
+  claim never panics
+  claim if fails { runs.read((old self).input[old @from..], old @count) is none }
+  claim if succeeds {
+    @reads(old @input, old @from, old @count)
+      and @done == old @done + result.count
+      and @at > old @at
+      and @patterns() == (old self).patterns() + result.patterns
+  }
+
+  proof runs.reading_steps(@input[@from..], @done, @count)
+  prove @input[@from..][@at - @from..] == @input[@at..]
+  proof unfold runs.read_block(@input[@at..], min(@count - @done, blocks.capacity))
+  block = blocks.parse(@input[@at..], min(@count - @done, blocks.capacity)) catch flaw {
+    match flaw {
+      :truncated => fail :truncated
+      :malformed => fail :malformed_block(@at)
+    }
+  }
+
+  @at += block.byte_size
+  @done += block.count
+  block
+}
+
+// Whether it's partway through these blocks, and all that it has read was valid.
+spec fn Reader.reads(self, input: [u8], from: Int, count: Int) -> Bool {
+  (@input == input and @from == from and @count == count)
+    and from <= @at <= input.size
+    and (@done == count or @done < count and @done % blocks.capacity == 0)
+    and runs.read(input[from..], @done) is some(run)
+    and @at == from + run.size
+}
+
+spec fn Reader.patterns(self) -> [u64] {
+  if @from <= @input.size and runs.read(@input[@from..], @done) is some(run) {
+    run.patterns
+  } else {
+    []
+  }
 }
 
 // Returns the checksum that follows the last block, and has to end the data.
 fn read_checksum(input: [u8], at: Size) -> u32 fails Refusal {
-  claim if succeeds {
-    at + checksums.size == input.size and input.le32(at) == result
-  }
+  claim succeeds == (input.size == at + checksums.size)
+  claim if succeeds { result == input[at..].load_le32(0) }
 
   checksum = input.le32(at) else fail :truncated
   if input.size > at + checksums.size { fail :trailing_bytes(at + checksums.size) }
@@ -223,7 +302,8 @@ fn read_checksum(input: [u8], at: Size) -> u32 fails Refusal {
 // Returns the number of values that the header promises.
 fn read_header(input: [u8]) -> Size fails Refusal {
   claim never panics
-  claim if succeeds { input.size >= header_size }
+  claim succeeds == has_header(input)
+  claim if succeeds { result == count_in(input) }
 
   if not signature.bytes.starts_with(input.first_items(signature.size)) { fail :not_packed_data }
   if input.size < header_size { fail :truncated }
