@@ -13,6 +13,8 @@
 
 pub module
 
+part src/proofs/floorpack
+
 import crc
 import parallel
 import system
@@ -66,6 +68,10 @@ Refusal is Shown {
 pub spec fn contents_of(input: [u8]) -> [u64]? {
   opaque
 
+  claim if result is some(patterns) {
+    has_header(input) and has_right_checksum(input) and patterns.size == count_in(input)
+  }
+
   if not has_header(input) or not has_right_checksum(input) { return none }
   run = try runs.read(input[12..], count_in(input))
   if input.size == 12 + run.size + 4 { run.patterns } else { none }
@@ -92,6 +98,14 @@ pub fn pack(values: [F64]) -> List<u8> { pack_doubles(values) }
 // memory as their input, so pass `max_values` for input that you don't trust.
 pub fn unpack(input: [u8], max_values: Size = system.default_decode_limit) -> List<F64>
     fails Refusal {
+  claim never panics
+  claim terminates
+  claim succeeds == (contents_of(input) is some(patterns) and patterns.size <= max_values)
+  claim if succeeds { has_right_checksum(input) }
+  claim if succeeds {
+    contents_of(input) is some(patterns) and are_made_from(result, patterns)
+  }
+
   unpack_doubles<F64>(input, max_values)
 }
 
@@ -102,6 +116,12 @@ pub fn pack_bits(patterns: [u64]) -> List<u8> { pack_doubles(patterns) }
 // Like `unpack`, but returns bit patterns, so every NaN is just as `pack_bits` was given it.
 pub fn unpack_bits(input: [u8], max_values: Size = system.default_decode_limit) -> List<u64>
     fails Refusal {
+  claim never panics
+  claim terminates
+  claim succeeds == (contents_of(input) is some(patterns) and patterns.size <= max_values)
+  claim if succeeds { has_right_checksum(input) }
+  claim if succeeds { contents_of(input) is some(patterns) and result == patterns }
+
   unpack_doubles<u64>(input, max_values)
 }
 
@@ -117,6 +137,12 @@ fn pack_doubles<T: Double>(values: [T]) -> List<u8> {
 }
 
 fn unpack_doubles<T: Double>(input: [u8], max_values: Size) -> List<T> fails Refusal {
+  claim never panics
+  claim succeeds == (contents_of(input) is some(patterns) and patterns.size <= max_values)
+  claim if succeeds {
+    contents_of(input) is some(patterns) and are_made_from(result, patterns)
+  }
+
   count = read_header(input)
   if count > max_values or count > max_unchecked_density * input.size {
     check(input)
@@ -155,59 +181,149 @@ fn unpack_in_order<T: Double>(input: [u8], count: Size) -> List<T> fails Refusal
   values
 }
 
-// Does the same on several cores. If several pieces are malformed, the loop fails with the first.
+// Does the same on several cores. If several pieces are malformed, it fails with the first.
 fn unpack_in_pieces<T: Double>(input: [u8], count: Size, piece_blocks: Size) -> List<T>
     fails Refusal {
   require 0 < piece_blocks <= max_piece_blocks
+  proved require has_header(input), count == count_in(input)
 
-  tested claim if succeeds { has_right_checksum(input) }
-
-  starts = find_pieces(input, count, piece_blocks) else {
-    check(input)
-    panic("blocks that don't fill the data are refused")
+  claim never panics
+  claim succeeds == (contents_of(input) is not none)
+  claim if succeeds {
+    contents_of(input) is some(patterns) and are_made_from(result, patterns)
   }
 
-  end = input.size - checksums.size
-  var values = List.filled(count, T.from_pattern(0)), shares = List.filled(starts.size, u32(0))
+  proof unfold contents_of(input)
+  starts = find_pieces(input, count, piece_blocks) else {
+    check(input)
+    never  // Blocks that don't fill the data are refused.
+  }
+
+  piece_size = piece_blocks * blocks.capacity
+  prove every k in 0..starts.size { 0 <= k * piece_size < count }
+  var values = List.filled(count, T.from_pattern(0))
+  var outcomes = List.filled(starts.size, Outcome.refused(:truncated))
   parallel.each_index(starts.size, index => {
-    edit piece = values.chunk_up_to(index, piece_blocks * blocks.capacity)
-    var reader = Reader(input, starts[index], piece.size), checksum = u32(0)
-    while reader.done < piece.size {
-      (at, start) = (reader.at, reader.done)
-      block = reader.next_block()
-      block.unpack(edit piece[start..reader.done])
-      checksum = crc.crc32c(checksum, input[at..reader.at])
+    invariant every k in 0..index {
+      is_outcome_of(outcomes[k], input, starts[k], piece_of(values, k, piece_size))
     }
 
-    shares[index] = checksums.share(checksum, size_after: end - reader.at)
+    spec before = values
+    outcomes[index] = unpack_piece(input, starts[index], edit values.chunk_up_to(index, piece_size))
+    prove every k in 0..index {
+      identical(piece_of(values, k, piece_size), piece_of(before, k, piece_size))
+    } by {
+      prove k * piece_size + piece_size <= index * piece_size
+    }
   })
 
-  var checksum = checksums.share(crc.crc32c(0, input[..header_size]), size_after: end - header_size)
-  for share in shares { checksum ^= share }
-  if read_checksum(input, end) != checksum { fail :wrong_checksum }
+  var at: Size = header_size, checksum = crc.crc32c(0, input[..header_size])
+  proof unfold runs.read(input[header_size..], 0)
+  for index, outcome in outcomes {
+    invariant is_unpacked(
+      input,
+      header_size,
+      at,
+      checksum_of(input, header_size, at),
+      values[..min(index * piece_size, count)],
+    )
+    invariant checksum == crc.crc32c_of(0, input[..at])
+
+    prove index * piece_size % blocks.capacity == 0 and index * piece_size < count
+    proof pieces_join(
+      input,
+      values,
+      index * piece_size,
+      min(index * piece_size + piece_size, count),
+      at,
+      outcome,
+    )
+    match outcome {
+      :refused(refusal) => fail refusal
+      :unpacked(piece) => {
+        proof checksums.checksums_join(input[..at], input[at..piece.end])
+        prove input[..at] + input[at..piece.end] == input[..piece.end]
+        checksum = checksums.share(checksum, size_after: piece.end - at) ^ piece.checksum
+        at = piece.end
+      }
+    }
+  }
+
+  prove starts.size * piece_size >= count
+  if read_checksum(input, at) != checksum { fail :wrong_checksum }
   values
+}
+
+// A refusal is returned as a value, since the prover can't follow a parallel loop that fails.
+type Outcome = unpacked(Piece) | refused(Refusal)
+
+// The byte after a piece's last block, and the checksum of its blocks alone.
+type Piece { end: Size, checksum: u32 }
+
+fn unpack_piece<T: Double>(input: [u8], from: Size, edit values: [T]) -> Outcome {
+  proved require from <= input.size
+
+  claim never panics
+  claim is_outcome_of(result, input, from, values)
+
+  var reader = Reader(input, from, values.size), checksum = u32(0)
+  while reader.done < values.size {
+    invariant reader.reads(input, from, values.size)
+    invariant are_made_from(values[..reader.done], reader.patterns())
+    invariant checksum == checksum_of(input, from, reader.at)
+    decreases values.size - reader.done
+
+    (at, start) = (reader.at, reader.done)
+    block = reader.next_block() catch refusal { return :refused(refusal) }
+    block.unpack(edit values[start..reader.done])
+    proof checksums.checksum_continues(input[from..at], input[at..reader.at])
+    prove input[from..at] + input[at..reader.at] == input[from..reader.at]
+    checksum = crc.crc32c(checksum, input[at..reader.at])
+  }
+
+  :unpacked(Piece { end: reader.at, checksum })
 }
 
 // Returns the byte at which each piece starts, or none unless the blocks' sizes lead exactly to the
 // checksum. Only one core can do this, so it reads nothing but the blocks' headers.
 fn find_pieces(input: [u8], count: Size, piece_blocks: Size) -> List<Size>? {
   require 0 < piece_blocks <= max_piece_blocks
+  proved require input.size >= header_size
 
+  spec piece_size = piece_blocks * blocks.capacity
   claim never panics
+  claim if runs.read(input[header_size..], count) is some(run) {
+    (result is not none) == (input.size == header_size + run.size + checksums.size)
+  }
+
+  claim if result is some(starts) {
+    (starts.size - 1) * piece_size < count <= starts.size * piece_size
+      and every k in 0..starts.size {
+        starts[k] <= input.size and is_after(input, k * piece_size, starts[k])
+      }
+  }
 
   var starts = List<Size>(), at: Size = header_size
-  for piece_start in 0..count by piece_blocks * blocks.capacity {
-    starts.push(at)
-    piece_end = min(piece_start + piece_blocks * blocks.capacity, count)
-    for start in piece_start..piece_end by blocks.capacity {
-      rest = try input.slice(at, input.size)
-      size = try blocks.stated_size(rest, min(count - start, blocks.capacity))
-
-      // Each header would miss the cache. Neighboring blocks are about the same size, so this loads
-      // the lines around where the fourth after this one probably starts.
-      for line in 0..6 { rest.prefetch(4 * size - 160 + 64 * line) }
-      at += size
+  proof unfold runs.read(input[header_size..], 0)
+  for index in 0..count.ceil_div(blocks.capacity) {
+    invariant (starts.size - 1) * piece_blocks < index <= starts.size * piece_blocks
+    invariant starts.size <= index and at <= input.size + (1 << 20)
+    invariant every k in 0..starts.size {
+      starts[k] <= input.size and is_after(input, k * piece_size, starts[k])
     }
+
+    invariant is_after(input, min(index * blocks.capacity, count), at)
+
+    start = index * blocks.capacity
+    proof stated_sizes_lead_on(input, start, count, at)
+    rest = try input.slice(at, input.size)
+    size = try blocks.stated_size(rest, min(count - start, blocks.capacity))
+    if index == starts.size * piece_blocks { starts.push(at) }
+
+    // Each header would miss the cache. Neighboring blocks are about the same size, so this loads
+    // the lines around where the fourth after this one probably starts.
+    for line in 0..6 { rest.prefetch(4 * size - 160 + 64 * line) }
+    at += size
   }
 
   if at + checksums.size == input.size { starts } else { none }
@@ -270,23 +386,6 @@ inline fn Reader.next_block(edit self) -> Block fails Refusal {
   @at += block.byte_size
   @done += block.count
   block
-}
-
-// Whether it's partway through these blocks, and all that it has read was valid.
-spec fn Reader.reads(self, input: [u8], from: Int, count: Int) -> Bool {
-  (@input == input and @from == from and @count == count)
-    and from <= @at <= input.size
-    and (@done == count or @done < count and @done % blocks.capacity == 0)
-    and runs.read(input[from..], @done) is some(run)
-    and @at == from + run.size
-}
-
-spec fn Reader.patterns(self) -> [u64] {
-  if @from <= @input.size and runs.read(@input[@from..], @done) is some(run) {
-    run.patterns
-  } else {
-    []
-  }
 }
 
 // Returns the checksum that follows the last block, and has to end the data.

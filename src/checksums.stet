@@ -48,6 +48,14 @@ pub proof fn checksum_continues(first: [u8], second: [u8]) {
   crc.register_after_prefix(~u32(0), polynomial, whole, first.size, first.size)
 }
 
+pub proof fn checksums_join(first: [u8], second: [u8]) {
+  claim crc.crc32c_of(0, first + second) == share_of(first, second.size) ^ crc.crc32c_of(0, second)
+
+  checksum_continues(first, second)
+  prove ~crc.crc32c_of(0, first) == crc.crc32c_of(0, first) ^ ~u32(0)
+  difference_shifts(crc.crc32c_of(0, first), ~u32(0), second, second.size)
+}
+
 // Given a part's own checksum, returns its share of the whole's, which is the XOR of all the
 // shares. std's `Crc64.combine` could do this, but claims nothing about its answer.
 pub fn share(checksum: u32, size_after: Size) -> u32 {

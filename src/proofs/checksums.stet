@@ -70,11 +70,3 @@ proof fn difference_shifts(a: u32, b: u32, bytes: [u8], count: Int) {
     crc.shift_bits_add(a, polynomial, 8 * (count - 1), 8)
   }
 }
-
-proof fn checksums_join(first: [u8], second: [u8]) {
-  claim crc.crc32c_of(0, first + second) == share_of(first, second.size) ^ crc.crc32c_of(0, second)
-
-  checksum_continues(first, second)
-  prove ~crc.crc32c_of(0, first) == crc.crc32c_of(0, first) ^ ~u32(0)
-  difference_shifts(crc.crc32c_of(0, first), ~u32(0), second, second.size)
-}
