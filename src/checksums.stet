@@ -38,6 +38,14 @@ pub proof fn shares_add_up(first: [u8], second: [u8], size_after: Int) {
   )
 }
 
+pub proof fn nothing_has_no_share(size_after: Int) {
+  require size_after >= 0
+
+  claim share_of([], size_after) == 0
+
+  crc.shift_bits_zero(polynomial, 8 * size_after)
+}
+
 // Taking a checksum a part at a time gives the whole's.
 pub proof fn checksum_continues(first: [u8], second: [u8]) {
   claim crc.crc32c_of(crc.crc32c_of(0, first), second) == crc.crc32c_of(0, first + second)

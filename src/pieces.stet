@@ -1,11 +1,14 @@
 // Packs a list's blocks on several cores, a piece of the list to each, and adds the checksum. How
 // the list is divided doesn't change the bytes.
 
+part proofs/pieces
+
 import crc
 import parallel
 import ./blocks
 import ./checksums
-import ./doubles { Double }
+import ./doubles { Double, patterns_in }
+import ./runs
 
 // How to divide a list, in blocks. Tests pass smaller numbers than these, which were the fastest.
 pub data Sizes {
@@ -19,11 +22,36 @@ pub data Sizes {
 
 const min_piece_count = 4
 
-// Returns the header, the values' blocks and the checksum of both.
+// Whether the bytes are these values' blocks, and have at most one more for each block than the
+// values do.
+pub spec fn is_packing_of<T: Double>(bytes: [u8], values: [T]) -> Bool {
+  opaque
+
+  claim if result {
+    bytes.size <= 8 * values.size + values.size.ceil_div(blocks.capacity)
+  }
+
+  runs.is_run_of(bytes, patterns_in(values))
+    and bytes.size <= 8 * values.size + values.size.ceil_div(blocks.capacity)
+}
+
+// Whether the bytes are the header, the values' blocks and the checksum of both.
+pub spec fn is_framed<T: Double>(bytes: [u8], header: [u8], values: [T]) -> Bool {
+  end = bytes.size - checksums.size
+  header.size <= end
+    and bytes[..header.size] == header
+    and is_packing_of(bytes[header.size..end], values)
+    and bytes[end..].load_le32(0) == crc.crc32c_of(0, bytes[..end])
+}
+
 pub fn pack<T: Double>(header: [u8], values: [T], sizes: Sizes = Sizes {}) -> List<u8> {
-  if values.size <= sizes.single_core * blocks.capacity {
+  claim never panics
+  claim is_framed(result, header, values)
+
+  block_count = values.size.ceil_div(blocks.capacity)
+  if block_count <= sizes.single_core {
     join(header, [pack_piece(values, values.size)])
-  } else if values.size <= sizes.wave * blocks.capacity {
+  } else if block_count <= sizes.wave {
     join(header, pack_pieces(values, sizes))
   } else {
     pack_in_waves(header, values, sizes)
@@ -36,63 +64,177 @@ fn most_bytes(count: Size) -> Int { 8 * count + count.ceil_div(blocks.capacity) 
 fn pack_piece<T: Double>(values: [T], count: Size) -> List<u8> {
   require count <= values.size
 
+  claim never panics
+  claim is_packing_of(result, values[..count])
+
   var piece = List<u8>(), packer = blocks.Packer()
   piece.reserve_exact(most_bytes(count))
-  for start in 0..count by blocks.capacity {
+  proof nothing_packs_to_nothing(piece, values[..0])
+  for index in 0..count.ceil_div(blocks.capacity) {
+    invariant is_packing_of(piece, values[..min(index * blocks.capacity, count)])
+
+    start = index * blocks.capacity
     end = min(start + blocks.capacity, count)
+    spec before = piece
     packer.pack(values[start..end], values[end..], edit piece)
+    proof block_is_a_packing(piece[before.size..], values[start..end])
+    proof packings_join(before, piece[before.size..], values, start, end)
+    prove piece == before + piece[before.size..]
   }
 
   piece
 }
 
 fn pack_pieces<T: Double>(values: [T], sizes: Sizes) -> List<List<u8>> {
+  proved require not values.is_empty()
+
+  claim never panics
+  claim is_packing_of(joined(result, result.size), values)
+
   block_count = values.size.ceil_div(blocks.capacity)
   piece_size = min(block_count.ceil_div(min_piece_count), sizes.max_piece) * blocks.capacity
-  parallel.filled_by(values.size.ceil_div(piece_size), index => {
+  pieces = parallel.filled_by(values.size.ceil_div(piece_size), index => {
     rest = values[index * piece_size..]
     pack_piece(rest, min(piece_size, rest.size))
   })
+
+  prove every k in 0..pieces.size { is_piece(pieces[k], values, k * piece_size, piece_size) } by {
+    prove 0 <= k * piece_size < values.size
+    spec rest = values[k * piece_size..]
+    prove is_packing_of(pieces[k], rest[..min(piece_size, rest.size)])
+    prove identical(
+      rest[..min(piece_size, rest.size)],
+      values[k * piece_size..min(k * piece_size + piece_size, values.size)],
+    )
+  }
+
+  proof pieces_join(pieces, values, piece_size, pieces.size)
+  prove pieces.size * piece_size >= values.size
+  pieces
 }
 
 // The result has no spare capacity, since a caller may keep thousands of them.
 fn join(header: [u8], pieces: [List<u8>]) -> List<u8> {
+  spec body = header + joined(pieces, pieces.size)
+  proved require body.size <= 1 << 56
+
+  claim never panics
+  claim result.size == body.size + checksums.size and result[..body.size] == body
+  claim result[body.size..].load_le32(0) == crc.crc32c_of(0, body)
+
   var output = List<u8>()
-  output.reserve_exact(header.size + pieces.sum(piece => piece.size) + checksums.size)
+  output.reserve_exact(header.size + total_size(pieces) + checksums.size)
   output.extend(header)
-  for piece in pieces { output.extend(piece) }
+  for i, piece in pieces {
+    invariant output == header + joined(pieces, i)
+
+    output.extend(piece)
+  }
+
   output.put_le32(crc.crc32c(0, output))
   output
 }
 
+fn total_size(pieces: [List<u8>]) -> Size {
+  proved require joined(pieces, pieces.size).size <= 1 << 56
+
+  claim never panics
+  claim result == joined(pieces, pieces.size).size
+
+  var size: Size = 0
+  for i, piece in pieces {
+    invariant size == joined(pieces, i).size
+
+    proof joining_adds(pieces, i + 1, pieces.size)
+    size += piece.size
+  }
+
+  size
+}
+
 fn pack_in_waves<T: Double>(header: [u8], values: [T], sizes: Sizes) -> List<u8> {
+  proved require sizes.wave * blocks.capacity < values.size
+
+  claim never panics
+  claim is_framed(result, header, values)
+
   // The system only finds memory for the part of a list this long that's written to.
   room = header.size + most_bytes(values.size) + checksums.size
   var output = List.filled(room, u8(0))
   output[..header.size].copy_from(header)
 
-  var end = header.size, checksum = crc.crc32c(0, header)
-  for wave in values.chunks(sizes.wave * blocks.capacity) {
-    pieces = pack_pieces(wave, sizes)
-    var bounds: List<Int> = [end]
-    for piece in pieces {
-      end += piece.size
-      bounds.push(end)
-    }
+  var end = header.size, checksum = crc.crc32c(0, header), done = 0
+  proof nothing_packs_to_nothing(output[end..end], values[..0])
+  while done < values.size {
+    invariant 0 <= done <= values.size and (done == values.size or done % blocks.capacity == 0)
+    invariant header.size <= end <= room and output.size == room and output[..header.size] == header
+    invariant is_packing_of(output[header.size..end], values[..done])
+    invariant checksum == crc.crc32c_of(0, output[..end])
+    decreases values.size - done
 
-    shares = parallel.map_parts(edit output, bounds, (i, edit part) => {
-      part.copy_from(pieces[i])
-      checksums.share(crc.crc32c(0, part), size_after: end - bounds[i + 1])
-    })
-
-    checksum = checksums.share(checksum, size_after: end - bounds[0])
-    for share in shares { checksum ^= share }
+    wave_end = min(done + sizes.wave * blocks.capacity, values.size)
+    pieces = pack_pieces(values[done..wave_end], sizes)
+    spec (before, wave) = (output[..end], joined(pieces, pieces.size))
+    proof packings_join(output[header.size..end], wave, values, done, wave_end)
+    proof checksums.checksums_join(before, wave)
+    size = total_size(pieces)
+    checksum =
+      checksums.share(checksum, size_after: size) ^ put_pieces(pieces, edit output[end..end + size])
+    prove output[..end + size] == before + wave
+    prove output[header.size..end + size] == before[header.size..] + wave
+    (end, done) = (end + size, wave_end)
   }
 
+  spec body = output[..end]
   output.store_le32(end, checksum)
   output.truncate(end + checksums.size)
 
   // Giving back the unused addresses takes a copy, which is only worth it for a small result.
   if output.size < room / 16 { output.shrink_to_fit() }
+  prove output[..end] == body and output[header.size..end] == body[header.size..]
   output
+}
+
+// Copies the pieces on several cores, and returns the checksum of them all.
+fn put_pieces(pieces: [List<u8>], edit output: [u8]) -> u32 {
+  proved require output.size == joined(pieces, pieces.size).size
+
+  claim never panics
+  claim output == joined(pieces, pieces.size) and result == crc.crc32c_of(0, output)
+
+  var bounds: List<Int> = [0]
+  for i, piece in pieces {
+    invariant bounds.size == i + 1
+    invariant every k in 0..i + 1 {
+      bounds[k] == joined(pieces, k).size and bounds[k] <= output.size
+    }
+
+    invariant every k in 0..i { bounds[k + 1] == bounds[k] + pieces[k].size }
+
+    proof joining_adds(pieces, i + 1, pieces.size)
+    bounds.push(bounds[i] + piece.size)
+  }
+
+  end = output.size
+  shares = parallel.map_parts(edit output, bounds, (i, edit part) => {
+    part.copy_from(pieces[i])
+    checksums.share(crc.crc32c(0, part), size_after: end - bounds[i + 1])
+  })
+
+  prove every k in 0..pieces.size { output[bounds[k]..bounds[k + 1]] == pieces[k] }
+  prove every k in 0..pieces.size {
+    shares[k] == checksums.share_of(pieces[k], end - bounds[k + 1])
+  }
+
+  var checksum = u32(0)
+  proof checksums.nothing_has_no_share(end)
+  for i, share in shares {
+    invariant output[..bounds[i]] == joined(pieces, i)
+    invariant checksum == checksums.share_of(joined(pieces, i), end - bounds[i])
+
+    proof checksums.shares_add_up(joined(pieces, i), pieces[i], end - bounds[i + 1])
+    checksum ^= share
+  }
+
+  checksum
 }

@@ -37,6 +37,11 @@ pub spec fn join(first: Run, second: Run) -> Run {
   Run { size: first.size + second.size, patterns: first.patterns + second.patterns }
 }
 
+// Whether the bytes are just the blocks of these values.
+pub spec fn is_run_of(bytes: [u8], patterns: [u64]) -> Bool {
+  read(bytes, patterns.size) is some(run) and run.size == bytes.size and run.patterns == patterns
+}
+
 // After some whole blocks, the rest can be read on their own.
 pub proof fn reading_splits(input: [u8], first_count: Int, more: Int) {
   require first_count >= 0, first_count % capacity == 0, more >= 0
@@ -78,4 +83,59 @@ pub proof fn reading_steps(input: [u8], done: Int, count: Int) {
 
   unfold read(input, done + next)
   if done + next < count { reading_splits(input, done + next, count - done - next) }
+}
+
+// What follows a run doesn't change it.
+pub proof fn reading_ignores_rest(input: [u8], rest: [u8], count: Int) {
+  require read(input, count) is not none
+  decreases count
+
+  claim read(input + rest, count) == read(input, count)
+
+  unfold read(input, count)
+  unfold read(input + rest, count)
+  spec last_count = (count - 1) % capacity + 1
+  if count > 0 and read(input, count - last_count) is some(earlier) {
+    reading_ignores_rest(input, rest, count - last_count)
+    prove (input + rest)[earlier.size..] == input[earlier.size..] + rest
+    block_ignores_rest(input[earlier.size..], rest, last_count)
+  }
+}
+
+proof fn block_ignores_rest(input: [u8], rest: [u8], count: blocks.Count) {
+  require read_block(input, count) is not none
+
+  claim read_block(input + rest, count) == read_block(input, count)
+
+  unfold read_block(input, count)
+  unfold read_block(input + rest, count)
+  spec size = blocks.size_of(input, count)
+  unfold blocks.size_of(input, count)
+  unfold blocks.size_of(input + rest, count)
+  prove (input + rest)[..size] == input[..size]
+  prove (input + rest)[2..4] == input[2..4]
+  prove blocks.size_of(input + rest, count) == size
+}
+
+pub proof fn one_block_is_a_run(bytes: [u8], patterns: [u64]) {
+  require blocks.is_block_of(bytes, patterns)
+
+  claim is_run_of(bytes, patterns)
+
+  unfold blocks.is_block(bytes, patterns.size)
+  prove bytes[..bytes.size] == bytes and bytes[0..] == bytes
+  unfold read_block(bytes, patterns.size)
+  unfold read(bytes, 0)
+  reading_steps(bytes, 0, patterns.size)
+}
+
+pub proof fn runs_join(first: [u8], first_patterns: [u64], second: [u8], second_patterns: [u64]) {
+  require first_patterns.size % capacity == 0
+  require is_run_of(first, first_patterns), is_run_of(second, second_patterns)
+
+  claim is_run_of(first + second, first_patterns + second_patterns)
+
+  reading_ignores_rest(first, second, first_patterns.size)
+  prove (first + second)[first.size..] == second
+  reading_splits(first + second, first_patterns.size, second_patterns.size)
 }

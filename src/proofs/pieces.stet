@@ -1,0 +1,80 @@
+// Why pieces that are packed apart make one run of blocks.
+
+part of pieces
+
+// The first `count` pieces, end to end.
+spec fn joined(pieces: [List<u8>], count: Int) -> [u8] {
+  require count <= pieces.size
+  decreases count
+
+  if count <= 0 { [] } else { joined(pieces, count - 1) + pieces[count - 1] }
+}
+
+spec fn is_piece<T: Double>(bytes: [u8], values: [T], start: Int, size: Int) -> Bool {
+  opaque
+
+  0 <= start < values.size
+    and size >= 0
+    and is_packing_of(bytes, values[start..min(start + size, values.size)])
+}
+
+proof fn joining_adds(pieces: [List<u8>], fewer: Int, count: Int) {
+  require fewer <= count <= pieces.size
+  decreases count - fewer
+
+  claim joined(pieces, fewer).size <= joined(pieces, count).size
+
+  if fewer < count { joining_adds(pieces, fewer, count - 1) }
+}
+
+proof fn nothing_packs_to_nothing<T: Double>(bytes: [u8], values: [T]) {
+  require bytes.size == 0, values.size == 0
+
+  claim is_packing_of(bytes, values)
+
+  unfold runs.read(bytes, 0)
+}
+
+proof fn block_is_a_packing<T: Double>(bytes: [u8], values: [T]) {
+  require blocks.is_block_of(bytes, patterns_in(values)), bytes.size <= 8 * values.size + 1
+
+  claim is_packing_of(bytes, values)
+
+  runs.one_block_is_a_run(bytes, patterns_in(values))
+}
+
+proof fn packings_join<T: Double>(first: [u8], second: [u8], values: [T], start: Int, end: Int) {
+  require 0 <= start <= end <= values.size, start % blocks.capacity == 0
+  require is_packing_of(first, values[..start]), is_packing_of(second, values[start..end])
+
+  claim is_packing_of(first + second, values[..end])
+
+  unfold is_packing_of(first, values[..start])
+  unfold is_packing_of(second, values[start..end])
+  runs.runs_join(first, patterns_in(values[..start]), second, patterns_in(values[start..end]))
+  prove patterns_in(values[..start]) + patterns_in(values[start..end]) == patterns_in(values[..end])
+}
+
+proof fn pieces_join<T: Double>(pieces: [List<u8>], values: [T], piece_size: Int, count: Int) {
+  require 0 <= count <= pieces.size, piece_size > 0, piece_size % blocks.capacity == 0
+  require every k in 0..count { is_piece(pieces[k], values, k * piece_size, piece_size) }
+  decreases count
+
+  claim is_packing_of(joined(pieces, count), values[..min(count * piece_size, values.size)])
+
+  if count == 0 {
+    nothing_packs_to_nothing([], values[..0])
+  } else {
+    spec start = (count - 1) * piece_size
+    pieces_join(pieces, values, piece_size, count - 1)
+    unfold is_piece(pieces[count - 1], values, start, piece_size)
+    prove start == (count - 1) * (piece_size / blocks.capacity) * blocks.capacity
+    packings_join(
+      joined(pieces, count - 1),
+      pieces[count - 1],
+      values,
+      start,
+      min(start + piece_size, values.size),
+    )
+  }
+}
