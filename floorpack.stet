@@ -20,7 +20,7 @@ import parallel
 import system
 import ./src/blocks { Block }
 import ./src/checksums
-import ./src/doubles { Double, are_made_from }
+import ./src/doubles { Double, are_made_from, patterns_in }
 import ./src/pieces
 import ./src/runs
 
@@ -92,7 +92,16 @@ pub spec fn has_right_checksum(input: [u8]) -> Bool {
 }
 
 // Returns bytes from which `unpack` restores exactly these values.
-pub fn pack(values: [F64]) -> List<u8> { pack_doubles(values) }
+pub fn pack(values: [F64]) -> List<u8> {
+  claim never panics
+  claim terminates
+  claim contents_of(result) is some(patterns) and patterns == values.map(value => value.bits())
+
+  // At worst it adds one byte for each block, and 16 for the whole.
+  claim result.size <= 8 * values.size + values.size.ceil_div(1024) + 16
+
+  pack_doubles(values)
+}
 
 // Returns the values that were packed. Runs of equal values can take nearly 700 times as much
 // memory as their input, so pass `max_values` for input that you don't trust.
@@ -111,7 +120,14 @@ pub fn unpack(input: [u8], max_values: Size = system.default_decode_limit) -> Li
 
 // Like `pack`, for doubles that are given as their IEEE 754 bit patterns. Use it for those from a
 // file or another language if their NaNs have signs or payloads, which an F64 doesn't keep.
-pub fn pack_bits(patterns: [u64]) -> List<u8> { pack_doubles(patterns) }
+pub fn pack_bits(patterns: [u64]) -> List<u8> {
+  claim never panics
+  claim terminates
+  claim contents_of(result) is some(contents) and contents == patterns
+  claim result.size <= 8 * patterns.size + patterns.size.ceil_div(1024) + 16
+
+  pack_doubles(patterns)
+}
 
 // Like `unpack`, but returns bit patterns, so every NaN is just as `pack_bits` was given it.
 pub fn unpack_bits(input: [u8], max_values: Size = system.default_decode_limit) -> List<u64>
@@ -126,14 +142,18 @@ pub fn unpack_bits(input: [u8], max_values: Size = system.default_decode_limit) 
 }
 
 fn pack_doubles<T: Double>(values: [T]) -> List<u8> {
-  // At worst it adds one byte for each block, and 16 for the whole.
-  tested claim result.size <= 8 * values.size + values.size.ceil_div(1024) + 16
+  claim never panics
+  claim contents_of(result) is some(patterns) and patterns == patterns_in(values)
+  claim result.size <= 8 * values.size + values.size.ceil_div(1024) + 16
 
   var header = [u8(0); header_size]
   header[..3].copy_from(signature)
   header[3] = version
   header.store_le64(4, u64(values.size))
-  pieces.pack(header, values)
+  prove has_header(header) and count_in(header) == values.size
+  bytes = pieces.pack(header, values)
+  proof framed_blocks_are_valid(bytes, header, values)
+  bytes
 }
 
 fn unpack_doubles<T: Double>(input: [u8], max_values: Size) -> List<T> fails Refusal {

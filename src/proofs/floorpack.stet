@@ -120,3 +120,18 @@ proof fn pieces_join<T: Double>(
     runs.reading_splits(input[header_size..], end, values.size - end)
   }
 }
+
+proof fn framed_blocks_are_valid<T: Double>(bytes: [u8], header: [u8], values: [T]) {
+  require header.size == header_size, has_header(header), count_in(header) == values.size
+  require pieces.is_framed(bytes, header, values)
+
+  claim contents_of(bytes) is some(patterns) and patterns == patterns_in(values)
+
+  spec end = bytes.size - checksums.size
+  prove bytes[..3] == header[..3] and bytes[4..12] == header[4..12]
+  prove has_header(bytes) and count_in(bytes) == values.size
+  unfold pieces.is_packing_of(bytes[header_size..end], values)
+  runs.reading_ignores_rest(bytes[header_size..end], bytes[end..], values.size)
+  prove bytes[header_size..end] + bytes[end..] == bytes[header_size..]
+  unfold contents_of(bytes)
+}
