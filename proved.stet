@@ -11,3 +11,34 @@ pub proof fn values_come_back(values: [F64]) {
 pub proof fn patterns_come_back(patterns: [u64]) {
   claim unpack_bits(pack_bits(patterns)) == patterns
 }
+
+// Valid data can't be cut short, or have anything added to it, and still be accepted.
+pub proof fn only_one_length_is_accepted(input: [u8], size: Size) {
+  require size < input.size
+
+  claim not (is_accepted(input) and is_accepted(input[..size]))
+
+  floorpack.prefix_is_invalid(input, size)
+}
+
+// That covers one flipped bit, and any other damage that stays inside a byte.
+pub proof fn a_changed_byte_is_refused(input: [u8], damaged: [u8], at: Size) {
+  require at < input.size == damaged.size, damaged[at] != input[at]
+  require every i in 0..input.size { i == at or damaged[i] == input[i] }
+
+  claim not (is_accepted(input) and is_accepted(damaged))
+
+  floorpack.checksum_sees_a_changed_byte(input, damaged, at)
+}
+
+// Whether either call returns values for it.
+fn is_accepted(input: [u8]) -> Bool {
+  claim result == (floorpack.contents_of(input) is not none)
+
+  _ = unpack(input) catch _ {
+    _ = unpack_bits(input) catch _ { return false }
+    return true
+  }
+
+  true
+}

@@ -64,6 +64,15 @@ pub proof fn checksums_join(first: [u8], second: [u8]) {
   difference_shifts(crc.crc32c_of(0, first), ~u32(0), second, second.size)
 }
 
+pub proof fn a_changed_byte_shows(bytes: [u8], damaged: [u8], at: Int) {
+  require 0 <= at < bytes.size == damaged.size, damaged[at] != bytes[at]
+  require every i in 0..bytes.size { i == at or damaged[i] == bytes[i] }
+
+  claim crc.crc32c_of(0, bytes) != crc.crc32c_of(0, damaged)
+
+  registers_stay_apart(bytes, damaged, at, bytes.size)
+}
+
 // Given a part's own checksum, returns its share of the whole's, which is the XOR of all the
 // shares. std's `Crc64.combine` could do this, but claims nothing about its answer.
 pub fn share(checksum: u32, size_after: Size) -> u32 {

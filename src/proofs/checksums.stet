@@ -70,3 +70,34 @@ proof fn difference_shifts(a: u32, b: u32, bytes: [u8], count: Int) {
     crc.shift_bits_add(a, polynomial, 8 * (count - 1), 8)
   }
 }
+
+proof fn shifting_loses_nothing(a: u32, b: u32, power: Int) {
+  require a != b
+  decreases power
+
+  claim times_x_to(a, power) != times_x_to(b, power)
+
+  if power > 0 { shifting_loses_nothing(a, b, power - 1) }
+}
+
+proof fn registers_stay_apart(bytes: [u8], damaged: [u8], at: Int, count: Int) {
+  require 0 <= at < bytes.size == damaged.size, damaged[at] != bytes[at], 0 <= count <= bytes.size
+  require every i in 0..bytes.size { i == at or damaged[i] == bytes[i] }
+  decreases count
+
+  claim (register_of(bytes, count) == register_of(damaged, count)) == (count <= at)
+
+  if count > 0 {
+    registers_stay_apart(bytes, damaged, at, count - 1)
+    spec a = register_of(bytes, count - 1) ^ u32(bytes[count - 1])
+    spec b = register_of(damaged, count - 1) ^ u32(damaged[count - 1])
+    prove (a == b) == (count <= at)
+    if count > at { shifting_loses_nothing(a, b, 8) }
+  }
+}
+
+spec fn register_of(bytes: [u8], count: Int) -> u32 {
+  require count <= bytes.size
+
+  Crc.register_after(~u32(0), polynomial, bytes, count)
+}

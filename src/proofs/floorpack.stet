@@ -135,3 +135,34 @@ proof fn framed_blocks_are_valid<T: Double>(bytes: [u8], header: [u8], values: [
   prove bytes[header_size..end] + bytes[end..] == bytes[header_size..]
   unfold contents_of(bytes)
 }
+
+internal proof fn prefix_is_invalid(input: [u8], size: Size) {
+  require size < input.size
+
+  claim contents_of(input) is none or contents_of(input[..size]) is none
+
+  spec prefix = input[..size]
+  unfold contents_of(input)
+  unfold contents_of(prefix)
+  if contents_of(prefix) is not none {
+    prove prefix[4..12] == input[4..12]
+    runs.reading_ignores_rest(prefix[header_size..], input[size..], count_in(prefix))
+    prove prefix[header_size..] + input[size..] == input[header_size..]
+  }
+}
+
+internal proof fn checksum_sees_a_changed_byte(input: [u8], damaged: [u8], at: Size) {
+  require at < input.size == damaged.size, damaged[at] != input[at]
+  require every i in 0..input.size { i == at or damaged[i] == input[i] }
+
+  claim not (has_right_checksum(input) and has_right_checksum(damaged))
+
+  spec end = input.size - checksums.size
+  if at < end {
+    prove input[end..] == damaged[end..]
+    checksums.a_changed_byte_shows(input[..end], damaged[..end], at)
+  } else if end >= 0 {
+    prove input[..end] == damaged[..end]
+    prove input[end..].load_le32(0) != damaged[end..].load_le32(0) by { cases at - end }
+  }
+}
