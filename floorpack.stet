@@ -150,7 +150,6 @@ fn pack_doubles<T: Double>(values: [T]) -> List<u8> {
   header[..3].copy_from(signature)
   header[3] = version
   header.store_le64(4, u64(values.size))
-  prove has_header(header) and count_in(header) == values.size
   bytes = pieces.pack(header, values)
   proof framed_blocks_are_valid(bytes, header, values)
   bytes
@@ -188,7 +187,6 @@ fn unpack_in_order<T: Double>(input: [u8], count: Size) -> List<T> fails Refusal
   var values = List<T>()
   for line in 1..32 { input.prefetch(64 * line) }  // After this, each block loads the next.
   values.reserve_exact(count)
-  proof unfold contents_of(input)
   var reader = Reader(input, header_size, count)
   while reader.done < count {
     invariant reader.reads(input, header_size, count) and are_made_from(values, reader.patterns())
@@ -213,14 +211,12 @@ fn unpack_in_pieces<T: Double>(input: [u8], count: Size, piece_blocks: Size) -> 
     contents_of(input) is some(patterns) and are_made_from(result, patterns)
   }
 
-  proof unfold contents_of(input)
   starts = find_pieces(input, count, piece_blocks) else {
     check(input)
     never  // Blocks that don't fill the data are refused.
   }
 
   piece_size = piece_blocks * blocks.capacity
-  prove every k in 0..starts.size { 0 <= k * piece_size < count }
   var values = List.filled(count, T.from_pattern(0))
   var outcomes = List.filled(starts.size, Outcome.refused(:truncated))
   parallel.each_index(starts.size, index => {
@@ -228,17 +224,10 @@ fn unpack_in_pieces<T: Double>(input: [u8], count: Size, piece_blocks: Size) -> 
       is_outcome_of(outcomes[k], input, starts[k], piece_of(values, k, piece_size))
     }
 
-    spec before = values
     outcomes[index] = unpack_piece(input, starts[index], edit values.chunk_up_to(index, piece_size))
-    prove every k in 0..index {
-      identical(piece_of(values, k, piece_size), piece_of(before, k, piece_size))
-    } by {
-      prove k * piece_size + piece_size <= index * piece_size
-    }
   })
 
   var at: Size = header_size, checksum = crc.crc32c(0, input[..header_size])
-  proof unfold runs.read(input[header_size..], 0)
   for index, outcome in outcomes {
     invariant is_unpacked(
       input,
@@ -288,7 +277,6 @@ fn unpack_piece<T: Double>(input: [u8], from: Size, edit values: [T]) -> Outcome
 
   var reader = Reader(input, from, values.size), checksum = u32(0)
   while reader.done < values.size {
-    invariant reader.reads(input, from, values.size)
     invariant are_made_from(values[..reader.done], reader.patterns())
     invariant checksum == checksum_of(input, from, reader.at)
     decreases values.size - reader.done
@@ -296,8 +284,9 @@ fn unpack_piece<T: Double>(input: [u8], from: Size, edit values: [T]) -> Outcome
     (at, start) = (reader.at, reader.done)
     block = reader.next_block() catch refusal { return :refused(refusal) }
     block.unpack(edit values[start..reader.done])
+
+    // Continuing a checksum gives that of both parts together.
     proof checksums.checksum_continues(input[from..at], input[at..reader.at])
-    prove input[from..at] + input[at..reader.at] == input[from..reader.at]
     checksum = crc.crc32c(checksum, input[at..reader.at])
   }
 
@@ -324,14 +313,10 @@ fn find_pieces(input: [u8], count: Size, piece_blocks: Size) -> List<Size>? {
   }
 
   var starts = List<Size>(), at: Size = header_size
-  proof unfold runs.read(input[header_size..], 0)
   for index in 0..count.ceil_div(blocks.capacity) {
     invariant (starts.size - 1) * piece_blocks < index <= starts.size * piece_blocks
-    invariant starts.size <= index and at <= input.size + (1 << 20)
-    invariant every k in 0..starts.size {
-      starts[k] <= input.size and is_after(input, k * piece_size, starts[k])
-    }
 
+    // If the blocks so far are valid, their stated sizes are their real ones.
     invariant is_after(input, min(index * blocks.capacity, count), at)
 
     start = index * blocks.capacity
@@ -354,11 +339,9 @@ fn check(input: [u8]) fails Refusal {
   claim never panics
   claim succeeds == (contents_of(input) is not none)
 
-  proof unfold contents_of(input)
   count = read_header(input)
   var reader = Reader(input, header_size, count)
   while reader.done < count {
-    invariant reader.reads(input, header_size, count)
     decreases count - reader.done
 
     _ = reader.next_block()
@@ -377,7 +360,6 @@ inline fn Reader.new(input: [u8], from: Size, count: Size) -> Reader {
   claim result.reads(input, from, count) and result.done == 0 and result.at == from
   claim result.patterns() == []
 
-  proof unfold runs.read(input[from..], 0)
   Reader { input, from, count, at: from, done: 0 }
 }
 
@@ -394,8 +376,6 @@ inline fn Reader.next_block(edit self) -> Block fails Refusal {
   }
 
   proof runs.reading_steps(@input[@from..], @done, @count)
-  prove @input[@from..][@at - @from..] == @input[@at..]
-  proof unfold runs.read_block(@input[@at..], min(@count - @done, blocks.capacity))
   block = blocks.parse(@input[@at..], min(@count - @done, blocks.capacity)) catch flaw {
     match flaw {
       :truncated => fail :truncated

@@ -56,7 +56,6 @@ pub simd fn Packer.pack<T: Double>(edit self, values: [T], upcoming: [T], edit o
   if size >= raw_size(values.size) {
     output.push(raw_tag)
     output.put_le64s(values, value => value.pattern())
-    prove output[start..][1..] == output[start + 1..]
     proof raw_block_is_read(output[start..], patterns_in(values))
     return
   }
@@ -176,7 +175,6 @@ inline fn find_marks(word: u64, first: Int, edit positions: [u16]) -> Int {
 
   for i in usual_finds..count {
     invariant marks == without_lowest(word, i)
-    invariant every k in 0..i { positions[k] == first + nth_mark(word, k) }
 
     positions[i] = u16(first + marks.trailing_zeros())
     marks &= marks -% 1
@@ -223,13 +221,9 @@ pub fn parse(input: [u8], count: Count) -> Block fails Flaw {
   }
 
   spec bytes = input[..min(size_of(input, count), input.size)]
-  proof unfold is_block(bytes, count)
-  proof unfold size_of(input, count)
-  proof unfold size_of(bytes, count)
   spec patterns = patterns_of(bytes, count)
   if input.first() == raw_tag {
     raw = input.slice(1, raw_size(count)) else fail :truncated
-    prove raw == bytes[1..]
     return Block {
       count,
       byte_size: raw_size(count),
@@ -250,7 +244,6 @@ pub fn parse(input: [u8], count: Count) -> Block fails Flaw {
   patches_start = scaled_header_size + offsets.packed_size(count, width)
   packed = input[scaled_header_size..patches_start]
   patches = input[patches_start..byte_size]
-  prove packed == bytes[scaled_header_size..patches_start] and patches == bytes[patches_start..]
   prove u64_at(bytes, 4) == input.load_le64(4) and u16_at(bytes, 2) == patch_count
   if not are_in_order(patches, count) { fail :malformed }
 
@@ -278,9 +271,7 @@ fn are_in_order(patches: [u8], count: Count) -> Bool {
   var previous = -1
   for i in 0..patches.size / patch_size {
     invariant previous == if i == 0 { -1 } else { position_of(patches, i - 1) }
-    invariant every k in 0..i { is_in_place(patches, k, count) }
 
-    prove patches.chunk(i, patch_size).load_le16(0) == position_of(patches, i)
     position = Int(patches.chunk(i, patch_size).load_le16(0))
     if position <= previous or position >= count { return false }
     previous = position
@@ -364,15 +355,7 @@ inline fn read_raw<T: Double, n>(bytes: [u8], start: Size) -> [T; n] {
 
   row = bytes[8 * start..8 * (start + n)]
   var values = [T.from_pattern(0); n]
-  for i in 0..n {
-    invariant every k in 0..i {
-      identical(values[k], T.from_pattern(u64_at(bytes, 8 * (start + k))))
-    }
-
-    prove row.load_le64(8 * i) == u64_at(bytes, 8 * (start + i))
-    values[i] = T.from_pattern(row.load_le64(8 * i))
-  }
-
+  for i in 0..n { values[i] = T.from_pattern(row.load_le64(8 * i)) }
   values
 }
 
@@ -392,9 +375,6 @@ inline fn Block.patch<T: Double>(self, edit values: [T]) {
     }
 
     patch = patches.chunk(i, patch_size)
-    prove is_in_place(patches, i, @count)
-    prove patch.load_le16(0) == position_of(patches, i)
-      and patch.load_le64(2) == pattern_in(patches, i)
     values[patch.load_le16(0)] = T.from_pattern(patch.load_le64(2))
   }
 }

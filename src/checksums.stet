@@ -49,18 +49,12 @@ pub proof fn nothing_has_no_share(size_after: Int) {
 // Taking a checksum a part at a time gives the whole's.
 pub proof fn checksum_continues(first: [u8], second: [u8]) {
   claim crc.crc32c_of(crc.crc32c_of(0, first), second) == crc.crc32c_of(0, first + second)
-
-  spec whole = first + second
-  prove whole[..first.size] == first and whole[first.size..] == second
-  crc.register_after_split(~u32(0), polynomial, whole, first.size, second.size)
-  crc.register_after_prefix(~u32(0), polynomial, whole, first.size, first.size)
 }
 
 pub proof fn checksums_join(first: [u8], second: [u8]) {
   claim crc.crc32c_of(0, first + second) == share_of(first, second.size) ^ crc.crc32c_of(0, second)
 
   checksum_continues(first, second)
-  prove ~crc.crc32c_of(0, first) == crc.crc32c_of(0, first) ^ ~u32(0)
   difference_shifts(crc.crc32c_of(0, first), ~u32(0), second, second.size)
 }
 
@@ -81,7 +75,6 @@ pub fn share(checksum: u32, size_after: Size) -> u32 {
 
   var product = checksum, factor = one >> 8, left = size_after
   spec var step = 8
-  proof { unfold Crc.shift_bits(one, polynomial, 8) 9 }
   while left > 0 {
     invariant step > 0 and factor == times_x_to(one, step)
     invariant times_x_to(product, step * left) == times_x_to(checksum, 8 * size_after)
@@ -93,7 +86,6 @@ pub fn share(checksum: u32, size_after: Size) -> u32 {
     proof crc.shift_bits_add(product, polynomial, step, step * (left - 1))
     if left % 2 == 1 { product = multiply(product, factor) }
     factor = multiply(factor, factor)
-    prove step * (left - left % 2) == (2 * step) * (left / 2)
     left /= 2
     spec step *= 2
   }

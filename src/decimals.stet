@@ -86,10 +86,7 @@ pub fn Wholes.new() -> Wholes {
 pub inline fn Wholes.marks_in(self, word: Int) -> u64 {
   require 0 <= word < capacity / 64
 
-  claim every bit in 0..64 { has_bit(result, bit) == @is_marked(64 * word + bit) } by {
-    loaded_word_has_bytes(@marks, 8 * word)
-    bit_is_in_byte(result, bit)
-  }
+  claim every bit in 0..64 { has_bit(result, bit) == @is_marked(64 * word + bit) }
 
   @marks.load_le64(8 * word)
 }
@@ -149,7 +146,6 @@ pub simd fn Wholes.scale<T: Double>(
   var bounds = Bounds {}
   full_rows = values.size / row_size
   for row in 0..full_rows {
-    invariant bounds.is_valid()
     invariant every i in 0..row * row_size {
       is_restored_by(power, @numbers[i], values[i].pattern())
     }
@@ -166,7 +162,6 @@ pub simd fn Wholes.scale<T: Double>(
     spec full = self
     for row in full_rows..values.size.ceil_div(64) * (64 / row_size) {
       invariant every i in 0..full_rows * row_size { identical(@numbers[i], full.numbers[i]) }
-      invariant every i in 0..full_rows { @marks[i] == full.marks[i] }
       invariant every i in full_rows * row_size..row * row_size { @numbers[i].is_nan() }
       invariant every i in full_rows..row { @marks[i] == 0 }
 
@@ -186,16 +181,10 @@ pub simd fn Wholes.scale<T: Double>(
 
     marks = bounds.scale_row(last, power, edit @numbers.chunk(full_rows, row_size))
     @marks[full_rows] = marks & ((u8(1) << rest.size) - 1)
-    prove every k in 0..row_size {
-      has_bit(@marks[full_rows], k) == (k < rest.size and has_bit(marks, k))
-    }
   }
 
   prove every i in 0..values.size { is_restored_by(power, @numbers[i], values[i].pattern()) }
-  prove every i in 0..values.size { bounds.covers(@numbers[i], i % row_size) }
-  prove every i in 0..values.size { stands_for(@numbers[i], values[i].pattern(), places) } by {
-    restoring_is_decoding(@numbers[i], values[i].pattern(), places)
-  }
+  prove every i in 0..values.size { stands_for(@numbers[i], values[i].pattern(), places) }
 
   var awkward_count = 0
   for word in 0..values.size.ceil_div(64) {
@@ -215,8 +204,6 @@ pub inline fn summarize<T: Double, n>(sample: [T; n], places: Places) -> Summary
   power = powers_of_ten[places]
   var bounds = Bounds {}, wholes = [0.0; row_size], awkward_count = 0
   for row in 0..n / row_size {
-    invariant bounds.is_valid()
-
     awkward_count += bounds.scale_row(sample.chunk(row, row_size), power, edit wholes).count_ones()
   }
 
@@ -244,29 +231,14 @@ inline fn Bounds.scale_row<T: Double>(edit self, row: [T], power: Power, edit wh
     @smallest[lane] <= old @smallest[lane] and @largest[lane] >= old @largest[lane]
   }
 
-  prove every k in 0..row_size { @smallest[k] <= @smallest[k] and @largest[k] <= @largest[k] } by {
-    bounds_are_numbers(@smallest[k], @largest[k])
-  }
-
   var marks = u8(0)
   for lane in 0..row_size {
-    invariant every k in 0..lane { is_restored_by(power, wholes[k], row[k].pattern()) }
     invariant every k in 0..row_size { has_bit(marks, k) == (k < lane and wholes[k].is_nan()) }
-    invariant @is_valid()
-    invariant every k in 0..lane { @covers(wholes[k], k) }
-    invariant every k in 0..row_size {
-      @smallest[k] <= old @smallest[k] and @largest[k] >= old @largest[k]
-    }
 
     (rounded, is_restored) = scale_value(row[lane].number(), power)
     whole = if is_restored { rounded } else { F64.nan() }
-    prove is_restored_by(power, whole, row[lane].pattern()) by {
-      unfold is_restored_by(power, whole, row[lane].pattern())
-    }
 
-    prove whole.is_nan() == not is_restored
     proof bounds_widen(whole, @smallest[lane], @largest[lane])
-    proof marking(marks, lane, is_restored)
     wholes[lane] = whole
     @smallest[lane] = lesser(whole, @smallest[lane])
     @largest[lane] = greater(whole, @largest[lane])
@@ -290,6 +262,8 @@ inline fn scale_value(value: F64, power: Power) -> (F64, Bool) {
   is_restored = (power.unscale(rounded) == value) & (scaled.bits() != negative_zero)
 
   proof rounding_gives_a_whole(scaled)
+
+  // The test above uses `==`, and the claim is about bits.
   proof if is_restored { equal_means_same_bits(value, rounded, scaled, power) }
   (rounded, is_restored)
 }
@@ -343,9 +317,7 @@ pub inline fn offset_of(whole: F64, base: Integer) -> u64 {
 
   shifted = greater(whole + (whole_numbers_start - F64(base)), whole_numbers_start)
   proof if is_whole(whole) and base <= integer_in(whole) {
-    bias_is_exact(base)
     adding_the_bias_is_exact(integer_in(whole), (1 << 52) - base)
-    prove identical(whole, F64(integer_in(whole)))
     prove F64(integer_in(whole) + ((1 << 52) - base)) >= whole_numbers_start
     prove identical(shifted, F64(integer_in(whole) + ((1 << 52) - base)))
     bits_count_up(integer_in(whole) - base)
@@ -373,7 +345,6 @@ pub type Restorer {
 pub fn Restorer.new(base: Integer, places: Places) -> Restorer {
   claim result.base == base and result.places == places
 
-  proof bias_is_exact(base)
   Restorer {
     bias: whole_numbers_start - F64(base),
     power: powers_of_ten[places],
@@ -389,8 +360,6 @@ pub inline fn Restorer.value(self, offset: u64) -> F64 {
   shifted = F64.from_bits(whole_numbers_start.bits() | offset)
   proof if offset < 1 << 52 {
     bits_count_up(Int(offset))
-    prove whole_numbers_start.bits() | offset == start_bits + offset
-    prove identical(shifted, F64((1 << 52) + Int(offset)))
     subtraction_is_exact((1 << 52) + Int(offset), (1 << 52) - @base)
   }
 

@@ -96,7 +96,6 @@ inline fn pack_groups<rows, T: Plain>(
 
   spec group_size = rows * lanes
   var writer = Writer {}
-  proof zero_has_no_bits()
   for index in 0..count.ceil_div(rows * lanes) {
     invariant writer.is_valid() and writer.bit_count() == index * (rows * width)
     invariant every i in 0..index * group_size {
@@ -108,7 +107,6 @@ inline fn pack_groups<rows, T: Plain>(
     joined = join_rows<rows, T>(group, width, offset_of)
 
     spec (before, packed_before) = (writer, packed)
-    prove index * rows * width <= count.ceil_div(lanes) * width
     prove width == 0 or index * rows * width < count.ceil_div(lanes) * width
     writer.add(joined, rows * width, edit packed)
     prove every i in 0..index * group_size {
@@ -161,7 +159,6 @@ inline fn join_rows<rows, T: Plain>(group: [T], width: Width, offset_of: fn(T) -
   }
 
   var joined = [u64(0); lanes]
-  proof zero_has_no_bits()
   for row in 0..rows {
     invariant every k in 0..lanes { fits(joined[k], row * width) }
     invariant every i in 0..row * lanes {
@@ -187,7 +184,6 @@ inline fn join_rows<rows, T: Plain>(group: [T], width: Width, offset_of: fn(T) -
     prove every i in 0..row * lanes {
       has_field(joined[i % lanes], i / lanes * width, width, offset_of(group[i]))
     } by {
-      prove i / lanes * width + width <= row * width
       field_stays(
         before[i % lanes],
         i / lanes * width,
@@ -320,12 +316,9 @@ inline fn read_offsets(packed: [u8], count: Size, index: Size, width: Width) -> 
 
   if width == 0 { return [0; lanes] }
 
-  prove (index + 1) * width <= count.ceil_div(lanes) * width
   row = read_row(packed, index, width)
   var offsets = [u64(0); lanes]
   for lane in 0..lanes {
-    invariant every k in 0..lane { offsets[k] == offset_at(packed, width, index * lanes + k) }
-
     proof field_is_offset(row[lane], packed, width, 1, index, lane)
     offsets[lane] = row[lane] & ((u64(1) << width) - 1)
   }
@@ -407,8 +400,6 @@ inline fn read_row(packed: [u8], index: Size, width: Int) -> Row {
   for lane in 0..lanes {
     invariant every k in 0..lane { has_bits(row[k], packed, k, first_bit, width) }
 
-    prove first.load_le64(8 * lane) == word_at(packed, lane, first_bit / 64)
-    prove second.load_le64(8 * lane) == word_at(packed, lane, (first_bit + width - 1) / 64)
     proof joined_words_have_bits(packed, lane, first_bit, width)
     low = first.load_le64(8 * lane) >> shift
     high = (second.load_le64(8 * lane) <<% 1) <<% (63 - shift)

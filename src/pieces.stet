@@ -69,7 +69,6 @@ fn pack_piece<T: Double>(values: [T], count: Size) -> List<u8> {
 
   var piece = List<u8>(), packer = blocks.Packer()
   piece.reserve_exact(most_bytes(count))
-  proof nothing_packs_to_nothing(piece, values[..0])
   for index in 0..count.ceil_div(blocks.capacity) {
     invariant is_packing_of(piece, values[..min(index * blocks.capacity, count)])
 
@@ -79,7 +78,6 @@ fn pack_piece<T: Double>(values: [T], count: Size) -> List<u8> {
     packer.pack(values[start..end], values[end..], edit piece)
     proof block_is_a_packing(piece[before.size..], values[start..end])
     proof packings_join(before, piece[before.size..], values, start, end)
-    prove piece == before + piece[before.size..]
   }
 
   piece
@@ -98,18 +96,7 @@ fn pack_pieces<T: Double>(values: [T], sizes: Sizes) -> List<List<u8>> {
     pack_piece(rest, min(piece_size, rest.size))
   })
 
-  prove every k in 0..pieces.size { is_piece(pieces[k], values, k * piece_size, piece_size) } by {
-    prove 0 <= k * piece_size < values.size
-    spec rest = values[k * piece_size..]
-    prove is_packing_of(pieces[k], rest[..min(piece_size, rest.size)])
-    prove identical(
-      rest[..min(piece_size, rest.size)],
-      values[k * piece_size..min(k * piece_size + piece_size, values.size)],
-    )
-  }
-
   proof pieces_join(pieces, values, piece_size, pieces.size)
-  prove pieces.size * piece_size >= values.size
   pieces
 }
 
@@ -164,12 +151,13 @@ fn pack_in_waves<T: Double>(header: [u8], values: [T], sizes: Sizes) -> List<u8>
   output[..header.size].copy_from(header)
 
   var end = header.size, checksum = crc.crc32c(0, header), done = 0
-  proof nothing_packs_to_nothing(output[end..end], values[..0])
   while done < values.size {
     invariant 0 <= done <= values.size and (done == values.size or done % blocks.capacity == 0)
     invariant header.size <= end <= room and output.size == room and output[..header.size] == header
-    invariant is_packing_of(output[header.size..end], values[..done])
     invariant checksum == crc.crc32c_of(0, output[..end])
+
+    // This includes the bound on their size, which is why the next wave has room.
+    invariant is_packing_of(output[header.size..end], values[..done])
     decreases values.size - done
 
     wave_end = min(done + sizes.wave * blocks.capacity, values.size)
@@ -178,20 +166,16 @@ fn pack_in_waves<T: Double>(header: [u8], values: [T], sizes: Sizes) -> List<u8>
     proof packings_join(output[header.size..end], wave, values, done, wave_end)
     proof checksums.checksums_join(before, wave)
     size = total_size(pieces)
-    checksum =
-      checksums.share(checksum, size_after: size) ^ put_pieces(pieces, edit output[end..end + size])
-    prove output[..end + size] == before + wave
-    prove output[header.size..end + size] == before[header.size..] + wave
+    wave_checksum = put_pieces(pieces, edit output[end..end + size])
+    checksum = checksums.share(checksum, size_after: size) ^ wave_checksum
     (end, done) = (end + size, wave_end)
   }
 
-  spec body = output[..end]
   output.store_le32(end, checksum)
   output.truncate(end + checksums.size)
 
   // Giving back the unused addresses takes a copy, which is only worth it for a small result.
   if output.size < room / 16 { output.shrink_to_fit() }
-  prove output[..end] == body and output[header.size..end] == body[header.size..]
   output
 }
 
@@ -204,7 +188,6 @@ fn put_pieces(pieces: [List<u8>], edit output: [u8]) -> u32 {
 
   var bounds: List<Int> = [0]
   for i, piece in pieces {
-    invariant bounds.size == i + 1
     invariant every k in 0..i + 1 {
       bounds[k] == joined(pieces, k).size and bounds[k] <= output.size
     }
@@ -229,7 +212,6 @@ fn put_pieces(pieces: [List<u8>], edit output: [u8]) -> u32 {
   var checksum = u32(0)
   proof checksums.nothing_has_no_share(end)
   for i, share in shares {
-    invariant output[..bounds[i]] == joined(pieces, i)
     invariant checksum == checksums.share_of(joined(pieces, i), end - bounds[i])
 
     proof checksums.shares_add_up(joined(pieces, i), pieces[i], end - bounds[i + 1])

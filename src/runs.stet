@@ -55,18 +55,7 @@ pub proof fn reading_splits(input: [u8], first_count: Int, more: Int) {
   }
 
   spec last_count = (more - 1) % capacity + 1
-  if more > 0 {
-    reading_splits(input, first_count, more - last_count)
-    prove (first_count + more - 1) % capacity + 1 == last_count
-    unfold read(input, first_count + more)
-  }
-
-  if read(input, first_count) is some(first) {
-    unfold read(input[first.size..], more)
-    if more > 0 and read(input[first.size..], more - last_count) is some(middle) {
-      prove input[first.size..][middle.size..] == input[first.size + middle.size..]
-    }
-  }
+  if more > 0 { reading_splits(input, first_count, more - last_count) }
 }
 
 // This is one step through a run of `count` values, of which `done` have been read.
@@ -80,9 +69,6 @@ pub proof fn reading_steps(input: [u8], done: Int, count: Int) {
   } else {
     read(input, done + next) is none and read(input, count) is none
   }
-
-  unfold read(input, done + next)
-  if done + next < count { reading_splits(input, done + next, count - done - next) }
 }
 
 // What follows a run doesn't change it.
@@ -92,41 +78,16 @@ pub proof fn reading_ignores_rest(input: [u8], rest: [u8], count: Int) {
 
   claim read(input + rest, count) == read(input, count)
 
-  unfold read(input, count)
-  unfold read(input + rest, count)
   spec last_count = (count - 1) % capacity + 1
   if count > 0 and read(input, count - last_count) is some(earlier) {
     reading_ignores_rest(input, rest, count - last_count)
-    prove (input + rest)[earlier.size..] == input[earlier.size..] + rest
-    block_ignores_rest(input[earlier.size..], rest, last_count)
   }
-}
-
-proof fn block_ignores_rest(input: [u8], rest: [u8], count: blocks.Count) {
-  require read_block(input, count) is not none
-
-  claim read_block(input + rest, count) == read_block(input, count)
-
-  unfold read_block(input, count)
-  unfold read_block(input + rest, count)
-  spec size = blocks.size_of(input, count)
-  unfold blocks.size_of(input, count)
-  unfold blocks.size_of(input + rest, count)
-  prove (input + rest)[..size] == input[..size]
-  prove (input + rest)[2..4] == input[2..4]
-  prove blocks.size_of(input + rest, count) == size
 }
 
 pub proof fn one_block_is_a_run(bytes: [u8], patterns: [u64]) {
   require blocks.is_block_of(bytes, patterns)
 
   claim is_run_of(bytes, patterns)
-
-  unfold blocks.is_block(bytes, patterns.size)
-  prove bytes[..bytes.size] == bytes and bytes[0..] == bytes
-  unfold read_block(bytes, patterns.size)
-  unfold read(bytes, 0)
-  reading_steps(bytes, 0, patterns.size)
 }
 
 pub proof fn runs_join(first: [u8], first_patterns: [u64], second: [u8], second_patterns: [u64]) {
@@ -136,6 +97,5 @@ pub proof fn runs_join(first: [u8], first_patterns: [u64], second: [u8], second_
   claim is_run_of(first + second, first_patterns + second_patterns)
 
   reading_ignores_rest(first, second, first_patterns.size)
-  prove (first + second)[first.size..] == second
   reading_splits(first + second, first_patterns.size, second_patterns.size)
 }

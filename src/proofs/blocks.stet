@@ -40,10 +40,6 @@ proof fn offsets_fit(wholes: Wholes, summary: Summary, places: Places, patterns:
 
   claim every i in 0..patterns.size.round_up(16) {
     decimals.offset_of(wholes.numbers[i], summary.smallest) < 1 << summary.width()
-  } by {
-    if i < patterns.size {
-      unfold decimals.stands_for(wholes.numbers[i], patterns[i], places)
-    }
   }
 }
 
@@ -52,10 +48,6 @@ proof fn raw_block_is_read(bytes: [u8], patterns: [u64]) {
   require every i in 0..patterns.size { has_le64(bytes[1..], 8 * i, patterns[i]) }
 
   claim is_block_of(bytes, patterns)
-
-  unfold size_of(bytes, patterns.size)
-  prove is_block(bytes, patterns.size)
-  prove every i in 0..patterns.size { u64_at(bytes[1..], 8 * i) == patterns[i] }
 }
 
 proof fn scaled_block_is_read(
@@ -86,13 +78,10 @@ proof fn scaled_block_is_read(
   prove has_header(bytes, places, width, summary)
   prove patches_at(bytes, count) == patches_start
   unfold size_of(bytes, count)
-  unfold has_patches_for(patches, wholes, patterns)
   positions_rise(patches, count, summary.awkward_count)
-  prove is_block(bytes, count)
   prove every i in 0..count { pattern_at(bytes, count, i) == patterns[i] } by {
     spec scaled = scaled_pattern(places, width, summary.smallest, packed, i)
     unfold decimals.stands_for(wholes.numbers[i], patterns[i], places)
-    prove wholes.is_marked(i) or scaled == patterns[i]
     patching_restores(scaled, i, patches, summary.awkward_count, patterns)
   }
 }

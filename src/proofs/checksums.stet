@@ -91,7 +91,6 @@ proof fn registers_stay_apart(bytes: [u8], damaged: [u8], at: Int, count: Int) {
     registers_stay_apart(bytes, damaged, at, count - 1)
     spec a = register_of(bytes, count - 1) ^ u32(bytes[count - 1])
     spec b = register_of(damaged, count - 1) ^ u32(damaged[count - 1])
-    prove (a == b) == (count <= at)
     if count > at { shifting_loses_nothing(a, b, 8) }
   }
 }

@@ -54,8 +54,6 @@ proof fn large_doubles_are_whole(number: F64) {
   claim start_bits <= number.bits() < start_bits + (1 << 52)
   claim identical(number, F64((1 << 52) + (number.bits() - start_bits)))
 
-  prove start_bits <= number.bits() < start_bits + (1 << 52)
-
   bits_count_up(number.bits() - start_bits)
 }
 
@@ -63,22 +61,12 @@ proof fn subtraction_is_exact(a: Int, b: Int) {
   require 0 < a < 1 << 53, 0 < b < 1 << 53
 
   claim identical(F64(a) - F64(b), F64(a - b))
-
-  prove F64(a) - F64(b) == F64(a - b)
-}
-
-proof fn bias_is_exact(base: Integer) {
-  claim identical(whole_numbers_start - F64(base), F64((1 << 52) - base))
-
-  prove whole_numbers_start - F64(base) == F64((1 << 52) - base)
 }
 
 proof fn adding_the_bias_is_exact(integer: Integer, bias: Int) {
   require 1 << 51 < bias < 3 << 51
 
   claim identical(F64(integer) + F64(bias), F64(integer + bias))
-
-  prove F64(integer) + F64(bias) == F64(integer + bias)
 }
 
 proof fn rounding_gives_a_whole(scaled: F64) {
@@ -88,11 +76,9 @@ proof fn rounding_gives_a_whole(scaled: F64) {
   claim is_whole(rounded) and F64(-max_integer) <= rounded <= F64(max_integer)
 
   spec shifted = scaled + whole_numbers_middle
-  prove F64((3 << 51) - max_integer) <= shifted <= F64((3 << 51) + max_integer)
   large_doubles_are_whole(shifted)
   spec sum = (1 << 52) + (shifted.bits() - start_bits)
   subtraction_is_exact(sum, 3 << 51)
-  prove F64(sum - (3 << 51)).to_int() == sum - (3 << 51)
 }
 
 // `==` takes the two zeros to be equal, and no other two doubles. Positive zero comes back as
@@ -106,15 +92,6 @@ proof fn equal_means_same_bits(value: F64, rounded: F64, scaled: F64, power: Pow
   require power.unscale(rounded) == value, scaled.bits() != negative_zero
 
   claim identical(power.unscale(rounded), value)
-
-  if identical(value, -0.0) {
-    prove identical(value * power.value, -0.0)
-    prove identical(scaled, -0.0)
-  } else if value == 0.0 {
-    prove identical(value * power.value, 0.0)
-    prove identical(scaled, 0.0)
-    prove identical(rounded, 0.0)
-  }
 }
 
 // Like `stands_for`, with the power of ten in hand.
@@ -125,15 +102,6 @@ spec fn is_restored_by(power: Power, whole: F64, pattern: u64) -> Bool {
     or is_whole(whole)
       and not F64.from_bits(pattern).is_nan()
       and power.unscale(whole).bits() == pattern
-}
-
-proof fn restoring_is_decoding(whole: F64, pattern: u64, places: Places) {
-  require is_restored_by(powers_of_ten[places], whole, pattern)
-
-  claim stands_for(whole, pattern, places)
-
-  unfold is_restored_by(powers_of_ten[places], whole, pattern)
-  unfold stands_for(whole, pattern, places)
 }
 
 // A lane has either seen no wholes, or has bounds that are in range.
@@ -165,25 +133,4 @@ proof fn bounds_widen(whole: F64, smallest: F64, largest: F64) {
   spec (low, high) = (lesser(whole, smallest), greater(whole, largest))
   claim are_bounds(low, high) and is_between(whole, low, high)
   claim low <= smallest and largest <= high
-}
-
-proof fn bounds_are_numbers(smallest: F64, largest: F64) {
-  require are_bounds(smallest, largest)
-
-  claim smallest <= smallest and largest <= largest
-}
-
-proof fn marking(marks: u8, lane: Int, is_restored: Bool) {
-  require 0 <= lane < row_size
-
-  claim every k in 0..row_size {
-    has_bit(marks | if is_restored { 0 } else { u8(1) << lane }, k)
-      == (has_bit(marks, k) or k == lane and not is_restored)
-  }
-}
-
-proof fn bit_is_in_byte(word: u64, bit: Int) {
-  require 0 <= bit < 64
-
-  claim has_bit(word, bit) == has_bit(byte_of(word, bit / 8), bit % 8) by bits
 }

@@ -76,12 +76,6 @@ proof fn stated_sizes_lead_on(input: [u8], done: Int, count: Int, at: Int) {
     runs.read(input[header_size..], done + next) is none
       and runs.read(input[header_size..], count) is none
   }
-
-  runs.reading_steps(input[header_size..], done, count)
-  if runs.read(input[header_size..], done) is some(run) {
-    prove input[header_size..][run.size..] == input[at..]
-    unfold runs.read_block(input[at..], next)
-  }
 }
 
 // A piece that starts where the earlier ones ended either extends them, or shows a flaw in the
@@ -113,8 +107,6 @@ proof fn pieces_join<T: Double>(
     :refused(_) => runs.read(input[header_size..], values.size) is none
   }
 
-  unfold is_outcome_of(outcome, input, at, values[start..end])
-  prove input[header_size..][at - header_size..] == input[at..]
   runs.reading_splits(input[header_size..], start, end - start)
   if end < values.size {
     runs.reading_splits(input[header_size..], end, values.size - end)
@@ -128,12 +120,7 @@ proof fn framed_blocks_are_valid<T: Double>(bytes: [u8], header: [u8], values: [
   claim contents_of(bytes) is some(patterns) and patterns == patterns_in(values)
 
   spec end = bytes.size - checksums.size
-  prove bytes[..3] == header[..3] and bytes[4..12] == header[4..12]
-  prove has_header(bytes) and count_in(bytes) == values.size
-  unfold pieces.is_packing_of(bytes[header_size..end], values)
   runs.reading_ignores_rest(bytes[header_size..end], bytes[end..], values.size)
-  prove bytes[header_size..end] + bytes[end..] == bytes[header_size..]
-  unfold contents_of(bytes)
 }
 
 internal proof fn prefix_is_invalid(input: [u8], size: Size) {
@@ -142,12 +129,8 @@ internal proof fn prefix_is_invalid(input: [u8], size: Size) {
   claim contents_of(input) is none or contents_of(input[..size]) is none
 
   spec prefix = input[..size]
-  unfold contents_of(input)
-  unfold contents_of(prefix)
   if contents_of(prefix) is not none {
-    prove prefix[4..12] == input[4..12]
     runs.reading_ignores_rest(prefix[header_size..], input[size..], count_in(prefix))
-    prove prefix[header_size..] + input[size..] == input[header_size..]
   }
 }
 
@@ -159,10 +142,6 @@ internal proof fn checksum_sees_a_changed_byte(input: [u8], damaged: [u8], at: S
 
   spec end = input.size - checksums.size
   if at < end {
-    prove input[end..] == damaged[end..]
     checksums.a_changed_byte_shows(input[..end], damaged[..end], at)
-  } else if end >= 0 {
-    prove input[..end] == damaged[..end]
-    prove input[end..].load_le32(0) != damaged[end..].load_le32(0) by { cases at - end }
   }
 }

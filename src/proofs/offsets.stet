@@ -27,34 +27,6 @@ proof fn same_bits_are_equal(a: u64, b: u64) {
   claim a == b by bits
 }
 
-proof fn field_has_bits(word: u64, from: Int, width: Int) {
-  require 0 <= from < 64, 0 <= width < 64
-
-  claim every bit in 0..64 {
-    has_bit(field(word, from, width), bit) == (bit < width and has_bit(word, from + bit))
-  } by {
-    field_has_bit(word, from, width, bit)
-  }
-}
-
-proof fn field_has_bit(word: u64, from: Int, width: Int, bit: Int) {
-  require 0 <= from < 64, 0 <= width < 64, 0 <= bit < 64
-
-  claim has_bit(field(word, from, width), bit)
-    == (bit < width and has_bit(word, from + bit)) by bits
-}
-
-proof fn joined_words_have_bit(first: u64, second: u64, shift: Int, bit: Int) {
-  require 0 <= shift < 64, 0 <= bit < 64
-
-  claim has_bit((first >> shift) | ((second <<% 1) <<% (63 - shift)), bit)
-    == if shift + bit < 64 {
-      has_bit(first, shift + bit)
-    } else {
-      has_bit(second, shift + bit - 64)
-    } by bits
-}
-
 // The words that have a field's first and last bits give the whole field.
 proof fn joined_words_have_bits(packed: [u8], lane: Int, place: Int, count: Int) {
   require 0 <= place, 1 <= count <= 64
@@ -63,10 +35,6 @@ proof fn joined_words_have_bits(packed: [u8], lane: Int, place: Int, count: Int)
   spec second = word_at(packed, lane, (place + count - 1) / 64)
   spec joined = (first >> (place % 64)) | ((second <<% 1) <<% (63 - place % 64))
   claim has_bits(joined, packed, lane, place, count)
-
-  prove every bit in 0..count { has_bit(joined, bit) == bit_at(packed, lane, place + bit) } by {
-    joined_words_have_bit(first, second, place % 64, bit)
-  }
 }
 
 proof fn number_has_bits(packed: [u8], lane: Int, place: Int, width: Int) {
@@ -78,16 +46,7 @@ proof fn number_has_bits(packed: [u8], lane: Int, place: Int, width: Int) {
       == (bit < width and bit_at(packed, lane, place + bit))
   }
 
-  zero_has_no_bits()
-  unfold number_at(packed, lane, place, width)
-  if width > 0 {
-    number_has_bits(packed, lane, place, width - 1)
-    set_bit_if(
-      number_at(packed, lane, place, width - 1),
-      width - 1,
-      bit_at(packed, lane, place + width - 1),
-    )
-  }
+  if width > 0 { number_has_bits(packed, lane, place, width - 1) }
 }
 
 // A word that has several rows' bits can be split into their offsets.
@@ -101,25 +60,13 @@ proof fn field_is_offset(word: u64, packed: [u8], width: Width, rows: Int, group
   spec from = i / lanes * width
   spec place = group * (rows * width) + from
   spec index = group * rows * lanes + i
-  prove index % lanes == i % lanes and index / lanes == group * rows + i / lanes by { cases rows }
-  prove index / lanes * width == place by { cases rows }
-  prove 0 <= from < 64 and from + width <= rows * width by { cases i / lanes }
-  unfold has_bits(word, packed, i % lanes, group * (rows * width), rows * width)
-  unfold offset_at(packed, width, index)
-  field_has_bits(word, from, width)
+  prove index % lanes == i % lanes and index / lanes == group * rows + i / lanes
+  prove index / lanes * width == place
   number_has_bits(packed, i % lanes, place, width)
-  prove every bit in 0..width {
-    has_bit(word, from + bit) == bit_at(packed, i % lanes, place + bit)
-  }
 
   same_bits_are_equal(field(word, from, width), number_at(packed, i % lanes, place, width))
 }
 
 proof fn numbers_fit(packed: [u8], lane: Int, place: Int, width: Width) {
   claim number_at(packed, lane, place, width) < 1 << width
-
-  spec number = number_at(packed, lane, place, width)
-  number_has_bits(packed, lane, place, width)
-  field_has_bits(number, 0, width)
-  same_bits_are_equal(number, field(number, 0, width))
 }

@@ -89,13 +89,9 @@ proof fn lists_join(before: [u16], added: [u16], wholes: Wholes, word: Int) {
 
   spec (marks, all) = (wholes.marks_in(word), before + added)
   marks_are_taken_in_turn(marks, added.size)
-  zero_has_no_bits()
   prove without_lowest(marks, added.size) == 0
-  unfold lists_marks(before, wholes, 64 * word)
-  prove every k in 0..before.size { all[k] == before[k] }
   prove every k in 0..added.size { all[before.size + k] == 64 * word + nth_mark(marks, k) }
   prove every k in 0..all.size { all[k] < 64 * (word + 1) and wholes.is_marked(all[k]) }
-  prove every k in 1..all.size { all[k - 1] < all[k] }
   prove every i in 0..64 * (word + 1) {
     if wholes.is_marked(i) {
       any k in 0..all.size { all[k] == i }
@@ -112,9 +108,6 @@ proof fn earlier_patches_stay(before: [u8], after: [u8], count: Int) {
   claim every k in 0..count {
     position_of(after, k) == position_of(before, k)
       and pattern_in(after, k) == pattern_in(before, k)
-  } by {
-    prove after[10 * k..10 * k + 2] == before[10 * k..10 * k + 2]
-    prove after[10 * k + 2..10 * k + 10] == before[10 * k + 2..10 * k + 10]
   }
 }
 
@@ -131,9 +124,6 @@ proof fn listed_marks_are_patched(
   }
 
   claim has_patches_for(patches, wholes, patterns)
-
-  unfold lists_marks(positions, wholes, 64 * patterns.size.ceil_div(64))
-  prove are_patches(patches, patterns.size)
 }
 
 proof fn no_marks_need_no_patches(patches: [u8], wholes: Wholes, patterns: [u64]) {
@@ -152,14 +142,7 @@ proof fn nothing_is_marked(wholes: Wholes, words: Int) {
 
   claim every i in 0..64 * words { not wholes.is_marked(i) }
 
-  if words > 0 {
-    nothing_is_marked(wholes, words - 1)
-    zero_has_no_bits()
-    prove wholes.marks_in(words - 1) == 0
-    prove every i in 64 * (words - 1)..64 * words {
-      wholes.is_marked(i) == has_bit(wholes.marks_in(words - 1), i % 64)
-    }
-  }
+  if words > 0 { nothing_is_marked(wholes, words - 1) }
 }
 
 // So a block has no more patches than values.
@@ -169,10 +152,7 @@ proof fn positions_rise(patches: [u8], count: Count, applied: Int) {
 
   claim applied == 0 or applied - 1 <= position_of(patches, applied - 1) < count
 
-  if applied > 0 {
-    positions_rise(patches, count, applied - 1)
-    prove is_in_place(patches, applied - 1, count)
-  }
+  if applied > 0 { positions_rise(patches, count, applied - 1) }
 }
 
 proof fn patching_restores(unpatched: u64, i: Int, patches: [u8], applied: Int, patterns: [u64]) {

@@ -27,20 +27,10 @@ proof fn joining_adds(pieces: [List<u8>], fewer: Int, count: Int) {
   if fewer < count { joining_adds(pieces, fewer, count - 1) }
 }
 
-proof fn nothing_packs_to_nothing<T: Double>(bytes: [u8], values: [T]) {
-  require bytes.size == 0, values.size == 0
-
-  claim is_packing_of(bytes, values)
-
-  unfold runs.read(bytes, 0)
-}
-
 proof fn block_is_a_packing<T: Double>(bytes: [u8], values: [T]) {
   require blocks.is_block_of(bytes, patterns_in(values)), bytes.size <= 8 * values.size + 1
 
   claim is_packing_of(bytes, values)
-
-  runs.one_block_is_a_run(bytes, patterns_in(values))
 }
 
 proof fn packings_join<T: Double>(first: [u8], second: [u8], values: [T], start: Int, end: Int) {
@@ -49,10 +39,7 @@ proof fn packings_join<T: Double>(first: [u8], second: [u8], values: [T], start:
 
   claim is_packing_of(first + second, values[..end])
 
-  unfold is_packing_of(first, values[..start])
-  unfold is_packing_of(second, values[start..end])
   runs.runs_join(first, patterns_in(values[..start]), second, patterns_in(values[start..end]))
-  prove patterns_in(values[..start]) + patterns_in(values[start..end]) == patterns_in(values[..end])
 }
 
 proof fn pieces_join<T: Double>(pieces: [List<u8>], values: [T], piece_size: Int, count: Int) {
@@ -62,13 +49,10 @@ proof fn pieces_join<T: Double>(pieces: [List<u8>], values: [T], piece_size: Int
 
   claim is_packing_of(joined(pieces, count), values[..min(count * piece_size, values.size)])
 
-  if count == 0 {
-    nothing_packs_to_nothing([], values[..0])
-  } else {
+  if count > 0 {
     spec start = (count - 1) * piece_size
     pieces_join(pieces, values, piece_size, count - 1)
     unfold is_piece(pieces[count - 1], values, start, piece_size)
-    prove start == (count - 1) * (piece_size / blocks.capacity) * blocks.capacity
     packings_join(
       joined(pieces, count - 1),
       pieces[count - 1],

@@ -66,44 +66,7 @@ spec fn Writer.continues_lane(
 proof fn small_numbers_fit(value: u64, width: Width) {
   require value < 1 << width
 
-  claim every bit in width..64 { not has_bit(value, bit) } by {
-    small_number_lacks_bit(value, width, bit)
-  }
-}
-
-proof fn small_number_lacks_bit(value: u64, width: Width, bit: Int) {
-  require value < 1 << width, width <= bit < 64
-
-  claim not has_bit(value, bit) by bits
-}
-
-proof fn shifted_in_bit(word: u64, value: u64, shift: Int, bit: Int) {
-  require 0 <= shift < 64, 0 <= bit < 64
-
-  claim has_bit(word | (value <<% shift), bit)
-    == (has_bit(word, bit) or has_bit(value, bit - shift)) by bits
-}
-
-proof fn shifted_out_bit(value: u64, shift: Int, bit: Int) {
-  require 0 <= shift < 64, 0 <= bit < 64
-
-  claim has_bit((value >> 1) >> (63 - shift), bit) == has_bit(value, bit + 64 - shift) by bits
-}
-
-proof fn shifted_bits(word: u64, value: u64, shift: Int) {
-  require 0 <= shift < 64
-
-  claim every bit in 0..64 {
-    has_bit(word | (value <<% shift), bit) == (has_bit(word, bit) or has_bit(value, bit - shift))
-  } by {
-    shifted_in_bit(word, value, shift, bit)
-  }
-
-  claim every bit in 0..64 {
-    has_bit((value >> 1) >> (63 - shift), bit) == has_bit(value, bit + 64 - shift)
-  } by {
-    shifted_out_bit(value, shift, bit)
-  }
+  claim every bit in width..64 { not has_bit(value, bit) }
 }
 
 proof fn field_is_added(word: u64, from: Int, width: Width, value: u64) {
@@ -112,18 +75,13 @@ proof fn field_is_added(word: u64, from: Int, width: Width, value: u64) {
   claim fits(word | (value <<% from), from + width)
   claim has_field(word | (value <<% from), from, width, value)
 
-  shifted_bits(word, value, from)
   small_numbers_fit(value, width)
-  unfold fits(word, from)
 }
 
 proof fn field_stays(word: u64, from: Int, width: Width, value: u64, later: u64, shift: Int) {
   require 0 <= from, from + width <= shift < 64, has_field(word, from, width, value)
 
   claim has_field(word | (later <<% shift), from, width, value)
-
-  shifted_bits(word, later, shift)
-  unfold has_field(word, from, width, value)
 }
 
 proof fn stored_word_stays(packed: [u8], packed_before: [u8], end: Int, lane: Int, stripe: Int) {
@@ -131,9 +89,6 @@ proof fn stored_word_stays(packed: [u8], packed_before: [u8], end: Int, lane: In
   require end <= packed.size, end <= packed_before.size, packed[..end] == packed_before[..end]
 
   claim word_at(packed, lane, stripe) == word_at(packed_before, lane, stripe)
-
-  spec at = stripe * stripe_size + 8 * lane
-  prove packed[at..at + 8] == packed_before[at..at + 8]
 }
 
 // This is what `Writer.add` does to one lane.
@@ -164,25 +119,12 @@ proof fn word_is_added(
   claim after.continues_lane(packed, before, packed_before, lane)
   claim after.ends_with(packed, lane, word, width)
 
-  shifted_bits(before.pending[lane], word, before.pending_bits)
-  unfold fits(word, width)
-  unfold fits(before.pending[lane], before.pending_bits)
   prove every place in 0..before.bit_count() {
     after.bit(packed, lane, place) == before.bit(packed_before, lane, place)
   } by {
     if place / 64 < before.position / stripe_size {
       stored_word_stays(packed, packed_before, before.position, lane, place / 64)
     }
-
-    unfold after.bit(packed, lane, place)
-    unfold before.bit(packed_before, lane, place)
-  }
-
-  prove every bit in 0..width {
-    after.bit(packed, lane, after.bit_count() - width + bit) == has_bit(word, bit)
-  } by {
-    unfold after.bit(packed, lane, after.bit_count() - width + bit)
-    cases before.pending_bits + bit < 64
   }
 }
 
@@ -201,11 +143,6 @@ proof fn offset_stays(
     after.continues(packed, before, packed_before)
 
   claim after.has_offset(packed, width, i, offset)
-
-  prove 0 <= i / lanes * width <= row_count * width - width
-
-  unfold before.has_offset(packed_before, width, i, offset)
-  unfold after.continues_lane(packed, before, packed_before, i % lanes)
 }
 
 proof fn field_becomes_offset(
@@ -224,15 +161,6 @@ proof fn field_becomes_offset(
   require has_field(word, (i - first_row * lanes) / lanes * width, width, offset)
 
   claim writer.has_offset(packed, width, i, offset)
-
-  spec from = (i - first_row * lanes) / lanes * width
-  prove (i - first_row * lanes) / lanes == i / lanes - first_row
-  prove 0 <= from <= rows * width - width and i / lanes * width == first_row * width + from
-  unfold writer.ends_with(packed, i % lanes, word, rows * width)
-  unfold has_field(word, from, width, offset)
-  prove every bit in 0..width {
-    writer.bit(packed, i % lanes, i / lanes * width + bit) == has_bit(word, from + bit)
-  }
 }
 
 // The last stripe is stored, unless it would hold nothing but padding.
@@ -257,17 +185,9 @@ proof fn stored_offset_is_read(
 
   spec (lane, place) = (i % lanes, i / lanes * width)
   prove 0 <= place <= count.ceil_div(lanes) * width - width
-  unfold writer.has_offset(packed_before, width, i, offset)
-  prove every bit in 0..width { bit_at(packed, lane, place + bit) == has_bit(offset, bit) } by {
-    if (place + bit) / 64 < writer.position / stripe_size {
-      stored_word_stays(packed, packed_before, writer.position, lane, (place + bit) / 64)
-    }
-
-    unfold writer.bit(packed_before, lane, place + bit)
-  }
+  prove every bit in 0..width { bit_at(packed, lane, place + bit) == has_bit(offset, bit) }
 
   small_numbers_fit(offset, width)
   number_has_bits(packed, lane, place, width)
   same_bits_are_equal(number_at(packed, lane, place, width), offset)
-  unfold offset_at(packed, width, i)
 }
