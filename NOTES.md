@@ -3,6 +3,7 @@
 ## Open questions
 - **Which NaNs have to come back bit for bit?** Stet's F64 has only one NaN: `F64.from_bits` and `bits()` both drop a NaN's sign and payload. We take the spec to mean all of them, so beside `pack` and `unpack`, which take F64s, there are `pack_bits` and `unpack_bits`, which take doubles as 64-bit patterns and keep every one. Both pairs use the same format.
 - **Is a flipped bit "malformed input"?** We take it to be, since a wrong dimension is worse than an error. So packed data ends with a checksum.
+- **Does "the quicker direction" count the time that the system takes to clear the result's memory?** We count it, and take it that huge pages are on. Without them, one very long list is slower to unpack than to pack, and on one core the two can be level. A call that unpacks into a list that the caller reuses would avoid that cost, but the spec doesn't ask for one.
 
 ## Rules that must always hold
 1. Every value that I pack comes back bit for bit and in order, including negative zero, infinities and NaNs.

@@ -37,34 +37,46 @@ demo/main.stet is a program to start from: `stet build demo/main.stet -o tmp/dem
 
 | The archive as | Save, 4 cores | Reopen, 4 cores | Save, 1 core | Reopen, 1 core |
 |-|-:|-:|-:|-:|
-| 2,754 drawings of 50 to 50,000 values | 22 ms | 9 ms | 32 ms | 9 ms |
-| One list | 11 ms | 10 ms | 37 ms | 30 ms |
+| 2,754 drawings of 50 to 50,000 values | 23 ms | 10 ms | 35 ms | 10 ms |
+| One list | 12 ms | 10 ms | 38 ms | 30 ms |
 
 bench/main.stet times lists of twenty million values of one kind. These are its best of five, on four cores:
 
 | Values | Packed size | Pack | Unpack |
 |-|-:|-:|-:|
-| Two decimal places, under 50 m | 20.5% | 12 ms | 10 ms |
-| The same, with 1% computed | 21.7% | 13 ms | 11 ms |
-| The same, with 50% computed | 82.9% | 32 ms | 22 ms |
-| Random bits | 100.01% | 25 ms | 12 ms |
+| Two decimal places, under 50 m | 20.5% | 9 ms | 8 ms |
+| The same, with 1% computed | 21.7% | 9 ms | 8 ms |
+| The same, with 50% computed | 82.9% | 22 ms | 15 ms |
+| Random bits | 100.01% | 21 ms | 10 ms |
 
 - **Cores.** Packing over 4,096 values, or unpacking over 262,144, uses the cores that are idle. The bytes are the same on any number, and `STET_CORES` limits it. The threads' runtime adds about 1 MB to a program that had none.
-- **Huge pages.** Much of unpacking a long list is the system clearing memory for the result. With huge pages off, the archive as one list takes 21 ms to save and 44 ms to reopen.
+- **Huge pages.** Over half of unpacking a long list is the system clearing memory for the result. So twenty million typed values in one list unpack only about a tenth quicker than they pack on four cores, and on one core the two can be level. With huge pages off, the archive as one list takes 21 ms to save and 44 ms to reopen.
 - **Processors.** With only AVX2, it takes about a tenth longer. The arithmetic uses fused multiply-adds, so it will be much slower where those are emulated, as in JavaScript, Wasm and x86 before AVX2.
 - **Spare capacity.** For over two million values, `pack`'s result may have room for the worst case, which takes addresses but not memory. Shorter ones have none.
 
 ## What's proved and what's tested
-**Proved:**
-- No block grows by more than a byte.
-- No input can make the checks of the header, the blocks and the checksum's position panic, short of running out of memory.
-- Data of up to 262,144 values is never accepted unless its last four bytes are the checksum of the rest.
+**Proved,** for `pack`, `unpack` and both `_bits` calls, on lists and data of any length:
+- Whatever is packed is accepted, and every value comes back bit for bit and in order.
+- No block grows by more than a byte, and the whole by no more than a byte for each block and 16 besides.
+- Data is accepted exactly when it follows the format and has at most `max_values` values, and the values returned are those that the format gives.
+- Data is never accepted unless its last four bytes are the checksum of the rest.
+- Valid data is refused once it's cut short, has bytes added at its end, or has any one byte changed.
+- No input makes a call panic or run forever.
+
+The claims are on those four calls in floorpack.stet, and the rules that compare calls are in proved.stet. The format that they refer to is `contents_of`, which rests on src/runs.stet and src/format/blocks.stet. The lemmas are in src/proofs/.
+
+**Where the proofs stop:**
+- They assume that memory doesn't run out. Valid data can ask for more than there is, unless you pass `max_values`.
+- They assume std's claims, such as its CRC-32C's, and that a parallel loop gives a plain loop's result. The scripts in test/ run the optimized code, with and without AVX-512, and give long damaged data to a build that uses several cores.
+- The format takes an integer's value from the decoder's own arithmetic. That this is the double nearest to the decimal is only tested. The round trip doesn't depend on it, but another program's reader would.
+- Damage to several bytes, or forgery, can leave valid data that has other values.
 
 **Only tested:**
-- Packed data is accepted and comes back bit for bit. That's tried on generated values, against a plain writer and a plain reader of the format, and on twenty million values of each of six kinds.
-- The whole grows by no more than a byte for each block and 16 besides, and a typical block shrinks to under a quarter.
-- Truncated and malformed data is refused. That's tried on every prefix and every flipped bit of a sample, at each field's limits, and on forged data with a correct checksum.
-- Longer data, whose checksum is put together from pieces, is refused for the same reasons as shorter data, including a wrong checksum.
-- Twenty million values pack and unpack within five seconds. That unpacking is the quicker is only measured, by the benchmarks.
+- A typical block shrinks to under a quarter. A packer that stored every block raw would meet all of the claims, so the bytes are compared with a plain writer's, and pinned for twenty million values of each of five kinds.
+- The bytes are the same however a list is divided among cores.
+- Which `Refusal` is given, and that it's the same on one core as on several.
+- Damaged data, or data that's over `max_values`, is refused before much memory is set aside for it.
+- Twenty million values pack and unpack within five seconds.
+- Unpacking is the quicker. test/quicker.sh checks that for lists of 4,000 and 50,000 values on one core. slow/quicker.sh checks several cores and one list of twenty million, but needs an idle machine, so CI doesn't run it.
 
-**Checked at run time:** Some indexes and sums in the code that packs, unpacks and divides the work aren't proved to be in range. A bug there would panic, and no test has found one.
+**Checked at run time:** Nothing above depends on a check at run time. A build keeps a few guards, which the proofs show can't fail.

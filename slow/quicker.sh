@@ -1,7 +1,8 @@
 #!/bin/sh
 # Checks that unpacking is the quicker on every core, and for one list of twenty million values.
-# That list's margin is about a tenth, so this needs an idle machine with huge pages, and can't run
-# beside the scripts in test/. Run it from the project's top.
+# That list's margin is about a tenth on four cores, and less on one. So this
+# needs an idle machine with huge pages, and can't run beside the scripts in test/. Run it from the
+# project's top.
 set -e
 
 stet build bench/quicker.stet -o tmp/quicker_alone
