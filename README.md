@@ -63,7 +63,7 @@ bench/main.stet times lists of twenty million values of one kind. These are its 
 - Valid data is refused once it's cut short, has bytes added at its end, or has any one byte changed.
 - No input makes a call panic or run forever.
 
-The claims are on those four calls in floorpack.stet, and the rules that compare calls are in proved.stet. The format that they refer to is `contents_of`, which rests on src/runs.stet and src/format/blocks.stet. The lemmas are in src/proofs/.
+The claims are on those four calls in floorpack.stet, but for the bound on one block, which is on `Packer.pack`. The rules that compare calls are in proved.stet. The format that they refer to is `contents_of`, which rests on src/runs.stet and src/format/blocks.stet. The lemmas are in src/proofs/.
 
 **Where the proofs stop:**
 - They assume that memory doesn't run out. Valid data can ask for more than there is, unless you pass `max_values`.
