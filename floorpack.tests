@@ -67,6 +67,17 @@ test "a block of dimensions under 50 m shrinks to less than a quarter" (seed: u3
   expect pack(values).size < 8 * 1024 / 4
 }
 
+test "33 windows shrink to less than a quarter, as 32 and 34 do" {
+  var values = List<F64>()
+  for i in 0..each(32, 33, 34) {
+    (x, y) = (F64.from_decimal(i * 137 % 5000, -2), F64.from_decimal(i * 291 % 5000, -2))
+    (storey, width) = (F64(i % 4), F64.from_decimal(60 + i * 7 % 90, -2))
+    values.extend([storey, x, y, width])
+  }
+
+  expect pack(values).size < 8 * values.size / 4
+}
+
 test "noise grows by one byte for each block" {
   var rng = random.new(5)
   noise = List.filled_by(2500, _ => F64.from_bits(rng.next()))
