@@ -29,3 +29,39 @@ test "it sees each field of a list of records" {
     expect choose_places(values, 80) == 2
   }
 }
+
+// Returns a block of records. Fields whose bits are set have two places, and the rest are `other`.
+fn records(field_count: Int, typed_fields: Int, other: fn(F64) -> F64) -> List<F64> {
+  fine = typed(1024, 2)
+  List.filled_by(1024, i => {
+    if (typed_fields >> (i % field_count)) & 1 == 1 { fine[i] } else { other(fine[i]) }
+  })
+}
+
+// A short drawing, or the end of a long one, can have any number of values.
+fn sizes_that_mislead(values: [F64]) -> List<Int> {
+  var sizes = List<Int>()
+  for size in sample_size..=values.size {
+    if choose_places(values[..size], 80) != 2 { sizes.push(size) }
+  }
+
+  sizes
+}
+
+test "it sees any third of a short record's fields, in a block of any size" {
+  field_count = each(2..=8)
+  for typed_fields in 0..1 << field_count {
+    if u64(typed_fields).count_ones() != field_count.ceil_div(3) { continue }
+    expect sizes_that_mislead(records(field_count, typed_fields, value => value.round())) == []
+  }
+}
+
+test "no one field hides the rest of a record, in a block of any size" (seed: u32) {
+  var rng = random.new(seed)
+  field_count = rng.between(3, 40)
+  typed_fields = (1 << field_count) - 1 - (1 << rng.below(field_count))
+  is_awkward = rng.chance(0.5)
+  values =
+    records(field_count, typed_fields, value => if is_awkward { -0.0 } else { value.round() })
+  expect sizes_that_mislead(values) == []
+}
