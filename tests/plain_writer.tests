@@ -1,5 +1,5 @@
 // Compares the package with a slow writer that takes one value at a time, and shares none of its
-// code. The two have to write the same bytes, which are those that the package has always written.
+// code. The two have to write the same bytes.
 
 import crc
 import floorpack
@@ -25,7 +25,15 @@ fn scale(patterns: [u64], places: Int) -> Scaled {
 }
 
 fn choose_places(patterns: [u64]) -> Int {
-  sample = List.filled_by(32, i => patterns[(i + 1) * patterns.size / 33])
+  depths = [
+    0, 18, 19, 25, 21, 16, 28, 3, 8, 13, 30, 11, 22, 9, 26, 31,
+    10, 24, 1, 20, 12, 15, 5, 29, 23, 7, 4, 27, 6, 14, 17, 2,
+  ]
+  sample = List.filled_by(32, i => {
+    (start, end) = (i * patterns.size / 32, (i + 1) * patterns.size / 32)
+    patterns[start + (end - start) * depths[i] / 32]
+  })
+
   var best = 0, best_bits = Int.max_value()
   for places in 0..=22 {
     scaled = scale(sample, places)
