@@ -85,6 +85,13 @@ test "noise grows by one byte for each block" {
   expect bits_of(unpack(pack(noise))) == bits_of(noise)
 }
 
+test "a packed archive doesn't keep room for its unpacked size" {
+  var bytes = pack(List.filled_by(2_100_000, i => F64(i % 5000) / 100.0))
+
+  // Only a list that's full has to move in order to grow.
+  expect sim.bytes_allocated(() => bytes.push(0)) > 0
+}
+
 test "data that's cut short anywhere is refused" {
   bytes = packed_sample()
   for size in 0..bytes.size { expect unpack(bytes[..size]) fails :truncated }
