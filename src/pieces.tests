@@ -1,4 +1,5 @@
 import random
+import sim
 
 // Returns blocks that pack to very different sizes: typed, all equal, and noise.
 fn mixed_blocks(count: Size) -> List<u64> {
@@ -20,4 +21,14 @@ test "however a list is divided, its bytes are the same" {
     expect pack("head", values, Sizes { single_core: 0, max_piece: 1, wave }) == expected
     expect pack("head", values, Sizes { single_core: 0, max_piece: 3, wave }) == expected
   }
+}
+
+test "a result has no spare capacity, whatever it holds and however it's divided" (seed: u32) {
+  var rng = random.new(seed)
+  values = mixed_blocks(6000)[rng.below(3000)..3000 + rng.below(3000)]
+  sizes = Sizes { single_core: rng.below(4), max_piece: rng.between(1, 3), wave: rng.between(1, 6) }
+  var bytes = pack("a longer header", values, sizes)
+
+  // Only a list that's full has to move in order to grow.
+  expect sim.bytes_allocated(() => bytes.push(0)) > 0
 }
