@@ -52,7 +52,7 @@ bench/main.stet times lists of twenty million values of one kind. These are its 
 - **Cores.** Packing over 4,096 values, or unpacking over 262,144, uses the cores that are idle. The bytes are the same on any number, and `STET_CORES` limits it. The threads' runtime adds about 1 MB to a program that had none.
 - **Huge pages.** Over half of unpacking a long list is the system clearing memory for the result. So twenty million typed values in one list unpack only about a tenth quicker than they pack on four cores, and on one core the two can be level. With huge pages off, the archive as one list takes 21 ms to save and 44 ms to reopen.
 - **Processors.** With only AVX2, it takes about a tenth longer. The arithmetic uses fused multiply-adds, so it will be much slower where those are emulated, as in JavaScript, Wasm and x86 before AVX2.
-- **Spare capacity.** For over two million values, `pack`'s result may have room for the worst case, which takes addresses but not memory. Shorter ones have none.
+- **Memory.** `pack`'s result has no spare capacity. Its bytes are held twice until the call returns.
 
 ## What's proved and what's tested
 **Proved,** for `pack`, `unpack` and both `_bits` calls, on lists and data of any length:

@@ -16,8 +16,8 @@ pub data Sizes {
   single_core: Size = 4,
   max_piece: Size where it > 0 = 64,
 
-  // A longer list is packed this much at a time, so that its bytes aren't all held twice.
-  wave: Size where it > 0 = 2048,
+  // A longer list's pieces are also joined on several cores.
+  single_core_join: Size = 2048,
 }
 
 const min_piece_count = 4
@@ -44,6 +44,8 @@ pub spec fn is_framed<T: Double>(bytes: [u8], header: [u8], values: [T]) -> Bool
     and bytes[end..].load_le32(0) == crc.crc32c_of(0, bytes[..end])
 }
 
+// The result has no spare capacity, since a caller may keep many of them. Room that's never written
+// to still takes memory, if the allocator has used it before.
 pub fn pack<T: Double>(header: [u8], values: [T], sizes: Sizes = Sizes {}) -> List<u8> {
   claim never panics
   claim is_framed(result, header, values)
@@ -51,10 +53,10 @@ pub fn pack<T: Double>(header: [u8], values: [T], sizes: Sizes = Sizes {}) -> Li
   block_count = values.size.ceil_div(blocks.capacity)
   if block_count <= sizes.single_core {
     join(header, [pack_piece(values, values.size)])
-  } else if block_count <= sizes.wave {
+  } else if block_count <= sizes.single_core_join {
     join(header, pack_pieces(values, sizes))
   } else {
-    pack_in_waves(header, values, sizes)
+    join_in_parallel(header, pack_pieces(values, sizes))
   }
 }
 
@@ -93,14 +95,15 @@ fn pack_pieces<T: Double>(values: [T], sizes: Sizes) -> List<List<u8>> {
   piece_size = min(block_count.ceil_div(min_piece_count), sizes.max_piece) * blocks.capacity
   pieces = parallel.filled_by(values.size.ceil_div(piece_size), index => {
     rest = values[index * piece_size..]
-    pack_piece(rest, min(piece_size, rest.size))
+    var piece = pack_piece(rest, min(piece_size, rest.size))
+    piece.shrink_to_fit()  // The next piece can then use the same room.
+    piece
   })
 
   proof pieces_join(pieces, values, piece_size, pieces.size)
   pieces
 }
 
-// The result has no spare capacity, since a caller may keep thousands of them.
 fn join(header: [u8], pieces: [List<u8>]) -> List<u8> {
   spec body = header + joined(pieces, pieces.size)
   proved require body.size <= 1 << 56
@@ -139,43 +142,21 @@ fn total_size(pieces: [List<u8>]) -> Size {
   size
 }
 
-fn pack_in_waves<T: Double>(header: [u8], values: [T], sizes: Sizes) -> List<u8> {
-  proved require sizes.wave * blocks.capacity < values.size
+fn join_in_parallel(header: [u8], pieces: [List<u8>]) -> List<u8> {
+  spec body = header + joined(pieces, pieces.size)
+  proved require body.size <= 1 << 56
 
   claim never panics
-  claim is_framed(result, header, values)
+  claim result.size == body.size + checksums.size and result[..body.size] == body
+  claim result[body.size..].load_le32(0) == crc.crc32c_of(0, body)
 
-  // The system only finds memory for the part of a list this long that's written to.
-  room = header.size + most_bytes(values.size) + checksums.size
-  var output = List.filled(room, u8(0))
+  size = total_size(pieces)
+  end = header.size + size
+  var output = List.filled(end + checksums.size, u8(0))
   output[..header.size].copy_from(header)
-
-  var end = header.size, checksum = crc.crc32c(0, header), done = 0
-  while done < values.size {
-    invariant 0 <= done <= values.size and (done == values.size or done % blocks.capacity == 0)
-    invariant header.size <= end <= room and output.size == room and output[..header.size] == header
-    invariant checksum == crc.crc32c_of(0, output[..end])
-
-    // This includes the bound on their size, which is why the next wave has room.
-    invariant is_packing_of(output[header.size..end], values[..done])
-    decreases values.size - done
-
-    wave_end = min(done + sizes.wave * blocks.capacity, values.size)
-    pieces = pack_pieces(values[done..wave_end], sizes)
-    spec (before, wave) = (output[..end], joined(pieces, pieces.size))
-    proof packings_join(output[header.size..end], wave, values, done, wave_end)
-    proof checksums.checksums_join(before, wave)
-    size = total_size(pieces)
-    wave_checksum = put_pieces(pieces, edit output[end..end + size])
-    checksum = checksums.share(checksum, size_after: size) ^ wave_checksum
-    (end, done) = (end + size, wave_end)
-  }
-
-  output.store_le32(end, checksum)
-  output.truncate(end + checksums.size)
-
-  // Giving back the unused addresses takes a copy, which is only worth it for a small result.
-  if output.size < room / 16 { output.shrink_to_fit() }
+  checksum = put_pieces(pieces, edit output[header.size..end])
+  proof checksums.checksums_join(header, joined(pieces, pieces.size))
+  output.store_le32(end, checksums.share(crc.crc32c(0, header), size_after: size) ^ checksum)
   output
 }
 

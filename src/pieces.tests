@@ -17,16 +17,23 @@ test "however a list is divided, its bytes are the same" {
   values =
     each(mixed_blocks(1), mixed_blocks(4096), mixed_blocks(11_000), List.filled(5000, u64(0)))
   expected = pack("head", values, Sizes { single_core: 100 })
-  for wave in [1, 2, 5, 100] {
-    expect pack("head", values, Sizes { single_core: 0, max_piece: 1, wave }) == expected
-    expect pack("head", values, Sizes { single_core: 0, max_piece: 3, wave }) == expected
+  for single_core_join in [1, 2, 5, 100] {
+    expect pack("head", values, Sizes { single_core: 0, max_piece: 1, single_core_join })
+      == expected
+    expect pack("head", values, Sizes { single_core: 0, max_piece: 3, single_core_join })
+      == expected
   }
 }
 
 test "a result has no spare capacity, whatever it holds and however it's divided" (seed: u32) {
   var rng = random.new(seed)
   values = mixed_blocks(6000)[rng.below(3000)..3000 + rng.below(3000)]
-  sizes = Sizes { single_core: rng.below(4), max_piece: rng.between(1, 3), wave: rng.between(1, 6) }
+  sizes = Sizes {
+    single_core: rng.below(4),
+    max_piece: rng.between(1, 3),
+    single_core_join: rng.between(1, 6),
+  }
+
   var bytes = pack("a longer header", values, sizes)
 
   // Only a list that's full has to move in order to grow.
