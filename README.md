@@ -37,20 +37,21 @@ demo/main.stet is a program to start from: `stet build demo/main.stet -o tmp/dem
 
 | The archive as | Save, 4 cores | Reopen, 4 cores | Save, 1 core | Reopen, 1 core |
 |-|-:|-:|-:|-:|
-| 2,754 drawings of 50 to 50,000 values | 23 ms | 10 ms | 35 ms | 10 ms |
-| One list | 12 ms | 10 ms | 38 ms | 30 ms |
+| 2,754 drawings of 50 to 50,000 values | 33 ms | 14 ms | 43 ms | 11 ms |
+| One list | 17 ms | 14 ms | 62 ms | 38 ms |
 
 bench/main.stet times lists of twenty million values of one kind. These are its best of five, on four cores:
 
 | Values | Packed size | Pack | Unpack |
 |-|-:|-:|-:|
-| Two decimal places, under 50 m | 20.5% | 9 ms | 8 ms |
-| The same, with 1% computed | 21.7% | 9 ms | 8 ms |
-| The same, with 50% computed | 82.9% | 22 ms | 15 ms |
-| Random bits | 100.01% | 21 ms | 10 ms |
+| Two decimal places, under 50 m | 20.5% | 9 ms | 9 ms |
+| The same, with 1% computed | 21.7% | 12 ms | 9 ms |
+| The same, with 50% computed | 82.9% | 32 ms | 17 ms |
+| Random bits | 100.01% | 25 ms | 11 ms |
 
+- **Outliers.** One typed value that's far from the others widens its whole block. Among lengths under 50 m, a map coordinate such as 531200.25 takes the block from 21% to 41%, and a marker such as 999999999 takes it to 58%. Use NaN as a marker, which costs ten bytes.
 - **Cores.** Packing over 4,096 values, or unpacking over 262,144, uses the cores that are idle. The bytes are the same on any number, and `STET_CORES` limits it. The threads' runtime adds about 1 MB to a program that had none.
-- **Huge pages.** Over half of unpacking a long list is the system clearing memory for the result. So twenty million typed values in one list unpack only about a tenth quicker than they pack on four cores, and on one core the two can be level. With huge pages off, the archive as one list takes 21 ms to save and 44 ms to reopen.
+- **Huge pages.** Over half of unpacking a long list is the system clearing memory for the result. So twenty million typed values in one list unpack at most about a tenth quicker than they pack on four cores. If they hardly vary, like ceiling heights, unpacking is the slower, at 10 ms against 7. It's also the slower with huge pages off, when the archive as one list takes 21 ms to save and 40 ms to reopen.
 - **Processors.** With only AVX2, it takes about a tenth longer. The arithmetic uses fused multiply-adds, so it will be much slower where those are emulated, as in JavaScript, Wasm and x86 before AVX2.
 - **Memory.** `pack`'s result has no spare capacity. Its bytes are held twice until the call returns.
 
@@ -73,10 +74,11 @@ The claims are on those four calls in floorpack.stet, but for the bound on one b
 
 **Only tested:**
 - A typical block shrinks to under a quarter. A packer that stored every block raw would meet all of the claims, so the bytes are compared with a plain writer's, and pinned for twenty million values of each of five kinds.
-- The bytes are the same however a list is divided among cores.
+- Records such as (storey, x, y, width) shrink however many there are. A sample can still miss a few fields that have more places than the rest, and those are then kept whole.
+- The bytes are the same however a list is divided among cores, and have no spare capacity.
 - Which `Refusal` is given, and that it's the same on one core as on several.
 - Damaged data, or data that's over `max_values`, is refused before much memory is set aside for it.
 - Twenty million values pack and unpack within five seconds.
-- Unpacking is the quicker. test/quicker.sh checks that for lists of 4,000 and 50,000 values on one core. slow/quicker.sh checks several cores and one list of twenty million, but needs an idle machine, so CI doesn't run it.
+- Unpacking is the quicker, except as "Huge pages" says above. test/quicker.sh checks that for lists of 4,000 and 50,000 values on one core. slow/quicker.sh checks several cores and one list of twenty million, but needs an idle machine, so CI doesn't run it.
 
 **Checked at run time:** Nothing above depends on a check at run time. A build keeps a few guards, which the proofs show can't fail.
