@@ -1,21 +1,24 @@
 # Notes
 
 ## Open questions
-- **Which NaNs have to come back bit for bit?** Stet's F64 has only one NaN: `F64.from_bits` and `bits()` both drop a NaN's sign and payload. We take the spec to mean all of them, so beside `pack` and `unpack`, which take F64s, there are `pack_bits` and `unpack_bits`, which take doubles as 64-bit patterns and keep every one. Both pairs use the same format.
-- **Is a flipped bit "malformed input"?** We take it to be, since a wrong dimension is worse than an error. So packed data ends with a checksum.
-- **Does "the quicker direction" count the time that the system takes to clear the result's memory?** We count it, and so rule 6 isn't met for one very long list whose values hardly vary, or when huge pages are off. There, just getting the result's memory takes about as long as packing does, or longer. A call that unpacks into a list that the caller reuses would avoid that cost, but the spec doesn't ask for one.
-- **Should a typed value that's far from the others be kept whole?** The spec keeps only those that fail the check, so we do too. One map coordinate among wall lengths doubles its block's packed size, and one marker such as 999999999 nearly triples it. Patching them would need no change to the format, but would slow packing.
-- **Should `max_values` have a limit by default?** It has none, like Stet's own decoders, so that no real archive is refused. But 3 MB of valid data unpacks to 2 GB, so a stranger's file can use up the memory of a caller that leaves it out, against rule 4.
+None.
 
 ## Rules that must always hold
-1. Every value that I pack comes back bit for bit and in order, including negative zero, infinities and NaNs.
+1. Every value that I pack comes back bit for bit and in order, including negative zero, infinities and NaNs. An F64 has only one NaN, and the `_bits` calls keep every NaN's sign and payload.
 2. A block that won't compress grows by no more than a small header.
-3. Data that's cut short or malformed is refused with an error, and never gives me wrong dimensions.
-4. No input crashes my drawing program.
+3. Data that's cut short or malformed is refused with an error, and never gives me wrong dimensions. A flipped bit is malformed input.
+4. No input crashes my drawing program. Running out of memory on valid data doesn't count, if I gave no `max_values`.
 5. Dimensions that were typed by hand shrink to a fraction of their size, even with a few awkward values among them.
-6. Twenty million dimensions pack and unpack in seconds, and unpacking is the quicker.
+6. Twenty million dimensions pack and unpack in seconds. Unpacking is the quicker, counting the clearing of its result's memory, except for one very long list whose values hardly vary, or when huge pages are off.
+7. Up to 32 far-off values in a block cost me at most ten bytes each, at the block's power of ten, wherever they are in it.
+8. No list packs larger than it would if only the values that fail the check were kept whole.
 
 ## Other rules
+- At the power of ten chosen for it, a block of any length is no larger than it would be with any choice of up to 32 of its passing values kept whole, including none. Values that fail the check don't count toward the 32, and size means stored bytes, with padding.
+- Of two choices that tie, the one that keeps fewer values whole is taken. If they keep as many, it's the one that keeps fewer low values.
+- No more than 32 passing values are kept whole in a block, though more would be allowed.
+- A block is stored raw only if it's still no smaller after that choice.
+- `max_values` has no limit by default, since whatever was packed has to reopen.
 - Bytes after the end of the packed data are refused, and so is any version of the format but 1.
 - Unpacking is all or nothing: one damaged block means that no values are returned.
 - Damaged data may be partly unpacked before it's refused, but not into more than sixteen times its own size, or more than `max_values` values.
