@@ -16,6 +16,7 @@ import cpu/simd512
 import ./decimals { Integer, Places, Restorer, Summary, Wholes }
 import ./doubles { Double, are_made_from, patterns_in }
 import ./offsets { Width }
+import ./outliers { Budget }
 import ./sampling
 
 pub const capacity = decimals.capacity
@@ -50,7 +51,8 @@ pub simd fn Packer.pack<T: Double>(edit self, values: [T], upcoming: [T], edit o
   claim is_block_of(output[old output.size..], patterns_in(values))
 
   places = sampling.choose_places(values, 8 * patch_size)
-  summary = @wholes.scale(values, places, upcoming)
+  checked = @wholes.scale(values, places, upcoming)
+  summary = @mark_outliers(values.size, checked)
   size = scaled_size(values.size, summary.width(), summary.awkward_count)
   start = output.size
   if size >= raw_size(values.size) {
@@ -62,6 +64,15 @@ pub simd fn Packer.pack<T: Double>(edit self, values: [T], upcoming: [T], edit o
 
   output.grow_by(size, 0)
   @put_scaled(values, places, summary, edit output[start..])
+}
+
+// Makes far-off values awkward too, if the block is then smaller, and smaller than a raw one.
+inline fn Packer.mark_outliers(edit self, count: Count, summary: Summary) -> Summary {
+  size = min(scaled_size(count, summary.width(), summary.awkward_count), raw_size(count))
+  budget = Budget { count, patch_size, bytes: size - scaled_size(count, 0, summary.awkward_count) }
+  span =
+    outliers.choose_span(@wholes.numbers[..count.round_up(64)], summary, budget) else return summary
+  @wholes.narrow(count, span.low, span.high)
 }
 
 inline fn Packer.put_scaled<T: Double>(

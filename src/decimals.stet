@@ -74,8 +74,8 @@ pub spec fn stands_for(whole: F64, pattern: u64, places: Places) -> Bool {
   whole.is_nan() or is_whole(whole) and decimal(integer_in(whole), places).bits() == pattern
 }
 
-// A block's values as whole numbers. An awkward value's whole is NaN, and its bit in `marks` is
-// set.
+// A block's values as whole numbers. A value is awkward if it fails the check, or `narrow` has left
+// it out. Its whole is then NaN, and its bit in `marks` is set.
 pub type Wholes { pub readonly numbers: [F64; capacity], marks: [u8; capacity / 8] }
 
 pub fn Wholes.new() -> Wholes {
@@ -186,14 +186,48 @@ pub simd fn Wholes.scale<T: Double>(
   prove every i in 0..values.size { is_restored_by(power, @numbers[i], values[i].pattern()) }
   prove every i in 0..values.size { stands_for(@numbers[i], values[i].pattern(), places) }
 
+  bounds.summary(@count_awkward(values.size))
+}
+
+// Makes those of the first `count` values awkward whose wholes aren't from `low` to `high`.
+pub simd fn Wholes.narrow(edit self, count: Size, low: Integer, high: Integer) -> Summary {
+  require count <= capacity, low <= high
+
+  simd512.enable()
+  for row in 0..count.ceil_div(row_size) {
+    @marks[row] |= narrow_row(edit @numbers.chunk(row, row_size), F64(low), F64(high))
+  }
+
+  Summary { smallest: low, largest: high, awkward_count: @count_awkward(count) }
+}
+
+// Returns a bit for each whole that it turns into NaN.
+inline fn narrow_row(edit wholes: [F64], low: F64, high: F64) -> u8 {
+  require wholes.size == row_size
+
+  var marks = u8(0)
+  for lane in 0..row_size {
+    is_outside = (wholes[lane] < low) | (wholes[lane] > high)
+    wholes[lane] = if is_outside { F64.nan() } else { wholes[lane] }
+    marks |= if is_outside { u8(1) << lane } else { 0 }
+  }
+
+  marks
+}
+
+inline fn Wholes.count_awkward(self, count: Size) -> Size {
+  require count <= capacity
+
+  claim result == @mark_count(count.ceil_div(64))
+
   var awkward_count = 0
-  for word in 0..values.size.ceil_div(64) {
+  for word in 0..count.ceil_div(64) {
     invariant awkward_count == @mark_count(word)
 
     awkward_count += @marks_in(word).count_ones()
   }
 
-  bounds.summary(awkward_count)
+  awkward_count
 }
 
 // Returns what `scale` would for a sample, which is some whole rows. Call it from a `simd fn`.

@@ -4,9 +4,9 @@
 import crc
 import floorpack
 import random
-import ./samples { any_run }
+import ./samples { any_run, run_with_tails }
 
-// An integer is none if its value is awkward.
+// An integer is none if its value is kept whole.
 type Scaled { integers: List<Int?>, base: Int, width: Int, awkward_count: Int }
 
 fn integer_of(pattern: u64, places: Int) -> Int? {
@@ -17,11 +17,43 @@ fn integer_of(pattern: u64, places: Int) -> Int? {
 }
 
 fn scale(patterns: [u64], places: Int) -> Scaled {
-  integers = patterns.map(pattern => integer_of(pattern, places))
+  scaled_from(patterns.map(pattern => integer_of(pattern, places)))
+}
+
+fn scaled_from(take integers: List<Int?>) -> Scaled {
   found = integers.filter_map(integer => integer)
   base = found.min() else 0
   width = u64((found.max() else 0) - base).bit_width()
-  Scaled { integers, base, width, awkward_count: patterns.size - found.size }
+  awkward_count = integers.size - found.size
+  Scaled { integers, base, width, awkward_count }
+}
+
+fn word_count(count: Int, width: Int) -> Int { (count.ceil_div(4) * width).ceil_div(64) * 4 }
+
+// Tries every way to keep up to 32 of the lowest and highest values whole, with the fewest first.
+fn keep_far_values_whole(scaled: Scaled) -> Scaled {
+  var ranked = List<(Int, Int)>()
+  for position, integer in scaled.integers {
+    if integer is some(passing) { ranked.push((passing, position)) }
+  }
+
+  ranked.sort()
+  var best = (0, 0), best_size = Int.max_value()
+  for kept in 0..min(33, ranked.size) {
+    for low in 0..=kept {
+      high = kept - low
+      width = u64(ranked[ranked.size - 1 - high].0 - ranked[low].0).bit_width()
+      size = 8 * word_count(scaled.integers.size, width) + 10 * kept
+      if size < best_size { (best, best_size) = ((low, high), size) }
+    }
+  }
+
+  var integers = copy scaled.integers
+  for (_, position) in ranked.first_items(best.0) + ranked.last_items(best.1) {
+    integers[position] = none
+  }
+
+  scaled_from(integers)
 }
 
 fn choose_places(patterns: [u64]) -> Int {
@@ -47,12 +79,12 @@ fn choose_places(patterns: [u64]) -> Int {
 
 fn scaled_block(patterns: [u64]) -> List<u8> {
   places = choose_places(patterns)
-  Scaled { integers, base, width, awkward_count } = scale(patterns, places)
+  Scaled { integers, base, width, awkward_count } = keep_far_values_whole(scale(patterns, places))
   var bytes: List<u8> = [u8(places), u8(width)]
   bytes.put_le16(u16(awkward_count))
   bytes.put_le_i64(base)
 
-  var words = List.filled((patterns.size.ceil_div(4) * width).ceil_div(64) * 4, u64(0))
+  var words = List.filled(word_count(patterns.size, width), u64(0))
   for i, integer in integers {
     offset = u64((integer else base) - base)
     for bit in 0..width {
@@ -107,6 +139,18 @@ test "both writers agree on a short run of decimals" (seed: u32) {
 test "both writers agree on a full block, and one after it" (seed: u32) {
   var rng = random.new(seed)
   compare_writers(any_run(edit rng, 1024) + any_run(edit rng, seed % 1025))
+}
+
+test "both writers keep the same far-off values whole in a short block" (seed: u32) {
+  var rng = random.new(seed)
+  compare_writers(run_with_tails(edit rng, rng.between(1, 4 << rng.below(7))))
+}
+
+test "both writers keep the same far-off values whole in a full block, and one after it" (
+  seed: u32,
+) {
+  var rng = random.new(seed)
+  compare_writers(run_with_tails(edit rng, 1024) + run_with_tails(edit rng, rng.between(1, 1024)))
 }
 
 test "both writers agree on the walls of a flat" {

@@ -23,3 +23,36 @@ pub fn any_run(edit rng: random.Rng, count: Size) -> List<u64> {
     if rng.chance(awkward_share) { awkward_pattern(edit rng, typed) } else { typed.bits() }
   })
 }
+
+// Returns decimals of which up to 40 are outside the spread of the rest, by a little or a lot. They
+// may be in order, or in records, and have a random share of awkward values among them.
+pub fn run_with_tails(edit rng: random.Rng, count: Size) -> List<u64> {
+  require count > 0
+
+  spread = rng.between(1, 1 << rng.below(20))
+  (skew, field_count) = (rng.between(1, 4), [1, 1, 1, 4, 67][rng.below(5)])
+  var integers = List.filled_by(count, i => {
+    (rng.below(spread) >> rng.below(skew)) + i % field_count * spread
+  })
+
+  (reach, low_share) = (spread << rng.below(1 << rng.below(5)), [0.0, 0.2, 0.5][rng.below(3)])
+  (are_equal, first, step) = (rng.chance(0.3), rng.below(count), [0, 0, 1, 64][rng.below(4)])
+  for i in 0..rng.below(min(count, 41)) {
+    distance = if are_equal { reach } else { rng.between(1, reach) }
+    position = if step == 0 { rng.below(count) } else { (first + i * step) % count }
+    integers[position] = if rng.chance(low_share) {
+      -distance
+    } else {
+      field_count * spread + distance
+    }
+  }
+
+  if rng.chance(0.2) { integers.sort() }
+  (places, sign) = (rng.below(5), [1, -1][rng.below(2)])
+  base = rng.below(1 << rng.below(51))
+  awkward_share = [0.0, 0.0, 0.05, 0.75][rng.below(4)]
+  integers.map(integer => {
+    typed = F64.from_decimal(base + sign * integer, -places)
+    if rng.chance(awkward_share) { awkward_pattern(edit rng, typed) } else { typed.bits() }
+  })
+}

@@ -1,0 +1,118 @@
+// What far-off values cost a user, in bytes.
+
+import floorpack
+import random
+
+const marker = 999_999_999.0
+
+fn lengths(origin: Int = 0) -> List<F64> {
+  List.filled_by(1024, i => F64.from_decimal(origin + 137 * i % 5000, -2))
+}
+
+fn lengths_after(first: [F64]) -> List<F64> { first + lengths()[first.size..] }
+
+// Also checks that both calls write the same bytes, and that every value comes back.
+fn packed_size(values: [F64]) -> Int {
+  patterns = values.map(value => value.bits())
+  bytes = floorpack.pack(values)
+  expect floorpack.pack_bits(patterns) == bytes
+  expect floorpack.unpack_bits(bytes) == patterns
+  bytes.size
+}
+
+// Returns the positions of the values that are kept whole, in a list of one scaled block.
+fn kept_whole(values: [F64]) -> List<Int> {
+  bytes = floorpack.pack(values)
+  count = Int(bytes.load_le16(14))
+  List.filled_by(count, i => Int(bytes.load_le16(bytes.size - 4 - 10 * (count - i))))
+}
+
+test "one far-off value costs ten bytes, wherever it is" {
+  far = each(531200.25, marker)
+  var values = lengths()
+  expect packed_size(values) == 1692
+  for i in 0..values.size {
+    usual = replace(edit values[i], far)
+    expect packed_size(values) == 1702
+    values[i] = usual
+  }
+}
+
+test "far-off values can be high and low, and among awkward ones" {
+  expect packed_size(lengths_after([531200.25, 5412345.67, -9999.0, marker, -0.0, F64.nan()]))
+    == 1752
+}
+
+test "32 far-off values are kept whole, and awkward ones don't count toward them" {
+  expect packed_size(lengths_after([-9999.0; 32])) == 2012
+  expect packed_size(lengths_after([-9999.0, -0.0].repeat(32))) == 2012 + 320
+  expect packed_size(lengths_after([-9999.0; 33])) == 2588
+}
+
+test "values are kept whole only while that pays" {
+  expect packed_size(lengths_after([90.0; 12])) == 1812
+  expect packed_size(lengths_after([90.0; 13])) == 1820
+}
+
+test "equal values and a marker need no offsets" {
+  expect packed_size([2.4].repeat(1023) + [marker]) == 38
+}
+
+test "a zero is far off among eastings" {
+  var eastings = lengths(origin: 53_120_000)
+  eastings[7] = 0.0
+  expect packed_size(eastings) == 1702
+}
+
+test "a short block isn't stored raw if keeping a value whole is smaller" {
+  expect packed_size([4.25, 3.6, 0.9, 2.1, 5.75, 3.05, 1.2, marker]) == 70
+  expect packed_size([2.0, 2.0, 3.0]) == 16 + 12 + 10
+  expect packed_size([2.0, 3.0, 4.0]) == 16 + 1 + 3 * 8
+}
+
+test "of two choices that tie, the one that keeps fewer values whole is taken" {
+  // A bit for each of 640 values and 16 patches both take 160 bytes, from two bits down to none.
+  expect kept_whole([3.0].repeat(15) + [0.0].repeat(625)).size == 15
+  expect kept_whole([3.0].repeat(16) + [0.0].repeat(624)) == []
+  expect kept_whole([marker] + [3.0].repeat(16) + [0.0].repeat(623)) == [0]
+}
+
+test "if a high value would do as well as a low one, the high one is kept whole" {
+  expect kept_whole(lengths_after([-20.0, 70.0])) == [1]
+}
+
+test "up to 32 far-off values cost at most ten bytes each" (seed: u32) {
+  var rng = random.new(seed)
+  (count, spread) = (rng.between(33, 1024), rng.between(1, 1 << rng.below(20)))
+
+  // Whole numbers get no places, whichever are sampled.
+  var values = List.filled_by(count, _ => F64(rng.below(spread)))
+  usual_size = packed_size(values)
+  far_count = rng.between(1, 32)
+  for _ in 0..far_count {
+    reach = 1 << rng.below(45)
+    values[rng.below(count)] = F64(rng.between(-reach, reach))
+  }
+
+  expect packed_size(values) <= usual_size + 10 * far_count
+}
+
+test "no choice of values to keep whole makes a short block smaller" (seed: u32) {
+  var rng = random.new(seed)
+  count = rng.between(1, 10)
+  integers = List.filled_by(count, _ => rng.between(-1, 1) * rng.below(1 << (11 * rng.below(5))))
+
+  var least = 1 + 8 * count
+  for choice in 0..1 << count {
+    var rest = List<Int>()
+    for i, integer in integers {
+      if (choice >> i) & 1 == 0 { rest.push(integer) }
+    }
+
+    width = u64((rest.max() else 0) - (rest.min() else 0)).bit_width()
+    offsets_size = 32 * (count.ceil_div(4) * width).ceil_div(64)
+    least = min(least, 12 + offsets_size + 10 * (count - rest.size))
+  }
+
+  expect packed_size(integers.map(integer => F64(integer))) == 16 + least
+}
