@@ -16,14 +16,13 @@ import cpu/simd512
 import ./decimals { Integer, Places, Restorer, Summary, Wholes }
 import ./doubles { Double, are_made_from, patterns_in }
 import ./offsets { Width }
-import ./outliers { Budget }
+import ./outliers { Budget, patch_size }
 import ./sampling
 
 pub const capacity = decimals.capacity
 
 const raw_tag = 255
 const scaled_header_size = 12
-const patch_size = 10
 
 // The search for awkward values writes this many positions for each 64 values, whether or not it
 // finds them, since a loop that stopped at the last one would be mispredicted.
@@ -69,7 +68,7 @@ pub simd fn Packer.pack<T: Double>(edit self, values: [T], upcoming: [T], edit o
 // Makes far-off values awkward too, if the block is then smaller, and smaller than a raw one.
 inline fn Packer.mark_outliers(edit self, count: Count, summary: Summary) -> Summary {
   size = min(scaled_size(count, summary.width(), summary.awkward_count), raw_size(count))
-  budget = Budget { count, patch_size, bytes: size - scaled_size(count, 0, summary.awkward_count) }
+  budget = Budget { count, bytes: size - scaled_size(count, 0, summary.awkward_count) }
   span =
     outliers.choose_span(@wholes.numbers[..count.round_up(64)], summary, budget) else return summary
   @wholes.narrow(count, span.low, span.high)

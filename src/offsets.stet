@@ -54,6 +54,13 @@ pub fn packed_size(count: Size, width: Width) -> Int {
   (count.ceil_div(lanes) * width).ceil_div(64) * stripe_size
 }
 
+// Returns the greatest width at which `count` offsets take no more than `size` bytes.
+pub fn widest(count: Size, size: Size) -> Width {
+  require count > 0
+
+  min(size / stripe_size * 64 / count.ceil_div(lanes), max_width)
+}
+
 // Fills `packed` with what `offset_of` makes of the first `count` items, which has to fit the
 // width. Up to the next multiple of 16, there have to be more items, whose offsets are 0. Call it
 // from a `simd fn`.

@@ -41,3 +41,11 @@ test "every width matches the plain layout, and is read back" {
     }
   }
 }
+
+test "the widest offsets for a size fit it, and no wider ones do" (size: u16) {
+  for count in 1..=1024 {
+    width = widest(count, size)
+    expect packed_size(count, width) <= size
+    expect width == max_width or packed_size(count, width + 1) > size
+  }
+}

@@ -2,20 +2,38 @@
 // then need fewer bits. Only the lowest and the highest can be worth it, so a choice is the span of
 // the integers that are left.
 
+import cpu/simd512
 import sorted/numbers
 import ./decimals { Integer, Summary, capacity, max_integer }
 import ./offsets { Width }
 
+// The bytes that it takes to keep one value whole.
+pub const patch_size = 10
+
 const max_outliers = 32
+
+// The wholes are padded with NaN to whole groups, and a row of them is tested at once.
+const group_size = 64
+const row_size = 8
 
 // The integers that stay as offsets.
 pub data Span { low: Integer, high: Integer } where low <= high
 
 // The offsets of `count` values, and a patch for each outlier, have to take fewer than `bytes`.
-pub data Budget { count: Int where 1 <= it <= capacity, patch_size: u8 where it > 0, bytes: Int }
+pub data Budget { count: Int where 1 <= it <= capacity, bytes: Int }
 
 fn Budget.cost(self, width: Width, outlier_count: Size) -> Int {
-  offsets.packed_size(@count, width) + outlier_count * @patch_size
+  offsets.packed_size(@count, width) + outlier_count * patch_size
+}
+
+fn Budget.affords(self, width: Width, outlier_count: Size) -> Bool {
+  outlier_count <= max_outliers and @cost(width, outlier_count) < @bytes
+}
+
+// Returns the greatest width that's within the budget along with this many outliers.
+fn Budget.widest(self, outlier_count: Size) -> Width? {
+  if outlier_count > max_outliers { return none }
+  offsets.widest(@count, try Size.of(@bytes - 1 - outlier_count * patch_size))
 }
 
 // A block's lowest or highest integers, from the outside in.
@@ -24,6 +42,8 @@ type End = [Integer; max_outliers + 1]
 // Returns the span that costs least, or none if none is within the budget. Of those that tie, it
 // has the fewest outliers, and then the fewest low ones.
 pub fn choose_span(wholes: [F64], summary: Summary, budget: Budget) -> Span? {
+  if not might_gain(wholes, summary, budget) { return none }
+
   var passing = wholes.filter(whole => not whole.is_nan())
   numbers.sort_floats(edit passing)
   var lows: End = [summary.largest; max_outliers + 1]
@@ -34,6 +54,64 @@ pub fn choose_span(wholes: [F64], summary: Summary, budget: Budget) -> Span? {
   }
 
   cheapest_span(lows, highs, budget)
+}
+
+// Rules out most blocks that would gain nothing, often from a part of their values. Two tails that
+// are further apart than a span is long can't both reach into it, so it has at least as many
+// outliers as the smaller tail has values. Those need a narrower span to pay for them, and so on.
+simd fn might_gain(wholes: [F64], summary: Summary, budget: Budget) -> Bool {
+  simd512.enable()
+  var fewest = 1
+  while budget.widest(fewest) is some(width) {
+    length = 1 << width
+    slack = summary.largest - summary.smallest - length
+    var tails = count_tails(wholes, summary.smallest + slack / 2, length)
+
+    // If the values crowd toward one end, the other tail needs most of the slack.
+    if budget.affords(width, tails.smaller()) and tails.larger() > max_outliers {
+      share = if tails.low > tails.high { slack / 16 } else { slack - slack / 16 }
+      tails = count_tails(wholes, summary.smallest + share, length)
+    }
+
+    if budget.affords(width, tails.smaller()) { return true }
+    fewest = tails.smaller()
+  }
+
+  false
+}
+
+type Tails { low: Size, high: Size }
+
+fn Tails.smaller(self) -> Size { min(@low, @high) }
+fn Tails.larger(self) -> Size { max(@low, @high) }
+
+// Counts the integers up to `bottom`, and those from `gap` above it.
+inline fn count_tails(wholes: [F64], bottom: Int, gap: Int) -> Tails {
+  (low, high) = (F64(bottom), F64(bottom + gap))
+  Tails {
+    low: count_enough(wholes, whole => whole <= low),
+    high: count_enough(wholes, whole => whole >= high),
+  }
+}
+
+// Counts the wholes that pass a test, but may stop once there are too many to keep whole. A count
+// for each lane takes fewer instructions than `wholes.count` does.
+inline fn count_enough(wholes: [F64], is_counted: fn(F64) -> Bool) -> Size {
+  var total = 0
+  for index in 0..wholes.size / group_size {
+    group = wholes.chunk(index, group_size)
+    var counts = [0; row_size]
+    for row in 0..group_size / row_size {
+      for lane in 0..row_size {
+        counts[lane] +%= Int(is_counted(group[row * row_size + lane]))
+      }
+    }
+
+    for count in counts { total +%= count }
+    if total > max_outliers { break }
+  }
+
+  total
 }
 
 fn to_integer(whole: F64) -> Integer {

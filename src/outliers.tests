@@ -1,0 +1,24 @@
+import ./decimals { Wholes }
+
+fn is_searched(count: Size, integer_at: fn(Int) -> Int) -> Bool {
+  var wholes = Wholes()
+  summary = wholes.scale(List.filled_by(count, i => F64(integer_at(i))), 0, upcoming: [])
+  budget = Budget { count, bytes: offsets.packed_size(count, summary.width()) }
+  might_gain(wholes.numbers[..count.round_up(group_size)], summary, budget)
+}
+
+// The bytes would be the same if they were, so no other test would notice.
+test "usual blocks that gain nothing aren't searched" {
+  count = each(100, 1000, 1024)
+  expect not is_searched(count, _ => 240)
+  expect not is_searched(count, i => 137 * i % 5000)
+  expect not is_searched(count, i => 5000 * i / count)
+  expect not is_searched(count, i => [60, 90, 210, 240][i % 4])
+  expect not is_searched(count, i => [53_120_000, 18_040_000, 0][i % 3] + 137 * i % 5000)
+  expect is_searched(count, i => if i == 7 { 53_120_025 } else { 137 * i % 5000 })
+}
+
+test "nor is one whose values crowd toward either end" {
+  sign = each(1, -1)
+  expect not is_searched(1024, i => sign * if i % 10 == 0 { 5 * i } else { i % 500 })
+}
