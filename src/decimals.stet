@@ -327,7 +327,7 @@ inline fn fold_row(row: [F64; row_size], join: fn(F64, F64) -> F64) -> F64 {
   join(join(half[0], half[2]), join(half[1], half[3]))
 }
 
-inline fn to_integer(whole: F64) -> Integer {
+pub inline fn to_integer(whole: F64) -> Integer {
   proved require F64(-max_integer) <= whole <= F64(max_integer)
 
   claim result == integer_in(whole)
@@ -336,7 +336,7 @@ inline fn to_integer(whole: F64) -> Integer {
 }
 
 // Each of these is one instruction, and returns b if a is NaN.
-inline fn lesser(a: F64, b: F64) -> F64 {
+pub inline fn lesser(a: F64, b: F64) -> F64 {
   if a < b { a } else { b }
 }
 

@@ -3,14 +3,15 @@
 // the integers that are left.
 
 import cpu/simd512
-import sorted/numbers
-import ./decimals { Integer, Summary, capacity, max_integer }
+import ./decimals { Integer, Summary, capacity }
+import ./extremes { End }
 import ./offsets { Width }
 
 // The bytes that it takes to keep one value whole.
 pub const patch_size = 10
 
-const max_outliers = 32
+// Each end has one more integer than this, to be the first that stays.
+const max_outliers = extremes.count - 1
 
 // The wholes are padded with NaN to whole groups, and a row of them is tested at once.
 const group_size = 64
@@ -18,6 +19,8 @@ const row_size = 8
 
 // The integers that stay as offsets.
 pub data Span { low: Integer, high: Integer } where low <= high
+
+fn Span.width(self) -> Width { u64(@high - @low).bit_width() }
 
 // The offsets of `count` values, and a patch for each outlier, have to take fewer than `bytes`.
 pub data Budget { count: Int where 1 <= it <= capacity, bytes: Int }
@@ -36,23 +39,12 @@ fn Budget.widest(self, outlier_count: Size) -> Width? {
   offsets.widest(@count, try Size.of(@bytes - 1 - outlier_count * patch_size))
 }
 
-// A block's lowest or highest integers, from the outside in.
-type End = [Integer; max_outliers + 1]
-
 // Returns the span that costs least, or none if none is within the budget. Of those that tie, it
 // has the fewest outliers, and then the fewest low ones.
 pub fn choose_span(wholes: [F64], summary: Summary, budget: Budget) -> Span? {
   if not might_gain(wholes, summary, budget) { return none }
 
-  var passing = wholes.filter(whole => not whole.is_nan())
-  numbers.sort_floats(edit passing)
-  var lows: End = [summary.largest; max_outliers + 1]
-  var highs: End = [summary.smallest; max_outliers + 1]
-  for i in 0..min(passing.size, max_outliers + 1) {
-    lows[i] = to_integer(passing[i])
-    highs[i] = to_integer(passing[passing.size - 1 - i])
-  }
-
+  (lows, highs) = extremes.find(wholes, summary)
   cheapest_span(lows, highs, budget)
 }
 
@@ -63,6 +55,8 @@ simd fn might_gain(wholes: [F64], summary: Summary, budget: Budget) -> Bool {
   simd512.enable()
   var fewest = 1
   while budget.widest(fewest) is some(width) {
+    decreases max_outliers - fewest
+
     length = 1 << width
     slack = summary.largest - summary.smallest - length
     var tails = count_tails(wholes, summary.smallest + slack / 2, length)
@@ -114,18 +108,20 @@ inline fn count_enough(wholes: [F64], is_counted: fn(F64) -> Bool) -> Size {
   total
 }
 
-fn to_integer(whole: F64) -> Integer {
-  whole.to_int(-max_integer, max_integer) else panic("it passed")
-}
-
 fn cheapest_span(lows: End, highs: End, budget: Budget) -> Span? {
-  var best: Span? = none, best_cost = budget.bytes
-  for outlier_count in 1..=max_outliers {
-    for low_count in 0..=outlier_count {
+  var best: Span? = none, to_beat = budget
+  for outlier_count in 1..max_outliers + 1 {
+    width = to_beat.widest(outlier_count) else break
+
+    // Even this many at both ends would leave too wide a span.
+    if highs[outlier_count] - lows[outlier_count] >= 1 << width { continue }
+
+    for low_count in 0..outlier_count + 1 {
       (low, high) = (lows[low_count], highs[outlier_count - low_count])
-      if low > high { continue }
-      cost = budget.cost(u64(high - low).bit_width(), outlier_count)
-      if cost < best_cost { (best, best_cost) = (Span { low, high }, cost) }
+      if not (0 <= high - low < 1 << width) { continue }
+      span = Span { low, high }
+      cost = budget.cost(span.width(), outlier_count)
+      if cost < to_beat.bytes { (best, to_beat.bytes) = (span, cost) }
     }
   }
 

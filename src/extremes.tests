@@ -1,0 +1,26 @@
+import random
+import ./decimals { Wholes }
+
+fn compare_with_sorting(values: [F64]) {
+  var wholes = Wholes()
+  summary = wholes.scale(values, 0, upcoming: [])
+  (lows, highs) = find(wholes.numbers[..values.size.round_up(64)], summary)
+
+  ranked = values.filter_map(value => value.to_int()).sorted()
+  for i in 0..count {
+    expect lows[i] == (ranked.get(i) else summary.largest)
+    expect highs[i] == (ranked.get(ranked.size - 1 - i) else summary.smallest)
+  }
+}
+
+test "the ends are those of the sorted integers, however many are equal or awkward" (seed: u32) {
+  var rng = random.new(seed)
+  (reach, awkward_share) = (1 << rng.below(51), [0.0, 0.5, 0.98][rng.below(3)])
+  compare_with_sorting(List.filled_by(rng.between(1, capacity), _ => {
+    if rng.chance(awkward_share) { F64.nan() } else { F64(rng.between(-reach, reach)) }
+  }))
+}
+
+test "the ends are found even if they fill a few columns" {
+  compare_with_sorting(List.filled_by(capacity, i => F64(i % column_count * capacity + i)))
+}
