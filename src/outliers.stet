@@ -17,6 +17,9 @@ const max_outliers = extremes.count - 1
 const group_size = 64
 const row_size = 8
 
+// Each step of `rule_out` is wasted on a block that does gain.
+const max_steps = 6
+
 // The integers that stay as offsets.
 pub data Span { low: Integer, high: Integer } where low <= high
 
@@ -48,44 +51,44 @@ pub fn choose_span(wholes: [F64], summary: Summary, budget: Budget) -> Span? {
   cheapest_span(lows, highs, budget)
 }
 
-// Rules out most blocks that would gain nothing, often from a part of their values. Two tails that
-// are further apart than a span is long can't both reach into it, so it has at least as many
-// outliers as the smaller tail has values. Those need a narrower span to pay for them, and so on.
+// Rules out most blocks that would gain nothing, often from a part of their values. If the widest
+// span that could pay has too many outliers, only a narrower one could pay for those, and so on.
 simd fn might_gain(wholes: [F64], summary: Summary, budget: Budget) -> Bool {
   simd512.enable()
   var fewest = 1
   while budget.widest(fewest) is some(width) {
     decreases max_outliers - fewest
 
-    length = 1 << width
-    slack = summary.largest - summary.smallest - length
-    var tails = count_tails(wholes, summary.smallest + slack / 2, length)
-
-    // If the values crowd toward one end, the other tail needs most of the slack.
-    if budget.affords(width, tails.smaller()) and tails.larger() > max_outliers {
-      share = if tails.low > tails.high { slack / 16 } else { slack - slack / 16 }
-      tails = count_tails(wholes, summary.smallest + share, length)
-    }
-
-    if budget.affords(width, tails.smaller()) { return true }
-    fewest = tails.smaller()
+    fewest = rule_out(wholes, summary, budget, width) else return true
   }
 
   false
 }
 
-type Tails { low: Size, high: Size }
+// Returns a number of outliers that every span of this width has, and that's over the budget, or
+// none if it doesn't find one soon.
+//
+// It moves up from the smallest integer in steps. A span that starts within a step leaves out all
+// that's below the step, and all that's out of reach from its top. One step is enough if the values
+// are evenly spread.
+inline fn rule_out(wholes: [F64], summary: Summary, budget: Budget, width: Width) -> Size? {
+  length = 1 << width
+  var start = summary.smallest, step = (summary.largest - summary.smallest - length) / 2 + 1
+  var below = 0, fewest = capacity
+  for _ in 0..max_steps {
+    end = start + step
+    outside = below + count_enough(wholes, whole => whole >= F64(end - 1 + length))
+    if budget.affords(width, outside) {
+      step = step.ceil_div(2)
+      continue
+    }
 
-fn Tails.smaller(self) -> Size { min(@low, @high) }
-fn Tails.larger(self) -> Size { max(@low, @high) }
-
-// Counts the integers up to `bottom`, and those from `gap` above it.
-inline fn count_tails(wholes: [F64], bottom: Int, gap: Int) -> Tails {
-  (low, high) = (F64(bottom), F64(bottom + gap))
-  Tails {
-    low: count_enough(wholes, whole => whole <= low),
-    high: count_enough(wholes, whole => whole >= high),
+    (start, fewest) = (end, min(fewest, outside))
+    below = count_enough(wholes, whole => whole < F64(end))
+    if not budget.affords(width, below) { return min(fewest, below) }
   }
+
+  none
 }
 
 // Counts the wholes that pass a test, but may stop once there are too many to keep whole. A count

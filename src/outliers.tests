@@ -22,3 +22,7 @@ test "nor is one whose values crowd toward either end" {
   sign = each(1, -1)
   expect not is_searched(1024, i => sign * if i % 10 == 0 { 5 * i } else { i % 500 })
 }
+
+test "nor is one whose two tails are only too large together" {
+  expect not is_searched(1024, i => if i < 20 { i % 2 * 7000 } else { 2000 + 137 * i % 3000 })
+}
