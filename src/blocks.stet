@@ -51,7 +51,7 @@ pub simd fn Packer.pack<T: Double>(edit self, values: [T], upcoming: [T], edit o
 
   places = sampling.choose_places(values, 8 * patch_size)
   checked = @wholes.scale(values, places, upcoming)
-  summary = @mark_outliers(values.size, checked)
+  summary = @mark_outliers(values, places, checked)
   size = scaled_size(values.size, summary.width(), summary.awkward_count)
   start = output.size
   if size >= raw_size(values.size) {
@@ -66,7 +66,19 @@ pub simd fn Packer.pack<T: Double>(edit self, values: [T], upcoming: [T], edit o
 }
 
 // Makes far-off values awkward too, if the block is then smaller, and smaller than a raw one.
-inline fn Packer.mark_outliers(edit self, count: Count, summary: Summary) -> Summary {
+inline fn Packer.mark_outliers<T: Double>(
+  edit self,
+  values: [T],
+  places: Places,
+  summary: Summary,
+) -> Summary {
+  proved require 1 <= values.size <= capacity
+  proved require describes(@wholes, summary, places, patterns_in(values))
+
+  claim never panics
+  claim describes(@wholes, result, places, patterns_in(values))
+
+  count = values.size
   size = min(scaled_size(count, summary.width(), summary.awkward_count), raw_size(count))
   budget = Budget { count, bytes: size - scaled_size(count, 0, summary.awkward_count) }
   span =

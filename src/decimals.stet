@@ -192,9 +192,25 @@ pub simd fn Wholes.scale<T: Double>(
 // Makes those of the first `count` values awkward whose wholes aren't from `low` to `high`.
 pub simd fn Wholes.narrow(edit self, count: Size, low: Integer, high: Integer) -> Summary {
   require count <= capacity, low <= high
+  proved require @has_marks_for(count)
+
+  claim every i in 0..count {
+    identical(@numbers[i], narrowed(old @numbers[i], F64(low), F64(high)))
+  }
+
+  claim @has_marks_for(count)
+  claim result.smallest == low and result.largest == high
+  claim result.awkward_count == @mark_count(count.ceil_div(64))
 
   simd512.enable()
   for row in 0..count.ceil_div(row_size) {
+    invariant every i in 0..row * row_size {
+      identical(@numbers[i], narrowed(old @numbers[i], F64(low), F64(high)))
+    }
+
+    invariant every i in row * row_size..capacity { identical(@numbers[i], old @numbers[i]) }
+    invariant @has_marks_for(count)
+
     @marks[row] |= narrow_row(edit @numbers.chunk(row, row_size), F64(low), F64(high))
   }
 
@@ -204,6 +220,14 @@ pub simd fn Wholes.narrow(edit self, count: Size, low: Integer, high: Integer) -
 // Returns a bit for each whole that it turns into NaN.
 inline fn narrow_row(edit wholes: [F64], low: F64, high: F64) -> u8 {
   require wholes.size == row_size
+
+  claim every lane in 0..row_size {
+    identical(wholes[lane], narrowed(old wholes[lane], low, high))
+  }
+
+  claim every lane in 0..row_size {
+    has_bit(result, lane) == (wholes[lane].is_nan() and not (old wholes)[lane].is_nan())
+  }
 
   var marks = u8(0)
   for lane in 0..row_size {

@@ -1,9 +1,13 @@
 // Finds a block's few lowest or highest integers, without sorting all of them.
 
 import masks
+
+part proofs/extremes
+
+import masks
 import cpu/simd512
 import sorted/numbers
-import ./decimals { Integer, Summary, capacity, lesser, to_integer }
+import ./decimals { Integer, capacity, integer_in, is_whole, lesser, max_integer, to_integer }
 
 // How many are found at each end.
 pub const count = 33
@@ -12,69 +16,121 @@ pub const count = 33
 // a list of records.
 const column_count = 61
 
-// The integers at one end of a block, from the outside in. If the block has too few, its last is
-// repeated.
+// The integers at one end of a block, from the outside in. If the block has too few, the rest are
+// as far in as an Integer can be.
 pub type End = [Integer; count]
 
 // Returns the low end and the high end. The wholes are padded with NaN to a multiple of 64.
-pub simd fn find(wholes: [F64], summary: Summary) -> (End, End) {
+pub simd fn find(wholes: [F64]) -> (End, End) {
   require wholes.size <= capacity, wholes.size % 64 == 0
+  proved require are_wholes(wholes)
+
+  claim never panics
 
   simd512.enable()
   var found = [0.0; capacity]
-  lows = find_end(wholes, :low, summary.largest, edit found)
-  (lows, find_end(wholes, :high, summary.smallest, edit found))
+  lows = find_end(wholes, :low, edit found)
+  (lows, find_end(wholes, :high, edit found))
 }
 
 type Side = low | high
 
-// The further a whole is toward this side, the less its key is.
+// The further a whole is toward this side, the less its key is. `-whole` would make negative zero.
 inline fn Side.key(self, whole: F64) -> F64 {
-  if self is :low { whole } else { -whole }
+  claim result.is_nan() == whole.is_nan()
+  claim if is_whole(whole) { is_whole(result) } by { negating_is_exact(integer_in(whole)) }
+
+  if self is :low { whole } else { 0.0 - whole }
 }
 
 // The 33rd least of the columns' least keys is a bound that at least 33 keys reach, and that
 // usually only about 46 are under. So only those have to be sorted.
-inline fn find_end(wholes: [F64], side: Side, last: Integer, edit found: [F64; capacity]) -> End {
-  var columns = least_in_columns(wholes, side, side.key(F64(last)))
-  numbers.sort_floats(edit columns)
+inline fn find_end(wholes: [F64], side: Side, edit found: [F64; capacity]) -> End {
+  proved require are_wholes(wholes), wholes.size <= capacity, wholes.size % 64 == 0
+
+  claim never panics
+
+  var columns = least_in_columns(wholes, side)
+  sort(edit columns)
   bound = columns[count - 1]
 
   size = gather(wholes, side, bound, edit found)
-  numbers.sort_floats(edit found[..size])
+  edit keys = found[..size]
+  sort(edit keys)
   var end: End = [0; count]
   for i in 0..count {
-    end[i] = to_integer(side.key(if i < size { found[i] } else { bound }))
+    end[i] = to_integer(side.key(if i < size { keys[i] } else { bound }))
   }
 
   end
 }
 
-// Returns each column's least key, or `limit` if that's less.
-inline fn least_in_columns(wholes: [F64], side: Side, limit: F64) -> [F64; column_count] {
-  var columns = [limit; column_count]
+inline fn sort(edit keys: [F64]) {
+  proved require are_keys(keys)
+
+  claim are_keys(keys)
+
+  numbers.sort_floats(edit keys)
+  proof permutation_all(keys, old keys, key => is_whole(key))
+}
+
+inline fn least_in_columns(wholes: [F64], side: Side) -> [F64; column_count] {
+  proved require are_wholes(wholes)
+
+  claim are_keys(result)
+
+  var columns = [F64(max_integer); column_count]
   full_rows = wholes.size / column_count
-  for index in 0..full_rows { lower(edit columns, wholes.chunk(index, column_count), side) }
+  for index in 0..full_rows {
+    invariant are_keys(columns)
+
+    lower(edit columns, wholes.chunk(index, column_count), side)
+  }
+
   lower(edit columns, wholes[full_rows * column_count..], side)
   columns
 }
 
 inline fn lower(edit columns: [F64; column_count], row: [F64], side: Side) {
-  require row.size <= column_count
+  proved require row.size <= column_count, are_wholes(row), are_keys(columns)
 
-  for i in 0..row.size { columns[i] = lesser(side.key(row[i]), columns[i]) }
+  claim are_keys(columns)
+
+  for i in 0..row.size {
+    invariant are_keys(columns)
+
+    columns[i] = lesser(side.key(row[i]), columns[i])
+  }
 }
 
 // Writes the keys that are under the bound, and returns how many there are.
 inline fn gather(wholes: [F64], side: Side, bound: F64, edit found: [F64; capacity]) -> Size {
+  proved require are_wholes(wholes), wholes.size <= capacity, wholes.size % 64 == 0
+
+  claim never panics
+  claim result <= wholes.size and are_keys(found[..result])
+
   var size: Size = 0
   for index in 0..wholes.size / 64 {
+    invariant size <= 64 * index and are_keys(found[..size])
+
     group = wholes.chunk(index, 64)
     var under = masks.bitmask_x64(i => side.key(group[i]) < bound)
+    spec var from = 0
     while under != 0 {
-      found[size] = side.key(group[masks.first_set_bit(under)])
+      invariant 0 <= from <= 64 and size <= 64 * index + from and are_keys(found[..size])
+      invariant every i in 0..64 {
+        has_bit(under, i) == (i >= from and side.key(group[i]) < bound)
+      }
+
+      decreases 64 - from
+
+      at = masks.first_set_bit(under)
+      prove from <= at < 64 and side.key(group[at]) < bound
+      found[size] = side.key(group[at])
       size += 1
       under = masks.clear_first_set_bit(under)
+      spec from = at + 1
     }
   }
 

@@ -3,13 +3,13 @@ import ./decimals { Wholes }
 
 fn compare_with_sorting(values: [F64]) {
   var wholes = Wholes()
-  summary = wholes.scale(values, 0, upcoming: [])
-  (lows, highs) = find(wholes.numbers[..values.size.round_up(64)], summary)
+  _ = wholes.scale(values, 0, upcoming: [])
+  (lows, highs) = find(wholes.numbers[..values.size.round_up(64)])
 
   ranked = values.filter_map(value => value.to_int()).sorted()
   for i in 0..count {
-    expect lows[i] == (ranked.get(i) else summary.largest)
-    expect highs[i] == (ranked.get(ranked.size - 1 - i) else summary.smallest)
+    expect lows[i] == (ranked.get(i) else max_integer)
+    expect highs[i] == (ranked.get(ranked.size - 1 - i) else -max_integer)
   }
 }
 

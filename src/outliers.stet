@@ -45,9 +45,14 @@ fn Budget.widest(self, outlier_count: Size) -> Width? {
 // Returns the span that costs least, or none if none is within the budget. Of those that tie, it
 // has the fewest outliers, and then the fewest low ones.
 pub fn choose_span(wholes: [F64], summary: Summary, budget: Budget) -> Span? {
+  require wholes.size <= capacity, wholes.size % group_size == 0
+  proved require extremes.are_wholes(wholes), budget.bytes.abs() <= 1 << 20
+
+  claim never panics
+
   if not might_gain(wholes, summary, budget) { return none }
 
-  (lows, highs) = extremes.find(wholes, summary)
+  (lows, highs) = extremes.find(wholes)
   cheapest_span(lows, highs, budget)
 }
 
@@ -75,7 +80,9 @@ inline fn rule_out(wholes: [F64], summary: Summary, budget: Budget, width: Width
   length = 1 << width
   var start = summary.smallest, step = (summary.largest - summary.smallest - length) / 2 + 1
   var below = 0, fewest = capacity
-  for _ in 0..max_steps {
+  for taken in 0..max_steps {
+    invariant step.abs() <= 1 << 52 and start.abs() <= (taken + 1) * (1 << 52)
+
     end = start + step
     outside = below + count_enough(wholes, whole => whole >= F64(end - 1 + length))
     if budget.affords(width, outside) {

@@ -134,3 +134,7 @@ proof fn bounds_widen(whole: F64, smallest: F64, largest: F64) {
   claim are_bounds(low, high) and is_between(whole, low, high)
   claim low <= smallest and largest <= high
 }
+
+pub spec fn narrowed(whole: F64, low: F64, high: F64) -> F64 {
+  if whole < low or whole > high { F64.nan() } else { whole }
+}
