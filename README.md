@@ -1,7 +1,7 @@
 # floorpack
 A Stet package that stores hand-typed decimal dimensions in about a fifth of the space of their doubles. Every value comes back bit for bit.
 
-For each block of 1,024 values it samples 32 to choose a power of ten, scales the values to integers, and bit-packs those as offsets from the smallest. A value that the decoder's arithmetic wouldn't restore, such as a computed diagonal or negative zero, is kept whole and patched in afterward. A block that won't compress grows by one byte, and the data as a whole has 16 bytes of header and checksum. The format is described at the top of floorpack.stet.
+For each block of 1,024 values it samples 32 to choose a power of ten, scales the values to integers, and bit-packs those as offsets from the smallest. A value that the decoder's arithmetic wouldn't restore, such as a computed diagonal or negative zero, is kept whole and patched in afterward. So are up to 32 far-off values, such as a site's origin or a marker, where that makes the block smaller. A block that won't compress grows by one byte, and the data as a whole has 16 bytes of header and checksum. The format is described at the top of floorpack.stet.
 
 ## Using it
 Add it to your program with `stet add DIR plans/floorpack`, where DIR is this folder.
@@ -33,26 +33,41 @@ fn main() -> u8 {
 demo/main.stet is a program to start from: `stet build demo/main.stet -o tmp/demo && tmp/demo`.
 
 ## Speed and size
-`stet build bench/archive.stet -o tmp/archive && tmp/archive` saves and reopens an archive of twenty million mixed dimensions (160 MB), which packs to 35% of its size. These are its median times on a Xeon with AVX-512:
+`stet build bench/archive.stet -o tmp/archive && tmp/archive` saves and reopens an archive of twenty million mixed dimensions (160 MB), which packs to 33% of its size. These are its median times on a Xeon with AVX-512:
 
 | The archive as | Save, 4 cores | Reopen, 4 cores | Save, 1 core | Reopen, 1 core |
 |-|-:|-:|-:|-:|
-| 2,754 drawings of 50 to 50,000 values | 33 ms | 14 ms | 43 ms | 11 ms |
-| One list | 17 ms | 14 ms | 62 ms | 38 ms |
+| 2,754 drawings of 50 to 50,000 values | 61 ms | 16 ms | 84 ms | 11 ms |
+| One list | 30 ms | 16 ms | 85 ms | 34 ms |
+
+Over half of its blocks have far-off values, which are running totals. Keeping those whole makes it 6% smaller, and saving it about 60% slower.
 
 bench/main.stet times lists of twenty million values of one kind. These are its best of five, on four cores:
 
 | Values | Packed size | Pack | Unpack |
 |-|-:|-:|-:|
-| Two decimal places, under 50 m | 20.5% | 9 ms | 9 ms |
-| The same, with 1% computed | 21.7% | 12 ms | 9 ms |
-| The same, with 50% computed | 82.9% | 32 ms | 17 ms |
-| Random bits | 100.01% | 25 ms | 11 ms |
+| Two decimal places, under 50 m | 20.5% | 13 ms | 11 ms |
+| The same, with 1% computed | 21.7% | 13 ms | 10 ms |
+| The same, with 50% computed | 82.9% | 33 ms | 21 ms |
+| Random bits | 100.01% | 30 ms | 13 ms |
 
-- **Outliers.** One typed value that's far from the others widens its whole block. Among lengths under 50 m, a map coordinate such as 531200.25 takes the block from 21% to 41%, and a marker such as 999999999 takes it to 58%. Use NaN as a marker, which costs ten bytes.
+bench/shapes.stet packs one block of 1,024 values that's in the cache. "Before" is the package when it kept no far-off values whole:
+
+| Values | Bytes before | Bytes now | Time before | Time now |
+|-|-:|-:|-:|-:|
+| Lengths under 50 m, evenly spread | 1,692 | 1,692 | 0.95 µs | 1.1 µs |
+| The same, with one marker of 999999999 | 4,764 | 1,702 | 1.1 µs | 3.1 µs |
+| The same, with 32 markers of -9999 | 2,588 | 2,012 | 1.0 µs | 3.2 µs |
+| Half lengths and half map coordinates | 3,356 | 3,356 | 1.0 µs | 1.1 µs |
+| Lengths on a bell curve, which nearly gain | 1,692 | 1,692 | 0.9 µs | 1.4 µs |
+
+- **Far-off values.** Up to 32 in a block cost at most ten bytes each, at the block's power of ten, wherever they are. Values that fail the check, such as NaN, don't count toward the 32. The rule stops helping in these cases:
+  - More than 32 are about equally far off. With 33 markers of -9999 the lengths take 2,588 bytes, and a block that's half map coordinates stays at 41%.
+  - They're too near to pay. A bit of width takes 128 bytes in a full block, so twelve lengths of 90 m are kept whole, but not thirteen.
+  - They sway the sample. The power of ten is chosen first, from a sample that may include them. If it's mostly whole-number markers, the block gets no decimal places, and the lengths fail the check.
 - **Cores.** Packing over 4,096 values, or unpacking over 262,144, uses the cores that are idle. The bytes are the same on any number, and `STET_CORES` limits it. The threads' runtime adds about 1 MB to a program that had none.
-- **Huge pages.** Over half of unpacking a long list is the system clearing memory for the result. So twenty million typed values in one list unpack at most about a tenth quicker than they pack on four cores. If they hardly vary, like ceiling heights, unpacking is the slower, at 10 ms against 7. It's also the slower with huge pages off, when the archive as one list takes 21 ms to save and 40 ms to reopen.
-- **Processors.** With only AVX2, it takes about a tenth longer. The arithmetic uses fused multiply-adds, so it will be much slower where those are emulated, as in JavaScript, Wasm and x86 before AVX2.
+- **Huge pages.** Over half of unpacking a long list is the system clearing memory for the result. So twenty million typed values in one list unpack only a little quicker than they pack on four cores. If they hardly vary, like ceiling heights, unpacking is the slower, at 10 ms against 7. It can also be the slower with huge pages off, when the archive as one list takes 40 ms to reopen.
+- **Processors.** With only AVX2, it takes about a quarter longer. The arithmetic uses fused multiply-adds, so it will be much slower where those are emulated, as in JavaScript, Wasm and x86 before AVX2.
 - **Memory.** `pack`'s result has no spare capacity. Its bytes are held twice until the call returns.
 
 ## What's proved and what's tested
@@ -74,6 +89,7 @@ The claims are on those four calls in floorpack.stet, but for the bound on one b
 
 **Only tested:**
 - A typical block shrinks to under a quarter. A packer that stored every block raw would meet all of the claims, so the bytes are compared with a plain writer's, and pinned for twenty million values of each of five kinds.
+- A block is as small as any choice of up to 32 values to keep whole could make it, and a tie keeps the fewest. The plain writer tries every choice of lowest and highest values.
 - Records such as (storey, x, y, width) shrink however many there are. A sample can still miss a few fields that have more places than the rest, and those are then kept whole.
 - The bytes are the same however a list is divided among cores, and have no spare capacity.
 - Which `Refusal` is given, and that it's the same on one core as on several.
