@@ -20,12 +20,27 @@ const column_count = 61
 // as far in as an Integer can be.
 pub type End = [Integer; count]
 
+pub spec fn count_below(wholes: [F64], x: Int) -> Int { wholes.count(whole => whole < F64(x)) }
+pub spec fn count_above(wholes: [F64], x: Int) -> Int { wholes.count(whole => whole > F64(x)) }
+
+pub spec fn are_ends(lows: End, highs: End, wholes: [F64]) -> Bool {
+  opaque
+
+  every x: Integer {
+    every i in 0..count {
+      (lows[i] < x) == (count_below(wholes, x) > i)
+        and (highs[i] > x) == (count_above(wholes, x) > i)
+    }
+  }
+}
+
 // Returns the low end and the high end. The wholes are padded with NaN to a multiple of 64.
 pub simd fn find(wholes: [F64]) -> (End, End) {
   require wholes.size <= capacity, wholes.size % 64 == 0
   proved require are_wholes(wholes)
 
   claim never panics
+  claim are_ends(result.0, result.1, wholes) by { keys_give_ends(result.0, result.1, wholes) }
 
   simd512.enable()
   var found = [0.0; capacity]
@@ -49,6 +64,7 @@ inline fn find_end(wholes: [F64], side: Side, edit found: [F64; capacity]) -> En
   proved require are_wholes(wholes), wholes.size <= capacity, wholes.size % 64 == 0
 
   claim never panics
+  claim is_end(result, wholes, side)
 
   var columns = least_in_columns(wholes, side)
   sort(edit columns)
@@ -59,6 +75,13 @@ inline fn find_end(wholes: [F64], side: Side, edit found: [F64; capacity]) -> En
   sort(edit keys)
   var end: End = [0; count]
   for i in 0..count {
+    invariant every k in 0..i {
+      side.key(F64(end[k])) == if k < size { keys[k] } else { bound }
+    }
+
+    spec integer = integer_in(if i < size { keys[i] } else { bound })
+    proof negating_is_exact(integer)
+    proof negating_is_exact(-integer)
     end[i] = to_integer(side.key(if i < size { keys[i] } else { bound }))
   }
 
@@ -69,6 +92,12 @@ inline fn sort(edit keys: [F64]) {
   proved require are_keys(keys)
 
   claim are_keys(keys)
+  claim every x: F64 {
+    every i in 0..keys.size { (keys[i] < x) == (count_under(old keys, :low, x) > i) }
+  } by {
+    sorted_keys_count(keys, x, keys.size)
+    prove count_under(keys, :low, x) == count_under(old keys, :low, x)
+  }
 
   numbers.sort_floats(edit keys)
   proof permutation_all(keys, old keys, key => is_whole(key))
@@ -77,29 +106,52 @@ inline fn sort(edit keys: [F64]) {
 inline fn least_in_columns(wholes: [F64], side: Side) -> [F64; column_count] {
   proved require are_wholes(wholes)
 
-  claim are_keys(result)
+  claim are_keys(result) and are_drawn_from(result, wholes, side)
 
   var columns = [F64(max_integer); column_count]
   full_rows = wholes.size / column_count
   for index in 0..full_rows {
-    invariant are_keys(columns)
+    invariant are_keys(columns) and are_drawn_from(columns, wholes[..index * column_count], side)
 
-    lower(edit columns, wholes.chunk(index, column_count), side)
+    lower(edit columns, wholes, index * column_count, column_count, side)
   }
 
-  lower(edit columns, wholes[full_rows * column_count..], side)
+  lower(edit columns, wholes, full_rows * column_count, wholes.size % column_count, side)
   columns
 }
 
-inline fn lower(edit columns: [F64; column_count], row: [F64], side: Side) {
-  proved require row.size <= column_count, are_wholes(row), are_keys(columns)
+inline fn lower(
+  edit columns: [F64; column_count],
+  wholes: [F64],
+  start: Size,
+  size: Size,
+  side: Side,
+) {
+  proved require size <= column_count, start + size <= wholes.size, are_wholes(wholes)
+  proved require are_keys(columns), are_drawn_from(columns, wholes[..start], side)
 
-  claim are_keys(columns)
+  claim are_keys(columns) and are_drawn_from(columns, wholes[..start + size], side)
 
-  for i in 0..row.size {
+  row = wholes[start..start + size]
+  for i in 0..size {
     invariant are_keys(columns)
+    invariant every k in 0..column_count {
+      identical(
+        columns[k],
+        if k < i { lesser(side.key(row[k]), old columns[k]) } else { old columns[k] },
+      )
+    }
 
     columns[i] = lesser(side.key(row[i]), columns[i])
+  }
+
+  prove every x: F64 {
+    if x <= F64(max_integer) {
+      count_under(columns, :low, x) <= count_under(wholes[..start + size], side, x)
+    }
+  } by {
+    lowering_counts(old columns, columns, row, side, x, column_count)
+    counts_add(wholes, side, x, start, start + size)
   }
 }
 
@@ -109,16 +161,19 @@ inline fn gather(wholes: [F64], side: Side, bound: F64, edit found: [F64; capaci
 
   claim never panics
   claim result <= wholes.size and are_keys(found[..result])
+  claim are_gathered(found[..result], wholes, side, bound)
 
   var size: Size = 0
   for index in 0..wholes.size / 64 {
     invariant size <= 64 * index and are_keys(found[..size])
+    invariant are_gathered(found[..size], wholes[..64 * index], side, bound)
 
     group = wholes.chunk(index, 64)
     var under = masks.bitmask_x64(i => side.key(group[i]) < bound)
     spec var from = 0
     while under != 0 {
       invariant 0 <= from <= 64 and size <= 64 * index + from and are_keys(found[..size])
+      invariant are_gathered(found[..size], wholes[..64 * index + from], side, bound)
       invariant every i in 0..64 {
         has_bit(under, i) == (i >= from and side.key(group[i]) < bound)
       }
@@ -127,11 +182,16 @@ inline fn gather(wholes: [F64], side: Side, bound: F64, edit found: [F64; capaci
 
       at = masks.first_set_bit(under)
       prove from <= at < 64 and side.key(group[at]) < bound
+      spec before = found[..size]
+      proof gathering_skips(before, wholes, side, bound, 64 * index + from, 64 * index + at)
       found[size] = side.key(group[at])
       size += 1
       under = masks.clear_first_set_bit(under)
+      proof gathering_takes(before, found[..size], wholes, side, bound, 64 * index + at)
       spec from = at + 1
     }
+
+    proof gathering_skips(found[..size], wholes, side, bound, 64 * index + from, 64 * (index + 1))
   }
 
   size
