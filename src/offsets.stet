@@ -58,6 +58,8 @@ pub fn packed_size(count: Size, width: Width) -> Int {
 pub fn widest(count: Size, size: Size) -> Width {
   require count > 0
 
+  claim every width: Width { (packed_size(count, width) <= size) == (width <= result) }
+
   min(size / stripe_size * 64 / count.ceil_div(lanes), max_width)
 }
 

@@ -2,9 +2,11 @@
 // then need fewer bits. Only the lowest and the highest can be worth it, so a choice is the span of
 // the integers that are left.
 
+part proofs/outliers
+
 import cpu/simd512
 import ./decimals { Integer, Summary, capacity }
-import ./extremes { End }
+import ./extremes { End, count_above, count_below }
 import ./offsets { Width }
 
 // The bytes that it takes to keep one value whole.
@@ -23,10 +25,17 @@ const max_steps = 6
 // The integers that stay as offsets.
 pub data Span { low: Integer, high: Integer } where low <= high
 
-fn Span.width(self) -> Width { u64(@high - @low).bit_width() }
+pub fn Span.width(self) -> Width { u64(@high - @low).bit_width() }
+
+pub spec fn Span.outlier_count(self, wholes: [F64]) -> Int {
+  count_below(wholes, @low) + count_above(wholes, @high)
+}
 
 // The offsets of `count` values, and a patch for each outlier, have to take fewer than `bytes`.
-pub data Budget { count: Int where 1 <= it <= capacity, bytes: Int }
+pub data Budget {
+  count: Int where 1 <= it <= capacity,
+  bytes: Int where -8 * capacity <= it <= 8 * capacity,
+}
 
 fn Budget.cost(self, width: Width, outlier_count: Size) -> Int {
   offsets.packed_size(@count, width) + outlier_count * patch_size
@@ -38,30 +47,53 @@ fn Budget.affords(self, width: Width, outlier_count: Size) -> Bool {
 
 // Returns the greatest width that's within the budget along with this many outliers.
 fn Budget.widest(self, outlier_count: Size) -> Width? {
+  claim every width: Width {
+    @affords(width, outlier_count) == (result is some(widest) and width <= widest)
+  }
+
   if outlier_count > max_outliers { return none }
   offsets.widest(@count, try Size.of(@bytes - 1 - outlier_count * patch_size))
+}
+
+spec fn is_cheapest(choice: Span?, wholes: [F64], budget: Budget) -> Bool {
+  bytes = cost_of(choice, wholes, budget)
+  (choice is none or bytes < budget.bytes) and none_is_under(bytes, wholes, budget, max_outliers)
+}
+
+spec fn cost_of(choice: Span?, wholes: [F64], budget: Budget) -> Int {
+  span = choice else return budget.bytes
+  offsets.packed_size(budget.count, span.width()) + patch_size * span.outlier_count(wholes)
+}
+
+// Whether each span with from one to `most` outliers costs at least this many bytes.
+spec fn none_is_under(bytes: Int, wholes: [F64], budget: Budget, most: Int) -> Bool {
+  every span: Span {
+    if 1 <= span.outlier_count(wholes) <= most { cost_of(span, wholes, budget) >= bytes }
+  }
 }
 
 // Returns the span that costs least, or none if none is within the budget. Of those that tie, it
 // has the fewest outliers, and then the fewest low ones.
 pub fn choose_span(wholes: [F64], summary: Summary, budget: Budget) -> Span? {
   require wholes.size <= capacity, wholes.size % group_size == 0
-  proved require extremes.are_wholes(wholes), budget.bytes.abs() <= 1 << 20
+  proved require extremes.are_wholes(wholes)
 
   claim never panics
+  claim is_cheapest(result, wholes, budget)
 
   if not might_gain(wholes, summary, budget) { return none }
-
-  (lows, highs) = extremes.find(wholes)
-  cheapest_span(lows, highs, budget)
+  cheapest_span(wholes, budget)
 }
 
 // Rules out most blocks that would gain nothing, often from a part of their values. If the widest
 // span that could pay has too many outliers, only a narrower one could pay for those, and so on.
 simd fn might_gain(wholes: [F64], summary: Summary, budget: Budget) -> Bool {
+  claim result or none_is_under(budget.bytes, wholes, budget, max_outliers)
+
   simd512.enable()
   var fewest = 1
   while budget.widest(fewest) is some(width) {
+    invariant none_is_under(budget.bytes, wholes, budget, fewest - 1)
     decreases max_outliers - fewest
 
     fewest = rule_out(wholes, summary, budget, width) else return true
@@ -77,14 +109,26 @@ simd fn might_gain(wholes: [F64], summary: Summary, budget: Budget) -> Bool {
 // that's below the step, and all that's out of reach from its top. One step is enough if the values
 // are evenly spread.
 inline fn rule_out(wholes: [F64], summary: Summary, budget: Budget, width: Width) -> Size? {
+  claim if result is some(count) {
+    spans_need(wholes, width, count) and not budget.affords(width, count)
+  }
+
   length = 1 << width
   var start = summary.smallest, step = (summary.largest - summary.smallest - length) / 2 + 1
   var below = 0, fewest = capacity
   for taken in 0..max_steps {
     invariant step.abs() <= 1 << 52 and start.abs() <= (taken + 1) * (1 << 52)
+    invariant not budget.affords(width, fewest)
+    invariant every span: Span {
+      if span.width() <= width {
+        span.outlier_count(wholes) >= fewest or count_below(wholes, span.low) >= below
+      }
+    }
 
     end = start + step
-    outside = below + count_enough(wholes, whole => whole >= F64(end - 1 + length))
+    top = end + length - 2
+    proof one_tail_is_outside(wholes, width, end, top)
+    outside = below + count_enough(wholes, whole => whole > F64(top))
     if budget.affords(width, outside) {
       step = step.ceil_div(2)
       continue
@@ -98,38 +142,101 @@ inline fn rule_out(wholes: [F64], summary: Summary, budget: Budget, width: Width
   none
 }
 
-// Counts the wholes that pass a test, but may stop once there are too many to keep whole. A count
-// for each lane takes fewer instructions than `wholes.count` does.
+// Counts the wholes that pass a test, but may stop once there are too many to keep whole.
 inline fn count_enough(wholes: [F64], is_counted: fn(F64) -> Bool) -> Size {
+  claim result <= wholes.count(is_counted)
+
   var total = 0
   for index in 0..wholes.size / group_size {
-    group = wholes.chunk(index, group_size)
-    var counts = [0; row_size]
-    for row in 0..group_size / row_size {
-      for lane in 0..row_size {
-        counts[lane] +%= Int(is_counted(group[row * row_size + lane]))
-      }
-    }
+    invariant total == wholes[..index * group_size].count(is_counted)
 
-    for count in counts { total +%= count }
+    total += count_in_group(wholes.chunk(index, group_size), is_counted)
     if total > max_outliers { break }
   }
 
   total
 }
 
-fn cheapest_span(lows: End, highs: End, budget: Budget) -> Span? {
+// A count for each lane takes fewer instructions than `group.count` does.
+inline fn count_in_group(group: [F64], is_counted: fn(F64) -> Bool) -> Size {
+  require group.size == group_size
+
+  claim result == group.count(is_counted)
+
+  var counts = [0; row_size]
+  for row in 0..group_size / row_size {
+    invariant counts.sum() == group[..row * row_size].count(is_counted)
+    invariant every k in 0..row_size { 0 <= counts[k] <= row }
+
+    for lane in 0..row_size {
+      invariant counts.sum() == group[..row * row_size + lane].count(is_counted)
+      invariant every k in 0..row_size { 0 <= counts[k] <= row + Int(k < lane) }
+
+      counts[lane] += Int(is_counted(group[row * row_size + lane]))
+    }
+  }
+
+  var total = 0
+  for count in counts { total += count }
+  total
+}
+
+fn cheapest_span(wholes: [F64], budget: Budget) -> Span? {
+  require wholes.size <= capacity, wholes.size % group_size == 0
+  proved require extremes.are_wholes(wholes)
+
+  claim never panics
+  claim is_cheapest(result, wholes, budget)
+
+  (lows, highs) = extremes.find(wholes)
   var best: Span? = none, to_beat = budget
   for outlier_count in 1..max_outliers + 1 {
+    invariant to_beat.count == budget.count
+      and cost_of(best, wholes, budget) <= to_beat.bytes <= budget.bytes
+    invariant best is none or to_beat.bytes < budget.bytes
+    invariant none_is_under(to_beat.bytes, wholes, budget, outlier_count - 1)
+
     width = to_beat.widest(outlier_count) else break
 
     // Even this many at both ends would leave too wide a span.
-    if highs[outlier_count] - lows[outlier_count] >= 1 << width { continue }
+    if highs[outlier_count] - lows[outlier_count] >= 1 << width {
+      prove every span: Span {
+        if span.outlier_count(wholes) == outlier_count { span.width() > width }
+      } by {
+        spans_reach_the_ends(wholes, lows, highs, span, outlier_count, outlier_count)
+        widths_hold(span, width)
+      }
 
+      continue
+    }
+
+    spec before = to_beat.bytes
     for low_count in 0..outlier_count + 1 {
+      invariant to_beat.count == budget.count
+        and cost_of(best, wholes, budget) <= to_beat.bytes <= budget.bytes
+      invariant to_beat.bytes <= before and (best is none or to_beat.bytes < budget.bytes)
+      invariant every other: Span {
+        if other.outlier_count(wholes) == outlier_count
+            and count_below(wholes, other.low) < low_count {
+          budget.cost(other.width(), outlier_count) >= to_beat.bytes
+        }
+      }
+
+      // The ends cross if every integer is left out, and any one will then do as the span.
       (low, high) = (lows[low_count], highs[outlier_count - low_count])
-      if not (0 <= high - low < 1 << width) { continue }
-      span = Span { low, high }
+      span = Span { low, high: max(low, high) }
+      prove every other: Span {
+        if other.outlier_count(wholes) == outlier_count
+            and count_below(wholes, other.low) == low_count {
+          other.width() >= span.width()
+        }
+      } by {
+        spans_reach_the_ends(wholes, lows, highs, other, low_count, outlier_count - low_count)
+      }
+
+      proof widths_hold(span, width)
+      if high - low >= 1 << width { continue }
+      proof ends_limit_outliers(wholes, lows, highs, low_count, outlier_count - low_count)
       cost = budget.cost(span.width(), outlier_count)
       if cost < to_beat.bytes { (best, to_beat.bytes) = (span, cost) }
     }
