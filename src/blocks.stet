@@ -10,13 +10,13 @@
 //
 // If that wouldn't be smaller, the block is raw: the byte 255, and then 8 bytes for each double.
 
-part format/blocks, proofs/blocks, proofs/patches
+part format/blocks, proofs/blocks, proofs/narrowing, proofs/patches
 
 import cpu/simd512
 import ./decimals { Integer, Places, Restorer, Summary, Wholes }
 import ./doubles { Double, are_made_from, patterns_in }
 import ./offsets { Width }
-import ./outliers { Budget, patch_size }
+import ./outliers { Budget, Span, patch_size }
 import ./sampling
 
 pub const capacity = decimals.capacity
@@ -51,6 +51,25 @@ pub simd fn Packer.pack<T: Double>(edit self, values: [T], upcoming: [T], edit o
 
   places = sampling.choose_places(values, 8 * patch_size)
   checked = @wholes.scale(values, places, upcoming)
+  @put_smallest(values, places, checked, edit output)
+}
+
+// Appends the smallest block that it can make of values that have been scaled and checked.
+inline fn Packer.put_smallest<T: Double>(
+  edit self,
+  values: [T],
+  places: Places,
+  checked: Summary,
+  edit output: List<u8>,
+) {
+  proved require 1 <= values.size <= capacity
+  proved require describes(@wholes, checked, places, patterns_in(values))
+
+  claim never panics
+  claim old output.size < output.size and output[..old output.size] == old output
+  claim is_block_of(output[old output.size..], patterns_in(values))
+  claim is_smallest(output.size - old output.size, values.size, old @wholes, checked)
+
   summary = @mark_outliers(values, places, checked)
   size = scaled_size(values.size, summary.width(), summary.awkward_count)
   start = output.size
@@ -65,6 +84,23 @@ pub simd fn Packer.pack<T: Double>(edit self, values: [T], upcoming: [T], edit o
   @put_scaled(values, places, summary, edit output[start..])
 }
 
+// Whether a block of this size is no larger than a raw one, than one that only keeps whole the
+// values that fail the check, or than one that also keeps whole up to 32 that are outside any span.
+spec fn is_smallest(size: Int, count: Count, wholes: Wholes, checked: Summary) -> Bool {
+  opaque
+
+  claim if result { size <= raw_size(count) }
+
+  size <= raw_size(count)
+    and size <= scaled_size(count, checked.width(), checked.awkward_count)
+    and every span: Span {
+      far_count = span.outlier_count(wholes.numbers[..64 * count.ceil_div(64)])
+      if 1 <= far_count <= 32 {
+        size <= scaled_size(count, span.width(), checked.awkward_count) + 10 * far_count
+      }
+    }
+}
+
 // Makes far-off values awkward too, if the block is then smaller, and smaller than a raw one.
 inline fn Packer.mark_outliers<T: Double>(
   edit self,
@@ -77,13 +113,16 @@ inline fn Packer.mark_outliers<T: Double>(
 
   claim never panics
   claim describes(@wholes, result, places, patterns_in(values))
+  claim is_smallest(stored_size(values.size, result), values.size, old @wholes, summary)
 
   count = values.size
-  size = min(scaled_size(count, summary.width(), summary.awkward_count), raw_size(count))
+  size = stored_size(count, summary)
   budget = Budget { count, bytes: size - scaled_size(count, 0, summary.awkward_count) }
   span =
     outliers.choose_span(@wholes.numbers[..count.round_up(64)], summary, budget) else return summary
-  @wholes.narrow(count, span.low, span.high)
+  narrowed = @wholes.narrow(count, span.low, span.high)
+  proof outliers_are_marked(old @wholes, @wholes, span, count, count.ceil_div(64))
+  narrowed
 }
 
 inline fn Packer.put_scaled<T: Double>(
@@ -399,6 +438,10 @@ inline fn Block.patch<T: Double>(self, edit values: [T]) {
     patch = patches.chunk(i, patch_size)
     values[patch.load_le16(0)] = T.from_pattern(patch.load_le64(2))
   }
+}
+
+fn stored_size(count: Count, summary: Summary) -> Int {
+  min(scaled_size(count, summary.width(), summary.awkward_count), raw_size(count))
 }
 
 fn raw_size(count: Count) -> Int { 1 + 8 * count }

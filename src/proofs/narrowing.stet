@@ -1,0 +1,69 @@
+// Why narrowing a block to a span adds one patch for each of the span's outliers.
+
+part of blocks
+
+// Whether `after` is what `Wholes.narrow` makes of `before`.
+spec fn is_narrowed(before: Wholes, after: Wholes, span: Span, count: Count) -> Bool {
+  opaque
+
+  before.has_marks_for(count) and after.has_marks_for(count) and every i in 0..count {
+    identical(after.numbers[i], decimals.narrowed(before.numbers[i], F64(span.low), F64(span.high)))
+  }
+}
+
+// The number of bits that are set, from this one up.
+spec fn ones_from(word: u64, bit: Int) -> Int {
+  opaque
+
+  require 0 <= bit <= 64
+
+  if bit == 64 { 0 } else { (word >> bit).count_ones() }
+}
+
+proof fn each_bit_counts(word: u64, bit: Int) {
+  require 0 <= bit < 64
+
+  claim ones_from(word, bit) == ones_from(word, bit + 1) + Int(has_bit(word, bit))
+
+  spec rest = word >> bit
+  prove rest.count_ones() == (rest >> 1).count_ones() + Int(has_bit(rest, 0)) by bits
+  prove rest >> 1 == if bit == 63 { 0 } else { word >> (bit + 1) } by bits
+}
+
+proof fn outliers_are_marked(before: Wholes, after: Wholes, span: Span, count: Count, words: Int) {
+  require is_narrowed(before, after, span, count), 0 <= words <= count.ceil_div(64)
+  decreases words
+
+  claim after.mark_count(words)
+    == before.mark_count(words) + span.outlier_count(before.numbers[..64 * words])
+
+  if words > 0 {
+    outliers_are_marked(before, after, span, count, words - 1)
+    word_gains_outliers(before, after, span, count, words - 1, 0)
+  }
+}
+
+proof fn word_gains_outliers(
+  before: Wholes,
+  after: Wholes,
+  span: Span,
+  count: Count,
+  word: Int,
+  bit: Int,
+) {
+  require is_narrowed(before, after, span, count), 0 <= word < count.ceil_div(64), 0 <= bit <= 64
+  decreases 64 - bit
+
+  spec at = 64 * word + bit
+  claim ones_from(after.marks_in(word), bit) - ones_from(before.marks_in(word), bit)
+    == span.outlier_count(before.numbers[..64 * (word + 1)])
+      - span.outlier_count(before.numbers[..at])
+
+  if bit < 64 {
+    word_gains_outliers(before, after, span, count, word, bit + 1)
+    each_bit_counts(before.marks_in(word), bit)
+    each_bit_counts(after.marks_in(word), bit)
+    prove Int(after.is_marked(at)) - Int(before.is_marked(at))
+      == span.outlier_count(before.numbers[..at + 1]) - span.outlier_count(before.numbers[..at])
+  }
+}
