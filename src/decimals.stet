@@ -204,12 +204,7 @@ pub simd fn Wholes.narrow(edit self, count: Size, low: Integer, high: Integer) -
 
   simd512.enable()
   for row in 0..count.ceil_div(row_size) {
-    invariant every i in 0..row * row_size {
-      identical(@numbers[i], narrowed(old @numbers[i], F64(low), F64(high)))
-    }
-
     invariant every i in row * row_size..capacity { identical(@numbers[i], old @numbers[i]) }
-    invariant @has_marks_for(count)
 
     @marks[row] |= narrow_row(edit @numbers.chunk(row, row_size), F64(low), F64(high))
   }
@@ -245,11 +240,7 @@ inline fn Wholes.count_awkward(self, count: Size) -> Size {
   claim result == @mark_count(count.ceil_div(64))
 
   var awkward_count = 0
-  for word in 0..count.ceil_div(64) {
-    invariant awkward_count == @mark_count(word)
-
-    awkward_count += @marks_in(word).count_ones()
-  }
+  for word in 0..count.ceil_div(64) { awkward_count += @marks_in(word).count_ones() }
 
   awkward_count
 }

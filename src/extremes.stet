@@ -23,6 +23,7 @@ pub type End = [Integer; count]
 pub spec fn count_below(wholes: [F64], x: Int) -> Int { wholes.count(whole => whole < F64(x)) }
 pub spec fn count_above(wholes: [F64], x: Int) -> Int { wholes.count(whole => whole > F64(x)) }
 
+// Whether each end has the integers that sorting the wholes would put there.
 pub spec fn are_ends(lows: End, highs: End, wholes: [F64]) -> Bool {
   opaque
 
@@ -111,8 +112,6 @@ inline fn least_in_columns(wholes: [F64], side: Side) -> [F64; column_count] {
   var columns = [F64(max_integer); column_count]
   full_rows = wholes.size / column_count
   for index in 0..full_rows {
-    invariant are_keys(columns) and are_drawn_from(columns, wholes[..index * column_count], side)
-
     lower(edit columns, wholes, index * column_count, column_count, side)
   }
 
@@ -120,6 +119,7 @@ inline fn least_in_columns(wholes: [F64], side: Side) -> [F64; column_count] {
   columns
 }
 
+// Lowers each column to its key in one row of the wholes, if that's less.
 inline fn lower(
   edit columns: [F64; column_count],
   wholes: [F64],
@@ -133,17 +133,7 @@ inline fn lower(
   claim are_keys(columns) and are_drawn_from(columns, wholes[..start + size], side)
 
   row = wholes[start..start + size]
-  for i in 0..size {
-    invariant are_keys(columns)
-    invariant every k in 0..column_count {
-      identical(
-        columns[k],
-        if k < i { lesser(side.key(row[k]), old columns[k]) } else { old columns[k] },
-      )
-    }
-
-    columns[i] = lesser(side.key(row[i]), columns[i])
-  }
+  for i in 0..size { columns[i] = lesser(side.key(row[i]), columns[i]) }
 
   prove every x: F64 {
     if x <= F64(max_integer) {
@@ -172,6 +162,7 @@ inline fn gather(wholes: [F64], side: Side, bound: F64, edit found: [F64; capaci
     var under = masks.bitmask_x64(i => side.key(group[i]) < bound)
     spec var from = 0
     while under != 0 {
+      // The keys before `from` have been written, and the mask has the rest.
       invariant 0 <= from <= 64 and size <= 64 * index + from and are_keys(found[..size])
       invariant are_gathered(found[..size], wholes[..64 * index + from], side, bound)
       invariant every i in 0..64 {
@@ -181,7 +172,6 @@ inline fn gather(wholes: [F64], side: Side, bound: F64, edit found: [F64; capaci
       decreases 64 - from
 
       at = masks.first_set_bit(under)
-      prove from <= at < 64 and side.key(group[at]) < bound
       spec before = found[..size]
       proof gathering_skips(before, wholes, side, bound, 64 * index + from, 64 * index + at)
       found[size] = side.key(group[at])

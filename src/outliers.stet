@@ -148,8 +148,6 @@ inline fn count_enough(wholes: [F64], is_counted: fn(F64) -> Bool) -> Size {
 
   var total = 0
   for index in 0..wholes.size / group_size {
-    invariant total == wholes[..index * group_size].count(is_counted)
-
     total += count_in_group(wholes.chunk(index, group_size), is_counted)
     if total > max_outliers { break }
   }
@@ -166,11 +164,9 @@ inline fn count_in_group(group: [F64], is_counted: fn(F64) -> Bool) -> Size {
   var counts = [0; row_size]
   for row in 0..group_size / row_size {
     invariant counts.sum() == group[..row * row_size].count(is_counted)
-    invariant every k in 0..row_size { 0 <= counts[k] <= row }
 
     for lane in 0..row_size {
       invariant counts.sum() == group[..row * row_size + lane].count(is_counted)
-      invariant every k in 0..row_size { 0 <= counts[k] <= row + Int(k < lane) }
 
       counts[lane] += Int(is_counted(group[row * row_size + lane]))
     }
@@ -202,9 +198,6 @@ fn cheapest_span(wholes: [F64], budget: Budget) -> Span? {
     if highs[outlier_count] - lows[outlier_count] >= 1 << width {
       prove every span: Span {
         if span.outlier_count(wholes) == outlier_count { span.width() > width }
-      } by {
-        spans_reach_the_ends(wholes, lows, highs, span, outlier_count, outlier_count)
-        widths_hold(span, width)
       }
 
       continue

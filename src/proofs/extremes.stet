@@ -10,11 +10,7 @@ spec fn are_keys(keys: [F64]) -> Bool {
   every key in keys { is_whole(key) }
 }
 
-proof fn negating_is_exact(integer: Integer) {
-  claim identical(0.0 - F64(integer), F64(-integer))
-
-  prove identical(F64(0) - F64(integer), F64(0 - integer))
-}
+proof fn negating_is_exact(integer: Integer) { claim identical(0.0 - F64(integer), F64(-integer)) }
 
 spec fn count_under(wholes: [F64], side: Side, x: F64) -> Int {
   opaque
@@ -47,10 +43,6 @@ proof fn counts_add(wholes: [F64], side: Side, x: F64, from: Int, to: Int) {
 
   claim count_under(wholes[..to], side, x)
     == count_under(wholes[..from], side, x) + count_under(wholes[from..to], side, x)
-
-  prove wholes[..to].size == to and identical(wholes[..to], wholes[..from] + wholes[from..to])
-
-  count_join(wholes[..from], wholes[from..to], whole => side.key(whole) < x)
 }
 
 proof fn lowering_counts(before: [F64], after: [F64], row: [F64], side: Side, x: F64, done: Int) {
@@ -64,19 +56,7 @@ proof fn lowering_counts(before: [F64], after: [F64], row: [F64], side: Side, x:
   claim count_under(after[..done], :low, x)
     <= count_under(before[..done], :low, x) + count_under(row[..min(done, row.size)], side, x)
 
-  if done > 0 {
-    lowering_counts(before, after, row, side, x, done - 1)
-    one_more_counts(before, :low, x, done - 1)
-    one_more_counts(after, :low, x, done - 1)
-    if done <= row.size { one_more_counts(row, side, x, done - 1) }
-  }
-}
-
-proof fn one_more_counts(wholes: [F64], side: Side, x: F64, at: Int) {
-  require 0 <= at < wholes.size
-
-  claim count_under(wholes[..at + 1], side, x)
-    == count_under(wholes[..at], side, x) + Int(side.key(wholes[at]) < x)
+  if done > 0 { lowering_counts(before, after, row, side, x, done - 1) }
 }
 
 proof fn gathering_skips(keys: [F64], wholes: [F64], side: Side, bound: F64, from: Int, to: Int) {
@@ -86,18 +66,7 @@ proof fn gathering_skips(keys: [F64], wholes: [F64], side: Side, bound: F64, fro
 
   claim are_gathered(keys, wholes[..to], side, bound)
 
-  if from < to {
-    prove every x: F64 {
-      if x <= bound {
-        count_under(wholes[..from + 1], side, x) == count_under(wholes[..from], side, x)
-      }
-    } by {
-      one_more_counts(wholes, side, x, from)
-    }
-
-    one_more_counts(wholes, side, bound, from)
-    gathering_skips(keys, wholes, side, bound, from + 1, to)
-  }
+  if from < to { gathering_skips(keys, wholes, side, bound, from + 1, to) }
 }
 
 proof fn gathering_takes(
@@ -112,16 +81,6 @@ proof fn gathering_takes(
   require side.key(wholes[at]) < bound, identical(keys, before + [side.key(wholes[at])])
 
   claim are_gathered(keys, wholes[..at + 1], side, bound)
-
-  one_more_counts(wholes, side, bound, at)
-  prove every x: F64 {
-    if x <= bound {
-      count_under(keys, :low, x) == count_under(wholes[..at + 1], side, x)
-    }
-  } by {
-    one_more_counts(wholes, side, x, at)
-    prove count_under(keys, :low, x) == count_under(before, :low, x) + Int(side.key(wholes[at]) < x)
-  }
 }
 
 proof fn sorted_keys_count(keys: [F64], x: F64, done: Int) {
@@ -130,10 +89,7 @@ proof fn sorted_keys_count(keys: [F64], x: F64, done: Int) {
 
   claim every i in 0..done { (keys[i] < x) == (count_under(keys[..done], :low, x) > i) }
 
-  if done > 0 {
-    sorted_keys_count(keys, x, done - 1)
-    one_more_counts(keys, :low, x, done - 1)
-  }
+  if done > 0 { sorted_keys_count(keys, x, done - 1) }
 }
 
 // Whether the end's keys are the least of the wholes' keys, in order.

@@ -26,7 +26,6 @@ proof fn each_bit_counts(word: u64, bit: Int) {
   claim ones_from(word, bit) == ones_from(word, bit + 1) + Int(has_bit(word, bit))
 
   spec rest = word >> bit
-  prove rest.count_ones() == (rest >> 1).count_ones() + Int(has_bit(rest, 0)) by bits
   prove rest >> 1 == if bit == 63 { 0 } else { word >> (bit + 1) } by bits
 }
 

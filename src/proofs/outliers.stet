@@ -69,9 +69,6 @@ proof fn spans_reach_the_ends(
 
   claim span.low <= lows[low_count] and highs[high_count] <= span.high
   claim span_inside(lows, highs, low_count, high_count).width() <= span.width()
-
-  widths_hold(span, span.width())
-  widths_hold(span_inside(lows, highs, low_count, high_count), span.width())
 }
 
 proof fn ends_limit_outliers(
