@@ -64,9 +64,9 @@ bench/shapes.stet packs one block of 1,024 values that's in the cache. "Before" 
 - **Far-off values.** Up to 32 in a block cost at most ten bytes each, at the block's power of ten, wherever they are. Values that fail the check, such as NaN, don't count toward the 32. The rule stops helping in these cases:
   - More than 32 are about equally far off. With 33 markers of -9999 the lengths take 2,588 bytes, and a block that's half map coordinates stays at 41%.
   - They're too near to pay. A bit of width takes 128 bytes in a full block, so twelve lengths of 90 m are kept whole, but not thirteen.
-  - They sway the sample. The power of ten is chosen first, from a sample that may include them. If it's mostly whole-number markers, the block gets no decimal places, and the lengths fail the check.
+  - They sway the sample. The power of ten is chosen first, from a sample that may include them. If 18 of the 32 sampled lengths are replaced by 999999999, the block gets too few decimal places and is stored raw, as it was before.
 - **Cores.** Packing over 4,096 values, or unpacking over 262,144, uses the cores that are idle. The bytes are the same on any number, and `STET_CORES` limits it. The threads' runtime adds about 1 MB to a program that had none.
-- **Huge pages.** Over half of unpacking a long list is the system clearing memory for the result. So twenty million typed values in one list unpack only a little quicker than they pack on four cores. If they hardly vary, like ceiling heights, unpacking is the slower, at 10 ms against 7. It can also be the slower with huge pages off, when the archive as one list takes 40 ms to reopen.
+- **Huge pages.** Over half of unpacking a long list is the system clearing memory for the result. So twenty million typed values in one list unpack only a little quicker than they pack on four cores. If they hardly vary, like ceiling heights, unpacking is the slower, at 12 ms against 8. It's also the slower with huge pages off, when the archive as one list takes 36 ms to save and 48 ms to reopen.
 - **Processors.** With only AVX2, it takes about a quarter longer. The arithmetic uses fused multiply-adds, so it will be much slower where those are emulated, as in JavaScript, Wasm and x86 before AVX2.
 - **Memory.** `pack`'s result has no spare capacity. Its bytes are held twice until the call returns.
 
@@ -74,12 +74,13 @@ bench/shapes.stet packs one block of 1,024 values that's in the cache. "Before" 
 **Proved,** for `pack`, `unpack` and both `_bits` calls, on lists and data of any length:
 - Whatever is packed is accepted, and every value comes back bit for bit and in order.
 - No block grows by more than a byte, and the whole by no more than a byte for each block and 16 besides.
+- Given its power of ten and which values passed the check, a block is no larger than a raw one, than with no passing value kept whole, or than with the 1 to 32 that are outside any range kept whole, at ten bytes each.
 - Data is accepted exactly when it follows the format and has at most `max_values` values, and the values returned are those that the format gives.
 - Data is never accepted unless its last four bytes are the checksum of the rest.
 - Valid data is refused once it's cut short, has bytes added at its end, or has any one byte changed.
 - No input makes a call panic or run forever.
 
-The claims are on those four calls in floorpack.stet, but for the bound on one block, which is on `Packer.pack`. The rules that compare calls are in proved.stet. The format that they refer to is `contents_of`, which rests on src/runs.stet and src/format/blocks.stet. The lemmas are in src/proofs/.
+The claims are on those four calls in floorpack.stet, but for the bounds on one block, which are on `Packer.pack` and `Packer.put_smallest`. The rules that compare calls are in proved.stet. The format that they refer to is `contents_of`, which rests on src/runs.stet and src/format/blocks.stet. The lemmas are in src/proofs/.
 
 **Where the proofs stop:**
 - They assume that memory doesn't run out. Valid data can ask for more than there is, unless you pass `max_values`.
@@ -88,8 +89,9 @@ The claims are on those four calls in floorpack.stet, but for the bound on one b
 - Damage to several bytes, or forgery, can leave valid data that has other values.
 
 **Only tested:**
-- A typical block shrinks to under a quarter. A packer that stored every block raw would meet all of the claims, so the bytes are compared with a plain writer's, and pinned for twenty million values of each of five kinds.
-- A block is as small as any choice of up to 32 values to keep whole could make it, and a tie keeps the fewest. The plain writer tries every choice of lowest and highest values.
+- A typical block shrinks to under a quarter. A packer whose check failed every value would meet all of the claims, so the bytes are compared with a plain writer's, and pinned for twenty million values of each of five kinds.
+- Which choice of far-off values is taken in a tie, and that a block with none is no wider than its values need. The plain writer tries every choice of lowest and highest values.
+- Usual blocks that gain nothing skip the search for far-off values.
 - Records such as (storey, x, y, width) shrink however many there are. A sample can still miss a few fields that have more places than the rest, and those are then kept whole.
 - The bytes are the same however a list is divided among cores, and have no spare capacity.
 - Which `Refusal` is given, and that it's the same on one core as on several.
