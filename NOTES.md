@@ -4,23 +4,30 @@
 None.
 
 ## Rules that must always hold
-1. Every value that I pack comes back bit for bit and in order, including negative zero, infinities and NaNs. An F64 has only one NaN, and the `_bits` calls keep every NaN's sign and payload.
+1. Every value that I pack comes back bit for bit and in order, including negative zero, infinities, NaNs and any drift. An F64 has only one NaN, and the `_bits` calls keep every NaN's sign and payload.
 2. A block that won't compress grows by no more than a small header.
 3. Data that's cut short or malformed is refused with an error, and never gives me wrong dimensions. A flipped bit is malformed input.
 4. No input crashes my drawing program. Running out of memory on valid data doesn't count, if I gave no `max_values`.
 5. Dimensions that were typed by hand shrink to a fraction of their size, even with a few awkward values among them.
-6. Twenty million dimensions pack and unpack in seconds. Unpacking is the quicker, counting the clearing of its result's memory, except for one very long list whose values hardly vary, or when huge pages are off.
+6. Twenty million dimensions pack and unpack in seconds, edited or not, and with tight packing or without. Unpacking is the quicker, counting the clearing of its result's memory, except for one very long list whose values hardly vary, or when huge pages are off.
 7. Up to 32 far-off values in a block cost me at most ten bytes each, at the block's power of ten, wherever they are in it.
 8. No list packs larger than it would if only the values that fail the check were kept whole.
+9. Tight packing never makes any block, or any list, larger than it is without.
+10. Take any k from 1 to 15, and imagine each value whose drift is under 2^k replaced by its decimal. With tight packing, the real block is no larger than the imagined one would be without, plus k + 1 bits for each value, plus 48 bytes. Both are at the power of ten that tight packing chose.
+11. Without tight packing, or if no block gains by it, my data is in version 1, byte for byte as older copies write it.
 
 ## Other rules
 - At the power of ten chosen for it, a block of any length is no larger than it would be with any choice of up to 32 of its passing values kept whole, including none. Values that fail the check don't count toward the 32, and size means stored bytes, with padding.
 - Of two choices that tie, the one that keeps fewer values whole is taken. If they keep as many, it's the one that keeps fewer low values.
 - No more than 32 passing values are kept whole in a block, though more would be allowed.
 - A block is stored raw only if it's still no smaller after that choice.
+- A value's decimal is what the decoder restores from its rounded integer, and its drift is the number of steps from one double to the next between the two.
+- Negative zero, infinities, NaNs, values whose rounded integer is 2^51 or more in size, and leftovers whose decimal is zero are never given a drift. They stay whole.
+- Tight packing stores a block just as it would be without, unless it can make it strictly smaller. That may be by a better power of ten alone, so a plan with no drift can come out in version 2.
+- Every stored drift has a meaning, even a forged one: it's added to a bit pattern, modulo 2^64.
 - `max_values` has no limit by default, since whatever was packed has to reopen.
-- Bytes after the end of the packed data are refused, and so is any version of the format but 1.
+- Bytes after the end of the packed data are refused, and so is any version of the format but 1 and 2. A drifted block in version 1 is malformed.
 - Unpacking is all or nothing: one damaged block means that no values are returned.
 - Damaged data may be partly unpacked before it's refused, but not into more than sixteen times its own size, or more than `max_values` values.
-- Data that has only one meaning is accepted even if `pack` wouldn't have written it, such as a block that's wider than it needs to be, or whose padding isn't zero.
+- Data that has only one meaning is accepted even if `pack` wouldn't have written it, such as a block that's wider than it needs to be, or whose padding isn't zero, or version 2 with no drifted block.
 - No values at all pack to 16 bytes.
