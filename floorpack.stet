@@ -6,7 +6,7 @@
 // Packed data is laid out as follows, with little-endian numbers:
 //
 //   3 bytes   "FPK"
-//   1 byte    the format's version, which is 1
+//   1 byte    the format's version, which is 1, or 2 if blocks may have drifts (src/drifts.stet)
 //   8 bytes   the number of values
 //   …         a block for each 1,024 values, and one for any that are left (src/blocks.stet)
 //   4 bytes   the CRC-32C of everything before it
@@ -18,14 +18,16 @@ part src/proofs/floorpack
 import crc
 import parallel
 import system
-import ./src/blocks { Block }
+import ./src/blocks
 import ./src/checksums
 import ./src/doubles { Double, are_made_from, patterns_in }
+import ./src/drifts { Block }
 import ./src/pieces
 import ./src/runs
 
 const signature = "FPK"
-const version = 1
+const plain_version = 1
+const drift_version = 2
 const header_size = 12
 
 // Data that claims more values than this for each byte is checked before any memory is set aside,
@@ -53,7 +55,7 @@ Refusal is Shown {
   fn text(self) -> Text {
     match self {
       :not_packed_data => "this isn't floorpack data"
-      :unknown_version(found) => "the data is in version {found} of the format, and not {version}"
+      :unknown_version(found) => "the data is in version {found} of the format, and not 1 or 2"
       :truncated => "the data is cut short"
       :malformed_block(at) => "the block at byte {at} is malformed"
       :trailing_bytes(at) => "there's more after the end of the data, at byte {at}"
@@ -73,13 +75,15 @@ pub spec fn contents_of(input: [u8]) -> [u64]? {
   }
 
   if not has_header(input) or not has_right_checksum(input) { return none }
-  run = try runs.read(input[12..], count_in(input))
+  run = try runs.read(input[12..], count_in(input), is_version_2(input))
   if input.size == 12 + run.size + 4 { run.patterns } else { none }
 }
 
 spec fn has_header(input: [u8]) -> Bool {
-  input.size >= 12 and input[..3] == "FPK" and input[3] == 1 and count_in(input) <= 1 << 56
+  input.size >= 12 and input[..3] == "FPK" and 1 <= input[3] <= 2 and count_in(input) <= 1 << 56
 }
+
+spec fn is_version_2(input: [u8]) -> Bool { input.size > 3 and input[3] == 2 }
 
 spec fn count_in(input: [u8]) -> u64 {
   if input.size >= 12 { input[4..12].load_le64(0) } else { 0 }
@@ -148,7 +152,7 @@ fn pack_doubles<T: Double>(values: [T]) -> List<u8> {
 
   var header = [u8(0); header_size]
   header[..3].copy_from(signature)
-  header[3] = version
+  header[3] = plain_version
   header.store_le64(4, u64(values.size))
   bytes = pieces.pack(header, values)
   proof framed_blocks_are_valid(bytes, header, values)
@@ -301,7 +305,7 @@ fn find_pieces(input: [u8], count: Size, piece_blocks: Size) -> List<Size>? {
 
   spec piece_size = piece_blocks * blocks.capacity
   claim never panics
-  claim if runs.read(input[header_size..], count) is some(run) {
+  claim if runs.read(input[header_size..], count, is_version_2(input)) is some(run) {
     (result is not none) == (input.size == header_size + run.size + checksums.size)
   }
 
@@ -322,7 +326,7 @@ fn find_pieces(input: [u8], count: Size, piece_blocks: Size) -> List<Size>? {
     start = index * blocks.capacity
     proof stated_sizes_lead_on(input, start, count, at)
     rest = try input.slice(at, input.size)
-    size = try blocks.stated_size(rest, min(count - start, blocks.capacity))
+    size = try drifts.stated_size(rest, min(count - start, blocks.capacity), allows_drift(input))
     if index == starts.size * piece_blocks { starts.push(at) }
 
     // Each header would miss the cache. Neighboring blocks are about the same size, so this loads
@@ -367,7 +371,10 @@ inline fn Reader.next_block(edit self) -> Block fails Refusal {
   proved require @reads(@input, @from, @count), @done < @count
 
   claim never panics
-  claim if fails { runs.read((old self).input[old @from..], old @count) is none }
+  claim if fails {
+    runs.read((old self).input[old @from..], old @count, is_version_2(old @input)) is none
+  }
+
   claim if succeeds {
     @reads(old @input, old @from, old @count)
       and @done == old @done + result.count
@@ -375,8 +382,9 @@ inline fn Reader.next_block(edit self) -> Block fails Refusal {
       and @patterns() == (old self).patterns() + result.patterns
   }
 
-  proof runs.reading_steps(@input[@from..], @done, @count)
-  block = blocks.parse(@input[@at..], min(@count - @done, blocks.capacity)) catch flaw {
+  proof runs.reading_steps(@input[@from..], @done, @count, is_version_2(@input))
+  count = min(@count - @done, blocks.capacity)
+  block = drifts.parse(@input[@at..], count, allows_drift(@input)) catch flaw {
     match flaw {
       :truncated => fail :truncated
       :malformed => fail :malformed_block(@at)
@@ -406,8 +414,10 @@ fn read_header(input: [u8]) -> Size fails Refusal {
 
   if not signature.bytes.starts_with(input.first_items(signature.size)) { fail :not_packed_data }
   if input.size < header_size { fail :truncated }
-  if input[3] != version { fail :unknown_version(input[3]) }
+  if input[3] != plain_version and input[3] != drift_version { fail :unknown_version(input[3]) }
 
   // No input is long enough to hold more values than a Size can count.
   Size.of(input.load_le64(4)) else fail :truncated
 }
+
+fn allows_drift(input: [u8]) -> Bool { input.get(3) == drift_version }

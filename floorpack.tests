@@ -109,7 +109,9 @@ test "data with any one bit flipped is refused" {
 test "a refusal says what's wrong" {
   bytes = packed_sample()
   expect unpack("a floor plan") fails :not_packed_data
-  expect unpack(concat([bytes[..3], [2], bytes[4..]])) fails :unknown_version(2)
+  expect unpack(concat([bytes[..3], [0], bytes[4..]])) fails :unknown_version(0)
+  expect unpack(concat([bytes[..3], [3], bytes[4..]])) fails :unknown_version(3)
+  expect unpack(concat([bytes[..3], [2], bytes[4..]])) fails :wrong_checksum
   expect unpack(concat([bytes[..12], [23], bytes[13..]])) fails :malformed_block(12)
   expect unpack(concat([bytes[..12], [2], bytes[13..]])) fails :wrong_checksum
   expect unpack(pack([]) + [0]) fails :trailing_bytes(16)

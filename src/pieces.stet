@@ -31,7 +31,7 @@ pub spec fn is_packing_of<T: Double>(bytes: [u8], values: [T]) -> Bool {
     bytes.size <= 8 * values.size + values.size.ceil_div(blocks.capacity)
   }
 
-  runs.is_run_of(bytes, patterns_in(values))
+  runs.is_run_of(bytes, patterns_in(values), false)
     and bytes.size <= 8 * values.size + values.size.ceil_div(blocks.capacity)
 }
 

@@ -14,6 +14,25 @@ fn read_number(bytes: [u8], edit at: Int, size: Int) -> u64? {
   number
 }
 
+fn read_offsets(bytes: [u8], edit at: Int, count: Int, width: Int) -> List<Int>? {
+  var offsets = List<Int>(), stripes = 0
+  for i in 0..count {
+    var offset = 0
+    for bit in 0..width {
+      place = i / 4 * width + bit
+      stripes = max(stripes, place / 64 + 1)
+      byte = try bytes.get(at + place / 64 * 32 + i % 4 * 8 + place % 64 / 8)
+      offset += Int((byte >> (place % 8)) & 1) << bit
+    }
+
+    offsets.push(offset)
+  }
+
+  at += 32 * stripes
+  if at > bytes.size { return none }
+  offsets
+}
+
 fn read_block(bytes: [u8], edit at: Int, count: Int) -> List<u64>? {
   var patterns = List<u64>()
   places = Int(try read_number(bytes, edit at, 1))
@@ -27,21 +46,9 @@ fn read_block(bytes: [u8], edit at: Int, count: Int) -> List<u64>? {
   base = Int.wrap(try read_number(bytes, edit at, 8))
   if places > 22 or width > 52 or base <= -(1 << 51) or base >= 1 << 51 { return none }
 
-  var stripes = 0
-  for i in 0..count {
-    var offset = 0
-    for bit in 0..width {
-      place = i / 4 * width + bit
-      stripes = max(stripes, place / 64 + 1)
-      byte = try bytes.get(at + place / 64 * 32 + i % 4 * 8 + place % 64 / 8)
-      offset += Int((byte >> (place % 8)) & 1) << bit
-    }
-
+  for offset in try read_offsets(bytes, edit at, count, width) {
     patterns.push(F64.from_decimal(base + offset, -places).bits())
   }
-
-  at += 32 * stripes
-  if at > bytes.size { return none }
 
   var previous = -1
   for _ in 0..patch_count {
@@ -54,12 +61,27 @@ fn read_block(bytes: [u8], edit at: Int, count: Int) -> List<u64>? {
   patterns
 }
 
+fn read_drifted_block(bytes: [u8], edit at: Int, count: Int) -> List<u64>? {
+  width = Int(try bytes.get(at + 1))
+  if width > 16 { return none }
+  at += 2
+  numbers = try read_offsets(bytes, edit at, count, width)
+  inner = try read_block(bytes, edit at, count)
+  List.filled_by(count, i => inner[i] +% u64.wrap(numbers[i] - 2.pow(width) / 2))
+}
+
 fn plain_unpack(bytes: [u8]) -> List<u64>? {
-  if not bytes.starts_with(['F', 'P', 'K', 1]) { return none }
+  ['F', 'P', 'K', version, ..] = bytes else return none
+  if version is not 1 | 2 { return none }
   var at = 4, patterns = List<u64>()
   count = try Int.of(try read_number(bytes, edit at, 8))
   while patterns.size < count {
-    patterns.append(try read_block(bytes, edit at, min(1024, count - patterns.size)))
+    next_count = min(1024, count - patterns.size)
+    if version == 2 and bytes.get(at) == 254 {
+      patterns.append(try read_drifted_block(bytes, edit at, next_count))
+    } else {
+      patterns.append(try read_block(bytes, edit at, next_count))
+    }
   }
 
   if bytes[at..] != crc.crc32c(0, bytes[..at]).le_bytes() { return none }
@@ -74,10 +96,14 @@ test "both readers restore what was packed" (seed: u32) {
   expect plain_unpack(bytes) == patterns
 }
 
-// The checksum stops almost all random damage, so this corrects it to reach the code behind it.
 fn compare_on_forged_data(seed: u32) {
   var rng = random.new(seed)
   original = floorpack.pack_bits(any_run(edit rng, 20 + seed % 30))
+  compare_on_forgeries_of(original, edit rng)
+}
+
+// The checksum stops almost all random damage, so this corrects it to reach the code behind it.
+fn compare_on_forgeries_of(original: [u8], edit rng: random.Rng) {
   end = original.size - 4
   for _ in 0..20 {
     var bytes = copy original
@@ -97,4 +123,17 @@ test "both readers accept the same forged data, and read it alike" (seed: u32) {
 
 test "both readers refuse a block whose padding runs past the end" {
   compare_on_forged_data(4274124664)
+}
+
+test "both readers give any drifts the same meaning, before any block" (seed: u32) {
+  var rng = random.new(seed)
+  (count, width) = (rng.between(1, 100), rng.between(0, 16))
+  plain = floorpack.pack_bits(any_run(edit rng, count))
+  drifts = List.filled_by(32 * (count.ceil_div(4) * width).ceil_div(64), _ => u8(rng.below(256)))
+  var bytes =
+    concat(["FPK", [2], plain[4..12], [254, u8(width)], drifts, plain[12..plain.size - 4]])
+  bytes.put_le32(crc.crc32c(0, bytes))
+
+  expect plain_unpack(bytes) == floorpack.unpack_bits(bytes)
+  compare_on_forgeries_of(bytes, edit rng)
 }

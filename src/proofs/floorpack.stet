@@ -7,12 +7,12 @@ spec fn Reader.reads(self, input: [u8], from: Int, count: Int) -> Bool {
   (@input == input and @from == from and @count == count)
     and from <= @at <= input.size
     and (@done == count or @done < count and @done % blocks.capacity == 0)
-    and runs.read(input[from..], @done) is some(run)
+    and runs.read(input[from..], @done, is_version_2(input)) is some(run)
     and @at == from + run.size
 }
 
 spec fn Reader.patterns(self) -> [u64] {
-  if @from <= @input.size and runs.read(@input[@from..], @done) is some(run) {
+  if @from <= @input.size and runs.read(@input[@from..], @done, is_version_2(@input)) is some(run) {
     run.patterns
   } else {
     []
@@ -22,7 +22,7 @@ spec fn Reader.patterns(self) -> [u64] {
 // Whether `at` is the byte after the first `count` values' blocks, if those are valid.
 spec fn is_after(input: [u8], count: Int, at: Int) -> Bool {
   input.size >= header_size
-    and if runs.read(input[header_size..], count) is some(run) {
+    and if runs.read(input[header_size..], count, is_version_2(input)) is some(run) {
       at == header_size + run.size
     } else {
       true
@@ -51,7 +51,7 @@ spec fn is_unpacked<T: Double>(
   values: [T],
 ) -> Bool {
   from <= input.size
-    and runs.read(input[from..], values.size) is some(run)
+    and runs.read(input[from..], values.size, is_version_2(input)) is some(run)
     and end == from + run.size
     and checksum == checksum_of(input, from, end)
     and are_made_from(values, run.patterns)
@@ -62,7 +62,8 @@ spec fn is_outcome_of<T: Double>(outcome: Outcome, input: [u8], from: Size, valu
 
   match outcome {
     :unpacked(piece) => is_unpacked(input, from, piece.end, piece.checksum, values)
-    :refused(_) => from <= input.size and runs.read(input[from..], values.size) is none
+    :refused(_) =>
+      from <= input.size and runs.read(input[from..], values.size, is_version_2(input)) is none
   }
 }
 
@@ -70,11 +71,12 @@ proof fn stated_sizes_lead_on(input: [u8], done: Int, count: Int, at: Int) {
   require 0 <= done < count, done % blocks.capacity == 0, is_after(input, done, at)
 
   spec next = min(count - done, blocks.capacity)
-  claim if 0 <= at <= input.size and blocks.starts_with_block(input[at..], next) {
-    is_after(input, done + next, at + blocks.size_of(input[at..], next))
+  claim if 0 <= at <= input.size
+      and drifts.starts_with_block(input[at..], next, is_version_2(input)) {
+    is_after(input, done + next, at + drifts.size_of(input[at..], next))
   } else {
-    runs.read(input[header_size..], done + next) is none
-      and runs.read(input[header_size..], count) is none
+    runs.read(input[header_size..], done + next, is_version_2(input)) is none
+      and runs.read(input[header_size..], count, is_version_2(input)) is none
   }
 }
 
@@ -104,12 +106,12 @@ proof fn pieces_join<T: Double>(
         checksum_of(input, header_size, piece.end),
         values[..end],
       )
-    :refused(_) => runs.read(input[header_size..], values.size) is none
+    :refused(_) => runs.read(input[header_size..], values.size, is_version_2(input)) is none
   }
 
-  runs.reading_splits(input[header_size..], start, end - start)
+  runs.reading_splits(input[header_size..], start, end - start, is_version_2(input))
   if end < values.size {
-    runs.reading_splits(input[header_size..], end, values.size - end)
+    runs.reading_splits(input[header_size..], end, values.size - end, is_version_2(input))
   }
 }
 
@@ -120,7 +122,7 @@ proof fn framed_blocks_are_valid<T: Double>(bytes: [u8], header: [u8], values: [
   claim contents_of(bytes) is some(patterns) and patterns == patterns_in(values)
 
   spec end = bytes.size - checksums.size
-  runs.reading_ignores_rest(bytes[header_size..end], bytes[end..], values.size)
+  runs.reading_ignores_rest(bytes[header_size..end], bytes[end..], values.size, false)
 }
 
 internal proof fn prefix_is_invalid(input: [u8], size: Size) {
@@ -130,7 +132,12 @@ internal proof fn prefix_is_invalid(input: [u8], size: Size) {
 
   spec prefix = input[..size]
   if contents_of(prefix) is not none {
-    runs.reading_ignores_rest(prefix[header_size..], input[size..], count_in(prefix))
+    runs.reading_ignores_rest(
+      prefix[header_size..],
+      input[size..],
+      count_in(prefix),
+      is_version_2(input),
+    )
   }
 }
 

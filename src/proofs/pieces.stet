@@ -39,7 +39,13 @@ proof fn packings_join<T: Double>(first: [u8], second: [u8], values: [T], start:
 
   claim is_packing_of(first + second, values[..end])
 
-  runs.runs_join(first, patterns_in(values[..start]), second, patterns_in(values[start..end]))
+  runs.runs_join(
+    first,
+    patterns_in(values[..start]),
+    second,
+    patterns_in(values[start..end]),
+    false,
+  )
 }
 
 proof fn pieces_join<T: Double>(pieces: [List<u8>], values: [T], piece_size: Int, count: Int) {
