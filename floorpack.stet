@@ -96,7 +96,11 @@ pub spec fn has_right_checksum(input: [u8]) -> Bool {
 }
 
 // Returns bytes from which `unpack` restores exactly these values.
-pub fn pack(values: [F64]) -> List<u8> {
+//
+// `tight` also shrinks values that arithmetic has left just off a decimal, such as 1.1 + 2.2. It's
+// slower, and never gives more bytes. If it gives fewer, they're in version 2 of the format, which
+// older copies of this package refuse.
+pub fn pack(values: [F64], tight: Bool = false) -> List<u8> {
   claim never panics
   claim terminates
   claim contents_of(result) is some(patterns) and patterns == values.map(value => value.bits())
@@ -104,7 +108,7 @@ pub fn pack(values: [F64]) -> List<u8> {
   // At worst it adds one byte for each block, and 16 for the whole.
   claim result.size <= 8 * values.size + values.size.ceil_div(1024) + 16
 
-  pack_doubles(values)
+  pack_doubles(values, tight)
 }
 
 // Returns the values that were packed. Runs of equal values can take nearly 700 times as much
@@ -124,13 +128,13 @@ pub fn unpack(input: [u8], max_values: Size = system.default_decode_limit) -> Li
 
 // Like `pack`, for doubles that are given as their IEEE 754 bit patterns. Use it for those from a
 // file or another language if their NaNs have signs or payloads, which an F64 doesn't keep.
-pub fn pack_bits(patterns: [u64]) -> List<u8> {
+pub fn pack_bits(patterns: [u64], tight: Bool = false) -> List<u8> {
   claim never panics
   claim terminates
   claim contents_of(result) is some(contents) and contents == patterns
   claim result.size <= 8 * patterns.size + patterns.size.ceil_div(1024) + 16
 
-  pack_doubles(patterns)
+  pack_doubles(patterns, tight)
 }
 
 // Like `unpack`, but returns bit patterns, so every NaN is just as `pack_bits` was given it.
@@ -145,16 +149,32 @@ pub fn unpack_bits(input: [u8], max_values: Size = system.default_decode_limit) 
   unpack_doubles<u64>(input, max_values)
 }
 
-fn pack_doubles<T: Double>(values: [T]) -> List<u8> {
+fn pack_doubles<T: Double>(values: [T], tight: Bool) -> List<u8> {
   claim never panics
   claim contents_of(result) is some(patterns) and patterns == patterns_in(values)
   claim result.size <= 8 * values.size + values.size.ceil_div(1024) + 16
 
+  plain = pack_in_version(values, plain_version)
+  if not tight { return plain }
+
+  // Only a block that's smaller is replaced, so the same size means that none was.
+  drifted = pack_in_version(values, drift_version)
+  if drifted.size < plain.size { drifted } else { plain }
+}
+
+fn pack_in_version<T: Double>(values: [T], version: u8) -> List<u8> {
+  proved require version == plain_version or version == drift_version
+
+  claim never panics
+  claim contents_of(result) is some(patterns) and patterns == patterns_in(values)
+  claim result.size <= 8 * values.size + values.size.ceil_div(1024) + 16
+  claim result.get(3) == version
+
   var header = [u8(0); header_size]
   header[..3].copy_from(signature)
-  header[3] = plain_version
+  header[3] = version
   header.store_le64(4, u64(values.size))
-  bytes = pieces.pack(header, values)
+  bytes = pieces.pack(header, values, is_tight: version == drift_version)
   proof framed_blocks_are_valid(bytes, header, values)
   bytes
 }

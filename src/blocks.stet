@@ -17,7 +17,6 @@ import ./decimals { Integer, Places, Restorer, Summary, Wholes }
 import ./doubles { Double, are_made_from, patterns_in }
 import ./offsets { Width }
 import ./outliers { Budget, Span, patch_size }
-import ./sampling
 
 pub const capacity = decimals.capacity
 
@@ -39,7 +38,13 @@ pub fn Packer.new() -> Packer {
 }
 
 // Appends a block of the values. `upcoming` is what will be packed next, and is only a hint.
-pub simd fn Packer.pack<T: Double>(edit self, values: [T], upcoming: [T], edit output: List<u8>) {
+pub simd fn Packer.pack<T: Double>(
+  edit self,
+  values: [T],
+  places: Places,
+  upcoming: [T],
+  edit output: List<u8>,
+) {
   require 1 <= values.size <= capacity
 
   claim never panics
@@ -49,7 +54,6 @@ pub simd fn Packer.pack<T: Double>(edit self, values: [T], upcoming: [T], edit o
   claim output[..old output.size] == old output
   claim is_block_of(output[old output.size..], patterns_in(values))
 
-  places = sampling.choose_places(values, 8 * patch_size)
   checked = @wholes.scale(values, places, upcoming)
   @put_smallest(values, places, checked, edit output)
 }

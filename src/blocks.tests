@@ -1,8 +1,9 @@
 import random
+import ./sampling
 
 fn packed_block(values: [F64]) -> List<u8> {
   var packer = Packer(), output = List<u8>()
-  packer.pack(values, [], edit output)
+  packer.pack(values, sampling.choose_places(values, 80), [], edit output)
   output
 }
 
@@ -83,11 +84,11 @@ test "the widest offsets come back" {
 
 test "a short block gets no patches from the block before it" {
   var packer = Packer(), output = List<u8>()
-  packer.pack([F64.nan(); capacity], [], edit output)
+  packer.pack([F64.nan(); capacity], 0, [], edit output)
   output.clear()
 
   values = [1.5, 1.5, F64.infinity(), 1.5, 1.5]
-  packer.pack(values, [], edit output)
+  packer.pack(values, 1, [], edit output)
   expect output.size == 22
   expect comes_back(output, values)
 }

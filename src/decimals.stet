@@ -15,11 +15,18 @@ pub const max_integer = (1 << 51) - 1
 // The most values that are scaled by one power of ten.
 pub const capacity = 1024
 
+// This stands for any drift that's at least as great, and for a value that has no decimal.
+pub const too_far = 1 << 15
+
 // `scale` works on this many values at once.
 const row_size = 8
 
 pub type Places = Int where 0 <= it <= max_places
 pub type Integer = Int where -max_integer <= it <= max_integer
+
+// A value's decimal is what the decoder restores from its rounded integer. Its drift is the number
+// of doubles by which it's further from zero than that, or nearer if it's negative.
+pub type Drift = i32 where -too_far < it <= too_far
 
 // The smallest and largest of the integers are both 0 if every value was awkward.
 pub data Summary { smallest: Integer, largest: Integer, awkward_count: Size }
@@ -315,6 +322,23 @@ inline fn scale_value(value: F64, power: Power) -> (F64, Bool) {
   // The test above uses `==`, and the claim is about bits.
   proof if is_restored { equal_means_same_bits(value, rounded, scaled, power) }
   (rounded, is_restored)
+}
+
+// Call it from a `simd fn`.
+pub inline fn measure_drifts<T: Double>(values: [T], places: Places, edit drifts: [Drift]) {
+  require drifts.size == values.size
+
+  power = powers_of_ten[places]
+  for i in 0..values.size { drifts[i] = drift_of(values[i].number(), power) }
+}
+
+// A leftover near zero, or a value just past the integers' range, is left whole. As an integer it
+// could widen the offsets of the whole block.
+inline fn drift_of(value: F64, power: Power) -> Drift {
+  (rounded, is_restored) = scale_value(value, power)
+  has_decimal = (rounded != 0.0) & ((value * power.value).abs() < F64(max_integer) + 0.5)
+  steps = Int.wrap(value.bits() -% power.unscale(rounded).bits())
+  if (is_restored | has_decimal) and -too_far < steps < too_far { i32(steps) } else { too_far }
 }
 
 inline fn Bounds.summary(self, awkward_count: Size) -> Summary {

@@ -15,8 +15,9 @@
 part format/drifts
 
 import cpu/simd512
-import ./blocks { Count, Flaw, capacity }
-import ./doubles { Double, are_made_from }
+import ./blocks { Count, Flaw, Packer, capacity }
+import ./decimals { Drift, Places }
+import ./doubles { Double, are_made_from, patterns_in }
 import ./offsets
 
 pub const max_width = 16
@@ -33,6 +34,40 @@ pub fn prefix_size(count: Count, width: Width) -> Int {
 
 // The number that stands for no drift.
 inline fn bias(width: Width) -> u64 { (u64(1) << width) >> 1 }
+
+// Whether `pack` stores this drift. It has the same reach in both directions, so it never writes
+// the lowest number that a width has room for.
+pub inline fn fits(drift: Drift, width: Width) -> Bool { 2 * drift.abs() < i32(1) << width }
+
+// Returns a drifted block of the values. Each drift that fits is taken off its value before the
+// inner block is packed, so the values come back whatever `measured` holds.
+pub simd fn pack<T: Double>(
+  edit packer: Packer,
+  values: [T],
+  places: Places,
+  measured: [Drift],
+  width: Width,
+) -> List<u8> {
+  require 1 <= values.size <= capacity, measured.size == values.size
+
+  claim never panics
+  claim is_block_of(result, patterns_in(values), allows_drift: true)
+
+  simd512.enable()
+  count = values.size
+  var numbers = [u64(0); capacity], imagined = [u64(0); capacity]
+  for i in 0..count {
+    drift = if fits(measured[i], width) { u64.wrap(measured[i]) } else { 0 }
+    numbers[i] = bias(width) +% drift
+    imagined[i] = values[i].pattern() -% drift
+  }
+
+  var block = List.filled(prefix_size(count, width), u8(0))
+  (block[0], block[1]) = (tag, u8(width))
+  offsets.pack(numbers, count, width, edit block[header_size..], number => number)
+  packer.pack(imagined[..count], places, [], edit block)
+  block
+}
 
 // A block of any kind that `parse` has checked. If it has no drifts, their width is 0.
 pub type Block {

@@ -8,7 +8,11 @@ import parallel
 import ./blocks
 import ./checksums
 import ./doubles { Double, patterns_in }
+import ./drifts
+import ./outliers { patch_size }
 import ./runs
+import ./sampling
+import ./tight
 
 // How to divide a list, in blocks. Tests pass smaller numbers than these, which were the fastest.
 pub data Sizes {
@@ -24,83 +28,110 @@ const min_piece_count = 4
 
 // Whether the bytes are these values' blocks, and have at most one more for each block than the
 // values do.
-pub spec fn is_packing_of<T: Double>(bytes: [u8], values: [T]) -> Bool {
+pub spec fn is_packing_of<T: Double>(bytes: [u8], values: [T], is_tight: Bool) -> Bool {
   opaque
 
   claim if result {
     bytes.size <= 8 * values.size + values.size.ceil_div(blocks.capacity)
   }
 
-  runs.is_run_of(bytes, patterns_in(values), false)
+  runs.is_run_of(bytes, patterns_in(values), allows_drift: is_tight)
     and bytes.size <= 8 * values.size + values.size.ceil_div(blocks.capacity)
 }
 
 // Whether the bytes are the header, the values' blocks and the checksum of both.
-pub spec fn is_framed<T: Double>(bytes: [u8], header: [u8], values: [T]) -> Bool {
+pub spec fn is_framed<T: Double>(bytes: [u8], header: [u8], values: [T], is_tight: Bool) -> Bool {
   end = bytes.size - checksums.size
   header.size <= end
     and bytes[..header.size] == header
-    and is_packing_of(bytes[header.size..end], values)
+    and is_packing_of(bytes[header.size..end], values, is_tight)
     and bytes[end..].load_le32(0) == crc.crc32c_of(0, bytes[..end])
 }
 
 // The result has no spare capacity, since a caller may keep many of them. Room that's never written
 // to still takes memory, if the allocator has used it before.
-pub fn pack<T: Double>(header: [u8], values: [T], sizes: Sizes = Sizes {}) -> List<u8> {
+pub fn pack<T: Double>(
+  header: [u8],
+  values: [T],
+  sizes: Sizes = Sizes {},
+  is_tight: Bool = false,
+) -> List<u8> {
   claim never panics
-  claim is_framed(result, header, values)
+  claim is_framed(result, header, values, is_tight)
 
   block_count = values.size.ceil_div(blocks.capacity)
   if block_count <= sizes.single_core {
-    join(header, [pack_piece(values, values.size)])
+    join(header, [pack_piece(values, values.size, is_tight)])
   } else if block_count <= sizes.single_core_join {
-    join(header, pack_pieces(values, sizes))
+    join(header, pack_pieces(values, sizes, is_tight))
   } else {
-    join_in_parallel(header, pack_pieces(values, sizes))
+    join_in_parallel(header, pack_pieces(values, sizes, is_tight))
   }
 }
 
 fn most_bytes(count: Size) -> Int { 8 * count + count.ceil_div(blocks.capacity) }
 
 // Packs the first `count` values. The rest are only loaded into the cache, for the next piece.
-fn pack_piece<T: Double>(values: [T], count: Size) -> List<u8> {
+fn pack_piece<T: Double>(values: [T], count: Size, is_tight: Bool) -> List<u8> {
   require count <= values.size
 
   claim never panics
-  claim is_packing_of(result, values[..count])
+  claim is_packing_of(result, values[..count], is_tight)
 
   var piece = List<u8>(), packer = blocks.Packer()
   piece.reserve_exact(most_bytes(count))
   for index in 0..count.ceil_div(blocks.capacity) {
-    invariant is_packing_of(piece, values[..min(index * blocks.capacity, count)])
+    invariant is_packing_of(piece, values[..min(index * blocks.capacity, count)], is_tight)
 
     start = index * blocks.capacity
     end = min(start + blocks.capacity, count)
     spec before = piece
-    packer.pack(values[start..end], values[end..], edit piece)
-    proof block_is_a_packing(piece[before.size..], values[start..end])
-    proof packings_join(before, piece[before.size..], values, start, end)
+    pack_block(edit packer, values[start..end], values[end..], is_tight, edit piece)
+    proof block_is_a_packing(piece[before.size..], values[start..end], is_tight)
+    proof packings_join(before, piece[before.size..], values, start, end, is_tight)
   }
 
   piece
 }
 
-fn pack_pieces<T: Double>(values: [T], sizes: Sizes) -> List<List<u8>> {
+inline fn pack_block<T: Double>(
+  edit packer: blocks.Packer,
+  values: [T],
+  upcoming: [T],
+  is_tight: Bool,
+  edit output: List<u8>,
+) {
+  proved require 1 <= values.size <= blocks.capacity
+
+  claim never panics
+  claim old output.size < output.size <= old output.size + 8 * values.size + 1
+  claim output[..old output.size] == old output
+  claim drifts.is_block_of(output[old output.size..], patterns_in(values), allows_drift: is_tight)
+
+  start = output.size
+  places = sampling.choose_places(values, 8 * patch_size)
+  packer.pack(values, places, upcoming, edit output)
+  if is_tight {
+    tight.shrink(edit packer, values, places, start, edit output)
+  }
+}
+
+fn pack_pieces<T: Double>(values: [T], sizes: Sizes, is_tight: Bool) -> List<List<u8>> {
   proved require not values.is_empty()
 
   claim never panics
-  claim is_packing_of(joined(result, result.size), values)
+  claim is_packing_of(joined(result, result.size), values, is_tight)
 
   block_count = values.size.ceil_div(blocks.capacity)
   piece_size = min(block_count.ceil_div(min_piece_count), sizes.max_piece) * blocks.capacity
   pieces = parallel.filled_by(values.size.ceil_div(piece_size), index => {
     rest = values[index * piece_size..]
-    var piece = pack_piece(rest, min(piece_size, rest.size))
+    var piece = pack_piece(rest, min(piece_size, rest.size), is_tight)
     piece.shrink_to_fit()  // The next piece can then use the same room.
     piece
   })
 
-  proof pieces_join(pieces, values, piece_size, pieces.size)
+  proof pieces_join(pieces, values, piece_size, pieces.size, is_tight)
   pieces
 }
 

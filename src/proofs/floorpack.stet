@@ -117,12 +117,17 @@ proof fn pieces_join<T: Double>(
 
 proof fn framed_blocks_are_valid<T: Double>(bytes: [u8], header: [u8], values: [T]) {
   require header.size == header_size, has_header(header), count_in(header) == values.size
-  require pieces.is_framed(bytes, header, values)
+  require pieces.is_framed(bytes, header, values, is_version_2(header))
 
   claim contents_of(bytes) is some(patterns) and patterns == patterns_in(values)
 
   spec end = bytes.size - checksums.size
-  runs.reading_ignores_rest(bytes[header_size..end], bytes[end..], values.size, false)
+  runs.reading_ignores_rest(
+    bytes[header_size..end],
+    bytes[end..],
+    values.size,
+    is_version_2(header),
+  )
 }
 
 internal proof fn prefix_is_invalid(input: [u8], size: Size) {
