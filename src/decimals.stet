@@ -324,6 +324,10 @@ inline fn scale_value(value: F64, power: Power) -> (F64, Bool) {
   (rounded, is_restored)
 }
 
+pub inline fn nearest_integer(value: F64, places: Places) -> Integer {
+  to_integer(scale_value(value, powers_of_ten[places]).0)
+}
+
 // Call it from a `simd fn`.
 pub inline fn measure_drifts<T: Double>(values: [T], places: Places, edit drifts: [Drift]) {
   require drifts.size == values.size

@@ -111,7 +111,12 @@ inline fn pack_block<T: Double>(
   start = output.size
   places = sampling.choose_places(values, 8 * patch_size)
   packer.pack(values, places, upcoming, edit output)
-  if is_tight {
+  if not is_tight { return }
+
+  // With both tried, the bound on a block's size holds at whichever places it ends up with.
+  tight_places = sampling.choose_tight_places(values, 8 * patch_size)
+  tight.shrink(edit packer, values, tight_places, start, edit output)
+  if places != tight_places {
     tight.shrink(edit packer, values, places, start, edit output)
   }
 }

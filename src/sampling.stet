@@ -1,8 +1,12 @@
 // Chooses a block's power of ten from a sample of its values. A poor choice only costs space, since
 // every value is checked afterward.
 
-import ./decimals { Places }
+import arrays
+import cpu/simd512
+import sorted/numbers
+import ./decimals { Drift, Integer, Places }
 import ./doubles { Double }
+import ./drifts
 
 const sample_size = 32
 
@@ -20,12 +24,7 @@ const depths: [u8; sample_size] = [
 pub simd fn choose_places<T: Double>(values: [T], patch_bits: u8) -> Places {
   require not values.is_empty()
 
-  var sample = [values[0]; sample_size]
-  for i, depth in depths {
-    (start, end) = (i * values.size / sample_size, (i + 1) * values.size / sample_size)
-    sample[i] = values[start + (end - start) * depth / sample_size]
-  }
-
+  sample = sample_of(values)
   var best: Places = 0, best_bits = Int.max_value()
   for places in 0..=decimals.max_places {
     summary = decimals.summarize(sample, places)
@@ -38,4 +37,75 @@ pub simd fn choose_places<T: Double>(values: [T], patch_bits: u8) -> Places {
   }
 
   best
+}
+
+// Does the same for tight packing, where a value only has to be near its decimal.
+pub simd fn choose_tight_places<T: Double>(values: [T], patch_bits: u8) -> Places {
+  require not values.is_empty()
+
+  simd512.enable()
+  var sample = arrays.map(sample_of(values), value => value.number())
+  numbers.sort_floats(edit sample)
+
+  var measured: [Drift; sample_size] = [0; sample_size]
+  var best: Places = 0, best_bits = Int.max_value()
+  for places in 0..=decimals.max_places {
+    decimals.measure_drifts(sample, places, edit measured)
+    offset_bits = least_offset_bits(sample, measured, places, patch_bits)
+    if offset_bits >= best_bits { break }
+    bits = offset_bits + least_drift_bits(measured, patch_bits)
+    if bits < best_bits { (best, best_bits) = (places, bits) }
+  }
+
+  best
+}
+
+// What the offsets of a sorted sample take. Far-off values count as patches, since otherwise one of
+// them would favor places so many that it's too large to scale.
+inline fn least_offset_bits(
+  sample: [F64; sample_size],
+  measured: [Drift; sample_size],
+  places: Places,
+  patch_bits: u8,
+) -> Int {
+  var integers: [Integer; sample_size] = [0; sample_size], count: Size = 0
+  for i in 0..sample_size {
+    if measured[i] == decimals.too_far { continue }
+    integers[count] = decimals.nearest_integer(sample[i], places)
+    count += 1
+  }
+
+  var least = count * patch_bits
+  for far_count in 0..count {
+    if far_count * patch_bits >= least { break }
+    for low in 0..far_count + 1 {
+      spread = integers[low + count - far_count - 1] - integers[low]
+      least = min(least, sample_size * u64(spread.abs()).bit_width() + far_count * patch_bits)
+    }
+  }
+
+  least
+}
+
+// What the drifts take at their best width, with a patch for each that doesn't fit.
+inline fn least_drift_bits(measured: [Drift; sample_size], patch_bits: u8) -> Int {
+  var least: Int = sample_size * patch_bits
+  for width in 0..drifts.max_width + 1 {
+    misfit_count = measured.count(drift => not drifts.fits(drift, width))
+    least = min(least, sample_size * width + misfit_count * patch_bits)
+  }
+
+  least
+}
+
+inline fn sample_of<T: Double>(values: [T]) -> [T; sample_size] {
+  require not values.is_empty()
+
+  var sample = [values[0]; sample_size]
+  for i, depth in depths {
+    (start, end) = (i * values.size / sample_size, (i + 1) * values.size / sample_size)
+    sample[i] = values[start + (end - start) * depth / sample_size]
+  }
+
+  sample
 }

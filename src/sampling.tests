@@ -65,3 +65,25 @@ test "no one field hides the rest of a record, in a block of any size" (seed: u3
     records(field_count, typed_fields, value => if is_awkward { -0.0 } else { value.round() })
   expect sizes_that_mislead(values) == []
 }
+
+fn drifted(values: [F64], steps: u64) -> List<F64> {
+  values.map(value => F64.from_bits(value.bits() + steps))
+}
+
+test "for tight packing, it finds the places that were typed though every value has drifted" {
+  places = each(0..=decimals.max_places)
+  for count in [3, 31, 32, 33, 1024] {
+    for steps in [0, 1, 32_767] {
+      expect choose_tight_places(drifted(typed(count, places), u64(steps)), 80) == places
+    }
+  }
+}
+
+test "for tight packing, a few far-off or special values don't sway it" {
+  odd = each(999_999_999.0, -531200.25, 1e13, F64.nan(), -0.0, F64.infinity())
+  var values = drifted(typed(sample_size, 2), each(1, 32_767))
+  for i in 0..8 {
+    values[i] = odd
+    expect choose_tight_places(values, 80) == 2
+  }
+}

@@ -48,6 +48,29 @@ test "conversions from inches shrink" {
   expect floorpack.pack(values).size == 5874 and tight_size(values) <= 2508
 }
 
+test "a block shrinks even if every value has drifted" {
+  (steps, max_size) = each((1, 1996), (32_767, 3788))
+  typed = lengths(origin: 100)
+  values = List.filled_by(1024, i => stepped(typed[i], if i % 2 == 0 { steps } else { -steps }))
+  expect floorpack.pack(values).size == 8209 and tight_size(values) <= max_size
+}
+
+test "32 far-off values cost ten bytes each, whether or not they've drifted" {
+  far = stepped(each(531200.25, 999_999_999.0, -9999.0), each(0, 1, 20_000))
+  expect tight_size([far; 32] + moved_lengths()[32..]) == tight_size(moved_lengths()) + 320
+}
+
+test "any number of far-off values that drifted further cost ten bytes each" {
+  far = stepped(531200.25, 2)
+  expect tight_size([far; 60] + moved_lengths()[60..]) == tight_size(moved_lengths()) + 600
+}
+
+test "leftovers near zero, and values just too large to scale, don't widen a block" {
+  odd = each(F64.from_bits(1), -F64.from_bits(1), -0.0, F64(1 << 51), -F64(1 << 51) + 0.5)
+  eastings = List.filled_by(1024, i => stepped(F64(531_200_000 + i % 64), 7))
+  expect tight_size([odd; 40] + eastings[40..]) == tight_size(eastings) + 400
+}
+
 test "special and far-off values cost ten bytes each, and a NaN keeps its sign and payload" {
   odd = [-0.0, F64.nan(), F64.infinity(), 0.1 + 0.2 - 0.3, 999_999_999.0, stepped(531200.25, 1)]
   values = odd + moved_lengths()[6..]
