@@ -224,3 +224,44 @@ test "each piece's checksum counts, and the first malformed block is the one rep
   expect outcome(bytes, 1).1 == :malformed_block(starts[1])
   expect outcome(bytes[..bytes.size - 1], 1).1 == :malformed_block(starts[1])
 }
+
+// Returns drifted, scaled, drifted, scaled and raw blocks.
+fn edited_blocks() -> List<u64> {
+  typed = five_blocks()
+  List.filled_by(typed.size, i => typed[i] ^ u64(1 - i / 1024 % 2))
+}
+
+test "drifted values come back in pieces of any size" {
+  patterns = edited_blocks()[..each(1024, 2100, 4098)]
+  bytes = pack_bits(patterns, tight: true)
+  expect bytes[3] == 2
+  expect outcome(bytes, each(1, 2, 3, 9)) == (copy patterns, none)
+}
+
+test "damaged version 2 gets the same answer in pieces as in order" (seed: u32) {
+  var rng = random.new(seed), bytes = pack_bits(edited_blocks(), tight: true)
+  starts = find_pieces(bytes, 4098, 1) else panic("it was just packed")
+
+  // This aims at either header of a drifted block.
+  expect bytes[starts[2]] == 254
+  headers = [starts[2], starts[2] + drifts.prefix_size(1024, bytes[starts[2] + 1])]
+  bytes[headers[rng.below(2)] + rng.below(4)] ^= u8(1) << rng.below(8)
+  if rng.chance(0.5) { reseal(edit bytes) }
+  if rng.chance(0.2) { bytes.truncate(rng.below(bytes.size)) }
+
+  expect outcome(bytes, rng.between(1, 3)) == outcome(bytes, none)
+}
+
+test "version 2 is refused before much memory is set aside for it" {
+  var bytes = pack([1.1 + 2.2].repeat(10_000), tight: true)
+  expect bytes[3] == 2
+  expect sim.bytes_allocated(() => {
+    expect unpack(bytes, max_values: 9999) fails :too_many_values(10_000)
+  }) < 1000
+
+  bytes.store_le64(4, u64(each(2 * bytes.size, 2 * bytes.size + 1, 10_001, 1 << 40)))
+  expect unpack(bytes) fails _
+  expect sim.bytes_allocated(() => {
+    _ = unpack(bytes) catch _ {}
+  }) <= 16 * bytes.size
+}

@@ -25,6 +25,15 @@ test "however a list is divided, its bytes are the same" {
   }
 }
 
+test "however a list is divided, its tight bytes are the same" {
+  values = mixed_blocks(6190).map(pattern => pattern ^ 1)
+  expected = pack("head", values, Sizes { single_core: 100 }, is_tight: true)
+  expect expected.size < pack("head", values).size
+
+  sizes = Sizes { single_core: 0, max_piece: each(1, 3), single_core_join: each(1, 100) }
+  expect pack("head", values, sizes, is_tight: true) == expected
+}
+
 test "a result has no spare capacity, whatever it holds and however it's divided" (seed: u32) {
   var rng = random.new(seed)
   values = mixed_blocks(6000)[rng.below(3000)..3000 + rng.below(3000)]

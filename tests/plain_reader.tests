@@ -4,7 +4,7 @@
 import crc
 import floorpack
 import random
-import ./samples { any_run }
+import ./samples { any_run, drifted_run }
 
 // Reads a little-endian number of `size` bytes, and moves past it.
 fn read_number(bytes: [u8], edit at: Int, size: Int) -> u64? {
@@ -136,4 +136,13 @@ test "both readers give any drifts the same meaning, before any block" (seed: u3
 
   expect plain_unpack(bytes) == floorpack.unpack_bits(bytes)
   compare_on_forgeries_of(bytes, edit rng)
+}
+
+test "both readers restore what was packed tightly, and agree on its forgeries" (seed: u32) {
+  var rng = random.new(seed)
+  patterns = drifted_run(edit rng, 1024) + drifted_run(edit rng, rng.between(1, 100))
+  bytes = floorpack.pack_bits(patterns, tight: true)
+  expect floorpack.unpack_bits(bytes) == patterns
+  expect plain_unpack(bytes) == patterns
+  compare_on_forgeries_of(floorpack.pack_bits(patterns[1024..], tight: true), edit rng)
 }

@@ -1,10 +1,11 @@
 // Compares the package with a slow writer that takes one value at a time, and shares none of its
-// code. The two have to write the same bytes.
+// code. The two have to write the same bytes. For tight packing, it takes each block's power of ten
+// from the package, and tries every width of drift.
 
 import crc
 import floorpack
 import random
-import ./samples { any_run, run_with_tails }
+import ./samples { any_run, drifted_run, run_with_tails }
 
 // An integer is none if its value is kept whole.
 type Scaled { integers: List<Int?>, base: Int, width: Int, awkward_count: Int }
@@ -77,23 +78,27 @@ fn choose_places(patterns: [u64]) -> Int {
   best
 }
 
-fn scaled_block(patterns: [u64]) -> List<u8> {
-  places = choose_places(patterns)
+fn bit_packed(offsets: [Int], width: Int) -> List<u8> {
+  var words = List.filled(word_count(offsets.size, width), u64(0))
+  for i, offset in offsets {
+    for bit in 0..width {
+      place = i / 4 * width + bit
+      words[place / 64 * 4 + i % 4] |= ((u64(offset) >> bit) & 1) << (place % 64)
+    }
+  }
+
+  var bytes = List<u8>()
+  for word in words { bytes.put_le64(word) }
+  bytes
+}
+
+fn scaled_block(patterns: [u64], places: Int) -> List<u8> {
   Scaled { integers, base, width, awkward_count } = keep_far_values_whole(scale(patterns, places))
   var bytes: List<u8> = [u8(places), u8(width)]
   bytes.put_le16(u16(awkward_count))
   bytes.put_le_i64(base)
 
-  var words = List.filled(word_count(patterns.size, width), u64(0))
-  for i, integer in integers {
-    offset = u64((integer else base) - base)
-    for bit in 0..width {
-      place = i / 4 * width + bit
-      words[place / 64 * 4 + i % 4] |= ((offset >> bit) & 1) << (place % 64)
-    }
-  }
-
-  for word in words { bytes.put_le64(word) }
+  bytes.extend(bit_packed(integers.map(integer => (integer else base) - base), width))
   for position, integer in integers {
     if integer is none {
       bytes.put_le16(u16(position))
@@ -104,15 +109,17 @@ fn scaled_block(patterns: [u64]) -> List<u8> {
   bytes
 }
 
+fn plain_block(patterns: [u64], places: Int) -> List<u8> {
+  var raw: List<u8> = [255]
+  for pattern in patterns { raw.put_le64(pattern) }
+  scaled = scaled_block(patterns, places)
+  if scaled.size < raw.size { scaled } else { raw }
+}
+
 fn plain_pack(patterns: [u64]) -> List<u8> {
   var bytes: List<u8> = ['F', 'P', 'K', 1]
   bytes.put_le64(u64(patterns.size))
-  for block in patterns.chunks(1024) {
-    var raw: List<u8> = [255]
-    for pattern in block { raw.put_le64(pattern) }
-    scaled = scaled_block(block)
-    bytes.extend(if scaled.size < raw.size { scaled } else { raw })
-  }
+  for block in patterns.chunks(1024) { bytes.extend(plain_block(block, choose_places(block))) }
 
   bytes.put_le32(crc.crc32c(0, bytes))
   bytes
@@ -157,4 +164,66 @@ test "both writers agree on the walls of a flat" {
   walls = [4.25, 3.6, 0.9, 2.1, 5.75, 3.05, 1.2, 0.12, 2.85, 6.4, 0.762, 1.65].repeat(100)
   others = [F64(4.25).hypot(3.6), 0.1 + 0.2, -0.0, F64.nan()]
   compare_writers((others + walls + others).map(value => value.bits()))
+}
+
+// Returns the value's decimal if its drift is under 2^k, and otherwise the value.
+fn imagine(pattern: u64, places: Int, k: Int) -> u64 {
+  power = F64.from_decimal(1, places)
+  limit = (1 << 51) - 1
+  rounded = (F64.from_bits(pattern) * power).round_half_even()
+  integer = rounded.to_int(-limit, limit) else return pattern
+  decimal = (F64(integer) / power).bits()
+  drift = max(decimal, pattern) - min(decimal, pattern)
+  if integer != 0 and drift < 1 << k { decimal } else { pattern }
+}
+
+fn compare_tight_writers(patterns: [u64]) {
+  (plain, bytes) = (floorpack.pack_bits(patterns), floorpack.pack_bits(patterns, tight: true))
+  expect floorpack.unpack_bits(bytes) == patterns
+  expect bytes == plain or bytes.size < plain.size and bytes[3] == 2
+
+  var at = 12
+  for block in patterns.chunks(1024) { at += compare_tight_blocks(block, bytes[at..]) }
+  expect at + 4 == bytes.size
+}
+
+// Returns the size of the block that the bytes start with.
+fn compare_tight_blocks(patterns: [u64], bytes: [u8]) -> Int {
+  count = patterns.size
+  var places = choose_places(patterns)
+  plain = plain_block(patterns, places)
+  if bytes[0] == 254 { places = bytes[2 + 8 * word_count(count, bytes[1])] }
+
+  var choices: List<List<u8>> = [plain], bound = Int.max_value()
+  for k in 0..=15 {
+    imagined = patterns.map(pattern => imagine(pattern, places, k))
+    (inner, width) = (plain_block(imagined, places), if k == 0 { 0 } else { k + 1 })
+    numbers = List.filled_by(count, i => Int.wrap(patterns[i] -% imagined[i]) + 2.pow(width) / 2)
+    choices.push(concat([[254, u8(width)], bit_packed(numbers, width), inner]))
+    if k > 0 { bound = min(bound, inner.size + (k + 1) * count / 8 + 48) }
+  }
+
+  stored = choices.first_where(choice => bytes.starts_with(choice)) else panic("no choice matches")
+  expect stored.size <= bound
+  expect stored == plain or stored.size < plain.size
+  expect choices.all(choice => stored.size <= choice.size)
+  stored.size
+}
+
+test "tight packing keeps its bound on any bit patterns" (patterns: List<u64>) {
+  compare_tight_writers(patterns)
+}
+
+test "tight packing keeps its bound on any values" (values: List<F64>) {
+  compare_tight_writers(values.map(value => value.bits()))
+}
+
+test "tight packing keeps its bound in a short block" (seed: u32) {
+  var rng = random.new(seed)
+  compare_tight_writers(drifted_run(edit rng, rng.between(1, 4 << rng.below(7))))
+}
+
+test "tight packing keeps its bound in a full block, and one after it" (seed: u32) {
+  var rng = random.new(seed)
+  compare_tight_writers(drifted_run(edit rng, 1024) + drifted_run(edit rng, rng.between(1, 1024)))
 }

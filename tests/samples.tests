@@ -56,3 +56,26 @@ pub fn run_with_tails(edit rng: random.Rng, count: Size) -> List<u64> {
     if rng.chance(awkward_share) { awkward_pattern(edit rng, typed) } else { typed.bits() }
   })
 }
+
+// Returns either kind of run, after a random share of its values have drifted. The drifts may be
+// of one size or many, and are often just at the edge of a width.
+pub fn drifted_run(edit rng: random.Rng, count: Size) -> List<u64> {
+  require count > 0
+
+  var patterns = if rng.chance(0.5) {
+    any_run(edit rng, count)
+  } else {
+    run_with_tails(edit rng, count)
+  }
+
+  for _ in 0..rng.between(1, 3) {
+    (share, reach) = ([0.01, 0.05, 0.3, 1.0][rng.below(4)], 1 << rng.below(17))
+    least = if rng.chance(0.5) { reach - 1 } else { 0 }
+    for edit pattern in patterns {
+      if not rng.chance(share) { continue }
+      pattern = pattern +% u64.wrap([1, -1][rng.below(2)] * rng.between(least, reach))
+    }
+  }
+
+  patterns
+}
