@@ -24,12 +24,15 @@ fn make_block(index: Size, count: Size, edit rng: random.Rng) -> List<u64> {
 }
 
 // Packs a block at a time, to learn where each starts, and so that only unpacking starts threads.
-fn make_sample(block_count: Size) -> Sample {
+fn make_sample(block_count: Size, tight: Bool) -> Sample {
   var rng = random.new(block_count), patterns = List<u64>()
   var bytes = copy floorpack.pack([])[..12], starts: List<Size> = [12]
   for index in 0..block_count {
-    block = make_block(index, if index == block_count - 1 { last_count } else { 1024 }, edit rng)
-    packed = floorpack.pack_bits(block)
+    count = if index == block_count - 1 { last_count } else { 1024 }
+    drift = u64(tight and index % 5 != 0)
+    block = make_block(index, count, edit rng).map(pattern => pattern + drift)
+    packed = floorpack.pack_bits(block, tight)
+    bytes[3] = max(bytes[3], packed[3])
     bytes.extend(packed[12..packed.size - 4])
     starts.push(bytes.size)
     patterns.extend(block)
@@ -110,8 +113,8 @@ fn damage_whole(sample: Sample) {
 }
 
 fn main() {
-  for block_count in block_counts {
-    sample = make_sample(block_count)
+  for (block_count, tight) in block_counts.flat_map(count => [(count, false), (count, true)]) {
+    sample = make_sample(block_count, tight)
     if floorpack.unpack_bits(sample.bytes) != sample.patterns {
       fail WrongAnswer { damage: "no damage" }
     }
