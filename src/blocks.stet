@@ -54,6 +54,7 @@ pub simd fn Packer.pack<T: Double>(
   claim output[..old output.size] == old output
   claim is_block_of(output[old output.size..], patterns_in(values))
 
+  simd512.enable()
   checked = @wholes.scale(values, places, upcoming)
   @put_smallest(values, places, checked, edit output)
 }
@@ -163,7 +164,7 @@ inline fn Packer.put_scaled<T: Double>(
   proof scaled_block_is_read(block, wholes, summary, places, patterns_in(values))
 }
 
-simd fn Packer.put_offsets(self, count: Count, base: Integer, width: Width, edit packed: [u8]) {
+inline fn Packer.put_offsets(self, count: Count, base: Integer, width: Width, edit packed: [u8]) {
   proved require packed.size == offsets.packed_size(count, width)
   proved require every i in 0..count.round_up(16) {
     decimals.offset_of(@wholes.numbers[i], base) < 1 << width
@@ -444,7 +445,7 @@ inline fn Block.patch<T: Double>(self, edit values: [T]) {
   }
 }
 
-fn stored_size(count: Count, summary: Summary) -> Int {
+inline fn stored_size(count: Count, summary: Summary) -> Int {
   min(scaled_size(count, summary.width(), summary.awkward_count), raw_size(count))
 }
 

@@ -74,7 +74,7 @@ spec fn none_is_under(bytes: Int, wholes: [F64], budget: Budget, most: Int) -> B
 
 // Returns the span that costs least, or none if none is within the budget. Of those that tie, it
 // has the fewest outliers, and then the fewest low ones.
-pub fn choose_span(wholes: [F64], summary: Summary, budget: Budget) -> Span? {
+pub inline fn choose_span(wholes: [F64], summary: Summary, budget: Budget) -> Span? {
   require wholes.size <= capacity, wholes.size % group_size == 0
   proved require extremes.are_wholes(wholes)
 
