@@ -3,13 +3,24 @@
 
 import ./floorpack { pack, pack_bits, unpack, unpack_bits }
 
-pub proof fn values_come_back(values: [F64]) {
-  claim identical(unpack(pack(values))[..], values)
-  claim unpack_bits(pack(values)) == values.map(value => value.bits())
+pub proof fn values_come_back(values: [F64], tight: Bool) {
+  claim identical(unpack(pack(values, tight))[..], values)
+  claim unpack_bits(pack(values, tight)) == values.map(value => value.bits())
 }
 
-pub proof fn patterns_come_back(patterns: [u64]) {
-  claim unpack_bits(pack_bits(patterns)) == patterns
+pub proof fn patterns_come_back(patterns: [u64], tight: Bool) {
+  claim unpack_bits(pack_bits(patterns, tight)) == patterns
+}
+
+// Tight packing never makes a list larger, and never shuts out an older copy for nothing.
+pub proof fn tight_packing_gains_or_changes_nothing(values: [F64], patterns: [u64]) {
+  claim is_same_or_smaller(pack(values, tight: true), pack(values))
+  claim is_same_or_smaller(pack_bits(patterns, tight: true), pack_bits(patterns))
+}
+
+// The fourth byte is the version.
+spec fn is_same_or_smaller(tight: [u8], plain: [u8]) -> Bool {
+  plain.get(3) == 1 and (tight == plain or tight.size < plain.size and tight.get(3) == 2)
 }
 
 // Valid data can't be cut short, or have anything added to it, and still be accepted.

@@ -12,7 +12,7 @@
 //
 // A block that doesn't start with 254 is just as in version 1.
 
-part format/drifts
+part format/drifts, proofs/drifts
 
 import cpu/simd512
 import ./blocks { Count, Flaw, Packer, capacity }
@@ -57,6 +57,10 @@ pub simd fn pack<T: Double>(
   count = values.size
   var numbers = [u64(0); capacity], imagined = [u64(0); capacity]
   for i in 0..count {
+    invariant every k in 0..i {
+      imagined[k] +% (numbers[k] -% bias(width)) == values[k].pattern()
+    }
+
     drift = if fits(measured[i], width) { u64.wrap(measured[i]) } else { 0 }
     numbers[i] = bias(width) +% drift
     imagined[i] = values[i].pattern() -% drift
@@ -65,7 +69,11 @@ pub simd fn pack<T: Double>(
   var block = List.filled(prefix_size(count, width), u8(0))
   (block[0], block[1]) = (tag, u8(width))
   offsets.pack(numbers, count, width, edit block[header_size..], number => number)
+  spec packed = block[header_size..]
+  prove every i in 0..count { drift_at(packed, width, i) == numbers[i] -% bias(width) }
   packer.pack(imagined[..count], places, [], edit block)
+  prove block[header_size..prefix_size(count, width)] == packed
+  proof drifted_block_is_read(block, width, imagined[..count], patterns_in(values))
   block
 }
 
