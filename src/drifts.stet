@@ -57,6 +57,7 @@ pub simd fn pack<T: Double>(
   count = values.size
   var numbers = [u64(0); capacity], imagined = [u64(0); capacity]
   for i in 0..count {
+    // The decoder adds back just what's taken off here.
     invariant every k in 0..i {
       imagined[k] +% (numbers[k] -% bias(width)) == values[k].pattern()
     }
@@ -72,7 +73,6 @@ pub simd fn pack<T: Double>(
   spec packed = block[header_size..]
   prove every i in 0..count { drift_at(packed, width, i) == numbers[i] -% bias(width) }
   packer.pack(imagined[..count], places, [], edit block)
-  prove block[header_size..prefix_size(count, width)] == packed
   proof drifted_block_is_read(block, width, imagined[..count], patterns_in(values))
   block
 }

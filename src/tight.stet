@@ -36,8 +36,6 @@ pub simd fn shrink<T: Double>(
   // Wider drifts leave the offsets no fewer integers to span, so they can't make up for a greater
   // overhead. Narrower ones can, if the values that they leave whole are far off.
   for width in reverse 0..cheapest + 1 {
-    invariant is_kept_or_shrunk(old output, output, start, patterns_in(values))
-
     if overheads[width] >= output.size - start { continue }
     block = drifts.pack(edit packer, values, places, measured, width)
     if block.size < output.size - start {

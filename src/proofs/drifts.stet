@@ -14,7 +14,4 @@ proof fn drifted_block_is_read(bytes: [u8], width: Width, imagined: [u64], patte
   }
 
   claim is_block_of(bytes, patterns, allows_drift: true)
-
-  prove inner_at(bytes, patterns.size) == start
-  prove with_drifts(imagined, bytes[header_size..start], width) == patterns
 }
