@@ -1,7 +1,7 @@
 # floorpack
 A Stet package that stores hand-typed decimal dimensions in about a fifth of the space of their doubles. Every value comes back bit for bit.
 
-For each block of 1,024 values it samples 32 to choose a power of ten, scales the values to integers, and bit-packs those as offsets from the smallest. A value that the decoder's arithmetic wouldn't restore, such as a computed diagonal or negative zero, is kept whole and patched in afterward. So are up to 32 far-off values, such as a site's origin or a marker, where that makes the block smaller. A block that won't compress grows by one byte, and the data as a whole has 16 bytes of header and checksum. The format is described at the top of floorpack.stet.
+For each block of 1,024 values it samples 32 to choose a power of ten, scales the values to integers, and bit-packs those as offsets from the smallest. A value that the decoder's arithmetic wouldn't restore, such as a computed diagonal or negative zero, is kept whole and patched in afterward. So are up to 32 far-off values, such as a site's origin or a marker, where that makes the block smaller. A block that won't compress grows by one byte, and the data as a whole has 16 bytes of header and checksum. The format is described at the top of floorpack.stet, and what version 2 adds at the top of src/drifts.stet.
 
 ## Using it
 Add it to your program with `stet add DIR plans/floorpack`, where DIR is this folder.
@@ -23,16 +23,54 @@ fn main() -> u8 {
 
 | Call | What it does |
 |-|-|
-| `pack(values)` | Turns F64s into bytes. It can't fail. |
+| `pack(values, tight)` | Turns F64s into bytes. It can't fail. `tight` is off by default. |
 | `unpack(bytes, max_values)` | Returns the F64s, or fails with a `Refusal` if the bytes are truncated, malformed or damaged. |
-| `pack_bits(patterns)`, `unpack_bits(bytes, max_values)` | The same, in the same format, for doubles held as u64 bit patterns. |
+| `pack_bits(patterns, tight)`, `unpack_bits(bytes, max_values)` | The same, in the same format, for doubles held as u64 bit patterns. |
 
 - **NaNs.** Stet's F64 has only one NaN. If your doubles come from a file or another language, and their NaNs' signs or payloads matter, keep them as u64s and use the `_bits` calls.
 - **Untrusted input.** `max_values` is optional, and by default there's no limit. Twelve bytes can stand for 1,024 equal values, so pass it for a file from someone else. The checksum catches accidents, and not forgery.
 
 demo/main.stet is a program to start from: `stet build demo/main.stet -o tmp/demo && tmp/demo`.
 
+## Edited plans: tight packing
+Moving a wall adds one typed length to another, and 1.1 + 2.2 is 3.3000000000000003, which fails the check and costs ten bytes. Tight packing stores that as its decimal, 3.3, and its *drift*, which is one step from one double to the next. Nothing is rounded.
+
+```stet
+bytes = floorpack.pack(dimensions, tight: true)  // `pack_bits` takes it too.
+same = floorpack.unpack(bytes)                   // This opens both kinds of data.
+```
+
+It's off by default, because **older copies of this package refuse tight data** as an unknown version. A block is only stored another way if that's strictly smaller, and the data is then in version 2. If no block gains, the bytes are just those without the option, in version 1.
+
+Take any k from 1 to 15, and imagine each value whose drift is under 2^k replaced by its decimal. At the power of ten that tight packing chose, the real block is no larger than that imagined one, plus k + 1 bits for each value, plus 48 bytes. So a few values that drifted much further cost at most ten bytes each, as do up to 32 far-off ones.
+
+bench/edited.stet times twenty million values, most of which began as lengths under 50 m. Each cell is without the option, and then with it. These are its best times:
+
+| Values | Packed size, % | Pack, ms on 4 cores | Unpack, ms on 4 cores | Pack, ms on 1 core | Unpack, ms on 1 core |
+|-|-:|-:|-:|-:|-:|
+| Unedited | 20.5 / 20.5 | 12 / 39 | 10 / 9 | 42 / 155 | 27 / 28 |
+| Moved once | 49.7 / 23.6 | 22 / 60 | 14 / 12 | 80 / 213 | 39 / 34 |
+| Mirrored | 80.5 / 27.9 | 32 / 82 | 18 / 11 | 110 / 334 | 51 / 35 |
+| Moved fifty times | 99.9 / 29.3 | 26 / 76 | 16 / 13 | 95 / 280 | 38 / 33 |
+| Converted from inches | 71.2 / 29.9 | 22 / 59 | 14 / 13 | 80 / 213 | 47 / 34 |
+| Running totals | 100.0 / 41.7 | 29 / 84 | 16 / 13 | 102 / 306 | 37 / 36 |
+| Onto map coordinates and back | 100.0 / 58.5 | 23 / 91 | 11 / 14 | 88 / 354 | 35 / 39 |
+| Thirds of a foot | 96.0 / 92.5 | 32 / 177 | 21 / 18 | 115 / 696 | 63 / 54 |
+| Through single precision | 100.0 / 93.2 | 27 / 148 | 13 / 18 | 97 / 561 | 36 / 51 |
+| Random bits | 100.0 / 100.0 | 25 / 72 | 13 / 11 | 86 / 238 | 33 / 31 |
+
+**Where it stops helping.** A drift can be at most 32,767 steps.
+- **Thirds of a foot** aren't near any short decimal. They need so many places that little is saved.
+- **Single precision** leaves a value up to 2^28 steps from its decimal, with the same result.
+- **A move onto map coordinates and back** leaves each length with the rounding error of a number like 531200.25. That's too many steps for the shorter lengths, which stay whole, and the rest need wide drifts.
+- Negative zero, infinities, NaNs, values too large to scale, and leftovers whose decimal is zero, such as 0.1 + 0.2 − 0.3, stay whole.
+- The power of ten still comes from a sample of 32, which markers can sway if they're about half of it.
+
+Tight packing also packs the list without the option, and holds those bytes until it returns.
+
 ## Speed and size
+These are without tight packing.
+
 `stet build bench/archive.stet -o tmp/archive && tmp/archive` saves and reopens an archive of twenty million mixed dimensions (160 MB), which packs to 33% of its size. These are its median times on a Xeon with AVX-512:
 
 | The archive as | Save, 4 cores | Reopen, 4 cores | Save, 1 core | Reopen, 1 core |
@@ -71,16 +109,18 @@ bench/shapes.stet packs one block of 1,024 values that's in the cache. "Before" 
 - **Memory.** `pack`'s result has no spare capacity. Its bytes are held twice until the call returns.
 
 ## What's proved and what's tested
-**Proved,** for `pack`, `unpack` and both `_bits` calls, on lists and data of any length:
+**Proved,** for `pack`, `unpack` and both `_bits` calls, with tight packing and without, in both versions, and on lists and data of any length:
 - Whatever is packed is accepted, and every value comes back bit for bit and in order.
 - No block grows by more than a byte, and the whole by no more than a byte for each block and 16 besides.
-- Given its power of ten and which values passed the check, a block is no larger than a raw one, than with no passing value kept whole, or than with the 1 to 32 that are outside any range kept whole, at ten bytes each.
+- Without tight packing, the data is in version 1. With it, the bytes are either the same, or fewer and in version 2. That holds because each call compares the two.
+- The step that tries drifts either leaves the block that it's given as it is, or replaces it with a strictly smaller one of the same values.
+- Given its power of ten and which values passed the check, a block before that step is no larger than a raw one, than with no passing value kept whole, or than with the 1 to 32 that are outside any range kept whole, at ten bytes each.
 - Data is accepted exactly when it follows the format and has at most `max_values` values, and the values returned are those that the format gives.
 - Data is never accepted unless its last four bytes are the checksum of the rest.
 - Valid data is refused once it's cut short, has bytes added at its end, or has any one byte changed.
 - No input makes a call panic or run forever.
 
-The claims are on those four calls in floorpack.stet, but for the bounds on one block, which are on `Packer.pack` and `Packer.put_smallest`. The rules that compare calls are in proved.stet. The format that they refer to is `contents_of`, which rests on src/runs.stet and src/format/blocks.stet. The lemmas are in src/proofs/.
+The claims are on those four calls in floorpack.stet, but for the bounds on one block, which are on `Packer.pack`, `Packer.put_smallest` and `tight.shrink`. The rules that compare calls are in proved.stet. The format that they refer to is `contents_of`, which rests on src/runs.stet and src/format/. The lemmas are in src/proofs/.
 
 **Where the proofs stop:**
 - They assume that memory doesn't run out. Valid data can ask for more than there is, unless you pass `max_values`.
@@ -90,13 +130,14 @@ The claims are on those four calls in floorpack.stet, but for the bounds on one 
 
 **Only tested:**
 - A typical block shrinks to under a quarter. A packer whose check failed every value would meet all of the claims, so the bytes are compared with a plain writer's, and pinned for twenty million values of each of five kinds.
+- Tight packing gains anything, chooses a good power of ten, and keeps its bound of k + 1 bits and 48 bytes. The plain writer tries every k at the block's power of ten. It also checks that a block that doesn't gain has the same bytes as without the option.
 - Which choice of far-off values is taken in a tie, and that a block with none is no wider than its values need. The plain writer tries every choice of lowest and highest values.
 - Usual blocks that gain nothing skip the search for far-off values.
 - Records such as (storey, x, y, width) shrink however many there are. A sample can still miss a few fields that have more places than the rest, and those are then kept whole.
 - The bytes are the same however a list is divided among cores, and have no spare capacity.
 - Which `Refusal` is given, and that it's the same on one core as on several.
 - Damaged data, or data that's over `max_values`, is refused before much memory is set aside for it.
-- Twenty million values pack and unpack within five seconds.
+- Twenty million values pack and unpack within five seconds. test/edited.sh checks tight packing's time, and that unpacking is the quicker.
 - Unpacking is the quicker, except as "Huge pages" says above. test/quicker.sh checks that for lists of 4,000 and 50,000 values on one core. slow/quicker.sh checks several cores and one list of twenty million, but needs an idle machine, so CI doesn't run it.
 
-**Checked at run time:** Nothing above depends on a check at run time. A build keeps a few guards, which the proofs show can't fail.
+**Checked at run time:** Only that a tight list is smaller than a plain one, which is how its version is chosen. A build keeps a few guards, which the proofs show can't fail.

@@ -10,7 +10,8 @@
 // one that the inner block gives it, after any patch, plus its drift, modulo 2^64. So a drift of 1
 // is one step away from zero, and a forged one that crosses zero or infinity still has one meaning.
 //
-// A block that doesn't start with 254 is just as in version 1.
+// It's malformed if its width is over 16, or its inner block is malformed or drifted too. A block
+// that doesn't start with 254 is just as in version 1.
 
 part format/drifts, proofs/drifts
 
