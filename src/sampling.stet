@@ -1,7 +1,6 @@
 // Chooses a block's power of ten from a sample of its values. A poor choice only costs space, since
 // every value is checked afterward.
 
-import arrays
 import cpu/simd512
 import sorted/numbers
 import ./decimals { Drift, Integer, Places }
@@ -44,7 +43,8 @@ pub simd fn choose_tight_places<T: Double>(values: [T], patch_bits: u8) -> Place
   require not values.is_empty()
 
   simd512.enable()
-  var sample = arrays.map(sample_of(values), value => value.number())
+  var sample = [0.0; sample_size]
+  for i, value in sample_of(values) { sample[i] = value.number() }
   numbers.sort_floats(edit sample)
 
   var measured: [Drift; sample_size] = [0; sample_size]
