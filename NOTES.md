@@ -1,13 +1,13 @@
 # Notes
 
 ## Open questions
-None.
+- Should a range be refused when the damage is elsewhere in the list? The ticket doesn't say, so rule 3 stands and it is. There's only one checksum, so a range has to read all of the data anyway to know that its own values are right. Its time therefore grows with the list, and only a new format could change that.
 
 ## Rules that must always hold
 1. Every value that I pack comes back bit for bit and in order, including negative zero, infinities, NaNs and any drift. An F64 has only one NaN, and the `_bits` calls keep every NaN's sign and payload.
 2. A block that won't compress grows by no more than a small header.
-3. Data that's cut short or malformed is refused with an error, and never gives me wrong dimensions. A flipped bit is malformed input.
-4. No input crashes my drawing program. Running out of memory on valid data doesn't count, if I gave no `max_values`.
+3. Data that's cut short or malformed is refused with an error, and never gives me wrong dimensions. A flipped bit is malformed input. That holds for a range too, wherever the damage is.
+4. No input crashes my drawing program, and nor does any start or count, however large. Running out of memory on valid data doesn't count, if I gave no `max_values`, or asked for a range of that many values.
 5. Dimensions that were typed by hand shrink to a fraction of their size, even with a few awkward values among them.
 6. Twenty million dimensions pack and unpack in seconds, edited or not, and with tight packing or without. Unpacking is the quicker, counting the clearing of its result's memory, except for one very long list whose values hardly vary, or when huge pages are off.
 7. Up to 32 far-off values in a block cost me at most ten bytes each, at the block's power of ten, wherever they are in it.
@@ -15,6 +15,9 @@ None.
 9. Tight packing never makes any block, or any list, larger than it is without.
 10. Take any k from 1 to 15, and imagine each value whose drift is under 2^k replaced by its decimal. With tight packing, the real block is no larger than the imagined one would be without, plus k + 1 bits for each value, plus 48 bytes. Both are at the power of ten that tight packing chose.
 11. Without tight packing, or if no block gains by it, my data is in version 1, byte for byte as older copies write it.
+12. A range has exactly the values that I packed at those positions, with tight packing or without. One that runs past the end is refused with the list's length, and never shortened.
+13. A range sets aside memory for the values that I asked for, and not for the rest of the list.
+14. Getting a thousand of twenty million typed dimensions is quicker than unpacking them all, wherever the thousand are.
 
 ## Other rules
 - At the power of ten chosen for it, a block of any length is no larger than it would be with any choice of up to 32 of its passing values kept whole, including none. Values that fail the check don't count toward the 32, and size means stored bytes, with padding.
@@ -30,4 +33,6 @@ None.
 - Unpacking is all or nothing: one damaged block means that no values are returned.
 - Damaged data may be partly unpacked before it's refused, but not into more than sixteen times its own size, or more than `max_values` values.
 - Data that has only one meaning is accepted even if `pack` wouldn't have written it, such as a block that's wider than it needs to be, or whose padding isn't zero, or version 2 with no drifted block.
+- A range's start and count may be any Int. If either is negative, the range is refused as outside the list.
+- A range of damaged data gets the refusal that unpacking it all would, even if the range is empty or outside the list, since the length may be what's damaged.
 - No values at all pack to 16 bytes.
