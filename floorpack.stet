@@ -50,6 +50,7 @@ pub type Refusal =
   | trailing_bytes(Size)   // This is the byte at which the data should have ended.
   | wrong_checksum
   | too_many_values(Size)  // This is how many there are, which is more than `max_values`.
+  | outside_list(Size)     // This is how many values the list has. The range isn't within them.
 
 Refusal is Shown {
   fn text(self) -> Text {
@@ -61,6 +62,7 @@ Refusal is Shown {
       :trailing_bytes(at) => "there's more after the end of the data, at byte {at}"
       :wrong_checksum => "the data is damaged, since its checksum doesn't match"
       :too_many_values(count) => "the data has {count} values, which is more than max_values"
+      :outside_list(length) => "the range is outside the list, whose length is {length}"
     }
   }
 }
@@ -149,6 +151,19 @@ pub fn unpack_bits(input: [u8], max_values: Size = system.default_decode_limit) 
   unpack_doubles<u64>(input, max_values)
 }
 
+// Returns the `count` values from position `start`, counting from 0, and sets aside memory for just
+// those. A range that isn't all within the list is refused. So is damage anywhere in the data.
+//
+// These are Ints so that a caller has nothing to convert, which could panic.
+pub fn unpack_range(input: [u8], start: Int, count: Int) -> List<F64> fails Refusal {
+  unpack_range_doubles<F64>(input, start, count)
+}
+
+// Like `unpack_range`, but returns bit patterns, as `unpack_bits` does.
+pub fn unpack_range_bits(input: [u8], start: Int, count: Int) -> List<u64> fails Refusal {
+  unpack_range_doubles<u64>(input, start, count)
+}
+
 fn pack_doubles<T: Double>(values: [T], tight: Bool) -> List<u8> {
   claim never panics
   claim contents_of(result) is some(patterns) and patterns == patterns_in(values)
@@ -196,6 +211,15 @@ fn unpack_doubles<T: Double>(input: [u8], max_values: Size) -> List<T> fails Ref
 
   block_count = count.ceil_div(blocks.capacity)
   unpack_in_pieces<T>(input, count, min(block_count.ceil_div(min_piece_count), max_piece_blocks))
+}
+
+fn unpack_range_doubles<T: Double>(input: [u8], start: Int, count: Int) -> List<T> fails Refusal {
+  // One checksum covers everything, so neither the range nor the length can be trusted without it.
+  length = read_header(input)
+  check(input)
+  if start < 0 or count < 0 or count > length - start { fail :outside_list(length) }
+
+  Reader(input, header_size, length).unpack_range<T>(start, count)
 }
 
 // Checks each block as it's unpacked, so that it's only loaded once.
@@ -414,6 +438,22 @@ inline fn Reader.next_block(edit self) -> Block fails Refusal {
   @at += block.byte_size
   @done += block.count
   block
+}
+
+// Returns `count` values from position `start`, and unpacks only the blocks that they're in.
+fn Reader.unpack_range<T: Double>(take self, start: Size, count: Size) -> List<T> fails Refusal {
+  var values = List<T>(), unpacked = [T.from_pattern(0); blocks.capacity]
+  values.reserve_exact(count)
+  while values.size < count {
+    first = @done
+    block = @next_block()
+    if @done <= start { continue }
+
+    block.unpack(edit unpacked[..block.count])
+    values.extend(unpacked[max(start - first, 0)..min(start + count - first, block.count)])
+  }
+
+  values
 }
 
 // Returns the checksum that follows the last block, and has to end the data.
