@@ -269,27 +269,40 @@ fn unpack_in_pieces<T: Double>(input: [u8], count: Size, piece_blocks: Size) -> 
   var outcomes = List.filled(starts.size, Outcome.refused(:truncated))
   parallel.each_index(starts.size, index => {
     invariant every k in 0..index {
-      is_outcome_of(outcomes[k], input, starts[k], piece_of(values, k, piece_size))
+      is_outcome_of(outcomes[k], input, starts[k], count_in_piece(count, k, piece_size))
+        and is_unpacked(input, starts[k], piece_of(values, k, piece_size))
     }
 
     outcomes[index] = unpack_piece(input, starts[index], edit values.chunk_up_to(index, piece_size))
   })
 
+  check_outcomes(input, outcomes, proof_only(starts), piece_size)
+  proof pieces_fill_the_list(input, values, starts, piece_size, starts.size)
+  values
+}
+
+// Fails with the first piece's refusal, if there is one, or if the pieces' checksums don't make up
+// the one that's stored.
+fn check_outcomes(input: [u8], outcomes: [Outcome], starts: ProofOnly<List<Size>>, piece_size: Size)
+    fails Refusal {
+  spec count = count_in(input)
+  proved require has_header(input), are_starts(input, starts, piece_size)
+  proved require outcomes.size == starts.size
+  proved require every k in 0..starts.size {
+    is_outcome_of(outcomes[k], input, starts[k], count_in_piece(count, k, piece_size))
+  }
+
+  claim never panics
+  claim succeeds == (contents_of(input) is not none)
+
   var at: Size = header_size, checksum = crc.crc32c(0, input[..header_size])
   for index, outcome in outcomes {
-    invariant is_unpacked(
-      input,
-      header_size,
-      at,
-      checksum_of(input, header_size, at),
-      values[..min(index * piece_size, count)],
-    )
+    invariant is_checked(input, header_size, min(index * piece_size, count), at)
     invariant checksum == crc.crc32c_of(0, input[..at])
 
     prove index * piece_size % blocks.capacity == 0 and index * piece_size < count
     proof pieces_join(
       input,
-      values,
       index * piece_size,
       min(index * piece_size + piece_size, count),
       at,
@@ -297,7 +310,7 @@ fn unpack_in_pieces<T: Double>(input: [u8], count: Size, piece_blocks: Size) -> 
     )
     match outcome {
       :refused(refusal) => fail refusal
-      :unpacked(piece) => {
+      :accepted(piece) => {
         proof checksums.checksums_join(input[..at], input[at..piece.end])
         prove input[..at] + input[at..piece.end] == input[..piece.end]
         checksum = checksums.share(checksum, size_after: piece.end - at) ^ piece.checksum
@@ -308,11 +321,10 @@ fn unpack_in_pieces<T: Double>(input: [u8], count: Size, piece_blocks: Size) -> 
 
   prove starts.size * piece_size >= count
   if read_checksum(input, at) != checksum { fail :wrong_checksum }
-  values
 }
 
 // A refusal is returned as a value, since the prover can't follow a parallel loop that fails.
-type Outcome = unpacked(Piece) | refused(Refusal)
+type Outcome = accepted(Piece) | refused(Refusal)
 
 // The byte after a piece's last block, and the checksum of its blocks alone.
 type Piece { end: Size, checksum: u32 }
@@ -321,7 +333,7 @@ fn unpack_piece<T: Double>(input: [u8], from: Size, edit values: [T]) -> Outcome
   proved require from <= input.size
 
   claim never panics
-  claim is_outcome_of(result, input, from, values)
+  claim is_outcome_of(result, input, from, values.size) and is_unpacked(input, from, values)
 
   var reader = Reader(input, from, values.size), checksum = u32(0)
   while reader.done < values.size {
@@ -338,14 +350,14 @@ fn unpack_piece<T: Double>(input: [u8], from: Size, edit values: [T]) -> Outcome
     checksum = crc.crc32c(checksum, input[at..reader.at])
   }
 
-  :unpacked(Piece { end: reader.at, checksum })
+  :accepted(Piece { end: reader.at, checksum })
 }
 
 // Returns the byte at which each piece starts, or none unless the blocks' sizes lead exactly to the
 // checksum. Only one core can do this, so it reads nothing but the blocks' headers.
 fn find_pieces(input: [u8], count: Size, piece_blocks: Size) -> List<Size>? {
   require 0 < piece_blocks <= max_piece_blocks
-  proved require input.size >= header_size
+  proved require input.size >= header_size, count == count_in(input)
 
   spec piece_size = piece_blocks * blocks.capacity
   claim never panics
@@ -353,12 +365,7 @@ fn find_pieces(input: [u8], count: Size, piece_blocks: Size) -> List<Size>? {
     (result is not none) == (input.size == header_size + run.size + checksums.size)
   }
 
-  claim if result is some(starts) {
-    (starts.size - 1) * piece_size < count <= starts.size * piece_size
-      and every k in 0..starts.size {
-        starts[k] <= input.size and is_after(input, k * piece_size, starts[k])
-      }
-  }
+  claim if result is some(starts) { are_starts(input, starts, piece_size) }
 
   var starts = List<Size>(), at: Size = header_size
   for index in 0..count.ceil_div(blocks.capacity) {

@@ -29,6 +29,19 @@ spec fn is_after(input: [u8], count: Int, at: Int) -> Bool {
     }
 }
 
+// Whether there's one for each piece of the list, and it's the byte at which that piece starts.
+spec fn are_starts(input: [u8], starts: [Size], piece_size: Int) -> Bool {
+  (piece_size > 0 and piece_size % blocks.capacity == 0)
+    and (starts.size - 1) * piece_size < count_in(input) <= starts.size * piece_size
+    and every k in 0..starts.size {
+      starts[k] <= input.size and is_after(input, k * piece_size, starts[k])
+    }
+}
+
+spec fn count_in_piece(count: Int, index: Int, piece_size: Int) -> Int {
+  min(count - index * piece_size, piece_size)
+}
+
 spec fn piece_of<T: Double>(values: [T], index: Int, piece_size: Int) -> [T] {
   start = index * piece_size
   if 0 <= start <= values.size and piece_size >= 0 {
@@ -42,28 +55,33 @@ spec fn checksum_of(input: [u8], from: Int, end: Int) -> u32 {
   if 0 <= from <= end <= input.size { crc.crc32c_of(0, input[from..end]) } else { 0 }
 }
 
-// Whether the bytes from `from` to `end` are valid blocks, with this checksum and these values.
-spec fn is_unpacked<T: Double>(
-  input: [u8],
-  from: Size,
-  end: Int,
-  checksum: u32,
-  values: [T],
-) -> Bool {
+// Whether the bytes from `from` to `end` are the valid blocks of `count` values.
+spec fn is_checked(input: [u8], from: Size, count: Int, end: Int) -> Bool {
   from <= input.size
-    and runs.read(input[from..], values.size, is_version_2(input)) is some(run)
+    and runs.read(input[from..], count, is_version_2(input)) is some(run)
     and end == from + run.size
-    and checksum == checksum_of(input, from, end)
-    and are_made_from(values, run.patterns)
 }
 
-spec fn is_outcome_of<T: Double>(outcome: Outcome, input: [u8], from: Size, values: [T]) -> Bool {
+// Whether these are the values of the blocks at the byte `from`, if those are valid.
+spec fn is_unpacked<T: Double>(input: [u8], from: Size, values: [T]) -> Bool {
+  opaque
+
+  if from <= input.size
+      and runs.read(input[from..], values.size, is_version_2(input)) is some(run) {
+    are_made_from(values, run.patterns)
+  } else {
+    true
+  }
+}
+
+spec fn is_outcome_of(outcome: Outcome, input: [u8], from: Size, count: Int) -> Bool {
   opaque
 
   match outcome {
-    :unpacked(piece) => is_unpacked(input, from, piece.end, piece.checksum, values)
+    :accepted(piece) => is_checked(input, from, count, piece.end)
+      and piece.checksum == checksum_of(input, from, piece.end)
     :refused(_) =>
-      from <= input.size and runs.read(input[from..], values.size, is_version_2(input)) is none
+      from <= input.size and runs.read(input[from..], count, is_version_2(input)) is none
   }
 }
 
@@ -82,36 +100,72 @@ proof fn stated_sizes_lead_on(input: [u8], done: Int, count: Int, at: Int) {
 
 // A piece that starts where the earlier ones ended either extends them, or shows a flaw in the
 // whole.
-proof fn pieces_join<T: Double>(
-  input: [u8],
-  values: [T],
-  start: Int,
-  end: Int,
-  at: Size,
-  outcome: Outcome,
-) {
-  require 0 <= start <= end <= values.size,
+proof fn pieces_join(input: [u8], start: Int, end: Int, at: Size, outcome: Outcome) {
+  spec count = count_in(input)
+
+  require 0 <= start <= end <= count,
     start % blocks.capacity == 0,
-    end == values.size or end % blocks.capacity == 0
-  require is_unpacked(input, header_size, at, checksum_of(input, header_size, at), values[..start])
-  require is_outcome_of(outcome, input, at, values[start..end])
+    end == count or end % blocks.capacity == 0
+  require is_checked(input, header_size, start, at)
+  require is_outcome_of(outcome, input, at, end - start)
 
   claim match outcome {
-    :unpacked(piece) => at <= piece.end <= input.size
+    :accepted(piece) => at <= piece.end <= input.size
       and piece.checksum == checksum_of(input, at, piece.end)
-      and is_unpacked(
-        input,
-        header_size,
-        piece.end,
-        checksum_of(input, header_size, piece.end),
-        values[..end],
-      )
-    :refused(_) => runs.read(input[header_size..], values.size, is_version_2(input)) is none
+      and is_checked(input, header_size, end, piece.end)
+    :refused(_) => runs.read(input[header_size..], count, is_version_2(input)) is none
   }
 
   runs.reading_splits(input[header_size..], start, end - start, is_version_2(input))
-  if end < values.size {
-    runs.reading_splits(input[header_size..], end, values.size - end, is_version_2(input))
+  if end < count {
+    runs.reading_splits(input[header_size..], end, count - end, is_version_2(input))
+  }
+}
+
+// In valid data, any whole blocks can be read on their own, and give their part of the list.
+proof fn blocks_stand_alone(input: [u8], start: Int, end: Int, at: Size) {
+  require contents_of(input) is not none
+  require 0 <= start <= end <= count_in(input),
+    start % blocks.capacity == 0,
+    end == count_in(input) or end % blocks.capacity == 0
+  require is_after(input, start, at)
+
+  claim at <= input.size
+    and contents_of(input) is some(patterns)
+    and runs.read(input[at..], end - start, is_version_2(input)) is some(run)
+    and run.patterns == patterns[start..end]
+
+  runs.reading_splits(input[header_size..], start, end - start, is_version_2(input))
+  if end < count_in(input) {
+    runs.reading_splits(input[header_size..], end, count_in(input) - end, is_version_2(input))
+  }
+}
+
+// If each of the first `done` pieces is unpacked, so is the list as far as they go.
+proof fn pieces_fill_the_list<T: Double>(
+  input: [u8],
+  values: [T],
+  starts: [Size],
+  piece_size: Int,
+  done: Int,
+) {
+  require contents_of(input) is not none, values.size == count_in(input)
+  require are_starts(input, starts, piece_size), 0 <= done <= starts.size
+  require every k in 0..starts.size {
+    is_unpacked(input, starts[k], piece_of(values, k, piece_size))
+  }
+
+  decreases done
+
+  spec end = min(done * piece_size, values.size)
+  claim contents_of(input) is some(patterns) and are_made_from(values[..end], patterns[..end])
+
+  if done > 0 {
+    spec start = (done - 1) * piece_size
+    pieces_fill_the_list(input, values, starts, piece_size, done - 1)
+    prove start % blocks.capacity == 0 and start < values.size
+    blocks_stand_alone(input, start, end, starts[done - 1])
+    prove is_unpacked(input, starts[done - 1], values[start..end])
   }
 }
 
