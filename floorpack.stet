@@ -156,12 +156,12 @@ pub fn unpack_bits(input: [u8], max_values: Size = system.default_decode_limit) 
 //
 // These are Ints so that a caller has nothing to convert, which could panic.
 pub fn unpack_range(input: [u8], start: Int, count: Int) -> List<F64> fails Refusal {
-  unpack_range_doubles<F64>(input, start, count)
+  unpack_range_doubles<F64>(input, start, count, max_piece_blocks)
 }
 
 // Like `unpack_range`, but returns bit patterns, as `unpack_bits` does.
 pub fn unpack_range_bits(input: [u8], start: Int, count: Int) -> List<u64> fails Refusal {
-  unpack_range_doubles<u64>(input, start, count)
+  unpack_range_doubles<u64>(input, start, count, max_piece_blocks)
 }
 
 fn pack_doubles<T: Double>(values: [T], tight: Bool) -> List<u8> {
@@ -213,13 +213,24 @@ fn unpack_doubles<T: Double>(input: [u8], max_values: Size) -> List<T> fails Ref
   unpack_in_pieces<T>(input, count, min(block_count.ceil_div(min_piece_count), max_piece_blocks))
 }
 
-fn unpack_range_doubles<T: Double>(input: [u8], start: Int, count: Int) -> List<T> fails Refusal {
+fn unpack_range_doubles<T: Double>(
+  input: [u8],
+  start: Int,
+  count: Int,
+  piece_blocks: Size,
+) -> List<T> fails Refusal {
+  require 0 < piece_blocks <= max_piece_blocks
+
   // One checksum covers everything, so neither the range nor the length can be trusted without it.
   length = read_header(input)
-  check(input)
+  starts = check_in_pieces(input, length, piece_blocks)
   if start < 0 or count < 0 or count > length - start { fail :outside_list(length) }
+  if count == 0 { return [] }
 
-  Reader(input, header_size, length).unpack_range<T>(start, count)
+  piece_size = piece_blocks * blocks.capacity
+  piece = start / piece_size
+  skipped = piece * piece_size
+  Reader(input, starts[piece], length - skipped).unpack_range<T>(start - skipped, count)
 }
 
 // Checks each block as it's unpacked, so that it's only loaded once.
@@ -279,6 +290,25 @@ fn unpack_in_pieces<T: Double>(input: [u8], count: Size, piece_blocks: Size) -> 
   check_outcomes(input, outcomes, proof_only(starts), piece_size)
   proof pieces_fill_the_list(input, values, starts, piece_size, starts.size)
   values
+}
+
+// Like `check`, on several cores. Returns the byte at which each piece starts.
+fn check_in_pieces(input: [u8], count: Size, piece_blocks: Size) -> List<Size> fails Refusal {
+  require 0 < piece_blocks <= max_piece_blocks
+  proved require has_header(input), count == count_in(input)
+
+  starts = find_pieces(input, count, piece_blocks) else {
+    check(input)
+    never  // Blocks that don't fill the data are refused.
+  }
+
+  piece_size = piece_blocks * blocks.capacity
+  outcomes = parallel.filled_by(starts.size, index => {
+    check_piece(input, starts[index], min(count - index * piece_size, piece_size))
+  })
+
+  check_outcomes(input, outcomes, proof_only(starts), piece_size)
+  starts
 }
 
 // Fails with the first piece's refusal, if there is one, or if the pieces' checksums don't make up
@@ -351,6 +381,17 @@ fn unpack_piece<T: Double>(input: [u8], from: Size, edit values: [T]) -> Outcome
   }
 
   :accepted(Piece { end: reader.at, checksum })
+}
+
+fn check_piece(input: [u8], from: Size, count: Size) -> Outcome {
+  proved require from <= input.size
+
+  var reader = Reader(input, from, count)
+  while reader.done < count {
+    _ = reader.next_block() catch refusal { return :refused(refusal) }
+  }
+
+  :accepted(Piece { end: reader.at, checksum: crc.crc32c(0, input[from..reader.at]) })
 }
 
 // Returns the byte at which each piece starts, or none unless the blocks' sizes lead exactly to the

@@ -265,3 +265,38 @@ test "version 2 is refused before much memory is set aside for it" {
     _ = unpack(bytes) catch _ {}
   }) <= 16 * bytes.size
 }
+
+// Like `outcome`, for a range.
+fn range_outcome(bytes: [u8], start: Int, count: Int, piece_blocks: Size) -> (List<u64>, Refusal?) {
+  values = unpack_range_doubles<u64>(bytes, start, count, piece_blocks) catch refusal {
+    return ([], refusal)
+  }
+
+  (values, none)
+}
+
+test "a range may begin in any piece, and run on into others" {
+  patterns = edited_blocks()[..each(4096, 4098)]
+  bytes = pack_bits(patterns, tight: true)
+  (start, piece_blocks) = (each(0, 1023, 1024, 2047, 2048, 3073, 4096), each(1, 2, 3))
+  for end in [start, min(start + 2, patterns.size), patterns.size] {
+    expect range_outcome(bytes, start, end - start, piece_blocks)
+      == (copy patterns[start..end], none)
+  }
+}
+
+test "a range of damaged data gets the same answer in pieces as the whole does" (seed: u32) {
+  var rng = random.new(seed), bytes = pack_bits(edited_blocks(), tight: rng.chance(0.5))
+  starts = find_pieces(bytes, 4098, 1) else panic("it was just packed")
+  for _ in 0..rng.between(1, 2) {
+    bytes[starts[rng.between(1, 4)] + rng.between(-30, 11)] ^= u8(1) << rng.below(8)
+  }
+
+  if rng.chance(0.5) { reseal(edit bytes) }
+  if rng.chance(0.2) { bytes.truncate(rng.below(bytes.size)) }
+
+  (whole, refusal) = outcome(bytes, none)
+  start = rng.below(4000)
+  expected = if refusal is none { whole[start..start + 98] } else { whole[..] }
+  expect range_outcome(bytes, start, 98, rng.between(1, 3)) == (copy expected, refusal)
+}

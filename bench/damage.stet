@@ -1,5 +1,5 @@
-// Gives `unpack` and `unpack_bits` long data that's damaged in many ways, and exits with 1 unless
-// they give the right refusal for each. Tests run on one core, and this really uses several.
+// Gives each call that unpacks long data that's damaged in many ways, and exits with 1 unless they
+// all give the right refusal for each. Tests run on one core, and this really uses several.
 
 import crc
 import floorpack { Refusal }
@@ -68,6 +68,11 @@ fn expect_refusal(damage: Str, bytes: [u8], expected: Refusal, max_values: Size 
   of_values = refusal_of(() => floorpack.unpack(bytes, max_values).size)
   of_patterns = refusal_of(() => floorpack.unpack_bits(bytes, max_values).size)
   if of_values != expected or of_patterns != expected { fail WrongAnswer { damage } }
+  if expected is :too_many_values(_) { return }  // A range has no such limit.
+
+  of_range = refusal_of(() => floorpack.unpack_range(bytes, 2000, 1000).size)
+  of_range_bits = refusal_of(() => floorpack.unpack_range_bits(bytes, 2000, 1000).size)
+  if of_range != expected or of_range_bits != expected { fail WrongAnswer { damage } }
 }
 
 fn damage_block(sample: Sample, index: Size) {
@@ -115,7 +120,9 @@ fn damage_whole(sample: Sample) {
 fn main() {
   for (block_count, tight) in block_counts.flat_map(count => [(count, false), (count, true)]) {
     sample = make_sample(block_count, tight)
-    if floorpack.unpack_bits(sample.bytes) != sample.patterns {
+    start = sample.patterns.size - 3000
+    if floorpack.unpack_bits(sample.bytes) != sample.patterns
+        or floorpack.unpack_range_bits(sample.bytes, start, 3000) != sample.patterns[start..] {
       fail WrongAnswer { damage: "no damage" }
     }
 
