@@ -97,6 +97,10 @@ pub spec fn has_right_checksum(input: [u8]) -> Bool {
     and input[input.size - 4..].load_le32(0) == crc.crc32c_of(0, input[..input.size - 4])
 }
 
+spec fn is_within(start: Int, count: Int, length: Int) -> Bool {
+  start >= 0 and count >= 0 and start + count <= length
+}
+
 // Returns bytes from which `unpack` restores exactly these values.
 //
 // `tight` also shrinks values that arithmetic has left just off a decimal, such as 1.1 + 2.2. It's
@@ -156,11 +160,35 @@ pub fn unpack_bits(input: [u8], max_values: Size = system.default_decode_limit) 
 //
 // These are Ints so that a caller has nothing to convert, which could panic.
 pub fn unpack_range(input: [u8], start: Int, count: Int) -> List<F64> fails Refusal {
+  claim never panics
+  claim terminates
+  claim succeeds
+    == (contents_of(input) is some(patterns) and is_within(start, count, patterns.size))
+  claim if contents_of(input) is some(patterns) and fails {
+    fails :outside_list(length) and length == patterns.size
+  }
+
+  claim if succeeds {
+    contents_of(input) is some(patterns) and are_made_from(result, patterns[start..start + count])
+  }
+
   unpack_range_doubles<F64>(input, start, count, max_piece_blocks)
 }
 
 // Like `unpack_range`, but returns bit patterns, as `unpack_bits` does.
 pub fn unpack_range_bits(input: [u8], start: Int, count: Int) -> List<u64> fails Refusal {
+  claim never panics
+  claim terminates
+  claim succeeds
+    == (contents_of(input) is some(patterns) and is_within(start, count, patterns.size))
+  claim if contents_of(input) is some(patterns) and fails {
+    fails :outside_list(length) and length == patterns.size
+  }
+
+  claim if succeeds {
+    contents_of(input) is some(patterns) and result == patterns[start..start + count]
+  }
+
   unpack_range_doubles<u64>(input, start, count, max_piece_blocks)
 }
 
@@ -221,6 +249,17 @@ fn unpack_range_doubles<T: Double>(
 ) -> List<T> fails Refusal {
   require 0 < piece_blocks <= max_piece_blocks
 
+  claim never panics
+  claim succeeds
+    == (contents_of(input) is some(patterns) and is_within(start, count, patterns.size))
+  claim if contents_of(input) is some(patterns) and fails {
+    fails :outside_list(length) and length == patterns.size
+  }
+
+  claim if succeeds {
+    contents_of(input) is some(patterns) and are_made_from(result, patterns[start..start + count])
+  }
+
   // One checksum covers everything, so neither the range nor the length can be trusted without it.
   length = read_header(input)
   starts = check_in_pieces(input, length, piece_blocks)
@@ -230,6 +269,7 @@ fn unpack_range_doubles<T: Double>(
   piece_size = piece_blocks * blocks.capacity
   piece = start / piece_size
   skipped = piece * piece_size
+  proof blocks_stand_alone(input, skipped, length, starts[piece])
   Reader(input, starts[piece], length - skipped).unpack_range<T>(start - skipped, count)
 }
 
@@ -296,6 +336,10 @@ fn unpack_in_pieces<T: Double>(input: [u8], count: Size, piece_blocks: Size) -> 
 fn check_in_pieces(input: [u8], count: Size, piece_blocks: Size) -> List<Size> fails Refusal {
   require 0 < piece_blocks <= max_piece_blocks
   proved require has_header(input), count == count_in(input)
+
+  claim never panics
+  claim succeeds == (contents_of(input) is not none)
+  claim if succeeds { are_starts(input, result, piece_blocks * blocks.capacity) }
 
   starts = find_pieces(input, count, piece_blocks) else {
     check(input)
@@ -386,8 +430,13 @@ fn unpack_piece<T: Double>(input: [u8], from: Size, edit values: [T]) -> Outcome
 fn check_piece(input: [u8], from: Size, count: Size) -> Outcome {
   proved require from <= input.size
 
+  claim never panics
+  claim is_outcome_of(result, input, from, count)
+
   var reader = Reader(input, from, count)
   while reader.done < count {
+    decreases count - reader.done
+
     _ = reader.next_block() catch refusal { return :refused(refusal) }
   }
 
@@ -488,17 +537,36 @@ inline fn Reader.next_block(edit self) -> Block fails Refusal {
   block
 }
 
-// Returns `count` values from position `start`, and unpacks only the blocks that they're in.
-fn Reader.unpack_range<T: Double>(take self, start: Size, count: Size) -> List<T> fails Refusal {
-  var values = List<T>(), unpacked = [T.from_pattern(0); blocks.capacity]
+// Returns `count` values from position `start` of those that it has to read, and unpacks only the
+// blocks that they're in.
+fn Reader.unpack_range<T: Double>(self, start: Size, count: Size) -> List<T> fails Refusal {
+  proved require @reads(@input, @from, @count), @done == 0, start + count <= @count
+
+  claim never panics
+  claim if runs.read(@input[@from..], @count, is_version_2(@input)) is some(run) {
+    succeeds and are_made_from(result, run.patterns[start..start + count])
+  }
+
+  var reader = self, values = List<T>(), unpacked = [T.from_pattern(0); blocks.capacity]
   values.reserve_exact(count)
-  while values.size < count {
-    first = @done
-    block = @next_block()
-    if @done <= start { continue }
+  while reader.done < start + count {
+    invariant reader.reads(@input, @from, @count)
+    invariant are_made_from(
+      values,
+      reader.patterns()[min(start, reader.done)..min(start + count, reader.done)],
+    )
+    decreases @count - reader.done
+
+    first = reader.done
+    block = reader.next_block()
+    if reader.done <= start { continue }
 
     block.unpack(edit unpacked[..block.count])
     values.extend(unpacked[max(start - first, 0)..min(start + count - first, block.count)])
+  }
+
+  proof if reader.done < @count {
+    runs.reading_splits(@input[@from..], reader.done, @count - reader.done, is_version_2(@input))
   }
 
   values

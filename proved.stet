@@ -1,7 +1,7 @@
 // The rules that compare calls. They're stated on what a user calls, and don't mention the format,
 // so a mistake in its description couldn't make them say less.
 
-import ./floorpack { pack, pack_bits, unpack, unpack_bits }
+import ./floorpack { pack, pack_bits, unpack, unpack_bits, unpack_range, unpack_range_bits }
 
 pub proof fn values_come_back(values: [F64], tight: Bool) {
   claim identical(unpack(pack(values, tight))[..], values)
@@ -10,6 +10,22 @@ pub proof fn values_come_back(values: [F64], tight: Bool) {
 
 pub proof fn patterns_come_back(patterns: [u64], tight: Bool) {
   claim unpack_bits(pack_bits(patterns, tight)) == patterns
+}
+
+pub proof fn ranges_come_back(
+  values: [F64],
+  patterns: [u64],
+  tight: Bool,
+  start: Size,
+  count: Size,
+) {
+  claim if start + count <= values.size {
+    identical(unpack_range(pack(values, tight), start, count)[..], values[start..start + count])
+  }
+
+  claim if start + count <= patterns.size {
+    unpack_range_bits(pack_bits(patterns, tight), start, count) == patterns[start..start + count]
+  }
 }
 
 // Tight packing never makes a list larger, and never shuts out an older copy for nothing.
@@ -40,6 +56,17 @@ pub proof fn a_changed_byte_is_refused(input: [u8], damaged: [u8], at: Size) {
   claim not (is_accepted(input) and is_accepted(damaged))
 
   floorpack.checksum_sees_a_changed_byte(input, damaged, at)
+}
+
+// Whatever is refused as a whole is refused for every range, so the rules above cover ranges too.
+pub fn no_range_is_read_from_refused_data(input: [u8], start: Int, count: Int) -> Bool {
+  claim result
+
+  _ = unpack_range(input, start, count) catch _ {
+    _ = unpack_range_bits(input, start, count) catch _ { return true }
+  }
+
+  is_accepted(input)
 }
 
 // Whether either call returns values for it.
