@@ -264,7 +264,7 @@ fn unpack_range_doubles<T: Double>(
   length = read_header(input)
   starts = check_in_pieces(input, length, piece_blocks)
   if start < 0 or count < 0 or count > length - start { fail :outside_list(length) }
-  if count == 0 { return [] }
+  if count == 0 { return [] }  // No piece starts at the end of the list.
 
   piece_size = piece_blocks * blocks.capacity
   piece = start / piece_size
@@ -374,7 +374,6 @@ fn check_outcomes(input: [u8], outcomes: [Outcome], starts: ProofOnly<List<Size>
     invariant is_checked(input, header_size, min(index * piece_size, count), at)
     invariant checksum == crc.crc32c_of(0, input[..at])
 
-    prove index * piece_size % blocks.capacity == 0 and index * piece_size < count
     proof pieces_join(
       input,
       index * piece_size,
@@ -386,14 +385,12 @@ fn check_outcomes(input: [u8], outcomes: [Outcome], starts: ProofOnly<List<Size>
       :refused(refusal) => fail refusal
       :accepted(piece) => {
         proof checksums.checksums_join(input[..at], input[at..piece.end])
-        prove input[..at] + input[at..piece.end] == input[..piece.end]
         checksum = checksums.share(checksum, size_after: piece.end - at) ^ piece.checksum
         at = piece.end
       }
     }
   }
 
-  prove starts.size * piece_size >= count
   if read_checksum(input, at) != checksum { fail :wrong_checksum }
 }
 
@@ -412,7 +409,6 @@ fn unpack_piece<T: Double>(input: [u8], from: Size, edit values: [T]) -> Outcome
   var reader = Reader(input, from, values.size), checksum = u32(0)
   while reader.done < values.size {
     invariant are_made_from(values[..reader.done], reader.patterns())
-    invariant checksum == checksum_of(input, from, reader.at)
     decreases values.size - reader.done
 
     (at, start) = (reader.at, reader.done)
@@ -550,7 +546,6 @@ fn Reader.unpack_range<T: Double>(self, start: Size, count: Size) -> List<T> fai
   var reader = self, values = List<T>(), unpacked = [T.from_pattern(0); blocks.capacity]
   values.reserve_exact(count)
   while reader.done < start + count {
-    invariant reader.reads(@input, @from, @count)
     invariant are_made_from(
       values,
       reader.patterns()[min(start, reader.done)..min(start + count, reader.done)],

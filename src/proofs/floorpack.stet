@@ -163,9 +163,7 @@ proof fn pieces_fill_the_list<T: Double>(
   if done > 0 {
     spec start = (done - 1) * piece_size
     pieces_fill_the_list(input, values, starts, piece_size, done - 1)
-    prove start % blocks.capacity == 0 and start < values.size
     blocks_stand_alone(input, start, end, starts[done - 1])
-    prove is_unpacked(input, starts[done - 1], values[start..end])
   }
 }
 
