@@ -26,11 +26,33 @@ fn main() -> u8 {
 | `pack(values, tight)` | Turns F64s into bytes. It can't fail. `tight` is off by default. |
 | `unpack(bytes, max_values)` | Returns the F64s, or fails with a `Refusal` if the bytes are truncated, malformed or damaged. |
 | `pack_bits(patterns, tight)`, `unpack_bits(bytes, max_values)` | The same, in the same format, for doubles held as u64 bit patterns. |
+| `unpack_range(bytes, start, count)`, `unpack_range_bits(bytes, start, count)` | Return just `count` values from position `start`, or fail with a `Refusal`. |
 
 - **NaNs.** Stet's F64 has only one NaN. If your doubles come from a file or another language, and their NaNs' signs or payloads matter, keep them as u64s and use the `_bits` calls.
 - **Untrusted input.** `max_values` is optional, and by default there's no limit. Twelve bytes can stand for 1,024 equal values, so pass it for a file from someone else. The checksum catches accidents, and not forgery.
 
 demo/main.stet is a program to start from: `stet build demo/main.stet -o tmp/demo && tmp/demo`.
+
+## One drawing out of a long list
+```stet
+drawing = floorpack.unpack_range(bytes, start: 19_999_000, count: 1000)
+patterns = floorpack.unpack_range_bits(bytes, start: 19_999_000, count: 1000)
+```
+
+Positions count from 0, and the data may be tight or not. A range that runs past the end, or has a negative start or count, is refused as `:outside_list(length)`, and never shortened. A count of 0 gives no values, at any start up to and including the length.
+
+**A thousand of twenty million typed dimensions take about 2 ms,** against 9 ms for them all. bench/ranges.stet tries the start, the middle and the end of the list. These are its median times, at the slowest of the three:
+
+| Values | A thousand, 4 cores | All, 4 cores | A thousand, 1 core | All, 1 core |
+|-|-:|-:|-:|-:|
+| Two decimal places, under 50 m | 1.8 ms | 9 ms | 6 ms | 30 ms |
+| The same, with 50% computed | 11 ms | 21 ms | 36 ms | 77 ms |
+| Moved once | 6 ms | 14 ms | 21 ms | 46 ms |
+| Moved once, with tight packing | 2.5 ms | 13 ms | 8 ms | 48 ms |
+| Random bits | 5 ms | 12 ms | 19 ms | 43 ms |
+
+- **Each call checks all of the data,** since one checksum covers it, and then unpacks only the blocks that the range is in. So damage anywhere refuses every range, and the time grows with the list. To show more than a few drawings, unpack one range that covers them.
+- **Memory** is 8 bytes for each value that you ask for, and none of that is set aside until the data and the range have been checked. So there's no `max_values`, but a count from someone else's file is yours to limit. The check itself takes under 100 bytes for each half million values in the list.
 
 ## Edited plans: tight packing
 Moving a wall adds one typed length to another, and 1.1 + 2.2 is 3.3000000000000003, which fails the check and costs ten bytes. Tight packing stores that as its decimal, 3.3, and its *drift*, which is one step from one double to the next. Nothing is rounded.
@@ -103,7 +125,7 @@ bench/shapes.stet packs one block of 1,024 values that's in the cache. "Before" 
   - More than 32 are about equally far off. With 33 markers of -9999 the lengths take 2,588 bytes, and a block that's half map coordinates stays at 41%.
   - They're too near to pay. A bit of width takes 128 bytes in a full block, so twelve lengths of 90 m are kept whole, but not thirteen.
   - They sway the sample. The power of ten is chosen first, from a sample that may include them. If 18 of the 32 sampled lengths are replaced by 999999999, the block gets too few decimal places and is stored raw, as it was before.
-- **Cores.** Packing over 4,096 values, or unpacking over 262,144, uses the cores that are idle. The bytes are the same on any number, and `STET_CORES` limits it. The threads' runtime adds about 1 MB to a program that had none.
+- **Cores.** Packing over 4,096 values, unpacking over 262,144, or taking a range from a list of over 524,288, uses the cores that are idle. The bytes are the same on any number, and `STET_CORES` limits it. The threads' runtime adds about 1 MB to a program that had none.
 - **Huge pages.** Over half of unpacking a long list is the system clearing memory for the result. So twenty million typed values in one list unpack only a little quicker than they pack on four cores. If they hardly vary, like ceiling heights, unpacking is the slower, at 12 ms against 8. It's also the slower with huge pages off, when the archive as one list takes 36 ms to save and 48 ms to reopen.
 - **Processors.** With only AVX2, it takes about a quarter longer. The arithmetic uses fused multiply-adds, so it will be much slower where those are emulated, as in JavaScript, Wasm and x86 before AVX2.
 - **Memory.** `pack`'s result has no spare capacity. Its bytes are held twice until the call returns.
@@ -120,10 +142,16 @@ bench/shapes.stet packs one block of 1,024 values that's in the cache. "Before" 
 - Valid data is refused once it's cut short, has bytes added at its end, or has any one byte changed.
 - No input makes a call panic or run forever.
 
-The claims are on those four calls in floorpack.stet, but for the bounds on one block, which are on `Packer.pack`, `Packer.put_smallest` and `tight.shrink`. The rules that compare calls are in proved.stet. The format that they refer to is `contents_of`, which rests on src/runs.stet and src/format/. The lemmas are in src/proofs/.
+**Proved,** for `unpack_range` and `unpack_range_bits`, on any data and with any start and count:
+- A range within a list that was packed is accepted, and has exactly the values that were packed at those positions.
+- Any other range of valid data is refused as outside the list, with its true length.
+- Data that's cut short, damaged or malformed, so that it can't be unpacked whole, is refused for every range.
+- No data, start or count makes a call panic or run forever.
+
+The claims are on those six calls in floorpack.stet, but for the bounds on one block, which are on `Packer.pack`, `Packer.put_smallest` and `tight.shrink`. The rules that compare calls are in proved.stet. The format that they refer to is `contents_of`, which rests on src/runs.stet and src/format/. The lemmas are in src/proofs/.
 
 **Where the proofs stop:**
-- They assume that memory doesn't run out. Valid data can ask for more than there is, unless you pass `max_values`.
+- They assume that memory doesn't run out. Valid data can ask for more than there is, unless you pass `max_values`, or ask for a range that fits.
 - They assume std's claims, such as its CRC-32C's, and that a parallel loop gives a plain loop's result. The scripts in test/ run the optimized code, with and without AVX-512, and give long damaged data to a build that uses several cores.
 - The format takes an integer's value from the decoder's own arithmetic. That this is the double nearest to the decimal is only tested. The round trip doesn't depend on it, but another program's reader would.
 - Damage to several bytes, or forgery, can leave valid data that has other values.
@@ -135,7 +163,8 @@ The claims are on those four calls in floorpack.stet, but for the bounds on one 
 - Usual blocks that gain nothing skip the search for far-off values.
 - Records such as (storey, x, y, width) shrink however many there are. A sample can still miss a few fields that have more places than the rest, and those are then kept whole.
 - The bytes are the same however a list is divided among cores, and have no spare capacity.
-- Which `Refusal` is given, and that it's the same on one core as on several.
+- Which `Refusal` damaged data gets, and that it's the same on one core as on several, and for a range as for the whole.
+- A range sets aside memory for just its own values, and a thousand of twenty million are quicker than them all. test/ranges.sh checks the time on one core, and slow/ranges.sh on several, which needs an idle machine.
 - Damaged data, or data that's over `max_values`, is refused before much memory is set aside for it.
 - Twenty million values pack and unpack within five seconds. test/edited.sh checks tight packing's time, and that unpacking is the quicker.
 - Unpacking is the quicker, except as "Huge pages" says above. test/quicker.sh checks that for lists of 4,000 and 50,000 values on one core. slow/quicker.sh checks several cores and one list of twenty million, but needs an idle machine, so CI doesn't run it.
