@@ -131,35 +131,41 @@ bench/shapes.stet packs one block of 1,024 values that's in the cache. "Before" 
 - **Memory.** `pack`'s result has no spare capacity. Its bytes are held twice until the call returns.
 
 ## What's proved and what's tested
-**Proved,** for `pack`, `unpack` and both `_bits` calls, with tight packing and without, in both versions, and on lists and data of any length:
-- Whatever is packed is accepted, and every value comes back bit for bit and in order.
+These hold for lists and data of any length, with tight packing and without, and for the `_bits` calls too.
+
+**Proved of packing:**
+- Whatever is packed can be unpacked, and every value comes back bit for bit and in order. A NaN's sign and payload need the `_bits` calls at both ends.
 - No block grows by more than a byte, and the whole by no more than a byte for each block and 16 besides.
-- Without tight packing, the data is in version 1. With it, the bytes are either the same, or fewer and in version 2. That holds because each call compares the two.
-- The step that tries drifts either leaves the block that it's given as it is, or replaces it with a strictly smaller one of the same values.
-- Given its power of ten and which values passed the check, a block before that step is no larger than a raw one, than with no passing value kept whole, or than with the 1 to 32 that are outside any range kept whole, at ten bytes each.
-- Data is accepted exactly when it follows the format and has at most `max_values` values, and the values returned are those that the format gives.
-- Data is never accepted unless its last four bytes are the checksum of the rest.
+- Without tight packing, the data is in version 1. With it, the bytes are either the same, or fewer and in version 2. Each tight call packs both ways and compares them.
+
+**Proved of unpacking:**
+- Data is accepted exactly when it follows the format, ends with the right checksum and has at most `max_values` values. You then get the values that the format gives.
 - Valid data is refused once it's cut short, has bytes added at its end, or has any one byte changed.
-- No input makes a call panic or run forever.
 
-**Proved,** for `unpack_range` and `unpack_range_bits`, on any data and with any start and count:
-- A range within a list that was packed is accepted, and has exactly the values that were packed at those positions.
-- Any other range of valid data is refused as outside the list, with its true length.
-- Data that's cut short, damaged or malformed, so that it can't be unpacked whole, is refused for every range.
-- No data, start or count makes a call panic or run forever.
+**Proved of ranges:**
+- A range that's within the list is accepted, and has exactly the values that were packed at those positions.
+- A range that isn't within the list is refused as `:outside_list`, with the true length, if the data is valid.
+- If the data is too damaged or malformed to unpack whole, every range of it is refused.
 
-The claims are on those six calls in floorpack.stet, but for the bounds on one block, which are on `Packer.pack`, `Packer.put_smallest` and `tight.shrink`. The rules that compare calls are in proved.stet. The format that they refer to is `contents_of`, which rests on src/runs.stet and src/format/. The lemmas are in src/proofs/.
+**Proved of every call:** No values, data, start or count make it panic or run forever.
+
+**Proved of two steps in packing a block:**
+- Far-off values. The block is no larger than it would be with any 1 to 32 of its lowest and highest values kept whole, at ten bytes each. That takes its power of ten as given, and which values passed the check.
+- Drifts. Tight packing either leaves the block as it is, or replaces it with a smaller one of the same values.
+
+The claims are on the six calls in floorpack.stet, and the rules that compare calls are in proved.stet. Those about one block are on `Packer.pack`, `Packer.put_smallest` and `tight.shrink`. "The format" is `contents_of`, which rests on src/runs.stet and src/format/. The lemmas are in src/proofs/.
 
 **Where the proofs stop:**
+- They don't show that anything shrinks. That the packed bytes keep what those two steps save is only tested, as is the choice of a power of ten. A poor choice only costs space, but one marker in the sample can cause it, and add 2 KB to a block that has many awkward values.
+- Damage to several bytes, or forgery, can leave valid data that has other values.
 - They assume that memory doesn't run out. Valid data can ask for more than there is, unless you pass `max_values`, or ask for a range that fits.
 - They assume std's claims, such as its CRC-32C's, and that a parallel loop gives a plain loop's result. The scripts in test/ run the optimized code, with and without AVX-512, and give long damaged data to a build that uses several cores.
 - The format takes an integer's value from the decoder's own arithmetic. That this is the double nearest to the decimal is only tested. The round trip doesn't depend on it, but another program's reader would.
-- Damage to several bytes, or forgery, can leave valid data that has other values.
 
 **Only tested:**
 - A typical block shrinks to under a quarter. A packer whose check failed every value would meet all of the claims, so the bytes are compared with a plain writer's, and pinned for twenty million values of each of five kinds.
 - Tight packing gains anything, chooses a good power of ten, and keeps its bound of k + 1 bits and 48 bytes. The plain writer tries every k at the block's power of ten. It also checks that a block that doesn't gain has the same bytes as without the option.
-- Which choice of far-off values is taken in a tie, and that a block with none is no wider than its values need. The plain writer tries every choice of lowest and highest values.
+- A block is no larger than it would be with no far-off value kept whole, and a tie goes to the choice that keeps fewer whole. The plain writer tries every choice of lowest and highest values.
 - Usual blocks that gain nothing skip the search for far-off values.
 - Records such as (storey, x, y, width) shrink however many there are. A sample can still miss a few fields that have more places than the rest, and those are then kept whole.
 - The bytes are the same however a list is divided among cores, and have no spare capacity.
@@ -169,4 +175,4 @@ The claims are on those six calls in floorpack.stet, but for the bounds on one b
 - Twenty million values pack and unpack within five seconds. test/edited.sh checks tight packing's time, and that unpacking is the quicker.
 - Unpacking is the quicker, except as "Huge pages" says above. test/quicker.sh checks that for lists of 4,000 and 50,000 values on one core. slow/quicker.sh checks several cores and one list of twenty million, but needs an idle machine, so CI doesn't run it.
 
-**Checked at run time:** Only that a tight list is smaller than a plain one, which is how its version is chosen. A build keeps a few guards, which the proofs show can't fail.
+**Checked at run time:** Tight packing compares sizes, for each block and for the whole list, and keeps the smaller. A build keeps a few guards, which the proofs show can't fail.
