@@ -11,6 +11,12 @@ fn lengths(origin: Int = 0) -> List<F64> {
 
 fn lengths_after(first: [F64]) -> List<F64> { first + lengths()[first.size..] }
 
+// Returns the values with `odd` at `count` positions, which are ten apart.
+fn with_every_tenth(take values: List<F64>, odd: F64, count: Int, first: Int = 0) -> List<F64> {
+  for i in 0..count { values[first + 10 * i] = odd }
+  values
+}
+
 // Also checks that both calls write the same bytes, and that every value comes back.
 fn packed_size(values: [F64]) -> Int {
   patterns = values.map(value => value.bits())
@@ -18,6 +24,14 @@ fn packed_size(values: [F64]) -> Int {
   expect floorpack.pack_bits(patterns) == bytes
   expect floorpack.unpack_bits(bytes) == patterns
   bytes.size
+}
+
+// Also checks that tight packing is no larger, and that every value comes back from it.
+fn size_both_ways(values: [F64]) -> Int {
+  (size, tight) = (packed_size(values), floorpack.pack(values, tight: true))
+  expect tight.size <= size
+  expect floorpack.unpack_bits(tight) == values.map(value => value.bits())
+  size
 }
 
 // Returns the positions of the values that are kept whole, in a list of one scaled block.
@@ -47,6 +61,22 @@ test "32 far-off values are kept whole, and awkward ones don't count toward them
   expect packed_size(lengths_after([-9999.0; 32])) == 2012
   expect packed_size(lengths_after([-9999.0, -0.0].repeat(32))) == 2012 + 320
   expect packed_size(lengths_after([-9999.0; 33])) == 2588
+}
+
+test "a marker that occurs more than 32 times still costs ten bytes each time" {
+  expect size_both_ways(with_every_tenth(lengths(), marker, 33)) == 2022
+  expect size_both_ways(with_every_tenth(lengths(), marker, 100)) == 2692
+}
+
+test "so does a low one, while that pays" {
+  expect size_both_ways(with_every_tenth(lengths(), -9999.0, 33)) == 2022
+  expect size_both_ways(with_every_tenth(lengths(), -9999.0, 100)) == 2588
+}
+
+test "markers at both ends don't count toward the 32" {
+  var values = with_every_tenth(with_every_tenth(lengths(), marker, 40), -9999.0, 40, first: 1)
+  values[1023] = 531200.25
+  expect size_both_ways(values) == 2502
 }
 
 test "values are kept whole only while that pays" {
