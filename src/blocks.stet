@@ -90,7 +90,8 @@ inline fn Packer.put_smallest<T: Double>(
 }
 
 // Whether a block of this size is no larger than a raw one, than one that only keeps whole the
-// values that fail the check, or than one that also keeps whole up to 32 that are outside any span.
+// values that fail the check, or than one that also keeps whole all that are outside any span.
+// There may be up to 32 of those, besides a lowest or highest value that has more than 32 copies.
 spec fn is_smallest(size: Int, count: Count, wholes: Wholes, checked: Summary) -> Bool {
   opaque
 
@@ -99,8 +100,9 @@ spec fn is_smallest(size: Int, count: Count, wholes: Wholes, checked: Summary) -
   size <= raw_size(count)
     and size <= scaled_size(count, checked.width(), checked.awkward_count)
     and every span: Span {
-      far_count = span.outlier_count(wholes.numbers[..64 * count.ceil_div(64)])
-      if 1 <= far_count <= 32 {
+      numbers = wholes.numbers[..64 * count.ceil_div(64)]
+      far_count = span.outlier_count(numbers)
+      if far_count >= 1 and far_count - span.marker_count(numbers, checked) <= 32 {
         size <= scaled_size(count, span.width(), checked.awkward_count) + 10 * far_count
       }
     }

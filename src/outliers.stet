@@ -31,6 +31,14 @@ pub spec fn Span.outlier_count(self, wholes: [F64]) -> Int {
   count_below(wholes, @low) + count_above(wholes, @high)
 }
 
+// How many of its outliers are copies of a lowest or highest integer that has more than 32.
+pub spec fn Span.marker_count(self, wholes: [F64], summary: Summary) -> Int {
+  if @low < summary.smallest or @high > summary.largest { return 0 }
+  lows = if @low > summary.smallest { count_below(wholes, summary.smallest + 1) } else { 0 }
+  highs = if @high < summary.largest { count_above(wholes, summary.largest - 1) } else { 0 }
+  (if lows > 32 { lows } else { 0 }) + if highs > 32 { highs } else { 0 }
+}
+
 // The offsets of `count` values, and a patch for each outlier, have to take fewer than `bytes`.
 pub data Budget {
   count: Int where 1 <= it <= capacity,

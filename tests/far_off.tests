@@ -127,6 +127,18 @@ test "up to 32 far-off values cost at most ten bytes each" (seed: u32) {
   expect packed_size(values) <= usual_size + 10 * far_count
 }
 
+test "the highest or lowest value costs at most ten bytes each time, however often" (seed: u32) {
+  var rng = random.new(seed)
+  (count, spread) = (rng.between(1, 1024), rng.between(1, 1 << rng.below(20)))
+  var values = List.filled_by(count, _ => F64(rng.below(spread)))
+  width = u64(spread - 1).bit_width()
+
+  far = F64([1, -1][rng.below(2)] * (spread + rng.below(1 << rng.below(45))))
+  for _ in 0..rng.below(1 << rng.below(12)) { values[rng.below(count)] = far }
+  offsets_size = 32 * (count.ceil_div(4) * width).ceil_div(64)
+  expect packed_size(values) <= 16 + 12 + offsets_size + 10 * values.count(value => value == far)
+}
+
 test "no choice of values to keep whole makes a short block smaller" (seed: u32) {
   var rng = random.new(seed)
   count = rng.between(1, 10)

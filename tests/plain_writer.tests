@@ -5,7 +5,7 @@
 import crc
 import floorpack
 import random
-import ./samples { any_run, drifted_run, run_with_tails }
+import ./samples { any_run, drifted_run, run_with_markers, run_with_tails }
 
 // An integer is none if its value is kept whole.
 type Scaled { integers: List<Int?>, base: Int, width: Int, awkward_count: Int }
@@ -31,7 +31,15 @@ fn scaled_from(take integers: List<Int?>) -> Scaled {
 
 fn word_count(count: Int, width: Int) -> Int { (count.ceil_div(4) * width).ceil_div(64) * 4 }
 
-// Tries every way to keep up to 32 of the lowest and highest values whole, with the fewest first.
+// Returns the ways to keep values whole at one end, as how many there are, and how many of those
+// count toward the 32. The outermost value has this many copies.
+fn choices_at_end(copies: Int) -> List<(Int, Int)> {
+  few = List.filled_by(33, count => (count, count))
+  if copies > 32 { few + List.filled_by(33, count => (copies + count, count)) } else { few }
+}
+
+// Tries every way to keep the lowest and highest values whole. Of those that tie, it takes the one
+// with the fewest, and then with the fewest low ones.
 fn keep_far_values_whole(scaled: Scaled) -> Scaled {
   var ranked = List<(Int, Int)>()
   for position, integer in scaled.integers {
@@ -39,13 +47,18 @@ fn keep_far_values_whole(scaled: Scaled) -> Scaled {
   }
 
   ranked.sort()
-  var best = (0, 0), best_size = Int.max_value()
-  for kept in 0..min(33, ranked.size) {
-    for low in 0..=kept {
-      high = kept - low
+  low_choices = choices_at_end(ranked.count(((integer, _)) => integer == ranked[0].0))
+  high_choices =
+    choices_at_end(ranked.count(((integer, _)) => integer == ranked[ranked.size - 1].0))
+  var best = (0, 0), best_rank = (Int.max_value(), 0, 0)
+  for (low, low_counted) in low_choices {
+    for (high, high_counted) in high_choices {
+      if low_counted + high_counted > 32 or low + high >= ranked.size { continue }
       width = u64(ranked[ranked.size - 1 - high].0 - ranked[low].0).bit_width()
-      size = 8 * word_count(scaled.integers.size, width) + 10 * kept
-      if size < best_size { (best, best_size) = ((low, high), size) }
+      size = 8 * word_count(scaled.integers.size, width) + 10 * (low + high)
+      if (size, low + high, low) < best_rank {
+        (best, best_rank) = ((low, high), (size, low + high, low))
+      }
     }
   }
 
@@ -160,6 +173,11 @@ test "both writers keep the same far-off values whole in a full block, and one a
   compare_writers(run_with_tails(edit rng, 1024) + run_with_tails(edit rng, rng.between(1, 1024)))
 }
 
+test "both writers keep the same markers whole, however often they occur" (seed: u32) {
+  var rng = random.new(seed)
+  compare_writers(run_with_markers(edit rng, [1024, rng.between(34, 1024)][rng.below(2)]))
+}
+
 test "both writers agree on the walls of a flat" {
   walls = [4.25, 3.6, 0.9, 2.1, 5.75, 3.05, 1.2, 0.12, 2.85, 6.4, 0.762, 1.65].repeat(100)
   others = [F64(4.25).hypot(3.6), 0.1 + 0.2, -0.0, F64.nan()]
@@ -226,4 +244,9 @@ test "tight packing keeps its bound in a short block" (seed: u32) {
 test "tight packing keeps its bound in a full block, and one after it" (seed: u32) {
   var rng = random.new(seed)
   compare_tight_writers(drifted_run(edit rng, 1024) + drifted_run(edit rng, rng.between(1, 1024)))
+}
+
+test "tight packing keeps its bound among markers" (seed: u32) {
+  var rng = random.new(seed)
+  compare_tight_writers(run_with_markers(edit rng, [1024, rng.between(34, 1024)][rng.below(2)]))
 }

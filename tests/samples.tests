@@ -57,6 +57,30 @@ pub fn run_with_tails(edit rng: random.Rng, count: Size) -> List<u64> {
   })
 }
 
+// Returns decimals with up to 36 far-off values, and a marker at either end or both. A marker may
+// be near or far, and often occurs about 32 times. A random share of one's copies may have drifted.
+pub fn run_with_markers(edit rng: random.Rng, count: Size) -> List<u64> {
+  require count > 0
+
+  (spread, places) = (rng.between(1, 1 << rng.below(16)), rng.below(4))
+  var integers = List.filled_by(count, _ => rng.below(spread))
+  reach = spread << rng.below(1 << rng.below(5))
+  for _ in 0..rng.below([1, 4, 37][rng.below(3)]) {
+    integers[rng.below(count)] = rng.between(-reach, spread + reach)
+  }
+
+  var patterns = integers.map(integer => F64.from_decimal(integer, -places).bits())
+  for sign in [1, -1] {
+    marker = F64.from_decimal(sign * ((spread + reach) << rng.below(1 << rng.below(5))), -places)
+    (drifted_share, steps) = ([0.0, 0.0, 0.5][rng.below(3)], u64(1) << rng.below(4))
+    for _ in 0..[0, rng.between(30, 40), rng.below(100), rng.below(count)][rng.below(4)] {
+      patterns[rng.below(count)] = marker.bits() + if rng.chance(drifted_share) { steps } else { 0 }
+    }
+  }
+
+  patterns
+}
+
 // Returns either kind of run, after a random share of its values have drifted. The drifts may be
 // of one size or many, and are often just at the edge of a width.
 pub fn drifted_run(edit rng: random.Rng, count: Size) -> List<u64> {
