@@ -1,7 +1,7 @@
 # Notes
 
 ## Open questions
-- Should a range be refused when the damage is elsewhere in the list? The ticket doesn't say, so rule 3 stands and it is. There's only one checksum, so a range has to read all of the data anyway to know that its own values are right. Its time therefore grows with the list, and only a new format could change that.
+- Should a marker that occurs 32 times or fewer count toward the 32 far-off values? The ticket only exempts one that occurs more often, and keeps the limit for the rest, so it does count. But it also says that a marker costs at most ten bytes however often it occurs, and the two disagree once a block has more than 32 far-off values in all. The lengths with 20 markers of 999999999 and 20 of -9999 take 2,788 bytes, and would take 2,092. So rule 15 is measured against a block that keeps no other passing value whole. Measuring it against the same block without the marker would need the limit to go.
 
 ## Rules that must always hold
 1. Every value that I pack comes back bit for bit and in order, including negative zero, infinities, NaNs and any drift. An F64 has only one NaN, and the `_bits` calls keep every NaN's sign and payload.
@@ -18,11 +18,12 @@
 12. A range has exactly the values that I packed at those positions, with tight packing or without. One that runs past the end is refused with the list's length, and never shortened.
 13. A range sets aside memory for the values that I asked for, and not for the rest of the list.
 14. Getting a thousand of twenty million typed dimensions is quicker than unpacking them all, wherever the thousand are.
+15. A marker that's the highest or lowest passing value of its block costs me at most ten bytes each time that it occurs, at the block's power of ten, however often that is.
 
 ## Other rules
-- At the power of ten chosen for it, a block of any length is no larger than it would be with any choice of up to 32 of its passing values kept whole, including none. Values that fail the check don't count toward the 32, and size means stored bytes, with padding.
+- At the power of ten chosen for it, a block of any length is no larger than it would be with any choice of up to 32 of its passing values kept whole, including none. Values that fail the check don't count toward the 32. Nor do the copies of the highest or the lowest passing value, or both, if it occurs more than 32 times. Size means stored bytes, with padding.
 - Of two choices that tie, the one that keeps fewer values whole is taken. If they keep as many, it's the one that keeps fewer low values.
-- No more than 32 passing values are kept whole in a block, though more would be allowed.
+- No more than 32 other passing values are kept whole in a block, though the format would allow more.
 - A block is stored raw only if it's still no smaller after that choice.
 - A value's decimal is what the decoder restores from its rounded integer, and its drift is the number of steps from one double to the next between the two.
 - Negative zero, infinities, NaNs, values whose rounded integer is 2^51 or more in size, and leftovers whose decimal is zero are never given a drift. They stay whole.

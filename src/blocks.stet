@@ -15,6 +15,7 @@ part format/blocks, proofs/blocks, proofs/narrowing, proofs/patches
 import cpu/simd512
 import ./decimals { Integer, Places, Restorer, Summary, Wholes }
 import ./doubles { Double, are_made_from, patterns_in }
+import ./markers
 import ./offsets { Width }
 import ./outliers { Budget, Span, patch_size }
 
@@ -102,7 +103,7 @@ spec fn is_smallest(size: Int, count: Count, wholes: Wholes, checked: Summary) -
     and every span: Span {
       numbers = wholes.numbers[..64 * count.ceil_div(64)]
       far_count = span.outlier_count(numbers)
-      if far_count >= 1 and far_count - span.marker_count(numbers, checked) <= 32 {
+      if far_count - markers.copies_outside(span, numbers, checked) <= 32 {
         size <= scaled_size(count, span.width(), checked.awkward_count) + 10 * far_count
       }
     }
@@ -126,7 +127,7 @@ inline fn Packer.mark_outliers<T: Double>(
   size = stored_size(count, summary)
   budget = Budget { count, bytes: size - scaled_size(count, 0, summary.awkward_count) }
   span =
-    outliers.choose_span(@wholes.numbers[..count.round_up(64)], summary, budget) else return summary
+    markers.choose_span(@wholes.numbers[..count.round_up(64)], summary, budget) else return summary
   narrowed = @wholes.narrow(count, span.low, span.high)
   proof outliers_are_marked(old @wholes, @wholes, span, count, count.ceil_div(64))
   narrowed

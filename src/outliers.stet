@@ -5,7 +5,7 @@
 part proofs/outliers
 
 import cpu/simd512
-import ./decimals { Integer, Summary, capacity }
+import ./decimals { Integer, capacity }
 import ./extremes { End, count_above, count_below }
 import ./offsets { Width }
 
@@ -13,7 +13,7 @@ import ./offsets { Width }
 pub const patch_size = 10
 
 // Each end has one more integer than this, to be the first that stays.
-const max_outliers = extremes.count - 1
+pub const max_outliers = extremes.count - 1
 
 // The wholes are padded with NaN to whole groups, and a row of them is tested at once.
 const group_size = 64
@@ -31,26 +31,19 @@ pub spec fn Span.outlier_count(self, wholes: [F64]) -> Int {
   count_below(wholes, @low) + count_above(wholes, @high)
 }
 
-// How many of its outliers are copies of a lowest or highest integer that has more than 32.
-pub spec fn Span.marker_count(self, wholes: [F64], summary: Summary) -> Int {
-  if @low < summary.smallest or @high > summary.largest { return 0 }
-  lows = if @low > summary.smallest { count_below(wholes, summary.smallest + 1) } else { 0 }
-  highs = if @high < summary.largest { count_above(wholes, summary.largest - 1) } else { 0 }
-  (if lows > 32 { lows } else { 0 }) + if highs > 32 { highs } else { 0 }
-}
-
 // The offsets of `count` values, and a patch for each outlier, have to take fewer than `bytes`.
 pub data Budget {
   count: Int where 1 <= it <= capacity,
   bytes: Int where -8 * capacity <= it <= 8 * capacity,
+  most: Int where 0 <= it <= 3 * capacity = max_outliers,
 }
 
-fn Budget.cost(self, width: Width, outlier_count: Size) -> Int {
+pub fn Budget.cost(self, width: Width, outlier_count: Size) -> Int {
   offsets.packed_size(@count, width) + outlier_count * patch_size
 }
 
 fn Budget.affords(self, width: Width, outlier_count: Size) -> Bool {
-  outlier_count <= max_outliers and @cost(width, outlier_count) < @bytes
+  outlier_count <= @most and @cost(width, outlier_count) < @bytes
 }
 
 // Returns the greatest width that's within the budget along with this many outliers.
@@ -59,7 +52,7 @@ fn Budget.widest(self, outlier_count: Size) -> Width? {
     @affords(width, outlier_count) == (result is some(widest) and width <= widest)
   }
 
-  if outlier_count > max_outliers { return none }
+  if outlier_count > @most { return none }
   offsets.widest(@count, try Size.of(@bytes - 1 - outlier_count * patch_size))
 }
 
@@ -73,38 +66,39 @@ spec fn cost_of(choice: Span?, wholes: [F64], budget: Budget) -> Int {
   offsets.packed_size(budget.count, span.width()) + patch_size * span.outlier_count(wholes)
 }
 
-// Whether each span with from one to `most` outliers costs at least this many bytes.
+// Whether each span with up to `most` outliers costs at least this many bytes.
 spec fn none_is_under(bytes: Int, wholes: [F64], budget: Budget, most: Int) -> Bool {
   every span: Span {
-    if 1 <= span.outlier_count(wholes) <= most { cost_of(span, wholes, budget) >= bytes }
+    if span.outlier_count(wholes) <= most { cost_of(span, wholes, budget) >= bytes }
   }
 }
 
 // Returns the span that costs least, or none if none is within the budget. Of those that tie, it
-// has the fewest outliers, and then the fewest low ones.
-pub inline fn choose_span(wholes: [F64], summary: Summary, budget: Budget) -> Span? {
+// has the fewest outliers, and then the fewest low ones. `bounds` is where the wholes are, and is
+// only a hint.
+pub inline fn choose_span(wholes: [F64], bounds: Span, budget: Budget) -> Span? {
   require wholes.size <= capacity, wholes.size % group_size == 0
   proved require extremes.are_wholes(wholes)
 
   claim never panics
   claim is_cheapest(result, wholes, budget)
 
-  if not might_gain(wholes, summary, budget) { return none }
+  if not might_gain(wholes, bounds, budget) { return none }
   cheapest_span(wholes, budget)
 }
 
 // Rules out most blocks that would gain nothing, often from a part of their values. If the widest
 // span that could pay has too many outliers, only a narrower one could pay for those, and so on.
-simd fn might_gain(wholes: [F64], summary: Summary, budget: Budget) -> Bool {
-  claim result or none_is_under(budget.bytes, wholes, budget, max_outliers)
+pub simd fn might_gain(wholes: [F64], bounds: Span, budget: Budget) -> Bool {
+  claim result or none_is_under(budget.bytes, wholes, budget, budget.most)
 
   simd512.enable()
-  var fewest = 1
+  var fewest = 0
   while budget.widest(fewest) is some(width) {
     invariant none_is_under(budget.bytes, wholes, budget, fewest - 1)
-    decreases max_outliers - fewest
+    decreases budget.most - fewest
 
-    fewest = rule_out(wholes, summary, budget, width) else return true
+    fewest = rule_out(wholes, bounds, budget, width) else return true
   }
 
   false
@@ -116,13 +110,13 @@ simd fn might_gain(wholes: [F64], summary: Summary, budget: Budget) -> Bool {
 // It moves up from the smallest integer in steps. A span that starts within a step leaves out all
 // that's below the step, and all that's out of reach from its top. One step is enough if the values
 // are evenly spread.
-inline fn rule_out(wholes: [F64], summary: Summary, budget: Budget, width: Width) -> Size? {
+inline fn rule_out(wholes: [F64], bounds: Span, budget: Budget, width: Width) -> Size? {
   claim if result is some(count) {
     spans_need(wholes, width, count) and not budget.affords(width, count)
   }
 
-  length = 1 << width
-  var start = summary.smallest, step = (summary.largest - summary.smallest - length) / 2 + 1
+  (length, enough) = (1 << width, min(budget.most, budget.bytes / patch_size))
+  var start = bounds.low, step = (bounds.high - bounds.low - length) / 2 + 1
   var below = 0, fewest = capacity
   for taken in 0..max_steps {
     invariant step.abs() <= 1 << 52 and start.abs() <= (taken + 1) * (1 << 52)
@@ -136,14 +130,14 @@ inline fn rule_out(wholes: [F64], summary: Summary, budget: Budget, width: Width
     end = start + step
     top = end + length - 2
     proof one_tail_is_outside(wholes, width, end, top)
-    outside = below + count_enough(wholes, whole => whole > F64(top))
+    outside = below + count_enough(wholes, enough, whole => whole > F64(top))
     if budget.affords(width, outside) {
       step = step.ceil_div(2)
       continue
     }
 
     (start, fewest) = (end, min(fewest, outside))
-    below = count_enough(wholes, whole => whole < F64(end))
+    below = count_enough(wholes, enough, whole => whole < F64(end))
     if not budget.affords(width, below) { return min(fewest, below) }
   }
 
@@ -151,13 +145,13 @@ inline fn rule_out(wholes: [F64], summary: Summary, budget: Budget, width: Width
 }
 
 // Counts the wholes that pass a test, but may stop once there are too many to keep whole.
-inline fn count_enough(wholes: [F64], is_counted: fn(F64) -> Bool) -> Size {
+inline fn count_enough(wholes: [F64], enough: Int, is_counted: fn(F64) -> Bool) -> Size {
   claim result <= wholes.count(is_counted)
 
   var total = 0
   for index in 0..wholes.size / group_size {
     total += count_in_group(wholes.chunk(index, group_size), is_counted)
-    if total > max_outliers { break }
+    if total > enough { break }
   }
 
   total
@@ -194,7 +188,7 @@ fn cheapest_span(wholes: [F64], budget: Budget) -> Span? {
 
   (lows, highs) = extremes.find(wholes)
   var best: Span? = none, to_beat = budget
-  for outlier_count in 1..max_outliers + 1 {
+  for outlier_count in 0..max_outliers + 1 {
     invariant to_beat.count == budget.count
       and cost_of(best, wholes, budget) <= to_beat.bytes <= budget.bytes
     invariant best is none or to_beat.bytes < budget.bytes

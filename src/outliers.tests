@@ -4,7 +4,8 @@ fn is_searched(count: Size, integer_at: fn(Int) -> Int) -> Bool {
   var wholes = Wholes()
   summary = wholes.scale(List.filled_by(count, i => F64(integer_at(i))), 0, upcoming: [])
   budget = Budget { count, bytes: offsets.packed_size(count, summary.width()) }
-  might_gain(wholes.numbers[..count.round_up(group_size)], summary, budget)
+  bounds = Span { low: summary.smallest, high: summary.largest }
+  might_gain(wholes.numbers[..count.round_up(group_size)], bounds, budget)
 }
 
 // The bytes would be the same if they were, so no other test would notice.

@@ -6,7 +6,7 @@ import ./blocks { Packer, capacity }
 import ./decimals { Drift, Places }
 import ./doubles { Double, patterns_in }
 import ./drifts { Width }
-import ./outliers { patch_size }
+import ./outliers { max_outliers, patch_size }
 
 // The output ends with the values' block, from the byte `start`. This replaces that with a drifted
 // block at these places, if any width of drift makes one that's smaller.
@@ -34,8 +34,10 @@ pub simd fn shrink<T: Double>(
   }
 
   // Wider drifts leave the offsets no fewer integers to span, so they can't make up for a greater
-  // overhead. Narrower ones can, if the values that they leave whole are far off.
-  for width in reverse 0..cheapest + 1 {
+  // overhead, unless they complete a marker. Narrower ones can, if the values that they leave whole
+  // are far off.
+  widest = if splits_marker(values, measured, cheapest) { drifts.max_width } else { cheapest }
+  for width in reverse 0..widest + 1 {
     if overheads[width] >= output.size - start { continue }
     block = drifts.pack(edit packer, values, places, measured, width)
     if block.size < output.size - start {
@@ -58,4 +60,41 @@ inline fn overhead(measured: [Drift], width: Width) -> Int {
 
   drifts.prefix_size(measured.size, width)
     + patch_size * measured.count(drift => not drifts.fits(drift, width))
+}
+
+// Whether the lowest or highest decimal at this width has enough copies to be a marker
+// (markers.stet), but only with those whose drifts don't fit.
+simd fn splits_marker<T: Double>(values: [T], measured: [Drift], width: Width) -> Bool {
+  require measured.size == values.size <= capacity
+
+  simd512.enable()
+  if measured.count(drift => (drift != decimals.too_far) & (not drifts.fits(drift, width))) == 0 {
+    return false
+  }
+
+  var low = Int.max_value(), high = Int.min_value()
+  for i in 0..values.size {
+    (key, fits) = (decimal_key(values[i], measured[i]), drifts.fits(measured[i], width))
+    low = min(low, if fits { key } else { Int.max_value() })
+    high = max(high, if fits { key } else { Int.min_value() })
+  }
+
+  for end in [low, high] {
+    var copies = 0, fitting = 0
+    for i in 0..values.size {
+      is_copy = decimal_key(values[i], measured[i]) == end
+      copies += Int(is_copy)
+      fitting += Int(is_copy & drifts.fits(measured[i], width))
+    }
+
+    if fitting <= max_outliers < copies { return true }
+  }
+
+  false
+}
+
+// An integer that's in the same order as the value's decimal, which is faster to compare.
+inline fn decimal_key<T: Double>(value: T, drift: Drift) -> Int {
+  bits = Int.wrap(value.pattern() -% u64.wrap(drift))
+  bits ^ ((bits >> 63) & Int.max_value())
 }

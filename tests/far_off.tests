@@ -60,7 +60,15 @@ test "far-off values can be high and low, and among awkward ones" {
 test "32 far-off values are kept whole, and awkward ones don't count toward them" {
   expect packed_size(lengths_after([-9999.0; 32])) == 2012
   expect packed_size(lengths_after([-9999.0, -0.0].repeat(32))) == 2012 + 320
-  expect packed_size(lengths_after([-9999.0; 33])) == 2588
+}
+
+test "32 is the limit for far-off values that aren't copies of one marker" {
+  below = List.filled_by(33, i => -9999.0 + F64(i))
+  expect packed_size(lengths_after(below[..32])) == 2012
+  expect packed_size(lengths_after(below)) == 2588
+  expect packed_size(lengths_after([marker; 33] + below[..32])) == 2012 + 330
+  expect packed_size(lengths_after([marker; 33] + below)) == 2588 + 330
+  expect packed_size(lengths_after([marker; 32] + below[..1])) == 2588 + 320
 }
 
 test "a marker that occurs more than 32 times still costs ten bytes each time" {

@@ -65,6 +65,14 @@ test "any number of far-off values that drifted further cost ten bytes each" {
   expect tight_size([far; 60] + moved_lengths()[60..]) == tight_size(moved_lengths()) + 600
 }
 
+test "a marker's copies count together, though only some have drifted" {
+  sign = each(1.0, -1.0)
+  marker = sign * 999_999_999.0
+  others = List.filled_by(20, i => -sign * (9999.0 + F64(i)))
+  values = others + [marker; 20] + [stepped(marker, 1); 20] + lengths()[60..]
+  expect tight_size(values) == 1692 + 600 + 2 + 256
+}
+
 test "leftovers near zero, and values just too large to scale, don't widen a block" {
   odd = each(F64.from_bits(1), -F64.from_bits(1), -0.0, F64(1 << 51), -F64(1 << 51) + 0.5)
   eastings = List.filled_by(1024, i => stepped(F64(531_200_000 + i % 64), 7))
