@@ -9,6 +9,8 @@ fn lengths(origin: Int = 0) -> List<F64> {
   List.filled_by(1024, i => F64.from_decimal(origin + 137 * i % 5000, -2))
 }
 
+fn moved_lengths() -> List<F64> { lengths().map(length => length + 1.35) }
+
 fn lengths_after(first: [F64]) -> List<F64> { first + lengths()[first.size..] }
 
 // Returns the values with `odd` at `count` positions, which are ten apart.
@@ -48,6 +50,17 @@ test "one far-off value costs ten bytes, wherever it is" {
   for i in 0..values.size {
     usual = replace(edit values[i], far)
     expect packed_size(values) == 1702
+    values[i] = usual
+  }
+}
+
+test "one marker costs at most ten bytes in an edited plan too, wherever it is" {
+  set_time_limit(120s)
+  var values = moved_lengths()
+  expect size_both_ways(values) == 4432
+  for i in 0..values.size {
+    usual = replace(edit values[i], marker)
+    expect size_both_ways(values) <= 4442
     values[i] = usual
   }
 }
