@@ -148,6 +148,32 @@ test "up to 32 far-off values cost at most ten bytes each" (seed: u32) {
   expect packed_size(values) <= usual_size + 10 * far_count
 }
 
+// This doesn't take the power of ten from the package, so it fails if they sway that.
+test "far-off values cost ten bytes each at the places that were typed, in an edited plan too" (
+  seed: u32,
+) {
+  var rng = random.new(seed)
+  (places, width, drifted_share) = (rng.below(5), rng.between(8, 20), 0.4 * rng.float())
+  var values = List.filled_by(1024, _ => F64.from_decimal(rng.between(1, 1 << width), -places))
+  var patch_count = 0
+  for edit value in values {
+    if not rng.chance(drifted_share) { continue }
+    value = F64.from_bits(value.bits() + 1)
+    patch_count += 1
+  }
+
+  // They're either one marker, or up to 32 values of any size.
+  reach = 1 << rng.between(width + 1, 48)
+  is_marker = rng.chance(0.5)
+  for _ in 0..rng.between(1, if is_marker { 100 } else { 32 }) {
+    far = if is_marker { reach } else { rng.between(-reach, reach) }
+    values[rng.below(1024)] = F64.from_decimal(far, -places)
+    patch_count += 1
+  }
+
+  expect packed_size(values) <= 16 + 12 + 128 * width + 10 * patch_count
+}
+
 test "the highest or lowest value costs at most ten bytes each time, however often" (seed: u32) {
   var rng = random.new(seed)
   (count, spread) = (rng.between(1, 1024), rng.between(1, 1 << rng.below(20)))
