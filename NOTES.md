@@ -14,7 +14,7 @@
 8. No list packs larger than it would if only the values that fail the check were kept whole.
 9. Tight packing never makes any block, or any list, larger than it is without.
 10. Take any k from 1 to 15, and imagine each value whose drift is under 2^k replaced by its decimal. With tight packing, the real block is no larger than the imagined one would be without, plus k + 1 bits for each value, plus 48 bytes. Both are at the power of ten that tight packing chose.
-11. Without tight packing, or if no block gains by it, my data is in version 1, byte for byte as older copies write it.
+11. Without tight packing, or if no block gains by it, my data is in version 1, which older copies open. Whatever they saved still opens, though I may not get the bytes that they'd write.
 12. A range has exactly the values that I packed at those positions, with tight packing or without. One that runs past the end is refused with the list's length, and never shortened.
 13. A range sets aside memory for the values that I asked for, and not for the rest of the list.
 14. Getting a thousand of twenty million typed dimensions is quicker than unpacking them all, wherever the thousand are.

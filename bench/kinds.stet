@@ -8,7 +8,7 @@ const value_count = 20_000_000
 pub table Kind  | title: Str                | max_bytes: Int | checksum: u32 {
   typed         | "typed, under 50 m"       | 34_000_000     | 0x88b2_8b10
   typical       | "1% computed"             | 36_000_000     | 0x71d3_9013
-  half_computed | "50% computed"            | 140_000_000    | 0x4d8d_8e37
+  half_computed | "50% computed"            | 140_000_000    | 0x71d0_e314
   noise         | "random bits"             | 160_019_548    | 0x9061_4d11
   every_width   | "every width, 1% special" | 72_000_000     | 0x673f_0c61
 }

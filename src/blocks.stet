@@ -332,6 +332,9 @@ pub fn stated_size(input: [u8], count: Count) -> Size? {
   scaled_size(count, try Width.of(input[1]), patch_count)
 }
 
+// Whether a block is raw, or has patches.
+pub fn keeps_any_whole(block: [u8]) -> Bool { block.first() == raw_tag or block.le16(2) != 0 }
+
 // Whether the positions rise, and are all inside the block. Two patches for one position would
 // leave its value in doubt.
 fn are_in_order(patches: [u8], count: Count) -> Bool {

@@ -268,6 +268,12 @@ pub inline fn summarize<T: Double, n>(sample: [T; n], places: Places) -> Summary
   bounds.summary(awkward_count)
 }
 
+// Returns how many of the values fail the check. Call it from a `simd fn`.
+pub inline fn count_failing<T: Double>(values: [T], places: Places) -> Size {
+  power = powers_of_ten[places]
+  values.count(value => not scale_value(value.number(), power).1)
+}
+
 // The smallest and largest wholes so far, in each lane.
 type Bounds {
   smallest: [F64; row_size] = [F64.infinity(); row_size],

@@ -7,6 +7,7 @@ import crc
 import parallel
 import ./blocks
 import ./checksums
+import ./decimals { Places }
 import ./doubles { Double, patterns_in }
 import ./drifts
 import ./outliers { patch_size }
@@ -109,8 +110,7 @@ inline fn pack_block<T: Double>(
   claim drifts.is_block_of(output[old output.size..], patterns_in(values), allows_drift: is_tight)
 
   start = output.size
-  places = sampling.choose_places(values, 8 * patch_size)
-  packer.pack(values, places, upcoming, edit output)
+  places = pack_plain_block(edit packer, values, upcoming, edit output)
   if not is_tight { return }
 
   // With both tried, the bound on a block's size holds at whichever places it ends up with.
@@ -119,6 +119,36 @@ inline fn pack_block<T: Double>(
   if places != tight_places {
     tight.shrink(edit packer, values, places, start, edit output)
   }
+}
+
+// Appends a block that has no drifts, and returns the places that it chose.
+inline fn pack_plain_block<T: Double>(
+  edit packer: blocks.Packer,
+  values: [T],
+  upcoming: [T],
+  edit output: List<u8>,
+) -> Places {
+  proved require 1 <= values.size <= blocks.capacity
+
+  claim never panics
+  claim old output.size < output.size <= old output.size + 8 * values.size + 1
+  claim output[..old output.size] == old output
+  claim blocks.is_block_of(output[old output.size..], patterns_in(values))
+
+  start = output.size
+  first = sampling.choose_places(values, 8 * patch_size)
+  packer.pack(values, first, upcoming, edit output)
+
+  // If odd values have swayed that choice, they leave some value to be kept whole.
+  if not blocks.keeps_any_whole(output[start..]) { return first }
+  second = sampling.second_opinion(values, first, 8 * patch_size) else return first
+  var block = List<u8>()
+  packer.pack(values, second, [], edit block)
+  if block.size >= output.size - start { return first }
+
+  output.truncate(start)
+  output.extend(block)
+  second
 }
 
 fn pack_pieces<T: Double>(values: [T], sizes: Sizes, is_tight: Bool) -> List<List<u8>> {

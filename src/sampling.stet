@@ -3,11 +3,17 @@
 
 import cpu/simd512
 import sorted/numbers
-import ./decimals { Drift, Integer, Places }
+import ./decimals { Drift, Integer, Places, capacity }
 import ./doubles { Double }
 import ./drifts
 
 const sample_size = 32
+
+// A decimal place adds log2(10) bits to each offset.
+const place_bits = sample_size * 10 / 3
+
+// A block is only packed a second time if that seems to save more than two bits for each value.
+const least_gain = 2 * sample_size
 
 // The sample has one value from each of 32 stretches of the block, and these say how far into its
 // stretch each is, in 32nds. Evenly spaced values would all be the same field of records such as
@@ -38,7 +44,26 @@ pub simd fn choose_places<T: Double>(values: [T], patch_bits: u8) -> Places {
   best
 }
 
-// Does the same for tight packing, where a value only has to be near its decimal.
+// Returns other places that are worth trying, if there are any. A far-off value can sway the first
+// choice, since it only widens the offsets where it passes the check. So this just counts the
+// awkward values, and takes each place to widen the offsets by as much as any other.
+pub simd fn second_opinion<T: Double>(values: [T], first: Places, patch_bits: u8) -> Places? {
+  require not values.is_empty()
+
+  simd512.enable()
+  sample = sample_of(values)
+  var best: Places = 0, best_bits = Int.max_value(), first_bits = Int.max_value()
+  for places in 0..=decimals.max_places {
+    if places * place_bits >= best_bits and places > first { break }
+    bits = places * place_bits + decimals.count_failing(sample, places) * patch_bits
+    if bits < best_bits { (best, best_bits) = (places, bits) }
+    if places == first { first_bits = bits }
+  }
+
+  if first_bits - best_bits > least_gain { best } else { none }
+}
+
+// Like `choose_places`, for tight packing, where a value only has to be near its decimal.
 pub simd fn choose_tight_places<T: Double>(values: [T], patch_bits: u8) -> Places {
   require not values.is_empty()
 
@@ -99,6 +124,13 @@ inline fn least_drift_bits(measured: [Drift; sample_size], patch_bits: u8) -> In
 }
 
 inline fn sample_of<T: Double>(values: [T]) -> [T; sample_size] {
+  require not values.is_empty()
+
+  // The positions are constants in a full block, which makes this several times as fast.
+  if values.size == capacity { pick(values[..capacity]) } else { pick(values) }
+}
+
+inline fn pick<T: Double>(values: [T]) -> [T; sample_size] {
   require not values.is_empty()
 
   var sample = [values[0]; sample_size]

@@ -70,16 +70,19 @@ fn keep_far_values_whole(scaled: Scaled) -> Scaled {
   scaled_from(integers)
 }
 
-fn choose_places(patterns: [u64]) -> Int {
+fn sample_of(patterns: [u64]) -> List<u64> {
   depths = [
     0, 18, 19, 25, 21, 16, 28, 3, 8, 13, 30, 11, 22, 9, 26, 31,
     10, 24, 1, 20, 12, 15, 5, 29, 23, 7, 4, 27, 6, 14, 17, 2,
   ]
-  sample = List.filled_by(32, i => {
+  List.filled_by(32, i => {
     (start, end) = (i * patterns.size / 32, (i + 1) * patterns.size / 32)
     patterns[start + (end - start) * depths[i] / 32]
   })
+}
 
+fn first_choice(patterns: [u64]) -> Int {
+  sample = sample_of(patterns)
   var best = 0, best_bits = Int.max_value()
   for places in 0..=22 {
     scaled = scale(sample, places)
@@ -89,6 +92,22 @@ fn choose_places(patterns: [u64]) -> Int {
   }
 
   best
+}
+
+// The first choice stands unless it keeps some value whole, a count of the awkward values favors
+// another by over two bits for each value, and the block really is smaller there.
+fn choose_places(patterns: [u64]) -> Int {
+  (first, sample) = (first_choice(patterns), sample_of(patterns))
+  bits = List.filled_by(23, places => {
+    places * (sample.size * 10 / 3) + 80 * scale(sample, places).awkward_count
+  })
+
+  second = bits.find_min_by(cost => cost) else panic("there are 23")
+  if bits[first] - bits[second] <= 2 * sample.size { return first }
+
+  block = plain_block(patterns, first)
+  keeps_any_whole = block[0] == 255 or block.load_le16(2) > 0
+  if keeps_any_whole and plain_block(patterns, second).size < block.size { second } else { first }
 }
 
 fn bit_packed(offsets: [Int], width: Int) -> List<u8> {
