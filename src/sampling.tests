@@ -1,3 +1,4 @@
+import floorpack
 import random
 
 fn typed(count: Size, places: Int) -> List<F64> {
@@ -86,4 +87,38 @@ test "for tight packing, a few far-off or special values don't sway it" {
     values[i] = odd
     expect choose_tight_places(values, 80) == 2
   }
+}
+
+// Returns the positions in a full block that the first choice looks at.
+fn sampled_positions() -> List<Int> {
+  sample = sample_of(List.filled_by(1024, i => u64(i)))
+  sample.map(position => Int(position))
+}
+
+// Returns the plan with up to 32 markers or NaNs, in a random mix. Most go where they do most harm.
+fn with_odd_values(take values: List<F64>, edit rng: random.Rng) -> (List<F64>, Int) {
+  var positions = sampled_positions()
+  rng.shuffle(edit positions)
+  if rng.chance(0.3) { positions[rng.below(positions.size)] = rng.below(1024) }
+
+  var kinds = [999_999_999.0, -9999.0, F64.nan()]
+  rng.shuffle(edit kinds)
+  (kind_count, count) = (rng.between(1, 3), 32 - rng.below(1 << rng.below(6)))
+  for position in positions[..count] { values[position] = kinds[rng.below(kind_count)] }
+  (values, count)
+}
+
+test "up to 32 markers or NaNs cost ten bytes each, even if they're aimed at the sample" (
+  seed: u32,
+) {
+  var rng = random.new(seed)
+  lengths = List.filled_by(1024, i => F64(137 * i % 5000) / 100.0)
+  (plan, tight) = match rng.below(3) {
+    0 => (copy lengths, rng.chance(0.5))
+    1 => (lengths.map(length => length + 1.35), rng.chance(0.5))
+    else => (drifted(lengths.map(length => (100.0 * length + 1.0).round() / 100.0), 1), true)
+  }
+
+  (values, count) = with_odd_values(copy plan, edit rng)
+  expect floorpack.pack(values, tight).size <= floorpack.pack(plan, tight).size + 10 * count
 }
