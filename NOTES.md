@@ -19,6 +19,7 @@
 13. A range sets aside memory for the values that I asked for, and not for the rest of the list.
 14. Getting a thousand of twenty million typed dimensions is quicker than unpacking them all, wherever the thousand are.
 15. A marker that's the highest or lowest passing value of its block costs me at most ten bytes each time that it occurs, at the block's power of ten, however often that is.
+16. Take the lengths, which are 1,024 values of which value i is (137 × i mod 5000) / 100, with or without 1.35 added to each. Up to 32 markers of 999999999 or -9999, or NaNs, in any mix, cost me at most ten bytes each, wherever they are.
 
 ## Other rules
 - At the power of ten chosen for it, a block of any length is no larger than it would be with any choice of up to 32 of its passing values kept whole, including none. Values that fail the check don't count toward the 32. Nor do the copies of the highest or the lowest passing value, or both, if it occurs more than 32 times. Size means stored bytes, with padding.

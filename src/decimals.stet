@@ -268,10 +268,23 @@ pub inline fn summarize<T: Double, n>(sample: [T; n], places: Places) -> Summary
   bounds.summary(awkward_count)
 }
 
-// Returns how many of the values fail the check. Call it from a `simd fn`.
-pub inline fn count_failing<T: Double>(values: [T], places: Places) -> Size {
+// Like `summarize`, but only counts the awkward values.
+pub inline fn count_failing<T: Double, n>(sample: [T; n], places: Places) -> Size {
+  require n % row_size == 0
+
   power = powers_of_ten[places]
-  values.count(value => not scale_value(value.number(), power).1)
+  var count = 0
+  for row in 0..n / row_size {
+    var marks = u8(0)
+    for lane in 0..row_size {
+      (_, is_restored) = scale_value(sample[row * row_size + lane].number(), power)
+      marks |= if is_restored { 0 } else { u8(1) << lane }
+    }
+
+    count += marks.count_ones()
+  }
+
+  count
 }
 
 // The smallest and largest wholes so far, in each lane.

@@ -113,12 +113,15 @@ inline fn pack_block<T: Double>(
   places = pack_plain_block(edit packer, values, upcoming, edit output)
   if not is_tight { return }
 
-  // With both tried, the bound on a block's size holds at whichever places it ends up with.
+  // With each tried, the bound on a block's size holds at whichever places it ends up with.
   tight_places = sampling.choose_tight_places(values, 8 * patch_size)
   tight.shrink(edit packer, values, tight_places, start, edit output)
   if places != tight_places {
     tight.shrink(edit packer, values, places, start, edit output)
   }
+
+  other = sampling.second_tight_opinion(values, tight_places, 8 * patch_size) else return
+  if other != places { tight.shrink(edit packer, values, other, start, edit output) }
 }
 
 // Appends a block that has no drifts, and returns the places that it chose.

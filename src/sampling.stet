@@ -9,11 +9,14 @@ import ./drifts
 
 const sample_size = 32
 
+// A second opinion looks at this many values, so that 32 odd ones still leave a whole sample.
+const second_size = 2 * sample_size
+
 // A decimal place adds log2(10) bits to each offset.
-const place_bits = sample_size * 10 / 3
+const place_bits = second_size * 10 / 3
 
 // A block is only packed a second time if that seems to save more than two bits for each value.
-const least_gain = 2 * sample_size
+const least_gain = 2 * second_size
 
 // The sample has one value from each of 32 stretches of the block, and these say how far into its
 // stretch each is, in 32nds. Evenly spaced values would all be the same field of records such as
@@ -44,26 +47,7 @@ pub simd fn choose_places<T: Double>(values: [T], patch_bits: u8) -> Places {
   best
 }
 
-// Returns other places that are worth trying, if there are any. A far-off value can sway the first
-// choice, since it only widens the offsets where it passes the check. So this just counts the
-// awkward values, and takes each place to widen the offsets by as much as any other.
-pub simd fn second_opinion<T: Double>(values: [T], first: Places, patch_bits: u8) -> Places? {
-  require not values.is_empty()
-
-  simd512.enable()
-  sample = sample_of(values)
-  var best: Places = 0, best_bits = Int.max_value(), first_bits = Int.max_value()
-  for places in 0..=decimals.max_places {
-    if places * place_bits >= best_bits and places > first { break }
-    bits = places * place_bits + decimals.count_failing(sample, places) * patch_bits
-    if bits < best_bits { (best, best_bits) = (places, bits) }
-    if places == first { first_bits = bits }
-  }
-
-  if first_bits - best_bits > least_gain { best } else { none }
-}
-
-// Like `choose_places`, for tight packing, where a value only has to be near its decimal.
+// Does the same for tight packing, where a value only has to be near its decimal.
 pub simd fn choose_tight_places<T: Double>(values: [T], patch_bits: u8) -> Places {
   require not values.is_empty()
 
@@ -83,6 +67,44 @@ pub simd fn choose_tight_places<T: Double>(values: [T], patch_bits: u8) -> Place
   }
 
   best
+}
+
+// Returns other places that are worth trying, if there are any. Odd values can sway the first
+// choice by filling its sample, and so can one far-off value, since it only widens the offsets
+// where it passes the check. So this takes a larger sample, and just counts the values that fail.
+pub simd fn second_opinion<T: Double>(values: [T], first: Places, patch_bits: u8) -> Places? {
+  require not values.is_empty()
+
+  simd512.enable()
+  sample = second_sample_of(values)
+  better_than(first, places => decimals.count_failing(sample, places) * patch_bits)
+}
+
+// Does the same for tight packing.
+pub simd fn second_tight_opinion<T: Double>(values: [T], first: Places, patch_bits: u8) -> Places? {
+  require not values.is_empty()
+
+  simd512.enable()
+  sample = second_sample_of(values)
+  better_than(first, places => {
+    var measured: [Drift; second_size] = [0; second_size]
+    decimals.measure_drifts(sample, places, edit measured)
+    least_drift_bits(measured, patch_bits)
+  })
+}
+
+// Returns the places that cost least, if that's clearly less than the first do. `bits_at` gives all
+// but the offsets, which each place is taken to widen by as much as any other.
+inline fn better_than(first: Places, bits_at: fn(Places) -> Size) -> Places? {
+  var best: Places = 0, best_bits = Int.max_value(), first_bits = Int.max_value()
+  for places in 0..=decimals.max_places {
+    if places * place_bits >= best_bits and places > first { break }
+    bits = places * place_bits + bits_at(places)
+    if bits < best_bits { (best, best_bits) = (places, bits) }
+    if places == first { first_bits = bits }
+  }
+
+  if first_bits - best_bits > least_gain { best } else { none }
 }
 
 // What the offsets of a sorted sample take. Far-off values count as patches, since otherwise one of
@@ -113,21 +135,38 @@ inline fn least_offset_bits(
 }
 
 // What the drifts take at their best width, with a patch for each that doesn't fit.
-inline fn least_drift_bits(measured: [Drift; sample_size], patch_bits: u8) -> Int {
-  var least: Int = sample_size * patch_bits
+inline fn least_drift_bits(measured: [Drift], patch_bits: u8) -> Size {
+  require measured.size <= second_size
+
+  var least: Size = measured.size * patch_bits
+  sure_bits = measured.count(drift => drift == decimals.too_far) * patch_bits
   for width in 0..drifts.max_width + 1 {
+    if measured.size * width + sure_bits >= least { break }
     misfit_count = measured.count(drift => not drifts.fits(drift, width))
-    least = min(least, sample_size * width + misfit_count * patch_bits)
+    least = min(least, measured.size * width + misfit_count * patch_bits)
   }
 
   least
 }
 
+// Returns a sample of each half.
+inline fn second_sample_of<T: Double>(values: [T]) -> [T; second_size] {
+  require not values.is_empty()
+
+  var sample = [values[0]; second_size]
+  half = values.size.ceil_div(2)
+  sample[..sample_size].copy_from(sample_of(values[..half]))
+  sample[sample_size..].copy_from(sample_of(values[values.size - half..]))
+  sample
+}
+
 inline fn sample_of<T: Double>(values: [T]) -> [T; sample_size] {
   require not values.is_empty()
 
-  // The positions are constants in a full block, which makes this several times as fast.
-  if values.size == capacity { pick(values[..capacity]) } else { pick(values) }
+  // In a full block or half of one the positions are constants, which is several times as fast.
+  if values.size == capacity { return pick(values[..capacity]) }
+  if values.size == capacity / 2 { return pick(values[..capacity / 2]) }
+  pick(values)
 }
 
 inline fn pick<T: Double>(values: [T]) -> [T; sample_size] {

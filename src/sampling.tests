@@ -122,3 +122,19 @@ test "up to 32 markers or NaNs cost ten bytes each, even if they're aimed at the
   (values, count) = with_odd_values(copy plan, edit rng)
   expect floorpack.pack(values, tight).size <= floorpack.pack(plan, tight).size + 10 * count
 }
+
+// Each odd value takes away one value's vote, so the worst that 32 can do is to replace those that
+// need both places. This doesn't depend on what they'd make of the first choice.
+test "no 32 markers or NaNs sway the second opinion of the lengths, moved or not" {
+  (distance, odd) = (each(0.0, 1.35), each(999_999_999.0, -9999.0, F64.nan()))
+  var values = List.filled_by(1024, i => F64(137 * i % 5000) / 100.0 + distance)
+  voters = second_sample_of(List.filled_by(1024, i => u64(i))).filter(i => {
+    value = [values[Int(i)]; 8]
+    decimals.count_failing(value, 2) == 0 and decimals.count_failing(value, 1) > 0
+  })
+
+  for position in voters[..32] { values[Int(position)] = odd }
+  for first in 0..=decimals.max_places {
+    expect second_opinion(values, first, 80) == if first == 2 { none } else { 2 }
+  }
+}

@@ -97,7 +97,8 @@ fn first_choice(patterns: [u64]) -> Int {
 // The first choice stands unless it keeps some value whole, a count of the awkward values favors
 // another by over two bits for each value, and the block really is smaller there.
 fn choose_places(patterns: [u64]) -> Int {
-  (first, sample) = (first_choice(patterns), sample_of(patterns))
+  (first, half) = (first_choice(patterns), patterns.size.ceil_div(2))
+  sample = sample_of(patterns.first_items(half)) + sample_of(patterns.last_items(half))
   bits = List.filled_by(23, places => {
     places * (sample.size * 10 / 3) + 80 * scale(sample, places).awkward_count
   })
