@@ -2,10 +2,13 @@
 // lowest or highest integer, if it has more copies than outliers.stet would leave out. Its copies
 // are set aside, and the outliers are then chosen from the rest.
 
+part proofs/markers
+
 import cpu/simd512
 import ./decimals { Integer, Summary, capacity }
 import ./extremes { count_above, count_below }
-import ./outliers { Budget, Span, max_outliers, patch_size }
+import ./offsets
+import ./outliers { Budget, Span, cost_of, max_outliers, patch_size }
 
 // How many of a span's outliers are copies of a marker.
 pub spec fn copies_outside(span: Span, wholes: [F64], summary: Summary) -> Int {
@@ -19,9 +22,16 @@ pub spec fn copies_outside(span: Span, wholes: [F64], summary: Summary) -> Int {
 // has the fewest outliers, and then the fewest low ones.
 pub inline fn choose_span(wholes: [F64], summary: Summary, budget: Budget) -> Span? {
   require wholes.size <= capacity, wholes.size % 64 == 0
-  proved require extremes.are_wholes(wholes)
+  proved require extremes.are_wholes(wholes), budget.most == max_outliers
+  proved require budget.bytes <= offsets.packed_size(budget.count, summary.width())
 
   claim never panics
+  claim result is none or cost_of(result, wholes, budget) < budget.bytes
+  claim every span: Span {
+    if span.outlier_count(wholes) - copies_outside(span, wholes, summary) <= max_outliers {
+      cost_of(result, wholes, budget) <= cost_of(span, wholes, budget)
+    }
+  }
 
   (low, high) = (summary.smallest, summary.largest)
   if low == high { return none }
@@ -54,12 +64,22 @@ pub inline fn choose_span(wholes: [F64], summary: Summary, budget: Budget) -> Sp
 simd fn count_copies(wholes: [F64], all: Span) -> (Size, Size) {
   require wholes.size <= capacity, wholes.size % 64 == 0
 
+  claim never panics
+  claim result.0 == count_below(wholes, all.low + 1)
+    and result.1 == count_above(wholes, all.high - 1)
+
   simd512.enable()
   (low, high) = (F64(all.low + 1), F64(all.high - 1))
   var lows = [0; 16], highs = [0; 16]
   for index in 0..wholes.size / 16 {
+    invariant lows.sum() == count_below(wholes[..16 * index], all.low + 1)
+    invariant highs.sum() == count_above(wholes[..16 * index], all.high - 1)
+
     row = wholes.chunk(index, 16)
     for lane in 0..16 {
+      invariant lows.sum() == count_below(wholes[..16 * index + lane], all.low + 1)
+      invariant highs.sum() == count_above(wholes[..16 * index + lane], all.high - 1)
+
       lows[lane] += Int(row[lane] < low)
       highs[lane] += Int(row[lane] > high)
     }
@@ -78,18 +98,31 @@ simd fn count_copies(wholes: [F64], all: Span) -> (Size, Size) {
 // if it's better than `best`.
 simd fn improve(best: Span?, wholes: [F64], bounds: Span, budget: Budget) -> Span? {
   require wholes.size <= capacity, wholes.size % 64 == 0
+  proved require extremes.are_wholes(wholes), budget.most == max_outliers
+  proved require best is none or cost_of(best, wholes, budget) < budget.bytes
+
+  claim never panics
+  claim result is none or cost_of(result, wholes, budget) < budget.bytes
+  claim cost_of(result, wholes, budget) <= cost_of(best, wholes, budget)
+  claim none_inside_is_under(cost_of(result, wholes, budget), wholes, bounds, budget)
 
   simd512.enable()
   bytes = budget.bytes - patch_size * count_outliers(bounds, wholes)
+  proof narrower_spans_leave_more(wholes, bounds)
   if bytes <= 0 { return best }
 
   var room = [0.0; capacity]
   edit rest = room[..wholes.size]
   for i in 0..wholes.size {
+    invariant every k in 0..i {
+      identical(rest[k], decimals.narrowed(wholes[k], F64(bounds.low), F64(bounds.high)))
+    }
+
     is_outside = (wholes[i] < F64(bounds.low)) | (wholes[i] > F64(bounds.high))
     rest[i] = if is_outside { F64.nan() } else { wholes[i] }
   }
 
+  proof setting_aside_keeps_counts(wholes, rest, bounds)
   span = outliers.choose_span(rest, bounds, Budget { ..budget, bytes }) else return best
   rival = best else return span
   if rank(span, wholes, budget) < rank(rival, wholes, budget) { span } else { rival }
@@ -102,5 +135,9 @@ inline fn rank(span: Span, wholes: [F64], budget: Budget) -> (Int, Int) {
 }
 
 inline fn count_outliers(span: Span, wholes: [F64]) -> Size {
+  require wholes.size <= capacity
+
+  claim result == span.outlier_count(wholes)
+
   wholes.count(whole => whole < F64(span.low)) + wholes.count(whole => whole > F64(span.high))
 }

@@ -32,6 +32,7 @@ pub spec fn Span.outlier_count(self, wholes: [F64]) -> Int {
 }
 
 // The offsets of `count` values, and a patch for each outlier, have to take fewer than `bytes`.
+// There may be no more than `most` outliers.
 pub data Budget {
   count: Int where 1 <= it <= capacity,
   bytes: Int where -8 * capacity <= it <= 8 * capacity,
@@ -56,18 +57,18 @@ fn Budget.widest(self, outlier_count: Size) -> Width? {
   offsets.widest(@count, try Size.of(@bytes - 1 - outlier_count * patch_size))
 }
 
-spec fn is_cheapest(choice: Span?, wholes: [F64], budget: Budget) -> Bool {
+pub spec fn is_cheapest(choice: Span?, wholes: [F64], budget: Budget) -> Bool {
   bytes = cost_of(choice, wholes, budget)
   (choice is none or bytes < budget.bytes) and none_is_under(bytes, wholes, budget, max_outliers)
 }
 
-spec fn cost_of(choice: Span?, wholes: [F64], budget: Budget) -> Int {
+pub spec fn cost_of(choice: Span?, wholes: [F64], budget: Budget) -> Int {
   span = choice else return budget.bytes
   offsets.packed_size(budget.count, span.width()) + patch_size * span.outlier_count(wholes)
 }
 
 // Whether each span with up to `most` outliers costs at least this many bytes.
-spec fn none_is_under(bytes: Int, wholes: [F64], budget: Budget, most: Int) -> Bool {
+pub spec fn none_is_under(bytes: Int, wholes: [F64], budget: Budget, most: Int) -> Bool {
   every span: Span {
     if span.outlier_count(wholes) <= most { cost_of(span, wholes, budget) >= bytes }
   }
@@ -78,7 +79,7 @@ spec fn none_is_under(bytes: Int, wholes: [F64], budget: Budget, most: Int) -> B
 // only a hint.
 pub inline fn choose_span(wholes: [F64], bounds: Span, budget: Budget) -> Span? {
   require wholes.size <= capacity, wholes.size % group_size == 0
-  proved require extremes.are_wholes(wholes)
+  proved require extremes.are_wholes(wholes), budget.most == max_outliers
 
   claim never panics
   claim is_cheapest(result, wholes, budget)
@@ -144,7 +145,7 @@ inline fn rule_out(wholes: [F64], bounds: Span, budget: Budget, width: Width) ->
   none
 }
 
-// Counts the wholes that pass a test, but may stop once there are too many to keep whole.
+// Counts the wholes that pass a test, but may stop once there are more than `enough`.
 inline fn count_enough(wholes: [F64], enough: Int, is_counted: fn(F64) -> Bool) -> Size {
   claim result <= wholes.count(is_counted)
 
@@ -181,7 +182,7 @@ inline fn count_in_group(group: [F64], is_counted: fn(F64) -> Bool) -> Size {
 
 fn cheapest_span(wholes: [F64], budget: Budget) -> Span? {
   require wholes.size <= capacity, wholes.size % group_size == 0
-  proved require extremes.are_wholes(wholes)
+  proved require extremes.are_wholes(wholes), budget.most == max_outliers
 
   claim never panics
   claim is_cheapest(result, wholes, budget)
@@ -190,6 +191,7 @@ fn cheapest_span(wholes: [F64], budget: Budget) -> Span? {
   var best: Span? = none, to_beat = budget
   for outlier_count in 0..max_outliers + 1 {
     invariant to_beat.count == budget.count
+      and to_beat.most == max_outliers
       and cost_of(best, wholes, budget) <= to_beat.bytes <= budget.bytes
     invariant best is none or to_beat.bytes < budget.bytes
     invariant none_is_under(to_beat.bytes, wholes, budget, outlier_count - 1)
@@ -208,6 +210,7 @@ fn cheapest_span(wholes: [F64], budget: Budget) -> Span? {
     spec before = to_beat.bytes
     for low_count in 0..outlier_count + 1 {
       invariant to_beat.count == budget.count
+        and to_beat.most == max_outliers
         and cost_of(best, wholes, budget) <= to_beat.bytes <= budget.bytes
       invariant to_beat.bytes <= before and (best is none or to_beat.bytes < budget.bytes)
       invariant every other: Span {
