@@ -2,6 +2,7 @@
 
 ## Open questions
 - Should a marker that occurs 32 times or fewer count toward the 32 far-off values? The ticket only exempts one that occurs more often, and keeps the limit for the rest, so it does count. But it also says that a marker costs at most ten bytes however often it occurs, and the two disagree once a block has more than 32 far-off values in all. The lengths with 20 markers of 999999999 and 20 of -9999 take 2,788 bytes, and would take 2,092. So rule 15 is measured against a block that keeps no other passing value whole. Measuring it against the same block without the marker would need the limit to go.
+- Is the limit of a quarter longer than a copy meant for plans that are half computed values? It's taken to be for typed lengths, as in the ticket's case. With half computed, reopening takes about half as long again as a copy, and is about level with saving.
 
 ## Rules that must always hold
 1. Every value that I pack comes back bit for bit and in order, including negative zero, infinities, NaNs and any drift. An F64 has only one NaN, and the `_bits` calls keep every NaN's sign and payload.
@@ -9,7 +10,7 @@
 3. Data that's cut short or malformed is refused with an error, and never gives me wrong dimensions. A flipped bit is malformed input. That holds for a range too, wherever the damage is.
 4. No input crashes my drawing program, and nor does any start or count, however large. Running out of memory on valid data doesn't count, if I gave no `max_values`, or asked for a range of that many values.
 5. Dimensions that were typed by hand shrink to a fraction of their size, even with a few awkward values among them.
-6. Twenty million dimensions pack and unpack in seconds, edited or not, and with tight packing or without. Unpacking is the quicker, counting the clearing of its result's memory, except for one very long list whose values hardly vary, or when huge pages are off.
+6. Twenty million dimensions pack and unpack in seconds, edited or not, and with tight packing or without. Unpacking is the quicker, counting the clearing of its result's memory, except for one very long list whose values hardly vary, or when huge pages are off. If separate drawings stay open, so that each needs fresh memory, unpacking is either the quicker or takes at most a quarter longer than copying them into new lists.
 7. Up to 32 far-off values in a block cost me at most ten bytes each, at the block's power of ten, wherever they are in it.
 8. No list packs larger than it would if only the values that fail the check were kept whole.
 9. Tight packing never makes any block, or any list, larger than it is without.
@@ -22,6 +23,7 @@
 16. Take the lengths, which are 1,024 values of which value i is (137 × i mod 5000) / 100, with or without 1.35 added to each. Up to 32 markers of 999999999 or -9999, or NaNs, in any mix, cost me at most ten bytes each, wherever they are.
 
 ## Other rules
+- The rules about speed are only for optimized native builds.
 - At the power of ten chosen for it, a block of any length is no larger than it would be with any choice of up to 32 of its passing values kept whole, including none. Values that fail the check don't count toward the 32. Nor do the copies of the highest or the lowest passing value, or both, if it occurs more than 32 times. Size means stored bytes, with padding.
 - Of two choices that tie, the one that keeps fewer values whole is taken. If they keep as many, it's the one that keeps fewer low values.
 - No more than 32 other passing values are kept whole in a block, though the format would allow more.

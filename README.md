@@ -127,6 +127,14 @@ bench/shapes.stet packs one block of 1,024 values that's in the cache. "Before" 
   - They sway the sample. The power of ten is chosen first, from a sample that may include them. If 18 of the 32 sampled lengths are replaced by 999999999, the block gets too few decimal places and is stored raw, as it was before.
 - **Cores.** Packing over 4,096 values, unpacking over 262,144, or taking a range from a list of over 524,288, uses the cores that are idle. The bytes are the same on any number, and `STET_CORES` limits it. The threads' runtime adds about 1 MB to a program that had none.
 - **Huge pages.** Over half of unpacking a long list is the system clearing memory for the result. So twenty million typed values in one list unpack only a little quicker than they pack on four cores. If they hardly vary, like ceiling heights, unpacking is the slower, at 12 ms against 8. It's also the slower with huge pages off, when the archive as one list takes 36 ms to save and 48 ms to reopen.
+- **Drawings that stay open** each need fresh memory, and the system takes longer to supply that than packing takes. So reopening them is slower than saving them, but takes at most a quarter longer than just copying them into new lists. slow/reopen.sh times 400 drawings of 50,000 typed lengths, in a new process:
+
+  | | Save | Reopen | Copy |
+  |-|-:|-:|-:|
+  | 4 cores | 24 ms | 75 ms | 79 ms |
+  | 1 core | 43 ms | 74 ms | 76 ms |
+
+  Values that are kept whole add to that. If half are computed, reopening takes about half as long again as the copy, and about as long as saving. A program that calls `cores.use_huge_pages()` reopens the typed lengths in about 33 ms, but a package can't make that call for you.
 - **Processors.** With only AVX2, it takes about a quarter longer. The arithmetic uses fused multiply-adds, so it will be much slower where those are emulated, as in JavaScript, Wasm and x86 before AVX2.
 - **Memory.** `pack`'s result has no spare capacity. Its bytes are held twice until the call returns.
 
@@ -173,6 +181,6 @@ The claims are on the six calls in floorpack.stet, and the rules that compare ca
 - A range sets aside memory for just its own values, and a thousand of twenty million are quicker than them all. test/ranges.sh checks the time on one core, and slow/ranges.sh on several, which needs an idle machine.
 - Damaged data, or data that's over `max_values`, is refused before much memory is set aside for it.
 - Twenty million values pack and unpack within five seconds. test/edited.sh checks tight packing's time, and that unpacking is the quicker.
-- Unpacking is the quicker, except as "Huge pages" says above. test/quicker.sh checks that for lists of 4,000 and 50,000 values on one core. slow/quicker.sh checks several cores and one list of twenty million, but needs an idle machine, so CI doesn't run it.
+- Unpacking is the quicker, except as "Huge pages" and "Drawings that stay open" say above. test/quicker.sh checks that for lists of 4,000 and 50,000 values on one core. slow/quicker.sh checks several cores and one list of twenty million, but needs an idle machine, so CI doesn't run it. Nor does it run slow/reopen.sh, which checks drawings that stay open.
 
 **Checked at run time:** Tight packing compares sizes, for each block and for the whole list, and keeps the smaller. A build keeps a few guards, which the proofs show can't fail.
