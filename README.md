@@ -51,7 +51,14 @@ Positions count from 0, and the data may be tight or not. A range that runs past
 | Moved once, with tight packing | 2.5 ms | 13 ms | 8 ms | 48 ms |
 | Random bits | 5 ms | 12 ms | 19 ms | 43 ms |
 
-- **Each call checks all of the data,** since one checksum covers it, and then unpacks only the blocks that the range is in. So damage anywhere refuses every range, and the time grows with the list. To show more than a few drawings, unpack one range that covers them.
+- **Each call checks all of the data,** since one checksum covers it, and then unpacks only the blocks that the range is in. So damage anywhere refuses every range, and the time grows with the list. For a few drawings that are close together, take one range that covers them.
+- **Unpack the whole list instead** if you want more than about a fifth of it on four cores, or half of it on one, or more than about five separate ranges. A range's values are unpacked on one core, after the check. The whole list is unpacked on all of them, and checked as it goes. It does need memory for every value. These times are for the twenty million typed lengths:
+
+  | | 1 million | 2 million | 5 million | 10 million | 20 million | Whole list |
+  |-|-:|-:|-:|-:|-:|-:|
+  | 4 cores | 3 ms | 5 ms | 11 ms | 21 ms | 39 ms | 10 ms |
+  | 1 core | 6 ms | 8 ms | 15 ms | 25 ms | 43 ms | 31 ms |
+
 - **Memory** is 8 bytes for each value that you ask for, and none of that is set aside until the data and the range have been checked. So there's no `max_values`, but a count from someone else's file is yours to limit. The check itself takes under 100 bytes for each half million values in the list.
 
 ## Edited plans: tight packing

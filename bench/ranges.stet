@@ -45,14 +45,30 @@ fn measure(title: Str, patterns: [u64], tight: Bool = false) -> Bool {
   is_range_quicker(title, bytes, starts)
 }
 
+// Shows how long a range can be before the whole list is quicker.
+fn time_long_ranges(bytes: [u8]) {
+  for millions in [1, 2, 5, 10, 20] {
+    times = List.filled_by(rounds, _ => {
+      started = Clock.monotonic()
+      range = floorpack.unpack_range(bytes, 0, millions * 1_000_000)
+      if range.is_empty() { panic("a range is never shortened") }
+      Clock.monotonic() - started
+    })
+
+    Console.print("A range of {millions} million lengths: {median(times)}")
+  }
+}
+
 fn main() -> u8 {
   lengths = List.filled_by(20_000_000, i => F64(137 * i % 5000) / 100.0)
-  last = floorpack.unpack_range(floorpack.pack(lengths), 19_999_000, 1000)
+  bytes = floorpack.pack(lengths)
+  last = floorpack.unpack_range(bytes, 19_999_000, 1000)
   if last.size != 1000 or last[0] != 30.0 or last[999] != 48.63 {
     Console.print("The last thousand lengths are NOT EXACT")
     return 1
   }
 
+  time_long_ranges(bytes)
   moved = lengths.map(length => (length + 1.35).bits())
   verdicts = [
     Kind.all.count(kind => not measure(kind.title, kind.patterns())) == 0,

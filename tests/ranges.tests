@@ -96,6 +96,12 @@ test "any range of any list has what was packed there" (seed: u32, tight: Bool) 
   expect bits_of(unpack_range(bytes, start, count)) == bits_of(expected.map(F64.from_bits))
 }
 
+test "the last value is refused if the first block is damaged" {
+  var bytes = pack(lengths(3000))
+  bytes[1000] ^= 1
+  expect_refusal(bytes, 2999, 1, :wrong_checksum)
+}
+
 // Returns three blocks with patches, in few enough bytes to damage each.
 fn small_sample(tight: Bool) -> List<u8> {
   pack(
