@@ -110,24 +110,30 @@ inline fn pack_block<T: Double>(
   claim drifts.is_block_of(output[old output.size..], patterns_in(values), allows_drift: is_tight)
 
   start = output.size
-  places = pack_plain_block(edit packer, values, upcoming, edit output)
+  first = sampling.choose_places(values, 8 * patch_size)
+  places = pack_plain_block(edit packer, values, first, upcoming, edit output)
   if not is_tight { return }
 
   // With each tried, the bound on a block's size holds at whichever places it ends up with.
-  tight_places = sampling.choose_tight_places(values, 8 * patch_size)
-  tight.shrink(edit packer, values, tight_places, start, edit output)
-  if places != tight_places {
-    tight.shrink(edit packer, values, places, start, edit output)
-  }
+  tight_first = sampling.choose_tight_places(values, 8 * patch_size)
+  tight_second = sampling.second_tight_opinion(values, tight_first, 8 * patch_size) else tight_first
+  choices = [tight_first, places, first, tight_second]
+  for i, choice in choices {
+    invariant start < output.size <= start + 8 * values.size + 1 and output[..start] == old output
+    invariant drifts.is_block_of(output[start..], patterns_in(values), allows_drift: true)
 
-  other = sampling.second_tight_opinion(values, tight_places, 8 * patch_size) else return
-  if other != places { tight.shrink(edit packer, values, other, start, edit output) }
+    if not choices[..i].has(choice) {
+      tight.shrink(edit packer, values, choice, start, edit output)
+    }
+  }
 }
 
-// Appends a block that has no drifts, and returns the places that it chose.
+// Appends a block that has no drifts, at the first choice of places unless a second opinion makes
+// it smaller. Returns the places that it took.
 inline fn pack_plain_block<T: Double>(
   edit packer: blocks.Packer,
   values: [T],
+  first: Places,
   upcoming: [T],
   edit output: List<u8>,
 ) -> Places {
@@ -139,10 +145,9 @@ inline fn pack_plain_block<T: Double>(
   claim blocks.is_block_of(output[old output.size..], patterns_in(values))
 
   start = output.size
-  first = sampling.choose_places(values, 8 * patch_size)
   packer.pack(values, first, upcoming, edit output)
 
-  // If odd values have swayed that choice, they leave some value to be kept whole.
+  // If odd values have swayed the first choice, they leave some value to be kept whole.
   if not blocks.keeps_any_whole(output[start..]) { return first }
   second = sampling.second_opinion(values, first, 8 * patch_size) else return first
   var block = List<u8>()

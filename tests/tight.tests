@@ -3,6 +3,7 @@
 import crc
 import floorpack
 import random
+import ./samples { drifted_run }
 
 fn lengths(origin: Int = 0) -> List<F64> {
   List.filled_by(1024, i => F64.from_decimal(origin + 137 * i % 5000, -2))
@@ -88,6 +89,12 @@ test "special and far-off values cost ten bytes each, and a NaN keeps its sign a
   patterns[1] = 0xfff8_0000_0000_1234
   bytes = floorpack.pack_bits(patterns, tight: true)
   expect bytes.size <= 2056 and floorpack.unpack_bits(bytes) == patterns
+}
+
+test "drifts are tried at the first choice of places, though the plain block took the second" {
+  (seed, max_size) = each((5948, 2232), (10_703, 3230), (46_154, 1678))
+  var rng = random.new(seed)
+  expect floorpack.pack_bits(drifted_run(edit rng, 1024), tight: true).size <= max_size
 }
 
 test "in a mixed list, the blocks that don't gain have the same bytes" {
