@@ -1,5 +1,6 @@
 // Times a drawing program that saves and reopens an archive of twenty million dimensions, as one
-// list and as separate drawings. It exits with 1 unless every value comes back bit for bit.
+// list and as separate drawings. It exits with 1 unless every value comes back bit for bit,
+// and neither is larger than its limit.
 //
 //     archive [ROUNDS]
 
@@ -77,8 +78,8 @@ fn median(times: [Duration]) -> Text {
 }
 
 // Prints the median times to save and to reopen all of the lists, and returns whether they came
-// back.
-fn measure(title: Str, lists: [List<F64>], rounds: Int) -> Bool {
+// back and were within `max_size`.
+fn measure(title: Str, lists: [List<F64>], max_size: Int, rounds: Int) -> Bool {
   var save_times = List<Duration>(), reopen_times = List<Duration>(), size = 0, is_exact = true
   for round in 0..rounds {
     started = Clock.monotonic()
@@ -99,13 +100,13 @@ fn measure(title: Str, lists: [List<F64>], rounds: Int) -> Bool {
   times = "save {median(save_times)}, reopen {median(reopen_times)}"
   verdict = if is_exact { "exact" } else { "NOT EXACT" }
   Console.print("{title}: {size.with_commas()} bytes, {times}, {verdict}")
-  is_exact
+  is_exact and size <= max_size
 }
 
 fn main() -> u8 {
   rounds = Env.args().first()?.to_int() else default_rounds
   drawings = make_drawings()
-  are_drawings_exact = measure("{drawings.size} drawings", drawings, rounds)
-  is_list_exact = measure("one list", [drawings.flatten()], rounds)
-  if are_drawings_exact and is_list_exact { 0 } else { 1 }
+  are_drawings_right = measure("{drawings.size} drawings", drawings, 52_368_639, rounds)
+  is_list_right = measure("one list", [drawings.flatten()], 53_349_550, rounds)
+  if are_drawings_right and is_list_right { 0 } else { 1 }
 }
