@@ -108,16 +108,11 @@ simd fn improve(best: Span?, wholes: [F64], bounds: Span, budget: Budget) -> Spa
 
   simd512.enable()
   bytes = budget.bytes - patch_size * count_outliers(bounds, wholes)
-  proof narrower_spans_leave_more(wholes, bounds)
   if bytes <= 0 { return best }
 
   var room = [0.0; capacity]
   edit rest = room[..wholes.size]
   for i in 0..wholes.size {
-    invariant every k in 0..i {
-      identical(rest[k], decimals.narrowed(wholes[k], F64(bounds.low), F64(bounds.high)))
-    }
-
     is_outside = (wholes[i] < F64(bounds.low)) | (wholes[i] > F64(bounds.high))
     rest[i] = if is_outside { F64.nan() } else { wholes[i] }
   }

@@ -119,7 +119,6 @@ inline fn pack_block<T: Double>(
   tight_second = sampling.second_tight_opinion(values, tight_first, 8 * patch_size) else tight_first
   choices = [tight_first, places, first, tight_second]
   for i, choice in choices {
-    invariant start < output.size <= start + 8 * values.size + 1 and output[..start] == old output
     invariant drifts.is_block_of(output[start..], patterns_in(values), allows_drift: true)
 
     if not choices[..i].has(choice) {

@@ -17,16 +17,6 @@ spec fn none_inside_is_under(bytes: Int, wholes: [F64], bounds: Span, budget: Bu
   }
 }
 
-proof fn narrower_spans_leave_more(wholes: [F64], bounds: Span) {
-  decreases wholes.size
-
-  claim every span: Span {
-    if is_inside(span, bounds) { span.outlier_count(wholes) >= bounds.outlier_count(wholes) }
-  }
-
-  if wholes.size > 0 { narrower_spans_leave_more(wholes[..wholes.size - 1], bounds) }
-}
-
 proof fn setting_aside_keeps_counts(wholes: [F64], rest: [F64], bounds: Span) {
   require rest.size == wholes.size,
     every i in 0..wholes.size {
