@@ -15,8 +15,9 @@ const second_size = 2 * sample_size
 // A decimal place adds log2(10) bits to each offset.
 const place_bits = second_size * 10 / 3
 
-// A block is only packed a second time if that seems to save more than two bits for each value.
-const least_gain = 2 * second_size
+// A block is only packed a second time if that seems to save more than three bits for each value,
+// which is just under what one place too many costs.
+const least_gain = 3 * second_size
 
 // The sample has one value from each of 32 stretches of the block, and these say how far into its
 // stretch each is, in 32nds. Evenly spaced values would all be the same field of records such as

@@ -95,7 +95,7 @@ fn first_choice(patterns: [u64]) -> Int {
 }
 
 // The first choice stands unless it keeps some value whole, a count of the awkward values favors
-// another by over two bits for each value, and the block really is smaller there.
+// another by over three bits for each value, and the block really is smaller there.
 fn choose_places(patterns: [u64]) -> Int {
   (first, half) = (first_choice(patterns), patterns.size.ceil_div(2))
   sample = sample_of(patterns.first_items(half)) + sample_of(patterns.last_items(half))
@@ -104,7 +104,7 @@ fn choose_places(patterns: [u64]) -> Int {
   })
 
   second = bits.find_min_by(cost => cost) else panic("there are 23")
-  if bits[first] - bits[second] <= 2 * sample.size { return first }
+  if bits[first] - bits[second] <= 3 * sample.size { return first }
 
   block = plain_block(patterns, first)
   keeps_any_whole = block[0] == 255 or block.load_le16(2) > 0
