@@ -3,6 +3,7 @@
 ## Open questions
 - Should a marker that occurs 32 times or fewer count toward the 32 far-off values? The ticket only exempts one that occurs more often, and keeps the limit for the rest, so it does count. But it also says that a marker costs at most ten bytes however often it occurs, and the two disagree once a block has more than 32 far-off values in all. The lengths with 20 markers of 999999999 and 20 of -9999 take 2,788 bytes, and would take 2,092. So rule 15 is measured against a block that keeps no other passing value whole. Measuring it against the same block without the marker would need the limit to go.
 - Is the limit of a quarter longer than a copy meant for plans that are half computed values? It's taken to be for typed lengths, as in the ticket's case. With half computed, reopening takes about half as long again as a copy, and is about level with saving.
+- May packing be slower for plans in which most values fail the check? The ticket allows a fifth for the archive and for typed lengths, which take about a tenth, and names no others. A block that looks incompressible now gets a second look, which is what mends its third fault, so those plans take up to about a third longer.
 
 ## Rules that must always hold
 1. Every value that I pack comes back bit for bit and in order, including negative zero, infinities, NaNs and any drift. An F64 has only one NaN, and the `_bits` calls keep every NaN's sign and payload.

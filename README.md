@@ -1,7 +1,7 @@
 # floorpack
 A Stet package that stores hand-typed decimal dimensions in about a fifth of the space of their doubles. Every value comes back bit for bit.
 
-For each block of 1,024 values it samples 32 to choose a power of ten, scales the values to integers, and bit-packs those as offsets from the smallest. A value that the decoder's arithmetic wouldn't restore, such as a computed diagonal or negative zero, is kept whole and patched in afterward. So are up to 32 far-off values, such as a site's origin or a marker, where that makes the block smaller. A block that won't compress grows by one byte, and the data as a whole has 16 bytes of header and checksum. The format is described at the top of floorpack.stet, and what version 2 adds at the top of src/drifts.stet.
+For each block of 1,024 values it chooses a power of ten from a sample, scales the values to integers, and bit-packs those as offsets from the smallest. A value that the decoder's arithmetic wouldn't restore, such as a computed diagonal or negative zero, is kept whole and patched in afterward. So are up to 32 far-off values, such as a site's origin, and any number of copies of a marker for "unset", where that makes the block smaller. A block that won't compress grows by one byte, and the data as a whole has 16 bytes of header and checksum. The format is described at the top of floorpack.stet, and what version 2 adds at the top of src/drifts.stet.
 
 ## Using it
 Add it to your program with `stet add DIR plans/floorpack`, where DIR is this folder.
@@ -71,29 +71,29 @@ same = floorpack.unpack(bytes)                   // This opens both kinds of dat
 
 It's off by default, because **older copies of this package refuse tight data** as an unknown version. A block is only stored another way if that's strictly smaller, and the data is then in version 2. If no block gains, the bytes are just those without the option, in version 1.
 
-Take any k from 1 to 15, and imagine each value whose drift is under 2^k replaced by its decimal. At the power of ten that tight packing chose, the real block is no larger than that imagined one, plus k + 1 bits for each value, plus 48 bytes. So a few values that drifted much further cost at most ten bytes each, as do up to 32 far-off ones.
+Take any k from 1 to 15, and imagine each value whose drift is under 2^k replaced by its decimal. At the power of ten that tight packing chose, the real block is no larger than that imagined one, plus k + 1 bits for each value, plus 48 bytes. So a few values that drifted much further cost at most ten bytes each, as do up to 32 far-off ones, and markers.
 
 bench/edited.stet times twenty million values, most of which began as lengths under 50 m. Each cell is without the option, and then with it. These are its best times:
 
 | Values | Packed size, % | Pack, ms on 4 cores | Unpack, ms on 4 cores | Pack, ms on 1 core | Unpack, ms on 1 core |
 |-|-:|-:|-:|-:|-:|
-| Unedited | 20.5 / 20.5 | 12 / 39 | 10 / 9 | 42 / 155 | 27 / 28 |
-| Moved once | 49.7 / 23.6 | 22 / 60 | 14 / 12 | 80 / 213 | 39 / 34 |
-| Mirrored | 80.5 / 27.9 | 32 / 82 | 18 / 11 | 110 / 334 | 51 / 35 |
-| Moved fifty times | 99.9 / 29.3 | 26 / 76 | 16 / 13 | 95 / 280 | 38 / 33 |
-| Converted from inches | 71.2 / 29.9 | 22 / 59 | 14 / 13 | 80 / 213 | 47 / 34 |
-| Running totals | 100.0 / 41.7 | 29 / 84 | 16 / 13 | 102 / 306 | 37 / 36 |
-| Onto map coordinates and back | 100.0 / 58.5 | 23 / 91 | 11 / 14 | 88 / 354 | 35 / 39 |
-| Thirds of a foot | 96.0 / 92.5 | 32 / 177 | 21 / 18 | 115 / 696 | 63 / 54 |
-| Through single precision | 100.0 / 93.2 | 27 / 148 | 13 / 18 | 97 / 561 | 36 / 51 |
-| Random bits | 100.0 / 100.0 | 25 / 72 | 13 / 11 | 86 / 238 | 33 / 31 |
+| Unedited | 20.5 / 20.5 | 11 / 44 | 10 / 9 | 41 / 172 | 26 / 25 |
+| Moved once | 49.7 / 23.6 | 25 / 60 | 14 / 11 | 87 / 237 | 39 / 33 |
+| Mirrored | 80.5 / 27.9 | 32 / 98 | 17 / 12 | 123 / 381 | 50 / 35 |
+| Moved fifty times | 99.9 / 29.3 | 37 / 95 | 15 / 12 | 132 / 379 | 39 / 35 |
+| Converted from inches | 71.2 / 29.9 | 24 / 65 | 14 / 13 | 91 / 250 | 49 / 35 |
+| Running totals | 100.0 / 41.7 | 36 / 110 | 15 / 14 | 144 / 425 | 39 / 37 |
+| Onto map coordinates and back | 100.0 / 58.5 | 29 / 113 | 11 / 14 | 107 / 461 | 36 / 43 |
+| Thirds of a foot | 96.0 / 91.9 | 41 / 221 | 23 / 19 | 142 / 880 | 63 / 51 |
+| Through single precision | 100.0 / 92.9 | 31 / 175 | 12 / 16 | 113 / 734 | 35 / 49 |
+| Random bits | 100.0 / 100.0 | 27 / 92 | 11 / 10 | 103 / 358 | 35 / 34 |
 
 **Where it stops helping.** A drift can be at most 32,767 steps.
 - **Thirds of a foot** aren't near any short decimal. They need so many places that little is saved.
 - **Single precision** leaves a value up to 2^28 steps from its decimal, with the same result.
 - **A move onto map coordinates and back** leaves each length with the rounding error of a number like 531200.25. That's too many steps for the shorter lengths, which stay whole, and the rest need wide drifts.
 - Negative zero, infinities, NaNs, values too large to scale, and leftovers whose decimal is zero, such as 0.1 + 0.2 − 0.3, stay whole.
-- The power of ten still comes from a sample of 32, which markers can sway if they're about half of it.
+- The power of ten still comes from samples, with the limits that "The power of ten" gives below.
 
 Tight packing also packs the list without the option, and holds those bytes until it returns.
 
@@ -104,8 +104,8 @@ These are without tight packing.
 
 | The archive as | Save, 4 cores | Reopen, 4 cores | Save, 1 core | Reopen, 1 core |
 |-|-:|-:|-:|-:|
-| 2,754 drawings of 50 to 50,000 values | 61 ms | 16 ms | 84 ms | 11 ms |
-| One list | 30 ms | 16 ms | 85 ms | 34 ms |
+| 2,754 drawings of 50 to 50,000 values | 51 ms | 12 ms | 93 ms | 12 ms |
+| One list | 29 ms | 13 ms | 102 ms | 35 ms |
 
 Over half of its blocks have far-off values, which are running totals. Keeping those whole makes it 6% smaller, and saving it about 60% slower.
 
@@ -123,15 +123,19 @@ bench/shapes.stet packs one block of 1,024 values that's in the cache. "Before" 
 | Values | Bytes before | Bytes now | Time before | Time now |
 |-|-:|-:|-:|-:|
 | Lengths under 50 m, evenly spread | 1,692 | 1,692 | 0.95 µs | 1.1 µs |
-| The same, with one marker of 999999999 | 4,764 | 1,702 | 1.1 µs | 3.1 µs |
-| The same, with 32 markers of -9999 | 2,588 | 2,012 | 1.0 µs | 3.2 µs |
-| Half lengths and half map coordinates | 3,356 | 3,356 | 1.0 µs | 1.1 µs |
-| Lengths on a bell curve, which nearly gain | 1,692 | 1,692 | 0.9 µs | 1.4 µs |
+| The same, with one marker of 999999999 | 4,764 | 1,702 | 1.1 µs | 3.2 µs |
+| The same, with 32 markers of -9999 | 2,588 | 2,012 | 1.0 µs | 3.5 µs |
+| Half lengths and half map coordinates | 3,356 | 3,356 | 1.0 µs | 1.2 µs |
+| Lengths on a bell curve, which nearly gain | 1,692 | 1,692 | 0.9 µs | 1.5 µs |
 
-- **Far-off values.** Up to 32 in a block cost at most ten bytes each, at the block's power of ten, wherever they are. Values that fail the check, such as NaN, don't count toward the 32. The rule stops helping in these cases:
-  - More than 32 are about equally far off. With 33 markers of -9999 the lengths take 2,588 bytes, and a block that's half map coordinates stays at 41%.
+- **Markers.** If a block's highest or lowest passing value occurs more than 32 times, all its copies are kept whole where that makes the block smaller, at ten bytes each. So the lengths take 2,022 bytes with 33 markers of 999999999, and 2,692 with 100. Such a block takes about twice as long to pack as one with a single marker.
+- **Far-off values.** Up to 32 others in a block cost at most ten bytes each, at the block's power of ten, wherever they are. Values that fail the check, such as NaN, don't count toward the 32. The rule stops helping in these cases:
+  - More than 32 are about equally far off, so a block that's half map coordinates stays at 41%. A marker counts toward the 32 if it occurs 32 times or fewer, or isn't the highest or lowest. With 20 of 999999999 and 20 of -9999, only the first are kept whole, and the lengths take 2,788 bytes.
   - They're too near to pay. A bit of width takes 128 bytes in a full block, so twelve lengths of 90 m are kept whole, but not thirteen.
-  - They sway the sample. The power of ten is chosen first, from a sample that may include them. If 18 of the 32 sampled lengths are replaced by 999999999, the block gets too few decimal places and is stored raw, as it was before.
+- **The power of ten** is first chosen from a sample of 32 values. If the block then keeps any value whole, 64 values give a second opinion, which only counts those that fail at each power, so it doesn't matter how far off a marker is. If that clearly favors another power, the block is packed there too, and the smaller is kept. Up to 32 markers or NaNs therefore cost ten bytes each in evenly spread lengths, moved or not, wherever they are. These limits remain:
+  - Odd values can still leave a block raw, if they mislead the first sample and also replace nearly all of the 64 that need the places. For those lengths that takes more than 32, in just those positions.
+  - A power that would save under three bits for each value isn't tried, and both samples can miss a few values that have more places than the rest.
+  - The second opinion takes time. It's about a twentieth of packing the archive, and up to a quarter where most values fail at every power.
 - **Cores.** Packing over 4,096 values, unpacking over 262,144, or taking a range from a list of over 524,288, uses the cores that are idle. The bytes are the same on any number, and `STET_CORES` limits it. The threads' runtime adds about 1 MB to a program that had none.
 - **Huge pages.** Over half of unpacking a long list is the system clearing memory for the result. So twenty million typed values in one list unpack only a little quicker than they pack on four cores. If they hardly vary, like ceiling heights, unpacking is the slower, at 12 ms against 8. It's also the slower with huge pages off, when the archive as one list takes 36 ms to save and 48 ms to reopen.
 - **Drawings that stay open** each need fresh memory, and the system takes longer to supply that than packing takes. So reopening them is slower than saving them, but takes at most a quarter longer than just copying them into new lists. slow/reopen.sh times 400 drawings of 50,000 typed lengths, in a new process:
@@ -165,13 +169,13 @@ These hold for lists and data of any length, with tight packing and without, and
 **Proved of every call:** No values, data, start or count make it panic or run forever.
 
 **Proved of two steps in packing a block:**
-- Far-off values. The block is no larger than it would be with any 1 to 32 of its lowest and highest values kept whole, at ten bytes each. That takes its power of ten as given, and which values passed the check.
+- Far-off values and markers. The block is no larger than it would be with any 0 to 32 of its lowest and highest values kept whole, at ten bytes each. Nor is it larger than with those and every copy of its lowest value, its highest or both, where that has more than 32. That takes its power of ten as given, and which values passed the check, and which of them are the lowest and the highest.
 - Drifts. Tight packing either leaves the block as it is, or replaces it with a smaller one of the same values.
 
 The claims are on the six calls in floorpack.stet, and the rules that compare calls are in proved.stet. Those about one block are on `Packer.pack`, `Packer.put_smallest` and `tight.shrink`. "The format" is `contents_of`, which rests on src/runs.stet and src/format/. The lemmas are in src/proofs/.
 
 **Where the proofs stop:**
-- They don't show that anything shrinks. That the packed bytes keep what those two steps save is only tested, as is the choice of a power of ten. A poor choice only costs space, but one marker in the sample can cause it, and add 2 KB to a block that has many awkward values.
+- They don't show that anything shrinks. That the packed bytes keep what those two steps save is only tested, as is the choice of a power of ten. A poor choice only costs space.
 - Damage to several bytes, or forgery, can leave valid data that has other values.
 - They assume that memory doesn't run out. Valid data can ask for more than there is, unless you pass `max_values`, or ask for a range that fits.
 - They assume std's claims, such as its CRC-32C's, and that a parallel loop gives a plain loop's result. The scripts in test/ run the optimized code, with and without AVX-512, and give long damaged data to a build that uses several cores.
@@ -180,7 +184,8 @@ The claims are on the six calls in floorpack.stet, and the rules that compare ca
 **Only tested:**
 - A typical block shrinks to under a quarter. A packer whose check failed every value would meet all of the claims, so the bytes are compared with a plain writer's, and pinned for twenty million values of each of five kinds.
 - Tight packing gains anything, chooses a good power of ten, and keeps its bound of k + 1 bits and 48 bytes. The plain writer tries every k at the block's power of ten. It also checks that a block that doesn't gain has the same bytes as without the option.
-- A block is no larger than it would be with no far-off value kept whole, and a tie goes to the choice that keeps fewer whole. The plain writer tries every choice of lowest and highest values.
+- The check finds the true lowest and highest values, and a tie goes to the choice that keeps fewer whole. The plain writer tries every choice of lowest and highest values, with markers and without.
+- Markers and NaNs don't spoil the power of ten. The tests draw edited plans with far-off values of any size, and aim up to 32 odd values at each sample.
 - Usual blocks that gain nothing skip the search for far-off values.
 - Records such as (storey, x, y, width) shrink however many there are. A sample can still miss a few fields that have more places than the rest, and those are then kept whole.
 - The bytes are the same however a list is divided among cores, and have no spare capacity.
