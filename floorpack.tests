@@ -1,19 +1,12 @@
 import random
 import sim
-
-fn bits_of(values: [F64]) -> List<u64> { values.map(value => value.bits()) }
+import ./tests/helpers { bits_of, reseal }
 
 // Returns a scaled block with two patches, and then a short raw one.
 fn packed_sample() -> List<u8> {
   var values = List.filled_by(1024, i => if i % 3 == 0 { 2.4 } else { 2.5 })
   (values[7], values[1023]) = (-0.0, F64.nan())
   pack(values + [1.0 / 3.0, F64.infinity()])
-}
-
-// Corrects the checksum, as someone who forged the data would.
-fn reseal(edit bytes: [u8]) {
-  end = bytes.size - 4
-  bytes.store_le32(end, crc.crc32c(0, bytes[..end]))
 }
 
 test "any values come back" (values: List<F64>) {

@@ -6,6 +6,7 @@
 
 import floorpack
 import random
+import /tests/helpers { have_same_bits, median }
 
 const value_count = 20_000_000
 const default_rounds = 30
@@ -64,18 +65,7 @@ fn make_drawings() -> List<List<F64>> {
   drawings
 }
 
-fn have_same_bits(a: [F64], b: [F64]) -> Bool {
-  if a.size != b.size { return false }
-  for i, value in a {
-    if value.bits() != b[i].bits() { return false }
-  }
-
-  true
-}
-
-fn median(times: [Duration]) -> Text {
-  "{(1000.0 * times.sorted()[times.size / 2].float_seconds()).to_fixed(1)} ms"
-}
+fn milliseconds(time: Duration) -> Text { "{(1000.0 * time.float_seconds()).to_fixed(1)} ms" }
 
 // Prints the median times to save and to reopen all of the lists, and returns whether they came
 // back and were within `max_size`.
@@ -97,7 +87,7 @@ fn measure(title: Str, lists: [List<F64>], max_size: Int, rounds: Int) -> Bool {
     reopen_times.push(Clock.monotonic() - reopening)
   }
 
-  times = "save {median(save_times)}, reopen {median(reopen_times)}"
+  times = "save {milliseconds(median(save_times))}, reopen {milliseconds(median(reopen_times))}"
   verdict = if is_exact { "exact" } else { "NOT EXACT" }
   Console.print("{title}: {size.with_commas()} bytes, {times}, {verdict}")
   is_exact and size <= max_size

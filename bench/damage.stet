@@ -1,10 +1,10 @@
 // Gives each call that unpacks long data that's damaged in many ways, and exits with 1 unless they
 // all give the right refusal for each. Tests run on one core, and this really uses several.
 
-import crc
 import floorpack { Refusal }
 import io
 import random
+import /tests/helpers { refusal_of, reseal }
 
 // The first is just too long for one core, and the second makes five pieces of the most blocks.
 const block_counts = [257, 2100]
@@ -39,14 +39,9 @@ fn make_sample(block_count: Size, tight: Bool) -> Sample {
   }
 
   bytes.store_le64(4, u64(patterns.size))
-  Sample { patterns, bytes: resealed(bytes + [0; 4]), starts }
-}
-
-// Corrects the checksum, as someone who forged the data would.
-fn resealed(take bytes: List<u8>) -> List<u8> {
-  end = bytes.size - 4
-  bytes.store_le32(end, crc.crc32c(0, bytes[..end]))
-  bytes
+  bytes.grow_by(4, 0)
+  reseal(edit bytes)
+  Sample { patterns, bytes, starts }
 }
 
 fn with_byte(bytes: [u8], at: Size, byte: u8) -> List<u8> {
@@ -57,11 +52,6 @@ type WrongAnswer { damage: Text }
 
 WrongAnswer is Shown {
   fn text(self) -> Text { "a wrong answer for {@damage}" }
-}
-
-fn refusal_of(call: fn() -> Size fails Refusal) -> Refusal? {
-  _ = call() catch refusal { return refusal }
-  none
 }
 
 fn expect_refusal(damage: Str, bytes: [u8], expected: Refusal, max_values: Size = 1 << 40) {
@@ -92,7 +82,8 @@ fn damage_block(sample: Sample, index: Size) {
   flaws = [("places", start, 23), ("width", start + 1, 53), ("position", end - 9, 4)]
   for (field, at, byte) in flaws {
     damage = "the {field} of block {index}"
-    forged = resealed(with_byte(bytes, at, u8(byte)))
+    var forged = with_byte(bytes, at, u8(byte))
+    reseal(edit forged)
     expect_refusal(damage, forged, :malformed_block(start))
 
     // Another core may reach the last block first.

@@ -6,6 +6,7 @@
 
 import floorpack
 import random
+import /tests/helpers { have_same_bits }
 
 const value_count = 20_000_000
 const default_rounds = 5
@@ -71,10 +72,7 @@ fn measure(values: [F64], tight: Bool, rounds: Int) -> Result {
     best.pack_time = min(best.pack_time, packed - started)
     (best.size, best.checksum) = (bytes.size, bytes.load_le32(bytes.size - 4))
 
-    if restored.size != values.size { panic("every value comes back") }
-    for i, value in values {
-      if restored[i].bits() != value.bits() { panic("every value comes back bit for bit") }
-    }
+    if not have_same_bits(restored, values) { panic("every value comes back bit for bit") }
   }
 
   best

@@ -3,6 +3,7 @@
 
 import floorpack
 import ./kinds { Kind }
+import /tests/helpers { have_same_bits }
 
 const rounds = 5
 const time_limit = 5s
@@ -35,15 +36,6 @@ fn measure(kind: Kind) -> Bool {
 fn patterns_come_back(patterns: [u64], checksum: u32) -> Bool {
   bytes = floorpack.pack_bits(patterns)
   bytes.ends_with(checksum.le_bytes()) and floorpack.unpack_bits(bytes) == patterns
-}
-
-fn have_same_bits(a: [F64], b: [F64]) -> Bool {
-  if a.size != b.size { return false }
-  for i, value in a {
-    if value.bits() != b[i].bits() { return false }
-  }
-
-  true
 }
 
 fn main() -> u8 {

@@ -5,8 +5,7 @@
 
 import floorpack
 import ./kinds { Kind }
-
-fn median(times: [Duration]) -> Duration { times.sorted()[times.size / 2] }
+import /tests/helpers { median }
 
 // The two directions take turns, so that whatever else the machine is doing slows both.
 fn is_unpacking_quicker(kind: Kind, list_size: Int, rounds: Int) -> Bool {

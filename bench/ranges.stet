@@ -3,11 +3,10 @@
 
 import floorpack
 import ./kinds { Kind }
+import /tests/helpers { bits_of, lengths, median, moved_lengths }
 
 const rounds = 9
 const drawing_size = 1000
-
-fn median(times: [Duration]) -> Duration { times.sorted()[times.size / 2] }
 
 // The two calls take turns, so that whatever else the machine is doing slows both.
 fn is_range_quicker(title: Str, bytes: [u8], starts: [Size]) -> Bool {
@@ -60,8 +59,7 @@ fn time_long_ranges(bytes: [u8]) {
 }
 
 fn main() -> u8 {
-  lengths = List.filled_by(20_000_000, i => F64(137 * i % 5000) / 100.0)
-  bytes = floorpack.pack(lengths)
+  bytes = floorpack.pack(lengths(20_000_000))
   last = floorpack.unpack_range(bytes, 19_999_000, 1000)
   if last.size != 1000 or last[0] != 30.0 or last[999] != 48.63 {
     Console.print("The last thousand lengths are NOT EXACT")
@@ -69,7 +67,7 @@ fn main() -> u8 {
   }
 
   time_long_ranges(bytes)
-  moved = lengths.map(length => (length + 1.35).bits())
+  moved = bits_of(moved_lengths(20_000_000))
   verdicts = [
     Kind.all.count(kind => not measure(kind.title, kind.patterns())) == 0,
     measure("moved once", moved),

@@ -5,6 +5,7 @@
 //     reopen unpack|copy
 
 import floorpack
+import /tests/helpers { lengths }
 
 const drawing_count = 400
 const drawing_size = 50_000
@@ -15,9 +16,7 @@ fn main() -> u8 {
     return 2
   }
 
-  drawings = List.filled_by(drawing_count, index => {
-    List.filled_by(drawing_size, i => F64(137 * (index * drawing_size + i) % 5000) / 100.0)
-  })
+  drawings = List.filled_by(drawing_count, _ => lengths(drawing_size))
 
   started = Clock.monotonic()
   saved = drawings.map(values => floorpack.pack(values))

@@ -1,5 +1,6 @@
 import random
 import ./sampling
+import /tests/helpers { bits_of }
 
 fn packed_block(values: [F64]) -> List<u8> {
   var packer = Packer(), output = List<u8>()
@@ -14,9 +15,9 @@ fn comes_back(bytes: [u8], values: [F64]) -> Bool {
   var appended: List<u64> = [77]
   block.append_to(edit appended)
 
-  patterns = values.map(x => x.bits())
+  patterns = bits_of(values)
   block.byte_size == bytes.size
-    and unpacked.map(x => x.bits()) == patterns
+    and bits_of(unpacked) == patterns
     and appended[0] == 77
     and appended[1..] == patterns
 }

@@ -1,3 +1,5 @@
+import /tests/helpers { bits_of }
+
 // Returns a drifted block of up to four values, each of which is alone in its lane.
 fn forged(width: u8, numbers: [u64], inner: [u8]) -> List<u8> {
   var bytes: List<u8> = [254, width]
@@ -19,7 +21,7 @@ fn expect_patterns(bytes: [u8], patterns: [u64]) {
 
   var values = List.filled(patterns.size, 77.0)
   block.unpack(edit values)
-  expect values.map(x => x.bits()) == patterns.map(pattern => F64.from_bits(pattern).bits())
+  expect bits_of(values) == patterns.map(pattern => F64.from_bits(pattern).bits())
 }
 
 test "a drifted block, worked by hand" {

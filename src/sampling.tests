@@ -1,5 +1,6 @@
 import floorpack
 import random
+import /tests/helpers { lengths, moved_lengths }
 
 fn typed(count: Size, places: Int) -> List<F64> {
   var rng = random.new(7)
@@ -112,11 +113,10 @@ test "up to 32 markers or NaNs cost ten bytes each, even if they're aimed at the
   seed: u32,
 ) {
   var rng = random.new(seed)
-  lengths = List.filled_by(1024, i => F64(137 * i % 5000) / 100.0)
   (plan, tight) = match rng.below(3) {
-    0 => (copy lengths, rng.chance(0.5))
-    1 => (lengths.map(length => length + 1.35), rng.chance(0.5))
-    else => (drifted(lengths.map(length => (100.0 * length + 1.0).round() / 100.0), 1), true)
+    0 => (lengths(), rng.chance(0.5))
+    1 => (moved_lengths(), rng.chance(0.5))
+    else => (drifted(lengths(origin: 1), 1), true)
   }
 
   (values, count) = with_odd_values(copy plan, edit rng)
@@ -126,8 +126,8 @@ test "up to 32 markers or NaNs cost ten bytes each, even if they're aimed at the
 // Each odd value takes away one value's vote, so the worst that 32 can do is to replace those that
 // need both places. This doesn't depend on what they'd make of the first choice.
 test "no 32 markers or NaNs sway the second opinion of the lengths, moved or not" {
-  (distance, odd) = (each(0.0, 1.35), each(999_999_999.0, -9999.0, F64.nan()))
-  var values = List.filled_by(1024, i => F64(137 * i % 5000) / 100.0 + distance)
+  odd = each(999_999_999.0, -9999.0, F64.nan())
+  var values = each(lengths(), moved_lengths())
   voters = second_sample_of(List.filled_by(1024, i => u64(i))).filter(i => {
     value = [values[Int(i)]; 8]
     decimals.count_failing(value, 2) == 0 and decimals.count_failing(value, 1) > 0

@@ -2,14 +2,9 @@
 
 import floorpack
 import random
+import ./helpers { bits_of, lengths, moved_lengths }
 
 const marker = 999_999_999.0
-
-fn lengths(origin: Int = 0) -> List<F64> {
-  List.filled_by(1024, i => F64.from_decimal(origin + 137 * i % 5000, -2))
-}
-
-fn moved_lengths() -> List<F64> { lengths().map(length => length + 1.35) }
 
 fn lengths_after(first: [F64]) -> List<F64> { first + lengths()[first.size..] }
 
@@ -24,7 +19,7 @@ fn every_tenth(count: Size, first: Int = 0) -> List<Int> {
 
 // Also checks that both calls write the same bytes, and that every value comes back.
 fn packed_size(values: [F64]) -> Int {
-  patterns = values.map(value => value.bits())
+  patterns = bits_of(values)
   bytes = floorpack.pack(values)
   expect floorpack.pack_bits(patterns) == bytes
   expect floorpack.unpack_bits(bytes) == patterns
@@ -35,7 +30,7 @@ fn packed_size(values: [F64]) -> Int {
 fn size_both_ways(values: [F64]) -> Int {
   (size, tight) = (packed_size(values), floorpack.pack(values, tight: true))
   expect tight.size <= size
-  expect floorpack.unpack_bits(tight) == values.map(value => value.bits())
+  expect floorpack.unpack_bits(tight) == bits_of(values)
   size
 }
 

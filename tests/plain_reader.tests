@@ -5,6 +5,7 @@ import crc
 import floorpack
 import random
 import ./samples { any_run, drifted_run }
+import ./helpers { reseal }
 
 // Reads a little-endian number of `size` bytes, and moves past it.
 fn read_number(bytes: [u8], edit at: Int, size: Int) -> u64? {
@@ -104,11 +105,10 @@ fn compare_on_forged_data(seed: u32) {
 
 // The checksum stops almost all random damage, so this corrects it to reach the code behind it.
 fn compare_on_forgeries_of(original: [u8], edit rng: random.Rng) {
-  end = original.size - 4
   for _ in 0..20 {
     var bytes = copy original
-    bytes[rng.below(end)] ^= u8(1) << rng.below(8)
-    bytes.store_le32(end, crc.crc32c(0, bytes[..end]))
+    bytes[rng.below(bytes.size - 4)] ^= u8(1) << rng.below(8)
+    reseal(edit bytes)
     if plain_unpack(bytes) is some(patterns) {
       expect floorpack.unpack_bits(bytes) == patterns
     } else {

@@ -6,6 +6,7 @@ import crc
 import floorpack
 import random
 import ./samples { any_run, drifted_run, run_with_markers, run_with_tails }
+import ./helpers { bits_of }
 
 // An integer is none if its value is kept whole.
 type Scaled { integers: List<Int?>, base: Int, width: Int, awkward_count: Int }
@@ -162,14 +163,12 @@ fn compare_writers(patterns: [u64]) {
   expect floorpack.pack_bits(patterns) == plain_pack(patterns)
 
   values = patterns.map(pattern => F64.from_bits(pattern))
-  expect floorpack.pack(values) == plain_pack(values.map(value => value.bits()))
+  expect floorpack.pack(values) == plain_pack(bits_of(values))
 }
 
 test "both writers agree on any bit patterns" (patterns: List<u64>) { compare_writers(patterns) }
 
-test "both writers agree on any values" (values: List<F64>) {
-  compare_writers(values.map(value => value.bits()))
-}
+test "both writers agree on any values" (values: List<F64>) { compare_writers(bits_of(values)) }
 
 test "both writers agree on a short run of decimals" (seed: u32) {
   var rng = random.new(seed)
@@ -201,7 +200,7 @@ test "both writers keep the same markers whole, however often they occur" (seed:
 test "both writers agree on the walls of a flat" {
   walls = [4.25, 3.6, 0.9, 2.1, 5.75, 3.05, 1.2, 0.12, 2.85, 6.4, 0.762, 1.65].repeat(100)
   others = [F64(4.25).hypot(3.6), 0.1 + 0.2, -0.0, F64.nan()]
-  compare_writers((others + walls + others).map(value => value.bits()))
+  compare_writers(bits_of(others + walls + others))
 }
 
 // Returns the value's decimal if its drift is under 2^k, and otherwise the value.
@@ -253,7 +252,7 @@ test "tight packing keeps its bound on any bit patterns" (patterns: List<u64>) {
 }
 
 test "tight packing keeps its bound on any values" (values: List<F64>) {
-  compare_tight_writers(values.map(value => value.bits()))
+  compare_tight_writers(bits_of(values))
 }
 
 test "tight packing keeps its bound in a short block" (seed: u32) {

@@ -1,19 +1,10 @@
 // Unpacks parts of lists, and compares them with what was packed there.
 
-import crc
 import floorpack { Refusal, pack, pack_bits, unpack_bits, unpack_range, unpack_range_bits }
 import random
 import sim
 import ./samples { any_run, drifted_run }
-
-fn lengths(count: Size) -> List<F64> { List.filled_by(count, i => F64(137 * i % 5000) / 100.0) }
-
-fn bits_of(values: [F64]) -> List<u64> { values.map(value => value.bits()) }
-
-fn refusal_of(call: fn() -> Size fails Refusal) -> Refusal? {
-  _ = call() catch refusal { return refusal }
-  none
-}
+import ./helpers { bits_of, lengths, moved_lengths, refusal_of, reseal }
 
 // Both calls have to give this refusal, or both have to succeed if it's none.
 fn expect_refusal(bytes: [u8], start: Int, count: Int, expected: Refusal?) {
@@ -66,8 +57,7 @@ test "negative zero and a NaN keep their bits, and stay out of the range after t
 
 test "a range may cover scaled, drifted and raw blocks" {
   var rng = random.new(1)
-  moved = lengths(1024).map(length => length + 1.35)
-  patterns = bits_of(lengths(1024) + moved) + List.filled_by(1024, _ => rng.next())
+  patterns = bits_of(lengths() + moved_lengths()) + List.filled_by(1024, _ => rng.next())
   tight = each(true, false)
   bytes = pack_bits(patterns, tight)
   expect bytes[3] == if tight { 2 } else { 1 }
@@ -127,9 +117,8 @@ test "a range is refused if the data is cut short or has a flipped bit, wherever
 
 test "a range of forged data is refused or read just as the whole is" (seed: u32, tight: Bool) {
   var rng = random.new(seed), bytes = small_sample(tight)
-  end = bytes.size - 4
-  bytes[rng.between(12, end - 1)] ^= u8(1) << rng.below(8)
-  bytes.store_le32(end, crc.crc32c(0, bytes[..end]))
+  bytes[rng.between(12, bytes.size - 5)] ^= u8(1) << rng.below(8)
+  reseal(edit bytes)
   start = rng.below(2040)
   whole = unpack_bits(bytes) catch refusal { return expect_refusal(bytes, start, 10, refusal) }
   expect unpack_range_bits(bytes, start, 10) == whole[start..start + 10]

@@ -1,22 +1,14 @@
 // What tight packing saves a user, in bytes.
 
-import crc
 import floorpack
 import random
 import ./samples { drifted_run }
-
-fn lengths(origin: Int = 0) -> List<F64> {
-  List.filled_by(1024, i => F64.from_decimal(origin + 137 * i % 5000, -2))
-}
-
-fn moved_lengths() -> List<F64> { lengths().map(length => length + 1.35) }
+import ./helpers { bits_of, lengths, moved_lengths, reseal }
 
 fn noise() -> List<u64> {
   var rng = random.new(1)
   List.filled_by(1024, _ => rng.next())
 }
-
-fn bits_of(values: [F64]) -> List<u64> { values.map(value => value.bits()) }
 
 fn stepped(value: F64, steps: Int) -> F64 { F64.from_bits(value.bits() +% u64.wrap(steps)) }
 
@@ -123,8 +115,7 @@ test "version 2 is refused if it's cut, lengthened, damaged or over the limit" {
 test "drifted blocks are refused under any other version" {
   var bytes = floorpack.pack(moved_lengths(), tight: true)
   bytes[3] = each(1, 3)
-  end = bytes.size - 4
-  bytes.store_le32(end, crc.crc32c(0, bytes[..end]))
+  reseal(edit bytes)
   if bytes[3] == 1 {
     expect floorpack.unpack(bytes) fails :malformed_block(12)
   } else {
