@@ -30,6 +30,15 @@ test "a NaN keeps its sign and payload, in a patch and in a raw block" {
   expect unpack(pack_bits(patterns))[..4].all(value => value.is_nan())
 }
 
+test "only the calls for bit patterns return a NaN's sign and payload" {
+  patterns = [F64(1.5).bits(), 0xfff8_0000_0000_1234, F64(2.5).bits()]
+  bytes = pack_bits(patterns)
+  expect bytes.size == 41
+  expect unpack_bits(bytes) == patterns and unpack_range_bits(bytes, 1, 2) == patterns[1..]
+  expect unpack(bytes)[1].bits() == 0x7ff8_0000_0000_0000
+  expect unpack_range(bytes, 1, 2)[0].bits() == 0x7ff8_0000_0000_0000
+}
+
 test "values and their bit patterns pack alike" {
   bytes = packed_sample()
   expect unpack_bits(bytes) == bits_of(unpack(bytes))

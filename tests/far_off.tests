@@ -111,6 +111,31 @@ test "markers at both ends don't count toward the 32" {
   expect size_both_ways(values) == 2502
 }
 
+// Also checks that tight packing gives the same bytes.
+fn size_either_way(values: [F64]) -> Int {
+  expect floorpack.pack(values, tight: true) == floorpack.pack(values)
+  packed_size(values)
+}
+
+test "a marker counts toward the 32 if it occurs 32 times or fewer" {
+  expect size_either_way(lengths_after([marker; 20] + [-9999.0; 20])) == 2788
+  expect size_either_way(lengths_after([marker; 33] + [-9999.0; 20])) == 2222
+}
+
+test "a marker counts toward the 32 if it isn't the highest or lowest value" {
+  expect size_either_way(lengths_after([531200.25; 40])) == 2092
+  expect size_either_way(lengths_after([531200.25; 40] + [marker])) == 3366
+}
+
+test "markers cost ten bytes each in a short block too" {
+  expect size_either_way(lengths_after([marker; 20])[..100]) == 420
+  expect size_either_way(lengths_after([marker; 33])[..100]) == 508
+}
+
+test "a block that's half map coordinates needs wide offsets" {
+  expect size_either_way(lengths()[..512] + lengths(origin: 53_120_000)[512..]) == 3356
+}
+
 test "values are kept whole only while that pays" {
   expect packed_size(lengths_after([90.0; 12])) == 1812
   expect packed_size(lengths_after([90.0; 13])) == 1820
