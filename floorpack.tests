@@ -127,8 +127,20 @@ test "a forged count is refused before memory is set aside for it" {
   expect unpack(bytes) fails :truncated
 }
 
+// Returns ten thousand equal values, which take very few bytes, in this version of the format.
+fn dense_sample(version: u8) -> List<u8> {
+  bytes = if version == 1 {
+    pack([2.4].repeat(10_000))
+  } else {
+    pack([1.1 + 2.2].repeat(10_000), tight: true)
+  }
+
+  expect bytes[3] == version
+  bytes
+}
+
 test "damaged data can't ask for more than sixteen times its size in memory" {
-  var bytes = pack([2.4].repeat(10_000))
+  var bytes = dense_sample(version: each(1, 2))
   bytes.store_le64(4, u64(each(2 * bytes.size, 2 * bytes.size + 1, 10_001, 1 << 40)))
   expect unpack(bytes) fails _
   expect sim.bytes_allocated(() => {
@@ -155,7 +167,7 @@ test "a caller can limit the number of values" {
 }
 
 test "data that's over the limit is refused before memory is set aside for it" {
-  bytes = pack([2.4].repeat(10_000))
+  bytes = dense_sample(version: each(1, 2))
   expect sim.bytes_allocated(() => {
     expect unpack(bytes, max_values: 9999) fails :too_many_values(10_000)
     expect unpack_bits(bytes, max_values: 9999) fails :too_many_values(10_000)
@@ -197,25 +209,6 @@ test "every width, and noise, comes back in pieces" {
   expect outcome(pack_bits(patterns), 2) == (copy patterns, none)
 }
 
-test "damaged data gets the same answer in pieces as in order" (seed: u32) {
-  var rng = random.new(seed), bytes = pack_bits(five_blocks())
-
-  // Most damage to the offsets only changes the checksum, so aim at the headers and patches.
-  starts = find_pieces(bytes, 4098, 1) else panic("it was just packed")
-  for _ in 0..rng.between(1, 3) {
-    bytes[starts[rng.between(1, 4)] + rng.between(-30, 11)] ^= u8(1) << rng.below(8)
-  }
-
-  match rng.below(4) {
-    0 => reseal(edit bytes)
-    1 => bytes.truncate(rng.below(bytes.size))
-    2 => bytes.push(0)
-    else => {}
-  }
-
-  expect outcome(bytes, rng.between(1, 3)) == outcome(bytes, none)
-}
-
 test "each piece's checksum counts, and the first malformed block is the one reported" {
   var bytes = pack_bits(five_blocks())
   starts = find_pieces(bytes, 4098, 1) else panic("it was just packed")
@@ -240,34 +233,6 @@ test "drifted values come back in pieces of any size" {
   expect outcome(bytes, each(1, 2, 3, 9)) == (copy patterns, none)
 }
 
-test "damaged version 2 gets the same answer in pieces as in order" (seed: u32) {
-  var rng = random.new(seed), bytes = pack_bits(edited_blocks(), tight: true)
-  starts = find_pieces(bytes, 4098, 1) else panic("it was just packed")
-
-  // This aims at either header of a drifted block.
-  expect bytes[starts[2]] == 254
-  headers = [starts[2], starts[2] + drifts.prefix_size(1024, bytes[starts[2] + 1])]
-  bytes[headers[rng.below(2)] + rng.below(4)] ^= u8(1) << rng.below(8)
-  if rng.chance(0.5) { reseal(edit bytes) }
-  if rng.chance(0.2) { bytes.truncate(rng.below(bytes.size)) }
-
-  expect outcome(bytes, rng.between(1, 3)) == outcome(bytes, none)
-}
-
-test "version 2 is refused before much memory is set aside for it" {
-  var bytes = pack([1.1 + 2.2].repeat(10_000), tight: true)
-  expect bytes[3] == 2
-  expect sim.bytes_allocated(() => {
-    expect unpack(bytes, max_values: 9999) fails :too_many_values(10_000)
-  }) < 1000
-
-  bytes.store_le64(4, u64(each(2 * bytes.size, 2 * bytes.size + 1, 10_001, 1 << 40)))
-  expect unpack(bytes) fails _
-  expect sim.bytes_allocated(() => {
-    _ = unpack(bytes) catch _ {}
-  }) <= 16 * bytes.size
-}
-
 // Like `outcome`, for a range.
 fn range_outcome(bytes: [u8], start: Int, count: Int, piece_blocks: Size) -> (List<u64>, Refusal?) {
   values = unpack_range_doubles<u64>(bytes, start, count, piece_blocks) catch refusal {
@@ -287,18 +252,56 @@ test "a range may begin in any piece, and run on into others" {
   }
 }
 
-test "a range of damaged data gets the same answer in pieces as the whole does" (seed: u32) {
-  var rng = random.new(seed), bytes = pack_bits(edited_blocks(), tight: rng.chance(0.5))
-  starts = find_pieces(bytes, 4098, 1) else panic("it was just packed")
-  for _ in 0..rng.between(1, 2) {
-    bytes[starts[rng.between(1, 4)] + rng.between(-30, 11)] ^= u8(1) << rng.below(8)
+// Returns a byte in or just before a block's header, since most damage elsewhere only changes the
+// checksum.
+fn near_a_header(starts: [Size], edit rng: random.Rng) -> Int {
+  starts[rng.between(1, 4)] + rng.between(-30, 11)
+}
+
+// Returns a byte in either header of the drifted block at `start`.
+fn in_a_drifted_header(bytes: [u8], start: Size, edit rng: random.Rng) -> Int {
+  expect bytes[start] == 254
+  start + [0, drifts.prefix_size(1024, bytes[start + 1])][rng.below(2)] + rng.below(4)
+}
+
+// Flips up to three bits, and may also correct the checksum, cut the data short or add to it.
+fn damaged(original: [u8], aims_at_drifts: Bool, edit rng: random.Rng) -> List<u8> {
+  var bytes = copy original
+  starts = find_pieces(original, 4098, 1) else panic("it was just packed")
+  for _ in 0..if aims_at_drifts { 1 } else { rng.between(1, 3) } {
+    at = if aims_at_drifts {
+      in_a_drifted_header(original, starts[2], edit rng)
+    } else {
+      near_a_header(starts, edit rng)
+    }
+
+    bytes[at] ^= u8(1) << rng.below(8)
   }
 
   if rng.chance(0.5) { reseal(edit bytes) }
-  if rng.chance(0.2) { bytes.truncate(rng.below(bytes.size)) }
+  match rng.below(5) {
+    0 => bytes.truncate(rng.below(bytes.size))
+    1 => bytes.push(0)
+    else => {}
+  }
 
-  (whole, refusal) = outcome(bytes, none)
-  start = rng.below(4000)
-  expected = if refusal is none { whole[start..start + 98] } else { whole[..] }
-  expect range_outcome(bytes, start, 98, rng.between(1, 3)) == (copy expected, refusal)
+  bytes
+}
+
+test "damaged data gets the same answer in order, in pieces and for a range" (seed: u32) {
+  var rng = random.new(seed)
+  drifted = pack_bits(edited_blocks(), tight: true)
+  for bytes in [
+    damaged(pack_bits(five_blocks()), aims_at_drifts: false, edit rng),
+    damaged(pack_bits(edited_blocks()), aims_at_drifts: false, edit rng),
+    damaged(drifted, aims_at_drifts: false, edit rng),
+    damaged(drifted, aims_at_drifts: true, edit rng),
+  ] {
+    (patterns, refusal) = outcome(bytes, none)
+    expect outcome(bytes, rng.between(1, 3)) == (patterns, refusal)
+
+    start = rng.below(4000)
+    expected = if refusal is none { patterns[start..start + 98] } else { patterns[..] }
+    expect range_outcome(bytes, start, 98, rng.between(1, 3)) == (copy expected, refusal)
+  }
 }
