@@ -92,7 +92,7 @@ fn damage_block(sample: Sample, index: Size) {
   }
 }
 
-fn damage_whole(sample: Sample) {
+fn damage_frame(sample: Sample) {
   Sample { patterns, bytes, .. } = sample
   for at in bytes.size - 4..bytes.size {
     expect_refusal("a flip at {at}", with_byte(bytes, at, bytes[at] ^ 0x80), :wrong_checksum)
@@ -122,7 +122,7 @@ fn main() {
       if index < block_count { damage_block(sample, index) }
     }
 
-    damage_whole(sample)
+    damage_frame(sample)
   }
 
   // Only Linux lists a program's threads.

@@ -10,24 +10,24 @@ const drawing_size = 1000
 
 // The two calls take turns, so that whatever else the machine is doing slows both.
 fn is_range_quicker(title: Str, bytes: [u8], starts: [Size]) -> Bool {
-  var whole_times = List<Duration>(), slowest = 0s
+  var list_times = List<Duration>(), slowest = 0s
   for start in starts {
     var range_times = List<Duration>()
     for _ in 0..rounds {
       started = Clock.monotonic()
       drawing = floorpack.unpack_range(bytes, start, drawing_size)
       between = Clock.monotonic()
-      whole = floorpack.unpack(bytes)
-      whole_times.push(Clock.monotonic() - between)
+      all = floorpack.unpack(bytes)
+      list_times.push(Clock.monotonic() - between)
       range_times.push(between - started)
-      if drawing[0].bits() != whole[start].bits() { panic("a range is part of the list") }
+      if drawing[0].bits() != all[start].bits() { panic("a range is part of the list") }
     }
 
     slowest = max(slowest, median(range_times))
   }
 
-  Console.print("{title}: a thousand {slowest}, all {median(whole_times)}")
-  slowest < median(whole_times)
+  Console.print("{title}: a thousand {slowest}, all {median(list_times)}")
+  slowest < median(list_times)
 }
 
 // Tries the start, the middle and the end of the list, and then all of it as one range.

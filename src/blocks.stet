@@ -13,7 +13,7 @@
 part format/blocks, proofs/blocks, proofs/narrowing, proofs/patches
 
 import cpu/simd512
-import ./decimals { Integer, Places, Restorer, Summary, Wholes }
+import ./decimals { Integer, Places, Restorer, Summary, Integers }
 import ./doubles { Double, are_made_from, patterns_in }
 import ./markers
 import ./offsets { Width }
@@ -32,10 +32,10 @@ pub type Count = Int where 1 <= it <= capacity
 pub type Flaw = truncated | malformed
 
 // Holds the working space for one block, so that it isn't cleared for each.
-pub type Packer { wholes: Wholes, positions: [u16; capacity + usual_finds] }
+pub type Packer { integers: Integers, positions: [u16; capacity + usual_finds] }
 
 pub fn Packer.new() -> Packer {
-  Packer { wholes: Wholes(), positions: [0; capacity + usual_finds] }
+  Packer { integers: Integers(), positions: [0; capacity + usual_finds] }
 }
 
 // Appends a block of the values. `upcoming` is what will be packed next, and is only a hint.
@@ -56,7 +56,7 @@ pub simd fn Packer.pack<T: Double>(
   claim is_block_of(output[old output.size..], patterns_in(values))
 
   simd512.enable()
-  checked = @wholes.scale(values, places, upcoming)
+  checked = @integers.scale(values, places, upcoming)
   @put_smallest(values, places, checked, edit output)
 }
 
@@ -69,12 +69,12 @@ inline fn Packer.put_smallest<T: Double>(
   edit output: List<u8>,
 ) {
   proved require 1 <= values.size <= capacity
-  proved require describes(@wholes, checked, places, patterns_in(values))
+  proved require describes(@integers, checked, places, patterns_in(values))
 
   claim never panics
   claim old output.size < output.size and output[..old output.size] == old output
   claim is_block_of(output[old output.size..], patterns_in(values))
-  claim is_smallest(output.size - old output.size, values.size, old @wholes, checked)
+  claim is_smallest(output.size - old output.size, values.size, old @integers, checked)
 
   summary = @mark_outliers(values, places, checked)
   size = scaled_size(values.size, summary.width(), summary.awkward_count)
@@ -93,7 +93,7 @@ inline fn Packer.put_smallest<T: Double>(
 // Whether a block of this size is no larger than a raw one, than one that only keeps whole the
 // values that fail the check, or than one that also keeps whole all that are outside any span.
 // There may be up to 32 of those, besides a lowest or highest value that has more than 32 copies.
-spec fn is_smallest(size: Int, count: Count, wholes: Wholes, checked: Summary) -> Bool {
+spec fn is_smallest(size: Int, count: Count, integers: Integers, checked: Summary) -> Bool {
   opaque
 
   claim if result { size <= raw_size(count) }
@@ -101,7 +101,7 @@ spec fn is_smallest(size: Int, count: Count, wholes: Wholes, checked: Summary) -
   size <= raw_size(count)
     and size <= scaled_size(count, checked.width(), checked.awkward_count)
     and every span: Span {
-      numbers = wholes.numbers[..64 * count.ceil_div(64)]
+      numbers = integers.numbers[..64 * count.ceil_div(64)]
       far_count = span.outlier_count(numbers)
       if far_count - markers.copies_outside(span, numbers, checked) <= 32 {
         size <= scaled_size(count, span.width(), checked.awkward_count) + 10 * far_count
@@ -117,19 +117,19 @@ inline fn Packer.mark_outliers<T: Double>(
   summary: Summary,
 ) -> Summary {
   proved require 1 <= values.size <= capacity
-  proved require describes(@wholes, summary, places, patterns_in(values))
+  proved require describes(@integers, summary, places, patterns_in(values))
 
   claim never panics
-  claim describes(@wholes, result, places, patterns_in(values))
-  claim is_smallest(stored_size(values.size, result), values.size, old @wholes, summary)
+  claim describes(@integers, result, places, patterns_in(values))
+  claim is_smallest(stored_size(values.size, result), values.size, old @integers, summary)
 
   count = values.size
   size = stored_size(count, summary)
   budget = Budget { count, bytes: size - scaled_size(count, 0, summary.awkward_count) }
-  span =
-    markers.choose_span(@wholes.numbers[..count.round_up(64)], summary, budget) else return summary
-  narrowed = @wholes.narrow(count, span.low, span.high)
-  proof outliers_are_marked(old @wholes, @wholes, span, count, count.ceil_div(64))
+  span = markers.choose_span(@integers.numbers[..count.round_up(64)], summary, budget)
+    else return summary
+  narrowed = @integers.narrow(count, span.low, span.high)
+  proof outliers_are_marked(old @integers, @integers, span, count, count.ceil_div(64))
   narrowed
 }
 
@@ -141,7 +141,7 @@ inline fn Packer.put_scaled<T: Double>(
   edit block: [u8],
 ) {
   proved require 1 <= values.size <= capacity
-  proved require describes(@wholes, summary, places, patterns_in(values))
+  proved require describes(@integers, summary, places, patterns_in(values))
   proved require block.size == scaled_size(values.size, summary.width(), summary.awkward_count)
 
   claim never panics
@@ -155,54 +155,60 @@ inline fn Packer.put_scaled<T: Double>(
   prove has_header(header, places, width, summary)
 
   patches_start = scaled_header_size + offsets.packed_size(values.size, width)
-  proof offsets_fit(@wholes, summary, places, patterns_in(values))
+  proof offsets_fit(@integers, summary, places, patterns_in(values))
   @put_offsets(values.size, summary.smallest, width, edit block[scaled_header_size..patches_start])
-  spec (wholes, packed) = (@wholes, block[scaled_header_size..patches_start])
+  spec (integers, packed) = (@integers, block[scaled_header_size..patches_start])
   if summary.awkward_count > 0 { @put_patches(values, edit block[patches_start..]) }
   proof if summary.awkward_count == 0 {
-    no_marks_need_no_patches(block[patches_start..], wholes, patterns_in(values))
+    no_marks_need_no_patches(block[patches_start..], integers, patterns_in(values))
   }
 
   prove block[..scaled_header_size] == header and block[scaled_header_size..patches_start] == packed
-  proof scaled_block_is_read(block, wholes, summary, places, patterns_in(values))
+  proof scaled_block_is_read(block, integers, summary, places, patterns_in(values))
 }
 
 inline fn Packer.put_offsets(self, count: Count, base: Integer, width: Width, edit packed: [u8]) {
   proved require packed.size == offsets.packed_size(count, width)
   proved require every i in 0..count.round_up(16) {
-    decimals.offset_of(@wholes.numbers[i], base) < 1 << width
+    decimals.offset_of(@integers.numbers[i], base) < 1 << width
   }
 
   claim never panics
   claim every i in 0..count {
-    offsets.offset_at(packed, width, i) == decimals.offset_of(@wholes.numbers[i], base)
+    offsets.offset_at(packed, width, i) == decimals.offset_of(@integers.numbers[i], base)
   }
 
-  offsets.pack(@wholes.numbers, count, width, edit packed, whole => decimals.offset_of(whole, base))
+  offsets.pack(
+    @integers.numbers,
+    count,
+    width,
+    edit packed,
+    number => decimals.offset_of(number, base),
+  )
 }
 
 simd fn Packer.put_patches<T: Double>(edit self, values: [T], edit patches: [u8]) {
   require values.size <= capacity
-  proved require @wholes.has_marks_for(values.size)
-  proved require patches.size == patch_size * @wholes.mark_count(values.size.ceil_div(64))
+  proved require @integers.has_marks_for(values.size)
+  proved require patches.size == patch_size * @integers.mark_count(values.size.ceil_div(64))
 
   claim never panics
-  claim has_patches_for(patches, old @wholes, patterns_in(values))
+  claim has_patches_for(patches, old @integers, patterns_in(values))
 
   var found: Size = 0
   for word in 0..values.size.ceil_div(64) {
-    invariant found == @wholes.mark_count(word)
-    invariant lists_marks(@positions[..found], @wholes, 64 * word)
+    invariant found == @integers.mark_count(word)
+    invariant lists_marks(@positions[..found], @integers, 64 * word)
 
     spec before = @positions[..found]
-    count = find_marks(@wholes.marks_in(word), 64 * word, edit @positions[found..])
+    count = find_marks(@integers.marks_in(word), 64 * word, edit @positions[found..])
     prove @positions[..found + count] == before + @positions[found..][..count]
-    proof lists_join(before, @positions[found..][..count], @wholes, word)
+    proof lists_join(before, @positions[found..][..count], @integers, word)
     found += count
   }
 
   spec positions = @positions[..found]
-  proof unfold lists_marks(positions, @wholes, 64 * values.size.ceil_div(64))
+  proof unfold lists_marks(positions, @integers, 64 * values.size.ceil_div(64))
   prove every k in 0..found { positions[k] < values.size }
   for i, position in @positions[..found] {
     invariant every k in 0..i {
@@ -219,7 +225,7 @@ simd fn Packer.put_patches<T: Double>(edit self, values: [T], edit patches: [u8]
     prove pattern_in(patches, i) == values[position].pattern()
   }
 
-  proof listed_marks_are_patched(patches, positions, @wholes, patterns_in(values))
+  proof listed_marks_are_patched(patches, positions, @integers, patterns_in(values))
 }
 
 // Writes the positions of a word's marks, where its lowest bit is at `first`, and returns how many

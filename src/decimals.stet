@@ -45,10 +45,10 @@ fn Power.new(places: Places) -> Power {
 
 const powers_of_ten = List.filled_by(max_places + 1, places => Power(places))
 
-// The doubles from 2^52 to 2^53 are just the whole numbers, and their bit patterns count up with
+// The doubles from 2^52 to 2^53 are just the integers, and their bit patterns count up with
 // them. So adding one of these rounds a number and converts it, which AVX2 has no instruction for.
-const whole_numbers_start = F64(1 << 52)
-const whole_numbers_middle = F64(3 << 51)
+const integers_start = F64(1 << 52)
+const integers_middle = F64(3 << 51)
 
 const negative_zero = u64(1 << 63)
 
@@ -62,9 +62,9 @@ pub spec fn decimal(integer: Int, places: Places) -> F64 {
   powers_of_ten[places].unscale(F64(integer))
 }
 
-pub spec fn integer_in(whole: F64) -> Int { whole.to_int() else 0 }
+pub spec fn integer_in(number: F64) -> Int { number.to_int() else 0 }
 
-pub spec fn is_whole(number: F64) -> Bool {
+pub spec fn is_integer(number: F64) -> Bool {
   opaque
 
   claim if result {
@@ -74,23 +74,23 @@ pub spec fn is_whole(number: F64) -> Bool {
   -max_integer <= integer_in(number) <= max_integer and identical(number, F64(integer_in(number)))
 }
 
-// Whether a value is awkward, or else the decoder makes exactly its bits of its whole.
-pub spec fn stands_for(whole: F64, pattern: u64, places: Places) -> Bool {
+// Whether a value is awkward, or else the decoder makes exactly its bits of its integer.
+pub spec fn stands_for(number: F64, pattern: u64, places: Places) -> Bool {
   opaque
 
-  whole.is_nan() or is_whole(whole) and decimal(integer_in(whole), places).bits() == pattern
+  number.is_nan() or is_integer(number) and decimal(integer_in(number), places).bits() == pattern
 }
 
-// A block's values as whole numbers. A value is awkward if it fails the check, or `narrow` has left
-// it out. Its whole is then NaN, and its bit in `marks` is set.
-pub type Wholes { pub readonly numbers: [F64; capacity], marks: [u8; capacity / 8] }
+// A block's values as integers, which are held in doubles. A value is awkward if it fails the
+// check, or `narrow` has left it out. Its integer is then NaN, and its bit in `marks` is set.
+pub type Integers { pub readonly numbers: [F64; capacity], marks: [u8; capacity / 8] }
 
-pub fn Wholes.new() -> Wholes {
-  Wholes { numbers: [0.0; capacity], marks: [0; capacity / 8] }
+pub fn Integers.new() -> Integers {
+  Integers { numbers: [0.0; capacity], marks: [0; capacity / 8] }
 }
 
 // Returns a bit for each awkward value among the 64 that start at 64 * word.
-pub inline fn Wholes.marks_in(self, word: Int) -> u64 {
+pub inline fn Integers.marks_in(self, word: Int) -> u64 {
   require 0 <= word < capacity / 64
 
   claim every bit in 0..64 { has_bit(result, bit) == @is_marked(64 * word + bit) }
@@ -98,14 +98,14 @@ pub inline fn Wholes.marks_in(self, word: Int) -> u64 {
   @marks.load_le64(8 * word)
 }
 
-pub spec fn Wholes.is_marked(self, i: Int) -> Bool {
+pub spec fn Integers.is_marked(self, i: Int) -> Bool {
   require 0 <= i < capacity
 
   has_bit(@marks[i / 8], i % 8)
 }
 
 // The number of marks in the first `words` words.
-pub spec fn Wholes.mark_count(self, words: Int) -> Int {
+pub spec fn Integers.mark_count(self, words: Int) -> Int {
   require 0 <= words <= capacity / 64
   decreases words
 
@@ -114,8 +114,8 @@ pub spec fn Wholes.mark_count(self, words: Int) -> Int {
   if words == 0 { 0 } else { @mark_count(words - 1) + @marks_in(words - 1).count_ones() }
 }
 
-// Whether just the NaNs among the first `count` wholes are marked, and the padding is NaN.
-pub spec fn Wholes.has_marks_for(self, count: Int) -> Bool {
+// Whether just the NaNs among the first `count` integers are marked, and the padding is NaN.
+pub spec fn Integers.has_marks_for(self, count: Int) -> Bool {
   require 0 <= count <= capacity
 
   every i in 0..count.ceil_div(64) * 64 {
@@ -127,14 +127,14 @@ pub spec fn Wholes.has_marks_for(self, count: Int) -> Bool {
   }
 }
 
-pub spec fn Summary.covers(self, whole: F64) -> Bool {
-  whole.is_nan() or @smallest <= integer_in(whole) <= @largest
+pub spec fn Summary.covers(self, number: F64) -> Bool {
+  number.is_nan() or @smallest <= integer_in(number) <= @largest
 }
 
-// Sets each whole to its value times 10^places, rounded, or marks it as awkward if the decoder
-// wouldn't get the value's exact bits back from that. Up to the next multiple of 64, the wholes
+// Sets each integer to its value times 10^places, rounded, or marks it as awkward if the decoder
+// wouldn't get the value's exact bits back from that. Up to the next multiple of 64, the integers
 // after the last are NaN and aren't marked. Meanwhile it loads the upcoming values into the cache.
-pub simd fn Wholes.scale<T: Double>(
+pub simd fn Integers.scale<T: Double>(
   edit self,
   values: [T],
   places: Places,
@@ -142,7 +142,7 @@ pub simd fn Wholes.scale<T: Double>(
 ) -> Summary {
   require values.size <= capacity
 
-  // Every value is either marked, or restored bit for bit from a whole that the summary covers.
+  // Every value is either marked, or restored bit for bit from an integer that the summary covers.
   claim every i in 0..values.size { stands_for(@numbers[i], values[i].pattern(), places) }
   claim every i in 0..values.size { result.covers(@numbers[i]) }
   claim @has_marks_for(values.size)
@@ -196,8 +196,8 @@ pub simd fn Wholes.scale<T: Double>(
   bounds.summary(@count_awkward(values.size))
 }
 
-// Makes those of the first `count` values awkward whose wholes aren't from `low` to `high`.
-pub simd fn Wholes.narrow(edit self, count: Size, low: Integer, high: Integer) -> Summary {
+// Makes those of the first `count` values awkward whose integers aren't from `low` to `high`.
+pub simd fn Integers.narrow(edit self, count: Size, low: Integer, high: Integer) -> Summary {
   require count <= capacity, low <= high
   proved require @has_marks_for(count)
 
@@ -219,29 +219,29 @@ pub simd fn Wholes.narrow(edit self, count: Size, low: Integer, high: Integer) -
   Summary { smallest: low, largest: high, awkward_count: @count_awkward(count) }
 }
 
-// Returns a bit for each whole that it turns into NaN.
-inline fn narrow_row(edit wholes: [F64], low: F64, high: F64) -> u8 {
-  require wholes.size == row_size
+// Returns a bit for each integer that it turns into NaN.
+inline fn narrow_row(edit integers: [F64], low: F64, high: F64) -> u8 {
+  require integers.size == row_size
 
   claim every lane in 0..row_size {
-    identical(wholes[lane], narrowed(old wholes[lane], low, high))
+    identical(integers[lane], narrowed(old integers[lane], low, high))
   }
 
   claim every lane in 0..row_size {
-    has_bit(result, lane) == (wholes[lane].is_nan() and not (old wholes)[lane].is_nan())
+    has_bit(result, lane) == (integers[lane].is_nan() and not (old integers)[lane].is_nan())
   }
 
   var marks = u8(0)
   for lane in 0..row_size {
-    is_outside = (wholes[lane] < low) | (wholes[lane] > high)
-    wholes[lane] = if is_outside { F64.nan() } else { wholes[lane] }
+    is_outside = (integers[lane] < low) | (integers[lane] > high)
+    integers[lane] = if is_outside { F64.nan() } else { integers[lane] }
     marks |= if is_outside { u8(1) << lane } else { 0 }
   }
 
   marks
 }
 
-inline fn Wholes.count_awkward(self, count: Size) -> Size {
+inline fn Integers.count_awkward(self, count: Size) -> Size {
   require count <= capacity
 
   claim result == @mark_count(count.ceil_div(64))
@@ -258,9 +258,10 @@ pub inline fn summarize<T: Double, n>(sample: [T; n], places: Places) -> Summary
 
   simd512.enable()
   power = powers_of_ten[places]
-  var bounds = Bounds {}, wholes = [0.0; row_size], awkward_count = 0
+  var bounds = Bounds {}, integers = [0.0; row_size], awkward_count = 0
   for row in 0..n / row_size {
-    awkward_count += bounds.scale_row(sample.chunk(row, row_size), power, edit wholes).count_ones()
+    awkward_count += bounds.scale_row(sample.chunk(row, row_size), power, edit integers)
+      .count_ones()
   }
 
   // Noise gets here at all 23 powers, so skipping the bounds saves a tenth of its packing time.
@@ -287,45 +288,51 @@ pub inline fn count_failing<T: Double, n>(sample: [T; n], places: Places) -> Siz
   count
 }
 
-// The smallest and largest wholes so far, in each lane.
+// The smallest and largest integers so far, in each lane.
 type Bounds {
   smallest: [F64; row_size] = [F64.infinity(); row_size],
   largest: [F64; row_size] = [-F64.infinity(); row_size],
 }
 
 // Returns a bit for each awkward value.
-inline fn Bounds.scale_row<T: Double>(edit self, row: [T], power: Power, edit wholes: [F64]) -> u8 {
-  require row.size == row_size, wholes.size == row_size
+inline fn Bounds.scale_row<T: Double>(
+  edit self,
+  row: [T],
+  power: Power,
+  edit integers: [F64],
+) -> u8 {
+  require row.size == row_size, integers.size == row_size
   proved require @is_valid()
 
-  claim every lane in 0..row_size { is_restored_by(power, wholes[lane], row[lane].pattern()) }
-  claim every lane in 0..row_size { has_bit(result, lane) == wholes[lane].is_nan() }
+  claim every lane in 0..row_size { is_restored_by(power, integers[lane], row[lane].pattern()) }
+  claim every lane in 0..row_size { has_bit(result, lane) == integers[lane].is_nan() }
   claim @is_valid()
-  claim every lane in 0..row_size { @covers(wholes[lane], lane) }
+  claim every lane in 0..row_size { @covers(integers[lane], lane) }
   claim every lane in 0..row_size {
     @smallest[lane] <= old @smallest[lane] and @largest[lane] >= old @largest[lane]
   }
 
   var marks = u8(0)
   for lane in 0..row_size {
-    invariant every k in 0..row_size { has_bit(marks, k) == (k < lane and wholes[k].is_nan()) }
+    invariant every k in 0..row_size { has_bit(marks, k) == (k < lane and integers[k].is_nan()) }
 
     (rounded, is_restored) = scale_value(row[lane].number(), power)
-    whole = if is_restored { rounded } else { F64.nan() }
+    number = if is_restored { rounded } else { F64.nan() }
 
-    proof bounds_widen(whole, @smallest[lane], @largest[lane])
-    wholes[lane] = whole
-    @smallest[lane] = lesser(whole, @smallest[lane])
-    @largest[lane] = greater(whole, @largest[lane])
+    proof bounds_widen(number, @smallest[lane], @largest[lane])
+    integers[lane] = number
+    @smallest[lane] = lesser(number, @smallest[lane])
+    @largest[lane] = greater(number, @largest[lane])
     marks |= if is_restored { 0 } else { u8(1) << lane }
   }
 
   marks
 }
 
-// Returns the nearest whole, and whether the decoder would restore the value's exact bits from it.
+// Returns the nearest integer, and whether the decoder would restore the value's exact bits from
+// it.
 inline fn scale_value(value: F64, power: Power) -> (F64, Bool) {
-  claim is_whole(result.0) and F64(-max_integer) <= result.0 <= F64(max_integer)
+  claim is_integer(result.0) and F64(-max_integer) <= result.0 <= F64(max_integer)
   claim if result.1 {
     identical(power.unscale(result.0), value) and not value.is_nan()
   }
@@ -333,10 +340,10 @@ inline fn scale_value(value: F64, power: Power) -> (F64, Bool) {
   // The nearest integer in range is the only one that could restore the value. Finding it this way
   // also gets rid of NaN, which would make `bits` slower.
   scaled = greater(lesser(value * power.value, F64(max_integer)), F64(-max_integer))
-  rounded = (scaled + whole_numbers_middle) - whole_numbers_middle
+  rounded = (scaled + integers_middle) - integers_middle
   is_restored = (power.unscale(rounded) == value) & (scaled.bits() != negative_zero)
 
-  proof rounding_gives_a_whole(scaled)
+  proof rounding_gives_an_integer(scaled)
 
   // The test above uses `==`, and the claim is about bits.
   proof if is_restored { equal_means_same_bits(value, rounded, scaled, power) }
@@ -355,8 +362,8 @@ pub inline fn measure_drifts<T: Double>(values: [T], places: Places, edit drifts
   for i in 0..values.size { drifts[i] = drift_of(values[i].number(), power) }
 }
 
-// A leftover near zero, or a value just past the integers' range, is left whole. As an integer it
-// could widen the offsets of the whole block.
+// A leftover near zero, or a value just past the integers' range, is kept whole. As an integer it
+// could widen the offsets of the entire block.
 inline fn drift_of(value: F64, power: Power) -> Drift {
   (rounded, is_restored) = scale_value(value, power)
   has_decimal = (rounded != 0.0) & ((value * power.value).abs() < F64(max_integer) + 0.5)
@@ -369,8 +376,8 @@ inline fn Bounds.summary(self, awkward_count: Size) -> Summary {
 
   claim result.awkward_count == awkward_count
   claim every lane in 0..row_size {
-    every whole: F64 {
-      if @covers(whole, lane) { result.covers(whole) }
+    every number: F64 {
+      if @covers(number, lane) { result.covers(number) }
     }
   }
 
@@ -389,12 +396,12 @@ inline fn fold_row(row: [F64; row_size], join: fn(F64, F64) -> F64) -> F64 {
   join(join(half[0], half[2]), join(half[1], half[3]))
 }
 
-pub inline fn to_integer(whole: F64) -> Integer {
-  proved require F64(-max_integer) <= whole <= F64(max_integer)
+pub inline fn to_integer(number: F64) -> Integer {
+  proved require F64(-max_integer) <= number <= F64(max_integer)
 
-  claim result == integer_in(whole)
+  claim result == integer_in(number)
 
-  whole.to_int(-max_integer, max_integer) else never
+  number.to_int(-max_integer, max_integer) else never
 }
 
 // Each of these is one instruction, and returns b if a is NaN.
@@ -406,20 +413,20 @@ inline fn greater(a: F64, b: F64) -> F64 {
   if a > b { a } else { b }
 }
 
-// Returns a whole's offset from a base that's no larger, or 0 for NaN.
-pub inline fn offset_of(whole: F64, base: Integer) -> u64 {
-  claim if whole.is_nan() { result == 0 }
-  claim if is_whole(whole) and base <= integer_in(whole) { result == integer_in(whole) - base }
+// Returns an integer's offset from a base that's no larger, or 0 for NaN.
+pub inline fn offset_of(number: F64, base: Integer) -> u64 {
+  claim if number.is_nan() { result == 0 }
+  claim if is_integer(number) and base <= integer_in(number) { result == integer_in(number) - base }
 
-  shifted = greater(whole + (whole_numbers_start - F64(base)), whole_numbers_start)
-  proof if is_whole(whole) and base <= integer_in(whole) {
-    adding_the_bias_is_exact(integer_in(whole), (1 << 52) - base)
-    prove F64(integer_in(whole) + ((1 << 52) - base)) >= whole_numbers_start
-    prove identical(shifted, F64(integer_in(whole) + ((1 << 52) - base)))
-    bits_count_up(integer_in(whole) - base)
+  shifted = greater(number + (integers_start - F64(base)), integers_start)
+  proof if is_integer(number) and base <= integer_in(number) {
+    adding_the_bias_is_exact(integer_in(number), (1 << 52) - base)
+    prove F64(integer_in(number) + ((1 << 52) - base)) >= integers_start
+    prove identical(shifted, F64(integer_in(number) + ((1 << 52) - base)))
+    bits_count_up(integer_in(number) - base)
   }
 
-  shifted.bits() ^ whole_numbers_start.bits()
+  shifted.bits() ^ integers_start.bits()
 }
 
 // Returns the fewest bits that hold each integer's offset from the smallest.
@@ -442,7 +449,7 @@ pub fn Restorer.new(base: Integer, places: Places) -> Restorer {
   claim result.base == base and result.places == places
 
   Restorer {
-    bias: whole_numbers_start - F64(base),
+    bias: integers_start - F64(base),
     power: powers_of_ten[places],
     base: proof_only(base),
     places: proof_only(places),
@@ -453,7 +460,7 @@ pub fn Restorer.new(base: Integer, places: Places) -> Restorer {
 pub inline fn Restorer.value(self, offset: u64) -> F64 {
   claim if offset < 1 << 52 { identical(result, decimal(@base + offset, @places)) }
 
-  shifted = F64.from_bits(whole_numbers_start.bits() | offset)
+  shifted = F64.from_bits(integers_start.bits() | offset)
   proof if offset < 1 << 52 {
     bits_count_up(Int(offset))
     subtraction_is_exact((1 << 52) + Int(offset), (1 << 52) - @base)
@@ -462,9 +469,9 @@ pub inline fn Restorer.value(self, offset: u64) -> F64 {
   @power.unscale(shifted - @bias)
 }
 
-// This is the decoder's arithmetic, which `scale` checks each value against. For a whole number
-// below 2^53 it's exactly `whole / @value`, the double nearest to the decimal, in far less time.
+// This is the decoder's arithmetic, which `scale` checks each value against. For an integer
+// below 2^53 it's exactly `number / @value`, the double nearest to the decimal, in far less time.
 // That's because such a quotient is never within 1 / (5^places * 2^54) of its size from a point
 // halfway between two doubles, and the error here is smaller, as a test shows for each power.
 // Multiplying by `high` alone would make about one dimension in eight awkward.
-inline fn Power.unscale(self, whole: F64) -> F64 { whole.mul_add(@high, whole * @low) }
+inline fn Power.unscale(self, number: F64) -> F64 { number.mul_add(@high, number * @low) }

@@ -2,15 +2,15 @@ import random
 
 // Returns the integer for each value, or none if it's awkward.
 fn scale(values: [F64], places: Places) -> (List<Int?>, Summary) {
-  var wholes = Wholes()
-  summary = wholes.scale(values, places, upcoming: [])
+  var integers = Integers()
+  summary = integers.scale(values, places, upcoming: [])
   for i in 0..values.size.round_up(64) {
-    is_marked = (wholes.marks_in(i / 64) >> (i % 64)) & 1 == 1
-    expect wholes.numbers[i].is_nan() == (is_marked or i >= values.size)
+    is_marked = (integers.marks_in(i / 64) >> (i % 64)) & 1 == 1
+    expect integers.numbers[i].is_nan() == (is_marked or i >= values.size)
     expect i < values.size or not is_marked
   }
 
-  (wholes.numbers[..values.size].map(whole => whole.to_int()), summary)
+  (integers.numbers[..values.size].map(number => number.to_int()), summary)
 }
 
 fn integer_of(value: F64, places: Places) -> Int? { scale([value], places).0[0] }
@@ -30,7 +30,7 @@ test "special values are awkward at every power of ten" {
 }
 
 test "an awkward value gets the offset 0" {
-  expect [12.0, F64.nan(), 17.0, 10.0].map(whole => offset_of(whole, 10)) == [2, 0, 7, 0]
+  expect [12.0, F64.nan(), 17.0, 10.0].map(number => offset_of(number, 10)) == [2, 0, 7, 0]
   expect offset_of(F64(max_integer), -max_integer) == u64(2 * max_integer)
 }
 
@@ -62,7 +62,7 @@ test "each reciprocal is too close to round a quotient the wrong way" {
   power = powers_of_ten[places]
 
   // These are shares of the quotient: what `high + low` is off by, and the rounding of
-  // `whole * low`. A fused multiply-add gives the exact remainder of a division.
+  // `number * low`. A fused multiply-add gives the exact remainder of a division.
   remainder = power.low.mul_add(-power.value, power.high.mul_add(-power.value, 1.0))
   error = remainder.abs() + (power.low * power.value).abs() / F64(1 << 53)
   expect error * F64(5.pow(places)) * F64(1 << 54) < 0.5
@@ -73,15 +73,15 @@ test "unscaling matches a division, where the quotient is nearest to halfway" {
   power = powers_of_ten[places]
   modulus = i128(5.pow(places))
 
-  // If whole * 2^shift is next to a multiple of 5^places, the quotient has a long run of equal bits
-  // after its first `shift` places.
+  // If number * 2^shift is next to a multiple of 5^places, the quotient has a long run of equal
+  // bits after its first `shift` places.
   var inverse = i128(1)
   for _shift in 0..110 {
     for nearest in [inverse, modulus - inverse] {
       for size in 0..=52 {
-        whole = F64(Int(nearest + i128(1 << size) / modulus * modulus))
-        expect power.unscale(whole) == whole / power.value
-        expect power.unscale(-whole) == -whole / power.value
+        number = F64(Int(nearest + i128(1 << size) / modulus * modulus))
+        expect power.unscale(number) == number / power.value
+        expect power.unscale(-number) == -number / power.value
       }
     }
 

@@ -7,71 +7,77 @@ part proofs/extremes
 import masks
 import cpu/simd512
 import sorted/numbers
-import ./decimals { Integer, capacity, integer_in, is_whole, lesser, max_integer, to_integer }
+import ./decimals { Integer, capacity, integer_in, is_integer, lesser, max_integer, to_integer }
 
 // How many are found at each end.
 pub const count = 33
 
-// The wholes are dealt into this many columns. It's prime, so that each column gets every field of
-// a list of records.
+// The integers are dealt into this many columns. It's prime, so that each column gets every field
+// of a list of records.
 const column_count = 61
 
 // The integers at one end of a block, from the outside in. If the block has too few, the rest are
 // as far in as an Integer can be.
 pub type End = [Integer; count]
 
-pub spec fn count_below(wholes: [F64], x: Int) -> Int { wholes.count(whole => whole < F64(x)) }
-pub spec fn count_above(wholes: [F64], x: Int) -> Int { wholes.count(whole => whole > F64(x)) }
+pub spec fn count_below(integers: [F64], x: Int) -> Int {
+  integers.count(number => number < F64(x))
+}
 
-// Whether each end has the integers that sorting the wholes would put there.
-pub spec fn are_ends(lows: End, highs: End, wholes: [F64]) -> Bool {
+pub spec fn count_above(integers: [F64], x: Int) -> Int {
+  integers.count(number => number > F64(x))
+}
+
+// Whether each end has the integers that sorting them all would put there.
+pub spec fn are_ends(lows: End, highs: End, integers: [F64]) -> Bool {
   opaque
 
   every x: Integer {
     every i in 0..count {
-      (lows[i] < x) == (count_below(wholes, x) > i)
-        and (highs[i] > x) == (count_above(wholes, x) > i)
+      (lows[i] < x) == (count_below(integers, x) > i)
+        and (highs[i] > x) == (count_above(integers, x) > i)
     }
   }
 }
 
-// Returns the low end and the high end. The wholes are padded with NaN to a multiple of 64.
-pub simd fn find(wholes: [F64]) -> (End, End) {
-  require wholes.size <= capacity, wholes.size % 64 == 0
-  proved require are_wholes(wholes)
+// Returns the low end and the high end. The integers are padded with NaN to a multiple of 64.
+pub simd fn find(integers: [F64]) -> (End, End) {
+  require integers.size <= capacity, integers.size % 64 == 0
+  proved require are_integers(integers)
 
   claim never panics
-  claim are_ends(result.0, result.1, wholes) by { keys_give_ends(result.0, result.1, wholes) }
+  claim are_ends(result.0, result.1, integers) by { keys_give_ends(result.0, result.1, integers) }
 
   simd512.enable()
   var found = [0.0; capacity]
-  lows = find_end(wholes, :low, edit found)
-  (lows, find_end(wholes, :high, edit found))
+  lows = find_end(integers, :low, edit found)
+  (lows, find_end(integers, :high, edit found))
 }
 
 type Side = low | high
 
-// The further a whole is toward this side, the less its key is. `-whole` would make negative zero.
-inline fn Side.key(self, whole: F64) -> F64 {
-  claim result.is_nan() == whole.is_nan()
-  claim if is_whole(whole) { is_whole(result) } by { negating_is_exact(integer_in(whole)) }
+// The further an integer is toward this side, the less its key is. `-number` would make negative
+// zero.
+inline fn Side.key(self, number: F64) -> F64 {
+  claim result.is_nan() == number.is_nan()
+  claim if is_integer(number) { is_integer(result) } by { negating_is_exact(integer_in(number)) }
 
-  if self is :low { whole } else { 0.0 - whole }
+  if self is :low { number } else { 0.0 - number }
 }
 
 // The 33rd least of the columns' least keys is a bound that at least 33 keys reach, and that
 // usually only about 46 are under. So only those have to be sorted.
-inline fn find_end(wholes: [F64], side: Side, edit found: [F64; capacity]) -> End {
-  proved require are_wholes(wholes), wholes.size <= capacity, wholes.size % 64 == 0
+inline fn find_end(integers: [F64], side: Side, edit found: [F64; capacity]) -> End {
+  proved require are_integers(integers), integers.size <= capacity, integers.size % 64 == 0
 
   claim never panics
-  claim is_end(result, wholes, side)
+  claim is_end(result, integers, side)
 
-  var columns = least_in_columns(wholes, side)
+  var columns = least_in_columns(integers, side)
   sort(edit columns)
   bound = columns[count - 1]
 
-  size = gather(wholes, side, bound, edit found)
+  size = gather(integers, side, bound, edit found)
   edit keys = found[..size]
   sort(edit keys)
   var end: End = [0; count]
@@ -101,70 +107,70 @@ inline fn sort(edit keys: [F64]) {
   }
 
   numbers.sort_floats(edit keys)
-  proof permutation_all(keys, old keys, key => is_whole(key))
+  proof permutation_all(keys, old keys, key => is_integer(key))
 }
 
-inline fn least_in_columns(wholes: [F64], side: Side) -> [F64; column_count] {
-  proved require are_wholes(wholes)
+inline fn least_in_columns(integers: [F64], side: Side) -> [F64; column_count] {
+  proved require are_integers(integers)
 
-  claim are_keys(result) and are_drawn_from(result, wholes, side)
+  claim are_keys(result) and are_drawn_from(result, integers, side)
 
   var columns = [F64(max_integer); column_count]
-  full_rows = wholes.size / column_count
+  full_rows = integers.size / column_count
   for index in 0..full_rows {
-    lower(edit columns, wholes, index * column_count, column_count, side)
+    lower(edit columns, integers, index * column_count, column_count, side)
   }
 
-  lower(edit columns, wholes, full_rows * column_count, wholes.size % column_count, side)
+  lower(edit columns, integers, full_rows * column_count, integers.size % column_count, side)
   columns
 }
 
-// Lowers each column to its key in one row of the wholes, if that's less.
+// Lowers each column to its key in one row of the integers, if that's less.
 inline fn lower(
   edit columns: [F64; column_count],
-  wholes: [F64],
+  integers: [F64],
   start: Size,
   size: Size,
   side: Side,
 ) {
-  proved require size <= column_count, start + size <= wholes.size, are_wholes(wholes)
-  proved require are_keys(columns), are_drawn_from(columns, wholes[..start], side)
+  proved require size <= column_count, start + size <= integers.size, are_integers(integers)
+  proved require are_keys(columns), are_drawn_from(columns, integers[..start], side)
 
-  claim are_keys(columns) and are_drawn_from(columns, wholes[..start + size], side)
+  claim are_keys(columns) and are_drawn_from(columns, integers[..start + size], side)
 
-  row = wholes[start..start + size]
+  row = integers[start..start + size]
   for i in 0..size { columns[i] = lesser(side.key(row[i]), columns[i]) }
 
   prove every x: F64 {
     if x <= F64(max_integer) {
-      count_under(columns, :low, x) <= count_under(wholes[..start + size], side, x)
+      count_under(columns, :low, x) <= count_under(integers[..start + size], side, x)
     }
   } by {
     lowering_counts(old columns, columns, row, side, x, column_count)
-    counts_add(wholes, side, x, start, start + size)
+    counts_add(integers, side, x, start, start + size)
   }
 }
 
 // Writes the keys that are under the bound, and returns how many there are.
-inline fn gather(wholes: [F64], side: Side, bound: F64, edit found: [F64; capacity]) -> Size {
-  proved require are_wholes(wholes), wholes.size <= capacity, wholes.size % 64 == 0
+inline fn gather(integers: [F64], side: Side, bound: F64, edit found: [F64; capacity]) -> Size {
+  proved require are_integers(integers), integers.size <= capacity, integers.size % 64 == 0
 
   claim never panics
-  claim result <= wholes.size and are_keys(found[..result])
-  claim are_gathered(found[..result], wholes, side, bound)
+  claim result <= integers.size and are_keys(found[..result])
+  claim are_gathered(found[..result], integers, side, bound)
 
   var size: Size = 0
-  for index in 0..wholes.size / 64 {
+  for index in 0..integers.size / 64 {
     invariant size <= 64 * index and are_keys(found[..size])
-    invariant are_gathered(found[..size], wholes[..64 * index], side, bound)
+    invariant are_gathered(found[..size], integers[..64 * index], side, bound)
 
-    group = wholes.chunk(index, 64)
+    group = integers.chunk(index, 64)
     var under = masks.bitmask_x64(i => side.key(group[i]) < bound)
     spec var from = 0
     while under != 0 {
       // The keys before `from` have been written, and the mask has the rest.
       invariant 0 <= from <= 64 and size <= 64 * index + from and are_keys(found[..size])
-      invariant are_gathered(found[..size], wholes[..64 * index + from], side, bound)
+      invariant are_gathered(found[..size], integers[..64 * index + from], side, bound)
       invariant every i in 0..64 {
         has_bit(under, i) == (i >= from and side.key(group[i]) < bound)
       }
@@ -173,15 +179,15 @@ inline fn gather(wholes: [F64], side: Side, bound: F64, edit found: [F64; capaci
 
       at = masks.first_set_bit(under)
       spec before = found[..size]
-      proof gathering_skips(before, wholes, side, bound, 64 * index + from, 64 * index + at)
+      proof gathering_skips(before, integers, side, bound, 64 * index + from, 64 * index + at)
       found[size] = side.key(group[at])
       size += 1
       under = masks.clear_first_set_bit(under)
-      proof gathering_takes(before, found[..size], wholes, side, bound, 64 * index + at)
+      proof gathering_takes(before, found[..size], integers, side, bound, 64 * index + at)
       spec from = at + 1
     }
 
-    proof gathering_skips(found[..size], wholes, side, bound, 64 * index + from, 64 * (index + 1))
+    proof gathering_skips(found[..size], integers, side, bound, 64 * index + from, 64 * (index + 1))
   }
 
   size

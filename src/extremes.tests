@@ -1,10 +1,10 @@
 import random
-import ./decimals { Wholes }
+import ./decimals { Integers }
 
 fn compare_with_sorting(values: [F64]) {
-  var wholes = Wholes()
-  _ = wholes.scale(values, 0, upcoming: [])
-  (lows, highs) = find(wholes.numbers[..values.size.round_up(64)])
+  var integers = Integers()
+  _ = integers.scale(values, 0, upcoming: [])
+  (lows, highs) = find(integers.numbers[..values.size.round_up(64)])
 
   ranked = values.filter_map(value => value.to_int()).sorted()
   for i in 0..count {

@@ -15,7 +15,7 @@ pub const patch_size = 10
 // Each end has one more integer than this, to be the first that stays.
 pub const max_outliers = extremes.count - 1
 
-// The wholes are padded with NaN to whole groups, and a row of them is tested at once.
+// The integers are padded with NaN to whole groups, and a row of them is tested at once.
 const group_size = 64
 const row_size = 8
 
@@ -27,8 +27,8 @@ pub data Span { low: Integer, high: Integer } where low <= high
 
 pub fn Span.width(self) -> Width { u64(@high - @low).bit_width() }
 
-pub spec fn Span.outlier_count(self, wholes: [F64]) -> Int {
-  count_below(wholes, @low) + count_above(wholes, @high)
+pub spec fn Span.outlier_count(self, integers: [F64]) -> Int {
+  count_below(integers, @low) + count_above(integers, @high)
 }
 
 // The offsets of `count` values, and a patch for each outlier, have to take fewer than `bytes`.
@@ -57,49 +57,49 @@ fn Budget.widest(self, outlier_count: Size) -> Width? {
   offsets.widest(@count, try Size.of(@bytes - 1 - outlier_count * patch_size))
 }
 
-pub spec fn is_cheapest(choice: Span?, wholes: [F64], budget: Budget) -> Bool {
-  bytes = cost_of(choice, wholes, budget)
-  (choice is none or bytes < budget.bytes) and none_is_under(bytes, wholes, budget, max_outliers)
+pub spec fn is_cheapest(choice: Span?, integers: [F64], budget: Budget) -> Bool {
+  bytes = cost_of(choice, integers, budget)
+  (choice is none or bytes < budget.bytes) and none_is_under(bytes, integers, budget, max_outliers)
 }
 
-pub spec fn cost_of(choice: Span?, wholes: [F64], budget: Budget) -> Int {
+pub spec fn cost_of(choice: Span?, integers: [F64], budget: Budget) -> Int {
   span = choice else return budget.bytes
-  offsets.packed_size(budget.count, span.width()) + patch_size * span.outlier_count(wholes)
+  offsets.packed_size(budget.count, span.width()) + patch_size * span.outlier_count(integers)
 }
 
 // Whether each span with up to `most` outliers costs at least this many bytes.
-pub spec fn none_is_under(bytes: Int, wholes: [F64], budget: Budget, most: Int) -> Bool {
+pub spec fn none_is_under(bytes: Int, integers: [F64], budget: Budget, most: Int) -> Bool {
   every span: Span {
-    if span.outlier_count(wholes) <= most { cost_of(span, wholes, budget) >= bytes }
+    if span.outlier_count(integers) <= most { cost_of(span, integers, budget) >= bytes }
   }
 }
 
 // Returns the span that costs least, or none if none is within the budget. Of those that tie, it
-// has the fewest outliers, and then the fewest low ones. `bounds` is where the wholes are, and is
+// has the fewest outliers, and then the fewest low ones. `bounds` is where the integers are, and is
 // only a hint.
-pub inline fn choose_span(wholes: [F64], bounds: Span, budget: Budget) -> Span? {
-  require wholes.size <= capacity, wholes.size % group_size == 0
-  proved require extremes.are_wholes(wholes), budget.most == max_outliers
+pub inline fn choose_span(integers: [F64], bounds: Span, budget: Budget) -> Span? {
+  require integers.size <= capacity, integers.size % group_size == 0
+  proved require extremes.are_integers(integers), budget.most == max_outliers
 
   claim never panics
-  claim is_cheapest(result, wholes, budget)
+  claim is_cheapest(result, integers, budget)
 
-  if not might_gain(wholes, bounds, budget) { return none }
-  cheapest_span(wholes, budget)
+  if not might_gain(integers, bounds, budget) { return none }
+  cheapest_span(integers, budget)
 }
 
 // Rules out most blocks that would gain nothing, often from a part of their values. If the widest
 // span that could pay has too many outliers, only a narrower one could pay for those, and so on.
-pub simd fn might_gain(wholes: [F64], bounds: Span, budget: Budget) -> Bool {
-  claim result or none_is_under(budget.bytes, wholes, budget, budget.most)
+pub simd fn might_gain(integers: [F64], bounds: Span, budget: Budget) -> Bool {
+  claim result or none_is_under(budget.bytes, integers, budget, budget.most)
 
   simd512.enable()
   var fewest = 0
   while budget.widest(fewest) is some(width) {
-    invariant none_is_under(budget.bytes, wholes, budget, fewest - 1)
+    invariant none_is_under(budget.bytes, integers, budget, fewest - 1)
     decreases budget.most - fewest
 
-    fewest = rule_out(wholes, bounds, budget, width) else return true
+    fewest = rule_out(integers, bounds, budget, width) else return true
   }
 
   false
@@ -111,9 +111,9 @@ pub simd fn might_gain(wholes: [F64], bounds: Span, budget: Budget) -> Bool {
 // It moves up from the smallest integer in steps. A span that starts within a step leaves out all
 // that's below the step, and all that's out of reach from its top. One step is enough if the values
 // are evenly spread.
-inline fn rule_out(wholes: [F64], bounds: Span, budget: Budget, width: Width) -> Size? {
+inline fn rule_out(integers: [F64], bounds: Span, budget: Budget, width: Width) -> Size? {
   claim if result is some(count) {
-    spans_need(wholes, width, count) and not budget.affords(width, count)
+    spans_need(integers, width, count) and not budget.affords(width, count)
   }
 
   (length, enough) = (1 << width, min(budget.most, budget.bytes / patch_size))
@@ -124,34 +124,34 @@ inline fn rule_out(wholes: [F64], bounds: Span, budget: Budget, width: Width) ->
     invariant not budget.affords(width, fewest)
     invariant every span: Span {
       if span.width() <= width {
-        span.outlier_count(wholes) >= fewest or count_below(wholes, span.low) >= below
+        span.outlier_count(integers) >= fewest or count_below(integers, span.low) >= below
       }
     }
 
     end = start + step
     top = end + length - 2
-    proof one_tail_is_outside(wholes, width, end, top)
-    outside = below + count_enough(wholes, enough, whole => whole > F64(top))
+    proof one_tail_is_outside(integers, width, end, top)
+    outside = below + count_enough(integers, enough, number => number > F64(top))
     if budget.affords(width, outside) {
       step = step.ceil_div(2)
       continue
     }
 
     (start, fewest) = (end, min(fewest, outside))
-    below = count_enough(wholes, enough, whole => whole < F64(end))
+    below = count_enough(integers, enough, number => number < F64(end))
     if not budget.affords(width, below) { return min(fewest, below) }
   }
 
   none
 }
 
-// Counts the wholes that pass a test, but may stop once there are more than `enough`.
-inline fn count_enough(wholes: [F64], enough: Int, is_counted: fn(F64) -> Bool) -> Size {
-  claim result <= wholes.count(is_counted)
+// Counts the integers that pass a test, but may stop once there are more than `enough`.
+inline fn count_enough(integers: [F64], enough: Int, is_counted: fn(F64) -> Bool) -> Size {
+  claim result <= integers.count(is_counted)
 
   var total = 0
-  for index in 0..wholes.size / group_size {
-    total += count_in_group(wholes.chunk(index, group_size), is_counted)
+  for index in 0..integers.size / group_size {
+    total += count_in_group(integers.chunk(index, group_size), is_counted)
     if total > enough { break }
   }
 
@@ -180,28 +180,28 @@ inline fn count_in_group(group: [F64], is_counted: fn(F64) -> Bool) -> Size {
   total
 }
 
-fn cheapest_span(wholes: [F64], budget: Budget) -> Span? {
-  require wholes.size <= capacity, wholes.size % group_size == 0
-  proved require extremes.are_wholes(wholes), budget.most == max_outliers
+fn cheapest_span(integers: [F64], budget: Budget) -> Span? {
+  require integers.size <= capacity, integers.size % group_size == 0
+  proved require extremes.are_integers(integers), budget.most == max_outliers
 
   claim never panics
-  claim is_cheapest(result, wholes, budget)
+  claim is_cheapest(result, integers, budget)
 
-  (lows, highs) = extremes.find(wholes)
+  (lows, highs) = extremes.find(integers)
   var best: Span? = none, to_beat = budget
   for outlier_count in 0..max_outliers + 1 {
     invariant to_beat.count == budget.count
       and to_beat.most == max_outliers
-      and cost_of(best, wholes, budget) <= to_beat.bytes <= budget.bytes
+      and cost_of(best, integers, budget) <= to_beat.bytes <= budget.bytes
     invariant best is none or to_beat.bytes < budget.bytes
-    invariant none_is_under(to_beat.bytes, wholes, budget, outlier_count - 1)
+    invariant none_is_under(to_beat.bytes, integers, budget, outlier_count - 1)
 
     width = to_beat.widest(outlier_count) else break
 
     // Even this many at both ends would leave too wide a span.
     if highs[outlier_count] - lows[outlier_count] >= 1 << width {
       prove every span: Span {
-        if span.outlier_count(wholes) == outlier_count { span.width() > width }
+        if span.outlier_count(integers) == outlier_count { span.width() > width }
       }
 
       continue
@@ -211,11 +211,11 @@ fn cheapest_span(wholes: [F64], budget: Budget) -> Span? {
     for low_count in 0..outlier_count + 1 {
       invariant to_beat.count == budget.count
         and to_beat.most == max_outliers
-        and cost_of(best, wholes, budget) <= to_beat.bytes <= budget.bytes
+        and cost_of(best, integers, budget) <= to_beat.bytes <= budget.bytes
       invariant to_beat.bytes <= before and (best is none or to_beat.bytes < budget.bytes)
       invariant every other: Span {
-        if other.outlier_count(wholes) == outlier_count
-            and count_below(wholes, other.low) < low_count {
+        if other.outlier_count(integers) == outlier_count
+            and count_below(integers, other.low) < low_count {
           budget.cost(other.width(), outlier_count) >= to_beat.bytes
         }
       }
@@ -224,17 +224,17 @@ fn cheapest_span(wholes: [F64], budget: Budget) -> Span? {
       (low, high) = (lows[low_count], highs[outlier_count - low_count])
       span = Span { low, high: max(low, high) }
       prove every other: Span {
-        if other.outlier_count(wholes) == outlier_count
-            and count_below(wholes, other.low) == low_count {
+        if other.outlier_count(integers) == outlier_count
+            and count_below(integers, other.low) == low_count {
           other.width() >= span.width()
         }
       } by {
-        spans_reach_the_ends(wholes, lows, highs, other, low_count, outlier_count - low_count)
+        spans_reach_the_ends(integers, lows, highs, other, low_count, outlier_count - low_count)
       }
 
       proof widths_hold(span, width)
       if high - low >= 1 << width { continue }
-      proof ends_limit_outliers(wholes, lows, highs, low_count, outlier_count - low_count)
+      proof ends_limit_outliers(integers, lows, highs, low_count, outlier_count - low_count)
       cost = budget.cost(span.width(), outlier_count)
       if cost < to_beat.bytes { (best, to_beat.bytes) = (span, cost) }
     }

@@ -1,11 +1,11 @@
-import ./decimals { Wholes }
+import ./decimals { Integers }
 
 fn is_searched(count: Size, integer_at: fn(Int) -> Int) -> Bool {
-  var wholes = Wholes()
-  summary = wholes.scale(List.filled_by(count, i => F64(integer_at(i))), 0, upcoming: [])
+  var integers = Integers()
+  summary = integers.scale(List.filled_by(count, i => F64(integer_at(i))), 0, upcoming: [])
   budget = Budget { count, bytes: offsets.packed_size(count, summary.width()) }
   bounds = Span { low: summary.smallest, high: summary.largest }
-  might_gain(wholes.numbers[..count.round_up(group_size)], bounds, budget)
+  might_gain(integers.numbers[..count.round_up(group_size)], bounds, budget)
 }
 
 // The bytes would be the same if they were, so no other test would notice.

@@ -34,7 +34,7 @@ pub simd fn shrink<T: Double>(
   }
 
   // Wider drifts leave the offsets no fewer integers to span, so they can't make up for a greater
-  // overhead, unless they complete a marker. Narrower ones can, if the values that they leave whole
+  // overhead, unless they complete a marker. Narrower ones can, if the values that they keep whole
   // are far off.
   widest = if splits_marker(values, measured, cheapest) { drifts.max_width } else { cheapest }
   for width in reverse 0..widest + 1 {

@@ -172,7 +172,7 @@ test "up to 32 far-off values cost at most ten bytes each" (seed: u32) {
   var rng = random.new(seed)
   (count, spread) = (rng.between(33, 1024), rng.between(1, 1 << rng.below(20)))
 
-  // Whole numbers get no places, whichever are sampled.
+  // Integers get no places, whichever are sampled.
   var values = List.filled_by(count, _ => F64(rng.below(spread)))
   usual_size = packed_size(values)
   far_count = rng.between(1, 32)

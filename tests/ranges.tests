@@ -108,9 +108,9 @@ test "a range is refused if the data is cut short or has a flipped bit, wherever
     expect_refusal(bytes[..at], start, count, :truncated)
 
     bytes[at] ^= u8(1) << (at % 8)
-    whole = refusal_of(() => unpack_bits(bytes).size)
-    expect whole is not none
-    expect_refusal(bytes, start, count, whole)
+    expected = refusal_of(() => unpack_bits(bytes).size)
+    expect expected is not none
+    expect_refusal(bytes, start, count, expected)
     bytes[at] ^= u8(1) << (at % 8)
   }
 }
@@ -120,8 +120,8 @@ test "a range of forged data is refused or read just as the whole is" (seed: u32
   bytes[rng.between(12, bytes.size - 5)] ^= u8(1) << rng.below(8)
   reseal(edit bytes)
   start = rng.below(2040)
-  whole = unpack_bits(bytes) catch refusal { return expect_refusal(bytes, start, 10, refusal) }
-  expect unpack_range_bits(bytes, start, 10) == whole[start..start + 10]
+  all = unpack_bits(bytes) catch refusal { return expect_refusal(bytes, start, 10, refusal) }
+  expect unpack_range_bits(bytes, start, 10) == all[start..start + 10]
 }
 
 test "a range sets aside memory for just its own values" {

@@ -17,14 +17,14 @@ spec fn Contents.patches(self) -> [u8] {
   if self is :scaled(scaled) { scaled.patches } else { [] }
 }
 
-// What `Wholes.scale` leaves, for these patterns.
-spec fn describes(wholes: Wholes, summary: Summary, places: Places, patterns: [u64]) -> Bool {
+// What `Integers.scale` leaves, for these patterns.
+spec fn describes(integers: Integers, summary: Summary, places: Places, patterns: [u64]) -> Bool {
   patterns.size <= capacity
-    and wholes.has_marks_for(patterns.size)
-    and summary.awkward_count == wholes.mark_count(patterns.size.ceil_div(64))
+    and integers.has_marks_for(patterns.size)
+    and summary.awkward_count == integers.mark_count(patterns.size.ceil_div(64))
     and every i in 0..patterns.size {
-      decimals.stands_for(wholes.numbers[i], patterns[i], places)
-        and summary.covers(wholes.numbers[i])
+      decimals.stands_for(integers.numbers[i], patterns[i], places)
+        and summary.covers(integers.numbers[i])
     }
 }
 
@@ -35,11 +35,11 @@ spec fn has_header(bytes: [u8], places: Places, width: Width, summary: Summary) 
     and Int.wrap(u64_at(bytes, 4)) == summary.smallest
 }
 
-proof fn offsets_fit(wholes: Wholes, summary: Summary, places: Places, patterns: [u64]) {
-  require describes(wholes, summary, places, patterns)
+proof fn offsets_fit(integers: Integers, summary: Summary, places: Places, patterns: [u64]) {
+  require describes(integers, summary, places, patterns)
 
   claim every i in 0..patterns.size.round_up(16) {
-    decimals.offset_of(wholes.numbers[i], summary.smallest) < 1 << summary.width()
+    decimals.offset_of(integers.numbers[i], summary.smallest) < 1 << summary.width()
   }
 }
 
@@ -52,12 +52,12 @@ proof fn raw_block_is_read(bytes: [u8], patterns: [u64]) {
 
 proof fn scaled_block_is_read(
   bytes: [u8],
-  wholes: Wholes,
+  integers: Integers,
   summary: Summary,
   places: Places,
   patterns: [u64],
 ) {
-  require patterns.size >= 1, describes(wholes, summary, places, patterns)
+  require patterns.size >= 1, describes(integers, summary, places, patterns)
 
   spec (count, width) = (patterns.size, summary.width())
 
@@ -68,10 +68,10 @@ proof fn scaled_block_is_read(
 
   require has_header(bytes[..scaled_header_size], places, width, summary)
   require every i in 0..count {
-    offsets.offset_at(packed, width, i) == decimals.offset_of(wholes.numbers[i], summary.smallest)
+    offsets.offset_at(packed, width, i) == decimals.offset_of(integers.numbers[i], summary.smallest)
   }
 
-  require has_patches_for(patches, wholes, patterns)
+  require has_patches_for(patches, integers, patterns)
 
   claim is_block_of(bytes, patterns)
 
@@ -81,7 +81,7 @@ proof fn scaled_block_is_read(
   positions_rise(patches, count, summary.awkward_count)
   prove every i in 0..count { pattern_at(bytes, count, i) == patterns[i] } by {
     spec scaled = scaled_pattern(places, width, summary.smallest, packed, i)
-    unfold decimals.stands_for(wholes.numbers[i], patterns[i], places)
+    unfold decimals.stands_for(integers.numbers[i], patterns[i], places)
     patching_restores(scaled, i, patches, summary.awkward_count, patterns)
   }
 }

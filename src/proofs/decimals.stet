@@ -1,4 +1,4 @@
-// Why the additions that round and convert whole numbers are exact.
+// Why the additions that round and convert integers are exact.
 
 part of decimals
 
@@ -47,9 +47,9 @@ proof fn bits_rise(a: Int, b: Int) {
   prove 0.0 < F64(a) < F64(b)
 }
 
-// Every double from 2^52 to 2^53 is the whole number that its bits count to.
-proof fn large_doubles_are_whole(number: F64) {
-  require whole_numbers_start <= number < 2.0 * whole_numbers_start
+// Every double from 2^52 to 2^53 is the integer that its bits count to.
+proof fn large_doubles_are_integers(number: F64) {
+  require integers_start <= number < 2.0 * integers_start
 
   claim start_bits <= number.bits() < start_bits + (1 << 52)
   claim identical(number, F64((1 << 52) + (number.bits() - start_bits)))
@@ -69,14 +69,14 @@ proof fn adding_the_bias_is_exact(integer: Integer, bias: Int) {
   claim identical(F64(integer) + F64(bias), F64(integer + bias))
 }
 
-proof fn rounding_gives_a_whole(scaled: F64) {
+proof fn rounding_gives_an_integer(scaled: F64) {
   require F64(-max_integer) <= scaled <= F64(max_integer)
 
-  spec rounded = (scaled + whole_numbers_middle) - whole_numbers_middle
-  claim is_whole(rounded) and F64(-max_integer) <= rounded <= F64(max_integer)
+  spec rounded = (scaled + integers_middle) - integers_middle
+  claim is_integer(rounded) and F64(-max_integer) <= rounded <= F64(max_integer)
 
-  spec shifted = scaled + whole_numbers_middle
-  large_doubles_are_whole(shifted)
+  spec shifted = scaled + integers_middle
+  large_doubles_are_integers(shifted)
   spec sum = (1 << 52) + (shifted.bits() - start_bits)
   subtraction_is_exact(sum, 3 << 51)
 }
@@ -88,23 +88,23 @@ proof fn equal_means_same_bits(value: F64, rounded: F64, scaled: F64, power: Pow
     scaled,
     greater(lesser(value * power.value, F64(max_integer)), F64(-max_integer)),
   )
-  require identical(rounded, (scaled + whole_numbers_middle) - whole_numbers_middle)
+  require identical(rounded, (scaled + integers_middle) - integers_middle)
   require power.unscale(rounded) == value, scaled.bits() != negative_zero
 
   claim identical(power.unscale(rounded), value)
 }
 
 // Like `stands_for`, with the power of ten in hand.
-spec fn is_restored_by(power: Power, whole: F64, pattern: u64) -> Bool {
+spec fn is_restored_by(power: Power, number: F64, pattern: u64) -> Bool {
   opaque
 
-  whole.is_nan()
-    or is_whole(whole)
+  number.is_nan()
+    or is_integer(number)
       and not F64.from_bits(pattern).is_nan()
-      and power.unscale(whole).bits() == pattern
+      and power.unscale(number).bits() == pattern
 }
 
-// A lane has either seen no wholes, or has bounds that are in range.
+// A lane has either seen no integers, or has bounds that are in range.
 spec fn are_bounds(smallest: F64, largest: F64) -> Bool {
   opaque
 
@@ -112,29 +112,29 @@ spec fn are_bounds(smallest: F64, largest: F64) -> Bool {
     or F64(-max_integer) <= smallest <= largest <= F64(max_integer)
 }
 
-spec fn is_between(whole: F64, smallest: F64, largest: F64) -> Bool {
-  whole.is_nan() or smallest <= whole <= largest
+spec fn is_between(number: F64, smallest: F64, largest: F64) -> Bool {
+  number.is_nan() or smallest <= number <= largest
 }
 
 spec fn Bounds.is_valid(self) -> Bool {
   every lane in 0..row_size { are_bounds(@smallest[lane], @largest[lane]) }
 }
 
-spec fn Bounds.covers(self, whole: F64, lane: Int) -> Bool {
+spec fn Bounds.covers(self, number: F64, lane: Int) -> Bool {
   require 0 <= lane < row_size
 
-  is_between(whole, @smallest[lane], @largest[lane])
+  is_between(number, @smallest[lane], @largest[lane])
 }
 
-proof fn bounds_widen(whole: F64, smallest: F64, largest: F64) {
+proof fn bounds_widen(number: F64, smallest: F64, largest: F64) {
   require are_bounds(smallest, largest)
-  require whole.is_nan() or F64(-max_integer) <= whole <= F64(max_integer)
+  require number.is_nan() or F64(-max_integer) <= number <= F64(max_integer)
 
-  spec (low, high) = (lesser(whole, smallest), greater(whole, largest))
-  claim are_bounds(low, high) and is_between(whole, low, high)
+  spec (low, high) = (lesser(number, smallest), greater(number, largest))
+  claim are_bounds(low, high) and is_between(number, low, high)
   claim low <= smallest and largest <= high
 }
 
-pub spec fn narrowed(whole: F64, low: F64, high: F64) -> F64 {
-  if whole < low or whole > high { F64.nan() } else { whole }
+pub spec fn narrowed(number: F64, low: F64, high: F64) -> F64 {
+  if number < low or number > high { F64.nan() } else { number }
 }

@@ -2,8 +2,8 @@
 
 part of blocks
 
-// Whether `after` is what `Wholes.narrow` makes of `before`.
-spec fn is_narrowed(before: Wholes, after: Wholes, span: Span, count: Count) -> Bool {
+// Whether `after` is what `Integers.narrow` makes of `before`.
+spec fn is_narrowed(before: Integers, after: Integers, span: Span, count: Count) -> Bool {
   opaque
 
   before.has_marks_for(count) and after.has_marks_for(count) and every i in 0..count {
@@ -29,7 +29,13 @@ proof fn each_bit_counts(word: u64, bit: Int) {
   prove rest >> 1 == if bit == 63 { 0 } else { word >> (bit + 1) } by bits
 }
 
-proof fn outliers_are_marked(before: Wholes, after: Wholes, span: Span, count: Count, words: Int) {
+proof fn outliers_are_marked(
+  before: Integers,
+  after: Integers,
+  span: Span,
+  count: Count,
+  words: Int,
+) {
   require is_narrowed(before, after, span, count), 0 <= words <= count.ceil_div(64)
   decreases words
 
@@ -43,8 +49,8 @@ proof fn outliers_are_marked(before: Wholes, after: Wholes, span: Span, count: C
 }
 
 proof fn word_gains_outliers(
-  before: Wholes,
-  after: Wholes,
+  before: Integers,
+  after: Integers,
   span: Span,
   count: Count,
   word: Int,

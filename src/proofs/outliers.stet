@@ -3,11 +3,11 @@
 part of outliers
 
 // Whether each span of up to this width has at least `fewest` outliers.
-spec fn spans_need(wholes: [F64], width: Width, fewest: Int) -> Bool {
+spec fn spans_need(integers: [F64], width: Width, fewest: Int) -> Bool {
   opaque
 
   every span: Span {
-    if span.width() <= width { span.outlier_count(wholes) >= fewest }
+    if span.width() <= width { span.outlier_count(integers) >= fewest }
   }
 }
 
@@ -15,35 +15,43 @@ proof fn widths_hold(span: Span, width: Width) {
   claim (span.width() <= width) == (span.high - span.low < 1 << width)
 }
 
-proof fn wider_tests_count_more(wholes: [F64], narrow: fn(F64) -> Bool, wide: fn(F64) -> Bool) {
-  require every whole in wholes {
-    if narrow(whole) { wide(whole) }
+proof fn wider_tests_count_more(integers: [F64], narrow: fn(F64) -> Bool, wide: fn(F64) -> Bool) {
+  require every number in integers {
+    if narrow(number) { wide(number) }
   }
 
-  decreases wholes.size
+  decreases integers.size
 
-  claim wholes.count(narrow) <= wholes.count(wide)
+  claim integers.count(narrow) <= integers.count(wide)
 
-  if wholes.size > 0 {
-    wider_tests_count_more(wholes[..wholes.size - 1], narrow, wide)
+  if integers.size > 0 {
+    wider_tests_count_more(integers[..integers.size - 1], narrow, wide)
   }
 }
 
 // A span either starts at `end` or above, or can't reach past `top`.
-proof fn one_tail_is_outside(wholes: [F64], width: Width, end: Int, top: Int) {
+proof fn one_tail_is_outside(integers: [F64], width: Width, end: Int, top: Int) {
   require end.abs() <= 1 << 60, top == end + (1 << width) - 2
 
   claim every span: Span {
     if span.width() <= width {
-      count_below(wholes, span.low) >= count_below(wholes, end)
-        or count_above(wholes, span.high) >= count_above(wholes, top)
+      count_below(integers, span.low) >= count_below(integers, end)
+        or count_above(integers, span.high) >= count_above(integers, top)
     }
   } by {
     widths_hold(span, width)
     if span.low >= end {
-      wider_tests_count_more(wholes, whole => whole < F64(end), whole => whole < F64(span.low))
+      wider_tests_count_more(
+        integers,
+        number => number < F64(end),
+        number => number < F64(span.low),
+      )
     } else {
-      wider_tests_count_more(wholes, whole => whole > F64(top), whole => whole > F64(span.high))
+      wider_tests_count_more(
+        integers,
+        number => number > F64(top),
+        number => number > F64(span.high),
+      )
     }
   }
 }
@@ -56,31 +64,31 @@ spec fn span_inside(lows: End, highs: End, low_count: Int, high_count: Int) -> S
 }
 
 proof fn spans_reach_the_ends(
-  wholes: [F64],
+  integers: [F64],
   lows: End,
   highs: End,
   span: Span,
   low_count: Int,
   high_count: Int,
 ) {
-  require extremes.are_ends(lows, highs, wholes)
-  require count_below(wholes, span.low) <= low_count <= max_outliers
-  require count_above(wholes, span.high) <= high_count <= max_outliers
+  require extremes.are_ends(lows, highs, integers)
+  require count_below(integers, span.low) <= low_count <= max_outliers
+  require count_above(integers, span.high) <= high_count <= max_outliers
 
   claim span.low <= lows[low_count] and highs[high_count] <= span.high
   claim span_inside(lows, highs, low_count, high_count).width() <= span.width()
 }
 
 proof fn ends_limit_outliers(
-  wholes: [F64],
+  integers: [F64],
   lows: End,
   highs: End,
   low_count: Int,
   high_count: Int,
 ) {
-  require extremes.are_ends(lows, highs, wholes)
+  require extremes.are_ends(lows, highs, integers)
   require 0 <= low_count <= max_outliers, 0 <= high_count <= max_outliers
 
-  claim span_inside(lows, highs, low_count, high_count).outlier_count(wholes)
+  claim span_inside(lows, highs, low_count, high_count).outlier_count(integers)
     <= low_count + high_count
 }

@@ -3,7 +3,7 @@
 part of blocks
 
 // Whether the patches are in order, hold the right patterns, and leave out no marked value.
-spec fn has_patches_for(patches: [u8], wholes: Wholes, patterns: [u64]) -> Bool {
+spec fn has_patches_for(patches: [u8], integers: Integers, patterns: [u64]) -> Bool {
   opaque
 
   patterns.size <= capacity
@@ -12,21 +12,21 @@ spec fn has_patches_for(patches: [u8], wholes: Wholes, patterns: [u64]) -> Bool 
       patterns.get(position_of(patches, k)) == pattern_in(patches, k)
     })
     and every i in 0..patterns.size {
-      if wholes.is_marked(i) {
+      if integers.is_marked(i) {
         any k in 0..patches.size / patch_size { position_of(patches, k) == i }
       }
     }
 }
 
 // Whether these are just the marked positions below `end`, in order.
-spec fn lists_marks(positions: [u16], wholes: Wholes, end: Int) -> Bool {
+spec fn lists_marks(positions: [u16], integers: Integers, end: Int) -> Bool {
   opaque
 
   end <= capacity
-    and (every k in 0..positions.size { positions[k] < end and wholes.is_marked(positions[k]) })
+    and (every k in 0..positions.size { positions[k] < end and integers.is_marked(positions[k]) })
     and (every k in 1..positions.size { positions[k - 1] < positions[k] })
     and every i in 0..end {
-      if wholes.is_marked(i) {
+      if integers.is_marked(i) {
         any k in 0..positions.size { positions[k] == i }
       }
     }
@@ -80,24 +80,24 @@ proof fn marks_are_taken_in_turn(word: u64, count: Int) {
   }
 }
 
-proof fn lists_join(before: [u16], added: [u16], wholes: Wholes, word: Int) {
-  require 0 <= word < capacity / 64, lists_marks(before, wholes, 64 * word)
-  require added.size == wholes.marks_in(word).count_ones()
-  require every k in 0..added.size { added[k] == 64 * word + nth_mark(wholes.marks_in(word), k) }
+proof fn lists_join(before: [u16], added: [u16], integers: Integers, word: Int) {
+  require 0 <= word < capacity / 64, lists_marks(before, integers, 64 * word)
+  require added.size == integers.marks_in(word).count_ones()
+  require every k in 0..added.size { added[k] == 64 * word + nth_mark(integers.marks_in(word), k) }
 
-  claim lists_marks(before + added, wholes, 64 * (word + 1))
+  claim lists_marks(before + added, integers, 64 * (word + 1))
 
-  spec (marks, all) = (wholes.marks_in(word), before + added)
+  spec (marks, all) = (integers.marks_in(word), before + added)
   marks_are_taken_in_turn(marks, added.size)
   prove without_lowest(marks, added.size) == 0
   prove every k in 0..added.size { all[before.size + k] == 64 * word + nth_mark(marks, k) }
-  prove every k in 0..all.size { all[k] < 64 * (word + 1) and wholes.is_marked(all[k]) }
+  prove every k in 0..all.size { all[k] < 64 * (word + 1) and integers.is_marked(all[k]) }
   prove every i in 0..64 * (word + 1) {
-    if wholes.is_marked(i) {
+    if integers.is_marked(i) {
       any k in 0..all.size { all[k] == i }
     }
   } by {
-    prove i < 64 * word or has_bit(marks, i - 64 * word) == wholes.is_marked(i)
+    prove i < 64 * word or has_bit(marks, i - 64 * word) == integers.is_marked(i)
   }
 }
 
@@ -114,35 +114,35 @@ proof fn earlier_patches_stay(before: [u8], after: [u8], count: Int) {
 proof fn listed_marks_are_patched(
   patches: [u8],
   positions: [u16],
-  wholes: Wholes,
+  integers: Integers,
   patterns: [u64],
 ) {
-  require lists_marks(positions, wholes, 64 * patterns.size.ceil_div(64)),
+  require lists_marks(positions, integers, 64 * patterns.size.ceil_div(64)),
     patches.size == patch_size * positions.size
   require every k in 0..positions.size {
     position_of(patches, k) == positions[k] and patterns.get(positions[k]) == pattern_in(patches, k)
   }
 
-  claim has_patches_for(patches, wholes, patterns)
+  claim has_patches_for(patches, integers, patterns)
 }
 
-proof fn no_marks_need_no_patches(patches: [u8], wholes: Wholes, patterns: [u64]) {
+proof fn no_marks_need_no_patches(patches: [u8], integers: Integers, patterns: [u64]) {
   require patches.size == 0,
     patterns.size <= capacity,
-    wholes.mark_count(patterns.size.ceil_div(64)) == 0
+    integers.mark_count(patterns.size.ceil_div(64)) == 0
 
-  claim has_patches_for(patches, wholes, patterns)
+  claim has_patches_for(patches, integers, patterns)
 
-  nothing_is_marked(wholes, patterns.size.ceil_div(64))
+  nothing_is_marked(integers, patterns.size.ceil_div(64))
 }
 
-proof fn nothing_is_marked(wholes: Wholes, words: Int) {
-  require 0 <= words <= capacity / 64, wholes.mark_count(words) == 0
+proof fn nothing_is_marked(integers: Integers, words: Int) {
+  require 0 <= words <= capacity / 64, integers.mark_count(words) == 0
   decreases words
 
-  claim every i in 0..64 * words { not wholes.is_marked(i) }
+  claim every i in 0..64 * words { not integers.is_marked(i) }
 
-  if words > 0 { nothing_is_marked(wholes, words - 1) }
+  if words > 0 { nothing_is_marked(integers, words - 1) }
 }
 
 // So a block has no more patches than values.
