@@ -24,7 +24,7 @@ pub const capacity = decimals.capacity
 const raw_tag = 255
 const scaled_header_size = 12
 
-// The search for awkward values writes this many positions for each 64 values, whether or not it
+// The search for flags writes this many positions for each 64 values, whether or not it
 // finds them, since a loop that stopped at the last one would be mispredicted.
 const usual_finds = 6
 
@@ -76,8 +76,8 @@ inline fn Packer.put_smallest<T: Double>(
   claim is_block_of(output[old output.size..], patterns_in(values))
   claim is_smallest(output.size - old output.size, values.size, old @integers, checked)
 
-  summary = @mark_outliers(values, places, checked)
-  size = scaled_size(values.size, summary.width(), summary.awkward_count)
+  summary = @flag_outliers(values, places, checked)
+  size = scaled_size(values.size, summary.width(), summary.patch_count)
   start = output.size
   if size >= raw_size(values.size) {
     output.push(raw_tag)
@@ -99,18 +99,18 @@ spec fn is_smallest(size: Int, count: Count, integers: Integers, checked: Summar
   claim if result { size <= raw_size(count) }
 
   size <= raw_size(count)
-    and size <= scaled_size(count, checked.width(), checked.awkward_count)
+    and size <= scaled_size(count, checked.width(), checked.patch_count)
     and every span: Span {
       numbers = integers.numbers[..64 * count.ceil_div(64)]
       far_count = span.outlier_count(numbers)
       if far_count - markers.copies_outside(span, numbers, checked) <= 32 {
-        size <= scaled_size(count, span.width(), checked.awkward_count) + 10 * far_count
+        size <= scaled_size(count, span.width(), checked.patch_count) + 10 * far_count
       }
     }
 }
 
-// Makes far-off values awkward too, if the block is then smaller, and smaller than a raw one.
-inline fn Packer.mark_outliers<T: Double>(
+// Flags far-off values too, if the block is then smaller, and smaller than a raw one.
+inline fn Packer.flag_outliers<T: Double>(
   edit self,
   values: [T],
   places: Places,
@@ -125,11 +125,11 @@ inline fn Packer.mark_outliers<T: Double>(
 
   count = values.size
   size = stored_size(count, summary)
-  budget = Budget { count, bytes: size - scaled_size(count, 0, summary.awkward_count) }
+  budget = Budget { count, bytes: size - scaled_size(count, 0, summary.patch_count) }
   span = markers.choose_span(@integers.numbers[..count.round_up(64)], summary, budget)
     else return summary
   narrowed = @integers.narrow(count, span.low, span.high)
-  proof outliers_are_marked(old @integers, @integers, span, count, count.ceil_div(64))
+  proof outliers_are_flagged(old @integers, @integers, span, count, count.ceil_div(64))
   narrowed
 }
 
@@ -142,14 +142,14 @@ inline fn Packer.put_scaled<T: Double>(
 ) {
   proved require 1 <= values.size <= capacity
   proved require describes(@integers, summary, places, patterns_in(values))
-  proved require block.size == scaled_size(values.size, summary.width(), summary.awkward_count)
+  proved require block.size == scaled_size(values.size, summary.width(), summary.patch_count)
 
   claim never panics
   claim is_block_of(block, patterns_in(values))
 
   width = summary.width()
   (block[0], block[1]) = (u8(places), u8(width))
-  block.store_le16(2, u16(summary.awkward_count))
+  block.store_le16(2, u16(summary.patch_count))
   block.store_le64(4, u64.wrap(summary.smallest))
   spec header = block[..scaled_header_size]
   prove has_header(header, places, width, summary)
@@ -158,9 +158,9 @@ inline fn Packer.put_scaled<T: Double>(
   proof offsets_fit(@integers, summary, places, patterns_in(values))
   @put_offsets(values.size, summary.smallest, width, edit block[scaled_header_size..patches_start])
   spec (integers, packed) = (@integers, block[scaled_header_size..patches_start])
-  if summary.awkward_count > 0 { @put_patches(values, edit block[patches_start..]) }
-  proof if summary.awkward_count == 0 {
-    no_marks_need_no_patches(block[patches_start..], integers, patterns_in(values))
+  if summary.patch_count > 0 { @put_patches(values, edit block[patches_start..]) }
+  proof if summary.patch_count == 0 {
+    no_flags_need_no_patches(block[patches_start..], integers, patterns_in(values))
   }
 
   prove block[..scaled_header_size] == header and block[scaled_header_size..patches_start] == packed
@@ -189,26 +189,26 @@ inline fn Packer.put_offsets(self, count: Count, base: Integer, width: Width, ed
 
 simd fn Packer.put_patches<T: Double>(edit self, values: [T], edit patches: [u8]) {
   require values.size <= capacity
-  proved require @integers.has_marks_for(values.size)
-  proved require patches.size == patch_size * @integers.mark_count(values.size.ceil_div(64))
+  proved require @integers.has_flags_for(values.size)
+  proved require patches.size == patch_size * @integers.flag_count(values.size.ceil_div(64))
 
   claim never panics
   claim has_patches_for(patches, old @integers, patterns_in(values))
 
   var found: Size = 0
   for word in 0..values.size.ceil_div(64) {
-    invariant found == @integers.mark_count(word)
-    invariant lists_marks(@positions[..found], @integers, 64 * word)
+    invariant found == @integers.flag_count(word)
+    invariant lists_flags(@positions[..found], @integers, 64 * word)
 
     spec before = @positions[..found]
-    count = find_marks(@integers.marks_in(word), 64 * word, edit @positions[found..])
+    count = find_flags(@integers.flags_in(word), 64 * word, edit @positions[found..])
     prove @positions[..found + count] == before + @positions[found..][..count]
     proof lists_join(before, @positions[found..][..count], @integers, word)
     found += count
   }
 
   spec positions = @positions[..found]
-  proof unfold lists_marks(positions, @integers, 64 * values.size.ceil_div(64))
+  proof unfold lists_flags(positions, @integers, 64 * values.size.ceil_div(64))
   prove every k in 0..found { positions[k] < values.size }
   for i, position in @positions[..found] {
     invariant every k in 0..i {
@@ -225,34 +225,34 @@ simd fn Packer.put_patches<T: Double>(edit self, values: [T], edit patches: [u8]
     prove pattern_in(patches, i) == values[position].pattern()
   }
 
-  proof listed_marks_are_patched(patches, positions, @integers, patterns_in(values))
+  proof listed_flags_are_patched(patches, positions, @integers, patterns_in(values))
 }
 
-// Writes the positions of a word's marks, where its lowest bit is at `first`, and returns how many
+// Writes the positions of a word's flags, where its lowest bit is at `first`, and returns how many
 // there are.
-inline fn find_marks(word: u64, first: Int, edit positions: [u16]) -> Int {
+inline fn find_flags(word: u64, first: Int, edit positions: [u16]) -> Int {
   proved require 0 <= first < capacity, positions.size >= max(word.count_ones(), usual_finds)
 
   claim never panics
   claim result == word.count_ones()
-  claim every k in 0..result { positions[k] == first + nth_mark(word, k) }
+  claim every k in 0..result { positions[k] == first + nth_flag(word, k) }
 
-  var marks = word
-  count = marks.count_ones()
+  var flags = word
+  count = flags.count_ones()
   edit usual = positions[..usual_finds]
   for i in 0..usual_finds {
-    invariant marks == without_lowest(word, i)
-    invariant every k in 0..i { usual[k] == first + nth_mark(word, k) }
+    invariant flags == without_lowest(word, i)
+    invariant every k in 0..i { usual[k] == first + nth_flag(word, k) }
 
-    usual[i] = u16(first + marks.trailing_zeros())
-    marks &= marks -% 1
+    usual[i] = u16(first + flags.trailing_zeros())
+    flags &= flags -% 1
   }
 
   for i in usual_finds..count {
-    invariant marks == without_lowest(word, i)
+    invariant flags == without_lowest(word, i)
 
-    positions[i] = u16(first + marks.trailing_zeros())
-    marks &= marks -% 1
+    positions[i] = u16(first + flags.trailing_zeros())
+    flags &= flags -% 1
   }
 
   count
@@ -458,7 +458,7 @@ inline fn Block.patch<T: Double>(self, edit values: [T]) {
 }
 
 inline fn stored_size(count: Count, summary: Summary) -> Int {
-  min(scaled_size(count, summary.width(), summary.awkward_count), raw_size(count))
+  min(scaled_size(count, summary.width(), summary.patch_count), raw_size(count))
 }
 
 fn raw_size(count: Count) -> Int { 1 + 8 * count }

@@ -65,10 +65,10 @@ test "equal values need only a header" {
 
 test "a block turns raw just when its patches stop paying" {
   var values = [3.0; capacity]
-  for awkward_count in 1..=capacity {
-    values[capacity - awkward_count] = -0.0
+  for failing_count in 1..=capacity {
+    values[capacity - failing_count] = -0.0
     bytes = packed_block(values)
-    expect bytes.size == min(12 + 10 * awkward_count, 8193)
+    expect bytes.size == min(12 + 10 * failing_count, 8193)
     expect comes_back(bytes, values)
   }
 }

@@ -28,8 +28,8 @@ pub type Integer = Int where -max_integer <= it <= max_integer
 // of doubles by which it's further from zero than that, or nearer if it's negative.
 pub type Drift = i32 where -too_far < it <= too_far
 
-// The smallest and largest of the integers are both 0 if every value was awkward.
-pub data Summary { smallest: Integer, largest: Integer, awkward_count: Size }
+// The smallest and largest of the integers are both 0 if every value needs a patch.
+pub data Summary { smallest: Integer, largest: Integer, patch_count: Size }
   where smallest <= largest
 
 // A power of ten, and its reciprocal to twice a double's precision, which is `high + low`.
@@ -74,55 +74,55 @@ pub spec fn is_integer(number: F64) -> Bool {
   -max_integer <= integer_in(number) <= max_integer and identical(number, F64(integer_in(number)))
 }
 
-// Whether a value is awkward, or else the decoder makes exactly its bits of its integer.
+// Whether a value needs a patch, or else the decoder makes exactly its bits of its integer.
 pub spec fn stands_for(number: F64, pattern: u64, places: Places) -> Bool {
   opaque
 
   number.is_nan() or is_integer(number) and decimal(integer_in(number), places).bits() == pattern
 }
 
-// A block's values as integers, which are held in doubles. A value is awkward if it fails the
-// check, or `narrow` has left it out. Its integer is then NaN, and its bit in `marks` is set.
-pub type Integers { pub readonly numbers: [F64; capacity], marks: [u8; capacity / 8] }
+// A block's values as integers, which are held in doubles. A value needs a patch if it fails the
+// check, or `narrow` has left it out. Its number is then NaN, and its bit in `patch_flags` is set.
+pub type Integers { pub readonly numbers: [F64; capacity], patch_flags: [u8; capacity / 8] }
 
 pub fn Integers.new() -> Integers {
-  Integers { numbers: [0.0; capacity], marks: [0; capacity / 8] }
+  Integers { numbers: [0.0; capacity], patch_flags: [0; capacity / 8] }
 }
 
-// Returns a bit for each awkward value among the 64 that start at 64 * word.
-pub inline fn Integers.marks_in(self, word: Int) -> u64 {
+// Returns the flags of the 64 values that start at 64 * word.
+pub inline fn Integers.flags_in(self, word: Int) -> u64 {
   require 0 <= word < capacity / 64
 
-  claim every bit in 0..64 { has_bit(result, bit) == @is_marked(64 * word + bit) }
+  claim every bit in 0..64 { has_bit(result, bit) == @is_flagged(64 * word + bit) }
 
-  @marks.load_le64(8 * word)
+  @patch_flags.load_le64(8 * word)
 }
 
-pub spec fn Integers.is_marked(self, i: Int) -> Bool {
+pub spec fn Integers.is_flagged(self, i: Int) -> Bool {
   require 0 <= i < capacity
 
-  has_bit(@marks[i / 8], i % 8)
+  has_bit(@patch_flags[i / 8], i % 8)
 }
 
-// The number of marks in the first `words` words.
-pub spec fn Integers.mark_count(self, words: Int) -> Int {
+// The number of flags in the first `words` words.
+pub spec fn Integers.flag_count(self, words: Int) -> Int {
   require 0 <= words <= capacity / 64
   decreases words
 
   claim 0 <= result <= 64 * words
 
-  if words == 0 { 0 } else { @mark_count(words - 1) + @marks_in(words - 1).count_ones() }
+  if words == 0 { 0 } else { @flag_count(words - 1) + @flags_in(words - 1).count_ones() }
 }
 
-// Whether just the NaNs among the first `count` integers are marked, and the padding is NaN.
-pub spec fn Integers.has_marks_for(self, count: Int) -> Bool {
+// Whether just the NaNs among the first `count` integers are flagged, and the padding is NaN.
+pub spec fn Integers.has_flags_for(self, count: Int) -> Bool {
   require 0 <= count <= capacity
 
   every i in 0..count.ceil_div(64) * 64 {
     if i < count {
-      @is_marked(i) == @numbers[i].is_nan()
+      @is_flagged(i) == @numbers[i].is_nan()
     } else {
-      @numbers[i].is_nan() and not @is_marked(i)
+      @numbers[i].is_nan() and not @is_flagged(i)
     }
   }
 }
@@ -131,9 +131,10 @@ pub spec fn Summary.covers(self, number: F64) -> Bool {
   number.is_nan() or @smallest <= integer_in(number) <= @largest
 }
 
-// Sets each integer to its value times 10^places, rounded, or marks it as awkward if the decoder
-// wouldn't get the value's exact bits back from that. Up to the next multiple of 64, the integers
-// after the last are NaN and aren't marked. Meanwhile it loads the upcoming values into the cache.
+// Sets each integer to its value times 10^places, rounded, and checks that the decoder would get
+// the value's exact bits back from that. Those that fail are flagged. Up to the next multiple of
+// 64, the integers after the last are NaN and aren't flagged. Meanwhile it loads the upcoming
+// values into the cache.
 pub simd fn Integers.scale<T: Double>(
   edit self,
   values: [T],
@@ -142,11 +143,11 @@ pub simd fn Integers.scale<T: Double>(
 ) -> Summary {
   require values.size <= capacity
 
-  // Every value is either marked, or restored bit for bit from an integer that the summary covers.
+  // Every value is either flagged, or restored bit for bit from an integer that the summary covers.
   claim every i in 0..values.size { stands_for(@numbers[i], values[i].pattern(), places) }
   claim every i in 0..values.size { result.covers(@numbers[i]) }
-  claim @has_marks_for(values.size)
-  claim result.awkward_count == @mark_count(values.size.ceil_div(64))
+  claim @has_flags_for(values.size)
+  claim result.patch_count == @flag_count(values.size.ceil_div(64))
 
   simd512.enable()
   power = powers_of_ten[places]
@@ -158,10 +159,10 @@ pub simd fn Integers.scale<T: Double>(
     }
 
     invariant every i in 0..row * row_size { bounds.covers(@numbers[i], i % row_size) }
-    invariant every i in 0..row * row_size { @is_marked(i) == @numbers[i].is_nan() }
+    invariant every i in 0..row * row_size { @is_flagged(i) == @numbers[i].is_nan() }
 
     upcoming.prefetch(row * row_size)
-    @marks[row] =
+    @patch_flags[row] =
       bounds.scale_row(values.chunk(row, row_size), power, edit @numbers.chunk(row, row_size))
   }
 
@@ -170,10 +171,10 @@ pub simd fn Integers.scale<T: Double>(
     for row in full_rows..values.size.ceil_div(64) * (64 / row_size) {
       invariant every i in 0..full_rows * row_size { identical(@numbers[i], full.numbers[i]) }
       invariant every i in full_rows * row_size..row * row_size { @numbers[i].is_nan() }
-      invariant every i in full_rows..row { @marks[i] == 0 }
+      invariant every i in full_rows..row { @patch_flags[i] == 0 }
 
       @numbers.chunk(row, row_size).fill(F64.nan())
-      @marks[row] = 0
+      @patch_flags[row] = 0
     }
 
     rest = values[full_rows * row_size..]
@@ -186,40 +187,40 @@ pub simd fn Integers.scale<T: Double>(
       if i < rest.size { last[i] = rest[i] }
     }
 
-    marks = bounds.scale_row(last, power, edit @numbers.chunk(full_rows, row_size))
-    @marks[full_rows] = marks & ((u8(1) << rest.size) - 1)
+    flags = bounds.scale_row(last, power, edit @numbers.chunk(full_rows, row_size))
+    @patch_flags[full_rows] = flags & ((u8(1) << rest.size) - 1)
   }
 
   prove every i in 0..values.size { is_restored_by(power, @numbers[i], values[i].pattern()) }
   prove every i in 0..values.size { stands_for(@numbers[i], values[i].pattern(), places) }
 
-  bounds.summary(@count_awkward(values.size))
+  bounds.summary(@count_flags(values.size))
 }
 
-// Makes those of the first `count` values awkward whose integers aren't from `low` to `high`.
+// Flags those of the first `count` values whose integers aren't from `low` to `high`.
 pub simd fn Integers.narrow(edit self, count: Size, low: Integer, high: Integer) -> Summary {
   require count <= capacity, low <= high
-  proved require @has_marks_for(count)
+  proved require @has_flags_for(count)
 
   claim every i in 0..count {
     identical(@numbers[i], narrowed(old @numbers[i], F64(low), F64(high)))
   }
 
-  claim @has_marks_for(count)
+  claim @has_flags_for(count)
   claim result.smallest == low and result.largest == high
-  claim result.awkward_count == @mark_count(count.ceil_div(64))
+  claim result.patch_count == @flag_count(count.ceil_div(64))
 
   simd512.enable()
   for row in 0..count.ceil_div(row_size) {
     invariant every i in row * row_size..capacity { identical(@numbers[i], old @numbers[i]) }
 
-    @marks[row] |= narrow_row(edit @numbers.chunk(row, row_size), F64(low), F64(high))
+    @patch_flags[row] |= narrow_row(edit @numbers.chunk(row, row_size), F64(low), F64(high))
   }
 
-  Summary { smallest: low, largest: high, awkward_count: @count_awkward(count) }
+  Summary { smallest: low, largest: high, patch_count: @count_flags(count) }
 }
 
-// Returns a bit for each integer that it turns into NaN.
+// Returns a flag for each integer that it turns into NaN.
 inline fn narrow_row(edit integers: [F64], low: F64, high: F64) -> u8 {
   require integers.size == row_size
 
@@ -231,25 +232,25 @@ inline fn narrow_row(edit integers: [F64], low: F64, high: F64) -> u8 {
     has_bit(result, lane) == (integers[lane].is_nan() and not (old integers)[lane].is_nan())
   }
 
-  var marks = u8(0)
+  var flags = u8(0)
   for lane in 0..row_size {
     is_outside = (integers[lane] < low) | (integers[lane] > high)
     integers[lane] = if is_outside { F64.nan() } else { integers[lane] }
-    marks |= if is_outside { u8(1) << lane } else { 0 }
+    flags |= if is_outside { u8(1) << lane } else { 0 }
   }
 
-  marks
+  flags
 }
 
-inline fn Integers.count_awkward(self, count: Size) -> Size {
+inline fn Integers.count_flags(self, count: Size) -> Size {
   require count <= capacity
 
-  claim result == @mark_count(count.ceil_div(64))
+  claim result == @flag_count(count.ceil_div(64))
 
-  var awkward_count = 0
-  for word in 0..count.ceil_div(64) { awkward_count += @marks_in(word).count_ones() }
+  var patch_count = 0
+  for word in 0..count.ceil_div(64) { patch_count += @flags_in(word).count_ones() }
 
-  awkward_count
+  patch_count
 }
 
 // Returns what `scale` would for a sample, which is some whole rows. Call it from a `simd fn`.
@@ -258,31 +259,30 @@ pub inline fn summarize<T: Double, n>(sample: [T; n], places: Places) -> Summary
 
   simd512.enable()
   power = powers_of_ten[places]
-  var bounds = Bounds {}, integers = [0.0; row_size], awkward_count = 0
+  var bounds = Bounds {}, integers = [0.0; row_size], patch_count = 0
   for row in 0..n / row_size {
-    awkward_count += bounds.scale_row(sample.chunk(row, row_size), power, edit integers)
-      .count_ones()
+    patch_count += bounds.scale_row(sample.chunk(row, row_size), power, edit integers).count_ones()
   }
 
   // Noise gets here at all 23 powers, so skipping the bounds saves a tenth of its packing time.
-  if awkward_count == n { return Summary { smallest: 0, largest: 0, awkward_count } }
-  bounds.summary(awkward_count)
+  if patch_count == n { return Summary { smallest: 0, largest: 0, patch_count } }
+  bounds.summary(patch_count)
 }
 
-// Like `summarize`, but only counts the awkward values.
+// Like `summarize`, but only counts the values that fail the check.
 pub inline fn count_failing<T: Double, n>(sample: [T; n], places: Places) -> Size {
   require n % row_size == 0
 
   power = powers_of_ten[places]
   var count = 0
   for row in 0..n / row_size {
-    var marks = u8(0)
+    var flags = u8(0)
     for lane in 0..row_size {
       (_, is_restored) = scale_value(sample[row * row_size + lane].number(), power)
-      marks |= if is_restored { 0 } else { u8(1) << lane }
+      flags |= if is_restored { 0 } else { u8(1) << lane }
     }
 
-    count += marks.count_ones()
+    count += flags.count_ones()
   }
 
   count
@@ -294,7 +294,7 @@ type Bounds {
   largest: [F64; row_size] = [-F64.infinity(); row_size],
 }
 
-// Returns a bit for each awkward value.
+// Returns a flag for each value that fails the check.
 inline fn Bounds.scale_row<T: Double>(
   edit self,
   row: [T],
@@ -312,9 +312,9 @@ inline fn Bounds.scale_row<T: Double>(
     @smallest[lane] <= old @smallest[lane] and @largest[lane] >= old @largest[lane]
   }
 
-  var marks = u8(0)
+  var flags = u8(0)
   for lane in 0..row_size {
-    invariant every k in 0..row_size { has_bit(marks, k) == (k < lane and integers[k].is_nan()) }
+    invariant every k in 0..row_size { has_bit(flags, k) == (k < lane and integers[k].is_nan()) }
 
     (rounded, is_restored) = scale_value(row[lane].number(), power)
     number = if is_restored { rounded } else { F64.nan() }
@@ -323,10 +323,10 @@ inline fn Bounds.scale_row<T: Double>(
     integers[lane] = number
     @smallest[lane] = lesser(number, @smallest[lane])
     @largest[lane] = greater(number, @largest[lane])
-    marks |= if is_restored { 0 } else { u8(1) << lane }
+    flags |= if is_restored { 0 } else { u8(1) << lane }
   }
 
-  marks
+  flags
 }
 
 // Returns the nearest integer, and whether the decoder would restore the value's exact bits from
@@ -371,10 +371,10 @@ inline fn drift_of(value: F64, power: Power) -> Drift {
   if (is_restored | has_decimal) and -too_far < steps < too_far { i32(steps) } else { too_far }
 }
 
-inline fn Bounds.summary(self, awkward_count: Size) -> Summary {
+inline fn Bounds.summary(self, patch_count: Size) -> Summary {
   proved require @is_valid()
 
-  claim result.awkward_count == awkward_count
+  claim result.patch_count == patch_count
   claim every lane in 0..row_size {
     every number: F64 {
       if @covers(number, lane) { result.covers(number) }
@@ -384,10 +384,10 @@ inline fn Bounds.summary(self, awkward_count: Size) -> Summary {
   smallest = fold_row(@smallest, (a, b) => lesser(a, b))
   largest = fold_row(@largest, (a, b) => greater(a, b))
   prove every lane in 0..row_size { smallest <= @smallest[lane] and @largest[lane] <= largest }
-  if smallest > largest { return Summary { smallest: 0, largest: 0, awkward_count } }
+  if smallest > largest { return Summary { smallest: 0, largest: 0, patch_count } }
 
   prove F64(-max_integer) <= smallest <= largest <= F64(max_integer)
-  Summary { smallest: to_integer(smallest), largest: to_integer(largest), awkward_count }
+  Summary { smallest: to_integer(smallest), largest: to_integer(largest), patch_count }
 }
 
 inline fn fold_row(row: [F64; row_size], join: fn(F64, F64) -> F64) -> F64 {
@@ -473,5 +473,5 @@ pub inline fn Restorer.value(self, offset: u64) -> F64 {
 // below 2^53 it's exactly `number / @value`, the double nearest to the decimal, in far less time.
 // That's because such a quotient is never within 1 / (5^places * 2^54) of its size from a point
 // halfway between two doubles, and the error here is smaller, as a test shows for each power.
-// Multiplying by `high` alone would make about one dimension in eight awkward.
+// Multiplying by `high` alone would make about one dimension in eight fail the check.
 inline fn Power.unscale(self, number: F64) -> F64 { number.mul_add(@high, number * @low) }

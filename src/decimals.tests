@@ -1,13 +1,13 @@
 import random
 
-// Returns the integer for each value, or none if it's awkward.
+// Returns the integer for each value, or none if it fails the check.
 fn scale(values: [F64], places: Places) -> (List<Int?>, Summary) {
   var integers = Integers()
   summary = integers.scale(values, places, upcoming: [])
   for i in 0..values.size.round_up(64) {
-    is_marked = (integers.marks_in(i / 64) >> (i % 64)) & 1 == 1
-    expect integers.numbers[i].is_nan() == (is_marked or i >= values.size)
-    expect i < values.size or not is_marked
+    is_flagged = (integers.flags_in(i / 64) >> (i % 64)) & 1 == 1
+    expect integers.numbers[i].is_nan() == (is_flagged or i >= values.size)
+    expect i < values.size or not is_flagged
   }
 
   (integers.numbers[..values.size].map(number => number.to_int()), summary)
@@ -15,21 +15,21 @@ fn scale(values: [F64], places: Places) -> (List<Int?>, Summary) {
 
 fn integer_of(value: F64, places: Places) -> Int? { scale([value], places).0[0] }
 
-test "dimensions become integers, and the summary leaves out the awkward ones" {
+test "dimensions become integers, and the summary leaves out those that fail the check" {
   (integers, summary) = scale([3.25, -0.07, 1000.005, 0.0, 4.35], 2)
   expect integers == [325, -7, none, 0, 435]
-  expect summary == Summary { smallest: -7, largest: 435, awkward_count: 1 }
+  expect summary == Summary { smallest: -7, largest: 435, patch_count: 1 }
   expect summary.width() == 9
 }
 
-test "special values are awkward at every power of ten" {
+test "special values fail the check at every power of ten" {
   values = [-0.0, F64.nan(), F64.infinity(), -F64.infinity(), F64.max_value(), F64.from_bits(1)]
   (integers, summary) = scale(values, each(0..=max_places))
-  expect summary == Summary { smallest: 0, largest: 0, awkward_count: 6 }
+  expect summary == Summary { smallest: 0, largest: 0, patch_count: 6 }
   expect integers.all(integer => integer is none)
 }
 
-test "an awkward value gets the offset 0" {
+test "a value that needs a patch gets the offset 0" {
   expect [12.0, F64.nan(), 17.0, 10.0].map(number => offset_of(number, 10)) == [2, 0, 7, 0]
   expect offset_of(F64(max_integer), -max_integer) == u64(2 * max_integer)
 }
@@ -42,7 +42,7 @@ test "the ends of the integers' range" {
   }
 }
 
-test "no typed number of up to 15 digits is awkward at its own places" (seed: u32) {
+test "no typed number of up to 15 digits fails the check at its own places" (seed: u32) {
   var rng = random.new(seed)
   for digit_count in 1..=15 {
     digits = rng.between(1 - 10.pow(digit_count), 10.pow(digit_count) - 1)

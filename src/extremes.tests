@@ -13,11 +13,11 @@ fn compare_with_sorting(values: [F64]) {
   }
 }
 
-test "the ends are those of the sorted integers, however many are equal or awkward" (seed: u32) {
+test "the ends are those of the sorted integers, however many are equal or failing" (seed: u32) {
   var rng = random.new(seed)
-  (reach, awkward_share) = (1 << rng.below(51), [0.0, 0.5, 0.98][rng.below(3)])
+  (reach, failing_share) = (1 << rng.below(51), [0.0, 0.5, 0.98][rng.below(3)])
   compare_with_sorting(List.filled_by(rng.between(1, capacity), _ => {
-    if rng.chance(awkward_share) { F64.nan() } else { F64(rng.between(-reach, reach)) }
+    if rng.chance(failing_share) { F64.nan() } else { F64(rng.between(-reach, reach)) }
   }))
 }
 

@@ -28,8 +28,8 @@ const depths: [u8; sample_size] = [
   10, 24, 1, 20, 12, 15, 5, 29, 23, 7, 4, 27, 6, 14, 17, 2,
 ]
 
-// Returns the places at which the sample packs smallest, if each awkward value takes `patch_bits`
-// more than the others. Of two that tie, it returns the fewer.
+// Returns the places at which the sample packs smallest, if each value that fails takes
+// `patch_bits` more than the others. Of two that tie, it returns the fewer.
 pub simd fn choose_places<T: Double>(values: [T], patch_bits: u8) -> Places {
   require not values.is_empty()
 
@@ -38,7 +38,7 @@ pub simd fn choose_places<T: Double>(values: [T], patch_bits: u8) -> Places {
   for places in 0..=decimals.max_places {
     summary = decimals.summarize(sample, places)
     offset_bits = sample_size * summary.width()
-    bits = offset_bits + summary.awkward_count * patch_bits
+    bits = offset_bits + summary.patch_count * patch_bits
     if bits < best_bits { (best, best_bits) = (places, bits) }
 
     // More places would widen the offsets, and couldn't save enough patches to pay for that.

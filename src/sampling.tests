@@ -62,9 +62,9 @@ test "no one field hides the rest of a record, in a block of any size" (seed: u3
   var rng = random.new(seed)
   field_count = rng.between(3, 40)
   typed_fields = (1 << field_count) - 1 - (1 << rng.below(field_count))
-  is_awkward = rng.chance(0.5)
+  is_failing = rng.chance(0.5)
   values =
-    records(field_count, typed_fields, value => if is_awkward { -0.0 } else { value.round() })
+    records(field_count, typed_fields, value => if is_failing { -0.0 } else { value.round() })
   expect sizes_that_mislead(values) == []
 }
 

@@ -75,12 +75,12 @@ test "odd values don't stop a block from shrinking, though they fill its sample"
   expect size_both_ways(with_odd_at(positions, marker, moved_lengths())) <= 4752
 }
 
-test "far-off values can be high and low, and among awkward ones" {
+test "far-off values can be high and low, and among failing ones" {
   expect packed_size(lengths_after([531200.25, 5412345.67, -9999.0, marker, -0.0, F64.nan()]))
     == 1752
 }
 
-test "32 far-off values are kept whole, and awkward ones don't count toward them" {
+test "32 far-off values are kept whole, and failing ones don't count toward them" {
   expect packed_size(lengths_after([-9999.0; 32])) == 2012
   expect packed_size(lengths_after([-9999.0, -0.0].repeat(32))) == 2012 + 320
 }

@@ -9,7 +9,7 @@ import ./samples { any_run, drifted_run, run_with_markers, run_with_tails }
 import ./helpers { bits_of }
 
 // An integer is none if its value is kept whole.
-type Scaled { integers: List<Int?>, base: Int, width: Int, awkward_count: Int }
+type Scaled { integers: List<Int?>, base: Int, width: Int, patch_count: Int }
 
 fn integer_of(pattern: u64, places: Int) -> Int? {
   power = F64.from_decimal(1, places)
@@ -26,8 +26,8 @@ fn scaled_from(take integers: List<Int?>) -> Scaled {
   found = integers.filter_map(integer => integer)
   base = found.min() else 0
   width = u64((found.max() else 0) - base).bit_width()
-  awkward_count = integers.size - found.size
-  Scaled { integers, base, width, awkward_count }
+  patch_count = integers.size - found.size
+  Scaled { integers, base, width, patch_count }
 }
 
 fn word_count(count: Int, width: Int) -> Int { (count.ceil_div(4) * width).ceil_div(64) * 4 }
@@ -87,7 +87,7 @@ fn first_choice(patterns: [u64]) -> Int {
   var best = 0, best_bits = Int.max_value()
   for places in 0..=22 {
     scaled = scale(sample, places)
-    bits = 32 * scaled.width + 80 * scaled.awkward_count
+    bits = 32 * scaled.width + 80 * scaled.patch_count
     if bits < best_bits { (best, best_bits) = (places, bits) }
     if 32 * scaled.width >= best_bits { break }
   }
@@ -95,13 +95,13 @@ fn first_choice(patterns: [u64]) -> Int {
   best
 }
 
-// The first choice stands unless it keeps some value whole, a count of the awkward values favors
+// The first choice stands unless it keeps some value whole, a count of the failing values favors
 // another by over three bits for each value, and the block really is smaller there.
 fn choose_places(patterns: [u64]) -> Int {
   (first, half) = (first_choice(patterns), patterns.size.ceil_div(2))
   sample = sample_of(patterns.first_items(half)) + sample_of(patterns.last_items(half))
   bits = List.filled_by(23, places => {
-    places * (sample.size * 10 / 3) + 80 * scale(sample, places).awkward_count
+    places * (sample.size * 10 / 3) + 80 * scale(sample, places).patch_count
   })
 
   second = bits.find_min_by(cost => cost) else panic("there are 23")
@@ -127,9 +127,9 @@ fn bit_packed(offsets: [Int], width: Int) -> List<u8> {
 }
 
 fn scaled_block(patterns: [u64], places: Int) -> List<u8> {
-  Scaled { integers, base, width, awkward_count } = keep_far_values_whole(scale(patterns, places))
+  Scaled { integers, base, width, patch_count } = keep_far_values_whole(scale(patterns, places))
   var bytes: List<u8> = [u8(places), u8(width)]
-  bytes.put_le16(u16(awkward_count))
+  bytes.put_le16(u16(patch_count))
   bytes.put_le_i64(base)
 
   bytes.extend(bit_packed(integers.map(integer => (integer else base) - base), width))

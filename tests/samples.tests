@@ -2,7 +2,7 @@
 
 import random
 
-fn awkward_pattern(edit rng: random.Rng, near: F64) -> u64 {
+fn failing_pattern(edit rng: random.Rng, near: F64) -> u64 {
   match rng.below(5) {
     0 => 1 << 63                             // Negative zero
     1 => 0xfff0_0000_0000_0000               // Negative infinity
@@ -12,20 +12,20 @@ fn awkward_pattern(edit rng: random.Rng, near: F64) -> u64 {
   }
 }
 
-// Returns decimals of one random magnitude and spread, with a random share of awkward values.
+// Returns decimals of one random magnitude and spread, with a random share of failing values.
 pub fn any_run(edit rng: random.Rng, count: Size) -> List<u64> {
   places = rng.below(24)
   base = rng.below(1 << rng.below(53)) * rng.between(-1, 1)
   spread = 1 << rng.below(53)
-  awkward_share = [0.0, 0.01, 0.1, 0.8][rng.below(4)]
+  failing_share = [0.0, 0.01, 0.1, 0.8][rng.below(4)]
   List.filled_by(count, _ => {
     typed = F64.from_decimal(base + rng.below(spread), -places)
-    if rng.chance(awkward_share) { awkward_pattern(edit rng, typed) } else { typed.bits() }
+    if rng.chance(failing_share) { failing_pattern(edit rng, typed) } else { typed.bits() }
   })
 }
 
 // Returns decimals of which up to 40 are outside the spread of the rest, by a little or a lot. They
-// may be in order, or in records, and have a random share of awkward values among them.
+// may be in order, or in records, and have a random share of failing values among them.
 pub fn run_with_tails(edit rng: random.Rng, count: Size) -> List<u64> {
   require count > 0
 
@@ -50,10 +50,10 @@ pub fn run_with_tails(edit rng: random.Rng, count: Size) -> List<u64> {
   if rng.chance(0.2) { integers.sort() }
   (places, sign) = (rng.below(5), [1, -1][rng.below(2)])
   base = rng.below(1 << rng.below(51))
-  awkward_share = [0.0, 0.0, 0.05, 0.75][rng.below(4)]
+  failing_share = [0.0, 0.0, 0.05, 0.75][rng.below(4)]
   integers.map(integer => {
     typed = F64.from_decimal(base + sign * integer, -places)
-    if rng.chance(awkward_share) { awkward_pattern(edit rng, typed) } else { typed.bits() }
+    if rng.chance(failing_share) { failing_pattern(edit rng, typed) } else { typed.bits() }
   })
 }
 

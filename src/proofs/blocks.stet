@@ -20,8 +20,8 @@ spec fn Contents.patches(self) -> [u8] {
 // What `Integers.scale` leaves, for these patterns.
 spec fn describes(integers: Integers, summary: Summary, places: Places, patterns: [u64]) -> Bool {
   patterns.size <= capacity
-    and integers.has_marks_for(patterns.size)
-    and summary.awkward_count == integers.mark_count(patterns.size.ceil_div(64))
+    and integers.has_flags_for(patterns.size)
+    and summary.patch_count == integers.flag_count(patterns.size.ceil_div(64))
     and every i in 0..patterns.size {
       decimals.stands_for(integers.numbers[i], patterns[i], places)
         and summary.covers(integers.numbers[i])
@@ -31,7 +31,7 @@ spec fn describes(integers: Integers, summary: Summary, places: Places, patterns
 spec fn has_header(bytes: [u8], places: Places, width: Width, summary: Summary) -> Bool {
   u8_at(bytes, 0) == places
     and u8_at(bytes, 1) == width
-    and u16_at(bytes, 2) == summary.awkward_count
+    and u16_at(bytes, 2) == summary.patch_count
     and Int.wrap(u64_at(bytes, 4)) == summary.smallest
 }
 
@@ -61,7 +61,7 @@ proof fn scaled_block_is_read(
 
   spec (count, width) = (patterns.size, summary.width())
 
-  require bytes.size == scaled_size(count, width, summary.awkward_count)
+  require bytes.size == scaled_size(count, width, summary.patch_count)
 
   spec patches_start = scaled_header_size + offsets.packed_size(count, width)
   spec (packed, patches) = (bytes[scaled_header_size..patches_start], bytes[patches_start..])
@@ -78,10 +78,10 @@ proof fn scaled_block_is_read(
   prove has_header(bytes, places, width, summary)
   prove patches_at(bytes, count) == patches_start
   unfold size_of(bytes, count)
-  positions_rise(patches, count, summary.awkward_count)
+  positions_rise(patches, count, summary.patch_count)
   prove every i in 0..count { pattern_at(bytes, count, i) == patterns[i] } by {
     spec scaled = scaled_pattern(places, width, summary.smallest, packed, i)
     unfold decimals.stands_for(integers.numbers[i], patterns[i], places)
-    patching_restores(scaled, i, patches, summary.awkward_count, patterns)
+    patching_restores(scaled, i, patches, summary.patch_count, patterns)
   }
 }

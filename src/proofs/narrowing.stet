@@ -6,7 +6,7 @@ part of blocks
 spec fn is_narrowed(before: Integers, after: Integers, span: Span, count: Count) -> Bool {
   opaque
 
-  before.has_marks_for(count) and after.has_marks_for(count) and every i in 0..count {
+  before.has_flags_for(count) and after.has_flags_for(count) and every i in 0..count {
     identical(after.numbers[i], decimals.narrowed(before.numbers[i], F64(span.low), F64(span.high)))
   }
 }
@@ -29,7 +29,7 @@ proof fn each_bit_counts(word: u64, bit: Int) {
   prove rest >> 1 == if bit == 63 { 0 } else { word >> (bit + 1) } by bits
 }
 
-proof fn outliers_are_marked(
+proof fn outliers_are_flagged(
   before: Integers,
   after: Integers,
   span: Span,
@@ -39,11 +39,11 @@ proof fn outliers_are_marked(
   require is_narrowed(before, after, span, count), 0 <= words <= count.ceil_div(64)
   decreases words
 
-  claim after.mark_count(words)
-    == before.mark_count(words) + span.outlier_count(before.numbers[..64 * words])
+  claim after.flag_count(words)
+    == before.flag_count(words) + span.outlier_count(before.numbers[..64 * words])
 
   if words > 0 {
-    outliers_are_marked(before, after, span, count, words - 1)
+    outliers_are_flagged(before, after, span, count, words - 1)
     word_gains_outliers(before, after, span, count, words - 1, 0)
   }
 }
@@ -60,15 +60,15 @@ proof fn word_gains_outliers(
   decreases 64 - bit
 
   spec at = 64 * word + bit
-  claim ones_from(after.marks_in(word), bit) - ones_from(before.marks_in(word), bit)
+  claim ones_from(after.flags_in(word), bit) - ones_from(before.flags_in(word), bit)
     == span.outlier_count(before.numbers[..64 * (word + 1)])
       - span.outlier_count(before.numbers[..at])
 
   if bit < 64 {
     word_gains_outliers(before, after, span, count, word, bit + 1)
-    each_bit_counts(before.marks_in(word), bit)
-    each_bit_counts(after.marks_in(word), bit)
-    prove Int(after.is_marked(at)) - Int(before.is_marked(at))
+    each_bit_counts(before.flags_in(word), bit)
+    each_bit_counts(after.flags_in(word), bit)
+    prove Int(after.is_flagged(at)) - Int(before.is_flagged(at))
       == span.outlier_count(before.numbers[..at + 1]) - span.outlier_count(before.numbers[..at])
   }
 }

@@ -1,8 +1,8 @@
-// Why every marked value gets a patch, in order.
+// Why every flagged value gets a patch, in order.
 
 part of blocks
 
-// Whether the patches are in order, hold the right patterns, and leave out no marked value.
+// Whether the patches are in order, hold the right patterns, and leave out no flagged value.
 spec fn has_patches_for(patches: [u8], integers: Integers, patterns: [u64]) -> Bool {
   opaque
 
@@ -12,21 +12,21 @@ spec fn has_patches_for(patches: [u8], integers: Integers, patterns: [u64]) -> B
       patterns.get(position_of(patches, k)) == pattern_in(patches, k)
     })
     and every i in 0..patterns.size {
-      if integers.is_marked(i) {
+      if integers.is_flagged(i) {
         any k in 0..patches.size / patch_size { position_of(patches, k) == i }
       }
     }
 }
 
-// Whether these are just the marked positions below `end`, in order.
-spec fn lists_marks(positions: [u16], integers: Integers, end: Int) -> Bool {
+// Whether these are just the flagged positions below `end`, in order.
+spec fn lists_flags(positions: [u16], integers: Integers, end: Int) -> Bool {
   opaque
 
   end <= capacity
-    and (every k in 0..positions.size { positions[k] < end and integers.is_marked(positions[k]) })
+    and (every k in 0..positions.size { positions[k] < end and integers.is_flagged(positions[k]) })
     and (every k in 1..positions.size { positions[k - 1] < positions[k] })
     and every i in 0..end {
-      if integers.is_marked(i) {
+      if integers.is_flagged(i) {
         any k in 0..positions.size { positions[k] == i }
       }
     }
@@ -40,9 +40,9 @@ spec fn without_lowest(word: u64, count: Int) -> u64 {
   rest & (rest -% 1)
 }
 
-spec fn nth_mark(word: u64, n: Int) -> Int { without_lowest(word, n).trailing_zeros() }
+spec fn nth_flag(word: u64, n: Int) -> Int { without_lowest(word, n).trailing_zeros() }
 
-proof fn lowest_mark_goes(word: u64) {
+proof fn lowest_flag_goes(word: u64) {
   require word != 0
 
   spec rest = word & (word -% 1)
@@ -54,14 +54,14 @@ proof fn lowest_mark_goes(word: u64) {
   } by bits
 }
 
-proof fn marks_are_taken_in_turn(word: u64, count: Int) {
+proof fn flags_are_taken_in_turn(word: u64, count: Int) {
   require 0 <= count <= word.count_ones()
   decreases count
 
   spec rest = without_lowest(word, count)
   claim rest.count_ones() == word.count_ones() - count
   claim every k in 0..count {
-    has_bit(word, nth_mark(word, k)) and nth_mark(word, k) < nth_mark(word, k + 1)
+    has_bit(word, nth_flag(word, k)) and nth_flag(word, k) < nth_flag(word, k + 1)
   }
 
   claim every bit in 0..64 {
@@ -70,34 +70,34 @@ proof fn marks_are_taken_in_turn(word: u64, count: Int) {
 
   claim every bit in 0..64 {
     if has_bit(word, bit) {
-      has_bit(rest, bit) or any k in 0..count { nth_mark(word, k) == bit }
+      has_bit(rest, bit) or any k in 0..count { nth_flag(word, k) == bit }
     }
   }
 
   if count > 0 {
-    marks_are_taken_in_turn(word, count - 1)
-    lowest_mark_goes(without_lowest(word, count - 1))
+    flags_are_taken_in_turn(word, count - 1)
+    lowest_flag_goes(without_lowest(word, count - 1))
   }
 }
 
 proof fn lists_join(before: [u16], added: [u16], integers: Integers, word: Int) {
-  require 0 <= word < capacity / 64, lists_marks(before, integers, 64 * word)
-  require added.size == integers.marks_in(word).count_ones()
-  require every k in 0..added.size { added[k] == 64 * word + nth_mark(integers.marks_in(word), k) }
+  require 0 <= word < capacity / 64, lists_flags(before, integers, 64 * word)
+  require added.size == integers.flags_in(word).count_ones()
+  require every k in 0..added.size { added[k] == 64 * word + nth_flag(integers.flags_in(word), k) }
 
-  claim lists_marks(before + added, integers, 64 * (word + 1))
+  claim lists_flags(before + added, integers, 64 * (word + 1))
 
-  spec (marks, all) = (integers.marks_in(word), before + added)
-  marks_are_taken_in_turn(marks, added.size)
-  prove without_lowest(marks, added.size) == 0
-  prove every k in 0..added.size { all[before.size + k] == 64 * word + nth_mark(marks, k) }
-  prove every k in 0..all.size { all[k] < 64 * (word + 1) and integers.is_marked(all[k]) }
+  spec (flags, all) = (integers.flags_in(word), before + added)
+  flags_are_taken_in_turn(flags, added.size)
+  prove without_lowest(flags, added.size) == 0
+  prove every k in 0..added.size { all[before.size + k] == 64 * word + nth_flag(flags, k) }
+  prove every k in 0..all.size { all[k] < 64 * (word + 1) and integers.is_flagged(all[k]) }
   prove every i in 0..64 * (word + 1) {
-    if integers.is_marked(i) {
+    if integers.is_flagged(i) {
       any k in 0..all.size { all[k] == i }
     }
   } by {
-    prove i < 64 * word or has_bit(marks, i - 64 * word) == integers.is_marked(i)
+    prove i < 64 * word or has_bit(flags, i - 64 * word) == integers.is_flagged(i)
   }
 }
 
@@ -111,13 +111,13 @@ proof fn earlier_patches_stay(before: [u8], after: [u8], count: Int) {
   }
 }
 
-proof fn listed_marks_are_patched(
+proof fn listed_flags_are_patched(
   patches: [u8],
   positions: [u16],
   integers: Integers,
   patterns: [u64],
 ) {
-  require lists_marks(positions, integers, 64 * patterns.size.ceil_div(64)),
+  require lists_flags(positions, integers, 64 * patterns.size.ceil_div(64)),
     patches.size == patch_size * positions.size
   require every k in 0..positions.size {
     position_of(patches, k) == positions[k] and patterns.get(positions[k]) == pattern_in(patches, k)
@@ -126,23 +126,23 @@ proof fn listed_marks_are_patched(
   claim has_patches_for(patches, integers, patterns)
 }
 
-proof fn no_marks_need_no_patches(patches: [u8], integers: Integers, patterns: [u64]) {
+proof fn no_flags_need_no_patches(patches: [u8], integers: Integers, patterns: [u64]) {
   require patches.size == 0,
     patterns.size <= capacity,
-    integers.mark_count(patterns.size.ceil_div(64)) == 0
+    integers.flag_count(patterns.size.ceil_div(64)) == 0
 
   claim has_patches_for(patches, integers, patterns)
 
-  nothing_is_marked(integers, patterns.size.ceil_div(64))
+  nothing_is_flagged(integers, patterns.size.ceil_div(64))
 }
 
-proof fn nothing_is_marked(integers: Integers, words: Int) {
-  require 0 <= words <= capacity / 64, integers.mark_count(words) == 0
+proof fn nothing_is_flagged(integers: Integers, words: Int) {
+  require 0 <= words <= capacity / 64, integers.flag_count(words) == 0
   decreases words
 
-  claim every i in 0..64 * words { not integers.is_marked(i) }
+  claim every i in 0..64 * words { not integers.is_flagged(i) }
 
-  if words > 0 { nothing_is_marked(integers, words - 1) }
+  if words > 0 { nothing_is_flagged(integers, words - 1) }
 }
 
 // So a block has no more patches than values.
