@@ -26,8 +26,8 @@ import ./src/pieces
 import ./src/runs
 
 const signature = "FPK"
-const plain_version = 1
-const drift_version = 2
+const ordinary_version = 1
+const tight_version = 2
 const header_size = 12
 
 // Data that claims more values than this for each byte is checked before any memory is set aside,
@@ -197,16 +197,16 @@ fn pack_doubles<T: Double>(values: [T], tight: Bool) -> List<u8> {
   claim contents_of(result) is some(patterns) and patterns == patterns_in(values)
   claim result.size <= 8 * values.size + values.size.ceil_div(1024) + 16
 
-  plain = pack_in_version(values, plain_version)
-  if not tight { return plain }
+  ordinary = pack_in_version(values, ordinary_version)
+  if not tight { return ordinary }
 
   // Only a block that's smaller is replaced, so the same size means that none was.
-  drifted = pack_in_version(values, drift_version)
-  if drifted.size < plain.size { drifted } else { plain }
+  drifted = pack_in_version(values, tight_version)
+  if drifted.size < ordinary.size { drifted } else { ordinary }
 }
 
 fn pack_in_version<T: Double>(values: [T], version: u8) -> List<u8> {
-  proved require version == plain_version or version == drift_version
+  proved require version == ordinary_version or version == tight_version
 
   claim never panics
   claim contents_of(result) is some(patterns) and patterns == patterns_in(values)
@@ -217,7 +217,7 @@ fn pack_in_version<T: Double>(values: [T], version: u8) -> List<u8> {
   header[..3].copy_from(signature)
   header[3] = version
   header.store_le64(4, u64(values.size))
-  bytes = pieces.pack(header, values, is_tight: version == drift_version)
+  bytes = pieces.pack(header, values, is_tight: version == tight_version)
   proof framed_blocks_are_valid(bytes, header, values)
   bytes
 }
@@ -585,10 +585,10 @@ fn read_header(input: [u8]) -> Size fails Refusal {
 
   if not signature.bytes.starts_with(input.first_items(signature.size)) { fail :not_packed_data }
   if input.size < header_size { fail :truncated }
-  if input[3] != plain_version and input[3] != drift_version { fail :unknown_version(input[3]) }
+  if input[3] != ordinary_version and input[3] != tight_version { fail :unknown_version(input[3]) }
 
   // No input is long enough to hold more values than a Size can count.
   Size.of(input.load_le64(4)) else fail :truncated
 }
 
-fn allows_drift(input: [u8]) -> Bool { input.get(3) == drift_version }
+fn allows_drift(input: [u8]) -> Bool { input.get(3) == tight_version }

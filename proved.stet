@@ -35,8 +35,8 @@ pub proof fn tight_packing_gains_or_changes_nothing(values: [F64], patterns: [u6
 }
 
 // The fourth byte is the version.
-spec fn is_same_or_smaller(tight: [u8], plain: [u8]) -> Bool {
-  plain.get(3) == 1 and (tight == plain or tight.size < plain.size and tight.get(3) == 2)
+spec fn is_same_or_smaller(tight: [u8], ordinary: [u8]) -> Bool {
+  ordinary.get(3) == 1 and (tight == ordinary or tight.size < ordinary.size and tight.get(3) == 2)
 }
 
 // Valid data can't be cut short, or have anything added to it, and still be accepted.

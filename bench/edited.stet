@@ -83,9 +83,9 @@ fn meets_limits(kind: Edit, rounds: Int) -> Bool {
   for _ in 0..value_count.ceil_div(1024) { values.append(kind.make_block(edit rng)) }
   values.truncate(value_count)
 
-  (plain, tight) = (measure(values, false, rounds), measure(values, true, rounds))
-  Console.print("{kind.title}: {plain}; tight {tight}; {tight.checksum}")
-  tight.size <= min(plain.size, 8 * value_count * kind.max_percent / 100)
+  (ordinary, tight) = (measure(values, false, rounds), measure(values, true, rounds))
+  Console.print("{kind.title}: {ordinary}; tight {tight}; {tight.checksum}")
+  tight.size <= min(ordinary.size, 8 * value_count * kind.max_percent / 100)
     and tight.unpack_time < tight.pack_time <= time_limit
 }
 

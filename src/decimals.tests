@@ -52,7 +52,7 @@ test "no typed number of up to 15 digits fails the check at its own places" (see
   }
 }
 
-test "restoring matches a plain conversion" (a: Integer, b: Integer, places: Places) {
+test "restoring matches a direct conversion" (a: Integer, b: Integer, places: Places) {
   restored = Restorer(min(a, b), places).value(u64((a - b).abs()))
   expect restored.bits() == F64.from_decimal(max(a, b), -places).bits()
 }

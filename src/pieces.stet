@@ -111,7 +111,7 @@ inline fn pack_block<T: Double>(
 
   start = output.size
   first = sampling.choose_places(values, 8 * patch_size)
-  places = pack_plain_block(edit packer, values, first, upcoming, edit output)
+  places = pack_ordinary_block(edit packer, values, first, upcoming, edit output)
   if not is_tight { return }
 
   // With each tried, the bound on a block's size holds at whichever places it ends up with.
@@ -129,7 +129,7 @@ inline fn pack_block<T: Double>(
 
 // Appends a block that has no drifts, at the first choice of places unless a second opinion makes
 // it smaller. Returns the places that it took.
-inline fn pack_plain_block<T: Double>(
+inline fn pack_ordinary_block<T: Double>(
   edit packer: blocks.Packer,
   values: [T],
   first: Places,
@@ -146,7 +146,8 @@ inline fn pack_plain_block<T: Double>(
   start = output.size
   packer.pack(values, first, upcoming, edit output)
 
-  // If odd values have swayed the first choice, they leave some value to be kept whole.
+  // If far-off or failing values have swayed the first choice, they leave some value to be kept
+  // whole.
   if not blocks.keeps_any_whole(output[start..]) { return first }
   second = sampling.second_opinion(values, first, 8 * patch_size) else return first
   var block = List<u8>()

@@ -9,7 +9,7 @@ import ./drifts
 
 const sample_size = 32
 
-// A second opinion looks at this many values, so that 32 odd ones still leave a whole sample.
+// A second opinion looks at this many values, so that 32 markers or NaNs still leave a full sample.
 const second_size = 2 * sample_size
 
 // A decimal place adds log2(10) bits to each offset.
@@ -70,7 +70,7 @@ pub simd fn choose_tight_places<T: Double>(values: [T], patch_bits: u8) -> Place
   best
 }
 
-// Returns other places that are worth trying, if there are any. Odd values can sway the first
+// Returns other places that are worth trying, if there are any. Markers or NaNs can sway the first
 // choice by filling its sample, and so can one far-off value, since it only widens the offsets
 // where it passes the check. So this takes a larger sample, and just counts the values that fail.
 pub simd fn second_opinion<T: Double>(values: [T], first: Places, patch_bits: u8) -> Places? {

@@ -13,10 +13,10 @@ test "it finds the places that were typed" {
 }
 
 test "one finer or special value doesn't sway it, wherever that is" {
-  odd = each(1.23456, F64.nan(), -0.0, F64.infinity())
+  intruder = each(1.23456, F64.nan(), -0.0, F64.infinity())
   var values = typed(1024, 2)
   for i in 0..values.size {
-    usual = replace(edit values[i], odd)
+    usual = replace(edit values[i], intruder)
     expect choose_places(values, 80) == 2
     values[i] = usual
   }
@@ -82,10 +82,10 @@ test "for tight packing, it finds the places that were typed though every value 
 }
 
 test "for tight packing, a few far-off or special values don't sway it" {
-  odd = each(999_999_999.0, -531200.25, 1e13, F64.nan(), -0.0, F64.infinity())
+  intruder = each(999_999_999.0, -531200.25, 1e13, F64.nan(), -0.0, F64.infinity())
   var values = drifted(typed(sample_size, 2), each(1, 32_767))
   for i in 0..8 {
-    values[i] = odd
+    values[i] = intruder
     expect choose_tight_places(values, 80) == 2
   }
 }
@@ -97,7 +97,7 @@ fn sampled_positions() -> List<Int> {
 }
 
 // Returns the plan with up to 32 markers or NaNs, in a random mix. Most go where they do most harm.
-fn with_odd_values(take values: List<F64>, edit rng: random.Rng) -> (List<F64>, Int) {
+fn with_markers_or_nans(take values: List<F64>, edit rng: random.Rng) -> (List<F64>, Int) {
   var positions = sampled_positions()
   rng.shuffle(edit positions)
   if rng.chance(0.3) { positions[rng.below(positions.size)] = rng.below(1024) }
@@ -119,21 +119,21 @@ test "up to 32 markers or NaNs cost ten bytes each, even if they're aimed at the
     else => (drifted(lengths(origin: 1), 1), true)
   }
 
-  (values, count) = with_odd_values(copy plan, edit rng)
+  (values, count) = with_markers_or_nans(copy plan, edit rng)
   expect floorpack.pack(values, tight).size <= floorpack.pack(plan, tight).size + 10 * count
 }
 
-// Each odd value takes away one value's vote, so the worst that 32 can do is to replace those that
-// need both places. This doesn't depend on what they'd make of the first choice.
+// Each marker or NaN takes away one value's vote, so the worst that 32 can do is to replace those
+// that need both places. This doesn't depend on what they'd make of the first choice.
 test "no 32 markers or NaNs sway the second opinion of the lengths, moved or not" {
-  odd = each(999_999_999.0, -9999.0, F64.nan())
+  intruder = each(999_999_999.0, -9999.0, F64.nan())
   var values = each(lengths(), moved_lengths())
   voters = second_sample_of(List.filled_by(1024, i => u64(i))).filter(i => {
     value = [values[Int(i)]; 8]
     decimals.count_failing(value, 2) == 0 and decimals.count_failing(value, 1) > 0
   })
 
-  for position in voters[..32] { values[Int(position)] = odd }
+  for position in voters[..32] { values[Int(position)] = intruder }
   for first in 0..=decimals.max_places {
     expect second_opinion(values, first, 80) == if first == 2 { none } else { 2 }
   }

@@ -8,8 +8,8 @@ const marker = 999_999_999.0
 
 fn lengths_after(first: [F64]) -> List<F64> { first + lengths()[first.size..] }
 
-fn with_odd_at(positions: [Int], odd: F64, take values: List<F64>) -> List<F64> {
-  for position in positions { values[position] = odd }
+fn with_value_at(positions: [Int], value: F64, take values: List<F64>) -> List<F64> {
+  for position in positions { values[position] = value }
   values
 }
 
@@ -63,16 +63,16 @@ test "one marker costs at most ten bytes in an edited plan too, wherever it is" 
   }
 }
 
-test "odd values don't stop a block from shrinking, though they fill its sample" {
+test "markers or NaNs don't stop a block from shrinking, though they fill its sample" {
   positions = [
     0, 50, 83, 121, 149, 176, 220, 227, 264, 301, 350, 363, 406, 425, 474, 511,
     522, 568, 577, 628, 652, 687, 709, 765, 791, 807, 836, 891, 902, 942, 977, 994,
   ]
 
-  expect size_both_ways(with_odd_at(positions[..18], marker, lengths())) == 1872
-  expect size_both_ways(with_odd_at(positions, marker, lengths())) == 2012
-  expect size_both_ways(with_odd_at(positions, F64.nan(), lengths())) == 2012
-  expect size_both_ways(with_odd_at(positions, marker, moved_lengths())) <= 4752
+  expect size_both_ways(with_value_at(positions[..18], marker, lengths())) == 1872
+  expect size_both_ways(with_value_at(positions, marker, lengths())) == 2012
+  expect size_both_ways(with_value_at(positions, F64.nan(), lengths())) == 2012
+  expect size_both_ways(with_value_at(positions, marker, moved_lengths())) <= 4752
 }
 
 test "far-off values can be high and low, and among failing ones" {
@@ -95,18 +95,18 @@ test "32 is the limit for far-off values that aren't copies of one marker" {
 }
 
 test "a marker that occurs more than 32 times still costs ten bytes each time" {
-  expect size_both_ways(with_odd_at(every_tenth(33), marker, lengths())) == 2022
-  expect size_both_ways(with_odd_at(every_tenth(100), marker, lengths())) == 2692
+  expect size_both_ways(with_value_at(every_tenth(33), marker, lengths())) == 2022
+  expect size_both_ways(with_value_at(every_tenth(100), marker, lengths())) == 2692
 }
 
 test "so does a low one, while that pays" {
-  expect size_both_ways(with_odd_at(every_tenth(33), -9999.0, lengths())) == 2022
-  expect size_both_ways(with_odd_at(every_tenth(100), -9999.0, lengths())) == 2588
+  expect size_both_ways(with_value_at(every_tenth(33), -9999.0, lengths())) == 2022
+  expect size_both_ways(with_value_at(every_tenth(100), -9999.0, lengths())) == 2588
 }
 
 test "markers at both ends don't count toward the 32" {
-  var values = with_odd_at(every_tenth(40), marker, lengths())
-  values = with_odd_at(every_tenth(40, first: 1), -9999.0, values)
+  var values = with_value_at(every_tenth(40), marker, lengths())
+  values = with_value_at(every_tenth(40, first: 1), -9999.0, values)
   values[1023] = 531200.25
   expect size_both_ways(values) == 2502
 }

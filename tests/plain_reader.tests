@@ -128,10 +128,10 @@ test "both readers refuse a block whose padding runs past the end" {
 test "both readers give any drifts the same meaning, before any block" (seed: u32) {
   var rng = random.new(seed)
   (count, width) = (rng.between(1, 100), rng.between(0, 16))
-  plain = floorpack.pack_bits(any_run(edit rng, count))
+  ordinary = floorpack.pack_bits(any_run(edit rng, count))
   drifts = List.filled_by(32 * (count.ceil_div(4) * width).ceil_div(64), _ => u8(rng.below(256)))
   var bytes =
-    concat(["FPK", [2], plain[4..12], [254, u8(width)], drifts, plain[12..plain.size - 4]])
+    concat(["FPK", [2], ordinary[4..12], [254, u8(width)], drifts, ordinary[12..ordinary.size - 4]])
   bytes.put_le32(crc.crc32c(0, bytes))
 
   expect plain_unpack(bytes) == floorpack.unpack_bits(bytes)

@@ -107,9 +107,13 @@ fn choose_places(patterns: [u64]) -> Int {
   second = bits.find_min_by(cost => cost) else panic("there are 23")
   if bits[first] - bits[second] <= 3 * sample.size { return first }
 
-  block = plain_block(patterns, first)
+  block = ordinary_block(patterns, first)
   keeps_any_whole = block[0] == 255 or block.load_le16(2) > 0
-  if keeps_any_whole and plain_block(patterns, second).size < block.size { second } else { first }
+  if keeps_any_whole and ordinary_block(patterns, second).size < block.size {
+    second
+  } else {
+    first
+  }
 }
 
 fn bit_packed(offsets: [Int], width: Int) -> List<u8> {
@@ -143,7 +147,7 @@ fn scaled_block(patterns: [u64], places: Int) -> List<u8> {
   bytes
 }
 
-fn plain_block(patterns: [u64], places: Int) -> List<u8> {
+fn ordinary_block(patterns: [u64], places: Int) -> List<u8> {
   var raw: List<u8> = [255]
   for pattern in patterns { raw.put_le64(pattern) }
   scaled = scaled_block(patterns, places)
@@ -153,7 +157,7 @@ fn plain_block(patterns: [u64], places: Int) -> List<u8> {
 fn plain_pack(patterns: [u64]) -> List<u8> {
   var bytes: List<u8> = ['F', 'P', 'K', 1]
   bytes.put_le64(u64(patterns.size))
-  for block in patterns.chunks(1024) { bytes.extend(plain_block(block, choose_places(block))) }
+  for block in patterns.chunks(1024) { bytes.extend(ordinary_block(block, choose_places(block))) }
 
   bytes.put_le32(crc.crc32c(0, bytes))
   bytes
@@ -215,9 +219,9 @@ fn imagine(pattern: u64, places: Int, k: Int) -> u64 {
 }
 
 fn compare_tight_writers(patterns: [u64]) {
-  (plain, bytes) = (floorpack.pack_bits(patterns), floorpack.pack_bits(patterns, tight: true))
+  (ordinary, bytes) = (floorpack.pack_bits(patterns), floorpack.pack_bits(patterns, tight: true))
   expect floorpack.unpack_bits(bytes) == patterns
-  expect bytes == plain or bytes.size < plain.size and bytes[3] == 2
+  expect bytes == ordinary or bytes.size < ordinary.size and bytes[3] == 2
 
   var at = 12
   for block in patterns.chunks(1024) { at += compare_tight_blocks(block, bytes[at..]) }
@@ -228,13 +232,13 @@ fn compare_tight_writers(patterns: [u64]) {
 fn compare_tight_blocks(patterns: [u64], bytes: [u8]) -> Int {
   count = patterns.size
   var places = choose_places(patterns)
-  plain = plain_block(patterns, places)
+  ordinary = ordinary_block(patterns, places)
   if bytes[0] == 254 { places = bytes[2 + 8 * word_count(count, bytes[1])] }
 
-  var choices: List<List<u8>> = [plain], bound = Int.max_value()
+  var choices: List<List<u8>> = [ordinary], bound = Int.max_value()
   for k in 0..=15 {
     imagined = patterns.map(pattern => imagine(pattern, places, k))
-    (inner, width) = (plain_block(imagined, places), if k == 0 { 0 } else { k + 1 })
+    (inner, width) = (ordinary_block(imagined, places), if k == 0 { 0 } else { k + 1 })
     numbers = List.filled_by(count, i => Int.wrap(patterns[i] -% imagined[i]) + 2.pow(width) / 2)
     choices.push(concat([[254, u8(width)], bit_packed(numbers, width), inner]))
     if k > 0 { bound = min(bound, inner.size + (k + 1) * count / 8 + 48) }
@@ -242,7 +246,7 @@ fn compare_tight_blocks(patterns: [u64], bytes: [u8]) -> Int {
 
   stored = choices.first_where(choice => bytes.starts_with(choice)) else panic("no choice matches")
   expect stored.size <= bound
-  expect stored == plain or stored.size < plain.size
+  expect stored == ordinary or stored.size < ordinary.size
   expect choices.all(choice => stored.size <= choice.size)
   stored.size
 }

@@ -67,14 +67,21 @@ test "a marker's copies count together, though only some have drifted" {
 }
 
 test "leftovers near zero, and values just too large to scale, don't widen a block" {
-  odd = each(F64.from_bits(1), -F64.from_bits(1), -0.0, F64(1 << 51), -F64(1 << 51) + 0.5)
+  kept_whole = each(F64.from_bits(1), -F64.from_bits(1), -0.0, F64(1 << 51), -F64(1 << 51) + 0.5)
   eastings = List.filled_by(1024, i => stepped(F64(531_200_000 + i % 64), 7))
-  expect tight_size([odd; 40] + eastings[40..]) == tight_size(eastings) + 400
+  expect tight_size([kept_whole; 40] + eastings[40..]) == tight_size(eastings) + 400
 }
 
 test "special and far-off values cost ten bytes each, and a NaN keeps its sign and payload" {
-  odd = [-0.0, F64.nan(), F64.infinity(), 0.1 + 0.2 - 0.3, 999_999_999.0, stepped(531200.25, 1)]
-  values = odd + moved_lengths()[6..]
+  kept_whole = [
+    -0.0,
+    F64.nan(),
+    F64.infinity(),
+    0.1 + 0.2 - 0.3,
+    999_999_999.0,
+    stepped(531200.25, 1),
+  ]
+  values = kept_whole + moved_lengths()[6..]
   expect floorpack.pack(values).size == 4482 and tight_size(values) <= 2056
 
   var patterns = bits_of(values)
@@ -83,7 +90,7 @@ test "special and far-off values cost ten bytes each, and a NaN keeps its sign a
   expect bytes.size <= 2056 and floorpack.unpack_bits(bytes) == patterns
 }
 
-test "drifts are tried at the first choice of places, though the plain block took the second" {
+test "drifts are tried at the first choice of places, though the ordinary block took the second" {
   (seed, max_size) = each((5948, 2232), (10_703, 3230), (46_154, 1678))
   var rng = random.new(seed)
   expect floorpack.pack_bits(drifted_run(edit rng, 1024), tight: true).size <= max_size
@@ -91,10 +98,10 @@ test "drifts are tried at the first choice of places, though the plain block too
 
 test "in a mixed list, the blocks that don't gain have the same bytes" {
   patterns = bits_of(lengths() + moved_lengths()) + noise()
-  (plain, tight) = (floorpack.pack_bits(patterns), floorpack.pack_bits(patterns, tight: true))
-  expect plain.size == 14_301 and tight.size <= 11_865 and tight[3] == 2
-  expect tight[12..][..1676] == plain[12..][..1676]
-  expect tight.last_items(8197)[..8193] == plain.last_items(8197)[..8193]
+  (ordinary, tight) = (floorpack.pack_bits(patterns), floorpack.pack_bits(patterns, tight: true))
+  expect ordinary.size == 14_301 and tight.size <= 11_865 and tight[3] == 2
+  expect tight[12..][..1676] == ordinary[12..][..1676]
+  expect tight.last_items(8197)[..8193] == ordinary.last_items(8197)[..8193]
   expect floorpack.unpack_bits(tight) == patterns
 }
 
