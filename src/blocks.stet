@@ -15,9 +15,9 @@ part format/blocks, proofs/blocks, proofs/narrowing, proofs/patches
 import cpu/simd512
 import ./decimals { Integer, Places, Restorer, Summary, Integers }
 import ./doubles { Double, are_made_from, patterns_in }
-import ./markers
+import ./far_off
 import ./offsets { Width }
-import ./outliers { Budget, Span, patch_size }
+import ./spans { Budget, Span, patch_size }
 
 pub const capacity = decimals.capacity
 
@@ -76,7 +76,7 @@ inline fn Packer.put_smallest<T: Double>(
   claim is_block_of(output[old output.size..], patterns_in(values))
   claim is_smallest(output.size - old output.size, values.size, old @integers, checked)
 
-  summary = @flag_outliers(values, places, checked)
+  summary = @flag_far_off(values, places, checked)
   size = scaled_size(values.size, summary.width(), summary.patch_count)
   start = output.size
   if size >= raw_size(values.size) {
@@ -102,15 +102,15 @@ spec fn is_smallest(size: Int, count: Count, integers: Integers, checked: Summar
     and size <= scaled_size(count, checked.width(), checked.patch_count)
     and every span: Span {
       numbers = integers.numbers[..64 * count.ceil_div(64)]
-      far_count = span.outlier_count(numbers)
-      if far_count - markers.copies_outside(span, numbers, checked) <= 32 {
+      far_count = span.far_off_count(numbers)
+      if far_count - far_off.copies_outside(span, numbers, checked) <= 32 {
         size <= scaled_size(count, span.width(), checked.patch_count) + 10 * far_count
       }
     }
 }
 
 // Flags far-off values too, if the block is then smaller, and smaller than a raw one.
-inline fn Packer.flag_outliers<T: Double>(
+inline fn Packer.flag_far_off<T: Double>(
   edit self,
   values: [T],
   places: Places,
@@ -126,10 +126,10 @@ inline fn Packer.flag_outliers<T: Double>(
   count = values.size
   size = stored_size(count, summary)
   budget = Budget { count, bytes: size - scaled_size(count, 0, summary.patch_count) }
-  span = markers.choose_span(@integers.numbers[..count.round_up(64)], summary, budget)
+  span = far_off.choose_span(@integers.numbers[..count.round_up(64)], summary, budget)
     else return summary
   narrowed = @integers.narrow(count, span.low, span.high)
-  proof outliers_are_flagged(old @integers, @integers, span, count, count.ceil_div(64))
+  proof far_off_are_flagged(old @integers, @integers, span, count, count.ceil_div(64))
   narrowed
 }
 

@@ -10,7 +10,7 @@ import ./checksums
 import ./decimals { Places }
 import ./doubles { Double, patterns_in }
 import ./drifts
-import ./outliers { patch_size }
+import ./spans { patch_size }
 import ./runs
 import ./sampling
 import ./tight

@@ -6,7 +6,7 @@ import ./blocks { Packer, capacity }
 import ./decimals { Drift, Places }
 import ./doubles { Double, patterns_in }
 import ./drifts { Width }
-import ./outliers { max_outliers, patch_size }
+import ./spans { max_far_off, patch_size }
 
 // The output ends with the values' block, from the byte `start`. This replaces that with a drifted
 // block at these places, if any width of drift makes one that's smaller.
@@ -63,7 +63,7 @@ inline fn overhead(measured: [Drift], width: Width) -> Int {
 }
 
 // Whether the lowest or highest decimal at this width has enough copies to be a marker
-// (markers.stet), but only with those whose drifts don't fit.
+// (far_off.stet), but only with those whose drifts don't fit.
 simd fn splits_marker<T: Double>(values: [T], measured: [Drift], width: Width) -> Bool {
   require measured.size == values.size <= capacity
 
@@ -87,7 +87,7 @@ simd fn splits_marker<T: Double>(values: [T], measured: [Drift], width: Width) -
       fitting += Int(is_copy & drifts.fits(measured[i], width))
     }
 
-    if fitting <= max_outliers < copies { return true }
+    if fitting <= max_far_off < copies { return true }
   }
 
   false

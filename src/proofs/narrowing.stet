@@ -1,4 +1,4 @@
-// Why narrowing a block to a span adds one patch for each of the span's outliers.
+// Why narrowing a block to a span adds one patch for each of the span's far-off values.
 
 part of blocks
 
@@ -29,7 +29,7 @@ proof fn each_bit_counts(word: u64, bit: Int) {
   prove rest >> 1 == if bit == 63 { 0 } else { word >> (bit + 1) } by bits
 }
 
-proof fn outliers_are_flagged(
+proof fn far_off_are_flagged(
   before: Integers,
   after: Integers,
   span: Span,
@@ -40,15 +40,15 @@ proof fn outliers_are_flagged(
   decreases words
 
   claim after.flag_count(words)
-    == before.flag_count(words) + span.outlier_count(before.numbers[..64 * words])
+    == before.flag_count(words) + span.far_off_count(before.numbers[..64 * words])
 
   if words > 0 {
-    outliers_are_flagged(before, after, span, count, words - 1)
-    word_gains_outliers(before, after, span, count, words - 1, 0)
+    far_off_are_flagged(before, after, span, count, words - 1)
+    word_gains_far_off(before, after, span, count, words - 1, 0)
   }
 }
 
-proof fn word_gains_outliers(
+proof fn word_gains_far_off(
   before: Integers,
   after: Integers,
   span: Span,
@@ -61,14 +61,14 @@ proof fn word_gains_outliers(
 
   spec at = 64 * word + bit
   claim ones_from(after.flags_in(word), bit) - ones_from(before.flags_in(word), bit)
-    == span.outlier_count(before.numbers[..64 * (word + 1)])
-      - span.outlier_count(before.numbers[..at])
+    == span.far_off_count(before.numbers[..64 * (word + 1)])
+      - span.far_off_count(before.numbers[..at])
 
   if bit < 64 {
-    word_gains_outliers(before, after, span, count, word, bit + 1)
+    word_gains_far_off(before, after, span, count, word, bit + 1)
     each_bit_counts(before.flags_in(word), bit)
     each_bit_counts(after.flags_in(word), bit)
     prove Int(after.is_flagged(at)) - Int(before.is_flagged(at))
-      == span.outlier_count(before.numbers[..at + 1]) - span.outlier_count(before.numbers[..at])
+      == span.far_off_count(before.numbers[..at + 1]) - span.far_off_count(before.numbers[..at])
   }
 }

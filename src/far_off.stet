@@ -1,16 +1,16 @@
 // Chooses which passing values to keep whole, where some may be markers. A marker is a block's
-// lowest or highest integer, if it has more copies than outliers.stet would leave out. Its copies
-// are set aside, and the outliers are then chosen from the rest.
+// lowest or highest integer, if it has more copies than spans.stet would leave out. Its copies
+// are set aside, and the far-off values are then chosen from the rest.
 
-part proofs/markers
+part proofs/far_off
 
 import cpu/simd512
 import ./decimals { Integer, Summary, capacity }
 import ./extremes { count_above, count_below }
 import ./offsets
-import ./outliers { Budget, Span, cost_of, max_outliers, patch_size }
+import ./spans { Budget, Span, cost_of, max_far_off, patch_size }
 
-// How many of a span's outliers are copies of a marker.
+// How many of a span's far-off values are copies of a marker.
 pub spec fn copies_outside(span: Span, integers: [F64], summary: Summary) -> Int {
   if span.low < summary.smallest or span.high > summary.largest { return 0 }
   lows = if span.low > summary.smallest { count_below(integers, summary.smallest + 1) } else { 0 }
@@ -19,16 +19,16 @@ pub spec fn copies_outside(span: Span, integers: [F64], summary: Summary) -> Int
 }
 
 // Returns the span that costs least, or none if none is within the budget. Of those that tie, it
-// has the fewest outliers, and then the fewest low ones.
+// has the fewest far-off values, and then the fewest low ones.
 pub inline fn choose_span(integers: [F64], summary: Summary, budget: Budget) -> Span? {
   require integers.size <= capacity, integers.size % 64 == 0
-  proved require extremes.are_integers(integers), budget.most == max_outliers
+  proved require extremes.are_integers(integers), budget.most == max_far_off
   proved require budget.bytes <= offsets.packed_size(budget.count, summary.width())
 
   claim never panics
   claim result is none or cost_of(result, integers, budget) < budget.bytes
   claim every span: Span {
-    if span.outlier_count(integers) - copies_outside(span, integers, summary) <= max_outliers {
+    if span.far_off_count(integers) - copies_outside(span, integers, summary) <= max_far_off {
       cost_of(result, integers, budget) <= cost_of(span, integers, budget)
     }
   }
@@ -37,14 +37,14 @@ pub inline fn choose_span(integers: [F64], summary: Summary, budget: Budget) -> 
   if low == high { return none }
   all = Span { low, high }
   (low_copies, high_copies) = count_copies(integers, all)
-  (has_low, has_high) = (low_copies > max_outliers, high_copies > max_outliers)
-  if not has_low and not has_high { return outliers.choose_span(integers, all, budget) }
+  (has_low, has_high) = (low_copies > max_far_off, high_copies > max_far_off)
+  if not has_low and not has_high { return spans.choose_span(integers, all, budget) }
 
   // Standard sizes repeat as markers do, so one test rules out all four searches.
-  most = max_outliers + low_copies + high_copies
-  if not outliers.might_gain(integers, all, Budget { ..budget, most }) { return none }
+  most = max_far_off + low_copies + high_copies
+  if not spans.might_gain(integers, all, Budget { ..budget, most }) { return none }
 
-  var best = outliers.choose_span(integers, all, budget)
+  var best = spans.choose_span(integers, all, budget)
   if has_high {
     best = improve(best, integers, Span { low, high: high - 1 }, budget)
   }
@@ -98,7 +98,7 @@ simd fn count_copies(integers: [F64], all: Span) -> (Size, Size) {
 // that if it's better than `best`.
 simd fn improve(best: Span?, integers: [F64], bounds: Span, budget: Budget) -> Span? {
   require integers.size <= capacity, integers.size % 64 == 0
-  proved require extremes.are_integers(integers), budget.most == max_outliers
+  proved require extremes.are_integers(integers), budget.most == max_far_off
   proved require best is none or cost_of(best, integers, budget) < budget.bytes
 
   claim never panics
@@ -107,7 +107,7 @@ simd fn improve(best: Span?, integers: [F64], bounds: Span, budget: Budget) -> S
   claim none_inside_is_under(cost_of(result, integers, budget), integers, bounds, budget)
 
   simd512.enable()
-  bytes = budget.bytes - patch_size * count_outliers(bounds, integers)
+  bytes = budget.bytes - patch_size * count_far_off(bounds, integers)
   if bytes <= 0 { return best }
 
   var room = [0.0; capacity]
@@ -118,21 +118,21 @@ simd fn improve(best: Span?, integers: [F64], bounds: Span, budget: Budget) -> S
   }
 
   proof setting_aside_keeps_counts(integers, rest, bounds)
-  span = outliers.choose_span(rest, bounds, Budget { ..budget, bytes }) else return best
+  span = spans.choose_span(rest, bounds, Budget { ..budget, bytes }) else return best
   rival = best else return span
   if rank(span, integers, budget) < rank(rival, integers, budget) { span } else { rival }
 }
 
-// A span's cost, and then its number of outliers.
+// A span's cost, and then its number of far-off values.
 inline fn rank(span: Span, integers: [F64], budget: Budget) -> (Int, Int) {
-  count = count_outliers(span, integers)
+  count = count_far_off(span, integers)
   (budget.cost(span.width(), count), count)
 }
 
-inline fn count_outliers(span: Span, integers: [F64]) -> Size {
+inline fn count_far_off(span: Span, integers: [F64]) -> Size {
   require integers.size <= capacity
 
-  claim result == span.outlier_count(integers)
+  claim result == span.far_off_count(integers)
 
   integers.count(number => number < F64(span.low))
     + integers.count(number => number > F64(span.high))

@@ -2,7 +2,7 @@
 // then need fewer bits. Only the lowest and the highest can be worth it, so a choice is the span of
 // the integers that are left.
 
-part proofs/outliers
+part proofs/spans
 
 import cpu/simd512
 import ./decimals { Integer, capacity }
@@ -13,7 +13,7 @@ import ./offsets { Width }
 pub const patch_size = 10
 
 // Each end has one more integer than this, to be the first that stays.
-pub const max_outliers = extremes.count - 1
+pub const max_far_off = extremes.count - 1
 
 // The integers are padded with NaN to whole groups, and a row of them is tested at once.
 const group_size = 64
@@ -27,59 +27,59 @@ pub data Span { low: Integer, high: Integer } where low <= high
 
 pub fn Span.width(self) -> Width { u64(@high - @low).bit_width() }
 
-pub spec fn Span.outlier_count(self, integers: [F64]) -> Int {
+pub spec fn Span.far_off_count(self, integers: [F64]) -> Int {
   count_below(integers, @low) + count_above(integers, @high)
 }
 
-// The offsets of `count` values, and a patch for each outlier, have to take fewer than `bytes`.
-// There may be no more than `most` outliers.
+// The offsets of `count` values, and a patch for each far-off value, have to take fewer than
+// `bytes`. There may be no more than `most` far-off values.
 pub data Budget {
   count: Int where 1 <= it <= capacity,
   bytes: Int where -8 * capacity <= it <= 8 * capacity,
-  most: Int where 0 <= it <= 3 * capacity = max_outliers,
+  most: Int where 0 <= it <= 3 * capacity = max_far_off,
 }
 
-pub fn Budget.cost(self, width: Width, outlier_count: Size) -> Int {
-  offsets.packed_size(@count, width) + outlier_count * patch_size
+pub fn Budget.cost(self, width: Width, far_off_count: Size) -> Int {
+  offsets.packed_size(@count, width) + far_off_count * patch_size
 }
 
-fn Budget.affords(self, width: Width, outlier_count: Size) -> Bool {
-  outlier_count <= @most and @cost(width, outlier_count) < @bytes
+fn Budget.affords(self, width: Width, far_off_count: Size) -> Bool {
+  far_off_count <= @most and @cost(width, far_off_count) < @bytes
 }
 
-// Returns the greatest width that's within the budget along with this many outliers.
-fn Budget.widest(self, outlier_count: Size) -> Width? {
+// Returns the greatest width that's within the budget along with this many far-off values.
+fn Budget.widest(self, far_off_count: Size) -> Width? {
   claim every width: Width {
-    @affords(width, outlier_count) == (result is some(widest) and width <= widest)
+    @affords(width, far_off_count) == (result is some(widest) and width <= widest)
   }
 
-  if outlier_count > @most { return none }
-  offsets.widest(@count, try Size.of(@bytes - 1 - outlier_count * patch_size))
+  if far_off_count > @most { return none }
+  offsets.widest(@count, try Size.of(@bytes - 1 - far_off_count * patch_size))
 }
 
 pub spec fn is_cheapest(choice: Span?, integers: [F64], budget: Budget) -> Bool {
   bytes = cost_of(choice, integers, budget)
-  (choice is none or bytes < budget.bytes) and none_is_under(bytes, integers, budget, max_outliers)
+  (choice is none or bytes < budget.bytes) and none_is_under(bytes, integers, budget, max_far_off)
 }
 
 pub spec fn cost_of(choice: Span?, integers: [F64], budget: Budget) -> Int {
   span = choice else return budget.bytes
-  offsets.packed_size(budget.count, span.width()) + patch_size * span.outlier_count(integers)
+  offsets.packed_size(budget.count, span.width()) + patch_size * span.far_off_count(integers)
 }
 
-// Whether each span with up to `most` outliers costs at least this many bytes.
+// Whether each span with up to `most` far-off values costs at least this many bytes.
 pub spec fn none_is_under(bytes: Int, integers: [F64], budget: Budget, most: Int) -> Bool {
   every span: Span {
-    if span.outlier_count(integers) <= most { cost_of(span, integers, budget) >= bytes }
+    if span.far_off_count(integers) <= most { cost_of(span, integers, budget) >= bytes }
   }
 }
 
 // Returns the span that costs least, or none if none is within the budget. Of those that tie, it
-// has the fewest outliers, and then the fewest low ones. `bounds` is where the integers are, and is
-// only a hint.
+// has the fewest far-off values, and then the fewest low ones. `bounds` is where the integers are,
+// and is only a hint.
 pub inline fn choose_span(integers: [F64], bounds: Span, budget: Budget) -> Span? {
   require integers.size <= capacity, integers.size % group_size == 0
-  proved require extremes.are_integers(integers), budget.most == max_outliers
+  proved require extremes.are_integers(integers), budget.most == max_far_off
 
   claim never panics
   claim is_cheapest(result, integers, budget)
@@ -89,7 +89,8 @@ pub inline fn choose_span(integers: [F64], bounds: Span, budget: Budget) -> Span
 }
 
 // Rules out most blocks that would gain nothing, often from a part of their values. If the widest
-// span that could pay has too many outliers, only a narrower one could pay for those, and so on.
+// span that could pay has too many far-off values, only a narrower one could pay for those, and so
+// on.
 pub simd fn might_gain(integers: [F64], bounds: Span, budget: Budget) -> Bool {
   claim result or none_is_under(budget.bytes, integers, budget, budget.most)
 
@@ -105,8 +106,8 @@ pub simd fn might_gain(integers: [F64], bounds: Span, budget: Budget) -> Bool {
   false
 }
 
-// Returns a number of outliers that every span of this width has, and that's over the budget, or
-// none if it doesn't find one soon.
+// Returns a number of far-off values that every span of this width has, and that's over the budget,
+// or none if it doesn't find one soon.
 //
 // It moves up from the smallest integer in steps. A span that starts within a step leaves out all
 // that's below the step, and all that's out of reach from its top. One step is enough if the values
@@ -124,7 +125,7 @@ inline fn rule_out(integers: [F64], bounds: Span, budget: Budget, width: Width) 
     invariant not budget.affords(width, fewest)
     invariant every span: Span {
       if span.width() <= width {
-        span.outlier_count(integers) >= fewest or count_below(integers, span.low) >= below
+        span.far_off_count(integers) >= fewest or count_below(integers, span.low) >= below
       }
     }
 
@@ -182,60 +183,60 @@ inline fn count_in_group(group: [F64], is_counted: fn(F64) -> Bool) -> Size {
 
 fn cheapest_span(integers: [F64], budget: Budget) -> Span? {
   require integers.size <= capacity, integers.size % group_size == 0
-  proved require extremes.are_integers(integers), budget.most == max_outliers
+  proved require extremes.are_integers(integers), budget.most == max_far_off
 
   claim never panics
   claim is_cheapest(result, integers, budget)
 
   (lows, highs) = extremes.find(integers)
   var best: Span? = none, to_beat = budget
-  for outlier_count in 0..max_outliers + 1 {
+  for far_off_count in 0..max_far_off + 1 {
     invariant to_beat.count == budget.count
-      and to_beat.most == max_outliers
+      and to_beat.most == max_far_off
       and cost_of(best, integers, budget) <= to_beat.bytes <= budget.bytes
     invariant best is none or to_beat.bytes < budget.bytes
-    invariant none_is_under(to_beat.bytes, integers, budget, outlier_count - 1)
+    invariant none_is_under(to_beat.bytes, integers, budget, far_off_count - 1)
 
-    width = to_beat.widest(outlier_count) else break
+    width = to_beat.widest(far_off_count) else break
 
     // Even this many at both ends would leave too wide a span.
-    if highs[outlier_count] - lows[outlier_count] >= 1 << width {
+    if highs[far_off_count] - lows[far_off_count] >= 1 << width {
       prove every span: Span {
-        if span.outlier_count(integers) == outlier_count { span.width() > width }
+        if span.far_off_count(integers) == far_off_count { span.width() > width }
       }
 
       continue
     }
 
     spec before = to_beat.bytes
-    for low_count in 0..outlier_count + 1 {
+    for low_count in 0..far_off_count + 1 {
       invariant to_beat.count == budget.count
-        and to_beat.most == max_outliers
+        and to_beat.most == max_far_off
         and cost_of(best, integers, budget) <= to_beat.bytes <= budget.bytes
       invariant to_beat.bytes <= before and (best is none or to_beat.bytes < budget.bytes)
       invariant every other: Span {
-        if other.outlier_count(integers) == outlier_count
+        if other.far_off_count(integers) == far_off_count
             and count_below(integers, other.low) < low_count {
-          budget.cost(other.width(), outlier_count) >= to_beat.bytes
+          budget.cost(other.width(), far_off_count) >= to_beat.bytes
         }
       }
 
       // The ends cross if every integer is left out, and any one will then do as the span.
-      (low, high) = (lows[low_count], highs[outlier_count - low_count])
+      (low, high) = (lows[low_count], highs[far_off_count - low_count])
       span = Span { low, high: max(low, high) }
       prove every other: Span {
-        if other.outlier_count(integers) == outlier_count
+        if other.far_off_count(integers) == far_off_count
             and count_below(integers, other.low) == low_count {
           other.width() >= span.width()
         }
       } by {
-        spans_reach_the_ends(integers, lows, highs, other, low_count, outlier_count - low_count)
+        spans_reach_the_ends(integers, lows, highs, other, low_count, far_off_count - low_count)
       }
 
       proof widths_hold(span, width)
       if high - low >= 1 << width { continue }
-      proof ends_limit_outliers(integers, lows, highs, low_count, outlier_count - low_count)
-      cost = budget.cost(span.width(), outlier_count)
+      proof ends_limit_far_off(integers, lows, highs, low_count, far_off_count - low_count)
+      cost = budget.cost(span.width(), far_off_count)
       if cost < to_beat.bytes { (best, to_beat.bytes) = (span, cost) }
     }
   }

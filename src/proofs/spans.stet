@@ -1,13 +1,13 @@
 // Why no span that's passed over is cheaper than the one that's chosen.
 
-part of outliers
+part of spans
 
-// Whether each span of up to this width has at least `fewest` outliers.
+// Whether each span of up to this width has at least `fewest` far-off values.
 spec fn spans_need(integers: [F64], width: Width, fewest: Int) -> Bool {
   opaque
 
   every span: Span {
-    if span.width() <= width { span.outlier_count(integers) >= fewest }
+    if span.width() <= width { span.far_off_count(integers) >= fewest }
   }
 }
 
@@ -58,7 +58,7 @@ proof fn one_tail_is_outside(integers: [F64], width: Width, end: Int, top: Int) 
 
 // The span that leaves out this many integers at each end.
 spec fn span_inside(lows: End, highs: End, low_count: Int, high_count: Int) -> Span {
-  require 0 <= low_count <= max_outliers, 0 <= high_count <= max_outliers
+  require 0 <= low_count <= max_far_off, 0 <= high_count <= max_far_off
 
   Span { low: lows[low_count], high: max(lows[low_count], highs[high_count]) }
 }
@@ -72,14 +72,14 @@ proof fn spans_reach_the_ends(
   high_count: Int,
 ) {
   require extremes.are_ends(lows, highs, integers)
-  require count_below(integers, span.low) <= low_count <= max_outliers
-  require count_above(integers, span.high) <= high_count <= max_outliers
+  require count_below(integers, span.low) <= low_count <= max_far_off
+  require count_above(integers, span.high) <= high_count <= max_far_off
 
   claim span.low <= lows[low_count] and highs[high_count] <= span.high
   claim span_inside(lows, highs, low_count, high_count).width() <= span.width()
 }
 
-proof fn ends_limit_outliers(
+proof fn ends_limit_far_off(
   integers: [F64],
   lows: End,
   highs: End,
@@ -87,8 +87,8 @@ proof fn ends_limit_outliers(
   high_count: Int,
 ) {
   require extremes.are_ends(lows, highs, integers)
-  require 0 <= low_count <= max_outliers, 0 <= high_count <= max_outliers
+  require 0 <= low_count <= max_far_off, 0 <= high_count <= max_far_off
 
-  claim span_inside(lows, highs, low_count, high_count).outlier_count(integers)
+  claim span_inside(lows, highs, low_count, high_count).far_off_count(integers)
     <= low_count + high_count
 }

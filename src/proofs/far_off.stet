@@ -1,17 +1,17 @@
 // Why a span costs as much as it would for the rest, plus a patch for each copy that's set aside.
 
-part of markers
+part of far_off
 
 spec fn is_inside(span: Span, bounds: Span) -> Bool {
   bounds.low <= span.low and span.high <= bounds.high
 }
 
 // Whether each span inside the bounds costs at least this many bytes, if it has no more than 32
-// outliers that they don't.
+// far-off values that they don't.
 spec fn none_inside_is_under(bytes: Int, integers: [F64], bounds: Span, budget: Budget) -> Bool {
   every span: Span {
     if is_inside(span, bounds)
-        and span.outlier_count(integers) <= bounds.outlier_count(integers) + max_outliers {
+        and span.far_off_count(integers) <= bounds.far_off_count(integers) + max_far_off {
       cost_of(span, integers, budget) >= bytes
     }
   }
@@ -26,9 +26,9 @@ proof fn setting_aside_keeps_counts(integers: [F64], rest: [F64], bounds: Span) 
   decreases integers.size
 
   claim every span: Span {
-    sum = span.outlier_count(rest) + bounds.outlier_count(integers)
-    span.outlier_count(integers) <= sum
-      and (not is_inside(span, bounds) or span.outlier_count(integers) == sum)
+    sum = span.far_off_count(rest) + bounds.far_off_count(integers)
+    span.far_off_count(integers) <= sum
+      and (not is_inside(span, bounds) or span.far_off_count(integers) == sum)
   }
 
   if integers.size > 0 {
