@@ -17,9 +17,12 @@ import ./decimals { Integer, Places, Restorer, Summary, Integers }
 import ./doubles { Double, are_made_from, patterns_in }
 import ./far_off
 import ./offsets { Width }
-import ./spans { Budget, Span, patch_size }
+import ./spans { Budget, Span }
 
 pub const capacity = decimals.capacity
+
+// The bytes that it takes to keep one value whole.
+pub const patch_size = 10
 
 const raw_tag = 255
 const scaled_header_size = 12

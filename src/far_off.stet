@@ -5,10 +5,11 @@
 part proofs/far_off
 
 import cpu/simd512
+import ./blocks { patch_size }
 import ./decimals { Integer, Summary, capacity }
 import ./extremes { count_above, count_below }
 import ./offsets
-import ./spans { Budget, Span, cost_of, max_far_off, patch_size }
+import ./spans { Budget, Span, cost_of, max_far_off }
 
 // How many of a span's far-off values are copies of a marker.
 pub spec fn copies_outside(span: Span, integers: [F64], summary: Summary) -> Int {
@@ -22,7 +23,7 @@ pub spec fn copies_outside(span: Span, integers: [F64], summary: Summary) -> Int
 // has the fewest far-off values, and then the fewest low ones.
 pub inline fn choose_span(integers: [F64], summary: Summary, budget: Budget) -> Span? {
   require integers.size <= capacity, integers.size % 64 == 0
-  proved require extremes.are_integers(integers), budget.most == max_far_off
+  proved require extremes.are_integers(integers)
   proved require budget.bytes <= offsets.packed_size(budget.count, summary.width())
 
   claim never panics
@@ -38,13 +39,13 @@ pub inline fn choose_span(integers: [F64], summary: Summary, budget: Budget) -> 
   all = Span { low, high }
   (low_copies, high_copies) = count_copies(integers, all)
   (has_low, has_high) = (low_copies > max_far_off, high_copies > max_far_off)
-  if not has_low and not has_high { return spans.choose_span(integers, all, budget) }
+  if not has_low and not has_high { return spans.cheapest(integers, all, budget) }
 
   // Standard sizes repeat as markers do, so one test rules out all four searches.
   most = max_far_off + low_copies + high_copies
-  if not spans.might_gain(integers, all, Budget { ..budget, most }) { return none }
+  if not spans.might_gain(integers, all, budget, most) { return none }
 
-  var best = spans.choose_span(integers, all, budget)
+  var best = spans.cheapest(integers, all, budget)
   if has_high {
     best = improve(best, integers, Span { low, high: high - 1 }, budget)
   }
@@ -98,7 +99,7 @@ simd fn count_copies(integers: [F64], all: Span) -> (Size, Size) {
 // that if it's better than `best`.
 simd fn improve(best: Span?, integers: [F64], bounds: Span, budget: Budget) -> Span? {
   require integers.size <= capacity, integers.size % 64 == 0
-  proved require extremes.are_integers(integers), budget.most == max_far_off
+  proved require extremes.are_integers(integers)
   proved require best is none or cost_of(best, integers, budget) < budget.bytes
 
   claim never panics
@@ -118,7 +119,7 @@ simd fn improve(best: Span?, integers: [F64], bounds: Span, budget: Budget) -> S
   }
 
   proof setting_aside_keeps_counts(integers, rest, bounds)
-  span = spans.choose_span(rest, bounds, Budget { ..budget, bytes }) else return best
+  span = spans.cheapest(rest, bounds, Budget { ..budget, bytes }) else return best
   rival = best else return span
   if rank(span, integers, budget) < rank(rival, integers, budget) { span } else { rival }
 }

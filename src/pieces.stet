@@ -5,12 +5,11 @@ part proofs/pieces
 
 import crc
 import parallel
-import ./blocks
+import ./blocks { patch_size }
 import ./checksums
 import ./decimals { Places }
 import ./doubles { Double, patterns_in }
 import ./drifts
-import ./spans { patch_size }
 import ./runs
 import ./sampling
 import ./tight

@@ -1,16 +1,13 @@
-// Chooses which of a block's values to keep whole although they pass the check, because the rest
-// then need fewer bits. Only the lowest and the highest can be worth it, so a choice is the span of
-// the integers that are left.
+// Searches for the span of a block's integers that costs least to store, where up to 32 may be left
+// outside it as far-off values. It knows nothing of markers, which far_off.stet sets aside first.
 
 part proofs/spans
 
 import cpu/simd512
+import ./blocks { patch_size }
 import ./decimals { Integer, capacity }
 import ./extremes { End, count_above, count_below }
 import ./offsets { Width }
-
-// The bytes that it takes to keep one value whole.
-pub const patch_size = 10
 
 // Each end has one more integer than this, to be the first that stays.
 pub const max_far_off = extremes.count - 1
@@ -32,11 +29,10 @@ pub spec fn Span.far_off_count(self, integers: [F64]) -> Int {
 }
 
 // The offsets of `count` values, and a patch for each far-off value, have to take fewer than
-// `bytes`. There may be no more than `most` far-off values.
+// `bytes`.
 pub data Budget {
   count: Int where 1 <= it <= capacity,
   bytes: Int where -8 * capacity <= it <= 8 * capacity,
-  most: Int where 0 <= it <= 3 * capacity = max_far_off,
 }
 
 pub fn Budget.cost(self, width: Width, far_off_count: Size) -> Int {
@@ -44,7 +40,7 @@ pub fn Budget.cost(self, width: Width, far_off_count: Size) -> Int {
 }
 
 fn Budget.affords(self, width: Width, far_off_count: Size) -> Bool {
-  far_off_count <= @most and @cost(width, far_off_count) < @bytes
+  @cost(width, far_off_count) < @bytes
 }
 
 // Returns the greatest width that's within the budget along with this many far-off values.
@@ -53,7 +49,6 @@ fn Budget.widest(self, far_off_count: Size) -> Width? {
     @affords(width, far_off_count) == (result is some(widest) and width <= widest)
   }
 
-  if far_off_count > @most { return none }
   offsets.widest(@count, try Size.of(@bytes - 1 - far_off_count * patch_size))
 }
 
@@ -77,52 +72,58 @@ pub spec fn none_is_under(bytes: Int, integers: [F64], budget: Budget, most: Int
 // Returns the span that costs least, or none if none is within the budget. Of those that tie, it
 // has the fewest far-off values, and then the fewest low ones. `bounds` is where the integers are,
 // and is only a hint.
-pub inline fn choose_span(integers: [F64], bounds: Span, budget: Budget) -> Span? {
+pub inline fn cheapest(integers: [F64], bounds: Span, budget: Budget) -> Span? {
   require integers.size <= capacity, integers.size % group_size == 0
-  proved require extremes.are_integers(integers), budget.most == max_far_off
+  proved require extremes.are_integers(integers)
 
   claim never panics
   claim is_cheapest(result, integers, budget)
 
-  if not might_gain(integers, bounds, budget) { return none }
-  cheapest_span(integers, budget)
+  if not might_gain(integers, bounds, budget, max_far_off) { return none }
+  search_ends(integers, budget)
 }
 
-// Rules out most blocks that would gain nothing, often from a part of their values. If the widest
-// span that could pay has too many far-off values, only a narrower one could pay for those, and so
-// on.
-pub simd fn might_gain(integers: [F64], bounds: Span, budget: Budget) -> Bool {
-  claim result or none_is_under(budget.bytes, integers, budget, budget.most)
+// Rules out most blocks that would gain nothing from up to `most` far-off values, often from a part
+// of their values. If the widest span that could pay has too many, only a narrower one could pay
+// for those, and so on.
+pub simd fn might_gain(integers: [F64], bounds: Span, budget: Budget, most: Size) -> Bool {
+  claim result or none_is_under(budget.bytes, integers, budget, most)
 
   simd512.enable()
   var fewest = 0
-  while budget.widest(fewest) is some(width) {
+  while fewest <= most and budget.widest(fewest) is some(width) {
     invariant none_is_under(budget.bytes, integers, budget, fewest - 1)
-    decreases budget.most - fewest
+    decreases most - fewest
 
-    fewest = rule_out(integers, bounds, budget, width) else return true
+    fewest = rule_out(integers, bounds, budget, width, most) else return true
   }
 
   false
 }
 
-// Returns a number of far-off values that every span of this width has, and that's over the budget,
-// or none if it doesn't find one soon.
+// Returns a number of far-off values that every span of this width has, and that's over the budget
+// or over `most`, or none if it doesn't find one soon.
 //
 // It moves up from the smallest integer in steps. A span that starts within a step leaves out all
 // that's below the step, and all that's out of reach from its top. One step is enough if the values
 // are evenly spread.
-inline fn rule_out(integers: [F64], bounds: Span, budget: Budget, width: Width) -> Size? {
+inline fn rule_out(
+  integers: [F64],
+  bounds: Span,
+  budget: Budget,
+  width: Width,
+  most: Size,
+) -> Size? {
   claim if result is some(count) {
-    spans_need(integers, width, count) and not budget.affords(width, count)
+    spans_need(integers, width, count) and is_too_many(count, budget, width, most)
   }
 
-  (length, enough) = (1 << width, min(budget.most, budget.bytes / patch_size))
+  (length, enough) = (1 << width, min(most, budget.bytes / patch_size))
   var start = bounds.low, step = (bounds.high - bounds.low - length) / 2 + 1
   var below = 0, fewest = capacity
   for taken in 0..max_steps {
     invariant step.abs() <= 1 << 52 and start.abs() <= (taken + 1) * (1 << 52)
-    invariant not budget.affords(width, fewest)
+    invariant is_too_many(fewest, budget, width, most)
     invariant every span: Span {
       if span.width() <= width {
         span.far_off_count(integers) >= fewest or count_below(integers, span.low) >= below
@@ -133,17 +134,21 @@ inline fn rule_out(integers: [F64], bounds: Span, budget: Budget, width: Width) 
     top = end + length - 2
     proof one_tail_is_outside(integers, width, end, top)
     outside = below + count_enough(integers, enough, number => number > F64(top))
-    if budget.affords(width, outside) {
+    if not is_too_many(outside, budget, width, most) {
       step = step.ceil_div(2)
       continue
     }
 
     (start, fewest) = (end, min(fewest, outside))
     below = count_enough(integers, enough, number => number < F64(end))
-    if not budget.affords(width, below) { return min(fewest, below) }
+    if is_too_many(below, budget, width, most) { return min(fewest, below) }
   }
 
   none
+}
+
+fn is_too_many(far_off_count: Size, budget: Budget, width: Width, most: Size) -> Bool {
+  far_off_count > most or not budget.affords(width, far_off_count)
 }
 
 // Counts the integers that pass a test, but may stop once there are more than `enough`.
@@ -181,9 +186,10 @@ inline fn count_in_group(group: [F64], is_counted: fn(F64) -> Bool) -> Size {
   total
 }
 
-fn cheapest_span(integers: [F64], budget: Budget) -> Span? {
+// Tries each number of low and high integers that could be left out.
+fn search_ends(integers: [F64], budget: Budget) -> Span? {
   require integers.size <= capacity, integers.size % group_size == 0
-  proved require extremes.are_integers(integers), budget.most == max_far_off
+  proved require extremes.are_integers(integers)
 
   claim never panics
   claim is_cheapest(result, integers, budget)
@@ -192,7 +198,6 @@ fn cheapest_span(integers: [F64], budget: Budget) -> Span? {
   var best: Span? = none, to_beat = budget
   for far_off_count in 0..max_far_off + 1 {
     invariant to_beat.count == budget.count
-      and to_beat.most == max_far_off
       and cost_of(best, integers, budget) <= to_beat.bytes <= budget.bytes
     invariant best is none or to_beat.bytes < budget.bytes
     invariant none_is_under(to_beat.bytes, integers, budget, far_off_count - 1)
@@ -211,7 +216,6 @@ fn cheapest_span(integers: [F64], budget: Budget) -> Span? {
     spec before = to_beat.bytes
     for low_count in 0..far_off_count + 1 {
       invariant to_beat.count == budget.count
-        and to_beat.most == max_far_off
         and cost_of(best, integers, budget) <= to_beat.bytes <= budget.bytes
       invariant to_beat.bytes <= before and (best is none or to_beat.bytes < budget.bytes)
       invariant every other: Span {

@@ -5,7 +5,7 @@ fn is_searched(count: Size, integer_at: fn(Int) -> Int) -> Bool {
   summary = integers.scale(List.filled_by(count, i => F64(integer_at(i))), 0, upcoming: [])
   budget = Budget { count, bytes: offsets.packed_size(count, summary.width()) }
   bounds = Span { low: summary.smallest, high: summary.largest }
-  might_gain(integers.numbers[..count.round_up(group_size)], bounds, budget)
+  might_gain(integers.numbers[..count.round_up(group_size)], bounds, budget, max_far_off)
 }
 
 // The bytes would be the same if they were, so no other test would notice.

@@ -2,11 +2,11 @@
 // any other block, and puts the drifts in front (drifts.stet).
 
 import cpu/simd512
-import ./blocks { Packer, capacity }
+import ./blocks { Packer, capacity, patch_size }
 import ./decimals { Drift, Places }
 import ./doubles { Double, patterns_in }
 import ./drifts { Width }
-import ./spans { max_far_off, patch_size }
+import ./spans { max_far_off }
 
 // The output ends with the values' block, from the byte `start`. This replaces that with a drifted
 // block at these places, if any width of drift makes one that's smaller.
