@@ -36,6 +36,16 @@ pub u64 is Double {
   fn from_number(number: F64) -> u64 { number.bits() }
 }
 
+// Returns an Int that sorts as the double with this pattern does, and is faster to compare.
+//
+// Read as an Int, a pattern already has the double's sign, and its other 63 bits rise with the
+// double's size. That's backward for a negative one, so the shift spreads the sign into a mask that
+// flips those bits.
+pub inline fn order_key(pattern: u64) -> Int {
+  bits = Int.wrap(pattern)
+  bits ^ ((bits >> 63) & Int.max_value())
+}
+
 // Whether each value is the one that its pattern makes.
 pub spec fn are_made_from<T: Double>(values: [T], patterns: [u64]) -> Bool {
   values.size == patterns.size

@@ -1,6 +1,9 @@
-// Chooses which passing values to keep whole, where some may be markers. A marker is a block's
-// lowest or highest integer, if it has more copies than spans.stet would leave out. Its copies
-// are set aside, and the far-off values are then chosen from the rest.
+// Chooses a block's far-off values, which are kept whole although they pass the check, because the
+// rest then need fewer bits. Only the lowest and the highest can be worth it, so a choice is the
+// span of the integers that are left.
+//
+// There may be up to 32, besides the copies of a frequent marker. So this tries each way of setting
+// those aside, and has spans.stet search the rest.
 
 part proofs/far_off
 
@@ -11,7 +14,10 @@ import ./extremes { count_above, count_below }
 import ./offsets
 import ./spans { Budget, Span, cost_of, max_far_off }
 
-// How many of a span's far-off values are copies of a marker.
+// Whether a block's lowest or highest integer is a frequent marker, if it has this many copies.
+pub inline fn is_frequent_marker(copies: Int) -> Bool { copies > max_far_off }
+
+// How many of a span's far-off values are copies of a frequent marker.
 pub spec fn copies_outside(span: Span, integers: [F64], summary: Summary) -> Int {
   if span.low < summary.smallest or span.high > summary.largest { return 0 }
   lows = if span.low > summary.smallest { count_below(integers, summary.smallest + 1) } else { 0 }
@@ -38,7 +44,7 @@ pub inline fn choose_span(integers: [F64], summary: Summary, budget: Budget) -> 
   if low == high { return none }
   all = Span { low, high }
   (low_copies, high_copies) = count_copies(integers, all)
-  (has_low, has_high) = (low_copies > max_far_off, high_copies > max_far_off)
+  (has_low, has_high) = (is_frequent_marker(low_copies), is_frequent_marker(high_copies))
   if not has_low and not has_high { return spans.cheapest(integers, all, budget) }
 
   // Standard sizes repeat as markers do, so one test rules out all four searches.
@@ -47,15 +53,18 @@ pub inline fn choose_span(integers: [F64], summary: Summary, budget: Budget) -> 
 
   var best = spans.cheapest(integers, all, budget)
   if has_high {
-    best = improve(best, integers, Span { low, high: high - 1 }, budget)
+    inside = cheapest_inside(integers, Span { low, high: high - 1 }, budget)
+    best = better_of(best, inside, integers, budget)
   }
 
   if has_low {
-    best = improve(best, integers, Span { low: low + 1, high }, budget)
+    inside = cheapest_inside(integers, Span { low: low + 1, high }, budget)
+    best = better_of(best, inside, integers, budget)
   }
 
   if has_low and has_high and high - low > 1 {
-    best = improve(best, integers, Span { low: low + 1, high: high - 1 }, budget)
+    inside = cheapest_inside(integers, Span { low: low + 1, high: high - 1 }, budget)
+    best = better_of(best, inside, integers, budget)
   }
 
   best
@@ -95,21 +104,19 @@ simd fn count_copies(integers: [F64], all: Span) -> (Size, Size) {
   (low_copies, high_copies)
 }
 
-// Sets aside the integers that are outside the bounds, and chooses a span for the rest. Returns
-// that if it's better than `best`.
-simd fn improve(best: Span?, integers: [F64], bounds: Span, budget: Budget) -> Span? {
+// Sets aside the integers that are outside the bounds, and returns the cheapest span for the rest,
+// if any is within the budget.
+simd fn cheapest_inside(integers: [F64], bounds: Span, budget: Budget) -> Span? {
   require integers.size <= capacity, integers.size % 64 == 0
   proved require extremes.are_integers(integers)
-  proved require best is none or cost_of(best, integers, budget) < budget.bytes
 
   claim never panics
   claim result is none or cost_of(result, integers, budget) < budget.bytes
-  claim cost_of(result, integers, budget) <= cost_of(best, integers, budget)
   claim none_inside_is_under(cost_of(result, integers, budget), integers, bounds, budget)
 
   simd512.enable()
   bytes = budget.bytes - patch_size * count_far_off(bounds, integers)
-  if bytes <= 0 { return best }
+  if bytes <= 0 { return none }
 
   var room = [0.0; capacity]
   edit rest = room[..integers.size]
@@ -119,9 +126,24 @@ simd fn improve(best: Span?, integers: [F64], bounds: Span, budget: Budget) -> S
   }
 
   proof setting_aside_keeps_counts(integers, rest, bounds)
-  span = spans.cheapest(rest, bounds, Budget { ..budget, bytes }) else return best
-  rival = best else return span
-  if rank(span, integers, budget) < rank(rival, integers, budget) { span } else { rival }
+  spans.cheapest(rest, bounds, Budget { ..budget, bytes })
+}
+
+// Returns the span that ranks lower, or the first if they tie.
+simd fn better_of(first: Span?, second: Span?, integers: [F64], budget: Budget) -> Span? {
+  require integers.size <= capacity
+  proved require first is none or cost_of(first, integers, budget) < budget.bytes
+  proved require second is none or cost_of(second, integers, budget) < budget.bytes
+
+  claim never panics
+  claim result == first or result == second
+  claim cost_of(result, integers, budget) <= cost_of(first, integers, budget)
+  claim cost_of(result, integers, budget) <= cost_of(second, integers, budget)
+
+  simd512.enable()
+  a = first else return second
+  b = second else return first
+  if rank(b, integers, budget) < rank(a, integers, budget) { b } else { a }
 }
 
 // A span's cost, and then its number of far-off values.

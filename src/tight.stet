@@ -6,7 +6,7 @@ import ./blocks { Packer, capacity, patch_size }
 import ./decimals { Drift, Places }
 import ./doubles { Double, patterns_in }
 import ./drifts { Width }
-import ./spans { max_far_off }
+import ./far_off { is_frequent_marker }
 
 // The output ends with the values' block, from the byte `start`. This replaces that with a drifted
 // block at these places, if any width of drift makes one that's smaller.
@@ -34,8 +34,8 @@ pub simd fn shrink<T: Double>(
   }
 
   // Wider drifts leave the offsets no fewer integers to span, so they can't make up for a greater
-  // overhead, unless they complete a marker. Narrower ones can, if the values that they keep whole
-  // are far off.
+  // overhead, unless they complete a frequent marker. Narrower ones can, if the values that they
+  // keep whole are far off.
   widest = if splits_marker(values, measured, cheapest) { drifts.max_width } else { cheapest }
   for width in reverse 0..widest + 1 {
     if overheads[width] >= output.size - start { continue }
@@ -62,8 +62,9 @@ inline fn overhead(measured: [Drift], width: Width) -> Int {
     + patch_size * measured.count(drift => not drifts.fits(drift, width))
 }
 
-// Whether the lowest or highest decimal at this width has enough copies to be a marker
-// (far_off.stet), but only with those whose drifts don't fit.
+// Whether the lowest or highest decimal at this width is a frequent marker, but only if it gets
+// back the copies whose drifts don't fit. The block hasn't been scaled at this width or any wider
+// one, so this goes by the decimals themselves.
 simd fn splits_marker<T: Double>(values: [T], measured: [Drift], width: Width) -> Bool {
   require measured.size == values.size <= capacity
 
@@ -87,14 +88,14 @@ simd fn splits_marker<T: Double>(values: [T], measured: [Drift], width: Width) -
       fitting += Int(is_copy & drifts.fits(measured[i], width))
     }
 
-    if fitting <= max_far_off < copies { return true }
+    if is_frequent_marker(copies) and not is_frequent_marker(fitting) { return true }
   }
 
   false
 }
 
-// An integer that's in the same order as the value's decimal, which is faster to compare.
+// A value that's `too_far` has no decimal, so its key means nothing. If that happens to match an
+// end, it only makes `shrink` try more widths.
 inline fn decimal_key<T: Double>(value: T, drift: Drift) -> Int {
-  bits = Int.wrap(value.pattern() -% u64.wrap(drift))
-  bits ^ ((bits >> 63) & Int.max_value())
+  doubles.order_key(value.pattern() -% u64.wrap(drift))
 }
