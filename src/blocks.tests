@@ -4,7 +4,7 @@ import /tests/helpers { bits_of }
 
 fn packed_block(values: [F64]) -> List<u8> {
   var packer = Packer(), output = List<u8>()
-  packer.pack(values, sampling.choose_places(values, 80), [], edit output)
+  packer.pack(values, sampling.first_choice(values), [], edit output)
   output
 }
 

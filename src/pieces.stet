@@ -5,14 +5,12 @@ part proofs/pieces
 
 import crc
 import parallel
-import ./blocks { patch_size }
+import ./blocks
 import ./checksums
-import ./decimals { Places }
 import ./doubles { Double, patterns_in }
 import ./drifts
+import ./powers
 import ./runs
-import ./sampling
-import ./tight
 
 // How to divide a list, in blocks. Tests pass smaller numbers than these, which were the fastest.
 pub data Sizes {
@@ -86,76 +84,12 @@ fn pack_piece<T: Double>(values: [T], count: Size, is_tight: Bool) -> List<u8> {
     start = index * blocks.capacity
     end = min(start + blocks.capacity, count)
     spec before = piece
-    pack_block(edit packer, values[start..end], values[end..], is_tight, edit piece)
+    powers.pack_block(edit packer, values[start..end], values[end..], is_tight, edit piece)
     proof block_is_a_packing(piece[before.size..], values[start..end], is_tight)
     proof packings_join(before, piece[before.size..], values, start, end, is_tight)
   }
 
   piece
-}
-
-inline fn pack_block<T: Double>(
-  edit packer: blocks.Packer,
-  values: [T],
-  upcoming: [T],
-  is_tight: Bool,
-  edit output: List<u8>,
-) {
-  proved require 1 <= values.size <= blocks.capacity
-
-  claim never panics
-  claim old output.size < output.size <= old output.size + 8 * values.size + 1
-  claim output[..old output.size] == old output
-  claim drifts.is_block_of(output[old output.size..], patterns_in(values), allows_drift: is_tight)
-
-  start = output.size
-  first = sampling.choose_places(values, 8 * patch_size)
-  places = pack_ordinary_block(edit packer, values, first, upcoming, edit output)
-  if not is_tight { return }
-
-  // With each tried, the bound on a block's size holds at whichever places it ends up with.
-  tight_first = sampling.choose_tight_places(values, 8 * patch_size)
-  tight_second = sampling.second_tight_opinion(values, tight_first, 8 * patch_size) else tight_first
-  choices = [tight_first, places, first, tight_second]
-  for i, choice in choices {
-    invariant drifts.is_block_of(output[start..], patterns_in(values), allows_drift: true)
-
-    if not choices[..i].has(choice) {
-      tight.shrink(edit packer, values, choice, start, edit output)
-    }
-  }
-}
-
-// Appends a block that has no drifts, at the first choice of places unless a second opinion makes
-// it smaller. Returns the places that it took.
-inline fn pack_ordinary_block<T: Double>(
-  edit packer: blocks.Packer,
-  values: [T],
-  first: Places,
-  upcoming: [T],
-  edit output: List<u8>,
-) -> Places {
-  proved require 1 <= values.size <= blocks.capacity
-
-  claim never panics
-  claim old output.size < output.size <= old output.size + 8 * values.size + 1
-  claim output[..old output.size] == old output
-  claim blocks.is_block_of(output[old output.size..], patterns_in(values))
-
-  start = output.size
-  packer.pack(values, first, upcoming, edit output)
-
-  // If far-off or failing values have swayed the first choice, they leave some value to be kept
-  // whole.
-  if not blocks.keeps_any_whole(output[start..]) { return first }
-  second = sampling.second_opinion(values, first, 8 * patch_size) else return first
-  var block = List<u8>()
-  packer.pack(values, second, [], edit block)
-  if block.size >= output.size - start { return first }
-
-  output.truncate(start)
-  output.extend(block)
-  second
 }
 
 fn pack_pieces<T: Double>(values: [T], sizes: Sizes, is_tight: Bool) -> List<List<u8>> {

@@ -3,9 +3,12 @@
 
 import cpu/simd512
 import sorted/numbers
+import ./blocks
 import ./decimals { Drift, Integer, Places, capacity }
 import ./doubles { Double }
 import ./drifts
+
+const patch_bits = 8 * blocks.patch_size
 
 const sample_size = 32
 
@@ -28,9 +31,9 @@ const depths: [u8; sample_size] = [
   10, 24, 1, 20, 12, 15, 5, 29, 23, 7, 4, 27, 6, 14, 17, 2,
 ]
 
-// Returns the places at which the sample packs smallest, if each value that fails takes
-// `patch_bits` more than the others. Of two that tie, it returns the fewer.
-pub simd fn choose_places<T: Double>(values: [T], patch_bits: u8) -> Places {
+// Returns the places at which the sample packs smallest, if each value that fails takes a patch.
+// Of two that tie, it returns the fewer.
+pub simd fn first_choice<T: Double>(values: [T]) -> Places {
   require not values.is_empty()
 
   sample = sample_of(values)
@@ -49,7 +52,7 @@ pub simd fn choose_places<T: Double>(values: [T], patch_bits: u8) -> Places {
 }
 
 // Does the same for tight packing, where a value only has to be near its decimal.
-pub simd fn choose_tight_places<T: Double>(values: [T], patch_bits: u8) -> Places {
+pub simd fn first_tight_choice<T: Double>(values: [T]) -> Places {
   require not values.is_empty()
 
   simd512.enable()
@@ -61,9 +64,9 @@ pub simd fn choose_tight_places<T: Double>(values: [T], patch_bits: u8) -> Place
   var best: Places = 0, best_bits = Int.max_value()
   for places in 0..=decimals.max_places {
     decimals.measure_drifts(sample, places, edit measured)
-    offset_bits = least_offset_bits(sample, measured, places, patch_bits)
+    offset_bits = least_offset_bits(sample, measured, places)
     if offset_bits >= best_bits { break }
-    bits = offset_bits + least_drift_bits(measured, patch_bits)
+    bits = offset_bits + least_drift_bits(measured)
     if bits < best_bits { (best, best_bits) = (places, bits) }
   }
 
@@ -73,7 +76,7 @@ pub simd fn choose_tight_places<T: Double>(values: [T], patch_bits: u8) -> Place
 // Returns other places that are worth trying, if there are any. Markers or NaNs can sway the first
 // choice by filling its sample, and so can one far-off value, since it only widens the offsets
 // where it passes the check. So this takes a larger sample, and just counts the values that fail.
-pub simd fn second_opinion<T: Double>(values: [T], first: Places, patch_bits: u8) -> Places? {
+pub simd fn second_opinion<T: Double>(values: [T], first: Places) -> Places? {
   require not values.is_empty()
 
   simd512.enable()
@@ -82,7 +85,7 @@ pub simd fn second_opinion<T: Double>(values: [T], first: Places, patch_bits: u8
 }
 
 // Does the same for tight packing.
-pub simd fn second_tight_opinion<T: Double>(values: [T], first: Places, patch_bits: u8) -> Places? {
+pub simd fn second_tight_opinion<T: Double>(values: [T], first: Places) -> Places? {
   require not values.is_empty()
 
   simd512.enable()
@@ -90,7 +93,7 @@ pub simd fn second_tight_opinion<T: Double>(values: [T], first: Places, patch_bi
   better_than(first, places => {
     var measured: [Drift; second_size] = [0; second_size]
     decimals.measure_drifts(sample, places, edit measured)
-    least_drift_bits(measured, patch_bits)
+    least_drift_bits(measured)
   })
 }
 
@@ -114,7 +117,6 @@ inline fn least_offset_bits(
   sample: [F64; sample_size],
   measured: [Drift; sample_size],
   places: Places,
-  patch_bits: u8,
 ) -> Int {
   var integers: [Integer; sample_size] = [0; sample_size], count: Size = 0
   for i in 0..sample_size {
@@ -136,7 +138,7 @@ inline fn least_offset_bits(
 }
 
 // What the drifts take at their best width, with a patch for each that doesn't fit.
-inline fn least_drift_bits(measured: [Drift], patch_bits: u8) -> Size {
+inline fn least_drift_bits(measured: [Drift]) -> Size {
   require measured.size <= second_size
 
   var least: Size = measured.size * patch_bits

@@ -9,7 +9,7 @@ fn typed(count: Size, places: Int) -> List<F64> {
 
 test "it finds the places that were typed" {
   places = each(0..=decimals.max_places)
-  for count in [1, 2, 31, 32, 33, 1024] { expect choose_places(typed(count, places), 80) == places }
+  for count in [1, 2, 31, 32, 33, 1024] { expect first_choice(typed(count, places)) == places }
 }
 
 test "one finer or special value doesn't sway it, wherever that is" {
@@ -17,7 +17,7 @@ test "one finer or special value doesn't sway it, wherever that is" {
   var values = typed(1024, 2)
   for i in 0..values.size {
     usual = replace(edit values[i], intruder)
-    expect choose_places(values, 80) == 2
+    expect first_choice(values) == 2
     values[i] = usual
   }
 }
@@ -28,7 +28,7 @@ test "it sees each field of a list of records" {
   for field in 0..field_count {
     values =
       List.filled_by(1024, i => if i % field_count == field { fine[i] } else { fine[i].round() })
-    expect choose_places(values, 80) == 2
+    expect first_choice(values) == 2
   }
 }
 
@@ -44,7 +44,7 @@ fn records(field_count: Int, typed_fields: Int, other: fn(F64) -> F64) -> List<F
 fn sizes_that_mislead(values: [F64]) -> List<Int> {
   var sizes = List<Int>()
   for size in sample_size..=values.size {
-    if choose_places(values[..size], 80) != 2 { sizes.push(size) }
+    if first_choice(values[..size]) != 2 { sizes.push(size) }
   }
 
   sizes
@@ -76,7 +76,7 @@ test "for tight packing, it finds the places that were typed though every value 
   places = each(0..=decimals.max_places)
   for count in [3, 31, 32, 33, 1024] {
     for steps in [0, 1, 32_767] {
-      expect choose_tight_places(drifted(typed(count, places), u64(steps)), 80) == places
+      expect first_tight_choice(drifted(typed(count, places), u64(steps))) == places
     }
   }
 }
@@ -86,7 +86,7 @@ test "for tight packing, a few far-off or special values don't sway it" {
   var values = drifted(typed(sample_size, 2), each(1, 32_767))
   for i in 0..8 {
     values[i] = intruder
-    expect choose_tight_places(values, 80) == 2
+    expect first_tight_choice(values) == 2
   }
 }
 
@@ -135,6 +135,6 @@ test "no 32 markers or NaNs sway the second opinion of the lengths, moved or not
 
   for position in voters[..32] { values[Int(position)] = intruder }
   for first in 0..=decimals.max_places {
-    expect second_opinion(values, first, 80) == if first == 2 { none } else { 2 }
+    expect second_opinion(values, first) == if first == 2 { none } else { 2 }
   }
 }
