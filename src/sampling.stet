@@ -1,5 +1,9 @@
-// Chooses a block's power of ten from a sample of its values. A poor choice only costs space, since
-// every value is checked afterward.
+// Suggests a block's power of ten from samples of its values, for powers.stet to try. A poor
+// suggestion only costs space, since every value is checked afterward.
+//
+// The first choice estimates the size of a sample of 32 values. A second opinion takes 64, and
+// ignores how far apart they are. Each comes in a kind for ordinary packing and one for tight, and
+// all four are the same search, with different estimates.
 
 import cpu/simd512
 import sorted/numbers
@@ -31,22 +35,34 @@ const depths: [u8; sample_size] = [
   10, 24, 1, 20, 12, 15, 5, 29, 23, 7, 4, 27, 6, 14, 17, 2,
 ]
 
+// The bits that a sample seems to take at some places. With more places, it's taken to need at
+// least `floor`.
+data Estimate { bits: Int, floor: Int }
+
+// Returns the places whose estimate is least, and its bits. Of two that tie, it returns the fewer.
+inline fn cheapest(estimate_at: fn(Places) -> Estimate) -> (Places, Int) {
+  var best: Places = 0, best_bits = Int.max_value()
+  for places in 0..=decimals.max_places {
+    Estimate { bits, floor } = estimate_at(places)
+    if bits < best_bits { (best, best_bits) = (places, bits) }
+    if floor >= best_bits { break }
+  }
+
+  (best, best_bits)
+}
+
 // Returns the places at which the sample packs smallest, if each value that fails takes a patch.
-// Of two that tie, it returns the fewer.
 pub simd fn first_choice<T: Double>(values: [T]) -> Places {
   require not values.is_empty()
 
   sample = sample_of(values)
-  var best: Places = 0, best_bits = Int.max_value()
-  for places in 0..=decimals.max_places {
+  (best, _) = cheapest(places => {
     summary = decimals.summarize(sample, places)
-    offset_bits = sample_size * summary.width()
-    bits = offset_bits + summary.patch_count * patch_bits
-    if bits < best_bits { (best, best_bits) = (places, bits) }
 
-    // More places would widen the offsets, and couldn't save enough patches to pay for that.
-    if offset_bits >= best_bits { break }
-  }
+    // More places could save patches, but would only widen the offsets.
+    offset_bits = sample_size * summary.width()
+    Estimate { bits: offset_bits + summary.patch_count * patch_bits, floor: offset_bits }
+  })
 
   best
 }
@@ -61,14 +77,11 @@ pub simd fn first_tight_choice<T: Double>(values: [T]) -> Places {
   numbers.sort_floats(edit sample)
 
   var measured: [Drift; sample_size] = [0; sample_size]
-  var best: Places = 0, best_bits = Int.max_value()
-  for places in 0..=decimals.max_places {
+  (best, _) = cheapest(places => {
     decimals.measure_drifts(sample, places, edit measured)
     offset_bits = least_offset_bits(sample, measured, places)
-    if offset_bits >= best_bits { break }
-    bits = offset_bits + least_drift_bits(measured)
-    if bits < best_bits { (best, best_bits) = (places, bits) }
-  }
+    Estimate { bits: offset_bits + least_drift_bits(measured), floor: offset_bits }
+  })
 
   best
 }
@@ -81,7 +94,7 @@ pub simd fn second_opinion<T: Double>(values: [T], first: Places) -> Places? {
 
   simd512.enable()
   sample = second_sample_of(values)
-  better_than(first, places => decimals.count_failing(sample, places) * patch_bits)
+  clearly_cheaper(first, places => decimals.count_failing(sample, places) * patch_bits)
 }
 
 // Does the same for tight packing.
@@ -90,7 +103,7 @@ pub simd fn second_tight_opinion<T: Double>(values: [T], first: Places) -> Place
 
   simd512.enable()
   sample = second_sample_of(values)
-  better_than(first, places => {
+  clearly_cheaper(first, places => {
     var measured: [Drift; second_size] = [0; second_size]
     decimals.measure_drifts(sample, places, edit measured)
     least_drift_bits(measured)
@@ -99,16 +112,13 @@ pub simd fn second_tight_opinion<T: Double>(values: [T], first: Places) -> Place
 
 // Returns the places that cost least, if that's clearly less than the first do. `bits_at` gives all
 // but the offsets, which each place is taken to widen by as much as any other.
-inline fn better_than(first: Places, bits_at: fn(Places) -> Size) -> Places? {
-  var best: Places = 0, best_bits = Int.max_value(), first_bits = Int.max_value()
-  for places in 0..=decimals.max_places {
-    if places * place_bits >= best_bits and places > first { break }
-    bits = places * place_bits + bits_at(places)
-    if bits < best_bits { (best, best_bits) = (places, bits) }
-    if places == first { first_bits = bits }
-  }
+inline fn clearly_cheaper(first: Places, bits_at: fn(Places) -> Size) -> Places? {
+  (best, best_bits) = cheapest(places => {
+    Estimate { bits: places * place_bits + bits_at(places), floor: (places + 1) * place_bits }
+  })
 
-  if first_bits - best_bits > least_gain { best } else { none }
+  if best == first { return none }
+  if first * place_bits + bits_at(first) - best_bits > least_gain { best } else { none }
 }
 
 // What the offsets of a sorted sample take. Far-off values count as patches, since otherwise one of
