@@ -269,7 +269,9 @@ pub inline fn summarize<T: Double, n>(sample: [T; n], places: Places) -> Summary
   bounds.summary(patch_count)
 }
 
-// Like `summarize`, but only counts the values that fail the check.
+// Like `summarize`, but only counts the values that fail the check. It's separate for speed:
+// finding the bounds too makes an edited block up to a tenth slower to pack, and `sample.count` a
+// twentieth.
 pub inline fn count_failing<T: Double, n>(sample: [T; n], places: Places) -> Size {
   require n % row_size == 0
 
