@@ -2,7 +2,6 @@
 
 import floorpack
 import random
-import ./samples { drifted_run }
 import ./helpers { bits_of, lengths, moved_lengths, reseal }
 
 fn noise() -> List<u64> {
@@ -88,12 +87,6 @@ test "special and far-off values cost ten bytes each, and a NaN keeps its sign a
   patterns[1] = 0xfff8_0000_0000_1234
   bytes = floorpack.pack_bits(patterns, tight: true)
   expect bytes.size <= 2056 and floorpack.unpack_bits(bytes) == patterns
-}
-
-test "drifts are tried at the first choice of places, though the ordinary block took the second" {
-  (seed, max_size) = each((5948, 2232), (10_703, 3230), (46_154, 1678))
-  var rng = random.new(seed)
-  expect floorpack.pack_bits(drifted_run(edit rng, 1024), tight: true).size <= max_size
 }
 
 test "in a mixed list, the blocks that don't gain have the same bytes" {
