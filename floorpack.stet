@@ -3,13 +3,7 @@
 //     bytes = floorpack.pack([3.25, 0.9, 2.4])
 //     dimensions = floorpack.unpack(bytes)
 //
-// Packed data is laid out as follows, with little-endian numbers:
-//
-//   3 bytes   "FPK"
-//   1 byte    the format's version, which is 1, or 2 if blocks may have drifts (src/drifts.stet)
-//   8 bytes   the number of values
-//   …         a block for each 1,024 values, and one for any that are left (src/blocks.stet)
-//   4 bytes   the CRC-32C of everything before it
+// The stored format is described in src/frame.stet.
 
 pub module
 
@@ -22,13 +16,10 @@ import ./src/blocks
 import ./src/checksums
 import ./src/doubles { Double, are_made_from, patterns_in }
 import ./src/drifts { Block }
+import ./src/frame { allows_drift, count_in, has_header, header_size, is_version_2, read_header }
 import ./src/pieces
+import ./src/refusals
 import ./src/runs
-
-const signature = "FPK"
-const ordinary_version = 1
-const tight_version = 2
-const header_size = 12
 
 // Data that claims more values than this for each byte is checked before any memory is set aside,
 // so a damaged count can't ask for much more memory than the input has.
@@ -41,61 +32,15 @@ const single_core_count = 1 << 18
 const max_piece_blocks = 512
 const min_piece_count = 4
 
-// Why some bytes weren't unpacked.
-pub type Refusal =
-  | not_packed_data
-  | unknown_version(u8)
-  | truncated
-  | malformed_block(Size)  // This is the byte at which the block starts.
-  | trailing_bytes(Size)   // This is the byte at which the data should have ended.
-  | wrong_checksum
-  | too_many_values(Size)  // This is how many there are, which is more than `max_values`.
-  | outside_list(Size)     // This is how many values the list has. The range isn't within them.
-
-Refusal is Shown {
-  fn text(self) -> Text {
-    match self {
-      :not_packed_data => "this isn't floorpack data"
-      :unknown_version(found) => "the data is in version {found} of the format, and not 1 or 2"
-      :truncated => "the data is cut short"
-      :malformed_block(at) => "the block at byte {at} is malformed"
-      :trailing_bytes(at) => "there's more after the end of the data, at byte {at}"
-      :wrong_checksum => "the data is damaged, since its checksum doesn't match"
-      :too_many_values(count) => "the data has {count} values, which is more than max_values"
-      :outside_list(length) => "the range is outside the list, whose length is {length}"
-    }
-  }
-}
+// Why some bytes weren't unpacked. Each case can be shown as a sentence.
+pub type Refusal = refusals.Refusal
 
 // The bit patterns of the values in some packed data, or none if it isn't valid. This is the
 // format, as the claims below use it.
-pub spec fn contents_of(input: [u8]) -> [u64]? {
-  opaque
-
-  claim if result is some(patterns) {
-    has_header(input) and has_right_checksum(input) and patterns.size == count_in(input)
-  }
-
-  if not has_header(input) or not has_right_checksum(input) { return none }
-  run = try runs.read(input[12..], count_in(input), is_version_2(input))
-  if input.size == 12 + run.size + 4 { run.patterns } else { none }
-}
-
-spec fn has_header(input: [u8]) -> Bool {
-  input.size >= 12 and input[..3] == "FPK" and 1 <= input[3] <= 2 and count_in(input) <= 1 << 56
-}
-
-spec fn is_version_2(input: [u8]) -> Bool { input.size > 3 and input[3] == 2 }
-
-spec fn count_in(input: [u8]) -> u64 {
-  if input.size >= 12 { input[4..12].load_le64(0) } else { 0 }
-}
+pub spec fn contents_of(input: [u8]) -> [u64]? { frame.contents_of(input) }
 
 // Whether the last four bytes are the checksum of all the rest.
-pub spec fn has_right_checksum(input: [u8]) -> Bool {
-  input.size >= 16
-    and input[input.size - 4..].load_le32(0) == crc.crc32c_of(0, input[..input.size - 4])
-}
+pub spec fn has_right_checksum(input: [u8]) -> Bool { frame.has_right_checksum(input) }
 
 spec fn is_within(start: Int, count: Int, length: Int) -> Bool {
   start >= 0 and count >= 0 and start + count <= length
@@ -197,27 +142,22 @@ fn pack_doubles<T: Double>(values: [T], tight: Bool) -> List<u8> {
   claim contents_of(result) is some(patterns) and patterns == patterns_in(values)
   claim result.size <= 8 * values.size + values.size.ceil_div(1024) + 16
 
-  ordinary = pack_in_version(values, ordinary_version)
+  ordinary = pack_one_way(values, is_tight: false)
   if not tight { return ordinary }
 
   // Only a block that's smaller is replaced, so the same size means that none was.
-  drifted = pack_in_version(values, tight_version)
+  drifted = pack_one_way(values, is_tight: true)
   if drifted.size < ordinary.size { drifted } else { ordinary }
 }
 
-fn pack_in_version<T: Double>(values: [T], version: u8) -> List<u8> {
-  proved require version == ordinary_version or version == tight_version
-
+fn pack_one_way<T: Double>(values: [T], is_tight: Bool) -> List<u8> {
   claim never panics
   claim contents_of(result) is some(patterns) and patterns == patterns_in(values)
   claim result.size <= 8 * values.size + values.size.ceil_div(1024) + 16
-  claim result.get(3) == version
+  claim result.get(3) == if is_tight { 2 } else { 1 }
 
-  var header = [u8(0); header_size]
-  header[..3].copy_from(signature)
-  header[3] = version
-  header.store_le64(4, u64(values.size))
-  bytes = pieces.pack(header, values, is_tight: version == tight_version)
+  header = frame.header_for(values.size, is_tight)
+  bytes = pieces.pack(header, values, is_tight: is_tight)
   proof framed_blocks_are_valid(bytes, header, values)
   bytes
 }
@@ -294,7 +234,7 @@ fn unpack_in_order<T: Double>(input: [u8], count: Size) -> List<T> fails Refusal
     reader.next_block().append_to(edit values)
   }
 
-  if read_checksum(input, reader.at) != crc.crc32c(0, input[..reader.at]) { fail :wrong_checksum }
+  frame.check_ending(input, reader.at, crc.crc32c(0, input[..reader.at]))
   values
 }
 
@@ -391,7 +331,7 @@ fn check_outcomes(input: [u8], outcomes: [Outcome], starts: ProofOnly<List<Size>
     }
   }
 
-  if read_checksum(input, at) != checksum { fail :wrong_checksum }
+  frame.check_ending(input, at, checksum)
 }
 
 // A refusal is returned as a value, since the prover can't follow a parallel loop that fails.
@@ -488,7 +428,7 @@ fn check(input: [u8]) fails Refusal {
     _ = reader.next_block()
   }
 
-  if read_checksum(input, reader.at) != crc.crc32c(0, input[..reader.at]) { fail :wrong_checksum }
+  frame.check_ending(input, reader.at, crc.crc32c(0, input[..reader.at]))
 }
 
 // Checks the blocks of `count` values that begin at the byte `from`, one at a time. `done` values
@@ -566,29 +506,3 @@ fn Reader.unpack_range<T: Double>(self, start: Size, count: Size) -> List<T> fai
 
   values
 }
-
-// Returns the checksum that follows the last block, and has to end the data.
-fn read_checksum(input: [u8], at: Size) -> u32 fails Refusal {
-  claim succeeds == (input.size == at + checksums.size)
-  claim if succeeds { result == input[at..].load_le32(0) }
-
-  checksum = input.le32(at) else fail :truncated
-  if input.size > at + checksums.size { fail :trailing_bytes(at + checksums.size) }
-  checksum
-}
-
-// Returns the number of values that the header promises.
-fn read_header(input: [u8]) -> Size fails Refusal {
-  claim never panics
-  claim succeeds == has_header(input)
-  claim if succeeds { result == count_in(input) }
-
-  if not signature.bytes.starts_with(input.first_items(signature.size)) { fail :not_packed_data }
-  if input.size < header_size { fail :truncated }
-  if input[3] != ordinary_version and input[3] != tight_version { fail :unknown_version(input[3]) }
-
-  // No input is long enough to hold more values than a Size can count.
-  Size.of(input.load_le64(4)) else fail :truncated
-}
-
-fn allows_drift(input: [u8]) -> Bool { input.get(3) == tight_version }

@@ -2,6 +2,7 @@
 // so a mistake in its description couldn't make them say less.
 
 import ./floorpack { pack, pack_bits, unpack, unpack_bits, unpack_range, unpack_range_bits }
+import ./src/frame
 
 pub proof fn values_come_back(values: [F64], tight: Bool) {
   claim identical(unpack(pack(values, tight))[..], values)
@@ -45,7 +46,7 @@ pub proof fn only_one_length_is_accepted(input: [u8], size: Size) {
 
   claim not (is_accepted(input) and is_accepted(input[..size]))
 
-  floorpack.prefix_is_invalid(input, size)
+  frame.prefix_is_invalid(input, size)
 }
 
 // That covers one flipped bit, and any other damage that stays inside a byte.
@@ -55,7 +56,7 @@ pub proof fn a_changed_byte_is_refused(input: [u8], damaged: [u8], at: Size) {
 
   claim not (is_accepted(input) and is_accepted(damaged))
 
-  floorpack.checksum_sees_a_changed_byte(input, damaged, at)
+  frame.checksum_sees_a_changed_byte(input, damaged, at)
 }
 
 // Whatever is refused as a whole is refused for every range, so the rules above cover ranges too.
