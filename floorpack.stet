@@ -17,6 +17,7 @@ import ./src/checksums
 import ./src/doubles { Double, are_made_from, patterns_in }
 import ./src/drifts { Block }
 import ./src/frame { allows_drift, count_in, has_header, header_size, is_version_2, read_header }
+import ./src/packing
 import ./src/pieces
 import ./src/refusals
 import ./src/runs
@@ -30,7 +31,6 @@ const single_core_count = 1 << 18
 
 // Pieces of 4 MB seldom share a huge page, which each core that touched it would clear.
 const max_piece_blocks = 512
-const min_piece_count = 4
 
 // Why some bytes weren't unpacked. Each case can be shown as a sentence.
 pub type Refusal = refusals.Refusal
@@ -59,7 +59,7 @@ pub fn pack(values: [F64], tight: Bool = false) -> List<u8> {
   // At worst it adds one byte for each block, and 16 for the whole.
   claim result.size <= 8 * values.size + values.size.ceil_div(1024) + 16
 
-  pack_doubles(values, tight)
+  packing.pack(values, tight)
 }
 
 // Returns the values that were packed. Runs of equal values can take nearly 700 times as much
@@ -85,7 +85,7 @@ pub fn pack_bits(patterns: [u64], tight: Bool = false) -> List<u8> {
   claim contents_of(result) is some(contents) and contents == patterns
   claim result.size <= 8 * patterns.size + patterns.size.ceil_div(1024) + 16
 
-  pack_doubles(patterns, tight)
+  packing.pack(patterns, tight)
 }
 
 // Like `unpack`, but returns bit patterns, so every NaN is just as `pack_bits` was given it.
@@ -137,31 +137,6 @@ pub fn unpack_range_bits(input: [u8], start: Int, count: Int) -> List<u64> fails
   unpack_range_doubles<u64>(input, start, count, max_piece_blocks)
 }
 
-fn pack_doubles<T: Double>(values: [T], tight: Bool) -> List<u8> {
-  claim never panics
-  claim contents_of(result) is some(patterns) and patterns == patterns_in(values)
-  claim result.size <= 8 * values.size + values.size.ceil_div(1024) + 16
-
-  ordinary = pack_one_way(values, is_tight: false)
-  if not tight { return ordinary }
-
-  // Only a block that's smaller is replaced, so the same size means that none was.
-  drifted = pack_one_way(values, is_tight: true)
-  if drifted.size < ordinary.size { drifted } else { ordinary }
-}
-
-fn pack_one_way<T: Double>(values: [T], is_tight: Bool) -> List<u8> {
-  claim never panics
-  claim contents_of(result) is some(patterns) and patterns == patterns_in(values)
-  claim result.size <= 8 * values.size + values.size.ceil_div(1024) + 16
-  claim result.get(3) == if is_tight { 2 } else { 1 }
-
-  header = frame.header_for(values.size, is_tight)
-  bytes = pieces.pack(header, values, is_tight: is_tight)
-  proof framed_blocks_are_valid(bytes, header, values)
-  bytes
-}
-
 fn unpack_doubles<T: Double>(input: [u8], max_values: Size) -> List<T> fails Refusal {
   claim never panics
   claim succeeds == (contents_of(input) is some(patterns) and patterns.size <= max_values)
@@ -177,8 +152,7 @@ fn unpack_doubles<T: Double>(input: [u8], max_values: Size) -> List<T> fails Ref
 
   if count <= single_core_count { return unpack_in_order<T>(input, count) }
 
-  block_count = count.ceil_div(blocks.capacity)
-  unpack_in_pieces<T>(input, count, min(block_count.ceil_div(min_piece_count), max_piece_blocks))
+  unpack_in_pieces<T>(input, count, pieces.blocks_in_each(count, max_piece_blocks))
 }
 
 fn unpack_range_doubles<T: Double>(
@@ -314,7 +288,7 @@ fn check_outcomes(input: [u8], outcomes: [Outcome], starts: ProofOnly<List<Size>
     invariant is_checked(input, header_size, min(index * piece_size, count), at)
     invariant checksum == crc.crc32c_of(0, input[..at])
 
-    proof pieces_join(
+    proof outcome_extends_the_check(
       input,
       index * piece_size,
       min(index * piece_size + piece_size, count),

@@ -100,7 +100,7 @@ proof fn stated_sizes_lead_on(input: [u8], done: Int, count: Int, at: Int) {
 
 // A piece that starts where the earlier ones ended either extends them, or shows a flaw in the
 // whole.
-proof fn pieces_join(input: [u8], start: Int, end: Int, at: Size, outcome: Outcome) {
+proof fn outcome_extends_the_check(input: [u8], start: Int, end: Int, at: Size, outcome: Outcome) {
   spec count = count_in(input)
 
   require 0 <= start <= end <= count,
@@ -165,19 +165,4 @@ proof fn pieces_fill_the_list<T: Double>(
     pieces_fill_the_list(input, values, starts, piece_size, done - 1)
     blocks_stand_alone(input, start, end, starts[done - 1])
   }
-}
-
-proof fn framed_blocks_are_valid<T: Double>(bytes: [u8], header: [u8], values: [T]) {
-  require header.size == header_size, has_header(header), count_in(header) == values.size
-  require pieces.is_framed(bytes, header, values, is_version_2(header))
-
-  claim contents_of(bytes) is some(patterns) and patterns == patterns_in(values)
-
-  spec end = bytes.size - checksums.size
-  runs.reading_ignores_rest(
-    bytes[header_size..end],
-    bytes[end..],
-    values.size,
-    is_version_2(header),
-  )
 }

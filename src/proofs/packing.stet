@@ -1,6 +1,6 @@
-// Why pieces that are packed apart make one run of blocks.
+// Why pieces that are packed apart make one run of blocks, and valid data once they're framed.
 
-part of pieces
+part of packing
 
 // The first `count` pieces, end to end.
 spec fn joined(pieces: [List<u8>], count: Int) -> [u8] {
@@ -63,7 +63,7 @@ proof fn packings_join<T: Double>(
   )
 }
 
-proof fn pieces_join<T: Double>(
+proof fn packed_pieces_join<T: Double>(
   pieces: [List<u8>],
   values: [T],
   piece_size: Int,
@@ -85,7 +85,7 @@ proof fn pieces_join<T: Double>(
 
   if count > 0 {
     spec start = (count - 1) * piece_size
-    pieces_join(pieces, values, piece_size, count - 1, is_tight)
+    packed_pieces_join(pieces, values, piece_size, count - 1, is_tight)
     unfold is_piece(pieces[count - 1], values, start, piece_size, is_tight)
     packings_join(
       joined(pieces, count - 1),
@@ -96,4 +96,21 @@ proof fn pieces_join<T: Double>(
       is_tight,
     )
   }
+}
+
+proof fn framed_blocks_are_valid<T: Double>(bytes: [u8], header: [u8], values: [T]) {
+  require header.size == frame.header_size,
+    frame.has_header(header),
+    frame.count_in(header) == values.size
+  require is_framed(bytes, header, values, frame.is_version_2(header))
+
+  claim frame.contents_of(bytes) is some(patterns) and patterns == patterns_in(values)
+
+  spec end = bytes.size - checksums.size
+  runs.reading_ignores_rest(
+    bytes[frame.header_size..end],
+    bytes[end..],
+    values.size,
+    frame.is_version_2(header),
+  )
 }

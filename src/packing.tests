@@ -16,22 +16,22 @@ fn mixed_blocks(count: Size) -> List<u64> {
 test "however a list is divided, its bytes are the same" {
   values =
     each(mixed_blocks(1), mixed_blocks(4096), mixed_blocks(11_000), List.filled(5000, u64(0)))
-  expected = pack("head", values, Sizes { single_core: 100 })
+  expected = pack_framed("head", values, Sizes { single_core: 100 })
   for single_core_join in [1, 2, 5, 100] {
-    expect pack("head", values, Sizes { single_core: 0, max_piece: 1, single_core_join })
+    expect pack_framed("head", values, Sizes { single_core: 0, max_piece: 1, single_core_join })
       == expected
-    expect pack("head", values, Sizes { single_core: 0, max_piece: 3, single_core_join })
+    expect pack_framed("head", values, Sizes { single_core: 0, max_piece: 3, single_core_join })
       == expected
   }
 }
 
 test "however a list is divided, its tight bytes are the same" {
   values = mixed_blocks(6190).map(pattern => pattern ^ 1)
-  expected = pack("head", values, Sizes { single_core: 100 }, is_tight: true)
-  expect expected.size < pack("head", values).size
+  expected = pack_framed("head", values, Sizes { single_core: 100 }, is_tight: true)
+  expect expected.size < pack_framed("head", values).size
 
   sizes = Sizes { single_core: 0, max_piece: each(1, 3), single_core_join: each(1, 100) }
-  expect pack("head", values, sizes, is_tight: true) == expected
+  expect pack_framed("head", values, sizes, is_tight: true) == expected
 }
 
 test "a result has no spare capacity, whatever it holds and however it's divided" (seed: u32) {
@@ -43,7 +43,7 @@ test "a result has no spare capacity, whatever it holds and however it's divided
     single_core_join: rng.between(1, 6),
   }
 
-  var bytes = pack("a longer header", values, sizes)
+  var bytes = pack_framed("a longer header", values, sizes)
 
   // Only a list that's full has to move in order to grow.
   expect sim.bytes_allocated(() => bytes.push(0)) > 0
