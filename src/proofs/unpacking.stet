@@ -1,23 +1,6 @@
 // Why unpacking follows the format, on one core or several.
 
-part of floorpack
-
-// Whether it's partway through these blocks, and all that it has read was valid.
-spec fn Reader.reads(self, input: [u8], from: Int, count: Int) -> Bool {
-  (@input == input and @from == from and @count == count)
-    and from <= @at <= input.size
-    and (@done == count or @done < count and @done % blocks.capacity == 0)
-    and runs.read(input[from..], @done, is_version_2(input)) is some(run)
-    and @at == from + run.size
-}
-
-spec fn Reader.patterns(self) -> [u64] {
-  if @from <= @input.size and runs.read(@input[@from..], @done, is_version_2(@input)) is some(run) {
-    run.patterns
-  } else {
-    []
-  }
-}
+part of unpacking
 
 // Whether `at` is the byte after the first `count` values' blocks, if those are valid.
 spec fn is_after(input: [u8], count: Int, at: Int) -> Bool {
