@@ -1,11 +1,78 @@
 // Reads a run of blocks in order, and checks each.
 
+import crc
 import ./blocks
+import ./checksums
 import ./doubles { Double, are_made_from }
 import ./drifts { Block }
-import ./frame { allows_drift, is_version_2 }
+import ./frame { allows_drift, header_size, is_version_2 }
 import ./refusals { Refusal }
 import ./runs
+
+// The byte after the last block that was read, and the checksum of the bytes up to there.
+pub data Ending { at: Size, checksum: u32 }
+
+// A refusal is returned as a value, since the prover can't follow a parallel loop that fails.
+pub type Outcome = accepted(Ending) | refused(Refusal)
+
+// Walks all the blocks of data that has `count` values, and checks how it ends.
+pub inline fn read_all(input: [u8], count: Size, visit: fn(Int, Block)) fails Refusal {
+  proved require input.size >= header_size
+
+  ending = walk(input, header_size, count, summed_from: 0, sums_each_block: false, visit)
+  frame.check_ending(input, ending.at, ending.checksum)
+}
+
+// Walks one piece's blocks. Its checksum is of those alone.
+pub inline fn read_piece(
+  input: [u8],
+  from: Size,
+  count: Size,
+  sums_each_block: Bool,
+  visit: fn(Int, Block),
+) -> Outcome {
+  proved require from <= input.size
+
+  ending = walk(input, from, count, summed_from: from, sums_each_block, visit) catch refusal {
+    return :refused(refusal)
+  }
+
+  :accepted(ending)
+}
+
+// Checks the blocks of `count` values that begin at the byte `from`, and passes each to `visit`
+// with the position of its first value among those. The checksum begins at the byte `summed_from`.
+//
+// It's quickest to take that in one call at the end, unless `visit` will have pushed the blocks out
+// of the cache by then. For that, `sums_each_block` takes it as it goes.
+inline fn walk(
+  input: [u8],
+  from: Size,
+  count: Size,
+  summed_from: Size,
+  sums_each_block: Bool,
+  visit: fn(Int, Block),
+) -> Ending fails Refusal {
+  proved require summed_from <= from <= input.size
+
+  var reader = Reader(input, from, count), summed = summed_from, checksum = u32(0)
+  while reader.done < count {
+    invariant reader.reads(input, from, count) and summed_from <= summed <= reader.at
+    invariant checksum == crc.crc32c_of(0, input[summed_from..summed])
+    decreases count - reader.done
+
+    start = reader.done
+    visit(start, reader.next_block())
+    if sums_each_block {
+      proof checksums.checksum_continues(input[summed_from..summed], input[summed..reader.at])
+      checksum = crc.crc32c(checksum, input[summed..reader.at])
+      summed = reader.at
+    }
+  }
+
+  proof checksums.checksum_continues(input[summed_from..summed], input[summed..reader.at])
+  Ending { at: reader.at, checksum: crc.crc32c(checksum, input[summed..reader.at]) }
+}
 
 // Checks the blocks of `count` values that begin at the byte `from`, one at a time. `done` values
 // have been read so far, and the next block is at the byte `at`.

@@ -13,7 +13,7 @@ import ./frame {
   allows_drift, contents_of, count_in, has_header, header_size, is_version_2, read_header,
 }
 import ./pieces
-import ./reader { Reader }
+import ./reader { Outcome, Reader, read_all, read_piece }
 import ./refusals { Refusal }
 import ./runs
 
@@ -81,7 +81,7 @@ pub fn unpack_range<T: Double>(
   Reader(input, starts[piece], length - skipped).unpack_range<T>(start - skipped, count)
 }
 
-// Checks each block as it's unpacked, so that it's only loaded once.
+// Checks each block as it's unpacked, so that it's only parsed once.
 fn unpack_in_order<T: Double>(input: [u8], count: Size) -> List<T> fails Refusal {
   proved require has_header(input), count == count_in(input)
 
@@ -94,15 +94,12 @@ fn unpack_in_order<T: Double>(input: [u8], count: Size) -> List<T> fails Refusal
   var values = List<T>()
   for line in 1..32 { input.prefetch(64 * line) }  // After this, each block loads the next.
   values.reserve_exact(count)
-  var reader = Reader(input, header_size, count)
-  while reader.done < count {
-    invariant reader.reads(input, header_size, count) and are_made_from(values, reader.patterns())
-    decreases count - reader.done
+  read_all(input, count, (start, block) => {
+    invariant values.size == start and is_unpacked(input, header_size, values)
 
-    reader.next_block().append_to(edit values)
-  }
+    block.append_to(edit values)
+  })
 
-  frame.check_ending(input, reader.at, crc.crc32c(0, input[..reader.at]))
   values
 }
 
@@ -191,10 +188,10 @@ fn check_outcomes(input: [u8], outcomes: [Outcome], starts: ProofOnly<List<Size>
     )
     match outcome {
       :refused(refusal) => fail refusal
-      :accepted(piece) => {
-        proof checksums.checksums_join(input[..at], input[at..piece.end])
-        checksum = checksums.share(checksum, size_after: piece.end - at) ^ piece.checksum
-        at = piece.end
+      :accepted(ending) => {
+        proof checksums.checksums_join(input[..at], input[at..ending.at])
+        checksum = checksums.share(checksum, size_after: ending.at - at) ^ ending.checksum
+        at = ending.at
       }
     }
   }
@@ -202,33 +199,17 @@ fn check_outcomes(input: [u8], outcomes: [Outcome], starts: ProofOnly<List<Size>
   frame.check_ending(input, at, checksum)
 }
 
-// A refusal is returned as a value, since the prover can't follow a parallel loop that fails.
-type Outcome = accepted(Piece) | refused(Refusal)
-
-// The byte after a piece's last block, and the checksum of its blocks alone.
-type Piece { end: Size, checksum: u32 }
-
 fn unpack_piece<T: Double>(input: [u8], from: Size, edit values: [T]) -> Outcome {
   proved require from <= input.size
 
   claim never panics
   claim is_outcome_of(result, input, from, values.size) and is_unpacked(input, from, values)
 
-  var reader = Reader(input, from, values.size), checksum = u32(0)
-  while reader.done < values.size {
-    invariant are_made_from(values[..reader.done], reader.patterns())
-    decreases values.size - reader.done
+  read_piece(input, from, values.size, sums_each_block: true, (start, block) => {
+    invariant start <= values.size and is_unpacked(input, from, values[..start])
 
-    (at, start) = (reader.at, reader.done)
-    block = reader.next_block() catch refusal { return :refused(refusal) }
-    block.unpack(edit values[start..reader.done])
-
-    // Continuing a checksum gives that of both parts together.
-    proof checksums.checksum_continues(input[from..at], input[at..reader.at])
-    checksum = crc.crc32c(checksum, input[at..reader.at])
-  }
-
-  :accepted(Piece { end: reader.at, checksum })
+    block.unpack(edit values[start..start + block.count])
+  })
 }
 
 fn check_piece(input: [u8], from: Size, count: Size) -> Outcome {
@@ -237,14 +218,7 @@ fn check_piece(input: [u8], from: Size, count: Size) -> Outcome {
   claim never panics
   claim is_outcome_of(result, input, from, count)
 
-  var reader = Reader(input, from, count)
-  while reader.done < count {
-    decreases count - reader.done
-
-    _ = reader.next_block() catch refusal { return :refused(refusal) }
-  }
-
-  :accepted(Piece { end: reader.at, checksum: crc.crc32c(0, input[from..reader.at]) })
+  read_piece(input, from, count, sums_each_block: false, (_, _) => {})
 }
 
 // Returns the byte at which each piece starts, or none unless the blocks' sizes lead exactly to the
@@ -288,13 +262,5 @@ fn check(input: [u8]) fails Refusal {
   claim never panics
   claim succeeds == (contents_of(input) is not none)
 
-  count = read_header(input)
-  var reader = Reader(input, header_size, count)
-  while reader.done < count {
-    decreases count - reader.done
-
-    _ = reader.next_block()
-  }
-
-  frame.check_ending(input, reader.at, crc.crc32c(0, input[..reader.at]))
+  read_all(input, read_header(input), (_, _) => {})
 }

@@ -61,8 +61,8 @@ spec fn is_outcome_of(outcome: Outcome, input: [u8], from: Size, count: Int) -> 
   opaque
 
   match outcome {
-    :accepted(piece) => is_checked(input, from, count, piece.end)
-      and piece.checksum == checksum_of(input, from, piece.end)
+    :accepted(ending) => is_checked(input, from, count, ending.at)
+      and ending.checksum == checksum_of(input, from, ending.at)
     :refused(_) =>
       from <= input.size and runs.read(input[from..], count, is_version_2(input)) is none
   }
@@ -93,9 +93,9 @@ proof fn outcome_extends_the_check(input: [u8], start: Int, end: Int, at: Size, 
   require is_outcome_of(outcome, input, at, end - start)
 
   claim match outcome {
-    :accepted(piece) => at <= piece.end <= input.size
-      and piece.checksum == checksum_of(input, at, piece.end)
-      and is_checked(input, header_size, end, piece.end)
+    :accepted(ending) => at <= ending.at <= input.size
+      and ending.checksum == checksum_of(input, at, ending.at)
+      and is_checked(input, header_size, end, ending.at)
     :refused(_) => runs.read(input[header_size..], count, is_version_2(input)) is none
   }
 
