@@ -115,11 +115,7 @@ fn unpack_in_pieces<T: Double>(input: [u8], count: Size, piece_blocks: Size) -> 
     contents_of(input) is some(patterns) and are_made_from(result, patterns)
   }
 
-  starts = find_pieces(input, count, piece_blocks) else {
-    check(input)
-    never  // Blocks that don't fill the data are refused.
-  }
-
+  starts = piece_starts(input, count, piece_blocks)
   piece_size = piece_blocks * blocks.capacity
   var values = List.filled(count, T.from_pattern(0))
   var outcomes = List.filled(starts.size, Outcome.refused(:truncated))
@@ -146,11 +142,7 @@ fn check_in_pieces(input: [u8], count: Size, piece_blocks: Size) -> List<Size> f
   claim succeeds == (contents_of(input) is not none)
   claim if succeeds { are_starts(input, result, piece_blocks * blocks.capacity) }
 
-  starts = find_pieces(input, count, piece_blocks) else {
-    check(input)
-    never  // Blocks that don't fill the data are refused.
-  }
-
+  starts = piece_starts(input, count, piece_blocks)
   piece_size = piece_blocks * blocks.capacity
   outcomes = parallel.filled_by(starts.size, index => {
     check_piece(input, starts[index], min(count - index * piece_size, piece_size))
@@ -221,9 +213,25 @@ fn check_piece(input: [u8], from: Size, count: Size) -> Outcome {
   read_piece(input, from, count, sums_each_block: false, (_, _) => {})
 }
 
+// Returns the byte at which each piece starts. If they can't be found, it reads the data in order
+// to say what's wrong.
+fn piece_starts(input: [u8], count: Size, piece_blocks: Size) -> List<Size> fails Refusal {
+  require 0 < piece_blocks <= max_piece_blocks
+  proved require has_header(input), count == count_in(input)
+
+  claim never panics
+  claim if fails { contents_of(input) is none }
+  claim if succeeds { are_starts(input, result, piece_blocks * blocks.capacity) }
+
+  follow_headers(input, count, piece_blocks) else {
+    check(input)
+    never  // Blocks that don't fill the data are refused.
+  }
+}
+
 // Returns the byte at which each piece starts, or none unless the blocks' sizes lead exactly to the
 // checksum. Only one core can do this, so it reads nothing but the blocks' headers.
-fn find_pieces(input: [u8], count: Size, piece_blocks: Size) -> List<Size>? {
+fn follow_headers(input: [u8], count: Size, piece_blocks: Size) -> List<Size>? {
   require 0 < piece_blocks <= max_piece_blocks
   proved require input.size >= header_size, count == count_in(input)
 

@@ -39,7 +39,7 @@ test "every width, and noise, comes back in pieces" {
 
 test "each piece's checksum counts, and the first malformed block is the one reported" {
   var bytes = pack_bits(five_blocks())
-  starts = find_pieces(bytes, 4098, 1) else panic("it was just packed")
+  starts = piece_starts(bytes, 4098, 1)
   bytes[starts[each(0..5)] + 13] ^= 1
   expect outcome(bytes, 1).1 == :wrong_checksum
 
@@ -95,7 +95,7 @@ fn in_a_drifted_header(bytes: [u8], start: Size, edit rng: random.Rng) -> Int {
 // Flips up to three bits, and may also correct the checksum, cut the data short or add to it.
 fn damaged(original: [u8], aims_at_drifts: Bool, edit rng: random.Rng) -> List<u8> {
   var bytes = copy original
-  starts = find_pieces(original, 4098, 1) else panic("it was just packed")
+  starts = piece_starts(original, 4098, 1)
   for _ in 0..if aims_at_drifts { 1 } else { rng.between(1, 3) } {
     at = if aims_at_drifts {
       in_a_drifted_header(original, starts[2], edit rng)
