@@ -2,7 +2,7 @@
 # Gives long damaged data to an optimized build, on one core and on several.
 set -e
 
-stet build bench/damage.stet -o tmp/damage
+stet build tests/damage.stet -o tmp/damage
 STET_CORES=1 tmp/damage
 report=$(STET_CORES=4 tmp/damage)
 echo "$report"

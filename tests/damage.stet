@@ -1,10 +1,11 @@
 // Gives each call that unpacks long data that's damaged in many ways, and exits with 1 unless they
-// all give the right refusal for each. Tests run on one core, and this really uses several.
+// all give the right refusal for each. Tests run on one core, so test/damage.sh builds this to
+// use several.
 
 import floorpack { Refusal }
 import io
 import random
-import /tests/helpers { refusal_of, reseal }
+import ./helpers { refusal_of, reseal }
 
 // The first is just too long for one core, and the second makes five pieces of the most blocks.
 const block_counts = [257, 2100]
