@@ -11,6 +11,11 @@ import /tests/helpers { have_same_bits, median }
 const value_count = 20_000_000
 const default_rounds = 30
 
+// These are just what the archive packs to, as this program prints, so that any growth fails. Lower
+// them if packing improves, and measure them again if `make_drawings` changes.
+const max_drawings_size = 52_291_477
+const max_list_size = 53_273_636
+
 type Kind = metres | millimetres | site_grid | computed
 
 fn any_kind(edit rng: random.Rng) -> Kind {
@@ -96,7 +101,7 @@ fn measure(title: Str, lists: [List<F64>], max_size: Int, rounds: Int) -> Bool {
 fn main() -> u8 {
   rounds = Env.args().first()?.to_int() else default_rounds
   drawings = make_drawings()
-  are_drawings_right = measure("{drawings.size} drawings", drawings, 52_368_639, rounds)
-  is_list_right = measure("one list", [drawings.flatten()], 53_349_550, rounds)
+  are_drawings_right = measure("{drawings.size} drawings", drawings, max_drawings_size, rounds)
+  is_list_right = measure("one list", [drawings.flatten()], max_list_size, rounds)
   if are_drawings_right and is_list_right { 0 } else { 1 }
 }
