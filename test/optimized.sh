@@ -3,3 +3,4 @@
 set -e
 
 stet test tests --optimized
+stet test src/powers.tests --optimized
