@@ -245,7 +245,6 @@ inline fn find_flags(word: u64, first: Int, edit positions: [u16]) -> Int {
   edit usual = positions[..usual_finds]
   for i in 0..usual_finds {
     invariant flags == without_lowest(word, i)
-    invariant every k in 0..i { usual[k] == first + nth_flag(word, k) }
 
     usual[i] = u16(first + flags.trailing_zeros())
     flags &= flags -% 1

@@ -168,8 +168,9 @@ inline fn gather(integers: [F64], side: Side, bound: F64, edit found: [F64; capa
     var under = masks.bitmask_x64(i => side.key(group[i]) < bound)
     spec var from = 0
     while under != 0 {
-      // The keys before `from` have been written, and the mask has the rest.
       invariant 0 <= from <= 64 and size <= 64 * index + from and are_keys(found[..size])
+
+      // The keys before `from` have been written, and the mask has the rest.
       invariant are_gathered(found[..size], integers[..64 * index + from], side, bound)
       invariant every i in 0..64 {
         has_bit(under, i) == (i >= from and side.key(group[i]) < bound)

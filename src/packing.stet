@@ -204,8 +204,6 @@ fn put_pieces(pieces: [List<u8>], edit output: [u8]) -> u32 {
       bounds[k] == joined(pieces, k).size and bounds[k] <= output.size
     }
 
-    invariant every k in 0..i { bounds[k + 1] == bounds[k] + pieces[k].size }
-
     proof joining_adds(pieces, i + 1, pieces.size)
     bounds.push(bounds[i] + piece.size)
   }
@@ -216,7 +214,6 @@ fn put_pieces(pieces: [List<u8>], edit output: [u8]) -> u32 {
     checksums.share(crc.crc32c(0, part), size_after: end - bounds[i + 1])
   })
 
-  prove every k in 0..pieces.size { output[bounds[k]..bounds[k + 1]] == pieces[k] }
   prove every k in 0..pieces.size {
     shares[k] == checksums.share_of(pieces[k], end - bounds[k + 1])
   }

@@ -30,8 +30,6 @@ pub inline fn pack_block<T: Double>(
 
   choices = tight_choices(values, first, taken)
   for i, places in choices {
-    invariant drifts.is_block_of(output[start..], patterns_in(values), allows_drift: true)
-
     if not choices[..i].has(places) {
       tight.shrink(edit packer, values, places, start, edit output)
     }

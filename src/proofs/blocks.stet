@@ -76,8 +76,6 @@ proof fn scaled_block_is_read(
   claim is_block_of(bytes, patterns)
 
   prove has_header(bytes, places, width, summary)
-  prove patches_at(bytes, count) == patches_start
-  unfold size_of(bytes, count)
   positions_rise(patches, count, summary.patch_count)
   prove every i in 0..count { pattern_at(bytes, count, i) == patterns[i] } by {
     spec scaled = scaled_pattern(places, width, summary.smallest, packed, i)

@@ -96,8 +96,6 @@ proof fn lists_join(before: [u16], added: [u16], integers: Integers, word: Int) 
     if integers.is_flagged(i) {
       any k in 0..all.size { all[k] == i }
     }
-  } by {
-    prove i < 64 * word or has_bit(flags, i - 64 * word) == integers.is_flagged(i)
   }
 }
 

@@ -84,13 +84,6 @@ proof fn field_stays(word: u64, from: Int, width: Width, value: u64, later: u64,
   claim has_field(word | (later <<% shift), from, width, value)
 }
 
-proof fn stored_word_stays(packed: [u8], packed_before: [u8], end: Int, lane: Int, stripe: Int) {
-  require 0 <= lane < lanes, 0 <= stripe < end / stripe_size
-  require end <= packed.size, end <= packed_before.size, packed[..end] == packed_before[..end]
-
-  claim word_at(packed, lane, stripe) == word_at(packed_before, lane, stripe)
-}
-
 // This is what `Writer.add` does to one lane.
 proof fn word_is_added(
   before: Writer,
@@ -118,14 +111,6 @@ proof fn word_is_added(
   claim fits(after.pending[lane], after.pending_bits)
   claim after.continues_lane(packed, before, packed_before, lane)
   claim after.ends_with(packed, lane, word, width)
-
-  prove every place in 0..before.bit_count() {
-    after.bit(packed, lane, place) == before.bit(packed_before, lane, place)
-  } by {
-    if place / 64 < before.position / stripe_size {
-      stored_word_stays(packed, packed_before, before.position, lane, place / 64)
-    }
-  }
 }
 
 proof fn offset_stays(
