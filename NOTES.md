@@ -28,4 +28,6 @@
 - Damaged data may be partly unpacked before it's refused, but not into more than sixteen times its own size, or more than `max_values` values.
 - A range of damaged data gets the refusal that unpacking it all would, even if the range is empty or outside the list, since the length may be what's damaged.
 - Unpacking is all or nothing: one damaged block means that no values are returned.
+- A second power of ten is tried only if the block keeps some value whole at the first, and a larger sample says that it would save over three bits for each value.
+- The list of packed bytes has no spare capacity.
 - No values at all pack to 16 bytes.
