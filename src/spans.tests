@@ -1,4 +1,5 @@
 import ./decimals { Integers }
+import /tests/helpers { hundredths_at }
 
 fn is_searched(count: Size, integer_at: fn(Int) -> Int) -> Bool {
   var integers = Integers()
@@ -12,11 +13,11 @@ fn is_searched(count: Size, integer_at: fn(Int) -> Int) -> Bool {
 test "usual blocks that gain nothing aren't searched" {
   count = each(100, 1000, 1024)
   expect not is_searched(count, _ => 240)
-  expect not is_searched(count, i => 137 * i % 5000)
+  expect not is_searched(count, i => hundredths_at(i))
   expect not is_searched(count, i => 5000 * i / count)
   expect not is_searched(count, i => [60, 90, 210, 240][i % 4])
-  expect not is_searched(count, i => [53_120_000, 18_040_000, 0][i % 3] + 137 * i % 5000)
-  expect is_searched(count, i => if i == 7 { 53_120_025 } else { 137 * i % 5000 })
+  expect not is_searched(count, i => [53_120_000, 18_040_000, 0][i % 3] + hundredths_at(i))
+  expect is_searched(count, i => if i == 7 { 53_120_025 } else { hundredths_at(i) })
 }
 
 test "nor is one whose values crowd toward either end" {

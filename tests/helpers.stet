@@ -7,8 +7,11 @@ import floorpack { Refusal }
 // Typed lengths that are spread evenly under 50 m. A block of them packs to 1,692 bytes. `origin`
 // is added to each, in hundredths.
 pub fn lengths(count: Size = 1024, origin: Int = 0) -> List<F64> {
-  List.filled_by(count, i => F64(origin + 137 * i % 5000) / 100.0)
+  List.filled_by(count, i => F64(origin + hundredths_at(i)) / 100.0)
 }
+
+// The length at a position, in hundredths.
+pub fn hundredths_at(position: Size) -> Int { 137 * position % 5000 }
 
 // The lengths after an edit, which leaves about a quarter of them just off their decimals.
 pub fn moved_lengths(count: Size = 1024) -> List<F64> {
