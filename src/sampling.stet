@@ -113,12 +113,16 @@ pub simd fn second_tight_opinion<T: Double>(values: [T], first: Places) -> Place
 // Returns the places that cost least, if that's clearly less than the first do. `bits_at` gives all
 // but the offsets, which each place is taken to widen by as much as any other.
 inline fn clearly_cheaper(first: Places, bits_at: fn(Places) -> Size) -> Places? {
+  var seen: Int? = none
   (best, best_bits) = cheapest(places => {
-    Estimate { bits: places * place_bits + bits_at(places), floor: (places + 1) * place_bits }
+    bits = places * place_bits + bits_at(places)
+    if places == first { seen = bits }
+    Estimate { bits, floor: (places + 1) * place_bits }
   })
 
-  if best == first { return none }
-  if first * place_bits + bits_at(first) - best_bits > least_gain { best } else { none }
+  // The search may have stopped before it reached the first choice.
+  first_bits = seen else (first * place_bits + bits_at(first))
+  if first_bits - best_bits > least_gain { best } else { none }
 }
 
 // What the offsets of a sorted sample take. Far-off values count as patches, since otherwise one of
